@@ -1,0 +1,15 @@
+# Notes
+
+## Open questions about the spec
+- **Is "between" along a line or around a loop?** A sequence has two ends, so `is_between` means strictly between, with the two others in either order. Routes are often closed, so `is_on_the_way` gives the other reading.
+- **Is a move's destination counted before or after the range is lifted out?** Before, since only then can it fall inside the range. A destination at either edge of the range is accepted, and changes nothing.
+- **Which way does a rotation go?** A positive count goes toward the front, and a negative one toward the back.
+- **Can items come and go?** The spec doesn't say. They can, so a handle can outlive its item.
+
+## Rules that must always hold
+1. Looking up a handle's position and then reading that position gives the same item.
+2. Reversing a range turns its order and each of its facings around, so doing it twice restores both.
+3. A move whose destination is strictly inside the moved range is refused, and a refused call changes nothing.
+4. A rearrangement loses no item, repeats none, and disturbs only what it was asked to. Asking a question disturbs nothing.
+5. A handle means the same item until that item is removed, and means nothing afterward.
+6. Every edit and lookup takes amortized logarithmic time, whatever order the calls come in.
