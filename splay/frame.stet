@@ -1,0 +1,35 @@
+// The arithmetic of positions and facings.
+//
+// A Frame is a point of view: where it stands, and which way it looks. A tree node stores its frame
+// as its parent sees it, so changing that one frame shifts or reverses everything below the node.
+
+pub data Frame { offset: Int, is_flipped: Bool }
+
+// Takes a frame as this one sees it, and returns it as whoever sees this one does.
+pub fn Frame.resolve(self, inner: Frame) -> Frame {
+  Frame {
+    offset: @offset + if @is_flipped { -inner.offset } else { inner.offset },
+    is_flipped: @is_flipped != inner.is_flipped,
+  }
+}
+
+// Returns the other frame as this one sees it.
+pub fn Frame.view_of(self, other: Frame) -> Frame {
+  claim @resolve(result) == other
+
+  distance = other.offset - @offset
+  Frame {
+    offset: if @is_flipped { -distance } else { distance },
+    is_flipped: @is_flipped != other.is_flipped,
+  }
+}
+
+// Given a child as its parent sees it, returns the parent as the child sees it.
+pub fn Frame.inverse(self) -> Frame { @view_of(Frame { offset: 0, is_flipped: false }) }
+
+// When a child is lifted above its parent, these are the three frames that are rewritten. The
+// parent, and the subtree that changes hands, stay where they were and face as they did.
+pub proof fn lifting_moves_nothing(parent: Frame, child: Frame, inner: Frame) {
+  claim parent.resolve(child).resolve(child.inverse()) == parent
+  claim parent.resolve(child.resolve(inner)) == parent.resolve(child).resolve(inner)
+}

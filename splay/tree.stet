@@ -1,0 +1,132 @@
+// A splay tree that keeps numbered nodes in order, each with a facing. It knows nothing of values
+// or handles, and trusts its caller to pass positions and nodes that exist.
+//
+// A node stores only its frame as its parent sees it. Its position and facing come from resolving
+// the frames on the path down to it, so no walk looks at a sibling or pushes a mark down first.
+// Nothing recurses on the tree's shape, since a splay tree can be one long path.
+import ./frame { Frame }
+
+// Nodes are numbered from 1.
+pub type Id = u32
+
+// An offset is kept in an i32.
+pub const max_size = (1 << 31) - 1
+
+// Node 0 isn't an item. It stands just before position 0 and has the root as its child, so the root
+// needs no special case. As it's nobody's child, its number also stands for a missing one.
+const anchor: Id = 0
+const missing: Id = 0
+const anchor_frame = Frame { offset: -1, is_flipped: false }
+
+// The sides of a node as it sees them, so "ahead" of a backward node is toward position 0.
+const behind = 0
+const ahead = 1
+
+type Side = Int where behind <= it <= ahead
+
+type Node {
+  children: [Id; 2] = [missing, missing],
+  parent: Id = anchor,
+  offset: i32 = 0,
+  is_flipped: Bool = false,
+}
+
+fn Node.frame(self) -> Frame { Frame { offset: @offset, is_flipped: @is_flipped } }
+
+fn Node.set_frame(edit self, frame: Frame) {
+  @offset = i32(frame.offset)
+  @is_flipped = frame.is_flipped
+}
+
+// The side of its parent on which a node with this frame hangs.
+fn side_of(frame: Frame) -> Side { Int(frame.offset > 0) }
+
+// A node, and its frame as the user sees it: the offset is its position.
+pub data Spot { id: Id, frame: Frame }
+
+const anchor_spot = Spot { id: anchor, frame: anchor_frame }
+
+pub type Tree { nodes: List<Node>, pub readonly size: Size }
+
+// Returns a balanced tree of the nodes 1 to size, in that order and facing forward.
+pub fn Tree.new(size: Size) -> Tree {
+  require size <= max_size
+  claim result.size == size
+
+  var nodes = List.filled(size + 1, Node {})
+  hang_balanced(edit nodes, anchor, 1, size + 1)
+  Tree { nodes, size }
+}
+
+// Hangs the nodes low..high below a parent. Each call halves the range, so it goes 32 deep at most.
+fn hang_balanced(edit nodes: [Node], parent: Id, low: Int, high: Int) {
+  if low >= high { return }
+  middle = (low + high) / 2
+  hang(edit nodes, parent, Id(middle), Frame { offset: middle - Int(parent), is_flipped: false })
+  hang_balanced(edit nodes, Id(middle), low, middle)
+  hang_balanced(edit nodes, Id(middle), middle + 1, high)
+}
+
+// Makes a node the child of a parent, which sees it at the given frame.
+fn hang(edit nodes: [Node], parent: Id, child: Id, frame: Frame) {
+  nodes[parent].children[side_of(frame)] = child
+  nodes[child].parent = parent
+  nodes[child].set_frame(frame)
+}
+
+// Returns the node at a position.
+pub fn Tree.at(edit self, position: Int) -> Spot {
+  require 0 <= position < @size
+
+  spot = descend(@nodes, anchor_spot, position)
+  splay(edit @nodes, spot.id, anchor)
+  spot
+}
+
+// Returns a node's position and facing.
+pub fn Tree.locate(edit self, id: Id) -> Frame {
+  splay(edit @nodes, id, anchor)
+  anchor_frame.resolve(@nodes[id].frame())
+}
+
+// Finds a position that's somewhere below top.
+fn descend(nodes: [Node], top: Spot, position: Int) -> Spot {
+  var spot = top
+  while spot.frame.offset != position {
+    side = Int((position > spot.frame.offset) != spot.frame.is_flipped)
+    child = nodes[spot.id].children[side]
+    if child == missing { panic("every position below the size has a node") }
+    spot = Spot { id: child, frame: spot.frame.resolve(nodes[child].frame()) }
+  }
+
+  spot
+}
+
+// Lifts a node until it's a child of top, which roughly halves the depth of the nodes on its path.
+fn splay(edit nodes: [Node], id: Id, top: Id) {
+  while nodes[id].parent != top {
+    parent = nodes[id].parent
+    if nodes[parent].parent != top {
+      upper = nodes[parent].frame()
+      is_straight = (side_of(nodes[id].frame()) == side_of(upper)) != upper.is_flipped
+      lift(edit nodes, if is_straight { parent } else { id })
+    }
+
+    lift(edit nodes, id)
+  }
+}
+
+// Puts a node in its parent's place, with the parent as its child. No position or facing changes.
+fn lift(edit nodes: [Node], id: Id) {
+  frame = nodes[id].frame()
+  parent = nodes[id].parent
+  inner = nodes[id].children[side_of(frame.inverse())]
+
+  hang(edit nodes, nodes[parent].parent, id, nodes[parent].frame().resolve(frame))
+  hang(edit nodes, id, parent, frame.inverse())
+  if inner == missing {
+    nodes[parent].children[side_of(frame)] = missing
+  } else {
+    hang(edit nodes, parent, inner, frame.resolve(nodes[inner].frame()))
+  }
+}
