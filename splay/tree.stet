@@ -89,12 +89,37 @@ pub fn Tree.locate(edit self, id: Id) -> Frame {
   anchor_frame.resolve(@nodes[id].frame())
 }
 
+// Starts a walk in order, which takes linear time in all and leaves the tree's shape alone.
+pub fn Tree.first(self) -> Spot? { @after(anchor_spot) }
+
+// Returns the next node in order. The tree mustn't have changed since the spot was found.
+pub fn Tree.after(self, spot: Spot) -> Spot? {
+  position = spot.frame.offset + 1
+  if position == @size { return none }
+  if @nodes[spot.id].children[side_toward(spot, position)] != missing {
+    return descend(@nodes, spot, position)
+  }
+
+  var above = spot
+  while above.frame.offset != position {
+    if above.id == anchor { panic("the next node is below this one or above it") }
+    node = @nodes[above.id]
+    above = Spot { id: node.parent, frame: above.frame.resolve(node.frame().inverse()) }
+  }
+
+  above
+}
+
+// The side of a node on which some other position lies.
+fn side_toward(spot: Spot, position: Int) -> Side {
+  Int((position > spot.frame.offset) != spot.frame.is_flipped)
+}
+
 // Finds a position that's somewhere below top.
 fn descend(nodes: [Node], top: Spot, position: Int) -> Spot {
   var spot = top
   while spot.frame.offset != position {
-    side = Int((position > spot.frame.offset) != spot.frame.is_flipped)
-    child = nodes[spot.id].children[side]
+    child = nodes[spot.id].children[side_toward(spot, position)]
     if child == missing { panic("every position below the size has a node") }
     spot = Spot { id: child, frame: spot.frame.resolve(nodes[child].frame()) }
   }
