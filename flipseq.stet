@@ -22,11 +22,12 @@ pub type Handle<T> { id: Id }
 pub data Item<T> { handle: Handle<T>, position: Int, facing: Facing }
 
 // Why a call was refused. A refused call changes nothing.
-pub type Refusal = full
+pub type Refusal = out_of_range | full
 
 Refusal is Shown {
   fn text(self) -> Text {
     match self {
+      :out_of_range => "a position is outside the sequence, or a range ends before it starts"
       :full => "a sequence can't hold more than {max_size} items"
     }
   }
@@ -81,6 +82,20 @@ pub fn Sequence.position_of(edit self, handle: Handle<T>) -> Int? { @locate(hand
 
 pub fn Sequence.facing_of(edit self, handle: Handle<T>) -> Facing? { @locate(handle)?.facing }
 
+// Reverses the order of a range, and turns each of its items to face the other way.
+pub fn Sequence.reverse(edit self, start: Int, end: Int) fails Refusal {
+  claim if 0 <= start <= end <= old @size() { succeeds } else { fails :out_of_range }
+  claim if fails { identical(self, old self) }
+  claim @has_same_items_as(old self)
+
+  @check_range(start, end)
+  @order.reverse(start, end)
+}
+
+fn Sequence.check_range(self, start: Int, end: Int) {
+  if not 0 <= start <= end <= @size() { fail Refusal.out_of_range }
+}
+
 // Calls visit with each item and its value, from first to last, in linear time. It stops at the
 // first call that fails.
 pub fn Sequence.each<T: Owned, E>(self, visit: fn(Item<T>, T) fails E) fails E {
@@ -111,4 +126,9 @@ fn Sequence.handle_of(self, id: Id) -> Handle<T> { Handle { id } }
 
 fn facing_in(seen: Frame) -> Facing {
   if seen.is_flipped { :backward } else { :forward }
+}
+
+// The two have the same size, and each handle finds the same value in both, or nothing in either.
+pub spec fn Sequence.has_same_items_as(self, other: Sequence<T>) -> Bool {
+  @size() == other.size() and every handle: Handle<T> { identical(@get(handle), other.get(handle)) }
 }

@@ -36,3 +36,35 @@ test "each stops at the first failure" {
     fail Found { position: item.position }
   }) fails Found { position: 1 }
 }
+
+// Spells out a sequence, with a minus sign before each backward item.
+fn spelled(row: Sequence<Char>) -> Text {
+  var text = ""
+  row.each((item, letter) => text.add("{if item.facing == :backward { "-" } else { "" }}{letter}"))
+  text
+}
+
+test "a reversal flips order and facing, and a second one restores both" {
+  var row = letters("abcdef")
+  row.reverse(1, 4)
+  expect spelled(row) == "a-d-c-bef"
+  row.reverse(2, 6)
+  expect spelled(row) == "a-d-f-ebc"
+  row.reverse(2, 6)
+  row.reverse(1, 4)
+  expect spelled(row) == "abcdef"
+}
+
+test "reversing one item turns it around, and reversing none does nothing" {
+  var row = letters("abc")
+  row.reverse(1, 2)
+  row.reverse(3, 3)
+  expect spelled(row) == "a-bc"
+}
+
+test "a range has to be inside the sequence" {
+  (start, end) = each((-1, 2), (0, 4), (2, 1), (4, 4), (Int.min_value(), Int.max_value()))
+  var row = letters("abc")
+  expect row.reverse(start, end) fails :out_of_range
+  expect spelled(row) == "abc"
+}

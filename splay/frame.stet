@@ -33,3 +33,12 @@ pub proof fn lifting_moves_nothing(parent: Frame, child: Frame, inner: Frame) {
   claim parent.resolve(child).resolve(child.inverse()) == parent
   claim parent.resolve(child.resolve(inner)) == parent.resolve(child).resolve(inner)
 }
+
+// The frame that, resolved against any other in start..end, gives its place once that's reversed.
+pub fn mirror(start: Int, end: Int) -> Frame { Frame { offset: start + end - 1, is_flipped: true } }
+
+pub proof fn mirroring_reverses(start: Int, end: Int, item: Frame) {
+  claim mirror(start, end).resolve(item).offset - start == end - 1 - item.offset
+  claim mirror(start, end).resolve(item).is_flipped != item.is_flipped
+  claim mirror(start, end).resolve(mirror(start, end).resolve(item)) == item
+}

@@ -4,7 +4,7 @@
 // A node stores only its frame as its parent sees it. Its position and facing come from resolving
 // the frames on the path down to it, so no walk looks at a sibling or pushes a mark down first.
 // Nothing recurses on the tree's shape, since a splay tree can be one long path.
-import ./frame { Frame }
+import ./frame { Frame, mirror }
 
 // Nodes are numbered from 1.
 pub type Id = u32
@@ -78,15 +78,31 @@ fn hang(edit nodes: [Node], parent: Id, child: Id, frame: Frame) {
 pub fn Tree.at(edit self, position: Int) -> Spot {
   require 0 <= position < @size
 
-  spot = descend(@nodes, anchor_spot, position)
-  splay(edit @nodes, spot.id, anchor)
-  spot
+  raise(edit @nodes, anchor_spot, position)
 }
 
 // Returns a node's position and facing.
 pub fn Tree.locate(edit self, id: Id) -> Frame {
   splay(edit @nodes, id, anchor)
   anchor_frame.resolve(@nodes[id].frame())
+}
+
+// Reverses a range by gathering it into one subtree, and turning that subtree's root around.
+pub fn Tree.reverse(edit self, start: Int, end: Int) {
+  require 0 <= start <= end <= @size
+  claim @size == old @size
+
+  if start == end { return }
+  holder = @gather(start, end)
+  root = child_toward(@nodes, holder, start)
+  @nodes[root.id].set_frame(holder.frame.view_of(mirror(start, end).resolve(root.frame)))
+}
+
+// Splays the range's neighbors to the top, so that the range is exactly one subtree. Returns the
+// node that holds that subtree: the one after the range, or failing that the one before it.
+fn Tree.gather(edit self, start: Int, end: Int) -> Spot {
+  before = if start == 0 { anchor_spot } else { raise(edit @nodes, anchor_spot, start - 1) }
+  if end == @size { before } else { raise(edit @nodes, before, end) }
 }
 
 // Starts a walk in order, which takes linear time in all and leaves the tree's shape alone.
@@ -115,15 +131,24 @@ fn side_toward(spot: Spot, position: Int) -> Side {
   Int((position > spot.frame.offset) != spot.frame.is_flipped)
 }
 
+// Takes one step down toward a position that's somewhere below the spot.
+fn child_toward(nodes: [Node], spot: Spot, position: Int) -> Spot {
+  child = nodes[spot.id].children[side_toward(spot, position)]
+  if child == missing { panic("every position below the size has a node") }
+  Spot { id: child, frame: spot.frame.resolve(nodes[child].frame()) }
+}
+
 // Finds a position that's somewhere below top.
 fn descend(nodes: [Node], top: Spot, position: Int) -> Spot {
   var spot = top
-  while spot.frame.offset != position {
-    child = nodes[spot.id].children[side_toward(spot, position)]
-    if child == missing { panic("every position below the size has a node") }
-    spot = Spot { id: child, frame: spot.frame.resolve(nodes[child].frame()) }
-  }
+  while spot.frame.offset != position { spot = child_toward(nodes, spot, position) }
+  spot
+}
 
+// Finds a position that's somewhere below top, and makes its node a child of top.
+fn raise(edit nodes: [Node], top: Spot, position: Int) -> Spot {
+  spot = descend(nodes, top, position)
+  splay(edit nodes, spot.id, top.id)
   spot
 }
 

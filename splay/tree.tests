@@ -56,3 +56,11 @@ test "lookups find their nodes and keep the order" (picks: List<(u8, u8)>) {
 
   expect tree.checked_order() == order
 }
+
+test "reversals keep the links and offsets sound" (ranges: List<(u8, u8)>) {
+  var tree = Tree.new(12)
+  for (a, b) in ranges {
+    tree.reverse(min(a % 13, b % 13), max(a % 13, b % 13))
+    _ = tree.checked_order()
+  }
+}

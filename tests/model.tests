@@ -1,0 +1,108 @@
+// Compares a Sequence with a plain list, which is written from the spec's words alone.
+import flipseq { Facing, Handle, Item, Sequence }
+import random
+
+// Each item's value is its number: how many items were added before it.
+data Entry { number: Int, facing: Facing }
+
+// The handles are listed by item number.
+type Pair { real: Sequence<Int>, plain: List<Entry>, handles: List<Handle<Int>> }
+
+fn Pair.new(size: Size) -> Pair {
+  real = Sequence.of(List.filled_by(size, number => number))
+  plain = List.filled_by(size, number => Entry { number, facing: :forward })
+  Pair { handles: real.handles(), real, plain }
+}
+
+// A pick is reduced to a position or an item that suits the sequence as it is by then.
+type Step = at(u16) | locate(u16) | reverse(u16, u16)
+
+fn Pair.run(edit self, step: Step) {
+  match step {
+    :at(pick) => @check_at(@gap(pick))
+    :locate(pick) => if not @handles.is_empty() { @check_locate(Int(pick) % @handles.size) }
+    :reverse(a, b) => @reverse(min(@gap(a), @gap(b)), max(@gap(a), @gap(b)))
+  }
+}
+
+fn Pair.gap(self, pick: u16) -> Int { Int(pick) % (@plain.size + 1) }
+
+fn Pair.plain_item(self, position: Int) -> Item<Int>? {
+  entry = try @plain.get(position)
+  Item { handle: @handles[entry.number], position, facing: entry.facing }
+}
+
+fn Pair.plain_position(self, number: Int) -> Int? {
+  @plain.find_where(entry => entry.number == number)
+}
+
+fn Pair.check_at(edit self, position: Int) { expect @real.at(position) == @plain_item(position) }
+
+fn Pair.check_locate(edit self, number: Int) {
+  handle = @handles[number]
+  found = @real.locate(handle)
+  if @plain_position(number) is some(position) {
+    expect found == @plain_item(position)
+    expect @real.at(position) == found and @real.get(handle) == number
+  } else {
+    expect found is none and not @real.has(handle)
+  }
+}
+
+fn Pair.reverse(edit self, start: Int, end: Int) {
+  @real.reverse(start, end)
+  @plain[start..end].reverse()
+  for edit entry in @plain[start..end] {
+    entry.facing = if entry.facing == :forward { :backward } else { :forward }
+  }
+}
+
+// This doesn't reshape the tree, so it can't tidy away a state that the next step would trip on.
+fn Pair.check_all(self) {
+  var seen = 0
+  @real.each((item, number) => {
+    expect item == @plain_item(seen) and number == @plain[seen].number
+    seen += 1
+  })
+
+  expect seen == @plain.size and @real.size() == seen
+}
+
+type SmallSize = Int where 0 <= it <= 12
+
+test "a sequence agrees with a plain list" (size: SmallSize, steps: List<Step>) {
+  var pair = Pair.new(size)
+  for step in steps {
+    pair.run(step)
+    pair.check_all()
+  }
+}
+
+fn random_step(edit rng: random.Rng) -> Step {
+  (a, b) = (u16.wrap(rng.next()), u16.wrap(rng.next()))
+  match rng.below(3) {
+    0 => :at(a)
+    1 => :locate(a)
+    else => :reverse(a, b)
+  }
+}
+
+test "it still agrees after a long run on a deep tree" {
+  var rng = random.new(each(0..4)), pair = Pair.new(each(5, 60, 700))
+  for _ in 0..40 {
+    for _ in 0..100 { pair.run(random_step(edit rng)) }
+    pair.check_all()
+  }
+}
+
+test "reversing any range twice restores order and facing" (size: SmallSize, steps: List<Step>) {
+  var pair = Pair.new(size)
+  for step in steps { pair.run(step) }
+  for end in 0..=pair.plain.size {
+    for start in 0..=end {
+      pair.real.reverse(start, end)
+      pair.real.reverse(start, end)
+      pair.check_all()
+    }
+  }
+}
