@@ -22,12 +22,13 @@ pub type Handle<T> { id: Id }
 pub data Item<T> { handle: Handle<T>, position: Int, facing: Facing }
 
 // Why a call was refused. A refused call changes nothing.
-pub type Refusal = out_of_range | full
+pub type Refusal = out_of_range | inside_moved_range | full
 
 Refusal is Shown {
   fn text(self) -> Text {
     match self {
       :out_of_range => "a position is outside the sequence, or a range ends before it starts"
+      :inside_moved_range => "a range can't be moved to a place inside itself"
       :full => "a sequence can't hold more than {max_size} items"
     }
   }
@@ -90,6 +91,40 @@ pub fn Sequence.reverse(edit self, start: Int, end: Int) fails Refusal {
 
   @check_range(start, end)
   @order.reverse(start, end)
+}
+
+// Moves a range to just before the item that's now at `to`, or to the end if `to` is the size.
+// Returns the position where the range then starts. Facings don't change.
+pub fn Sequence.move(edit self, start: Int, end: Int, to: Int) -> Int fails Refusal {
+  claim if not (0 <= start <= end <= old @size() and 0 <= to <= old @size()) {
+    fails :out_of_range
+  } else if start < to < end {
+    fails :inside_moved_range
+  } else {
+    succeeds
+  }
+
+  claim if fails { identical(self, old self) }
+  claim @has_same_items_as(old self)
+
+  @check_range(start, end)
+  @check_range(to, to)
+  if start < to < end { fail :inside_moved_range }
+  new_start = if to <= start { to } else { to - (end - start) }
+  @order.move(start, end, new_start)
+  new_start
+}
+
+// Moves the first `count` items of a range to its end. A negative count goes the other way, and
+// one that's larger than the range wraps around. Facings don't change.
+pub fn Sequence.rotate(edit self, start: Int, end: Int, count: Int) fails Refusal {
+  claim if 0 <= start <= end <= old @size() { succeeds } else { fails :out_of_range }
+  claim if fails { identical(self, old self) }
+  claim @has_same_items_as(old self)
+
+  @check_range(start, end)
+  if start == end { return }
+  @order.move(start + count.floor_mod(end - start), end, start)
 }
 
 fn Sequence.check_range(self, start: Int, end: Int) {

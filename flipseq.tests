@@ -66,5 +66,39 @@ test "a range has to be inside the sequence" {
   (start, end) = each((-1, 2), (0, 4), (2, 1), (4, 4), (Int.min_value(), Int.max_value()))
   var row = letters("abc")
   expect row.reverse(start, end) fails :out_of_range
+  expect row.rotate(start, end, 1) fails :out_of_range
+  expect row.move(start, end, 0) fails :out_of_range
   expect spelled(row) == "abc"
+}
+
+test "a move's destination is counted before the range is lifted out" {
+  var row = letters("abcdef")
+  row.reverse(1, 3)
+  expect row.move(1, 3, to: 5) == 3 and spelled(row) == "ade-c-bf"
+  expect row.move(3, 6, to: 0) == 0 and spelled(row) == "-c-bfade"
+  expect row.move(0, 1, to: 6) == 5 and spelled(row) == "-bfade-c"
+}
+
+test "a range can be moved to its own edges, but not inside itself or off the ends" {
+  var row = letters("abcdef")
+  expect row.move(1, 4, to: each(1, 4)) == 1
+  expect row.move(1, 4, to: each(2, 3)) fails :inside_moved_range
+  expect row.move(1, 4, to: each(-1, 7)) fails :out_of_range
+  expect spelled(row) == "abcdef"
+}
+
+fn rotated(count: Int) -> Text {
+  var row = letters("<abcde>")
+  row.rotate(1, 6, count)
+  spelled(row)
+}
+
+test rotated {
+  0               => "<abcde>"
+  2               => "<cdeab>"
+  -1              => "<eabcd>"
+  5               => "<abcde>"
+  11              => "<bcdea>"
+  Int.max_value() => "<cdeab>"
+  Int.min_value() => "<cdeab>"
 }

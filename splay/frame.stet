@@ -24,6 +24,8 @@ pub fn Frame.view_of(self, other: Frame) -> Frame {
   }
 }
 
+pub fn Frame.shifted(self, distance: Int) -> Frame { Frame { ..self, offset: @offset + distance } }
+
 // Given a child as its parent sees it, returns the parent as the child sees it.
 pub fn Frame.inverse(self) -> Frame { @view_of(Frame { offset: 0, is_flipped: false }) }
 

@@ -38,6 +38,11 @@ fn Node.set_frame(edit self, frame: Frame) {
   @is_flipped = frame.is_flipped
 }
 
+// Moves a node, and all below it, further from its parent, or nearer if the distance is negative.
+fn Node.stretch(edit self, distance: Int) {
+  @offset = i32(Int(@offset) + if @offset > 0 { distance } else { -distance })
+}
+
 // The side of its parent on which a node with this frame hangs.
 fn side_of(frame: Frame) -> Side { Int(frame.offset > 0) }
 
@@ -96,6 +101,44 @@ pub fn Tree.reverse(edit self, start: Int, end: Int) {
   holder = @gather(start, end)
   root = child_toward(@nodes, holder, start)
   @nodes[root.id].set_frame(holder.frame.view_of(mirror(start, end).resolve(root.frame)))
+}
+
+// Moves a range so that it begins at new_start.
+pub fn Tree.move(edit self, start: Int, end: Int, new_start: Int) {
+  require 0 <= start <= end <= @size, 0 <= new_start <= @size - (end - start)
+  claim @size == old @size
+
+  if start == end or start == new_start { return }
+  piece = @cut(start, end)
+  @paste(new_start, piece)
+}
+
+// A subtree that's out of the tree. Its root's offset counts from its own first node.
+type Piece { root: Spot, size: Size }
+
+fn Tree.cut(edit self, start: Int, end: Int) -> Piece {
+  claim result.size == end - start and @size == old @size - result.size
+
+  holder = @gather(start, end)
+  root = child_toward(@nodes, holder, start)
+  @nodes[holder.id].children[side_toward(holder, start)] = missing
+  if end < @size { @nodes[holder.id].stretch(start - end) }
+  @size -= end - start
+  Piece { root: Spot { ..root, frame: root.frame.shifted(-start) }, size: end - start }
+}
+
+fn Tree.paste(edit self, position: Int, piece: Piece) {
+  claim @size == old @size + piece.size
+
+  var holder = @gather(position, position)
+  if position < @size {
+    @nodes[holder.id].stretch(piece.size)
+    holder.frame = holder.frame.shifted(piece.size)
+  }
+
+  seen = holder.frame.view_of(piece.root.frame.shifted(position))
+  hang(edit @nodes, holder.id, piece.root.id, seen)
+  @size += piece.size
 }
 
 // Splays the range's neighbors to the top, so that the range is exactly one subtree. Returns the

@@ -57,10 +57,17 @@ test "lookups find their nodes and keep the order" (picks: List<(u8, u8)>) {
   expect tree.checked_order() == order
 }
 
-test "reversals keep the links and offsets sound" (ranges: List<(u8, u8)>) {
+test "reversals and moves keep the links and offsets sound" (edits: List<(u8, u8, u8?)>) {
   var tree = Tree.new(12)
-  for (a, b) in ranges {
-    tree.reverse(min(a % 13, b % 13), max(a % 13, b % 13))
+  for (a, b, destination) in edits {
+    start = Int(min(a % 13, b % 13))
+    end = Int(max(a % 13, b % 13))
+    if destination is some(pick) {
+      tree.move(start, end, Int(pick) % (13 - (end - start)))
+    } else {
+      tree.reverse(start, end)
+    }
+
     _ = tree.checked_order()
   }
 }

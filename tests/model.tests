@@ -15,13 +15,15 @@ fn Pair.new(size: Size) -> Pair {
 }
 
 // A pick is reduced to a position or an item that suits the sequence as it is by then.
-type Step = at(u16) | locate(u16) | reverse(u16, u16)
+type Step = at(u16) | locate(u16) | reverse(u16, u16) | move(u16, u16, u16) | rotate(u16, u16, i8)
 
 fn Pair.run(edit self, step: Step) {
   match step {
     :at(pick) => @check_at(@gap(pick))
     :locate(pick) => if not @handles.is_empty() { @check_locate(Int(pick) % @handles.size) }
     :reverse(a, b) => @reverse(min(@gap(a), @gap(b)), max(@gap(a), @gap(b)))
+    :move(a, b, to) => @move(min(@gap(a), @gap(b)), max(@gap(a), @gap(b)), @gap(to))
+    :rotate(a, b, count) => @rotate(min(@gap(a), @gap(b)), max(@gap(a), @gap(b)), count)
   }
 }
 
@@ -57,6 +59,32 @@ fn Pair.reverse(edit self, start: Int, end: Int) {
   }
 }
 
+fn Pair.move(edit self, start: Int, end: Int, to: Int) {
+  if start < to < end {
+    expect @real.move(start, end, to) fails :inside_moved_range
+    return
+  }
+
+  var before = List<Entry>(), after = List<Entry>()
+  for position, entry in @plain {
+    if start <= position < end { continue }
+    if position < to { before.push(entry) } else { after.push(entry) }
+  }
+
+  expect @real.move(start, end, to) == before.size
+  @plain = before + @plain[start..end] + after
+}
+
+fn Pair.rotate(edit self, start: Int, end: Int, count: Int) {
+  @real.rotate(start, end, count)
+  if start == end { return }
+  for _ in 0..count.abs() {
+    (from, to) = if count > 0 { (start, end - 1) } else { (end - 1, start) }
+    entry = @plain.remove(from)
+    @plain.insert(to, entry)
+  }
+}
+
 // This doesn't reshape the tree, so it can't tidy away a state that the next step would trip on.
 fn Pair.check_all(self) {
   var seen = 0
@@ -79,10 +107,12 @@ test "a sequence agrees with a plain list" (size: SmallSize, steps: List<Step>) 
 }
 
 fn random_step(edit rng: random.Rng) -> Step {
-  (a, b) = (u16.wrap(rng.next()), u16.wrap(rng.next()))
-  match rng.below(3) {
+  (a, b, c) = (u16.wrap(rng.next()), u16.wrap(rng.next()), u16.wrap(rng.next()))
+  match rng.below(5) {
     0 => :at(a)
     1 => :locate(a)
+    2 => :move(a, b, c)
+    3 => :rotate(a, b, i8.wrap(c))
     else => :reverse(a, b)
   }
 }
