@@ -6,17 +6,19 @@
 // see.
 pub module
 
+import ./slots { Slots }
 import ./splay/frame { Frame }
-import ./splay/tree { Id, Tree }
+import ./splay/tree { Tree }
 
 // The most items that a sequence can hold, which is 2^31 - 1.
 pub const max_size = tree.max_size
 
 pub type Facing = forward | backward
 
-// Refers to an item, wherever it goes. It's good for the sequence that it came from and for later
-// copies of that. Nothing ties it to them, so in any other sequence it may find an unrelated item.
-pub type Handle<T> { id: Id }
+// Refers to an item, wherever it goes, and to nothing once it's removed. It's good for the sequence
+// that it came from and for later copies of that. Nothing ties it to them, so in any other sequence
+// it may find an unrelated item.
+pub type Handle<T> = slots.Handle<T>
 
 // An item, and where it was when you asked.
 pub data Item<T> { handle: Handle<T>, position: Int, facing: Facing }
@@ -34,13 +36,12 @@ Refusal is Shown {
   }
 }
 
-// The value of node n is at n - 1.
-pub type Sequence<T: Owned> { order: Tree, slots: List<T> }
+pub type Sequence<T: Owned> { order: Tree, store: Slots<T> }
 
 pub fn Sequence.new() -> Sequence<T> {
   claim result.size() == 0
 
-  Sequence { order: Tree.new(0), slots: [] }
+  Sequence { order: Tree.new(0), store: Slots.of([]) }
 }
 
 // Returns a sequence of these values, all facing forward. It takes linear time.
@@ -49,7 +50,7 @@ pub fn Sequence.of(take values: List<T>) -> Sequence<T> fails Refusal {
   claim if succeeds { result.size() == old values.size }
 
   if values.size > max_size { fail :full }
-  Sequence { order: Tree.new(values.size), slots: values }
+  Sequence { order: Tree.new(values.size), store: Slots.of(values) }
 }
 
 pub fn Sequence.size(self) -> Size { @order.size }
@@ -57,7 +58,7 @@ pub fn Sequence.size(self) -> Size { @order.size }
 pub fn Sequence.is_empty(self) -> Bool { @size() == 0 }
 
 // Returns an item's value, which you can change in place. It takes constant time.
-pub fn Sequence.get(self, handle: Handle<T>) -> edit T? { @slots.get(Int(handle.id) - 1) }
+pub fn Sequence.get(self, handle: Handle<T>) -> edit T? { @store.get(handle) }
 
 pub fn Sequence.has(self, handle: Handle<T>) -> Bool { @get(handle) is not none }
 
@@ -67,10 +68,10 @@ pub fn Sequence.at(edit self, position: Int) -> Item<T>? {
 
   if not 0 <= position < @size() { return none }
   spot = @order.at(position)
-  Item { handle: @handle_of(spot.id), position, facing: facing_in(spot.frame) }
+  Item { handle: @store.handle_of(spot.id), position, facing: facing_in(spot.frame) }
 }
 
-// Returns an item's position and facing, or none if it isn't in the sequence.
+// Returns an item's position and facing, or none if it has been removed.
 pub fn Sequence.locate(edit self, handle: Handle<T>) -> Item<T>? {
   claim (result is not none) == (old self).has(handle)
 
@@ -82,6 +83,42 @@ pub fn Sequence.locate(edit self, handle: Handle<T>) -> Item<T>? {
 pub fn Sequence.position_of(edit self, handle: Handle<T>) -> Int? { @locate(handle)?.position }
 
 pub fn Sequence.facing_of(edit self, handle: Handle<T>) -> Facing? { @locate(handle)?.facing }
+
+// Adds an item just before the one that's now at a position, or at the end if that's the size.
+pub fn Sequence.insert(
+  edit self,
+  position: Int,
+  take value: T,
+  facing: Facing = :forward,
+) -> Handle<T> fails Refusal {
+  claim if fails { identical(self, old self) } else { @size() == old @size() + 1 }
+  claim if succeeds { identical(@get(result), some(old value)) }
+
+  @check_range(position, position)
+  if @store.is_full() { fail :full }
+  handle = @store.add(value)
+  @order.insert(position, handle.id, is_flipped: facing == :backward)
+  handle
+}
+
+// Adds an item at the end.
+pub fn Sequence.push(edit self, take value: T, facing: Facing = :forward) -> Handle<T>
+    fails Refusal {
+  @insert(@size(), value, facing)
+}
+
+// Takes an item out and returns its value, or returns none if it had already been removed.
+pub fn Sequence.remove(edit self, handle: Handle<T>) -> T? {
+  claim identical(result, (old self).get(handle)) and not @has(handle)
+  claim @size() == old @size() - Int(result is not none)
+  claim every other: Handle<T> {
+    other == handle or identical(@get(other), (old self).get(other))
+  }
+
+  value = try @store.remove(handle)
+  @order.remove(handle.id)
+  value
+}
 
 // Reverses the order of a range, and turns each of its items to face the other way.
 pub fn Sequence.reverse(edit self, start: Int, end: Int) fails Refusal {
@@ -136,7 +173,7 @@ fn Sequence.check_range(self, start: Int, end: Int) {
 pub fn Sequence.each<T: Owned, E>(self, visit: fn(Item<T>, T) fails E) fails E {
   var spot = @order.first()
   while spot is some(current) {
-    handle = @handle_of(current.id)
+    handle = @store.handle_of(current.id)
     item = Item { handle, position: current.frame.offset, facing: facing_in(current.frame) }
     visit(item, @get(handle) else panic("every node in the tree has a value"))
     spot = @order.after(current)
@@ -156,8 +193,6 @@ pub fn Sequence.values<T: Owned + Copy>(self) -> List<T> {
   @each((_, value) => values.push(value))
   values
 }
-
-fn Sequence.handle_of(self, id: Id) -> Handle<T> { Handle { id } }
 
 fn facing_in(seen: Frame) -> Facing {
   if seen.is_flipped { :backward } else { :forward }

@@ -102,3 +102,32 @@ test rotated {
   Int.max_value() => "<cdeab>"
   Int.min_value() => "<cdeab>"
 }
+
+test "items can be added anywhere, facing either way" {
+  var row = Sequence<Char>.new()
+  _ = row.push('b')
+  _ = row.insert(0, 'a', :backward)
+  _ = row.push('d', :backward)
+  row.reverse(0, 3)
+  c = row.insert(1, 'c')
+  expect spelled(row) == "dc-ba" and row.position_of(c) == 1
+  expect row.insert(each(-1, 5), 'x') fails :out_of_range
+  expect spelled(row) == "dc-ba"
+}
+
+test "a removed item's handle finds nothing, even once its memory is reused" {
+  var row = letters("abc")
+  b = row.handles()[1]
+  expect row.remove(b) == 'b'
+  _ = row.insert(1, 'x')
+  expect not row.has(b) and row.locate(b) is none and row.remove(b) is none
+  expect spelled(row) == "axc"
+}
+
+test "a copy takes the same handles, and then goes its own way" {
+  var row = letters("abc")
+  a = row.handles()[0]
+  var saved = copy row
+  row.reverse(0, 3)
+  expect row.position_of(a) == 2 and saved.position_of(a) == 0
+}

@@ -113,6 +113,23 @@ pub fn Tree.move(edit self, start: Int, end: Int, new_start: Int) {
   @paste(new_start, piece)
 }
 
+// Puts a node at a position. Its number is one that was removed, or the lowest that's never been
+// used.
+pub fn Tree.insert(edit self, position: Int, id: Id, is_flipped: Bool) {
+  require 0 <= position <= @size, @size < max_size
+  claim @size == old @size + 1
+
+  if id == @nodes.size { @nodes.push(Node {}) } else { @nodes[id] = Node {} }
+  @paste(position, Piece { root: Spot { id, frame: Frame { offset: 0, is_flipped } }, size: 1 })
+}
+
+pub fn Tree.remove(edit self, id: Id) {
+  claim @size == old @size - 1
+
+  position = @locate(id).offset
+  _ = @cut(position, position + 1)
+}
+
 // A subtree that's out of the tree. Its root's offset counts from its own first node.
 type Piece { root: Spot, size: Size }
 

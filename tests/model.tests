@@ -15,7 +15,14 @@ fn Pair.new(size: Size) -> Pair {
 }
 
 // A pick is reduced to a position or an item that suits the sequence as it is by then.
-type Step = at(u16) | locate(u16) | reverse(u16, u16) | move(u16, u16, u16) | rotate(u16, u16, i8)
+type Step =
+  | at(u16)
+  | locate(u16)
+  | reverse(u16, u16)
+  | move(u16, u16, u16)
+  | rotate(u16, u16, i8)
+  | insert(u16, Facing)
+  | remove(u16)
 
 fn Pair.run(edit self, step: Step) {
   match step {
@@ -24,6 +31,8 @@ fn Pair.run(edit self, step: Step) {
     :reverse(a, b) => @reverse(min(@gap(a), @gap(b)), max(@gap(a), @gap(b)))
     :move(a, b, to) => @move(min(@gap(a), @gap(b)), max(@gap(a), @gap(b)), @gap(to))
     :rotate(a, b, count) => @rotate(min(@gap(a), @gap(b)), max(@gap(a), @gap(b)), count)
+    :insert(pick, facing) => @insert(@gap(pick), facing)
+    :remove(pick) => if not @handles.is_empty() { @remove(Int(pick) % @handles.size) }
   }
 }
 
@@ -85,6 +94,19 @@ fn Pair.rotate(edit self, start: Int, end: Int, count: Int) {
   }
 }
 
+fn Pair.insert(edit self, position: Int, facing: Facing) {
+  number = @handles.size
+  handle = @real.insert(position, number, facing)
+  expect not @handles.has(handle)
+  @handles.push(handle)
+  @plain.insert(position, Entry { number, facing })
+}
+
+fn Pair.remove(edit self, number: Int) {
+  expect @real.remove(@handles[number]) == @plain_position(number).map(_ => number)
+  @plain.retain(entry => entry.number != number)
+}
+
 // This doesn't reshape the tree, so it can't tidy away a state that the next step would trip on.
 fn Pair.check_all(self) {
   var seen = 0
@@ -108,11 +130,13 @@ test "a sequence agrees with a plain list" (size: SmallSize, steps: List<Step>) 
 
 fn random_step(edit rng: random.Rng) -> Step {
   (a, b, c) = (u16.wrap(rng.next()), u16.wrap(rng.next()), u16.wrap(rng.next()))
-  match rng.below(5) {
+  match rng.below(7) {
     0 => :at(a)
     1 => :locate(a)
     2 => :move(a, b, c)
     3 => :rotate(a, b, i8.wrap(c))
+    4 => :insert(a, if b % 2 == 0 { :forward } else { :backward })
+    5 => :remove(a)
     else => :reverse(a, b)
   }
 }

@@ -1,0 +1,49 @@
+// Keeps each item's value under its node's number, and tells live handles from stale ones.
+import ./splay/tree { Id, max_size }
+
+pub type Handle<T> { internal readonly id: Id, reuses: u32 }
+
+// `reuses` counts the values that have left the slot. A slot whose count is full stays empty for
+// good, as starting again at 0 would bring its first handle back to life.
+type Slot<T: Owned> { reuses: u32, value: T? }
+
+// Node n's slot is at n - 1.
+pub type Slots<T: Owned> { slots: List<Slot<T>>, free: List<Id> }
+
+// Stores the values under the numbers 1, 2, 3 and so on.
+pub fn Slots.of(take values: List<T>) -> Slots<T> {
+  var slots = List<Slot<T>>()
+  slots.reserve(values.size)
+  for value in take values { slots.push(Slot { reuses: 0, value }) }
+  Slots { slots, free: [] }
+}
+
+pub fn Slots.get(self, handle: Handle<T>) -> edit T? {
+  edit slot = try @slots.get(Int(handle.id) - 1)
+  if slot.reuses != handle.reuses { return none }
+  try slot.value
+}
+
+pub fn Slots.handle_of(self, id: Id) -> Handle<T> { Handle { id, reuses: @slots[id - 1].reuses } }
+
+pub fn Slots.is_full(self) -> Bool { @free.is_empty() and @slots.size >= max_size }
+
+pub fn Slots.add(edit self, take value: T) -> Handle<T> {
+  require not @is_full()
+
+  if @free.pop() is some(id) {
+    @slots[id - 1].value = value
+    return @handle_of(id)
+  }
+
+  @slots.push(Slot { reuses: 0, value })
+  @handle_of(Id(@slots.size))
+}
+
+pub fn Slots.remove(edit self, handle: Handle<T>) -> T? {
+  if @get(handle) is none { return none }
+  edit slot = @slots[handle.id - 1]
+  slot.reuses += 1
+  if slot.reuses < u32.max_value() { @free.push(handle.id) }
+  slot.value.take()
+}
