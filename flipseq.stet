@@ -24,13 +24,14 @@ pub type Handle<T> = slots.Handle<T>
 pub data Item<T> { handle: Handle<T>, position: Int, facing: Facing }
 
 // Why a call was refused. A refused call changes nothing.
-pub type Refusal = out_of_range | inside_moved_range | full
+pub type Refusal = out_of_range | inside_moved_range | no_such_item | full
 
 Refusal is Shown {
   fn text(self) -> Text {
     match self {
       :out_of_range => "a position is outside the sequence, or a range ends before it starts"
       :inside_moved_range => "a range can't be moved to a place inside itself"
+      :no_such_item => "a handle's item isn't in the sequence"
       :full => "a sequence can't hold more than {max_size} items"
     }
   }
@@ -83,6 +84,30 @@ pub fn Sequence.locate(edit self, handle: Handle<T>) -> Item<T>? {
 pub fn Sequence.position_of(edit self, handle: Handle<T>) -> Int? { @locate(handle)?.position }
 
 pub fn Sequence.facing_of(edit self, handle: Handle<T>) -> Facing? { @locate(handle)?.facing }
+
+// Whether an item lies strictly between two others, which may be given in either order.
+pub fn Sequence.is_between(edit self, item: Handle<T>, a: Handle<T>, b: Handle<T>) -> Bool
+    fails Refusal {
+  claim if [item, a, b].all(each => (old self).has(each)) { succeeds } else { fails :no_such_item }
+
+  (at, from, to) = @positions_of(item, a, b)
+  min(from, to) < at < max(from, to)
+}
+
+// Whether you pass an item on the way from a to b, going toward the end and then around from the
+// front, as on a closed route. You pass neither a nor b, and nothing at all if they're the same.
+pub fn Sequence.is_on_the_way(edit self, item: Handle<T>, a: Handle<T>, b: Handle<T>) -> Bool
+    fails Refusal {
+  claim if [item, a, b].all(each => (old self).has(each)) { succeeds } else { fails :no_such_item }
+
+  (at, from, to) = @positions_of(item, a, b)
+  if from <= to { from < at < to } else { from < at or at < to }
+}
+
+fn Sequence.positions_of(edit self, a: Handle<T>, b: Handle<T>, c: Handle<T>) -> (Int, Int, Int) {
+  if not (@has(a) and @has(b) and @has(c)) { fail Refusal.no_such_item }
+  (@order.locate(a.id).offset, @order.locate(b.id).offset, @order.locate(c.id).offset)
+}
 
 // Adds an item just before the one that's now at a position, or at the end if that's the size.
 pub fn Sequence.insert(

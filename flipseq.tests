@@ -131,3 +131,19 @@ test "a copy takes the same handles, and then goes its own way" {
   row.reverse(0, 3)
   expect row.position_of(a) == 2 and saved.position_of(a) == 0
 }
+
+test "between is strict and has no direction, but the way around a loop has one" {
+  var row = letters("abcd")
+  [a, b, c, d] = row.handles() else panic("there are four letters")
+  expect row.is_between(b, a, c) and row.is_between(b, c, a)
+  expect not row.is_between(d, a, c) and not row.is_between(a, a, c) and not row.is_between(b, a, a)
+  expect row.is_on_the_way(b, a, c) and not row.is_on_the_way(b, c, a)
+  expect row.is_on_the_way(d, c, a) and not row.is_on_the_way(b, a, a)
+
+  row.reverse(1, 4)
+  expect row.is_between(d, a, c) and not row.is_between(b, a, c)
+
+  _ = row.remove(d)
+  expect row.is_between(d, a, c) fails :no_such_item
+  expect row.is_on_the_way(a, c, d) fails :no_such_item
+}

@@ -18,6 +18,7 @@ fn Pair.new(size: Size) -> Pair {
 type Step =
   | at(u16)
   | locate(u16)
+  | compare(u16, u16, u16)
   | reverse(u16, u16)
   | move(u16, u16, u16)
   | rotate(u16, u16, i8)
@@ -28,6 +29,9 @@ fn Pair.run(edit self, step: Step) {
   match step {
     :at(pick) => @check_at(@gap(pick))
     :locate(pick) => if not @handles.is_empty() { @check_locate(Int(pick) % @handles.size) }
+    :compare(item, a, b) => if not @handles.is_empty() {
+      @check_between(Int(item) % @handles.size, Int(a) % @handles.size, Int(b) % @handles.size)
+    }
     :reverse(a, b) => @reverse(min(@gap(a), @gap(b)), max(@gap(a), @gap(b)))
     :move(a, b, to) => @move(min(@gap(a), @gap(b)), max(@gap(a), @gap(b)), @gap(to))
     :rotate(a, b, count) => @rotate(min(@gap(a), @gap(b)), max(@gap(a), @gap(b)), count)
@@ -58,6 +62,26 @@ fn Pair.check_locate(edit self, number: Int) {
   } else {
     expect found is none and not @real.has(handle)
   }
+}
+
+fn Pair.check_between(edit self, item: Int, a: Int, b: Int) {
+  (x, y, z) = (@handles[item], @handles[a], @handles[b])
+  if [item, a, b].any(number => @plain_position(number) is none) {
+    expect @real.is_between(x, y, z) fails :no_such_item
+    expect @real.is_on_the_way(x, y, z) fails :no_such_item
+    return
+  }
+
+  met = @plain.map(entry => entry.number).filter(number => [item, a, b].has(number))
+  expect @real.is_between(x, y, z) == (met.size == 3 and met[1] == item)
+
+  var passed = List<Int>(), position = @plain_position(a) else panic("it was just found")
+  while @plain[position].number != b {
+    passed.push(@plain[position].number)
+    position = (position + 1) % @plain.size
+  }
+
+  expect @real.is_on_the_way(x, y, z) == (item != a and passed.has(item))
 }
 
 fn Pair.reverse(edit self, start: Int, end: Int) {
@@ -130,13 +154,14 @@ test "a sequence agrees with a plain list" (size: SmallSize, steps: List<Step>) 
 
 fn random_step(edit rng: random.Rng) -> Step {
   (a, b, c) = (u16.wrap(rng.next()), u16.wrap(rng.next()), u16.wrap(rng.next()))
-  match rng.below(7) {
+  match rng.below(8) {
     0 => :at(a)
     1 => :locate(a)
     2 => :move(a, b, c)
     3 => :rotate(a, b, i8.wrap(c))
     4 => :insert(a, if b % 2 == 0 { :forward } else { :backward })
     5 => :remove(a)
+    6 => :compare(a, b, c)
     else => :reverse(a, b)
   }
 }
