@@ -65,6 +65,8 @@ pub fn Tree.new(size: Size) -> Tree {
 
 // Hangs the nodes low..high below a parent. Each call halves the range, so it goes 32 deep at most.
 fn hang_balanced(edit nodes: [Node], parent: Id, low: Int, high: Int) {
+  claim terminates
+
   if low >= high { return }
   middle = (low + high) / 2
   hang(edit nodes, parent, Id(middle), Frame { offset: middle - Int(parent), is_flipped: false })
