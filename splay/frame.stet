@@ -5,6 +5,9 @@
 
 pub data Frame { offset: Int, is_flipped: Bool }
 
+// Any frame, as it sees itself.
+pub const origin = Frame { offset: 0, is_flipped: false }
+
 // Takes a frame as this one sees it, and returns it as whoever sees this one does.
 pub fn Frame.resolve(self, inner: Frame) -> Frame {
   Frame {
@@ -27,7 +30,7 @@ pub fn Frame.view_of(self, other: Frame) -> Frame {
 pub fn Frame.shifted(self, distance: Int) -> Frame { Frame { ..self, offset: @offset + distance } }
 
 // Given a child as its parent sees it, returns the parent as the child sees it.
-pub fn Frame.inverse(self) -> Frame { @view_of(Frame { offset: 0, is_flipped: false }) }
+pub fn Frame.inverse(self) -> Frame { @view_of(origin) }
 
 // When a child is lifted above its parent, these are the three frames that are rewritten. The
 // parent, and the subtree that changes hands, stay where they were and face as they did.

@@ -4,7 +4,7 @@
 // A node stores only its frame as its parent sees it. Its position and facing come from resolving
 // the frames on the path down to it, so no walk looks at a sibling or pushes a mark down first.
 // Nothing recurses on the tree's shape, since a splay tree can be one long path.
-import ./frame { Frame, mirror }
+import ./frame { Frame, mirror, origin }
 
 // Nodes are numbered from 1.
 pub type Id = u32
@@ -85,13 +85,34 @@ fn hang(edit nodes: [Node], parent: Id, child: Id, frame: Frame) {
 pub fn Tree.at(edit self, position: Int) -> Spot {
   require 0 <= position < @size
 
-  raise(edit @nodes, anchor_spot, position)
+  var spot = anchor_spot, depth = 0
+  while spot.frame.offset != position {
+    spot = child_toward(@nodes, spot, position)
+    depth += 1
+  }
+
+  @splay_if_deep(position, depth)
+  spot
 }
 
 // Returns a node's position and facing.
 pub fn Tree.locate(edit self, id: Id) -> Frame {
-  splay(edit @nodes, id, anchor)
-  anchor_frame.resolve(@nodes[id].frame())
+  var seen = origin, current = id, depth = 0
+  while current != anchor {
+    seen = @nodes[current].frame().resolve(seen)
+    current = @nodes[current].parent
+    depth += 1
+  }
+
+  found = anchor_frame.resolve(seen)
+  @splay_if_deep(found.offset, depth)
+  found
+}
+
+// A shallow lookup has cost only logarithmic time, so it needn't pay for itself with a splay, which
+// takes several times as long as the lookup did.
+fn Tree.splay_if_deep(edit self, position: Int, depth: Int) {
+  if depth > 2 * Int(u64(@size).bit_width()) { _ = raise(edit @nodes, anchor_spot, position) }
 }
 
 // Reverses a range by gathering it into one subtree, and turning that subtree's root around.

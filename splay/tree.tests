@@ -71,3 +71,54 @@ test "reversals and moves keep the links and offsets sound" (edits: List<(u8, u8
     _ = tree.checked_order()
   }
 }
+
+// A call's work is proportional to the depth of the nodes that it goes to.
+fn Tree.depth_at(self, position: Int) -> Int {
+  @depth_of(descend(@nodes, anchor_spot, position).id)
+}
+
+type Order = rising | falling | alternating | scattered
+type Call = at | locate | reverse | move | replace
+
+test "calls go logarithmically deep on average, even from one long path" {
+  size = 1024
+  var tree = Tree.new(0), depths = List<Int>()
+  for position in 0..size {
+    tree.insert(position, Id(position + 1), is_flipped: position % 3 == 0)
+  }
+
+  expect tree.depth_at(0) >= size - 1
+
+  (order, call) = (each(Order.all), each(Call.all))
+  for turn in 0..2 * size {
+    step = turn % size
+    position = match order {
+      :rising => step
+      :falling => size - 1 - step
+      :alternating => if step % 2 == 0 { step / 2 } else { size - 1 - step / 2 }
+      :scattered => step * 397 % size
+    }
+
+    // A lookup goes to its node, and an edit goes to the neighbors of its range.
+    end = if call == :reverse { min(position + 100, size) } else { position + 1 }
+    visited: List<Int> = if call is :at | :locate { [position] } else { [position - 1, end] }
+    for each_position in visited {
+      if 0 <= each_position < size { depths.push(tree.depth_at(each_position)) }
+    }
+
+    id = descend(tree.nodes, anchor_spot, position).id
+    match call {
+      :at => _ = tree.at(position)
+      :locate => _ = tree.locate(id)
+      :reverse => tree.reverse(position, end)
+      :move => tree.move(position, end, size / 2)
+      :replace => {
+        tree.remove(id)
+        tree.insert(position, id, is_flipped: false)
+      }
+    }
+  }
+
+  // A splay tree promises 3 * log2(size) + 1. One that didn't fold its paths would average 500.
+  expect depths.sum() <= depths.size * 31
+}
