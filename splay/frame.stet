@@ -32,11 +32,9 @@ pub fn Frame.shifted(self, distance: Int) -> Frame { Frame { ..self, offset: @of
 // Given a child as its parent sees it, returns the parent as the child sees it.
 pub fn Frame.inverse(self) -> Frame { @view_of(origin) }
 
-// When a child is lifted above its parent, these are the three frames that are rewritten. The
-// parent, and the subtree that changes hands, stay where they were and face as they did.
-pub proof fn lifting_moves_nothing(parent: Frame, child: Frame, inner: Frame) {
-  claim parent.resolve(child).resolve(child.inverse()) == parent
-  claim parent.resolve(child.resolve(inner)) == parent.resolve(child).resolve(inner)
+// A path gives the same frame whether it's resolved from the top down or from the bottom up.
+pub proof fn resolving_is_associative(a: Frame, b: Frame, c: Frame) {
+  claim a.resolve(b.resolve(c)) == a.resolve(b).resolve(c)
 }
 
 // The frame that, resolved against any other in start..end, gives its place once that's reversed.

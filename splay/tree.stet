@@ -43,13 +43,43 @@ fn Node.stretch(edit self, distance: Int) {
   @offset = i32(Int(@offset) + if @offset > 0 { distance } else { -distance })
 }
 
-// The side of its parent on which a node with this frame hangs.
-fn side_of(frame: Frame) -> Side { Int(frame.offset > 0) }
-
 // A node, and its frame as the user sees it: the offset is its position.
 pub data Spot { id: Id, frame: Frame }
 
 const anchor_spot = Spot { id: anchor, frame: anchor_frame }
+
+// One of the two places where a node can have a child.
+data Hook { spot: Spot, side: Side }
+
+// The side of a node on which some other position lies.
+fn side_toward(spot: Spot, position: Int) -> Side {
+  Int((position > spot.frame.offset) != spot.frame.is_flipped)
+}
+
+fn hook_toward(spot: Spot, position: Int) -> Hook {
+  Hook { spot, side: side_toward(spot, position) }
+}
+
+// The child may be missing, and then its frame means nothing.
+inline fn child_on(nodes: [Node], hook: Hook) -> Spot {
+  id = nodes[hook.spot.id].children[hook.side]
+  Spot { id, frame: hook.spot.frame.resolve(nodes[id].frame()) }
+}
+
+// Takes one step down toward a position that's somewhere below the spot.
+inline fn child_toward(nodes: [Node], spot: Spot, position: Int) -> Spot {
+  child = child_on(nodes, hook_toward(spot, position))
+  if child.id == missing { panic("every position below the size has a node") }
+  child
+}
+
+// Links a child, which may be missing, so that it has the position and facing that its spot says.
+inline fn hang(edit nodes: [Node], hook: Hook, child: Spot) {
+  nodes[hook.spot.id].children[hook.side] = child.id
+  if child.id == missing { return }
+  nodes[child.id].parent = hook.spot.id
+  nodes[child.id].set_frame(hook.spot.frame.view_of(child.frame))
+}
 
 pub type Tree { nodes: List<Node>, pub readonly size: Size }
 
@@ -59,26 +89,20 @@ pub fn Tree.new(size: Size) -> Tree {
   claim result.size == size
 
   var nodes = List.filled(size + 1, Node {})
-  hang_balanced(edit nodes, anchor, 1, size + 1)
+  hang_balanced(edit nodes, anchor_spot, 0, size)
   Tree { nodes, size }
 }
 
-// Hangs the nodes low..high below a parent. Each call halves the range, so it goes 32 deep at most.
-fn hang_balanced(edit nodes: [Node], parent: Id, low: Int, high: Int) {
+// Hangs the nodes for a range of positions below a parent. Each call halves the range.
+fn hang_balanced(edit nodes: [Node], parent: Spot, low: Int, high: Int) {
   claim terminates
 
   if low >= high { return }
   middle = (low + high) / 2
-  hang(edit nodes, parent, Id(middle), Frame { offset: middle - Int(parent), is_flipped: false })
-  hang_balanced(edit nodes, Id(middle), low, middle)
-  hang_balanced(edit nodes, Id(middle), middle + 1, high)
-}
-
-// Makes a node the child of a parent, which sees it at the given frame.
-fn hang(edit nodes: [Node], parent: Id, child: Id, frame: Frame) {
-  nodes[parent].children[side_of(frame)] = child
-  nodes[child].parent = parent
-  nodes[child].set_frame(frame)
+  spot = Spot { id: Id(middle + 1), frame: origin.shifted(middle) }
+  hang(edit nodes, hook_toward(parent, middle), spot)
+  hang_balanced(edit nodes, spot, low, middle)
+  hang_balanced(edit nodes, spot, middle + 1, high)
 }
 
 // Returns the node at a position.
@@ -112,7 +136,7 @@ pub fn Tree.locate(edit self, id: Id) -> Frame {
 // A shallow lookup has cost only logarithmic time, so it needn't pay for itself with a splay, which
 // takes several times as long as the lookup did.
 fn Tree.splay_if_deep(edit self, position: Int, depth: Int) {
-  if depth > 2 * Int(u64(@size).bit_width()) { _ = raise(edit @nodes, anchor_spot, position) }
+  if depth > 2 * Int(u64(@size).bit_width()) { _ = splay(edit @nodes, anchor_spot, position) }
 }
 
 // Reverses a range by gathering it into one subtree, and turning that subtree's root around.
@@ -123,7 +147,8 @@ pub fn Tree.reverse(edit self, start: Int, end: Int) {
   if start == end { return }
   holder = @gather(start, end)
   root = child_toward(@nodes, holder, start)
-  @nodes[root.id].set_frame(holder.frame.view_of(mirror(start, end).resolve(root.frame)))
+  turned = Spot { ..root, frame: mirror(start, end).resolve(root.frame) }
+  hang(edit @nodes, hook_toward(holder, start), turned)
 }
 
 // Moves a range so that it begins at new_start.
@@ -176,16 +201,16 @@ fn Tree.paste(edit self, position: Int, piece: Piece) {
     holder.frame = holder.frame.shifted(piece.size)
   }
 
-  seen = holder.frame.view_of(piece.root.frame.shifted(position))
-  hang(edit @nodes, holder.id, piece.root.id, seen)
+  root = Spot { ..piece.root, frame: piece.root.frame.shifted(position) }
+  hang(edit @nodes, hook_toward(holder, position), root)
   @size += piece.size
 }
 
 // Splays the range's neighbors to the top, so that the range is exactly one subtree. Returns the
 // node that holds that subtree: the one after the range, or failing that the one before it.
 fn Tree.gather(edit self, start: Int, end: Int) -> Spot {
-  before = if start == 0 { anchor_spot } else { raise(edit @nodes, anchor_spot, start - 1) }
-  if end == @size { before } else { raise(edit @nodes, before, end) }
+  before = if start == 0 { anchor_spot } else { splay(edit @nodes, anchor_spot, start - 1) }
+  if end == @size { before } else { splay(edit @nodes, before, end) }
 }
 
 // Starts a walk in order, which takes linear time in all and leaves the tree's shape alone.
@@ -209,18 +234,6 @@ pub fn Tree.after(self, spot: Spot) -> Spot? {
   above
 }
 
-// The side of a node on which some other position lies.
-fn side_toward(spot: Spot, position: Int) -> Side {
-  Int((position > spot.frame.offset) != spot.frame.is_flipped)
-}
-
-// Takes one step down toward a position that's somewhere below the spot.
-fn child_toward(nodes: [Node], spot: Spot, position: Int) -> Spot {
-  child = nodes[spot.id].children[side_toward(spot, position)]
-  if child == missing { panic("every position below the size has a node") }
-  Spot { id: child, frame: spot.frame.resolve(nodes[child].frame()) }
-}
-
 // Finds a position that's somewhere below top.
 fn descend(nodes: [Node], top: Spot, position: Int) -> Spot {
   var spot = top
@@ -228,38 +241,43 @@ fn descend(nodes: [Node], top: Spot, position: Int) -> Spot {
   spot
 }
 
-// Finds a position that's somewhere below top, and makes its node a child of top.
-fn raise(edit nodes: [Node], top: Spot, position: Int) -> Spot {
-  spot = descend(nodes, top, position)
-  splay(edit nodes, spot.id, top.id)
-  spot
-}
+// Makes the node at a position a child of top, which it's somewhere below. No position or facing
+// changes, and the nodes on the way end up about half as deep.
+//
+// This is the top-down splay, which takes one pass. The nodes that it passes are strung onto two
+// chains, one on each side of the position, and those become the found node's subtrees.
+fn splay(edit nodes: [Node], top: Spot, position: Int) -> Spot {
+  var current = child_toward(nodes, top, position)
+  if current.frame.offset == position { return current }
 
-// Lifts a node until it's a child of top, which roughly halves the depth of the nodes on its path.
-fn splay(edit nodes: [Node], id: Id, top: Id) {
-  while nodes[id].parent != top {
-    parent = nodes[id].parent
-    if nodes[parent].parent != top {
-      upper = nodes[parent].frame()
-      is_straight = (side_of(nodes[id].frame()) == side_of(upper)) != upper.is_flipped
-      lift(edit nodes, if is_straight { parent } else { id })
+  // Until the node is found, the anchor stands in for it and holds the two chains.
+  root = nodes[anchor].children[ahead]
+  stand_in = Spot { id: anchor, frame: origin.shifted(position) }
+  var tails = [Hook { spot: stand_in, side: behind }, Hook { spot: stand_in, side: ahead }]
+  while current.frame.offset != position {
+    chain = side_toward(stand_in, current.frame.offset)
+    var next = child_toward(nodes, current, position)
+    if next.frame.offset != position and side_toward(stand_in, next.frame.offset) == chain {
+      // Two steps the same way are folded by a rotation, which keeps the cost logarithmic.
+      outer = hook_toward(next, current.frame.offset)
+      hang(edit nodes, hook_toward(current, position), child_on(nodes, outer))
+      hang(edit nodes, outer, current)
+      current = next
+      next = child_toward(nodes, current, position)
     }
 
-    lift(edit nodes, id)
+    hang(edit nodes, tails[chain], current)
+    tails[chain] = hook_toward(current, position)
+    current = next
   }
-}
 
-// Puts a node in its parent's place, with the parent as its child. No position or facing changes.
-fn lift(edit nodes: [Node], id: Id) {
-  frame = nodes[id].frame()
-  parent = nodes[id].parent
-  inner = nodes[id].children[side_of(frame.inverse())]
-
-  hang(edit nodes, nodes[parent].parent, id, nodes[parent].frame().resolve(frame))
-  hang(edit nodes, id, parent, frame.inverse())
-  if inner == missing {
-    nodes[parent].children[side_of(frame)] = missing
-  } else {
-    hang(edit nodes, parent, inner, frame.resolve(nodes[inner].frame()))
+  for chain in behind..=ahead {
+    hook = hook_toward(current, if chain == ahead { position + 1 } else { position - 1 })
+    hang(edit nodes, tails[chain], child_on(nodes, hook))
+    hang(edit nodes, hook, child_on(nodes, Hook { spot: stand_in, side: chain }))
   }
+
+  nodes[anchor].children = [missing, root]
+  hang(edit nodes, hook_toward(top, position), current)
+  current
 }
