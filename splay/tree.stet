@@ -9,7 +9,7 @@ import ./frame { Frame, mirror, origin }
 // Nodes are numbered from 1.
 pub type Id = u32
 
-// An offset is kept in an i32.
+// A node has 31 bits for its parent's number, and an i32 for its offset.
 pub const max_size = (1 << 31) - 1
 
 // Node 0 isn't an item. It stands just before position 0 and has the root as its child, so the root
@@ -24,18 +24,20 @@ const ahead = 1
 
 type Side = Int where behind <= it <= ahead
 
-type Node {
-  children: [Id; 2] = [missing, missing],
-  parent: Id = anchor,
-  offset: i32 = 0,
-  is_flipped: Bool = false,
+// The flip shares a word with the parent, which keeps a node to 16 bytes and to one cache line.
+type Node { children: [Id; 2] = [missing, missing], parent_and_flip: u32 = 0, offset: i32 = 0 }
+
+fn Node.parent(self) -> Id { @parent_and_flip >> 1 }
+
+fn Node.frame(self) -> Frame {
+  Frame { offset: @offset, is_flipped: (@parent_and_flip & 1) == 1 }
 }
 
-fn Node.frame(self) -> Frame { Frame { offset: @offset, is_flipped: @is_flipped } }
+fn Node.set_parent(edit self, parent: Id, frame: Frame) {
+  claim @parent() == parent and @frame() == frame
 
-fn Node.set_frame(edit self, frame: Frame) {
+  @parent_and_flip = parent * 2 + u32(frame.is_flipped)
   @offset = i32(frame.offset)
-  @is_flipped = frame.is_flipped
 }
 
 // Moves a node, and all below it, further from its parent, or nearer if the distance is negative.
@@ -77,8 +79,7 @@ inline fn child_toward(nodes: [Node], spot: Spot, position: Int) -> Spot {
 inline fn hang(edit nodes: [Node], hook: Hook, child: Spot) {
   nodes[hook.spot.id].children[hook.side] = child.id
   if child.id == missing { return }
-  nodes[child.id].parent = hook.spot.id
-  nodes[child.id].set_frame(hook.spot.frame.view_of(child.frame))
+  nodes[child.id].set_parent(hook.spot.id, hook.spot.frame.view_of(child.frame))
 }
 
 pub type Tree { nodes: List<Node>, pub readonly size: Size }
@@ -124,7 +125,7 @@ pub fn Tree.locate(edit self, id: Id) -> Frame {
   var seen = origin, current = id, depth = 0
   while current != anchor {
     seen = @nodes[current].frame().resolve(seen)
-    current = @nodes[current].parent
+    current = @nodes[current].parent()
     depth += 1
   }
 
@@ -228,7 +229,7 @@ pub fn Tree.after(self, spot: Spot) -> Spot? {
   while above.frame.offset != position {
     if above.id == anchor { panic("the next node is below this one or above it") }
     node = @nodes[above.id]
-    above = Spot { id: node.parent, frame: above.frame.resolve(node.frame().inverse()) }
+    above = Spot { id: node.parent(), frame: above.frame.resolve(node.frame().inverse()) }
   }
 
   above

@@ -19,9 +19,9 @@ fn Tree.list_child(
   id = @nodes[parent].children[side]
   if id == missing { return }
   node = @nodes[id]
-  expect node.parent == parent
+  expect node.parent() == parent
 
-  is_backward = is_parent_backward != node.is_flipped
+  is_backward = is_parent_backward != node.frame().is_flipped
   position = parent_position + Int(node.offset) * if is_parent_backward { -1 } else { 1 }
   @list_child(id, if is_backward { ahead } else { behind }, position, is_backward, edit order)
   expect position == order.size
@@ -32,7 +32,7 @@ fn Tree.list_child(
 fn Tree.depth_of(self, id: Id) -> Int {
   var depth = 0, current = id
   while current != anchor {
-    current = @nodes[current].parent
+    current = @nodes[current].parent()
     depth += 1
   }
 
@@ -121,4 +121,11 @@ test "calls go logarithmically deep on average, even from one long path" {
 
   // A splay tree promises 3 * log2(size) + 1. One that didn't fold its paths would average 500.
   expect depths.sum() <= depths.size * 31
+}
+
+test "a node can hold the largest parent and offsets" {
+  var node = Node {}
+  frame = Frame { offset: each(-max_size, max_size), is_flipped: each(false, true) }
+  node.set_parent(max_size, frame)
+  expect node.parent() == max_size and node.frame() == frame
 }
