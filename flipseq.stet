@@ -66,6 +66,7 @@ pub fn Sequence.has(self, handle: Handle<T>) -> Bool { @get(handle) is not none 
 // Returns the item at a position, or none if that's outside the sequence.
 pub fn Sequence.at(edit self, position: Int) -> Item<T>? {
   claim (result is not none) == (0 <= position < old @size())
+  claim @has_same_items_as(old self)
 
   if not 0 <= position < @size() { return none }
   spot = @order.at(position)
@@ -75,6 +76,7 @@ pub fn Sequence.at(edit self, position: Int) -> Item<T>? {
 // Returns an item's position and facing, or none if it has been removed.
 pub fn Sequence.locate(edit self, handle: Handle<T>) -> Item<T>? {
   claim (result is not none) == (old self).has(handle)
+  claim @has_same_items_as(old self)
 
   if not @has(handle) { return none }
   found = @order.locate(handle.id)
@@ -89,6 +91,7 @@ pub fn Sequence.facing_of(edit self, handle: Handle<T>) -> Facing? { @locate(han
 pub fn Sequence.is_between(edit self, item: Handle<T>, a: Handle<T>, b: Handle<T>) -> Bool
     fails Refusal {
   claim if [item, a, b].all(each => (old self).has(each)) { succeeds } else { fails :no_such_item }
+  claim @has_same_items_as(old self)
 
   (at, from, to) = @positions_of(item, a, b)
   min(from, to) < at < max(from, to)
@@ -99,6 +102,7 @@ pub fn Sequence.is_between(edit self, item: Handle<T>, a: Handle<T>, b: Handle<T
 pub fn Sequence.is_on_the_way(edit self, item: Handle<T>, a: Handle<T>, b: Handle<T>) -> Bool
     fails Refusal {
   claim if [item, a, b].all(each => (old self).has(each)) { succeeds } else { fails :no_such_item }
+  claim @has_same_items_as(old self)
 
   (at, from, to) = @positions_of(item, a, b)
   if from <= to { from < at < to } else { from < at or at < to }
@@ -116,8 +120,24 @@ pub fn Sequence.insert(
   take value: T,
   facing: Facing = :forward,
 ) -> Handle<T> fails Refusal {
+  claim if not 0 <= position <= old @size() {
+    fails :out_of_range
+  } else if old @store.is_full() {
+    fails :full
+  } else {
+    succeeds
+  }
+
   claim if fails { identical(self, old self) } else { @size() == old @size() + 1 }
-  claim if succeeds { identical(@get(result), some(old value)) }
+  claim if succeeds {
+    identical(@get(result), some(old value)) and not (old self).has(result)
+  }
+
+  claim if succeeds {
+    every other: Handle<T> {
+      other == result or identical(@get(other), (old self).get(other))
+    }
+  }
 
   @check_range(position, position)
   if @store.is_full() { fail :full }

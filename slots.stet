@@ -9,6 +9,10 @@ type Slot<T: Owned> { reuses: u32, value: T? }
 
 // Node n's slot is at n - 1.
 pub type Slots<T: Owned> { slots: List<Slot<T>>, free: List<Id> }
+  claim every id in @free { 1 <= id <= @slots.size and @slots[id - 1].value is none }
+  claim every i in 0..@free.size {
+    every j in 0..i { @free[i] != @free[j] }
+  }
 
 // Stores the values under the numbers 1, 2, 3 and so on.
 pub fn Slots.of(take values: List<T>) -> Slots<T> {

@@ -94,14 +94,17 @@ pub fn Tree.new(size: Size) -> Tree {
   Tree { nodes, size }
 }
 
-// Hangs the nodes for a range of positions below a parent. Each call halves the range.
-fn hang_balanced(edit nodes: [Node], parent: Spot, low: Int, high: Int) {
+// Hangs the nodes for a range of positions below a parent.
+fn hang_balanced(edit nodes: [Node], parent: Spot, low: Size, high: Size) {
   claim terminates
+  decreases high - low
 
   if low >= high { return }
   middle = (low + high) / 2
   spot = Spot { id: Id(middle + 1), frame: origin.shifted(middle) }
   hang(edit nodes, hook_toward(parent, middle), spot)
+
+  // allow(deep-input): each call halves the range, so it goes 32 deep at most.
   hang_balanced(edit nodes, spot, low, middle)
   hang_balanced(edit nodes, spot, middle + 1, high)
 }
