@@ -3,6 +3,10 @@ import ./splay/tree { Id, max_size }
 
 pub type Handle<T> { internal readonly id: Id, reuses: u32 }
 
+// Without this, other packages couldn't compare handles or use them as keys. Tests in this package
+// can do both either way.
+pub Handle is Equal
+
 // `reuses` counts the values that have left the slot. A slot whose count is full stays empty for
 // good, as starting again at 0 would bring its first handle back to life.
 type Slot<T: Owned> { reuses: u32, value: T? }
