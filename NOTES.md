@@ -13,3 +13,9 @@
 4. A rearrangement loses no item, repeats none, and disturbs only what it was asked to. Asking a question disturbs nothing.
 5. A handle means the same item until that item is removed, and means nothing afterward.
 6. Every edit and lookup takes amortized logarithmic time, whatever order the calls come in.
+
+## Other rules
+- A rotation of an empty range does nothing, whatever the count.
+- A move that's both out of range and inside itself is refused as `:out_of_range`.
+- Nothing is between an item and itself, or on the way from an item to itself.
+- Removing items frees their memory for later inserts, but never gives it back to the system.
