@@ -6,12 +6,12 @@
 // see.
 pub module
 
+import ./order { Order }
 import ./slots { Slots }
-import ./splay/frame { Frame }
-import ./splay/tree { Tree }
+import ./splay/frame { Flip }
 
 // The most items that a sequence can hold, which is 2^31 - 1.
-pub const max_size = tree.max_size
+pub const max_size = order.max_size
 
 pub type Facing = forward | backward
 
@@ -37,21 +37,21 @@ Refusal is Shown {
   }
 }
 
-pub type Sequence<T: Owned> { order: Tree, store: Slots<T> }
+pub type Sequence<T: Owned> { order: Order, store: Slots<T> }
 
 pub fn Sequence.new() -> Sequence<T> {
-  claim result.size() == 0
+  tested claim result.size() == 0
 
-  Sequence { order: Tree.new(0), store: Slots.of([]) }
+  Sequence { order: Order.new(0), store: Slots.of([]) }
 }
 
 // Returns a sequence of these values, all facing forward. It takes linear time.
 pub fn Sequence.of(take values: List<T>) -> Sequence<T> fails Refusal {
-  claim fails == (old values.size > max_size)
-  claim if succeeds { result.size() == old values.size }
+  tested claim fails == (old values.size > max_size)
+  tested claim if succeeds { result.size() == old values.size }
 
   if values.size > max_size { fail :full }
-  Sequence { order: Tree.new(values.size), store: Slots.of(values) }
+  Sequence { order: Order.new(values.size), store: Slots.of(values) }
 }
 
 pub fn Sequence.size(self) -> Size { @order.size }
@@ -65,33 +65,40 @@ pub fn Sequence.has(self, handle: Handle<T>) -> Bool { @get(handle) is not none 
 
 // Returns the item at a position, or none if that's outside the sequence.
 pub fn Sequence.at(edit self, position: Int) -> Item<T>? {
-  claim (result is not none) == (0 <= position < old @size())
-  claim @has_same_items_as(old self)
+  tested claim (result is not none) == (0 <= position < old @size())
+  tested claim @has_same_items_as(old self)
 
   if not 0 <= position < @size() { return none }
-  spot = @order.at(position)
-  Item { handle: @store.handle_of(spot.id), position, facing: facing_in(spot.frame) }
+  entry = @order.at(position)
+  Item { handle: @store.handle_of(entry.id()), position, facing: facing_of_flip(entry.flip()) }
 }
 
 // Returns an item's position and facing, or none if it has been removed.
 pub fn Sequence.locate(edit self, handle: Handle<T>) -> Item<T>? {
-  claim (result is not none) == (old self).has(handle)
-  claim @has_same_items_as(old self)
+  tested claim (result is not none) == (old self).has(handle)
+  tested claim @has_same_items_as(old self)
 
   if not @has(handle) { return none }
   found = @order.locate(handle.id)
-  Item { handle, position: found.offset, facing: facing_in(found) }
+  Item { handle, position: found.position, facing: facing_of_flip(found.flip) }
 }
 
-pub fn Sequence.position_of(edit self, handle: Handle<T>) -> Int? { @locate(handle)?.position }
+pub fn Sequence.position_of(edit self, handle: Handle<T>) -> Int? {
+  if @has(handle) { @order.position_of(handle.id) } else { none }
+}
 
 pub fn Sequence.facing_of(edit self, handle: Handle<T>) -> Facing? { @locate(handle)?.facing }
 
 // Whether an item lies strictly between two others, which may be given in either order.
 pub fn Sequence.is_between(edit self, item: Handle<T>, a: Handle<T>, b: Handle<T>) -> Bool
     fails Refusal {
-  claim if [item, a, b].all(each => (old self).has(each)) { succeeds } else { fails :no_such_item }
-  claim @has_same_items_as(old self)
+  tested claim if [item, a, b].all(each => (old self).has(each)) {
+    succeeds
+  } else {
+    fails :no_such_item
+  }
+
+  tested claim @has_same_items_as(old self)
 
   (at, from, to) = @positions_of(item, a, b)
   min(from, to) < at < max(from, to)
@@ -101,8 +108,13 @@ pub fn Sequence.is_between(edit self, item: Handle<T>, a: Handle<T>, b: Handle<T
 // front, as on a closed route. You pass neither a nor b, and nothing at all if they're the same.
 pub fn Sequence.is_on_the_way(edit self, item: Handle<T>, a: Handle<T>, b: Handle<T>) -> Bool
     fails Refusal {
-  claim if [item, a, b].all(each => (old self).has(each)) { succeeds } else { fails :no_such_item }
-  claim @has_same_items_as(old self)
+  tested claim if [item, a, b].all(each => (old self).has(each)) {
+    succeeds
+  } else {
+    fails :no_such_item
+  }
+
+  tested claim @has_same_items_as(old self)
 
   (at, from, to) = @positions_of(item, a, b)
   if from <= to { from < at < to } else { from < at or at < to }
@@ -110,7 +122,7 @@ pub fn Sequence.is_on_the_way(edit self, item: Handle<T>, a: Handle<T>, b: Handl
 
 fn Sequence.positions_of(edit self, a: Handle<T>, b: Handle<T>, c: Handle<T>) -> (Int, Int, Int) {
   if not (@has(a) and @has(b) and @has(c)) { fail Refusal.no_such_item }
-  (@order.locate(a.id).offset, @order.locate(b.id).offset, @order.locate(c.id).offset)
+  (@order.position_of(a.id), @order.position_of(b.id), @order.position_of(c.id))
 }
 
 // Adds an item just before the one that's now at a position, or at the end if that's the size.
@@ -120,7 +132,7 @@ pub fn Sequence.insert(
   take value: T,
   facing: Facing = :forward,
 ) -> Handle<T> fails Refusal {
-  claim if not 0 <= position <= old @size() {
+  tested claim if not 0 <= position <= old @size() {
     fails :out_of_range
   } else if old @store.is_full() {
     fails :full
@@ -128,12 +140,12 @@ pub fn Sequence.insert(
     succeeds
   }
 
-  claim if fails { identical(self, old self) } else { @size() == old @size() + 1 }
-  claim if succeeds {
+  tested claim if fails { identical(self, old self) } else { @size() == old @size() + 1 }
+  tested claim if succeeds {
     identical(@get(result), some(old value)) and not (old self).has(result)
   }
 
-  claim if succeeds {
+  tested claim if succeeds {
     every other: Handle<T> {
       other == result or identical(@get(other), (old self).get(other))
     }
@@ -154,9 +166,9 @@ pub fn Sequence.push(edit self, take value: T, facing: Facing = :forward) -> Han
 
 // Takes an item out and returns its value, or returns none if it had already been removed.
 pub fn Sequence.remove(edit self, handle: Handle<T>) -> T? {
-  claim identical(result, (old self).get(handle)) and not @has(handle)
-  claim @size() == old @size() - Int(result is not none)
-  claim every other: Handle<T> {
+  tested claim identical(result, (old self).get(handle)) and not @has(handle)
+  tested claim @size() == old @size() - Int(result is not none)
+  tested claim every other: Handle<T> {
     other == handle or identical(@get(other), (old self).get(other))
   }
 
@@ -167,9 +179,9 @@ pub fn Sequence.remove(edit self, handle: Handle<T>) -> T? {
 
 // Reverses the order of a range, and turns each of its items to face the other way.
 pub fn Sequence.reverse(edit self, start: Int, end: Int) fails Refusal {
-  claim if 0 <= start <= end <= old @size() { succeeds } else { fails :out_of_range }
-  claim if fails { identical(self, old self) }
-  claim @has_same_items_as(old self)
+  tested claim if 0 <= start <= end <= old @size() { succeeds } else { fails :out_of_range }
+  tested claim if fails { identical(self, old self) }
+  tested claim @has_same_items_as(old self)
 
   @check_range(start, end)
   @order.reverse(start, end)
@@ -178,7 +190,7 @@ pub fn Sequence.reverse(edit self, start: Int, end: Int) fails Refusal {
 // Moves a range to just before the item that's now at `to`, or to the end if `to` is the size.
 // Returns the position where the range then starts. Facings don't change.
 pub fn Sequence.move(edit self, start: Int, end: Int, to: Int) -> Int fails Refusal {
-  claim if not (0 <= start <= end <= old @size() and 0 <= to <= old @size()) {
+  tested claim if not (0 <= start <= end <= old @size() and 0 <= to <= old @size()) {
     fails :out_of_range
   } else if start < to < end {
     fails :inside_moved_range
@@ -186,27 +198,31 @@ pub fn Sequence.move(edit self, start: Int, end: Int, to: Int) -> Int fails Refu
     succeeds
   }
 
-  claim if fails { identical(self, old self) }
-  claim @has_same_items_as(old self)
+  tested claim if fails { identical(self, old self) }
+  tested claim @has_same_items_as(old self)
 
   @check_range(start, end)
   @check_range(to, to)
   if start < to < end { fail :inside_moved_range }
-  new_start = if to <= start { to } else { to - (end - start) }
-  @order.move(start, end, new_start)
-  new_start
+  if to <= start {
+    @order.exchange(to, start, end)
+    to
+  } else {
+    @order.exchange(start, end, to)
+    to - (end - start)
+  }
 }
 
 // Moves the first `count` items of a range to its end. A negative count goes the other way, and
 // one that's larger than the range wraps around. Facings don't change.
 pub fn Sequence.rotate(edit self, start: Int, end: Int, count: Int) fails Refusal {
-  claim if 0 <= start <= end <= old @size() { succeeds } else { fails :out_of_range }
-  claim if fails { identical(self, old self) }
-  claim @has_same_items_as(old self)
+  tested claim if 0 <= start <= end <= old @size() { succeeds } else { fails :out_of_range }
+  tested claim if fails { identical(self, old self) }
+  tested claim @has_same_items_as(old self)
 
   @check_range(start, end)
   if start == end { return }
-  @order.move(start + count.floor_mod(end - start), end, start)
+  @order.exchange(start, start + count.floor_mod(end - start), end)
 }
 
 fn Sequence.check_range(self, start: Int, end: Int) {
@@ -216,18 +232,17 @@ fn Sequence.check_range(self, start: Int, end: Int) {
 // Calls visit with each item and its value, from first to last, in linear time. It stops at the
 // first call that fails.
 pub fn Sequence.each<T: Owned, E>(self, visit: fn(Item<T>, T) fails E) fails E {
-  var spot = @order.first()
-  while spot is some(current) {
-    handle = @store.handle_of(current.id)
-    item = Item { handle, position: current.frame.offset, facing: facing_in(current.frame) }
-    visit(item, @get(handle) else panic("every node in the tree has a value"))
-    spot = @order.after(current)
-  }
+  @order.each((position, entry) => {
+    handle = @store.handle_of(entry.id())
+    item = Item { handle, position, facing: facing_of_flip(entry.flip()) }
+    visit(item, @get(handle) else panic("every item in the order has a value"))
+  })
 }
 
 // Returns the handles, from first to last.
 pub fn Sequence.handles(self) -> List<Handle<T>> {
   var handles = List<Handle<T>>()
+  handles.reserve_exact(@size())
   @each((item, _) => handles.push(item.handle))
   handles
 }
@@ -235,12 +250,13 @@ pub fn Sequence.handles(self) -> List<Handle<T>> {
 // Returns copies of the values, from first to last.
 pub fn Sequence.values<T: Owned + Copy>(self) -> List<T> {
   var values = List<T>()
+  values.reserve_exact(@size())
   @each((_, value) => values.push(value))
   values
 }
 
-fn facing_in(seen: Frame) -> Facing {
-  if seen.is_flipped { :backward } else { :forward }
+fn facing_of_flip(flip: Flip) -> Facing {
+  if flip != 0 { :backward } else { :forward }
 }
 
 // The two have the same size, and each handle finds the same value in both, or nothing in either.

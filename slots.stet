@@ -1,5 +1,5 @@
 // Keeps each item's value under its node's number, and tells live handles from stale ones.
-import ./splay/tree { Id, max_size }
+import ./order { Id, max_size }
 
 pub type Handle<T> { internal readonly id: Id, reuses: u32 }
 

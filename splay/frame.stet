@@ -1,47 +1,47 @@
 // The arithmetic of positions and facings.
 //
-// A Frame is a point of view: where it stands, and which way it looks. A tree node stores its frame
-// as its parent sees it, so changing that one frame shifts or reverses everything below the node.
+// Every node of the tree has its own point of view. It stands in a gap between two items, and looks
+// one way. The items in front of it are at 0, 1, 2 and so on, and those behind it at -1, -2, -3.
 
-pub data Frame { offset: Int, is_flipped: Bool }
+// 0 leaves things as they are, and -1 turns them around. So `position ^ flip` is where an item is
+// after the flip, and `a ^ b` is one flip after another, with no branch for either.
+pub type Flip = Int where -1 <= it <= 0
 
-// Any frame, as it sees itself.
-pub const origin = Frame { offset: 0, is_flipped: false }
+// An item as one node sees it. The flip says whether that node looks toward the sequence's front.
+pub data View { position: Int, flip: Flip }
 
-// Takes a frame as this one sees it, and returns it as whoever sees this one does.
-pub fn Frame.resolve(self, inner: Frame) -> Frame {
-  Frame {
-    offset: @offset + if @is_flipped { -inner.offset } else { inner.offset },
-    is_flipped: @is_flipped != inner.is_flipped,
-  }
+// A node as its parent sees it: where it stands, and whether it looks the other way. A node stores
+// only this, so changing one frame shifts or reverses everything below it.
+pub data Frame { offset: Int, flip: Flip }
+
+// Takes the parent's view of an item, and returns the child's.
+pub fn Frame.inward(self, outer: View) -> View {
+  View { position: (outer.position - @offset) ^ @flip, flip: outer.flip ^ @flip }
 }
 
-// Returns the other frame as this one sees it.
-pub fn Frame.view_of(self, other: Frame) -> Frame {
-  claim @resolve(result) == other
+// Takes the child's view of an item, and returns the parent's.
+pub fn Frame.outward(self, inner: View) -> View {
+  claim @inward(result) == inner
 
-  distance = other.offset - @offset
-  Frame {
-    offset: if @is_flipped { -distance } else { distance },
-    is_flipped: @is_flipped != other.is_flipped,
-  }
+  View { position: (inner.position ^ @flip) + @offset, flip: inner.flip ^ @flip }
 }
 
-pub fn Frame.shifted(self, distance: Int) -> Frame { Frame { ..self, offset: @offset + distance } }
+// Returns the frame that a child must have, if it and its parent see the same item in these ways.
+pub fn Frame.between(outer: View, inner: View) -> Frame {
+  claim result.inward(outer) == inner
 
-// Given a child as its parent sees it, returns the parent as the child sees it.
-pub fn Frame.inverse(self) -> Frame { @view_of(origin) }
-
-// A path gives the same frame whether it's resolved from the top down or from the bottom up.
-pub proof fn resolving_is_associative(a: Frame, b: Frame, c: Frame) {
-  claim a.resolve(b.resolve(c)) == a.resolve(b).resolve(c)
+  flip = outer.flip ^ inner.flip
+  Frame { offset: outer.position - (inner.position ^ flip), flip }
 }
 
-// The frame that, resolved against any other in start..end, gives its place once that's reversed.
-pub fn mirror(start: Int, end: Int) -> Frame { Frame { offset: start + end - 1, is_flipped: true } }
+// Returns the frame that reverses what a child holds from start to end, as its parent counts.
+pub fn Frame.mirrored(self, start: Int, end: Int) -> Frame {
+  Frame { offset: start + end - @offset, flip: ~@flip }
+}
 
-pub proof fn mirroring_reverses(start: Int, end: Int, item: Frame) {
-  claim mirror(start, end).resolve(item).offset - start == end - 1 - item.offset
-  claim mirror(start, end).resolve(item).is_flipped != item.is_flipped
-  claim mirror(start, end).resolve(mirror(start, end).resolve(item)) == item
+pub proof fn mirroring_reverses(child: Frame, start: Int, end: Int, item: View) {
+  claim child.mirrored(start, end).outward(item).position - start
+    == end - 1 - child.outward(item).position
+  claim child.mirrored(start, end).outward(item).flip != child.outward(item).flip
+  claim child.mirrored(start, end).mirrored(start, end) == child
 }

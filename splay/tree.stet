@@ -1,287 +1,324 @@
-// A splay tree that keeps numbered nodes in order, each with a facing. It knows nothing of values
-// or handles, and trusts its caller to pass positions and nodes that exist.
+// A splay tree that says how a list has been rearranged, without touching the list. It turns a
+// position in the sequence into an index in the list, and back. It trusts its caller to pass
+// positions and indexes that exist.
 //
-// A node stores only its frame as its parent sees it. Its position and facing come from resolving
-// the frames on the path down to it, so no walk looks at a sibling or pushes a mark down first.
-// Nothing recurses on the tree's shape, since a splay tree can be one long path.
-import ./frame { Frame, mirror, origin }
+// Each leaf is a run: a stretch of the list that no edit has divided yet. Each other node is a cut,
+// the gap between two runs. A node stores only its frame as its parent sees it, so no walk looks at
+// a sibling or pushes a mark down first. Nothing recurses, since a splay tree can be one long path.
+import ./frame { Flip, Frame, View }
 
-// Nodes are numbered from 1.
-pub type Id = u32
+// Cuts have even numbers, and runs have odd ones.
+type Id = u32
 
-// A node has 31 bits for its parent's number, and an i32 for its offset.
-pub const max_size = (1 << 31) - 1
+fn is_run(id: Id) -> Bool { (id & 1) == 1 }
 
-// Node 0 isn't an item. It stands just before position 0 and has the root as its child, so the root
-// needs no special case. As it's nobody's child, its number also stands for a missing one.
+// The anchor sees positions as the user does. It has the root ahead of it, so the root needs no
+// special case.
 const anchor: Id = 0
-const missing: Id = 0
-const anchor_frame = Frame { offset: -1, is_flipped: false }
 
-// The sides of a node as it sees them, so "ahead" of a backward node is toward position 0.
+// The sides of a node as it sees them, so "ahead" of a flipped node is toward position 0.
 const behind = 0
 const ahead = 1
 
 type Side = Int where behind <= it <= ahead
 
-// The flip shares a word with the parent, which keeps a node to 16 bytes and to one cache line.
-type Node { children: [Id; 2] = [missing, missing], parent_and_flip: u32 = 0, offset: i32 = 0 }
+fn side_of(view: View) -> Side { Int(view.position >= 0) }
 
-fn Node.parent(self) -> Id { @parent_and_flip >> 1 }
+// A cut's links are its children. A run has none, so it keeps its start and end in the list there,
+// and a flip is kept as the sign of the parent. That makes a node 16 bytes, and one cache line.
+type Node { links: [u32; 2] = [0, 0], parent_and_flip: i32 = 0, offset: i32 = 0 }
 
-fn Node.frame(self) -> Frame {
-  Frame { offset: @offset, is_flipped: (@parent_and_flip & 1) == 1 }
-}
+fn Node.start(self) -> Int { @links[0] }
 
-fn Node.set_parent(edit self, parent: Id, frame: Frame) {
-  claim @parent() == parent and @frame() == frame
+fn Node.end(self) -> Int { @links[1] }
 
-  @parent_and_flip = parent * 2 + u32(frame.is_flipped)
+fn Node.frame(self) -> Frame { Frame { offset: @offset, flip: Int(@parent_and_flip) >> 63 } }
+
+fn Node.parent(self) -> Id { Id(Int(@parent_and_flip) ^ @frame().flip) }
+
+inline fn Node.set_parent(edit self, parent: Id, frame: Frame) {
+  @parent_and_flip = i32(Int(parent) ^ frame.flip)
   @offset = i32(frame.offset)
 }
 
-// Moves a node, and all below it, further from its parent, or nearer if the distance is negative.
-fn Node.stretch(edit self, distance: Int) {
-  @offset = i32(Int(@offset) + if @offset > 0 { distance } else { -distance })
-}
+// A node, and its view of the item that a walk is about.
+data Spot { id: Id, view: View }
 
-// A node, and its frame as the user sees it: the offset is its position.
-pub data Spot { id: Id, frame: Frame }
+fn spot_of(id: Id, position: Int) -> Spot { Spot { id, view: View { position, flip: 0 } } }
 
-const anchor_spot = Spot { id: anchor, frame: anchor_frame }
-
-// One of the two places where a node can have a child.
+// One of the two places where a cut has a child.
 data Hook { spot: Spot, side: Side }
 
-// The side of a node on which some other position lies.
-fn side_toward(spot: Spot, position: Int) -> Side {
-  Int((position > spot.frame.offset) != spot.frame.is_flipped)
-}
+fn hook_toward(spot: Spot) -> Hook { Hook { spot, side: side_of(spot.view) } }
 
-fn hook_toward(spot: Spot, position: Int) -> Hook {
-  Hook { spot, side: side_toward(spot, position) }
-}
+fn hook_away(spot: Spot) -> Hook { Hook { spot, side: 1 - side_of(spot.view) } }
 
-// The child may be missing, and then its frame means nothing.
 inline fn child_on(nodes: [Node], hook: Hook) -> Spot {
-  id = nodes[hook.spot.id].children[hook.side]
-  Spot { id, frame: hook.spot.frame.resolve(nodes[id].frame()) }
+  id = nodes[hook.spot.id].links[hook.side]
+  Spot { id, view: nodes[id].frame().inward(hook.spot.view) }
 }
 
-// Takes one step down toward a position that's somewhere below the spot.
-inline fn child_toward(nodes: [Node], spot: Spot, position: Int) -> Spot {
-  child = child_on(nodes, hook_toward(spot, position))
-  if child.id == missing { panic("every position below the size has a node") }
-  child
-}
-
-// Links a child, which may be missing, so that it has the position and facing that its spot says.
+// Links a child so that it keeps its view.
 inline fn hang(edit nodes: [Node], hook: Hook, child: Spot) {
-  nodes[hook.spot.id].children[hook.side] = child.id
-  if child.id == missing { return }
-  nodes[child.id].set_parent(hook.spot.id, hook.spot.frame.view_of(child.frame))
+  nodes[hook.spot.id].links[hook.side] = child.id
+  nodes[child.id].set_parent(hook.spot.id, Frame.between(hook.spot.view, child.view))
 }
 
-pub type Tree { nodes: List<Node>, pub readonly size: Size }
+// A run's indexes, and the frame that takes them to their positions.
+pub data Run { start: Int, end: Int, frame: Frame }
 
-// Returns a balanced tree of the nodes 1 to size, in that order and facing forward.
+pub fn Run.has(self, index: Int) -> Bool { @start <= index < @end }
+
+pub fn Run.index_at(self, position: Int) -> Int { (position - @frame.offset) ^ @frame.flip }
+
+pub fn Run.position_of(self, index: Int) -> Int { (index ^ @frame.flip) + @frame.offset }
+
+// Takes a run's node and its view of the item at a position.
+inline fn run_seen(node: Node, view: View, position: Int) -> Run {
+  offset = position - ((node.start() + view.position) ^ view.flip)
+  Run { start: node.start(), end: node.end(), frame: Frame { offset, flip: view.flip } }
+}
+
+const block_bits = 5
+const block_size = 1 << block_bits
+
+fn blocks_for(indexes: Int) -> Int { (indexes + block_size - 1) >> block_bits }
+
+pub type Tree {
+  nodes: List<Node> = [],
+
+  // A splay always builds a new cut on this node. If the cut was there already, that's the next.
+  spare_cut: Id = 0,
+
+  // These two find the run of an index: the run of each block's first index, and for each run (at
+  // half its number), the one that follows it in the list.
+  first_runs: List<Id> = [],
+  next_runs: List<Id> = [],
+
+  // How many indexes have been used, including those that were removed.
+  extent: Int = 0,
+}
+
 pub fn Tree.new(size: Size) -> Tree {
-  require size <= max_size
-  claim result.size == size
-
-  var nodes = List.filled(size + 1, Node {})
-  hang_balanced(edit nodes, anchor_spot, 0, size)
-  Tree { nodes, size }
+  var tree = Tree {}
+  tree.reset(size)
+  tree
 }
 
-// Hangs the nodes for a range of positions below a parent.
-fn hang_balanced(edit nodes: [Node], parent: Spot, low: Size, high: Size) {
-  claim terminates
-  decreases high - low
+// Starts again, with every position equal to its index.
+pub fn Tree.reset(edit self, size: Size) {
+  @nodes.clear()
+  @first_runs.clear()
+  @next_runs.clear()
+  @extent = 0
 
-  if low >= high { return }
-  middle = (low + high) / 2
-  spot = Spot { id: Id(middle + 1), frame: origin.shifted(middle) }
-  hang(edit nodes, hook_toward(parent, middle), spot)
-
-  // allow(deep-input): each call halves the range, so it goes 32 deep at most.
-  hang_balanced(edit nodes, spot, low, middle)
-  hang_balanced(edit nodes, spot, middle + 1, high)
+  // An empty run stands before the first cut and after the last, so the ends aren't special cases.
+  (first, last) = (@add_run(0, 0), @add_run(0, 0))
+  root = spot_of(last - 1, 0)
+  hang(edit @nodes, hook_toward(spot_of(anchor, 0)), root)
+  hang(edit @nodes, hook_away(root), spot_of(first, 0))
+  hang(edit @nodes, hook_toward(root), spot_of(last, 0))
+  @spare_cut = @add_run(0, 0) - 1
+  if size > 0 { @insert(0, size) }
 }
 
-// Returns the node at a position.
-pub fn Tree.at(edit self, position: Int) -> Spot {
-  require 0 <= position < @size
+// Counts the runs that have been made since the tree was reset.
+pub fn Tree.run_count(self) -> Int { @next_runs.size }
 
-  var spot = anchor_spot, depth = 0
-  while spot.frame.offset != position {
-    spot = child_toward(@nodes, spot, position)
+// Makes a run, and an unused cut whose number is one less.
+inline fn Tree.add_run(edit self, start: Int, end: Int) -> Id {
+  @nodes.push(Node {})
+  @nodes.push(Node { links: [u32(start), u32(end)] })
+  @next_runs.push(0)
+  Id(@nodes.size - 1)
+}
+
+// Returns the run that a position is in.
+pub fn Tree.run_at(edit self, position: Int) -> Run {
+  var spot = spot_of(anchor, position), depth = 0
+  while not is_run(spot.id) {
+    spot = child_on(@nodes, hook_toward(spot))
     depth += 1
   }
 
-  @splay_if_deep(position, depth)
-  spot
+  run = run_seen(@nodes[spot.id], spot.view, position)
+  if depth > @max_depth() { @splay_above(spot.id) }
+  run
 }
 
-// Returns a node's position and facing.
-pub fn Tree.locate(edit self, id: Id) -> Frame {
-  var seen = origin, current = id, depth = 0
+// Returns the run that an index is in.
+pub fn Tree.run_of(edit self, index: Int) -> Run {
+  id = @find_run(index)
+  (view, depth) = climb(@nodes, id)
+  run = run_seen(@nodes[id], View { position: 0, flip: view.flip }, view.position)
+  if depth > @max_depth() { @splay_above(id) }
+  run
+}
+
+inline fn Tree.find_run(self, index: Int) -> Id {
+  var id = @first_runs[index >> block_bits]
+  while @nodes[id].end() <= index { id = @next_runs[id >> 1] }
+  id
+}
+
+// Returns the user's view of the item that's just ahead of a node, and the node's depth.
+inline fn climb(nodes: [Node], id: Id) -> (View, Int) {
+  var view = View { position: 0, flip: 0 }, current = id, depth = 0
   while current != anchor {
-    seen = @nodes[current].frame().resolve(seen)
-    current = @nodes[current].parent()
+    view = nodes[current].frame().outward(view)
+    current = nodes[current].parent()
     depth += 1
   }
 
-  found = anchor_frame.resolve(seen)
-  @splay_if_deep(found.offset, depth)
-  found
+  (view, depth)
 }
 
-// A shallow lookup has cost only logarithmic time, so it needn't pay for itself with a splay, which
-// takes several times as long as the lookup did.
-fn Tree.splay_if_deep(edit self, position: Int, depth: Int) {
-  if depth > 2 * Int(u64(@size).bit_width()) { _ = splay(edit @nodes, anchor_spot, position) }
+// A lookup that's no deeper than this has cost only logarithmic time, so it needn't pay for itself
+// with a splay, which takes several times as long as the lookup did.
+fn Tree.max_depth(self) -> Int { 2 * Int(u64(@nodes.size).bit_width()) }
+
+// Splays the cut that holds a run.
+fn Tree.splay_above(edit self, run: Id) {
+  (view, _) = climb(@nodes, @nodes[run].parent())
+  _ = @splay(anchor, view.position - view.flip)
 }
 
-// Reverses a range by gathering it into one subtree, and turning that subtree's root around.
+// Calls visit with each run, from first to last, and leaves the tree's shape alone.
+pub fn Tree.each_run<E>(self, visit: fn(Run) fails E) fails E {
+  var pending: List<Spot> = [child_on(@nodes, hook_toward(spot_of(anchor, 0)))]
+  while pending.pop() is some(top) {
+    var spot = top
+    while not is_run(spot.id) {
+      first = -spot.view.flip
+      pending.push(child_on(@nodes, Hook { spot, side: 1 - first }))
+      spot = child_on(@nodes, Hook { spot, side: first })
+    }
+
+    run = run_seen(@nodes[spot.id], spot.view, 0)
+    if run.start < run.end { visit(run) }
+  }
+}
+
+// Splays the cuts at the ends of a range, so that the range is one subtree. That's then behind the
+// second cut, which is ahead of the first.
+inline fn Tree.gather(edit self, start: Int, end: Int) -> (Id, Id) {
+  first = @splay(anchor, start)
+  (first, @splay(first, end - start))
+}
+
+// Reverses a range that isn't empty, by turning its subtree's root around.
 pub fn Tree.reverse(edit self, start: Int, end: Int) {
-  require 0 <= start <= end <= @size
-  claim @size == old @size
-
-  if start == end { return }
-  holder = @gather(start, end)
-  root = child_toward(@nodes, holder, start)
-  turned = Spot { ..root, frame: mirror(start, end).resolve(root.frame) }
-  hang(edit @nodes, hook_toward(holder, start), turned)
+  (_, last) = @gather(start, end)
+  edit root = @nodes[@nodes[last].links[behind]]
+  root.set_parent(last, root.frame().mirrored(start - end, 0))
 }
 
-// Moves a range so that it begins at new_start.
-pub fn Tree.move(edit self, start: Int, end: Int, new_start: Int) {
-  require 0 <= start <= end <= @size, 0 <= new_start <= @size - (end - start)
-  claim @size == old @size
-
-  if start == end or start == new_start { return }
-  piece = @cut(start, end)
-  @paste(new_start, piece)
+// Exchanges start..middle and middle..end, neither of which is empty.
+pub fn Tree.exchange(edit self, start: Int, middle: Int, end: Int) {
+  (_, last) = @gather(start, end)
+  cut = @splay(last, middle - end)
+  [front, back] = @nodes[cut].links
+  @nodes[cut].links = [back, front]
+  @shift(cut, (end - middle) - (middle - start))
+  @shift(front, middle - start)
+  @shift(back, middle - end)
 }
 
-// Puts a node at a position. Its number is one that was removed, or the lowest that's never been
-// used.
-pub fn Tree.insert(edit self, position: Int, id: Id, is_flipped: Bool) {
-  require 0 <= position <= @size, @size < max_size
-  claim @size == old @size + 1
-
-  if id == @nodes.size { @nodes.push(Node {}) } else { @nodes[id] = Node {} }
-  @paste(position, Piece { root: Spot { id, frame: Frame { offset: 0, is_flipped } }, size: 1 })
+// Moves a node, and all below it, in the direction that its parent looks.
+inline fn Tree.shift(edit self, id: Id, distance: Int) {
+  @nodes[id].offset = i32(Int(@nodes[id].offset) + distance)
 }
 
-pub fn Tree.remove(edit self, id: Id) {
-  claim @size == old @size - 1
+// Puts the next `count` unused indexes at a position.
+pub fn Tree.insert(edit self, position: Int, count: Int) {
+  before = spot_of(@splay(anchor, position), 0)
+  run = @add_run(@extent, @extent + count)
+  if @extent > 0 { @next_runs[@find_run(@extent - 1) >> 1] = run }
+  @extent += count
+  @first_runs.grow_to(blocks_for(@extent), run)
 
-  position = @locate(id).offset
-  _ = @cut(position, position + 1)
+  // The new cut takes over all that was ahead.
+  after = run - 1
+  hang(edit @nodes, hook_toward(spot_of(after, 0)), child_on(@nodes, hook_toward(before)))
+  hang(edit @nodes, hook_toward(before), spot_of(after, -count))
+  hang(edit @nodes, hook_toward(spot_of(after, -count)), spot_of(run, 0))
 }
 
-// A subtree that's out of the tree. Its root's offset counts from its own first node.
-type Piece { root: Spot, size: Size }
-
-fn Tree.cut(edit self, start: Int, end: Int) -> Piece {
-  claim result.size == end - start and @size == old @size - result.size
-
-  holder = @gather(start, end)
-  root = child_toward(@nodes, holder, start)
-  @nodes[holder.id].children[side_toward(holder, start)] = missing
-  if end < @size { @nodes[holder.id].stretch(start - end) }
-  @size -= end - start
-  Piece { root: Spot { ..root, frame: root.frame.shifted(-start) }, size: end - start }
+// Takes out the item at a position. Its index isn't used again until the tree is reset.
+pub fn Tree.remove(edit self, position: Int) {
+  (first, last) = @gather(position, position + 1)
+  rest = child_on(@nodes, hook_toward(spot_of(last, 0)))
+  hang(edit @nodes, hook_toward(spot_of(first, 0)), rest)
 }
 
-fn Tree.paste(edit self, position: Int, piece: Piece) {
-  claim @size == old @size + piece.size
-
-  var holder = @gather(position, position)
-  if position < @size {
-    @nodes[holder.id].stretch(piece.size)
-    holder.frame = holder.frame.shifted(piece.size)
-  }
-
-  root = Spot { ..piece.root, frame: piece.root.frame.shifted(position) }
-  hang(edit @nodes, hook_toward(holder, position), root)
-  @size += piece.size
-}
-
-// Splays the range's neighbors to the top, so that the range is exactly one subtree. Returns the
-// node that holds that subtree: the one after the range, or failing that the one before it.
-fn Tree.gather(edit self, start: Int, end: Int) -> Spot {
-  before = if start == 0 { anchor_spot } else { splay(edit @nodes, anchor_spot, start - 1) }
-  if end == @size { before } else { splay(edit @nodes, before, end) }
-}
-
-// Starts a walk in order, which takes linear time in all and leaves the tree's shape alone.
-pub fn Tree.first(self) -> Spot? { @after(anchor_spot) }
-
-// Returns the next node in order. The tree mustn't have changed since the spot was found.
-pub fn Tree.after(self, spot: Spot) -> Spot? {
-  position = spot.frame.offset + 1
-  if position == @size { return none }
-  if @nodes[spot.id].children[side_toward(spot, position)] != missing {
-    return descend(@nodes, spot, position)
-  }
-
-  var above = spot
-  while above.frame.offset != position {
-    if above.id == anchor { panic("the next node is below this one or above it") }
-    node = @nodes[above.id]
-    above = Spot { id: node.parent(), frame: above.frame.resolve(node.frame().inverse()) }
-  }
-
-  above
-}
-
-// Finds a position that's somewhere below top.
-fn descend(nodes: [Node], top: Spot, position: Int) -> Spot {
-  var spot = top
-  while spot.frame.offset != position { spot = child_toward(nodes, spot, position) }
-  spot
-}
-
-// Makes the node at a position a child of top, which it's somewhere below. No position or facing
-// changes, and the nodes on the way end up about half as deep.
+// Makes a cut a child of top, and returns it. It's the cut before the item that top sees at
+// `position`, and a run is divided if there's none there yet. Top has to be unflipped, and so is
+// the result. No item's position or facing changes, and the nodes on the way end up about half as
+// deep.
 //
 // This is the top-down splay, which takes one pass. The nodes that it passes are strung onto two
-// chains, one on each side of the position, and those become the found node's subtrees.
-fn splay(edit nodes: [Node], top: Spot, position: Int) -> Spot {
-  var current = child_toward(nodes, top, position)
-  if current.frame.offset == position { return current }
-
-  // Until the node is found, the anchor stands in for it and holds the two chains.
-  root = nodes[anchor].children[ahead]
-  stand_in = Spot { id: anchor, frame: origin.shifted(position) }
-  var tails = [Hook { spot: stand_in, side: behind }, Hook { spot: stand_in, side: ahead }]
-  while current.frame.offset != position {
-    chain = side_toward(stand_in, current.frame.offset)
-    var next = child_toward(nodes, current, position)
-    if next.frame.offset != position and side_toward(stand_in, next.frame.offset) == chain {
+// chains, one on each side of the cut, and those become its subtrees.
+fn Tree.splay(edit self, top: Id, position: Int) -> Id {
+  holder = hook_toward(spot_of(top, position))
+  cut = spot_of(@spare_cut, 0)
+  var tails = [Hook { spot: cut, side: behind }, Hook { spot: cut, side: ahead }]
+  var current = child_on(@nodes, holder)
+  edit nodes = @nodes[..]
+  while not is_end(current) {
+    chain = chain_of(current.view)
+    var next = child_on(nodes, hook_toward(current))
+    if not is_end(next) and chain_of(next.view) == chain {
       // Two steps the same way are folded by a rotation, which keeps the cost logarithmic.
-      outer = hook_toward(next, current.frame.offset)
-      hang(edit nodes, hook_toward(current, position), child_on(nodes, outer))
-      hang(edit nodes, outer, current)
+      hang(edit nodes, hook_toward(current), child_on(nodes, hook_away(next)))
+      hang(edit nodes, hook_away(next), current)
       current = next
-      next = child_toward(nodes, current, position)
+      next = child_on(nodes, hook_toward(current))
     }
 
     hang(edit nodes, tails[chain], current)
-    tails[chain] = hook_toward(current, position)
+    tails[chain] = hook_toward(current)
     current = next
   }
 
-  for chain in behind..=ahead {
-    hook = hook_toward(current, if chain == ahead { position + 1 } else { position - 1 })
-    hang(edit nodes, tails[chain], child_on(nodes, hook))
-    hang(edit nodes, hook, child_on(nodes, Hook { spot: stand_in, side: chain }))
+  var parts = [current, current]
+  if is_run(current.id) {
+    parts = @divide(current)
+  } else {
+    parts = [
+      child_on(@nodes, Hook { spot: current, side: behind }),
+      child_on(@nodes, Hook { spot: current, side: ahead }),
+    ]
+    @spare_cut = current.id
   }
 
-  nodes[anchor].children = [missing, root]
-  hang(edit nodes, hook_toward(top, position), current)
-  current
+  first = -current.view.flip
+  hang(edit @nodes, tails[behind], parts[first])
+  hang(edit @nodes, tails[ahead], parts[1 - first])
+  hang(edit @nodes, holder, cut)
+  cut.id
+}
+
+fn is_end(spot: Spot) -> Bool { is_run(spot.id) or spot.view.position == spot.view.flip }
+
+// The side of the wanted cut that a node is on, as the user sees it.
+fn chain_of(view: View) -> Side { Int((view.position ^ view.flip) < 0) }
+
+// Divides a run before the item that it's looking at, and returns the parts in the list's order.
+// The shorter part gets the new number, so an index changes runs only a logarithmic number of
+// times.
+inline fn Tree.divide(edit self, run: Spot) -> [Spot; 2] {
+  (start, end) = (@nodes[run.id].start(), @nodes[run.id].end())
+  middle = start + run.view.position - run.view.flip
+  is_front_new = middle - start < end - middle
+  (low, high) = if is_front_new { (start, middle) } else { (middle, end) }
+  new = @add_run(low, high)
+  @spare_cut = new - 1
+  @first_runs[blocks_for(low)..blocks_for(high)].fill(new)
+  (front, back) = if is_front_new { (new, run.id) } else { (run.id, new) }
+  if is_front_new and start > 0 { @next_runs[@find_run(start - 1) >> 1] = new }
+  @nodes[run.id].links[Int(not is_front_new)] = u32(middle)
+  @next_runs[back >> 1] = @next_runs[run.id >> 1]
+  @next_runs[front >> 1] = back
+  behind_back = View { ..run.view, position: run.view.flip }
+  [Spot { id: front, view: run.view }, Spot { id: back, view: behind_back }]
 }

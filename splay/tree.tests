@@ -1,10 +1,8 @@
-// Lists the nodes in order with their facings, from the links and the flips alone. On the way, it
+// Lists the indexes in order with their flips, from the links and the flips alone. On the way, it
 // checks each parent link, and that the offsets add up to each node's place in that list.
-fn Tree.checked_order(self) -> List<(Id, Bool)> {
-  var order = List<(Id, Bool)>()
-  expect @nodes[anchor].children[behind] == missing
-  @list_child(anchor, ahead, -1, false, edit order)
-  expect order.size == @size
+fn Tree.checked_order(self) -> List<(Int, Flip)> {
+  var order = List<(Int, Flip)>()
+  @list_child(anchor, ahead, 0, 0, edit order)
   order
 }
 
@@ -13,81 +11,126 @@ fn Tree.list_child(
   parent: Id,
   side: Side,
   parent_position: Int,
-  is_parent_backward: Bool,
-  edit order: List<(Id, Bool)>,
+  parent_flip: Flip,
+  edit order: List<(Int, Flip)>,
 ) {
-  id = @nodes[parent].children[side]
-  if id == missing { return }
+  id = @nodes[parent].links[side]
   node = @nodes[id]
-  expect node.parent() == parent
+  expect node.parent() == parent and id != @spare_cut
 
-  is_backward = is_parent_backward != node.frame().is_flipped
-  position = parent_position + Int(node.offset) * if is_parent_backward { -1 } else { 1 }
-  @list_child(id, if is_backward { ahead } else { behind }, position, is_backward, edit order)
-  expect position == order.size
-  order.push((id, is_backward))
-  @list_child(id, if is_backward { behind } else { ahead }, position, is_backward, edit order)
+  flip = parent_flip ^ node.frame().flip
+  position = parent_position + Int(node.offset) * if parent_flip == 0 { 1 } else { -1 }
+  if not is_run(id) {
+    @list_child(id, if flip == 0 { behind } else { ahead }, position, flip, edit order)
+    expect position == order.size
+    @list_child(id, if flip == 0 { ahead } else { behind }, position, flip, edit order)
+  } else if flip == 0 {
+    expect position == order.size
+    for index in node.start()..node.end() { order.push((index, flip)) }
+  } else {
+    for index in reverse node.start()..node.end() { order.push((index, flip)) }
+    expect position == order.size
+  }
 }
 
-fn Tree.depth_of(self, id: Id) -> Int {
-  var depth = 0, current = id
-  while current != anchor {
-    current = @nodes[current].parent()
+fn Tree.check_lookups(edit self, order: [(Int, Flip)]) {
+  var listed = List<(Int, Flip)>()
+  @each_run(run => {
+    for _ in run.start..run.end { listed.push((run.index_at(listed.size), run.frame.flip)) }
+  })
+
+  expect listed == order
+  for position, (index, flip) in order {
+    run = @run_at(position)
+    expect run.has(index) and run.index_at(position) == index and run.frame.flip == flip
+    expect @run_of(index) == run and run.position_of(index) == position
+  }
+}
+
+test "a new tree leaves every index in its place" {
+  size = each(0..70)
+  var tree = Tree.new(size)
+  order = List.filled_by(size, index => (index, Flip(0)))
+  expect tree.checked_order() == order
+  tree.check_lookups(order)
+}
+
+type Edit = reverse(u8, u8) | exchange(u8, u8, u8) | insert(u8, u8) | remove(u8)
+
+// Makes an edit to a tree and to a plain list, unless the tree doesn't take it.
+fn apply(change: Edit, edit tree: Tree, edit plain: List<(Int, Flip)>) {
+  gaps = plain.size + 1
+  match change {
+    :reverse(a, b) => {
+      (start, end) = (min(Int(a) % gaps, Int(b) % gaps), max(Int(a) % gaps, Int(b) % gaps))
+      if start == end { return }
+      tree.reverse(start, end)
+      plain[start..end].reverse()
+      for edit item in plain[start..end] { item.1 = ~item.1 }
+    }
+    :exchange(a, b, c) => {
+      var cuts = [Int(a) % gaps, Int(b) % gaps, Int(c) % gaps]
+      cuts.sort()
+      [start, middle, end] = cuts
+      if start == middle or middle == end { return }
+      tree.exchange(start, middle, end)
+      plain[start..end].rotate_left(middle - start)
+    }
+    :insert(pick, extra) => {
+      (position, count) = (Int(pick) % gaps, 1 + Int(extra) % 40)
+      for k in 0..count { plain.insert(position + k, (tree.extent + k, 0)) }
+      tree.insert(position, count)
+    }
+    :remove(pick) => if Int(pick) % gaps < plain.size {
+      tree.remove(Int(pick) % gaps)
+      plain.remove(Int(pick) % gaps)
+    }
+  }
+}
+
+test "edits keep the links and offsets sound, and lookups keep the order" (edits: List<Edit>) {
+  size = each(0, 12, 100)
+  var tree = Tree.new(size), plain = List.filled_by(size, index => (index, Flip(0)))
+  for change in edits {
+    apply(change, edit tree, edit plain)
+    expect tree.checked_order() == plain
+  }
+
+  tree.check_lookups(plain)
+  expect tree.checked_order() == plain
+}
+
+// Returns the index at a position and the depth of its run, and leaves the tree's shape alone.
+fn Tree.probe(self, position: Int) -> (Int, Int) {
+  var spot = spot_of(anchor, position), depth = 0
+  while not is_run(spot.id) {
+    spot = child_on(@nodes, hook_toward(spot))
+    depth += 1
+  }
+
+  (@nodes[spot.id].start() + spot.view.position, depth)
+}
+
+// Returns the depth of the cut at a position, or of the run that would be divided to make one.
+fn Tree.cut_depth(self, position: Int) -> Int {
+  var spot = child_on(@nodes, hook_toward(spot_of(anchor, position))), depth = 1
+  while not is_end(spot) {
+    spot = child_on(@nodes, hook_toward(spot))
     depth += 1
   }
 
   depth
 }
 
-test "a new tree is in order and balanced" {
-  size = each(0..40)
-  tree = Tree.new(size)
-  expect tree.checked_order() == List.filled_by(size, i => (Id(i + 1), false))
-  for id in 1..=size { expect 1 << (tree.depth_of(Id(id)) - 1) <= size }
-}
-
-test "lookups find their nodes and keep the order" (picks: List<(u8, u8)>) {
-  var tree = Tree.new(256)
-  order = tree.checked_order()
-  for (position, other) in picks {
-    expect tree.at(position).id == Id(position) + 1
-    expect tree.locate(Id(other) + 1) == Frame { offset: other, is_flipped: false }
-  }
-
-  expect tree.checked_order() == order
-}
-
-test "reversals and moves keep the links and offsets sound" (edits: List<(u8, u8, u8?)>) {
-  var tree = Tree.new(12)
-  for (a, b, destination) in edits {
-    start = Int(min(a % 13, b % 13))
-    end = Int(max(a % 13, b % 13))
-    if destination is some(pick) {
-      tree.move(start, end, Int(pick) % (13 - (end - start)))
-    } else {
-      tree.reverse(start, end)
-    }
-
-    _ = tree.checked_order()
-  }
-}
-
-// A call's work is proportional to the depth of the nodes that it goes to.
-fn Tree.depth_at(self, position: Int) -> Int {
-  @depth_of(descend(@nodes, anchor_spot, position).id)
-}
-
 type Order = rising | falling | alternating | scattered
 type Call = at | locate | reverse | move | replace
 
+// A call's work is proportional to the depth of the nodes that it goes to.
 test "calls go logarithmically deep on average, even from one long path" {
   size = 1024
   var tree = Tree.new(0), depths = List<Int>()
-  for position in 0..size {
-    tree.insert(position, Id(position + 1), is_flipped: position % 3 == 0)
-  }
-
-  expect tree.depth_at(0) >= size - 1
+  for position in 0..size { tree.insert(position, 1) }
+  expect tree.probe(0).1 >= size - 1
 
   (order, call) = (each(Order.all), each(Call.all))
   for turn in 0..2 * size {
@@ -99,22 +142,27 @@ test "calls go logarithmically deep on average, even from one long path" {
       :scattered => step * 397 % size
     }
 
-    // A lookup goes to its node, and an edit goes to the neighbors of its range.
+    // A lookup goes to its run, and an edit goes to the cuts at the ends of its range.
+    (index, depth) = tree.probe(position)
     end = if call == :reverse { min(position + 100, size) } else { position + 1 }
-    visited: List<Int> = if call is :at | :locate { [position] } else { [position - 1, end] }
-    for each_position in visited {
-      if 0 <= each_position < size { depths.push(tree.depth_at(each_position)) }
+    if call is :at | :locate {
+      depths.push(depth)
+    } else {
+      depths.extend([tree.cut_depth(position), tree.cut_depth(end)])
     }
 
-    id = descend(tree.nodes, anchor_spot, position).id
     match call {
-      :at => _ = tree.at(position)
-      :locate => _ = tree.locate(id)
+      :at => _ = tree.run_at(position)
+      :locate => _ = tree.run_of(index)
       :reverse => tree.reverse(position, end)
-      :move => tree.move(position, end, size / 2)
+      :move => if position > size / 2 {
+        tree.exchange(size / 2, position, end)
+      } else if end < size / 2 {
+        tree.exchange(position, end, size / 2)
+      }
       :replace => {
-        tree.remove(id)
-        tree.insert(position, id, is_flipped: false)
+        tree.remove(position)
+        tree.insert(position, 1)
       }
     }
   }
@@ -124,8 +172,9 @@ test "calls go logarithmically deep on average, even from one long path" {
 }
 
 test "a node can hold the largest parent and offsets" {
+  largest = Int(i32.max_value())
   var node = Node {}
-  frame = Frame { offset: each(-max_size, max_size), is_flipped: each(false, true) }
-  node.set_parent(max_size, frame)
-  expect node.parent() == max_size and node.frame() == frame
+  frame = Frame { offset: each(-largest, largest), flip: each(0, -1) }
+  node.set_parent(Id(largest), frame)
+  expect node.parent() == Id(largest) and node.frame() == frame
 }
