@@ -1,4 +1,4 @@
-// Keeps each item's value under its node's number, and tells live handles from stale ones.
+// Keeps each item's value under its number, and tells live handles from stale ones.
 import ./order { Id, max_size }
 
 pub type Handle<T> { internal readonly id: Id, reuses: u32 }
@@ -11,30 +11,31 @@ pub Handle is Equal
 // good, as starting again at 0 would bring its first handle back to life.
 type Slot<T: Owned> { reuses: u32, value: T? }
 
-// Node n's slot is at n - 1.
-pub type Slots<T: Owned> { slots: List<Slot<T>>, free: List<Id> }
+// Until a value is removed there are no gaps and no reuses to count, so the values are kept bare,
+// in `packed`. The first removal moves them all to `slots`. Either way, item n's value is at n - 1.
+pub type Slots<T: Owned> { packed: List<T>, slots: List<Slot<T>>, free: List<Id> }
+  claim @packed.is_empty() or @slots.is_empty()
   claim every id in @free { 1 <= id <= @slots.size and @slots[id - 1].value is none }
   claim every i in 0..@free.size {
     every j in 0..i { @free[i] != @free[j] }
   }
 
 // Stores the values under the numbers 1, 2, 3 and so on.
-pub fn Slots.of(take values: List<T>) -> Slots<T> {
-  var slots = List<Slot<T>>()
-  slots.reserve(values.size)
-  for value in take values { slots.push(Slot { reuses: 0, value }) }
-  Slots { slots, free: [] }
-}
+pub fn Slots.of(take values: List<T>) -> Slots<T> { Slots { packed: values, slots: [], free: [] } }
 
-pub fn Slots.get(self, handle: Handle<T>) -> edit T? {
-  edit slot = try @slots.get(Int(handle.id) - 1)
+pub inline fn Slots.get(self, handle: Handle<T>) -> edit T? {
+  index = Int(handle.id) - 1
+  if 0 <= index < @packed.size and handle.reuses == 0 { return @packed[index] }
+  edit slot = try @slots.get(index)
   if slot.reuses != handle.reuses { return none }
   try slot.value
 }
 
-pub fn Slots.handle_of(self, id: Id) -> Handle<T> { Handle { id, reuses: @slots[id - 1].reuses } }
+pub inline fn Slots.handle_of(self, id: Id) -> Handle<T> {
+  Handle { id, reuses: if id <= @packed.size { 0 } else { @slots[id - 1].reuses } }
+}
 
-pub fn Slots.is_full(self) -> Bool { @free.is_empty() and @slots.size >= max_size }
+pub fn Slots.is_full(self) -> Bool { @free.is_empty() and @packed.size + @slots.size >= max_size }
 
 pub fn Slots.add(edit self, take value: T) -> Handle<T> {
   require not @is_full()
@@ -44,14 +45,22 @@ pub fn Slots.add(edit self, take value: T) -> Handle<T> {
     return @handle_of(id)
   }
 
-  @slots.push(Slot { reuses: 0, value })
-  @handle_of(Id(@slots.size))
+  if @slots.is_empty() { @packed.push(value) } else { @slots.push(Slot { reuses: 0, value }) }
+  Handle { id: Id(@packed.size + @slots.size), reuses: 0 }
 }
 
 pub fn Slots.remove(edit self, handle: Handle<T>) -> T? {
   if @get(handle) is none { return none }
+  if @slots.is_empty() { @slots = unpacked(@packed.take()) }
   edit slot = @slots[handle.id - 1]
   slot.reuses += 1
   if slot.reuses < u32.max_value() { @free.push(handle.id) }
   slot.value.take()
+}
+
+fn unpacked<T: Owned>(take values: List<T>) -> List<Slot<T>> {
+  var slots = List<Slot<T>>()
+  slots.reserve(values.size)
+  for value in take values { slots.push(Slot { reuses: 0, value }) }
+  slots
 }

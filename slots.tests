@@ -8,7 +8,27 @@ test "a slot is reused, but its old handle stays dead" {
 }
 
 test "a slot is retired before its count can wrap around" {
-  var store = Slots<Int> { slots: [Slot { reuses: u32.max_value() - 1, value: 7 }], free: [] }
+  var store = Slots<Int> {
+    packed: [],
+    slots: [Slot { reuses: u32.max_value() - 1, value: 7 }],
+    free: [],
+  }
+
   expect store.remove(store.handle_of(1)) == 7
   expect store.add(8).id == 2
+}
+
+test "the first removal leaves the other handles good" {
+  var store = Slots<Text>.of(["a", "b"])
+  (a, b, c) = (store.handle_of(1), store.handle_of(2), store.add("c"))
+  expect store.remove(b) == "b"
+  expect store.get(a) == "a" and store.get(b) is none and store.get(c) == "c"
+  expect store.handle_of(3) == c and store.add("d").id == 2 and store.add("e").id == 4
+}
+
+test "a handle from a later copy, whose slot was reused, finds nothing in the original" {
+  store = Slots<Text>.of(["a"])
+  var later = copy store
+  _ = later.remove(later.handle_of(1))
+  expect store.get(later.add("b")) is none
 }
