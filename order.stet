@@ -6,7 +6,7 @@
 // written out again and the tree starts afresh. That adds a constant to each edit's amortized cost,
 // and keeps the tree small enough to stay in the processor's cache.
 import hint
-import ./splay/frame { Flip, View }
+import ./splay/frame { Flip, Frame, View }
 import ./splay/tree { Run, Tree }
 
 // Items are numbered from 1.
@@ -24,6 +24,8 @@ pub fn Entry.id(self) -> Id { Id(Int(@bits) ^ @flip()) }
 
 fn Entry.flipped(self, flip: Flip) -> Entry { Entry { bits: @bits ^ i32(flip) } }
 
+const no_run = Run { start: 0, end: 0, frame: Frame { offset: 0, flip: 0 } }
+
 const items_per_run = 32
 const min_run_limit = 16
 
@@ -36,6 +38,11 @@ pub type Order {
 
   // The next `entries` is written here.
   scratch: List<Entry> = [],
+
+  // The runs that the last few lookups found, if there's been no edit since. Questions tend to come
+  // in clusters, such as where an item is and then what follows it.
+  recent: [Run; 2] = [no_run; 2],
+  latest: Int = 0,
   pub readonly size: Size,
 }
 
@@ -56,7 +63,7 @@ pub fn Order.at(edit self, position: Int) -> Entry {
   require 0 <= position < @size
   tested claim @size == old @size
 
-  run = @tree.run_at(position)
+  run = @run_at(position)
   @entries[run.index_at(position)].flipped(run.frame.flip)
 }
 
@@ -66,7 +73,7 @@ pub fn Order.locate(edit self, id: Id) -> View {
 
   index = Int(@indexes[id - 1])
   entry = @entries[index]
-  run = @tree.run_of(index)
+  run = @run_of(index)
   View { position: run.position_of(index), flip: entry.flip() ^ run.frame.flip }
 }
 
@@ -75,7 +82,32 @@ pub fn Order.position_of(edit self, id: Id) -> Int {
 
   index = Int(@indexes[id - 1])
   @entries.prefetch(index)
-  @tree.run_of(index).position_of(index)
+  @run_of(index).position_of(index)
+}
+
+inline fn Order.run_at(edit self, position: Int) -> Run {
+  for run in @recent {
+    if run.has(run.index_at(position)) { return run }
+  }
+
+  @remember(@tree.run_at(position))
+}
+
+inline fn Order.run_of(edit self, index: Int) -> Run {
+  for k, run in @recent {
+    if run.has(index) {
+      @latest = k
+      return run
+    }
+  }
+
+  @remember(@tree.run_of(index))
+}
+
+inline fn Order.remember(edit self, run: Run) -> Run {
+  @latest = 1 - @latest
+  @recent[@latest] = run
+  run
 }
 
 pub fn Order.reverse(edit self, start: Int, end: Int) {
@@ -84,7 +116,7 @@ pub fn Order.reverse(edit self, start: Int, end: Int) {
 
   if start == end { return }
   @tree.reverse(start, end)
-  @flatten_if_due()
+  @finish_edit()
 }
 
 // Exchanges start..middle and middle..end.
@@ -94,7 +126,7 @@ pub fn Order.exchange(edit self, start: Int, middle: Int, end: Int) {
 
   if start == middle or middle == end { return }
   @tree.exchange(start, middle, end)
-  @flatten_if_due()
+  @finish_edit()
 }
 
 // Puts an item at a position. Its number is one that was removed, or the lowest that's never been
@@ -108,7 +140,7 @@ pub fn Order.insert(edit self, position: Int, id: Id, is_flipped: Bool) {
   @entries.push(Entry { bits: i32(id) }.flipped(-Int(is_flipped)))
   @tree.insert(position, 1)
   @size += 1
-  @flatten_if_due()
+  @finish_edit()
 }
 
 pub fn Order.remove(edit self, id: Id) {
@@ -116,7 +148,7 @@ pub fn Order.remove(edit self, id: Id) {
 
   @tree.remove(@position_of(id))
   @size -= 1
-  @flatten_if_due()
+  @finish_edit()
 }
 
 // Calls visit with each position and its entry, from first to last.
@@ -130,7 +162,8 @@ pub fn Order.each<E>(self, visit: fn(Int, Entry) fails E) fails E {
   })
 }
 
-inline fn Order.flatten_if_due(edit self) {
+inline fn Order.finish_edit(edit self) {
+  @recent = [no_run; 2]
   if @tree.run_count() > min_run_limit + @size / items_per_run { @flatten() }
 }
 

@@ -16,3 +16,28 @@ test "an entry can hold the largest number, facing either way" {
   entry = Entry { bits: max_size }.flipped(flip)
   expect entry.id() == max_size and entry.flip() == flip
 }
+
+test "a run that was remembered isn't used after an edit" {
+  var order = Order.new(600)
+  expect order.position_of(300) == 299 and order.at(299).id() == 300
+  moved_to = match each(0..4) {
+    0 => {
+      order.reverse(100, 600)
+      400
+    }
+    1 => {
+      order.exchange(0, 200, 600)
+      99
+    }
+    2 => {
+      order.insert(0, 601, is_flipped: false)
+      300
+    }
+    else => {
+      order.remove(1)
+      298
+    }
+  }
+
+  expect order.at(moved_to).id() == 300 and order.position_of(300) == moved_to
+}
