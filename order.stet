@@ -6,7 +6,7 @@
 // written out again and the tree starts afresh. That adds a constant to each edit's amortized cost,
 // and keeps the tree small enough to stay in the processor's cache.
 import hint
-import ./splay/frame { Flip, Frame, View }
+import ./splay/frame { Flip, View }
 import ./splay/tree { Run, Tree }
 
 // Items are numbered from 1.
@@ -18,13 +18,13 @@ pub const max_size = (1 << 31) - 1
 // An item's number, with its bits inverted if it faces backward.
 pub type Entry { bits: i32 }
 
-pub fn Entry.flip(self) -> Flip { Int(@bits) >> 63 }
+pub fn Entry.flip(self) -> Flip { @bits >> 31 }
 
-pub fn Entry.id(self) -> Id { Id(Int(@bits) ^ @flip()) }
+pub fn Entry.id(self) -> Id { Id(@bits ^ @flip()) }
 
-fn Entry.flipped(self, flip: Flip) -> Entry { Entry { bits: @bits ^ i32(flip) } }
+fn Entry.flipped(self, flip: Flip) -> Entry { Entry { bits: @bits ^ flip } }
 
-const no_run = Run { start: 0, end: 0, frame: Frame { offset: 0, flip: 0 } }
+const no_run = Run { start: 0, end: 0, offset: 0, flip: 0 }
 
 const items_per_run = 32
 const min_run_limit = 16
@@ -64,7 +64,7 @@ pub fn Order.at(edit self, position: Int) -> Entry {
   tested claim @size == old @size
 
   run = @run_at(position)
-  @entries[run.index_at(position)].flipped(run.frame.flip)
+  @entries[run.index_at(position)].flipped(run.flip)
 }
 
 // Returns an item's position, and whether it faces backward.
@@ -74,7 +74,7 @@ pub fn Order.locate(edit self, id: Id) -> View {
   index = Int(@indexes[id - 1])
   entry = @entries[index]
   run = @run_of(index)
-  View { position: run.position_of(index), flip: entry.flip() ^ run.frame.flip }
+  View { position: i32(run.position_of(index)), flip: entry.flip() ^ run.flip }
 }
 
 pub fn Order.position_of(edit self, id: Id) -> Int {
@@ -137,7 +137,7 @@ pub fn Order.insert(edit self, position: Int, id: Id, is_flipped: Bool) {
 
   if id > @indexes.size { @indexes.push(0) }
   @indexes[id - 1] = u32(@entries.size)
-  @entries.push(Entry { bits: i32(id) }.flipped(-Int(is_flipped)))
+  @entries.push(Entry { bits: i32(id) }.flipped(-i32(is_flipped)))
   @tree.insert(position, 1)
   @size += 1
   @finish_edit()
@@ -156,7 +156,7 @@ pub fn Order.each<E>(self, visit: fn(Int, Entry) fails E) fails E {
   var position = 0
   @tree.each_run(run => {
     for _ in run.start..run.end {
-      visit(position, @entries[run.index_at(position)].flipped(run.frame.flip))
+      visit(position, @entries[run.index_at(position)].flipped(run.flip))
       position += 1
     }
   })
@@ -177,7 +177,7 @@ fn Order.flatten(edit self) {
   var position = 0
   @tree.each_run(run => {
     end = position + run.end - run.start
-    copy_run(@entries[run.start..run.end], run.frame.flip, edit @scratch[position..end])
+    copy_run(@entries[run.start..run.end], run.flip, edit @scratch[position..end])
     position = end
   })
 

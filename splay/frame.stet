@@ -5,14 +5,14 @@
 
 // 0 leaves things as they are, and -1 turns them around. So `position ^ flip` is where an item is
 // after the flip, and `a ^ b` is one flip after another, with no branch for either.
-pub type Flip = Int where -1 <= it <= 0
+pub type Flip = i32
 
 // An item as one node sees it. The flip says whether that node looks toward the sequence's front.
-pub data View { position: Int, flip: Flip }
+pub data View { position: i32, flip: Flip }
 
 // A node as its parent sees it: where it stands, and whether it looks the other way. A node stores
 // only this, so changing one frame shifts or reverses everything below it.
-pub data Frame { offset: Int, flip: Flip }
+pub data Frame { offset: i32, flip: Flip }
 
 // Takes the parent's view of an item, and returns the child's.
 pub fn Frame.inward(self, outer: View) -> View {
@@ -21,25 +21,25 @@ pub fn Frame.inward(self, outer: View) -> View {
 
 // Takes the child's view of an item, and returns the parent's.
 pub fn Frame.outward(self, inner: View) -> View {
-  claim @inward(result) == inner
+  tested claim @inward(result) == inner
 
   View { position: (inner.position ^ @flip) + @offset, flip: inner.flip ^ @flip }
 }
 
 // Returns the frame that a child must have, if it and its parent see the same item in these ways.
 pub fn Frame.between(outer: View, inner: View) -> Frame {
-  claim result.inward(outer) == inner
+  tested claim result.inward(outer) == inner
 
   flip = outer.flip ^ inner.flip
   Frame { offset: outer.position - (inner.position ^ flip), flip }
 }
 
 // Returns the frame that reverses what a child holds from start to end, as its parent counts.
-pub fn Frame.mirrored(self, start: Int, end: Int) -> Frame {
+pub fn Frame.mirrored(self, start: i32, end: i32) -> Frame {
   Frame { offset: start + end - @offset, flip: ~@flip }
 }
 
-pub proof fn mirroring_reverses(child: Frame, start: Int, end: Int, item: View) {
+pub proof fn mirroring_reverses(child: Frame, start: i32, end: i32, item: View) {
   claim child.mirrored(start, end).outward(item).position - start
     == end - 1 - child.outward(item).position
   claim child.mirrored(start, end).outward(item).flip != child.outward(item).flip

@@ -5,10 +5,11 @@
 // Each leaf is a run: a stretch of the list that no edit has divided yet. Each other node is a cut,
 // the gap between two runs. A node stores only its frame as its parent sees it, so no walk looks at
 // a sibling or pushes a mark down first. Nothing recurses, since a splay tree can be one long path.
+import hint
 import ./frame { Flip, Frame, View }
 
 // Cuts have even numbers, and runs have odd ones.
-type Id = u32
+type Id = i32
 
 fn is_run(id: Id) -> Bool { (id & 1) == 1 }
 
@@ -26,25 +27,31 @@ fn side_of(view: View) -> Side { Int(view.position >= 0) }
 
 // A cut's links are its children. A run has none, so it keeps its start and end in the list there,
 // and a flip is kept as the sign of the parent. That makes a node 16 bytes, and one cache line.
-type Node { links: [u32; 2] = [0, 0], parent_and_flip: i32 = 0, offset: i32 = 0 }
+type Node { links: [i32; 2] = [0, 0], parent_and_flip: i32 = 0, offset: i32 = 0 }
 
-fn Node.start(self) -> Int { @links[0] }
+const bias = 1 << 31
 
-fn Node.end(self) -> Int { @links[1] }
+fn link_for(index: Int) -> i32 { i32(index - bias) }
 
-fn Node.frame(self) -> Frame { Frame { offset: @offset, flip: Int(@parent_and_flip) >> 63 } }
+fn Node.start(self) -> Int { Int(@links[0]) + bias }
 
-fn Node.parent(self) -> Id { Id(Int(@parent_and_flip) ^ @frame().flip) }
+fn Node.end(self) -> Int { Int(@links[1]) + bias }
+
+fn Node.frame(self) -> Frame { Frame { offset: @offset, flip: @parent_and_flip >> 31 } }
+
+fn Node.parent(self) -> Id { @parent_and_flip ^ @frame().flip }
 
 inline fn Node.set_parent(edit self, parent: Id, frame: Frame) {
-  @parent_and_flip = i32(Int(parent) ^ frame.flip)
-  @offset = i32(frame.offset)
+  @parent_and_flip = parent ^ frame.flip
+  @offset = frame.offset
 }
 
 // A node, and its view of the item that a walk is about.
 data Spot { id: Id, view: View }
 
-fn spot_of(id: Id, position: Int) -> Spot { Spot { id, view: View { position, flip: 0 } } }
+fn spot_of(id: Id, position: Int) -> Spot {
+  Spot { id, view: View { position: i32(position), flip: 0 } }
+}
 
 // One of the two places where a cut has a child.
 data Hook { spot: Spot, side: Side }
@@ -65,18 +72,18 @@ inline fn hang(edit nodes: [Node], hook: Hook, child: Spot) {
 }
 
 // A run's indexes, and the frame that takes them to their positions.
-pub data Run { start: Int, end: Int, frame: Frame }
+pub data Run { start: Int, end: Int, offset: Int, flip: Flip }
 
 pub fn Run.has(self, index: Int) -> Bool { @start <= index < @end }
 
-pub fn Run.index_at(self, position: Int) -> Int { (position - @frame.offset) ^ @frame.flip }
+pub fn Run.index_at(self, position: Int) -> Int { (position - @offset) ^ @flip }
 
-pub fn Run.position_of(self, index: Int) -> Int { (index ^ @frame.flip) + @frame.offset }
+pub fn Run.position_of(self, index: Int) -> Int { (index ^ @flip) + @offset }
 
 // Takes a run's node and its view of the item at a position.
 inline fn run_seen(node: Node, view: View, position: Int) -> Run {
   offset = position - ((node.start() + view.position) ^ view.flip)
-  Run { start: node.start(), end: node.end(), frame: Frame { offset, flip: view.flip } }
+  Run { start: node.start(), end: node.end(), offset, flip: view.flip }
 }
 
 const block_bits = 5
@@ -128,7 +135,7 @@ pub fn Tree.run_count(self) -> Int { @next_runs.size }
 // Makes a run, and an unused cut whose number is one less.
 inline fn Tree.add_run(edit self, start: Int, end: Int) -> Id {
   @nodes.push(Node {})
-  @nodes.push(Node { links: [u32(start), u32(end)] })
+  @nodes.push(Node { links: [link_for(start), link_for(end)] })
   @next_runs.push(0)
   Id(@nodes.size - 1)
 }
@@ -173,9 +180,11 @@ inline fn climb(nodes: [Node], id: Id) -> (View, Int) {
   (view, depth)
 }
 
+fn Tree.balanced_depth(self) -> Int { @nodes.size.bit_width() }
+
 // A lookup that's no deeper than this has cost only logarithmic time, so it needn't pay for itself
 // with a splay, which takes several times as long as the lookup did.
-fn Tree.max_depth(self) -> Int { 2 * Int(u64(@nodes.size).bit_width()) }
+fn Tree.max_depth(self) -> Int { 2 * @balanced_depth() }
 
 // Splays the cut that holds a run.
 fn Tree.splay_above(edit self, run: Id) {
@@ -210,7 +219,7 @@ inline fn Tree.gather(edit self, start: Int, end: Int) -> (Id, Id) {
 pub fn Tree.reverse(edit self, start: Int, end: Int) {
   (_, last) = @gather(start, end)
   edit root = @nodes[@nodes[last].links[behind]]
-  root.set_parent(last, root.frame().mirrored(start - end, 0))
+  root.set_parent(last, root.frame().mirrored(i32(start - end), 0))
 }
 
 // Exchanges start..middle and middle..end, neither of which is empty.
@@ -253,8 +262,7 @@ pub fn Tree.remove(edit self, position: Int) {
 
 // Makes a cut a child of top, and returns it. It's the cut before the item that top sees at
 // `position`, and a run is divided if there's none there yet. Top has to be unflipped, and so is
-// the result. No item's position or facing changes, and the nodes on the way end up about half as
-// deep.
+// the result. No item's position or facing changes.
 //
 // This is the top-down splay, which takes one pass. The nodes that it passes are strung onto two
 // chains, one on each side of the cut, and those become its subtrees.
@@ -262,40 +270,67 @@ fn Tree.splay(edit self, top: Id, position: Int) -> Id {
   holder = hook_toward(spot_of(top, position))
   cut = spot_of(@spare_cut, 0)
   var tails = [Hook { spot: cut, side: behind }, Hook { spot: cut, side: ahead }]
-  var current = child_on(@nodes, holder)
-  edit nodes = @nodes[..]
-  while not is_end(current) {
-    chain = chain_of(current.view)
-    var next = child_on(nodes, hook_toward(current))
-    if not is_end(next) and chain_of(next.view) == chain {
-      // Two steps the same way are folded by a rotation, which keeps the cost logarithmic.
-      hang(edit nodes, hook_toward(current), child_on(nodes, hook_away(next)))
-      hang(edit nodes, hook_away(next), current)
-      current = next
-      next = child_on(nodes, hook_toward(current))
-    }
+  var found = string_path(edit @nodes, edit tails, child_on(@nodes, holder), @balanced_depth())
+  if not is_end(found) { found = fold_path(edit @nodes, edit tails, found) }
 
-    hang(edit nodes, tails[chain], current)
-    tails[chain] = hook_toward(current)
-    current = next
-  }
-
-  var parts = [current, current]
-  if is_run(current.id) {
-    parts = @divide(current)
-  } else {
-    parts = [
-      child_on(@nodes, Hook { spot: current, side: behind }),
-      child_on(@nodes, Hook { spot: current, side: ahead }),
-    ]
-    @spare_cut = current.id
-  }
-
-  first = -current.view.flip
+  parts = if is_run(found.id) { @divide(found) } else { @dismantle(found) }
+  first = -found.view.flip
   hang(edit @nodes, tails[behind], parts[first])
   hang(edit @nodes, tails[ahead], parts[1 - first])
   hang(edit @nodes, holder, cut)
   cut.id
+}
+
+// Strings up the first steps of a path, with no rotations and so no branch to mispredict. Only a
+// path that's longer than a balanced tree's has to be folded to keep the cost logarithmic: these
+// steps are few, and stringing a node never adds to its subtree, so it adds nothing to the
+// potential.
+fn string_path(edit nodes: [Node], edit tails: [Hook; 2], first: Spot, steps: Int) -> Spot {
+  hint.no_inline()
+  var current = first
+  for _ in 0..steps {
+    if is_end(current) { break }
+    current = string(edit nodes, edit tails, current)
+  }
+
+  current
+}
+
+// Strings up the rest of a path. Two steps the same way are folded by a rotation, so the nodes end
+// up about half as deep.
+fn fold_path(edit nodes: [Node], edit tails: [Hook; 2], first: Spot) -> Spot {
+  hint.no_inline()
+  var current = first
+  while not is_end(current) {
+    next = child_on(nodes, hook_toward(current))
+    if not is_end(next) and chain_of(next.view) == chain_of(current.view) {
+      hang(edit nodes, hook_toward(current), child_on(nodes, hook_away(next)))
+      hang(edit nodes, hook_away(next), current)
+      current = next
+    }
+
+    current = string(edit nodes, edit tails, current)
+  }
+
+  current
+}
+
+// Adds a cut to the end of its chain, and returns the next node on the path.
+inline fn string(edit nodes: [Node], edit tails: [Hook; 2], cut: Spot) -> Spot {
+  (chain, hook) = (chain_of(cut.view), hook_toward(cut))
+  next = child_on(nodes, hook)
+  hang(edit nodes, tails[chain], cut)
+  tails[chain] = hook
+  next
+}
+
+// Frees a cut to be the spare, and returns its children.
+inline fn Tree.dismantle(edit self, cut: Spot) -> [Spot; 2] {
+  @spare_cut = cut.id
+  [
+    child_on(@nodes, Hook { spot: cut, side: behind }),
+    child_on(@nodes, Hook { spot: cut, side: ahead }),
+  ]
 }
 
 fn is_end(spot: Spot) -> Bool { is_run(spot.id) or spot.view.position == spot.view.flip }
@@ -316,7 +351,7 @@ inline fn Tree.divide(edit self, run: Spot) -> [Spot; 2] {
   @first_runs[blocks_for(low)..blocks_for(high)].fill(new)
   (front, back) = if is_front_new { (new, run.id) } else { (run.id, new) }
   if is_front_new and start > 0 { @next_runs[@find_run(start - 1) >> 1] = new }
-  @nodes[run.id].links[Int(not is_front_new)] = u32(middle)
+  @nodes[run.id].links[Int(not is_front_new)] = link_for(middle)
   @next_runs[back >> 1] = @next_runs[run.id >> 1]
   @next_runs[front >> 1] = back
   behind_back = View { ..run.view, position: run.view.flip }

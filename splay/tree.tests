@@ -36,13 +36,13 @@ fn Tree.list_child(
 fn Tree.check_lookups(edit self, order: [(Int, Flip)]) {
   var listed = List<(Int, Flip)>()
   @each_run(run => {
-    for _ in run.start..run.end { listed.push((run.index_at(listed.size), run.frame.flip)) }
+    for _ in run.start..run.end { listed.push((run.index_at(listed.size), run.flip)) }
   })
 
   expect listed == order
   for position, (index, flip) in order {
     run = @run_at(position)
-    expect run.has(index) and run.index_at(position) == index and run.frame.flip == flip
+    expect run.has(index) and run.index_at(position) == index and run.flip == flip
     expect @run_of(index) == run and run.position_of(index) == position
   }
 }
@@ -172,9 +172,9 @@ test "calls go logarithmically deep on average, even from one long path" {
 }
 
 test "a node can hold the largest parent and offsets" {
-  largest = Int(i32.max_value())
+  largest = i32.max_value()
   var node = Node {}
   frame = Frame { offset: each(-largest, largest), flip: each(0, -1) }
-  node.set_parent(Id(largest), frame)
-  expect node.parent() == Id(largest) and node.frame() == frame
+  node.set_parent(largest, frame)
+  expect node.parent() == largest and node.frame() == frame
 }
