@@ -8,7 +8,7 @@ pub module
 
 import ./order { Order }
 import ./slots { Slots }
-import ./splay/frame { Flip }
+import ./splay/frame { Flip, Signed }
 
 // The most items that a sequence can hold, which is 2^31 - 1.
 pub const max_size = order.max_size
@@ -69,8 +69,11 @@ pub fn Sequence.at(edit self, position: Int) -> Item<T>? {
   tested claim @has_same_items_as(old self)
 
   if not 0 <= position < @size() { return none }
-  entry = @order.at(position)
-  Item { handle: @store.handle_of(entry.id()), position, facing: facing_of_flip(entry.flip()) }
+  @item_for(position, @order.at(position))
+}
+
+inline fn Sequence.item_for(self, position: Int, id: Signed) -> Item<T> {
+  Item { handle: @store.handle_of(u32(id.number())), position, facing: facing_of_flip(id.flip()) }
 }
 
 // Returns an item's position and facing, or none if it has been removed.
@@ -154,7 +157,7 @@ pub fn Sequence.insert(
   @check_range(position, position)
   if @store.is_full() { fail :full }
   handle = @store.add(value)
-  @order.insert(position, handle.id, is_flipped: facing == :backward)
+  @order.insert(position, handle.id, flip: if facing == :backward { -1 } else { 0 })
   handle
 }
 
@@ -232,10 +235,9 @@ fn Sequence.check_range(self, start: Int, end: Int) {
 // Calls visit with each item and its value, from first to last, in linear time. It stops at the
 // first call that fails.
 pub fn Sequence.each<T: Owned, E>(self, visit: fn(Item<T>, T) fails E) fails E {
-  @order.each((position, entry) => {
-    handle = @store.handle_of(entry.id())
-    item = Item { handle, position, facing: facing_of_flip(entry.flip()) }
-    visit(item, @get(handle) else panic("every item in the order has a value"))
+  @order.each((position, id) => {
+    item = @item_for(position, id)
+    visit(item, @get(item.handle) else panic("every item in the order has a value"))
   })
 }
 

@@ -5,24 +5,17 @@
 // that list have been rearranged since. Once there's a run for every few dozen items, the list is
 // written out again and the tree starts afresh. That adds a constant to each edit's amortized cost,
 // and keeps the tree small enough to stay in the processor's cache.
+//
+// A removed item is parked after the last real one, until its number is used again.
 import hint
-import ./splay/frame { Flip, View }
+import ./splay/frame { Flip, Signed, View }
 import ./splay/tree { Run, Tree }
 
-// Items are numbered from 1.
+// Items are numbered from 0.
 pub type Id = u32
 
-// An entry has 31 bits for its number, and the tree has an i32 for a position.
+// Numbers, indexes and positions all have to fit in an i32.
 pub const max_size = (1 << 31) - 1
-
-// An item's number, with its bits inverted if it faces backward.
-pub type Entry { bits: i32 }
-
-pub fn Entry.flip(self) -> Flip { @bits >> 31 }
-
-pub fn Entry.id(self) -> Id { Id(@bits ^ @flip()) }
-
-fn Entry.flipped(self, flip: Flip) -> Entry { Entry { bits: @bits ^ flip } }
 
 const no_run = Run { start: 0, end: 0, offset: 0, flip: 0 }
 
@@ -30,14 +23,14 @@ const items_per_run = 32
 const min_run_limit = 16
 
 pub type Order {
-  entries: List<Entry>,
-
-  // Item n's index in `entries` is at n - 1.
-  indexes: List<u32>,
+  // The item at each index of the list, and the index of each item. Both have the item's facing in
+  // the list, so that a lookup reads only one of them.
+  items: List<Signed>,
+  indexes: List<Signed>,
   tree: Tree,
 
-  // The next `entries` is written here.
-  scratch: List<Entry> = [],
+  // The next `items` is written here.
+  scratch: List<Signed> = [],
 
   // The runs that the last few lookups found, if there's been no edit since. Questions tend to come
   // in clusters, such as where an item is and then what follows it.
@@ -46,42 +39,42 @@ pub type Order {
   pub readonly size: Size,
 }
 
-// Returns the items 1 to size, in that order and facing forward.
+// Returns the first `size` items, in order and facing forward.
 pub fn Order.new(size: Size) -> Order {
   require size <= max_size
   tested claim result.size == size
 
   Order {
-    entries: List.filled_by(size, index => Entry { bits: i32(index + 1) }),
-    indexes: List.filled_by(size, index => u32(index)),
+    items: List.filled_by(size, id => Signed.new(i32(id), 0)),
+    indexes: List.filled_by(size, index => Signed.new(i32(index), 0)),
     tree: Tree.new(size),
     size,
   }
 }
 
-pub fn Order.at(edit self, position: Int) -> Entry {
+// Returns the number of the item at a position, flipped if it faces backward.
+pub fn Order.at(edit self, position: Int) -> Signed {
   require 0 <= position < @size
   tested claim @size == old @size
 
   run = @run_at(position)
-  @entries[run.index_at(position)].flipped(run.flip)
+  @items[run.index_at(position)].flipped(run.flip)
 }
 
 // Returns an item's position, and whether it faces backward.
 pub fn Order.locate(edit self, id: Id) -> View {
   tested claim @size == old @size
 
-  index = Int(@indexes[id - 1])
-  entry = @entries[index]
-  run = @run_of(index)
-  View { position: i32(run.position_of(index)), flip: entry.flip() ^ run.flip }
+  index = @indexes[id]
+  run = @run_of(index.number())
+  View { position: i32(run.position_of(index.number())), flip: index.flip() ^ run.flip }
 }
 
 pub fn Order.position_of(edit self, id: Id) -> Int {
   tested claim @size == old @size
 
-  index = Int(@indexes[id - 1])
-  @entries.prefetch(index)
+  index = @indexes[id].number()
+  @items.prefetch(index)
   @run_of(index).position_of(index)
 }
 
@@ -121,7 +114,7 @@ pub fn Order.reverse(edit self, start: Int, end: Int) {
 
 // Exchanges start..middle and middle..end.
 pub fn Order.exchange(edit self, start: Int, middle: Int, end: Int) {
-  require 0 <= start <= middle <= end <= @size
+  require 0 <= start <= middle <= end
   tested claim @size == old @size
 
   if start == middle or middle == end { return }
@@ -131,40 +124,46 @@ pub fn Order.exchange(edit self, start: Int, middle: Int, end: Int) {
 
 // Puts an item at a position. Its number is one that was removed, or the lowest that's never been
 // used.
-pub fn Order.insert(edit self, position: Int, id: Id, is_flipped: Bool) {
+pub fn Order.insert(edit self, position: Int, id: Id, flip: Flip) {
   require 0 <= position <= @size, @size < max_size
   tested claim @size == old @size + 1
 
-  if id > @indexes.size { @indexes.push(0) }
-  @indexes[id - 1] = u32(@entries.size)
-  @entries.push(Entry { bits: i32(id) }.flipped(-i32(is_flipped)))
-  @tree.insert(position, 1)
+  if id == @items.size {
+    @items.push(Signed.new(i32(id), flip))
+    @indexes.push(Signed.new(i32(id), flip))
+    @tree.insert(position, 1)
+    @finish_edit()
+  } else {
+    parked = @locate(id)
+    index = @indexes[id].number()
+    @items[index] = @items[index].flipped(parked.flip ^ flip)
+    @indexes[id] = @indexes[id].flipped(parked.flip ^ flip)
+    @exchange(position, parked.position, parked.position + 1)
+  }
+
   @size += 1
-  @finish_edit()
 }
 
 pub fn Order.remove(edit self, id: Id) {
   tested claim @size == old @size - 1
 
-  @tree.remove(@position_of(id))
+  position = @position_of(id)
+  @exchange(position, position + 1, @size)
   @size -= 1
-  @finish_edit()
 }
 
-// Calls visit with each position and its entry, from first to last.
-pub fn Order.each<E>(self, visit: fn(Int, Entry) fails E) fails E {
-  var position = 0
-  @tree.each_run(run => {
-    for _ in run.start..run.end {
-      visit(position, @entries[run.index_at(position)].flipped(run.flip))
-      position += 1
+// Calls visit with each position and what `at` would return for it, from first to last.
+pub fn Order.each<E>(self, visit: fn(Int, Signed) fails E) fails E {
+  @tree.each_run(@size, run => {
+    for position in run.first_position()..min(run.first_position() + run.size(), @size) {
+      visit(position, @items[run.index_at(position)].flipped(run.flip))
     }
   })
 }
 
 inline fn Order.finish_edit(edit self) {
   @recent = [no_run; 2]
-  if @tree.run_count() > min_run_limit + @size / items_per_run { @flatten() }
+  if @tree.run_count() > min_run_limit + @items.size / items_per_run { @flatten() }
 }
 
 // Writes the list out in its present order, so that it's one run again.
@@ -172,30 +171,27 @@ fn Order.flatten(edit self) {
   tested claim @size == old @size
 
   hint.no_inline()
-  @scratch.truncate(@size)
-  @scratch.grow_to(@size, Entry { bits: 0 })
-  var position = 0
-  @tree.each_run(run => {
-    end = position + run.end - run.start
-    copy_run(@entries[run.start..run.end], run.flip, edit @scratch[position..end])
-    position = end
+  @scratch.grow_to(@items.size, Signed.new(0, 0))
+  @tree.each_run(@items.size, run => {
+    position = run.first_position()
+    copy_run(@items[run.start..run.end], run.flip, edit @scratch[position..position + run.size()])
   })
 
-  swap(edit @entries, edit @scratch)
-  index_entries(@entries, edit @indexes)
-  @tree.reset(@size)
+  swap(edit @items, edit @scratch)
+  index_items(@items, edit @indexes)
+  @tree.reset(@items.size)
 }
 
-inline fn copy_run(from: [Entry], flip: Flip, edit to: [Entry]) {
+inline fn copy_run(from: [Signed], flip: Flip, edit to: [Signed]) {
   require from.size == to.size
 
   if flip == 0 { return to.copy_from(from) }
   for i in 0..to.size { to[i] = from[from.size - 1 - i].flipped(-1) }
 }
 
-fn index_entries(entries: [Entry], edit indexes: [u32]) {
-  for index, entry in entries {
-    if entries.get(index + 32) is some(later) { indexes.prefetch(Int(later.id()) - 1) }
-    indexes[entry.id() - 1] = u32(index)
+fn index_items(items: [Signed], edit indexes: [Signed]) {
+  for index, item in items {
+    if items.get(index + 32) is some(later) { indexes.prefetch(later.number()) }
+    indexes[item.number()] = Signed.new(i32(index), item.flip())
   }
 }

@@ -4,22 +4,22 @@ test "the tree and the list stay in proportion to the size, however long the edi
   var order = Order.new(600), rng = random.new(1)
   for _ in 0..2000 {
     order.reverse(rng.below(300), 300 + rng.below(300))
-    id = Id(1 + rng.below(600))
+    id = Id(rng.below(600))
     order.remove(id)
-    order.insert(rng.below(600), id, is_flipped: false)
-    expect order.tree.run_count() <= 100 and order.entries.size <= 700
+    order.insert(rng.below(600), id, flip: 0)
+    expect order.tree.run_count() <= 100 and order.items.size == 600
   }
 }
 
-test "an entry can hold the largest number, facing either way" {
+test "the largest number can be stored, facing either way" {
   flip: Flip = each(0, -1)
-  entry = Entry { bits: max_size }.flipped(flip)
-  expect entry.id() == max_size and entry.flip() == flip
+  id = Signed.new(max_size, 0).flipped(flip)
+  expect id.number() == max_size and id.flip() == flip
 }
 
 test "a run that was remembered isn't used after an edit" {
   var order = Order.new(600)
-  expect order.position_of(300) == 299 and order.at(299).id() == 300
+  expect order.position_of(299) == 299 and order.at(299).number() == 299
   moved_to = match each(0..4) {
     0 => {
       order.reverse(100, 600)
@@ -30,14 +30,14 @@ test "a run that was remembered isn't used after an edit" {
       99
     }
     2 => {
-      order.insert(0, 601, is_flipped: false)
+      order.insert(0, 600, flip: 0)
       300
     }
     else => {
-      order.remove(1)
+      order.remove(0)
       298
     }
   }
 
-  expect order.at(moved_to).id() == 300 and order.position_of(300) == moved_to
+  expect order.at(moved_to).number() == 299 and order.position_of(299) == moved_to
 }

@@ -12,27 +12,26 @@ pub Handle is Equal
 type Slot<T: Owned> { reuses: u32, value: T? }
 
 // Until a value is removed there are no gaps and no reuses to count, so the values are kept bare,
-// in `packed`. The first removal moves them all to `slots`. Either way, item n's value is at n - 1.
+// in `packed`. The first removal moves them all to `slots`.
 pub type Slots<T: Owned> { packed: List<T>, slots: List<Slot<T>>, free: List<Id> }
   claim @packed.is_empty() or @slots.is_empty()
-  claim every id in @free { 1 <= id <= @slots.size and @slots[id - 1].value is none }
+  claim every id in @free { id < @slots.size and @slots[id].value is none }
   claim every i in 0..@free.size {
     every j in 0..i { @free[i] != @free[j] }
   }
 
-// Stores the values under the numbers 1, 2, 3 and so on.
+// Stores the values under the numbers 0, 1, 2 and so on.
 pub fn Slots.of(take values: List<T>) -> Slots<T> { Slots { packed: values, slots: [], free: [] } }
 
 pub inline fn Slots.get(self, handle: Handle<T>) -> edit T? {
-  index = Int(handle.id) - 1
-  if 0 <= index < @packed.size and handle.reuses == 0 { return @packed[index] }
-  edit slot = try @slots.get(index)
+  if handle.id < @packed.size and handle.reuses == 0 { return @packed[handle.id] }
+  edit slot = try @slots.get(handle.id)
   if slot.reuses != handle.reuses { return none }
   try slot.value
 }
 
 pub inline fn Slots.handle_of(self, id: Id) -> Handle<T> {
-  Handle { id, reuses: if id <= @packed.size { 0 } else { @slots[id - 1].reuses } }
+  Handle { id, reuses: if id < @packed.size { 0 } else { @slots[id].reuses } }
 }
 
 pub fn Slots.is_full(self) -> Bool { @free.is_empty() and @packed.size + @slots.size >= max_size }
@@ -41,18 +40,18 @@ pub fn Slots.add(edit self, take value: T) -> Handle<T> {
   require not @is_full()
 
   if @free.pop() is some(id) {
-    @slots[id - 1].value = value
+    @slots[id].value = value
     return @handle_of(id)
   }
 
   if @slots.is_empty() { @packed.push(value) } else { @slots.push(Slot { reuses: 0, value }) }
-  Handle { id: Id(@packed.size + @slots.size), reuses: 0 }
+  Handle { id: Id(@packed.size + @slots.size - 1), reuses: 0 }
 }
 
 pub fn Slots.remove(edit self, handle: Handle<T>) -> T? {
   if @get(handle) is none { return none }
   if @slots.is_empty() { @slots = unpacked(@packed.take()) }
-  edit slot = @slots[handle.id - 1]
+  edit slot = @slots[handle.id]
   slot.reuses += 1
   if slot.reuses < u32.max_value() { @free.push(handle.id) }
   slot.value.take()

@@ -14,21 +14,21 @@ test "a slot is retired before its count can wrap around" {
     free: [],
   }
 
-  expect store.remove(store.handle_of(1)) == 7
-  expect store.add(8).id == 2
+  expect store.remove(store.handle_of(0)) == 7
+  expect store.add(8).id == 1
 }
 
 test "the first removal leaves the other handles good" {
   var store = Slots<Text>.of(["a", "b"])
-  (a, b, c) = (store.handle_of(1), store.handle_of(2), store.add("c"))
+  (a, b, c) = (store.handle_of(0), store.handle_of(1), store.add("c"))
   expect store.remove(b) == "b"
   expect store.get(a) == "a" and store.get(b) is none and store.get(c) == "c"
-  expect store.handle_of(3) == c and store.add("d").id == 2 and store.add("e").id == 4
+  expect store.handle_of(2) == c and store.add("d").id == 1 and store.add("e").id == 3
 }
 
 test "a handle from a later copy, whose slot was reused, finds nothing in the original" {
   store = Slots<Text>.of(["a"])
   var later = copy store
-  _ = later.remove(later.handle_of(1))
+  _ = later.remove(later.handle_of(0))
   expect store.get(later.add("b")) is none
 }

@@ -6,7 +6,7 @@
 // the gap between two runs. A node stores only its frame as its parent sees it, so no walk looks at
 // a sibling or pushes a mark down first. Nothing recurses, since a splay tree can be one long path.
 import hint
-import ./frame { Flip, Frame, View }
+import ./frame { Flip, Frame, Signed, View }
 
 // Cuts have even numbers, and runs have odd ones.
 type Id = i32
@@ -25,24 +25,20 @@ type Side = Int where behind <= it <= ahead
 
 fn side_of(view: View) -> Side { Int(view.position >= 0) }
 
-// A cut's links are its children. A run has none, so it keeps its start and end in the list there,
-// and a flip is kept as the sign of the parent. That makes a node 16 bytes, and one cache line.
-type Node { links: [i32; 2] = [0, 0], parent_and_flip: i32 = 0, offset: i32 = 0 }
+// A cut's links are its children. A run has none, so it keeps its start and end in the list there.
+// With the flip sharing a word with the parent, a node is 16 bytes, and in one cache line.
+type Node { links: [i32; 2] = [0, 0], parent_and_flip: Signed = Signed.new(0, 0), offset: i32 = 0 }
 
-const bias = 1 << 31
+fn Node.start(self) -> Int { @links[0] }
 
-fn link_for(index: Int) -> i32 { i32(index - bias) }
+fn Node.end(self) -> Int { @links[1] }
 
-fn Node.start(self) -> Int { Int(@links[0]) + bias }
+fn Node.frame(self) -> Frame { Frame { offset: @offset, flip: @parent_and_flip.flip() } }
 
-fn Node.end(self) -> Int { Int(@links[1]) + bias }
-
-fn Node.frame(self) -> Frame { Frame { offset: @offset, flip: @parent_and_flip >> 31 } }
-
-fn Node.parent(self) -> Id { @parent_and_flip ^ @frame().flip }
+fn Node.parent(self) -> Id { @parent_and_flip.number() }
 
 inline fn Node.set_parent(edit self, parent: Id, frame: Frame) {
-  @parent_and_flip = parent ^ frame.flip
+  @parent_and_flip = Signed.new(parent, frame.flip)
   @offset = frame.offset
 }
 
@@ -74,6 +70,10 @@ inline fn hang(edit nodes: [Node], hook: Hook, child: Spot) {
 // A run's indexes, and the frame that takes them to their positions.
 pub data Run { start: Int, end: Int, offset: Int, flip: Flip }
 
+pub fn Run.size(self) -> Int { @end - @start }
+
+pub fn Run.first_position(self) -> Int { min(@position_of(@start), @position_of(@end - 1)) }
+
 pub fn Run.has(self, index: Int) -> Bool { @start <= index < @end }
 
 pub fn Run.index_at(self, position: Int) -> Int { (position - @offset) ^ @flip }
@@ -102,8 +102,7 @@ pub type Tree {
   first_runs: List<Id> = [],
   next_runs: List<Id> = [],
 
-  // How many indexes have been used, including those that were removed.
-  extent: Int = 0,
+  size: Int = 0,
 }
 
 pub fn Tree.new(size: Size) -> Tree {
@@ -117,7 +116,7 @@ pub fn Tree.reset(edit self, size: Size) {
   @nodes.clear()
   @first_runs.clear()
   @next_runs.clear()
-  @extent = 0
+  @size = 0
 
   // An empty run stands before the first cut and after the last, so the ends aren't special cases.
   (first, last) = (@add_run(0, 0), @add_run(0, 0))
@@ -135,7 +134,7 @@ pub fn Tree.run_count(self) -> Int { @next_runs.size }
 // Makes a run, and an unused cut whose number is one less.
 inline fn Tree.add_run(edit self, start: Int, end: Int) -> Id {
   @nodes.push(Node {})
-  @nodes.push(Node { links: [link_for(start), link_for(end)] })
+  @nodes.push(Node { links: [i32(start), i32(end)] })
   @next_runs.push(0)
   Id(@nodes.size - 1)
 }
@@ -192,8 +191,9 @@ fn Tree.splay_above(edit self, run: Id) {
   _ = @splay(anchor, view.position - view.flip)
 }
 
-// Calls visit with each run, from first to last, and leaves the tree's shape alone.
-pub fn Tree.each_run<E>(self, visit: fn(Run) fails E) fails E {
+// Calls visit with each run that begins before a position, from first to last. It leaves the tree's
+// shape alone.
+pub fn Tree.each_run<E>(self, end: Int, visit: fn(Run) fails E) fails E {
   var pending: List<Spot> = [child_on(@nodes, hook_toward(spot_of(anchor, 0)))]
   while pending.pop() is some(top) {
     var spot = top
@@ -204,7 +204,9 @@ pub fn Tree.each_run<E>(self, visit: fn(Run) fails E) fails E {
     }
 
     run = run_seen(@nodes[spot.id], spot.view, 0)
-    if run.start < run.end { visit(run) }
+    if run.size() == 0 { continue }
+    if run.first_position() >= end { return }
+    visit(run)
   }
 }
 
@@ -238,26 +240,19 @@ inline fn Tree.shift(edit self, id: Id, distance: Int) {
   @nodes[id].offset = i32(Int(@nodes[id].offset) + distance)
 }
 
-// Puts the next `count` unused indexes at a position.
+// Puts `count` new indexes, from the end of the list, at a position.
 pub fn Tree.insert(edit self, position: Int, count: Int) {
   before = spot_of(@splay(anchor, position), 0)
-  run = @add_run(@extent, @extent + count)
-  if @extent > 0 { @next_runs[@find_run(@extent - 1) >> 1] = run }
-  @extent += count
-  @first_runs.grow_to(blocks_for(@extent), run)
+  run = @add_run(@size, @size + count)
+  if @size > 0 { @next_runs[@find_run(@size - 1) >> 1] = run }
+  @size += count
+  @first_runs.grow_to(blocks_for(@size), run)
 
   // The new cut takes over all that was ahead.
   after = run - 1
   hang(edit @nodes, hook_toward(spot_of(after, 0)), child_on(@nodes, hook_toward(before)))
   hang(edit @nodes, hook_toward(before), spot_of(after, -count))
   hang(edit @nodes, hook_toward(spot_of(after, -count)), spot_of(run, 0))
-}
-
-// Takes out the item at a position. Its index isn't used again until the tree is reset.
-pub fn Tree.remove(edit self, position: Int) {
-  (first, last) = @gather(position, position + 1)
-  rest = child_on(@nodes, hook_toward(spot_of(last, 0)))
-  hang(edit @nodes, hook_toward(spot_of(first, 0)), rest)
 }
 
 // Makes a cut a child of top, and returns it. It's the cut before the item that top sees at
@@ -351,7 +346,7 @@ inline fn Tree.divide(edit self, run: Spot) -> [Spot; 2] {
   @first_runs[blocks_for(low)..blocks_for(high)].fill(new)
   (front, back) = if is_front_new { (new, run.id) } else { (run.id, new) }
   if is_front_new and start > 0 { @next_runs[@find_run(start - 1) >> 1] = new }
-  @nodes[run.id].links[Int(not is_front_new)] = link_for(middle)
+  @nodes[run.id].links[Int(not is_front_new)] = i32(middle)
   @next_runs[back >> 1] = @next_runs[run.id >> 1]
   @next_runs[front >> 1] = back
   behind_back = View { ..run.view, position: run.view.flip }

@@ -35,7 +35,7 @@ fn Tree.list_child(
 
 fn Tree.check_lookups(edit self, order: [(Int, Flip)]) {
   var listed = List<(Int, Flip)>()
-  @each_run(run => {
+  @each_run(order.size, run => {
     for _ in run.start..run.end { listed.push((run.index_at(listed.size), run.flip)) }
   })
 
@@ -55,7 +55,7 @@ test "a new tree leaves every index in its place" {
   tree.check_lookups(order)
 }
 
-type Edit = reverse(u8, u8) | exchange(u8, u8, u8) | insert(u8, u8) | remove(u8)
+type Edit = reverse(u8, u8) | exchange(u8, u8, u8) | insert(u8, u8)
 
 // Makes an edit to a tree and to a plain list, unless the tree doesn't take it.
 fn apply(change: Edit, edit tree: Tree, edit plain: List<(Int, Flip)>) {
@@ -78,12 +78,8 @@ fn apply(change: Edit, edit tree: Tree, edit plain: List<(Int, Flip)>) {
     }
     :insert(pick, extra) => {
       (position, count) = (Int(pick) % gaps, 1 + Int(extra) % 40)
-      for k in 0..count { plain.insert(position + k, (tree.extent + k, 0)) }
+      for k in 0..count { plain.insert(position + k, (tree.size + k, 0)) }
       tree.insert(position, count)
-    }
-    :remove(pick) => if Int(pick) % gaps < plain.size {
-      tree.remove(Int(pick) % gaps)
-      plain.remove(Int(pick) % gaps)
     }
   }
 }
@@ -160,9 +156,9 @@ test "calls go logarithmically deep on average, even from one long path" {
       } else if end < size / 2 {
         tree.exchange(position, end, size / 2)
       }
-      :replace => {
-        tree.remove(position)
-        tree.insert(position, 1)
+      :replace => if end < size {
+        tree.exchange(position, end, size)
+        tree.exchange(position, size - 1, size)
       }
     }
   }
