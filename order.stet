@@ -22,12 +22,18 @@ const no_run = Run { start: 0, end: 0, offset: 0, flip: 0 }
 const items_per_run = 32
 const min_run_limit = 16
 
+type Edit = nothing | reverse(Int, Int) | exchange(Int, Int, Int)
+
 pub type Order {
   // The item at each index of the list, and the index of each item. Both have the item's facing in
   // the list, so that a lookup reads only one of them.
   items: List<Signed>,
   indexes: List<Signed>,
   tree: Tree,
+
+  // The latest edit waits here for the next call. If that's a lookup by number, it starts a read
+  // that's likely to miss the cache, and makes the edit while it would otherwise be idle.
+  pending: Edit = :nothing,
 
   // The next `items` is written here.
   scratch: List<Signed> = [],
@@ -57,6 +63,7 @@ pub fn Order.at(edit self, position: Int) -> Signed {
   require 0 <= position < @size
   tested claim @size == old @size
 
+  if @pending is not :nothing { @catch_up() }
   run = @run_at(position)
   @items[run.index_at(position)].flipped(run.flip)
 }
@@ -65,6 +72,7 @@ pub fn Order.at(edit self, position: Int) -> Signed {
 pub fn Order.locate(edit self, id: Id) -> View {
   tested claim @size == old @size
 
+  @catch_up_for(id)
   index = @indexes[id]
   run = @run_of(index.number())
   View { position: i32(run.position_of(index.number())), flip: index.flip() ^ run.flip }
@@ -73,6 +81,7 @@ pub fn Order.locate(edit self, id: Id) -> View {
 pub fn Order.position_of(edit self, id: Id) -> Int {
   tested claim @size == old @size
 
+  @catch_up_for(id)
   index = @indexes[id].number()
   @items.prefetch(index)
   @run_of(index).position_of(index)
@@ -108,8 +117,7 @@ pub fn Order.reverse(edit self, start: Int, end: Int) {
   tested claim @size == old @size
 
   if start == end { return }
-  @tree.reverse(start, end)
-  @finish_edit()
+  @postpone(:reverse(start, end))
 }
 
 // Exchanges start..middle and middle..end.
@@ -118,8 +126,7 @@ pub fn Order.exchange(edit self, start: Int, middle: Int, end: Int) {
   tested claim @size == old @size
 
   if start == middle or middle == end { return }
-  @tree.exchange(start, middle, end)
-  @finish_edit()
+  @postpone(:exchange(start, middle, end))
 }
 
 // Puts an item at a position. Its number is one that was removed, or the lowest that's never been
@@ -129,6 +136,7 @@ pub fn Order.insert(edit self, position: Int, id: Id, flip: Flip) {
   tested claim @size == old @size + 1
 
   if id == @items.size {
+    if @pending is not :nothing { @catch_up() }
     @items.push(Signed.new(i32(id), flip))
     @indexes.push(Signed.new(i32(id), flip))
     @tree.insert(position, 1)
@@ -154,11 +162,44 @@ pub fn Order.remove(edit self, id: Id) {
 
 // Calls visit with each position and what `at` would return for it, from first to last.
 pub fn Order.each<E>(self, visit: fn(Int, Signed) fails E) fails E {
-  @tree.each_run(@size, run => {
+  if @pending is :nothing { return @each_in(@tree, visit) }
+  var tree = copy @tree
+  apply(@pending, edit tree)
+  @each_in(tree, visit)
+}
+
+fn Order.each_in<E>(self, tree: Tree, visit: fn(Int, Signed) fails E) fails E {
+  tree.each_run(@size, run => {
     for position in run.first_position()..min(run.first_position() + run.size(), @size) {
       visit(position, @items[run.index_at(position)].flipped(run.flip))
     }
   })
+}
+
+inline fn Order.postpone(edit self, change: Edit) {
+  if @pending is not :nothing { @catch_up() }
+  @pending = change
+}
+
+inline fn Order.catch_up_for(edit self, id: Id) {
+  if @pending is :nothing { return }
+  @indexes.prefetch(id)
+  @catch_up()
+}
+
+fn Order.catch_up(edit self) {
+  hint.no_inline()
+  apply(@pending, edit @tree)
+  @pending = :nothing
+  @finish_edit()
+}
+
+inline fn apply(change: Edit, edit tree: Tree) {
+  match change {
+    :nothing => {}
+    :reverse(start, end) => tree.reverse(start, end)
+    :exchange(start, middle, end) => tree.exchange(start, middle, end)
+  }
 }
 
 inline fn Order.finish_edit(edit self) {
