@@ -8,6 +8,7 @@
 //
 // A removed item is parked after the last real one, until its number is used again.
 import hint
+import ./layout { Layout }
 import ./splay/frame { Flip, Signed, View }
 import ./splay/tree { Run, Tree }
 
@@ -212,27 +213,9 @@ fn Order.flatten(edit self) {
   tested claim @size == old @size
 
   hint.no_inline()
+  layout = Layout.take_from(edit @tree)
   @scratch.grow_to(@items.size, Signed.new(0, 0))
-  @tree.each_run(@items.size, run => {
-    position = run.first_position()
-    copy_run(@items[run.start..run.end], run.flip, edit @scratch[position..position + run.size()])
-  })
-
+  layout.move_items(@items, edit @scratch)
   swap(edit @items, edit @scratch)
-  index_items(@items, edit @indexes)
-  @tree.reset(@items.size)
-}
-
-inline fn copy_run(from: [Signed], flip: Flip, edit to: [Signed]) {
-  require from.size == to.size
-
-  if flip == 0 { return to.copy_from(from) }
-  for i in 0..to.size { to[i] = from[from.size - 1 - i].flipped(-1) }
-}
-
-fn index_items(items: [Signed], edit indexes: [Signed]) {
-  for index, item in items {
-    if items.get(index + 32) is some(later) { indexes.prefetch(later.number()) }
-    indexes[item.number()] = Signed.new(i32(index), item.flip())
-  }
+  layout.update_indexes(edit @indexes)
 }

@@ -1,0 +1,23 @@
+test "a layout puts each index where the tree said that it was" (ranges: List<(u8, u8)>) {
+  size = each(1, 16, 33, 255)
+  var tree = Tree.new(size)
+  for (a, b) in ranges {
+    (start, end) = (Int(min(a, b)) % size, Int(max(a, b)) % size + 1)
+    if start < end { tree.reverse(start, end) }
+  }
+
+  before = List.filled_by(size, index => Signed.new(i32(index), -i32(index % 3 == 0)))
+  var expected_items = copy before, expected_indexes = copy before
+  for index, signed in before {
+    run = tree.run_of(index)
+    expected_items[run.position_of(index)] = signed.flipped(run.flip)
+    expected_indexes[index] = Signed.new(i32(run.position_of(index)), signed.flip() ^ run.flip)
+  }
+
+  layout = Layout.take_from(edit tree)
+  var items = copy before, indexes = copy before
+  layout.move_items(before, edit items)
+  layout.update_indexes(edit indexes)
+  expect items == expected_items and indexes == expected_indexes
+  expect tree.run_at(0) == Run { start: 0, end: size, offset: 0, flip: 0 }
+}
