@@ -82,12 +82,16 @@ pub fn Sequence.locate(edit self, handle: Handle<T>) -> Item<T>? {
   tested claim @has_same_items_as(old self)
 
   if not @has(handle) { return none }
-  found = @order.locate(handle.id)
-  Item { handle, position: found.position, facing: facing_of_flip(found.flip) }
+  found = @find(handle)
+  Item { handle, position: found.number(), facing: facing_of_flip(found.flip()) }
+}
+
+inline fn Sequence.find(edit self, handle: Handle<T>) -> Signed {
+  @order.locate(handle.id, id => @store.prefetch(id))
 }
 
 pub fn Sequence.position_of(edit self, handle: Handle<T>) -> Int? {
-  if @has(handle) { @order.position_of(handle.id) } else { none }
+  if @has(handle) { @find(handle).number() } else { none }
 }
 
 pub fn Sequence.facing_of(edit self, handle: Handle<T>) -> Facing? { @locate(handle)?.facing }
@@ -125,7 +129,7 @@ pub fn Sequence.is_on_the_way(edit self, item: Handle<T>, a: Handle<T>, b: Handl
 
 fn Sequence.positions_of(edit self, a: Handle<T>, b: Handle<T>, c: Handle<T>) -> (Int, Int, Int) {
   if not (@has(a) and @has(b) and @has(c)) { fail Refusal.no_such_item }
-  (@order.position_of(a.id), @order.position_of(b.id), @order.position_of(c.id))
+  (@find(a).number(), @find(b).number(), @find(c).number())
 }
 
 // Adds an item just before the one that's now at a position, or at the end if that's the size.

@@ -9,7 +9,7 @@
 // A removed item is parked after the last real one, until its number is used again.
 import hint
 import ./layout { Layout }
-import ./splay/frame { Flip, Signed, View }
+import ./splay/frame { Flip, Signed }
 import ./splay/tree { Run, Tree }
 
 // Items are numbered from 0.
@@ -20,7 +20,11 @@ pub const max_size = (1 << 31) - 1
 
 const no_run = Run { start: 0, end: 0, offset: 0, flip: 0 }
 
-const items_per_run = 32
+// While questions come in clusters, a lookup in a new run prefetches this many items on each side.
+const reach = 4
+const max_patience = 4
+
+const items_per_run = 64
 const min_run_limit = 16
 
 type Edit = nothing | reverse(Int, Int) | exchange(Int, Int, Int)
@@ -42,7 +46,10 @@ pub type Order {
   // The runs that the last few lookups found, if there's been no edit since. Questions tend to come
   // in clusters, such as where an item is and then what follows it.
   recent: [Run; 2] = [no_run; 2],
-  latest: Int = 0,
+  latest: Int where 0 <= it <= 1 = 0,
+
+  // How many more lookups can miss those runs before we stop expecting clusters.
+  patience: Int = 0,
   pub readonly size: Size,
 }
 
@@ -60,50 +67,58 @@ pub fn Order.new(size: Size) -> Order {
 }
 
 // Returns the number of the item at a position, flipped if it faces backward.
-pub fn Order.at(edit self, position: Int) -> Signed {
+pub inline fn Order.at(edit self, position: Int) -> Signed {
   require 0 <= position < @size
   tested claim @size == old @size
 
   if @pending is not :nothing { @catch_up() }
-  run = @run_at(position)
+  for run in @recent {
+    index = run.index_at(position)
+    if run.has(index) {
+      @patience = max_patience
+      return @items[index].flipped(run.flip)
+    }
+  }
+
+  run = @walk_to_position(position)
   @items[run.index_at(position)].flipped(run.flip)
 }
 
-// Returns an item's position, and whether it faces backward.
-pub fn Order.locate(edit self, id: Id) -> View {
+// Returns an item's position, flipped if it faces backward. It calls `prefetch` with the numbers of
+// items that are likely to be asked about next.
+pub inline fn Order.locate(edit self, id: Id, prefetch: fn(Int)) -> Signed {
   tested claim @size == old @size
 
   @catch_up_for(id)
   index = @indexes[id]
-  run = @run_of(index.number())
-  View { position: i32(run.position_of(index.number())), flip: index.flip() ^ run.flip }
-}
-
-pub fn Order.position_of(edit self, id: Id) -> Int {
-  tested claim @size == old @size
-
-  @catch_up_for(id)
-  index = @indexes[id].number()
-  @items.prefetch(index)
-  @run_of(index).position_of(index)
-}
-
-inline fn Order.run_at(edit self, position: Int) -> Run {
-  for run in @recent {
-    if run.has(run.index_at(position)) { return run }
-  }
-
-  @remember(@tree.run_at(position))
-}
-
-inline fn Order.run_of(edit self, index: Int) -> Run {
   for k, run in @recent {
-    if run.has(index) {
+    if run.has(index.number()) {
       @latest = k
-      return run
+      @patience = max_patience
+      return run.place_of(index)
     }
   }
 
+  if @patience > 0 {
+    @patience -= 1
+    if @items.slice(index.number() - reach, Int(index.number()) + reach + 1) is some(neighbors) {
+      for k in 0..=2 * reach {
+        @indexes.prefetch(neighbors[k].number())
+        prefetch(neighbors[k].number())
+      }
+    }
+  }
+
+  @walk_to_index(index.number()).place_of(index)
+}
+
+fn Order.walk_to_position(edit self, position: Int) -> Run {
+  hint.no_inline()
+  @remember(@tree.run_at(position))
+}
+
+fn Order.walk_to_index(edit self, index: Int) -> Run {
+  hint.no_inline()
   @remember(@tree.run_of(index))
 }
 
@@ -143,11 +158,11 @@ pub fn Order.insert(edit self, position: Int, id: Id, flip: Flip) {
     @tree.insert(position, 1)
     @finish_edit()
   } else {
-    parked = @locate(id)
+    parked = @locate(id, _ => {})
     index = @indexes[id].number()
-    @items[index] = @items[index].flipped(parked.flip ^ flip)
-    @indexes[id] = @indexes[id].flipped(parked.flip ^ flip)
-    @exchange(position, parked.position, parked.position + 1)
+    @items[index] = @items[index].flipped(parked.flip() ^ flip)
+    @indexes[id] = @indexes[id].flipped(parked.flip() ^ flip)
+    @exchange(position, parked.number(), parked.number() + 1)
   }
 
   @size += 1
@@ -156,7 +171,7 @@ pub fn Order.insert(edit self, position: Int, id: Id, flip: Flip) {
 pub fn Order.remove(edit self, id: Id) {
   tested claim @size == old @size - 1
 
-  position = @position_of(id)
+  position = @locate(id, _ => {}).number()
   @exchange(position, position + 1, @size)
   @size -= 1
 }

@@ -19,7 +19,7 @@ test "the largest number can be stored, facing either way" {
 
 test "a run that was remembered isn't used after an edit" {
   var order = Order.new(600)
-  expect order.position_of(299) == 299 and order.at(299).number() == 299
+  expect order.locate(299, _ => {}).number() == 299 and order.at(299).number() == 299
   moved_to = match each(0..4) {
     0 => {
       order.reverse(100, 600)
@@ -39,5 +39,5 @@ test "a run that was remembered isn't used after an edit" {
     }
   }
 
-  expect order.at(moved_to).number() == 299 and order.position_of(299) == moved_to
+  expect order.at(moved_to).number() == 299 and order.locate(299, _ => {}).number() == moved_to
 }

@@ -34,6 +34,10 @@ pub inline fn Slots.handle_of(self, id: Id) -> Handle<T> {
   Handle { id, reuses: if id < @packed.size { 0 } else { @slots[id].reuses } }
 }
 
+pub inline fn Slots.prefetch(self, id: Int) {
+  if @slots.is_empty() { @packed.prefetch(id) } else { @slots.prefetch(id) }
+}
+
 pub fn Slots.is_full(self) -> Bool { @free.is_empty() and @packed.size + @slots.size >= max_size }
 
 pub fn Slots.add(edit self, take value: T) -> Handle<T> {

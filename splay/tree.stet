@@ -80,6 +80,11 @@ pub fn Run.index_at(self, position: Int) -> Int { (position - @offset) ^ @flip }
 
 pub fn Run.position_of(self, index: Int) -> Int { (index ^ @flip) + @offset }
 
+// Returns an index's position, and its flip once the run's is added.
+pub fn Run.place_of(self, index: Signed) -> Signed {
+  Signed.new(i32(@position_of(index.number())), index.flip() ^ @flip)
+}
+
 // Takes a run's node and its view of the item at a position.
 inline fn run_seen(node: Node, view: View, position: Int) -> Run {
   offset = position - ((node.start() + view.position) ^ view.flip)
