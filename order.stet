@@ -18,11 +18,15 @@ pub type Id = u32
 // Numbers, indexes and positions all have to fit in an i32.
 pub const max_size = (1 << 31) - 1
 
-const no_run = Run { start: 0, end: 0, offset: 0, flip: 0 }
+fn whole_list(size: Size) -> Run { Run { start: 0, end: size, offset: 0, flip: 0 } }
+
+const no_run = whole_list(0)
 
 // While questions come in clusters, a lookup in a new run prefetches this many items on each side.
 const reach = 4
 const max_patience = 4
+
+const max_short_range = 64
 
 const items_per_run = 64
 const min_run_limit = 16
@@ -45,7 +49,7 @@ pub type Order {
 
   // The runs that the last few lookups found, if there's been no edit since. Questions tend to come
   // in clusters, such as where an item is and then what follows it.
-  recent: [Run; 2] = [no_run; 2],
+  recent: [Run; 2],
   latest: Int where 0 <= it <= 1 = 0,
 
   // How many more lookups can miss those runs before we stop expecting clusters.
@@ -62,6 +66,7 @@ pub fn Order.new(size: Size) -> Order {
     items: List.filled_by(size, id => Signed.new(i32(id), 0)),
     indexes: List.filled_by(size, index => Signed.new(i32(index), 0)),
     tree: Tree.new(size),
+    recent: [whole_list(size), no_run],
     size,
   }
 }
@@ -133,7 +138,15 @@ pub fn Order.reverse(edit self, start: Int, end: Int) {
   tested claim @size == old @size
 
   if start == end { return }
-  @postpone(:reverse(start, end))
+  if @pending is not :nothing { @catch_up() }
+  if @short_stretch(start, end) is some(stretch) {
+    edit items = @items[stretch.start..stretch.end]
+    items.reverse()
+    for edit item in items { item = item.flipped(-1) }
+    @reindex(stretch)
+  } else {
+    @pending = :reverse(start, end)
+  }
 }
 
 // Exchanges start..middle and middle..end.
@@ -142,7 +155,34 @@ pub fn Order.exchange(edit self, start: Int, middle: Int, end: Int) {
   tested claim @size == old @size
 
   if start == middle or middle == end { return }
-  @postpone(:exchange(start, middle, end))
+  if @pending is not :nothing { @catch_up() }
+  if @short_stretch(start, end) is some(stretch) {
+    count = if stretch.flip == 0 { middle - start } else { end - middle }
+    @items[stretch.start..stretch.end].rotate_left(count)
+    @reindex(stretch)
+  } else {
+    @pending = :exchange(start, middle, end)
+  }
+}
+
+// Returns the part of the list that a range is, if it's short and inside a run that's remembered.
+// It's quicker to rearrange that than to divide the run.
+inline fn Order.short_stretch(self, start: Int, end: Int) -> Run? {
+  if end - start > max_short_range { return none }
+  for run in @recent {
+    (first, last) = (run.index_at(start), run.index_at(end - 1))
+    if run.has(first) and run.has(last) {
+      return Run { ..run, start: min(first, last), end: max(first, last) + 1 }
+    }
+  }
+
+  none
+}
+
+fn Order.reindex(edit self, stretch: Run) {
+  for index in stretch.start..stretch.end {
+    @indexes[@items[index].number()] = Signed.new(i32(index), @items[index].flip())
+  }
 }
 
 // Puts an item at a position. Its number is one that was removed, or the lowest that's never been
@@ -192,11 +232,6 @@ fn Order.each_in<E>(self, tree: Tree, visit: fn(Int, Signed) fails E) fails E {
   })
 }
 
-inline fn Order.postpone(edit self, change: Edit) {
-  if @pending is not :nothing { @catch_up() }
-  @pending = change
-}
-
 inline fn Order.catch_up_for(edit self, id: Id) {
   if @pending is :nothing { return }
   @indexes.prefetch(id)
@@ -233,4 +268,5 @@ fn Order.flatten(edit self) {
   layout.move_items(@items, edit @scratch)
   swap(edit @items, edit @scratch)
   layout.update_indexes(edit @indexes)
+  @recent[@latest] = whole_list(@items.size)
 }

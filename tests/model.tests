@@ -185,3 +185,28 @@ test "reversing any range twice restores order and facing" (size: SmallSize, ste
     }
   }
 }
+
+// A short range in a run that was just looked at is rearranged in place, so small sequences
+// seldom reach the tree. These two are large enough to need both ways.
+test "a sequence of a few hundred items agrees with a plain list" (steps: List<Step>) {
+  var pair = Pair.new(200)
+  for step in steps { pair.run(step) }
+  pair.check_all()
+}
+
+test "it agrees when short edits near a lookup are mixed with long ones" {
+  var rng = random.new(each(0..3)), pair = Pair.new(each(150, 900))
+  longest = each(6, 70)
+  for _ in 0..300 {
+    pair.run(random_step(edit rng))
+    start = rng.below(pair.plain.size)
+    end = min(start + rng.below(longest), pair.plain.size)
+    pair.check_locate(pair.plain[start].number)
+    if rng.below(2) == 0 { pair.reverse(start, end) } else { pair.rotate(start, end, 2) }
+    for position in start..=end { pair.check_at(position) }
+    pair.check_locate(pair.plain[start].number)
+  }
+
+  pair.check_all()
+  for number in 0..pair.handles.size { pair.check_locate(number) }
+}
