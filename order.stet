@@ -31,7 +31,7 @@ const max_short_range = 64
 const items_per_run = 64
 const min_run_limit = 16
 
-type Edit = nothing | reverse(Int, Int) | exchange(Int, Int, Int)
+type Edit = nothing | reverse(Int, Int) | exchange(Int, Int, Int) | insert(Int, Int)
 
 pub type Order {
   // The item at each index of the list, and the index of each item. Both have the item's facing in
@@ -192,11 +192,16 @@ pub fn Order.insert(edit self, position: Int, id: Id, flip: Flip) {
   tested claim @size == old @size + 1
 
   if id == @items.size {
-    if @pending is not :nothing { @catch_up() }
+    // Items that are added one after another become one run.
+    if @pending is :insert(start, end) and end == position {
+      @pending = :insert(start, end + 1)
+    } else {
+      if @pending is not :nothing { @catch_up() }
+      @pending = :insert(position, position + 1)
+    }
+
     @items.push(Signed.new(i32(id), flip))
     @indexes.push(Signed.new(i32(id), flip))
-    @tree.insert(position, 1)
-    @finish_edit()
   } else {
     parked = @locate(id, _ => {})
     index = @indexes[id].number()
@@ -250,6 +255,7 @@ inline fn apply(change: Edit, edit tree: Tree) {
     :nothing => {}
     :reverse(start, end) => tree.reverse(start, end)
     :exchange(start, middle, end) => tree.exchange(start, middle, end)
+    :insert(start, end) => tree.insert(start, end - start)
   }
 }
 

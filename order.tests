@@ -41,3 +41,14 @@ test "a run that was remembered isn't used after an edit" {
 
   expect order.at(moved_to).number() == 299 and order.locate(299, _ => {}).number() == moved_to
 }
+
+test "items that are added one after another become one run" {
+  var order = Order.new(10)
+  start = each(0, 4, 10)
+  for k in 0..100 { order.insert(start + k, Id(10 + k), flip: -i32(k % 2)) }
+  for k in 0..100 {
+    expect order.at(start + k) == Signed.new(i32(10 + k), -i32(k % 2))
+  }
+
+  expect order.tree.run_of(10).size() == 100
+}

@@ -67,11 +67,17 @@ fn time_random_calls(size: Size, calls: Int) {
   report("at, in order", calls, () => repeat(calls, i => value_at(edit row, i % size)))
 }
 
-// Pushing builds one long path, and the first lookup is at the bottom of it.
+// Inserting at the front builds one long path, and the first lookups are at the bottom of it.
 fn time_worst_orders(size: Size, calls: Int) {
   var row = Sequence<Int>.new(), handles = List<flipseq.Handle<Int>>()
+  var pushed = Sequence<Int>.new()
   report("push", size, () => repeat(size, i => {
-    handles.push(row.push(i))
+    _ = pushed.push(i)
+    i
+  }))
+
+  report("insert at the front", size, () => repeat(size, i => {
+    handles.push(row.insert(0, i))
     i
   }))
 

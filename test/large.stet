@@ -1,5 +1,5 @@
 // Makes a million edits of a million items, and then undoes them. It starts from the worst shape,
-// the single path that pushing builds.
+// the single path that inserting at the front builds.
 import flipseq { Handle, Item, Sequence }
 import random
 
@@ -39,8 +39,9 @@ fn apply(edit row: Sequence<Int>, change: Edit) -> Edit {
 
 fn main() {
   var row = Sequence<Int>.new(), handles = List<Handle<Int>>(), rng = random.new(1)
-  for number in 0..size { handles.push(row.push(number)) }
-  if row.handles() != handles { panic("the items aren't in the order they were pushed") }
+  for number in reverse 0..size { handles.push(row.insert(0, number)) }
+  handles.reverse()
+  if row.handles() != handles { panic("the items aren't in the order they were put in") }
 
   var undo = List<Edit>()
   for _ in 0..edit_count { undo.push(apply(edit row, random_edit(edit rng))) }
