@@ -76,7 +76,11 @@ inline fn copy_run(from: [Signed], flip: Flip, edit to: [Signed]) {
 pub simd fn Layout.update_indexes(self, edit indexes: [Signed]) {
   simd.enable_gathers()
   in_rows = indexes.size.round_down(16)
-  for at in 0..in_rows by 16 { update_row<16>(@blocks, @shifts, edit indexes[at..at + 16]) }
+  for at in 0..in_rows by 16 {
+    indexes.prefetch(at + 1024)
+    update_row<16>(@blocks, @shifts, edit indexes[at..at + 16])
+  }
+
   for at in in_rows..indexes.size { update_row<1>(@blocks, @shifts, edit indexes[at..at + 1]) }
 }
 

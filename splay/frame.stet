@@ -8,15 +8,15 @@
 pub type Flip = i32
 
 // A number that isn't negative, and a flip, in one word. A flip inverts its bits.
-pub type Signed { bits: i32 }
+pub type Signed = distinct i32
 
-pub fn Signed.new(number: i32, flip: Flip) -> Signed { Signed { bits: number ^ flip } }
+pub fn Signed.new(number: i32, flip: Flip) -> Signed { Signed(number ^ flip) }
 
-pub fn Signed.flip(self) -> Flip { @bits >> 31 }
+pub fn Signed.flip(self) -> Flip { i32(self) >> 31 }
 
-pub fn Signed.number(self) -> i32 { @bits ^ @flip() }
+pub fn Signed.number(self) -> i32 { i32(self) ^ @flip() }
 
-pub fn Signed.flipped(self, flip: Flip) -> Signed { Signed { bits: @bits ^ flip } }
+pub fn Signed.flipped(self, flip: Flip) -> Signed { Signed(i32(self) ^ flip) }
 
 // An item as one node sees it. The flip says whether that node looks toward the sequence's front.
 pub data View { position: i32, flip: Flip }
