@@ -61,6 +61,11 @@ inline fn child_on(nodes: [Node], hook: Hook) -> Spot {
   Spot { id, view: nodes[id].frame().inward(hook.spot.view) }
 }
 
+// Starts to read both children before it's known which is wanted.
+inline fn prefetch_children(nodes: [Node], cut: Id) {
+  for child in nodes[cut].links { nodes.prefetch(child) }
+}
+
 // Links a child so that it keeps its view.
 inline fn hang(edit nodes: [Node], hook: Hook, child: Spot) {
   nodes[hook.spot.id].links[hook.side] = child.id
@@ -148,6 +153,7 @@ inline fn Tree.add_run(edit self, start: Int, end: Int) -> Id {
 pub fn Tree.run_at(edit self, position: Int) -> Run {
   var spot = spot_of(anchor, position), depth = 0
   while not is_run(spot.id) {
+    prefetch_children(@nodes, spot.id)
     spot = child_on(@nodes, hook_toward(spot))
     depth += 1
   }
@@ -325,6 +331,7 @@ fn string_path(edit nodes: [Node], edit tails: [Hook; 2], first: Spot, steps: In
   var current = first
   for _ in 0..steps {
     if is_end(current) { break }
+    prefetch_children(nodes, current.id)
     current = string(edit nodes, edit tails, current)
   }
 
@@ -352,11 +359,11 @@ fn fold_path(edit nodes: [Node], edit tails: [Hook; 2], first: Spot) -> Spot {
 
 // Adds a cut to the end of its chain, and returns the next node on the path.
 inline fn string(edit nodes: [Node], edit tails: [Hook; 2], cut: Spot) -> Spot {
-  (chain, hook) = (chain_of(cut.view), hook_toward(cut))
-  next = child_on(nodes, hook)
+  chain = chain_of(cut.view)
   hang(edit nodes, tails[chain], cut)
+  hook = hook_toward(cut)
   tails[chain] = hook
-  next
+  child_on(nodes, hook)
 }
 
 // Frees a cut to be the spare, and returns its children.
