@@ -40,15 +40,15 @@ Refusal is Shown {
 pub type Sequence<T: Owned> { order: Order, store: Slots<T> }
 
 pub fn Sequence.new() -> Sequence<T> {
-  tested claim result.size() == 0
+  claim result.size() == 0
 
   Sequence { order: Order.new(0), store: Slots.of([]) }
 }
 
 // Returns a sequence of these values, all facing forward. It takes linear time.
 pub fn Sequence.of(take values: List<T>) -> Sequence<T> fails Refusal {
-  tested claim fails == (old values.size > max_size)
-  tested claim if succeeds { result.size() == old values.size }
+  claim fails == (old values.size > max_size)
+  claim if succeeds { result.size() == old values.size }
 
   if values.size > max_size { fail :full }
   Sequence { order: Order.new(values.size), store: Slots.of(values) }
@@ -65,8 +65,8 @@ pub fn Sequence.has(self, handle: Handle<T>) -> Bool { @get(handle) is not none 
 
 // Returns the item at a position, or none if that's outside the sequence.
 pub fn Sequence.at(edit self, position: Int) -> Item<T>? {
-  tested claim (result is not none) == (0 <= position < old @size())
-  tested claim @has_same_items_as(old self)
+  claim (result is not none) == (0 <= position < old @size())
+  claim @has_same_items_as(old self)
 
   if not 0 <= position < @size() { return none }
   @item_for(position, @order.at(position))
@@ -78,8 +78,8 @@ inline fn Sequence.item_for(self, position: Int, id: Signed) -> Item<T> {
 
 // Returns an item's position and facing, or none if it has been removed.
 pub fn Sequence.locate(edit self, handle: Handle<T>) -> Item<T>? {
-  tested claim (result is not none) == (old self).has(handle)
-  tested claim @has_same_items_as(old self)
+  claim (result is not none) == (old self).has(handle)
+  claim @has_same_items_as(old self)
 
   if not @has(handle) { return none }
   found = @find(handle)
@@ -99,13 +99,9 @@ pub fn Sequence.facing_of(edit self, handle: Handle<T>) -> Facing? { @locate(han
 // Whether an item lies strictly between two others, which may be given in either order.
 pub fn Sequence.is_between(edit self, item: Handle<T>, a: Handle<T>, b: Handle<T>) -> Bool
     fails Refusal {
-  tested claim if [item, a, b].all(each => (old self).has(each)) {
-    succeeds
-  } else {
-    fails :no_such_item
-  }
+  claim if [item, a, b].all(each => (old self).has(each)) { succeeds } else { fails :no_such_item }
 
-  tested claim @has_same_items_as(old self)
+  claim @has_same_items_as(old self)
 
   (at, from, to) = @positions_of(item, a, b)
   min(from, to) < at < max(from, to)
@@ -115,13 +111,9 @@ pub fn Sequence.is_between(edit self, item: Handle<T>, a: Handle<T>, b: Handle<T
 // front, as on a closed route. You pass neither a nor b, and nothing at all if they're the same.
 pub fn Sequence.is_on_the_way(edit self, item: Handle<T>, a: Handle<T>, b: Handle<T>) -> Bool
     fails Refusal {
-  tested claim if [item, a, b].all(each => (old self).has(each)) {
-    succeeds
-  } else {
-    fails :no_such_item
-  }
+  claim if [item, a, b].all(each => (old self).has(each)) { succeeds } else { fails :no_such_item }
 
-  tested claim @has_same_items_as(old self)
+  claim @has_same_items_as(old self)
 
   (at, from, to) = @positions_of(item, a, b)
   if from <= to { from < at < to } else { from < at or at < to }
@@ -139,7 +131,7 @@ pub fn Sequence.insert(
   take value: T,
   facing: Facing = :forward,
 ) -> Handle<T> fails Refusal {
-  tested claim if not 0 <= position <= old @size() {
+  claim if not 0 <= position <= old @size() {
     fails :out_of_range
   } else if old @store.is_full() {
     fails :full
@@ -147,12 +139,12 @@ pub fn Sequence.insert(
     succeeds
   }
 
-  tested claim if fails { identical(self, old self) } else { @size() == old @size() + 1 }
-  tested claim if succeeds {
+  claim if fails { identical(self, old self) } else { @size() == old @size() + 1 }
+  claim if succeeds {
     identical(@get(result), some(old value)) and not (old self).has(result)
   }
 
-  tested claim if succeeds {
+  claim if succeeds {
     every other: Handle<T> {
       other == result or identical(@get(other), (old self).get(other))
     }
@@ -173,9 +165,9 @@ pub fn Sequence.push(edit self, take value: T, facing: Facing = :forward) -> Han
 
 // Takes an item out and returns its value, or returns none if it had already been removed.
 pub fn Sequence.remove(edit self, handle: Handle<T>) -> T? {
-  tested claim identical(result, (old self).get(handle)) and not @has(handle)
-  tested claim @size() == old @size() - Int(result is not none)
-  tested claim every other: Handle<T> {
+  claim identical(result, (old self).get(handle)) and not @has(handle)
+  claim @size() == old @size() - Int(result is not none)
+  claim every other: Handle<T> {
     other == handle or identical(@get(other), (old self).get(other))
   }
 
@@ -186,9 +178,9 @@ pub fn Sequence.remove(edit self, handle: Handle<T>) -> T? {
 
 // Reverses the order of a range, and turns each of its items to face the other way.
 pub fn Sequence.reverse(edit self, start: Int, end: Int) fails Refusal {
-  tested claim if 0 <= start <= end <= old @size() { succeeds } else { fails :out_of_range }
-  tested claim if fails { identical(self, old self) }
-  tested claim @has_same_items_as(old self)
+  claim if 0 <= start <= end <= old @size() { succeeds } else { fails :out_of_range }
+  claim if fails { identical(self, old self) }
+  claim @has_same_items_as(old self)
 
   @check_range(start, end)
   @order.reverse(start, end)
@@ -197,7 +189,7 @@ pub fn Sequence.reverse(edit self, start: Int, end: Int) fails Refusal {
 // Moves a range to just before the item that's now at `to`, or to the end if `to` is the size.
 // Returns the position where the range then starts. Facings don't change.
 pub fn Sequence.move(edit self, start: Int, end: Int, to: Int) -> Int fails Refusal {
-  tested claim if not (0 <= start <= end <= old @size() and 0 <= to <= old @size()) {
+  claim if not (0 <= start <= end <= old @size() and 0 <= to <= old @size()) {
     fails :out_of_range
   } else if start < to < end {
     fails :inside_moved_range
@@ -205,8 +197,8 @@ pub fn Sequence.move(edit self, start: Int, end: Int, to: Int) -> Int fails Refu
     succeeds
   }
 
-  tested claim if fails { identical(self, old self) }
-  tested claim @has_same_items_as(old self)
+  claim if fails { identical(self, old self) }
+  claim @has_same_items_as(old self)
 
   @check_range(start, end)
   @check_range(to, to)
@@ -223,9 +215,9 @@ pub fn Sequence.move(edit self, start: Int, end: Int, to: Int) -> Int fails Refu
 // Moves the first `count` items of a range to its end. A negative count goes the other way, and
 // one that's larger than the range wraps around. Facings don't change.
 pub fn Sequence.rotate(edit self, start: Int, end: Int, count: Int) fails Refusal {
-  tested claim if 0 <= start <= end <= old @size() { succeeds } else { fails :out_of_range }
-  tested claim if fails { identical(self, old self) }
-  tested claim @has_same_items_as(old self)
+  claim if 0 <= start <= end <= old @size() { succeeds } else { fails :out_of_range }
+  claim if fails { identical(self, old self) }
+  claim @has_same_items_as(old self)
 
   @check_range(start, end)
   if start == end { return }

@@ -60,7 +60,7 @@ pub type Order {
 // Returns the first `size` items, in order and facing forward.
 pub fn Order.new(size: Size) -> Order {
   require size <= max_size
-  tested claim result.size == size
+  claim result.size == size
 
   Order {
     items: List.filled_by(size, id => Signed.new(i32(id), 0)),
@@ -74,7 +74,7 @@ pub fn Order.new(size: Size) -> Order {
 // Returns the number of the item at a position, flipped if it faces backward.
 pub inline fn Order.at(edit self, position: Int) -> Signed {
   require 0 <= position < @size
-  tested claim @size == old @size
+  claim @size == old @size
 
   if @pending is not :nothing { @catch_up() }
   for run in @recent {
@@ -92,7 +92,7 @@ pub inline fn Order.at(edit self, position: Int) -> Signed {
 // Returns an item's position, flipped if it faces backward. It calls `prefetch` with the numbers of
 // items that are likely to be asked about next.
 pub inline fn Order.locate(edit self, id: Id, prefetch: fn(Int)) -> Signed {
-  tested claim @size == old @size
+  claim @size == old @size
 
   @catch_up_for(id)
   index = @indexes[id]
@@ -135,7 +135,7 @@ inline fn Order.remember(edit self, run: Run) -> Run {
 
 pub fn Order.reverse(edit self, start: Int, end: Int) {
   require 0 <= start <= end <= @size
-  tested claim @size == old @size
+  claim @size == old @size
 
   if start == end { return }
   if @pending is not :nothing { @catch_up() }
@@ -152,7 +152,7 @@ pub fn Order.reverse(edit self, start: Int, end: Int) {
 // Exchanges start..middle and middle..end.
 pub fn Order.exchange(edit self, start: Int, middle: Int, end: Int) {
   require 0 <= start <= middle <= end
-  tested claim @size == old @size
+  claim @size == old @size
 
   if start == middle or middle == end { return }
   if @pending is not :nothing { @catch_up() }
@@ -189,7 +189,7 @@ fn Order.reindex(edit self, stretch: Run) {
 // used.
 pub fn Order.insert(edit self, position: Int, id: Id, flip: Flip) {
   require 0 <= position <= @size, @size < max_size
-  tested claim @size == old @size + 1
+  claim @size == old @size + 1
 
   if id == @items.size {
     // Items that are added one after another become one run.
@@ -214,7 +214,7 @@ pub fn Order.insert(edit self, position: Int, id: Id, flip: Flip) {
 }
 
 pub fn Order.remove(edit self, id: Id) {
-  tested claim @size == old @size - 1
+  claim @size == old @size - 1
 
   position = @locate(id, _ => {}).number()
   @exchange(position, position + 1, @size)
@@ -266,7 +266,7 @@ inline fn Order.finish_edit(edit self) {
 
 // Writes the list out in its present order, so that it's one run again.
 fn Order.flatten(edit self) {
-  tested claim @size == old @size
+  claim @size == old @size
 
   hint.no_inline()
   layout = Layout.take_from(edit @tree)

@@ -32,27 +32,27 @@ pub fn Frame.inward(self, outer: View) -> View {
 
 // Takes the child's view of an item, and returns the parent's.
 pub fn Frame.outward(self, inner: View) -> View {
-  tested claim @inward(result) == inner
+  claim @inward(result) == inner
 
   View { position: (inner.position ^ @flip) + @offset, flip: inner.flip ^ @flip }
 }
 
 // Returns the frame that a child must have, if it and its parent see the same item in these ways.
 pub fn Frame.between(outer: View, inner: View) -> Frame {
-  tested claim result.inward(outer) == inner
+  claim result.inward(outer) == inner
 
   flip = outer.flip ^ inner.flip
   Frame { offset: outer.position - (inner.position ^ flip), flip }
 }
 
-// Returns the frame that reverses what a child holds from start to end, as its parent counts.
-pub fn Frame.mirrored(self, start: i32, end: i32) -> Frame {
-  Frame { offset: start + end - @offset, flip: ~@flip }
-}
+// Returns the frame that reverses a child which holds the `size` items just behind its parent.
+pub fn Frame.mirrored(self, size: i32) -> Frame { Frame { offset: -size - @offset, flip: ~@flip } }
 
-pub proof fn mirroring_reverses(child: Frame, start: i32, end: i32, item: View) {
-  claim child.mirrored(start, end).outward(item).position - start
-    == end - 1 - child.outward(item).position
-  claim child.mirrored(start, end).outward(item).flip != child.outward(item).flip
-  claim child.mirrored(start, end).mirrored(start, end) == child
+pub proof fn mirroring_reverses(child: Frame, size: i32, item: View) {
+  require child.flip is 0 | -1, size >= 0, -size <= child.offset <= 0
+  require -size <= Int(item.position ^ child.flip) + child.offset < 0
+
+  claim Int(child.mirrored(size).outward(item).position) + size == -1 - child.outward(item).position
+  claim child.mirrored(size).outward(item).flip != child.outward(item).flip
+  claim child.mirrored(size).mirrored(size) == child
 }

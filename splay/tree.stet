@@ -267,7 +267,7 @@ inline fn Tree.gather(edit self, start: Int, end: Int) -> (Id, Id) {
 pub fn Tree.reverse(edit self, start: Int, end: Int) {
   (_, last) = @gather(start, end)
   edit root = @nodes[@nodes[last].links[behind]]
-  root.set_parent(last, root.frame().mirrored(i32(start - end), 0))
+  root.set_parent(last, root.frame().mirrored(i32(end - start)))
 }
 
 // Exchanges start..middle and middle..end, neither of which is empty.
