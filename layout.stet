@@ -1,67 +1,45 @@
 // Carries out a tree's rearrangement on the lists themselves. They can be far larger than the
-// cache, so they're read from start to end, and only tables the size of the tree are read at
-// random.
-import cpu/simd
+// cache, so each loop starts its reads well before it needs them.
 import ./splay/frame { Flip, Signed }
-import ./splay/tree { Run, Tree }
+import ./splay/tree { Tree }
 
-const block_bits = 5
-const block_size = 1 << block_bits
+const runs_ahead = 8
+const items_ahead = 32
 
-// Where each run goes. Runs are ranked from 1, in the list's order.
-pub type Layout {
-  // Each run's start, and its offset doubled with its flip in the lowest bit.
-  starts: List<i32>,
-  shifts: List<Int>,
+// The first few cache lines of a run are prefetched, and the processor sees to the rest.
+const lines_to_prefetch = 6
+const items_per_line = 16
 
-  // For each block of indexes, the low half has a bit for each index where a run starts, and the
-  // high half counts the runs that start before the block. Together they give an index's rank.
-  blocks: List<u64>,
-}
+// A run, by the index of its first item in the sequence, flipped if the rest come before that.
+type Piece { first: Signed, size: i32 }
 
-// Takes the rearrangement out of a tree, which then starts afresh.
-pub simd fn Layout.take_from(edit tree: Tree) -> Layout {
-  var starts = List<i32>(), shifts = List<Int>()
-  var blocks = List.filled(tree.size.ceil_div(block_size), u64(0))
-  starts.reserve_exact(tree.run_count() + 2)
-  shifts.reserve_exact(tree.run_count() + 1)
-  starts.push(0)
-  shifts.push(0)
-  tree.drain(run => {
-    blocks[run.start >> block_bits] |= u64(1) << (run.start & (block_size - 1))
-    starts.push(i32(run.start))
-    shifts.push(run.offset * 2 - run.flip)
+fn Piece.start(self) -> Int { @first.number() - ((@size - 1) & @first.flip()) }
+
+fn pieces_of(tree: Tree) -> List<Piece> {
+  var pieces = List<Piece>()
+  pieces.reserve_exact(tree.run_count())
+  tree.each_run(tree.size, run => {
+    first = Signed.new(i32(run.index_at(run.first_position())), run.flip)
+    pieces.push(Piece { first, size: i32(run.size()) })
   })
 
-  starts.push(i32(tree.size))
-  var runs_before: u64 = 0
-  for edit block in blocks {
-    runs_here = u64(block.count_ones())
-    block |= runs_before << 32
-    runs_before += runs_here
-  }
-
-  Layout { starts, shifts, blocks }
+  pieces
 }
 
-inline fn Layout.run(self, rank: Int) -> Run {
-  shift = @shifts[rank]
-  Run { start: @starts[rank], end: @starts[rank + 1], offset: shift >> 1, flip: -i32(shift & 1) }
-}
-
-// Copies each item to its position.
-pub simd fn Layout.move_items(self, from: [Signed], edit to: [Signed]) {
-  for rank in 1..@shifts.size {
-    if rank + 8 < @shifts.size {
-      later = @run(rank + 8)
-      to.prefetch(later.position_of(later.start))
-      to.prefetch(later.position_of((later.start + later.end) >> 1))
-      to.prefetch(later.position_of(later.end - 1))
+// Copies each item to the position that the tree gives it.
+pub simd fn move_items(tree: Tree, from: [Signed], edit to: [Signed]) {
+  pieces = pieces_of(tree)
+  var position = 0
+  for k, piece in pieces {
+    if pieces.get(k + runs_ahead) is some(later) {
+      for line in 0..lines_to_prefetch {
+        from.prefetch(later.start() + min(line * items_per_line, later.size - 1))
+      }
     }
 
-    run = @run(rank)
-    position = run.first_position()
-    copy_run(from[run.start..run.end], run.flip, edit to[position..position + run.size()])
+    source = from[piece.start()..piece.start() + piece.size]
+    copy_run(source, piece.first.flip(), edit to[position..position + piece.size])
+    position += piece.size
   }
 }
 
@@ -72,37 +50,12 @@ inline fn copy_run(from: [Signed], flip: Flip, edit to: [Signed]) {
   for i in 0..to.size { to[i] = from[from.size - 1 - i].flipped(-1) }
 }
 
-// Replaces each index with its position.
-pub simd fn Layout.update_indexes(self, edit indexes: [Signed]) {
-  simd.enable_gathers()
-  in_rows = indexes.size.round_down(16)
-  for at in 0..in_rows by 16 {
-    indexes.prefetch(at + 1024)
-    update_row<16>(@blocks, @shifts, edit indexes[at..at + 16])
+// Notes each item's index, with its facing.
+pub fn index_items(items: [Signed], edit indexes: [Signed]) {
+  require items.size <= i32.max_value()
+
+  for index, item in items {
+    if items.get(index + items_ahead) is some(later) { indexes.prefetch(later.number()) }
+    indexes[item.number()] = Signed.new(i32(index), item.flip())
   }
-
-  for at in in_rows..indexes.size { update_row<1>(@blocks, @shifts, edit indexes[at..at + 1]) }
-}
-
-// Each loop is a few vector instructions.
-inline fn update_row<n>(blocks: [u64], shifts: [Int], edit row: [Signed]) {
-  require row.size == n
-
-  var index = [u32(0); n], flip = [Flip(0); n], block = [u64(0); n], rank = [u32(0); n]
-  var shift = [0; n], position = [i32(0); n]
-  for k in 0..n { index[k] = u32(row[k].number()) }
-  for k in 0..n { flip[k] = row[k].flip() }
-  for k in 0..n { block[k] = blocks[Int(index[k] >> block_bits)] }
-  for k in 0..n {
-    starts_so_far = u32(block[k] & 0xffff_ffff) <<% Int(~index[k] & (block_size - 1))
-    rank[k] = u32(block[k] >> 32) + u32(starts_so_far.count_ones())
-  }
-
-  for k in 0..n { shift[k] = shifts[Int(rank[k])] }
-  for k in 0..n {
-    position[k] = i32((Int(index[k]) ^ -(shift[k] & 1)) + (shift[k] >> 1))
-  }
-
-  for k in 0..n { flip[k] ^= -i32(shift[k] & 1) }
-  for k in 0..n { row[k] = Signed.new(position[k], flip[k]) }
 }

@@ -14,10 +14,8 @@ test "a layout puts each index where the tree said that it was" (ranges: List<(u
     expected_indexes[index] = Signed.new(i32(run.position_of(index)), signed.flip() ^ run.flip)
   }
 
-  layout = Layout.take_from(edit tree)
   var items = copy before, indexes = copy before
-  layout.move_items(before, edit items)
-  layout.update_indexes(edit indexes)
+  move_items(tree, before, edit items)
+  index_items(items, edit indexes)
   expect items == expected_items and indexes == expected_indexes
-  expect tree.run_at(0) == Run { start: 0, end: size, offset: 0, flip: 0 }
 }

@@ -8,7 +8,7 @@
 //
 // A removed item is parked after the last real one, until its number is used again.
 import hint
-import ./layout { Layout }
+import ./layout
 import ./splay/frame { Flip, Signed }
 import ./splay/tree { Run, Tree }
 
@@ -28,7 +28,7 @@ const max_patience = 4
 
 const max_short_range = 64
 
-const items_per_run = 64
+const items_per_run = 48
 const min_run_limit = 16
 
 type Edit = nothing | reverse(Int, Int) | exchange(Int, Int, Int) | insert(Int, Int)
@@ -43,9 +43,6 @@ pub type Order {
   // The latest edit waits here for the next call. If that's a lookup by number, it starts a read
   // that's likely to miss the cache, and makes the edit while it would otherwise be idle.
   pending: Edit = :nothing,
-
-  // The next `items` is written here.
-  scratch: List<Signed> = [],
 
   // The runs that the last few lookups found, if there's been no edit since. Questions tend to come
   // in clusters, such as where an item is and then what follows it.
@@ -264,15 +261,15 @@ inline fn Order.finish_edit(edit self) {
   if @tree.run_count() > min_run_limit + @items.size / items_per_run { @flatten() }
 }
 
-// Writes the list out in its present order, so that it's one run again.
+// Writes the list out in its present order, so that it's one run again. It's written over the
+// indexes, which have to be worked out again anyway, so no third list is needed.
 fn Order.flatten(edit self) {
   claim @size == old @size
 
   hint.no_inline()
-  layout = Layout.take_from(edit @tree)
-  @scratch.grow_to(@items.size, Signed.new(0, 0))
-  layout.move_items(@items, edit @scratch)
-  swap(edit @items, edit @scratch)
-  layout.update_indexes(edit @indexes)
+  layout.move_items(@tree, @items, edit @indexes)
+  swap(edit @items, edit @indexes)
+  layout.index_items(@items, edit @indexes)
+  @tree.reset(@items.size)
   @recent[@latest] = whole_list(@items.size)
 }

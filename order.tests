@@ -52,3 +52,12 @@ test "items that are added one after another become one run" {
 
   expect order.tree.run_of(10).size() == 100
 }
+
+test "the list is one run again once it's been written out" {
+  var order = Order.new(600)
+  order.reverse(100, 500)
+  order.catch_up()
+  order.flatten()
+  expect order.tree.run_at(0) == whole_list(600)
+  expect order.items[100] == Signed.new(499, -1) and order.indexes[499] == Signed.new(100, -1)
+}

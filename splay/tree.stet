@@ -221,41 +221,6 @@ pub fn Tree.each_run<E>(self, end: Int, visit: fn(Run) fails E) fails E {
   }
 }
 
-// Calls visit with each run in the list's order, and then resets the tree.
-pub inline fn Tree.drain(edit self, visit: fn(Run)) {
-  resolve_frames(edit @nodes)
-  var id = @first_runs[0], index = 0
-  while index < @size {
-    node = @nodes[id]
-    visit(run_seen(node, node.frame().inward(View { position: 0, flip: 0 }), 0))
-    (id, index) = (@next_runs[id >> 1], node.end())
-  }
-
-  @reset(@size)
-}
-
-// Gives each node the frame that it would have as the anchor's child. It goes level by level, so
-// that no step waits for the one before it.
-fn resolve_frames(edit nodes: [Node]) {
-  var cuts = List.filled(nodes.size / 2 + 1, anchor), done = 0, found = 1
-  cuts[0] = nodes[anchor].links[ahead]
-  while done < found {
-    cut = nodes[cuts[done]]
-    view = cut.frame().inward(View { position: 0, flip: 0 })
-    for id in cut.links {
-      edit child = nodes[id]
-      child.set_parent(
-        anchor,
-        Frame.between(View { position: 0, flip: 0 }, child.frame().inward(view)),
-      )
-      cuts[found] = id
-      found += Int(not is_run(id))
-    }
-
-    done += 1
-  }
-}
-
 // Splays the cuts at the ends of a range, so that the range is one subtree. That's then behind the
 // second cut, which is ahead of the first.
 inline fn Tree.gather(edit self, start: Int, end: Int) -> (Id, Id) {

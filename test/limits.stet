@@ -44,6 +44,6 @@ fn main() {
   }
 
   var covered = 0
-  tree.drain(run => { covered += run.size() })
+  tree.each_run(max_size, run => { covered += run.size() })
   if covered != max_size { panic("the runs cover {covered} indexes") }
 }
