@@ -59,12 +59,12 @@ pub fn Sequence.size(self) -> Size { @order.size }
 pub fn Sequence.is_empty(self) -> Bool { @size() == 0 }
 
 // Returns an item's value, which you can change in place. It takes constant time.
-pub fn Sequence.get(self, handle: Handle<T>) -> edit T? { @store.get(handle) }
+pub inline fn Sequence.get(self, handle: Handle<T>) -> edit T? { @store.get(handle) }
 
-pub fn Sequence.has(self, handle: Handle<T>) -> Bool { @get(handle) is not none }
+pub inline fn Sequence.has(self, handle: Handle<T>) -> Bool { @get(handle) is not none }
 
 // Returns the item at a position, or none if that's outside the sequence.
-pub fn Sequence.at(edit self, position: Int) -> Item<T>? {
+pub inline fn Sequence.at(edit self, position: Int) -> Item<T>? {
   claim (result is not none) == (0 <= position < old @size())
   claim @has_same_items_as(old self)
 
@@ -77,7 +77,7 @@ inline fn Sequence.item_for(self, position: Int, id: Signed) -> Item<T> {
 }
 
 // Returns an item's position and facing, or none if it has been removed.
-pub fn Sequence.locate(edit self, handle: Handle<T>) -> Item<T>? {
+pub inline fn Sequence.locate(edit self, handle: Handle<T>) -> Item<T>? {
   claim (result is not none) == (old self).has(handle)
   claim @has_same_items_as(old self)
 
@@ -90,7 +90,7 @@ inline fn Sequence.find(edit self, handle: Handle<T>) -> Signed {
   @order.locate(handle.id, id => @store.prefetch(id))
 }
 
-pub fn Sequence.position_of(edit self, handle: Handle<T>) -> Int? {
+pub inline fn Sequence.position_of(edit self, handle: Handle<T>) -> Int? {
   if @has(handle) { @find(handle).number() } else { none }
 }
 

@@ -192,6 +192,9 @@ inline fn climb(nodes: [Node], id: Id) -> (View, Int) {
 
 fn Tree.balanced_depth(self) -> Int { @nodes.size.bit_width() }
 
+// Few paths are longer than this in a tree that random edits have shaped.
+fn Tree.usual_depth(self) -> Int { @balanced_depth() * 3 / 2 }
+
 // A lookup that's no deeper than this has cost only logarithmic time, so it needn't pay for itself
 // with a splay, which takes several times as long as the lookup did.
 fn Tree.max_depth(self) -> Int { 2 * @balanced_depth() }
@@ -276,7 +279,7 @@ fn Tree.splay(edit self, top: Id, position: Int) -> Id {
   holder = hook_toward(spot_of(top, position))
   cut = spot_of(@spare_cut, 0)
   var tails = [Hook { spot: cut, side: behind }, Hook { spot: cut, side: ahead }]
-  var found = string_path(edit @nodes, edit tails, child_on(@nodes, holder), @balanced_depth())
+  var found = string_path(edit @nodes, edit tails, child_on(@nodes, holder), @usual_depth())
   if not is_end(found) { found = fold_path(edit @nodes, edit tails, found) }
 
   parts = if is_run(found.id) { @divide(found) } else { @dismantle(found) }
@@ -288,7 +291,7 @@ fn Tree.splay(edit self, top: Id, position: Int) -> Id {
 }
 
 // Strings up the first steps of a path, with no rotations and so no branch to mispredict. Only a
-// path that's longer than a balanced tree's has to be folded to keep the cost logarithmic: these
+// path that's longer than usual has to be folded to keep the cost logarithmic: these
 // steps are few, and stringing a node never adds to its subtree, so it adds nothing to the
 // potential.
 fn string_path(edit nodes: [Node], edit tails: [Hook; 2], first: Spot, steps: Int) -> Spot {
