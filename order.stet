@@ -28,10 +28,14 @@ const max_patience = 4
 
 const max_short_range = 64
 
-const items_per_run = 48
+const items_per_run = 32
 const min_run_limit = 16
 
-type Edit = nothing | reverse(Int, Int) | exchange(Int, Int, Int) | insert(Int, Int)
+// This many walks through the tree count as one more run. So the more lookups there are, the
+// smaller the tree is kept, and once the edits stop, the lookups soon have a plain list.
+const walks_per_run = 2
+
+type Edit = nothing | flatten | reverse(Int, Int) | exchange(Int, Int, Int) | insert(Int, Int)
 
 pub type Order {
   // The item at each index of the list, and the index of each item. Both have the item's facing in
@@ -39,6 +43,9 @@ pub type Order {
   items: List<Signed>,
   indexes: List<Signed>,
   tree: Tree,
+
+  // How many lookups have walked through the tree since it started afresh.
+  walks: Size = 0,
 
   // The latest edit waits here for the next call. If that's a lookup by number, it starts a read
   // that's likely to miss the cache, and makes the edit while it would otherwise be idle.
@@ -124,7 +131,10 @@ fn Order.walk_to_index(edit self, index: Int) -> Run {
   @remember(@tree.run_of(index))
 }
 
+// The caller still needs the run's indexes, so the list can't be written out until the next call.
 inline fn Order.remember(edit self, run: Run) -> Run {
+  @walks += 1
+  if @is_due_to_flatten() { @pending = :flatten }
   @latest = 1 - @latest
   @recent[@latest] = run
   run
@@ -220,7 +230,7 @@ pub fn Order.remove(edit self, id: Id) {
 
 // Calls visit with each position and what `at` would return for it, from first to last.
 pub fn Order.each<E>(self, visit: fn(Int, Signed) fails E) fails E {
-  if @pending is :nothing { return @each_in(@tree, visit) }
+  if @pending is :nothing | :flatten { return @each_in(@tree, visit) }
   var tree = copy @tree
   apply(@pending, edit tree)
   @each_in(tree, visit)
@@ -249,7 +259,7 @@ fn Order.catch_up(edit self) {
 
 inline fn apply(change: Edit, edit tree: Tree) {
   match change {
-    :nothing => {}
+    :nothing | :flatten => {}
     :reverse(start, end) => tree.reverse(start, end)
     :exchange(start, middle, end) => tree.exchange(start, middle, end)
     :insert(start, end) => tree.insert(start, end - start)
@@ -258,7 +268,11 @@ inline fn apply(change: Edit, edit tree: Tree) {
 
 inline fn Order.finish_edit(edit self) {
   @recent = [no_run; 2]
-  if @tree.run_count() > min_run_limit + @items.size / items_per_run { @flatten() }
+  if @is_due_to_flatten() { @flatten() }
+}
+
+inline fn Order.is_due_to_flatten(self) -> Bool {
+  @tree.run_count() + @walks / walks_per_run > min_run_limit + @items.size / items_per_run
 }
 
 // Writes the list out in its present order, so that it's one run again. It's written over the
@@ -271,5 +285,6 @@ fn Order.flatten(edit self) {
   swap(edit @items, edit @indexes)
   layout.index_items(@items, edit @indexes)
   @tree.reset(@items.size)
+  @walks = 0
   @recent[@latest] = whole_list(@items.size)
 }

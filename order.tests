@@ -61,3 +61,24 @@ test "the list is one run again once it's been written out" {
   expect order.tree.run_at(0) == whole_list(600)
   expect order.items[100] == Signed.new(499, -1) and order.indexes[499] == Signed.new(100, -1)
 }
+
+test "once the edits stop, lookups stop walking through the tree" {
+  var order = Order.new(600), rng = random.new(1)
+  for _ in 0..8 { order.reverse(rng.below(300), 300 + rng.below(300)) }
+  var ids = List<Signed>()
+  order.each((_, id) => ids.push(id))
+  expect order.tree.run_count() > 10
+
+  is_by_position = each(true, false)
+  for _ in 0..200 {
+    position = rng.below(600)
+    id = ids[position]
+    if is_by_position {
+      expect order.at(position) == id
+    } else {
+      expect order.locate(Id(id.number()), _ => {}) == Signed.new(i32(position), id.flip())
+    }
+  }
+
+  expect order.walks == 0 and order.items == ids
+}
