@@ -46,14 +46,29 @@ Positions count from 0, and a range runs from `start` up to but not including `e
 - A lookup may reshape the tree, so `at`, `locate` and the like need a sequence that you can edit.
 - Handles can be compared, and used as keys. Use one only with its own sequence or a later copy of that, since in another it may find an unrelated item.
 
-## Speed
-One call can take linear time, but any run of calls averages logarithmic time. These are microseconds a call, for random ranges and items, from `stet build bench/main.stet -o tmp/bench && tmp/bench 1000000 1000000` and smaller sizes.
+## How it works
+The items are in a plain list, as they stood some edits ago. A splay tree (splay/tree.stet) says how runs of that list have been rearranged since, and reverses a range by marking one subtree. Once the tree has done enough work to pay for it, the list is written out again (layout.stet) and the tree starts afresh (order.stet). So the tree stays small enough for the processor's cache, and an item takes about 9 bytes besides its value.
 
-| Items | `reverse` | `move`, `rotate` | `at` | `position_of` | `is_between` |
-|-:|-:|-:|-:|-:|-:|
-| 1,000 | 0.5 | 1.0 | 0.11 | 0.05 | 0.15 |
-| 30,000 | 0.8 | 1.6 | 0.2 | 0.13 | 0.35 |
-| 1,000,000 | 2.2 | 4.4 | 1.0 | 1.0 | 2.6 |
+## Speed
+One call can take linear time, but any run of calls averages logarithmic time. After many removals, both are in terms of the most items that the sequence has held, and so is the time to go through it.
+
+It's tuned for two jobs. Build one with `stet build bench/route.stet -o tmp/route`, and run it with the arguments here. The figures include the caller's own work and data.
+
+| Job | Arguments | Time | Peak memory |
+|-|-|-:|-:|
+| bench/route.stet makes eight passes to shorten a route of 200,000 stops | `200000 8` | 3.8 s | 18 MB |
+| bench/genome.stet rearranges a million genes two million times | `1000000 2000000` | 3.3 s | 24 MB |
+
+These are microseconds a call, for random ranges and items, from `stet build bench/main.stet -o tmp/bench && tmp/bench 1000000 1000000` and smaller sizes.
+
+| Items | `reverse` | `move`, `rotate` | `at` | `position_of` | `is_between` | `push` | `insert` at the front |
+|-:|-:|-:|-:|-:|-:|-:|-:|
+| 20 | 0.05 | 0.08 | 0.01 | 0.01 | 0.03 | | |
+| 1,000 | 0.5 | 0.7 | 0.01 | 0.01 | 0.03 | 0.01 | 0.17 |
+| 30,000 | 0.6 | 0.9 | 0.01 | 0.01 | 0.03 | 0.02 | 0.21 |
+| 1,000,000 | 1.0 | 1.5 | 0.05 | 0.05 | 0.10 | 0.02 | 0.24 |
+
+Those lookups have no edits between them, so they soon read the plain list. One that follows an edit walks the tree, which takes about 0.4 microseconds among a million items.
 
 ## What's proved, and what's tested
 Proved, for calls that return:
@@ -63,6 +78,6 @@ Proved, for calls that return:
 
 The proofs are checked for sequences of Int.
 
-Only tested: the order and facing of the items. That includes that a handle's position leads back to the same item, that reversing twice restores order and facing, and the answers to "between". So is that a removed handle stays dead through later calls. The tests compare every call with a plain list, and test/large.stet makes and undoes a million edits of a million items. The logarithmic cost is tested by measuring depths under the worst orders of calls.
+Only tested: the order and facing of the items. That includes that a handle's position leads back to the same item, that reversing twice restores order and facing, and the answers to "between". So is that a removed handle stays dead through later calls. The tests compare every call with a plain list, and test/large.stet makes and undoes a million edits of a million items. test/limits.stet rearranges the tree alone at the largest size. The logarithmic cost is tested by measuring the tree's depths under the worst orders of calls.
 
 Indexes and arithmetic inside the tree are checked at run time, so a bug there would panic.

@@ -2,9 +2,9 @@
 // trusts its caller to pass positions and items that exist.
 //
 // The items are in a plain list, as they stood some edits ago, and a splay tree says how runs of
-// that list have been rearranged since. Once there's a run for every few dozen items, the list is
-// written out again and the tree starts afresh. That adds a constant to each edit's amortized cost,
-// and keeps the tree small enough to stay in the processor's cache.
+// that list have been rearranged since. Once there's been an edit or a walk through the tree for
+// every few dozen items, the list is written out again and the tree starts afresh. That adds a
+// constant to each call's amortized cost, and keeps the tree small enough to stay in the cache.
 //
 // A removed item is parked after the last real one, until its number is used again.
 import hint
