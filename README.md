@@ -56,8 +56,8 @@ It's tuned for two jobs. Build one with `stet build bench/route.stet -o tmp/rout
 
 | Job | Arguments | Time | Peak memory |
 |-|-|-:|-:|
-| bench/route.stet makes eight passes to shorten a route of 200,000 stops | `200000 8` | 3.8 s | 18 MB |
-| bench/genome.stet rearranges a million genes two million times | `1000000 2000000` | 3.3 s | 24 MB |
+| bench/route.stet makes eight passes to shorten a route of 200,000 stops | `200000 8` | 4.0 s | 18 MB |
+| bench/genome.stet rearranges a million genes two million times | `1000000 2000000` | 3.6 s | 24 MB |
 
 These are microseconds a call, for random ranges and items, from `stet build bench/main.stet -o tmp/bench && tmp/bench 1000000 1000000` and smaller sizes.
 

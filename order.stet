@@ -7,7 +7,6 @@
 // constant to each call's amortized cost, and keeps the tree small enough to stay in the cache.
 //
 // A removed item is parked after the last real one, until its number is used again.
-import hint
 import ./layout
 import ./splay/frame { Flip, Signed }
 import ./splay/tree { Run, Tree }
@@ -121,15 +120,9 @@ pub inline fn Order.locate(edit self, id: Id, prefetch: fn(Int)) -> Signed {
   @walk_to_index(index.number()).place_of(index)
 }
 
-fn Order.walk_to_position(edit self, position: Int) -> Run {
-  hint.no_inline()
-  @remember(@tree.run_at(position))
-}
+fn Order.walk_to_position(edit self, position: Int) -> Run { @remember(@tree.run_at(position)) }
 
-fn Order.walk_to_index(edit self, index: Int) -> Run {
-  hint.no_inline()
-  @remember(@tree.run_of(index))
-}
+fn Order.walk_to_index(edit self, index: Int) -> Run { @remember(@tree.run_of(index)) }
 
 // The caller still needs the run's indexes, so the list can't be written out until the next call.
 inline fn Order.remember(edit self, run: Run) -> Run {
@@ -251,7 +244,6 @@ inline fn Order.catch_up_for(edit self, id: Id) {
 }
 
 fn Order.catch_up(edit self) {
-  hint.no_inline()
   apply(@pending, edit @tree)
   @pending = :nothing
   @finish_edit()
@@ -280,7 +272,6 @@ inline fn Order.is_due_to_flatten(self) -> Bool {
 fn Order.flatten(edit self) {
   claim @size == old @size
 
-  hint.no_inline()
   layout.move_items(@tree, @items, edit @indexes)
   swap(edit @items, edit @indexes)
   layout.index_items(@items, edit @indexes)

@@ -5,7 +5,6 @@
 // Each leaf is a run: a stretch of the list that no edit has divided yet. Each other node is a cut,
 // the gap between two runs. A node stores only its frame as its parent sees it, so no walk looks at
 // a sibling or pushes a mark down first. Nothing recurses, since a splay tree can be one long path.
-import hint
 import ./frame { Flip, Frame, Signed, View }
 
 // Cuts have even numbers, and runs have odd ones.
@@ -295,7 +294,6 @@ fn Tree.splay(edit self, top: Id, position: Int) -> Id {
 // steps are few, and stringing a node never adds to its subtree, so it adds nothing to the
 // potential.
 fn string_path(edit nodes: [Node], edit tails: [Hook; 2], first: Spot, steps: Int) -> Spot {
-  hint.no_inline()
   var current = first
   for _ in 0..steps {
     if is_end(current) { break }
@@ -309,7 +307,6 @@ fn string_path(edit nodes: [Node], edit tails: [Hook; 2], first: Spot, steps: In
 // Strings up the rest of a path. Two steps the same way are folded by a rotation, so the nodes end
 // up about half as deep.
 fn fold_path(edit nodes: [Node], edit tails: [Hook; 2], first: Spot) -> Spot {
-  hint.no_inline()
   var current = first
   while not is_end(current) {
     next = child_on(nodes, hook_toward(current))
