@@ -50,7 +50,7 @@ Positions count from 0, and a range runs from `start` up to but not including `e
 The items are in a plain list, as they stood some edits ago. A splay tree (splay/tree.stet) says how runs of that list have been rearranged since, and reverses a range by marking one subtree. Once the tree has done enough work to pay for it, the list is written out again (layout.stet) and the tree starts afresh (order.stet). So the tree stays small enough for the processor's cache, and an item takes about 9 bytes besides its value.
 
 ## Speed
-One call can take linear time, but any run of calls averages logarithmic time. After many removals, both are in terms of the most items that the sequence has held, and so is the time to go through it.
+One call can take linear time, but any run of calls averages logarithmic time. After many removals, both are in terms of the most items that the sequence has held. Going through it takes time in proportion to the items that are left.
 
 It's tuned for two jobs. Build one with `stet build bench/route.stet -o tmp/route`, and run it with the arguments here. The figures include the caller's own work and data.
 

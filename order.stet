@@ -145,7 +145,7 @@ pub fn Order.reverse(edit self, start: Int, end: Int) {
     for edit item in items { item = item.flipped(-1) }
     @reindex(stretch)
   } else {
-    @pending = :reverse(start, end)
+    @postpone(:reverse(start, end))
   }
 }
 
@@ -161,8 +161,15 @@ pub fn Order.exchange(edit self, start: Int, middle: Int, end: Int) {
     @items[stretch.start..stretch.end].rotate_left(count)
     @reindex(stretch)
   } else {
-    @pending = :exchange(start, middle, end)
+    @postpone(:exchange(start, middle, end))
   }
+}
+
+// `each` copies the tree to see past an edit that's waiting. The tree is in proportion to the list,
+// so once nearly all of that is parked, the copy would take far longer than reading the items.
+inline fn Order.postpone(edit self, change: Edit) {
+  @pending = change
+  if @size < @items.size / items_per_run { @catch_up() }
 }
 
 // Returns the part of the list that a range is, if it's short and inside a run that's remembered.

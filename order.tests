@@ -82,3 +82,15 @@ test "once the edits stop, lookups stop walking through the tree" {
 
   expect order.walks == 0 and order.items == ids
 }
+
+test "no edit is left waiting once nearly all the items are gone" {
+  var order = Order.new(6400)
+  for id in reverse 100..6400 { order.remove(Id(id)) }
+  match each(0..3) {
+    0 => order.reverse(0, 100)
+    1 => order.remove(0)
+    else => order.insert(0, 100, flip: 0)
+  }
+
+  expect order.pending is :nothing
+}
