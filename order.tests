@@ -94,3 +94,19 @@ test "no edit is left waiting once nearly all the items are gone" {
 
   expect order.pending is :nothing
 }
+
+// Each of these edits leaves the list alone, so a change to it is the list being written out.
+test "writing the list out moves a constant number of items for each call" {
+  size = each(1000, 8000)
+  lookups = each(0, 3)
+  edits = 600
+  var order = Order.new(size), rng = random.new(1), rewrites = 0
+  for _ in 0..edits {
+    before = copy order.items
+    order.reverse(rng.below(size / 4), size - rng.below(size / 4))
+    for _ in 0..lookups { _ = order.at(rng.below(size)) }
+    rewrites += Int(order.items != before)
+  }
+
+  expect 0 < rewrites * size <= 64 * edits * (1 + lookups)
+}

@@ -121,6 +121,16 @@ fn Tree.cut_depth(self, position: Int) -> Int {
 type Order = rising | falling | alternating | scattered
 type Call = at | locate | reverse | move | replace
 
+// Goes through 0..size as step does, if size is a power of two.
+fn Order.position(self, step: Int, size: Int) -> Int {
+  match self {
+    :rising => step
+    :falling => size - 1 - step
+    :alternating => if step % 2 == 0 { step / 2 } else { size - 1 - step / 2 }
+    :scattered => step * 397 % size
+  }
+}
+
 // A call's work is proportional to the depth of the nodes that it goes to.
 test "calls go logarithmically deep on average, even from one long path" {
   size = 1024
@@ -130,13 +140,7 @@ test "calls go logarithmically deep on average, even from one long path" {
 
   (order, call) = (each(Order.all), each(Call.all))
   for turn in 0..2 * size {
-    step = turn % size
-    position = match order {
-      :rising => step
-      :falling => size - 1 - step
-      :alternating => if step % 2 == 0 { step / 2 } else { size - 1 - step / 2 }
-      :scattered => step * 397 % size
-    }
+    position = order.position(turn % size, size)
 
     // A lookup goes to its run, and an edit goes to the cuts at the ends of its range.
     (index, depth) = tree.probe(position)
@@ -165,6 +169,20 @@ test "calls go logarithmically deep on average, even from one long path" {
 
   // A splay tree promises 3 * log2(size) + 1. One that didn't fold its paths would average 500.
   expect depths.sum() <= depths.size * 31
+}
+
+test "dividing runs renumbers a block only a logarithmic number of times" {
+  blocks = 256
+  order = each(Order.all)
+  var tree = Tree.new(blocks * block_size), renumberings = List.filled(blocks, 0)
+  for step in 0..blocks {
+    before = copy tree.first_runs
+    start = order.position(step, blocks) * block_size
+    tree.reverse(start, start + block_size)
+    for block, run in tree.first_runs { renumberings[block] += Int(run != before[block]) }
+  }
+
+  expect renumberings.all(count => count <= 8)
 }
 
 test "a node can hold the largest parent and offsets" {

@@ -10,25 +10,62 @@ const max_slowdown = 8
 // A shorter range could be rearranged in place, and never reach the tree.
 const long_range = 70
 
-const calls = 20_000
+const max_calls = 100_000
 const tries = 3
 
-type Job = read_what_is_left
+type Job =
+  | reverse_from_the_front
+  | reverse_from_the_back
+  | locate_after_each_reversal
+  | look_at_both_ends
+  | insert_at_the_front
+  | remove_from_the_front
+  | read_what_is_left
 
-// Returns the time that a call takes, in nanoseconds.
-fn time_calls(call: fn(Int) fails flipseq.Refusal) -> Int {
+// Returns the time that a call takes, in nanoseconds. It gives up early on calls that are slow.
+fn time_calls(calls: Int, call: fn(Int) fails flipseq.Refusal) -> Int {
   start = Clock.monotonic()
-  for turn in 0..calls { call(turn) }
-  (Clock.monotonic() - start).micros() * 1000 / calls
+  var turn = 0
+  while turn < calls and (turn % 100 != 0 or Clock.monotonic() - start < 1s) {
+    call(turn)
+    turn += 1
+  }
+
+  (Clock.monotonic() - start).micros() * 1000 / turn
 }
 
 fn time_job(job: Job, size: Size) -> Int {
-  var row = Sequence.of(List.filled(size, u8(0)))
+  var row = Sequence.of(List.filled(size, u8(0))), handles = row.handles()
+  ranges = size / long_range
   match job {
+    :reverse_from_the_front => time_calls(max_calls, turn => {
+      start = turn % ranges * long_range
+      row.reverse(start, start + long_range)
+    })
+    :reverse_from_the_back => time_calls(max_calls, turn => {
+      end = size - turn % ranges * long_range
+      row.reverse(end - long_range, end)
+    })
+    :locate_after_each_reversal => time_calls(max_calls, turn => {
+      start = turn % ranges * long_range
+      row.reverse(start, start + long_range)
+      if row.position_of(handles[start]) is none { panic("an item was lost") }
+    })
+    :look_at_both_ends => time_calls(max_calls, turn => {
+      row.reverse(turn % long_range, size - turn % long_range)
+      if row.at(0) is none or row.at(size - 1) is none { panic("an item was lost") }
+    })
+    :insert_at_the_front => {
+      _ = row.push(0)  // This one may have to make the lists longer.
+      time_calls(min(size, max_calls), _ => _ = row.insert(0, 0))
+    }
+    :remove_from_the_front => {
+      _ = row.remove(handles[size - 1])  // The first removal takes linear time.
+      time_calls(min(size / 2, max_calls), turn => _ = row.remove(handles[turn]))
+    }
     :read_what_is_left => {
-      var handles = row.handles()
       for handle in reverse handles.split_off(long_range) { _ = row.remove(handle) }
-      time_calls(turn => {
+      time_calls(max_calls, turn => {
         _ = row.remove(handles[turn % long_range])
         handles[turn % long_range] = row.insert(turn % 7, 0)
         row.reverse(0, long_range)
