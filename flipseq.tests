@@ -147,3 +147,22 @@ test "between is strict and has no direction, but the way around a loop has one"
   expect row.is_between(d, a, c) fails :no_such_item
   expect row.is_on_the_way(a, c, d) fails :no_such_item
 }
+
+// These take no memory, so a test can have as many as a sequence holds.
+type Blank {}
+
+test "a list that's too long is refused" {
+  expect Sequence.of(List.filled(max_size + 1, Blank {})) fails :full
+}
+
+test "an insert is refused once every number is in use, and not before" {
+  var store = Slots.of(List.filled(max_size - 1, Blank {}))
+  expect not store.is_full()
+  expect store.add(Blank {}).id == max_size - 1
+
+  // An order of that many items would take 16 GB, and the refusal comes before it's touched.
+  var row = Sequence { order: Order.new(0), store }
+  expect row.push(Blank {}) fails :full
+  expect row.insert(1, Blank {}) fails :out_of_range
+  expect row.is_empty()
+}

@@ -1,0 +1,40 @@
+#!/bin/sh
+# Adds this package to a new project, and runs the README's example and a test of handles there.
+# Code in this package can compare handles whether or not other packages can.
+set -eu
+
+package=$PWD
+project=$(mktemp -d)
+trap 'rm -rf "$project"' EXIT
+cd "$project"
+
+stet new . tool empty
+stet add "$package" local/flipseq
+rm -f src/*
+sed -n '/^```stet$/,/^```$/p' "$package/README.md" | grep -v '^```' > src/main.stet
+
+cat > src/main.tests <<'END'
+import local/flipseq { Handle }
+import system { FakeStdout }
+
+test "the README's example prints what its comments say" {
+  var stdout = FakeStdout.new()
+  with Console = edit stdout { _ = main() }
+  expect stdout.out.utf8_lossy() == "Rome is at 4, facing backward\ntrue\nBern Oslo Riga Kyiv Rome\n"
+}
+
+test "handles can be compared, and used as keys" {
+  var row = Sequence<Text>.new(), notes = Map<Handle<Text>, Text>()
+  first = row.push("a")
+  _ = row.remove(first)
+  second = row.push("b")
+  expect first != second and row.handles() == [second]
+
+  notes[first] = "gone"
+  notes[second] = "here"
+  expect notes.get(first) == "gone" and notes.get(second) == "here"
+}
+END
+
+stet test
+stet prove
