@@ -5,18 +5,40 @@
 
 // 0 leaves things as they are, and -1 turns them around. So `position ^ flip` is where an item is
 // after the flip, and `a ^ b` is one flip after another, with no branch for either.
-pub type Flip = i32
+pub type Flip = i32 where -1 <= it <= 0
+
+// What `number ^ flip` is, in plain arithmetic.
+pub spec fn turned(number: Int, flip: Flip) -> Int {
+  if flip == 0 { number } else { -1 - number }
+}
+
+// What `first ^ second` is.
+pub spec fn both(first: Flip, second: Flip) -> Flip {
+  if first == second { 0 } else { -1 }
+}
 
 // A number that isn't negative, and a flip, in one word. A flip inverts its bits.
 pub type Signed = distinct i32
 
-pub fn Signed.new(number: i32, flip: Flip) -> Signed { Signed(number ^ flip) }
+pub fn Signed.new(number: i32, flip: Flip) -> Signed {
+  claim if number >= 0 { result.number() == number and result.flip() == flip }
+
+  Signed(number ^ flip)
+}
 
 pub fn Signed.flip(self) -> Flip { i32(self) >> 31 }
 
-pub fn Signed.number(self) -> i32 { i32(self) ^ @flip() }
+pub fn Signed.number(self) -> i32 {
+  claim result >= 0
 
-pub fn Signed.flipped(self, flip: Flip) -> Signed { Signed(i32(self) ^ flip) }
+  i32(self) ^ @flip()
+}
+
+pub fn Signed.flipped(self, flip: Flip) -> Signed {
+  claim result.number() == @number() and result.flip() == both(@flip(), flip)
+
+  Signed(i32(self) ^ flip)
+}
 
 // An item as one node sees it. The flip says whether that node looks toward the sequence's front.
 pub data View { position: i32, flip: Flip }
@@ -27,12 +49,17 @@ pub data Frame { offset: i32, flip: Flip }
 
 // Takes the parent's view of an item, and returns the child's.
 pub fn Frame.inward(self, outer: View) -> View {
+  claim result.position == turned(outer.position - @offset, @flip)
+  claim result.flip == both(outer.flip, @flip)
+
   View { position: (outer.position - @offset) ^ @flip, flip: outer.flip ^ @flip }
 }
 
 // Takes the child's view of an item, and returns the parent's.
 pub fn Frame.outward(self, inner: View) -> View {
   claim @inward(result) == inner
+  claim result.position == turned(inner.position, @flip) + @offset
+  claim result.flip == both(inner.flip, @flip)
 
   View { position: (inner.position ^ @flip) + @offset, flip: inner.flip ^ @flip }
 }
@@ -40,16 +67,22 @@ pub fn Frame.outward(self, inner: View) -> View {
 // Returns the frame that a child must have, if it and its parent see the same item in these ways.
 pub fn Frame.between(outer: View, inner: View) -> Frame {
   claim result.inward(outer) == inner
+  claim result.flip == both(outer.flip, inner.flip)
+  claim result.offset == outer.position - turned(inner.position, result.flip)
 
   flip = outer.flip ^ inner.flip
   Frame { offset: outer.position - (inner.position ^ flip), flip }
 }
 
 // Returns the frame that reverses a child which holds the `size` items just behind its parent.
-pub fn Frame.mirrored(self, size: i32) -> Frame { Frame { offset: -size - @offset, flip: ~@flip } }
+pub fn Frame.mirrored(self, size: i32) -> Frame {
+  claim result.offset == -size - @offset and result.flip != @flip
+
+  Frame { offset: -size - @offset, flip: ~@flip }
+}
 
 pub proof fn mirroring_reverses(child: Frame, size: i32, item: View) {
-  require child.flip is 0 | -1, size >= 0, -size <= child.offset <= 0
+  require size >= 0, -size <= child.offset <= 0
   require -size <= Int(item.position ^ child.flip) + child.offset < 0
 
   claim Int(child.mirrored(size).outward(item).position) + size == -1 - child.outward(item).position

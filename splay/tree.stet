@@ -1,6 +1,5 @@
 // A splay tree that says how a list has been rearranged, without touching the list. It turns a
-// position in the sequence into an index in the list, and back. It trusts its caller to pass
-// positions and indexes that exist.
+// position in the sequence into an index in the list, and back.
 //
 // Each leaf is a run: a stretch of the list that no edit has divided yet. Each other node is a cut,
 // the gap between two runs. A node stores only its frame as its parent sees it, so no walk looks at
@@ -37,6 +36,9 @@ fn Node.frame(self) -> Frame { Frame { offset: @offset, flip: @parent_and_flip.f
 fn Node.parent(self) -> Id { @parent_and_flip.number() }
 
 inline fn Node.set_parent(edit self, parent: Id, frame: Frame) {
+  claim if parent >= 0 { @parent() == parent and @frame() == frame }
+  claim @links == old @links
+
   @parent_and_flip = Signed.new(parent, frame.flip)
   @offset = frame.offset
 }
@@ -115,6 +117,8 @@ pub type Tree {
 }
 
 pub fn Tree.new(size: Size) -> Tree {
+  claim result.size == size
+
   var tree = Tree {}
   tree.reset(size)
   tree
@@ -122,6 +126,8 @@ pub fn Tree.new(size: Size) -> Tree {
 
 // Starts again, with every position equal to its index.
 pub fn Tree.reset(edit self, size: Size) {
+  claim @size == size
+
   @nodes.clear()
   @first_runs.clear()
   @next_runs.clear()
@@ -150,6 +156,8 @@ inline fn Tree.add_run(edit self, start: Int, end: Int) -> Id {
 
 // Returns the run that a position is in.
 pub fn Tree.run_at(edit self, position: Int) -> Run {
+  require 0 <= position < @size
+
   var spot = spot_of(anchor, position), depth = 0
   while not is_run(spot.id) {
     prefetch_children(@nodes, spot.id)
@@ -164,6 +172,8 @@ pub fn Tree.run_at(edit self, position: Int) -> Run {
 
 // Returns the run that an index is in.
 pub fn Tree.run_of(edit self, index: Int) -> Run {
+  require 0 <= index < @size
+
   id = @find_run(index)
   (view, depth) = climb(@nodes, id)
   run = run_seen(@nodes[id], View { position: 0, flip: view.flip }, view.position)
@@ -232,6 +242,9 @@ inline fn Tree.gather(edit self, start: Int, end: Int) -> (Id, Id) {
 
 // Reverses a range that isn't empty, by turning its subtree's root around.
 pub fn Tree.reverse(edit self, start: Int, end: Int) {
+  require 0 <= start < end <= @size
+  claim @size == old @size
+
   (_, last) = @gather(start, end)
   edit root = @nodes[@nodes[last].links[behind]]
   root.set_parent(last, root.frame().mirrored(i32(end - start)))
@@ -239,6 +252,9 @@ pub fn Tree.reverse(edit self, start: Int, end: Int) {
 
 // Exchanges start..middle and middle..end, neither of which is empty.
 pub fn Tree.exchange(edit self, start: Int, middle: Int, end: Int) {
+  require 0 <= start < middle < end <= @size
+  claim @size == old @size
+
   (_, last) = @gather(start, end)
   cut = @splay(last, middle - end)
   [front, back] = @nodes[cut].links
@@ -255,6 +271,9 @@ inline fn Tree.shift(edit self, id: Id, distance: Int) {
 
 // Puts `count` new indexes, from the end of the list, at a position.
 pub fn Tree.insert(edit self, position: Int, count: Int) {
+  require 0 <= position <= @size, count > 0
+  claim @size == old @size + count
+
   before = spot_of(@splay(anchor, position), 0)
   run = @add_run(@size, @size + count)
   if @size > 0 { @next_runs[@find_run(@size - 1) >> 1] = run }
