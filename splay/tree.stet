@@ -4,12 +4,18 @@
 // Each leaf is a run: a stretch of the list that no edit has divided yet. Each other node is a cut,
 // the gap between two runs. A node stores only its frame as its parent sees it, so no walk looks at
 // a sibling or pushes a mark down first. Nothing recurses, since a splay tree can be one long path.
-import ./frame { Flip, Frame, Signed, View }
+import ./frame { Flip, Frame, Signed, View, both, turned }
+
+part proofs/shape, proofs/splaying
 
 // Cuts have even numbers, and runs have odd ones.
 type Id = i32
 
-fn is_run(id: Id) -> Bool { (id & 1) == 1 }
+fn is_run(id: Id) -> Bool {
+  claim if id >= 0 { result == (id % 2 == 1) }
+
+  (id & 1) == 1
+}
 
 // The anchor sees positions as the user does. It has the root ahead of it, so the root needs no
 // special case.
@@ -58,6 +64,8 @@ fn hook_toward(spot: Spot) -> Hook { Hook { spot, side: side_of(spot.view) } }
 fn hook_away(spot: Spot) -> Hook { Hook { spot, side: 1 - side_of(spot.view) } }
 
 inline fn child_on(nodes: [Node], hook: Hook) -> Spot {
+  claim is_child_on(nodes, hook, result)
+
   id = nodes[hook.spot.id].links[hook.side]
   Spot { id, view: nodes[id].frame().inward(hook.spot.view) }
 }
@@ -69,6 +77,8 @@ inline fn prefetch_children(nodes: [Node], cut: Id) {
 
 // Links a child so that it keeps its view.
 inline fn hang(edit nodes: [Node], hook: Hook, child: Spot) {
+  claim was_hung(old nodes, nodes, hook, child)
+
   nodes[hook.spot.id].links[hook.side] = child.id
   nodes[child.id].set_parent(hook.spot.id, Frame.between(hook.spot.view, child.view))
 }
@@ -114,6 +124,10 @@ pub type Tree {
   next_runs: List<Id> = [],
 
   pub readonly size: Size = 0,
+
+  // Only the proofs have these, one for each node.
+  stances: ProofOnly<List<Stance>> = proof_only([]),
+  extents: ProofOnly<List<Extent>> = proof_only([]),
 }
 
 pub fn Tree.new(size: Size) -> Tree {
@@ -296,15 +310,22 @@ pub fn Tree.insert(edit self, position: Int, count: Int) {
 fn Tree.splay(edit self, top: Id, position: Int) -> Id {
   holder = hook_toward(spot_of(top, position))
   cut = spot_of(@spare_cut, 0)
+  var found = child_on(@nodes, holder)
+  goal: ProofOnly<Goal> = proof_only(@shape().goal(top, position))
+  hang(edit @nodes, holder, cut)
+  @stances = proof_only(goal.stances)
+  @extents = proof_only(@extents.with_item_at(cut.id, goal.extent))
+
   var tails = [Hook { spot: cut, side: behind }, Hook { spot: cut, side: ahead }]
-  var found = string_path(edit @nodes, edit tails, child_on(@nodes, holder), @usual_depth())
-  if not is_end(found) { found = fold_path(edit @nodes, edit tails, found) }
+  found = string_path(edit @nodes, edit tails, found, @usual_depth(), goal, edit @extents)
+  if not is_end(found) {
+    found = fold_path(edit @nodes, edit tails, found, goal, edit @extents)
+  }
 
   parts = if is_run(found.id) { @divide(found) } else { @dismantle(found) }
   first = -found.view.flip
   hang(edit @nodes, tails[behind], parts[first])
   hang(edit @nodes, tails[ahead], parts[1 - first])
-  hang(edit @nodes, holder, cut)
   cut.id
 }
 
@@ -312,12 +333,24 @@ fn Tree.splay(edit self, top: Id, position: Int) -> Id {
 // path that's longer than usual has to be folded to keep the cost logarithmic: these
 // steps are few, and stringing a node never adds to its subtree, so it adds nothing to the
 // potential.
-fn string_path(edit nodes: [Node], edit tails: [Hook; 2], first: Spot, steps: Int) -> Spot {
+fn string_path(
+  edit nodes: [Node],
+  edit tails: [Hook; 2],
+  first: Spot,
+  steps: Int,
+  goal: ProofOnly<Goal>,
+  edit extents: ProofOnly<List<Extent>>,
+) -> Spot {
+  proved require goal.is_underway(nodes, extents, tails, first)
+  claim goal.is_underway(nodes, extents, tails, result)
+
   var current = first
   for _ in 0..steps {
+    invariant goal.is_underway(nodes, extents, tails, current)
+
     if is_end(current) { break }
     prefetch_children(nodes, current.id)
-    current = string(edit nodes, edit tails, current)
+    current = string(edit nodes, edit tails, current, goal, edit extents)
   }
 
   current
@@ -325,29 +358,72 @@ fn string_path(edit nodes: [Node], edit tails: [Hook; 2], first: Spot, steps: In
 
 // Strings up the rest of a path. Two steps the same way are folded by a rotation, so the nodes end
 // up about half as deep.
-fn fold_path(edit nodes: [Node], edit tails: [Hook; 2], first: Spot) -> Spot {
+fn fold_path(
+  edit nodes: [Node],
+  edit tails: [Hook; 2],
+  first: Spot,
+  goal: ProofOnly<Goal>,
+  edit extents: ProofOnly<List<Extent>>,
+) -> Spot {
+  proved require goal.is_underway(nodes, extents, tails, first)
+  claim goal.is_underway(nodes, extents, tails, result) and is_end(result)
+
   var current = first
   while not is_end(current) {
-    next = child_on(nodes, hook_toward(current))
-    if not is_end(next) and chain_of(next.view) == chain_of(current.view) {
-      hang(edit nodes, hook_toward(current), child_on(nodes, hook_away(next)))
-      hang(edit nodes, hook_away(next), current)
-      current = next
-    }
+    invariant goal.is_underway(nodes, extents, tails, current)
 
-    current = string(edit nodes, edit tails, current)
+    current = fold(edit nodes, current, tails, goal, edit extents)
+    current = string(edit nodes, edit tails, current, goal, edit extents)
   }
 
   current
 }
 
+// Rotates a cut with the next one on the path, if they're on the same side of the wanted cut, and
+// returns the one that's then on top.
+inline fn fold(
+  edit nodes: [Node],
+  cut: Spot,
+  tails: [Hook; 2],
+  goal: ProofOnly<Goal>,
+  edit extents: ProofOnly<List<Extent>>,
+) -> Spot {
+  proved require goal.is_underway(nodes, extents, tails, cut) and not is_end(cut)
+  claim goal.is_underway(nodes, extents, tails, result) and not is_end(result)
+
+  next = child_on(nodes, hook_toward(cut))
+  if is_end(next) or chain_of(next.view) != chain_of(cut.view) { return cut }
+
+  spec before = nodes
+  inner = child_on(nodes, hook_away(next))
+  hang(edit nodes, hook_toward(cut), inner)
+  spec halfway = nodes
+  hang(edit nodes, hook_away(next), cut)
+  proof rotating_keeps_links(goal, before, halfway, nodes, extents, tails, cut, next, inner)
+  extents = proof_only(goal.rotated(extents, cut.id, next.id))
+  next
+}
+
 // Adds a cut to the end of its chain, and returns the next node on the path.
-inline fn string(edit nodes: [Node], edit tails: [Hook; 2], cut: Spot) -> Spot {
+inline fn string(
+  edit nodes: [Node],
+  edit tails: [Hook; 2],
+  cut: Spot,
+  goal: ProofOnly<Goal>,
+  edit extents: ProofOnly<List<Extent>>,
+) -> Spot {
+  proved require goal.is_underway(nodes, extents, tails, cut) and not is_end(cut)
+  claim goal.is_underway(nodes, extents, tails, result)
+
+  spec (before, old_tails) = (nodes, tails)
   chain = chain_of(cut.view)
   hang(edit nodes, tails[chain], cut)
   hook = hook_toward(cut)
   tails[chain] = hook
-  child_on(nodes, hook)
+  next = child_on(nodes, hook)
+  proof stringing_keeps_links(goal, before, nodes, extents, old_tails, tails, cut, next)
+  extents = proof_only(goal.strung(extents, cut.id))
+  next
 }
 
 // Frees a cut to be the spare, and returns its children.
@@ -362,7 +438,11 @@ inline fn Tree.dismantle(edit self, cut: Spot) -> [Spot; 2] {
 fn is_end(spot: Spot) -> Bool { is_run(spot.id) or spot.view.position == spot.view.flip }
 
 // The side of the wanted cut that a node is on, as the user sees it.
-fn chain_of(view: View) -> Side { Int((view.position ^ view.flip) < 0) }
+fn chain_of(view: View) -> Side {
+  claim result == Int(turned(view.position, view.flip) < 0)
+
+  Int((view.position ^ view.flip) < 0)
+}
 
 // Divides a run before the item that it's looking at, and returns the parts in the list's order.
 // The shorter part gets the new number, so an index changes runs only a logarithmic number of

@@ -1,0 +1,194 @@
+// What it means for the links of a tree to be right.
+//
+// A node stores only how it stands to its parent. The proofs also keep where it stands in the whole
+// sequence, and which positions are below it, so that each link can be judged by its two ends.
+part of tree
+
+// The gap that a node stands in and the way that it looks, as the user sees them. A run has its
+// indexes here too.
+spec data Stance { gap: Int, flip: Flip, start: Int = 0, end: Int = 0 }
+
+// The positions below a node. The two empty runs count as having positions -1 and `size`, so that
+// no extent is empty, and each is narrower than its parent's.
+spec data Extent { low: Int, high: Int }
+
+spec fn Extent.is_within(self, other: Extent) -> Bool { other.low <= @low and @high <= other.high }
+
+// A new tree makes this run only to get a spare cut.
+const unused_run = 5
+
+// A cut's number and one of its sides.
+spec data Link { cut: Int, side: Int }
+
+spec fn link_of(hook: Hook) -> Link { Link { cut: hook.spot.id, side: hook.side } }
+
+// The parts of a tree that its links depend on. There's always one node that hangs from nothing,
+// and two links that lead nowhere. Between splays, they're the spare cut and its own two.
+spec data Shape {
+  nodes: List<Node>,
+  stances: List<Stance>,
+  extents: List<Extent>,
+  loose: Int,
+  front_hole: Link,
+  back_hole: Link,
+}
+
+spec fn Tree.shape(self) -> Shape { at_rest(@nodes, @stances, @extents, @spare_cut) }
+
+spec fn at_rest(nodes: [Node], stances: [Stance], extents: [Extent], spare_cut: Int) -> Shape {
+  (front_hole, back_hole) =
+    (Link { cut: spare_cut, side: behind }, Link { cut: spare_cut, side: ahead })
+  Shape { nodes, stances, extents, loose: spare_cut, front_hole, back_hole }
+}
+
+spec fn Shape.has_sizes(self) -> Bool {
+  @nodes.size == @stances.size == @extents.size
+    and @nodes.size > unused_run
+    and @nodes.size % 2 == 0
+}
+
+spec fn Shape.is_used(self, id: Int) -> Bool { 0 <= id < @nodes.size and id != unused_run }
+
+spec fn Shape.is_cut(self, id: Int) -> Bool { 0 <= id < @nodes.size and id % 2 == 0 }
+
+spec fn Shape.is_hung(self, id: Int) -> Bool { @is_used(id) and id != anchor and id != @loose }
+
+spec fn Shape.is_filled(self, cut: Int, side: Int) -> Bool {
+  @is_cut(cut)
+    and not (cut == anchor and side == behind)
+    and not (cut == @front_hole.cut and side == @front_hole.side)
+    and not (cut == @back_hole.cut and side == @back_hole.side)
+}
+
+// The positions on one side of a cut.
+spec fn Shape.extent_at(self, cut: Int, side: Int) -> Extent {
+  require @has_sizes(), 0 <= cut < @nodes.size
+
+  (stance, extent) = (@stances[cut], @extents[cut])
+  if cut == anchor {
+    Extent { low: -1, high: extent.high }
+  } else if (side == ahead) == (stance.flip == 0) {
+    Extent { low: stance.gap, high: extent.high }
+  } else {
+    Extent { low: extent.low, high: stance.gap }
+  }
+}
+
+// A link leads to a node that has the positions on that side, and whose frame says where it stands.
+spec fn Shape.leads_down(self, cut: Int, side: Int) -> Bool {
+  require @has_sizes(), 0 <= cut < @nodes.size, behind <= side <= ahead
+
+  child = @nodes[cut].links[side]
+  @is_hung(child)
+    and @nodes[child].parent() == cut
+    and @extents[child] == @extent_at(cut, side)
+    and @nodes[child].parent_and_flip.flip() == both(@stances[cut].flip, @stances[child].flip)
+    and @nodes[child].offset
+      == if @stances[cut].flip == 0 {
+        @stances[child].gap - @stances[cut].gap
+      } else {
+        @stances[cut].gap - @stances[child].gap
+      }
+}
+
+spec fn Shape.leads_up(self, id: Int) -> Bool {
+  require 0 <= id < @nodes.size
+
+  cut = @nodes[id].parent()
+  (@is_filled(cut, behind) and @nodes[cut].links[behind] == id)
+    or (@is_filled(cut, ahead) and @nodes[cut].links[ahead] == id)
+}
+
+// A cut is inside its extent, and a run fills its own.
+spec fn Shape.fits_extent(self, id: Int) -> Bool {
+  require @has_sizes(), 0 <= id < @nodes.size
+
+  (stance, extent) = (@stances[id], @extents[id])
+  size = max(stance.end - stance.start, 1)
+  if id != anchor and not extent.is_within(@extent_at(anchor, ahead)) { return false }
+  if id % 2 == 0 {
+    extent.low < stance.gap < extent.high
+  } else {
+    @nodes[id].links[0] == stance.start
+      and @nodes[id].links[1] == stance.end
+      and extent.high == extent.low + size
+      and if stance.start == stance.end {
+        extent.high == 0 or extent.high == @extents[anchor].high
+      } else {
+        stance.gap == if stance.flip == 0 { extent.low } else { extent.high }
+      }
+  }
+}
+
+spec fn Shape.is_linked(self) -> Bool {
+  @has_sizes()
+    and @stances[anchor].gap == 0
+    and @stances[anchor].flip == 0
+    and @extents[anchor].low == -2
+    and (every id in 0..@nodes.size {
+      if @is_used(id) { @fits_extent(id) }
+    })
+    and (every id in 0..@nodes.size {
+      if @is_hung(id) { @leads_up(id) }
+    })
+    and (every id in 0..@nodes.size {
+      if @is_filled(id, behind) { @leads_down(id, behind) }
+    })
+    and (every id in 0..@nodes.size {
+      if @is_filled(id, ahead) { @leads_down(id, ahead) }
+    })
+}
+
+// A spot is right about where the item at a position is.
+spec fn sees(spot: Spot, stances: [Stance], position: Int) -> Bool {
+  0 <= spot.id < stances.size
+    and spot.view.flip == stances[spot.id].flip
+    and spot.view.position == turned(position - stances[spot.id].gap, spot.view.flip)
+}
+
+// All that `child_on` does.
+spec fn is_child_on(nodes: [Node], hook: Hook, child: Spot) -> Bool {
+  outer = hook.spot.view
+  0 <= hook.spot.id < nodes.size
+    and child.id == nodes[hook.spot.id].links[hook.side]
+    and 0 <= child.id < nodes.size
+    and child.view.flip == both(outer.flip, nodes[child.id].parent_and_flip.flip())
+    and child.view.position
+      == turned(outer.position - nodes[child.id].offset, nodes[child.id].parent_and_flip.flip())
+}
+
+// All that `hang` does.
+spec fn was_hung(before: [Node], after: [Node], hook: Hook, child: Spot) -> Bool {
+  (cut, outer, inner) = (hook.spot.id, hook.spot.view, child.view)
+  flip = both(outer.flip, inner.flip)
+  after.size == before.size
+    and 0 <= cut < after.size
+    and 0 <= child.id < after.size
+    and after[cut].links[hook.side] == child.id
+    and after[cut].links[1 - hook.side] == before[cut].links[1 - hook.side]
+    and after[child.id].parent() == cut
+    and after[child.id].parent_and_flip.flip() == flip
+    and after[child.id].offset == outer.position - turned(inner.position, flip)
+    and (every id in 0..after.size { id == cut or after[id].links == before[id].links })
+    and every id in 0..after.size {
+      id == child.id
+        or (after[id].parent_and_flip == before[id].parent_and_flip
+          and after[id].offset == before[id].offset)
+    }
+}
+
+// A step down the tree keeps sight of an item.
+proof fn steps_down(shape: Shape, hook: Hook, child: Spot, position: Int) {
+  require shape.is_linked(), shape.is_filled(hook.spot.id, hook.side)
+  require sees(hook.spot, shape.stances, position), is_child_on(shape.nodes, hook, child)
+  claim shape.leads_down(hook.spot.id, hook.side) and sees(child, shape.stances, position)
+  claim shape.fits_extent(hook.spot.id) and shape.fits_extent(child.id)
+}
+
+// A cut that isn't the end of a path has the wanted gap on one side of it.
+proof fn passes_cut(cut: Spot, stances: [Stance], gap: Int) {
+  require sees(cut, stances, gap), not is_end(cut)
+  claim cut.id % 2 == 0 and stances[cut.id].gap != gap
+  claim (chain_of(cut.view) == behind) == (stances[cut.id].gap < gap)
+  claim ((side_of(cut.view) == ahead) == (stances[cut.id].flip == 0)) == (stances[cut.id].gap < gap)
+}
