@@ -5,8 +5,9 @@
 // the gap between two runs. A node stores only its frame as its parent sees it, so no walk looks at
 // a sibling or pushes a mark down first. Nothing recurses, since a splay tree can be one long path.
 import ./frame { Flip, Frame, Signed, View, both, turned }
+import ./places { Place, is_arrangement }
 
-part proofs/shape, proofs/splaying
+part proofs/shape, proofs/catalog, proofs/splaying
 
 // Cuts have even numbers, and runs have odd ones.
 type Id = i32
@@ -125,9 +126,21 @@ pub type Tree {
 
   pub readonly size: Size = 0,
 
-  // Only the proofs have these, one for each node.
+  // Only the proofs have these: the place of each index, and the stance and extent of each node.
+  pub readonly places: ProofOnly<List<Place>> = proof_only([]),
   stances: ProofOnly<List<Stance>> = proof_only([]),
   extents: ProofOnly<List<Extent>> = proof_only([]),
+}
+
+// The nodes and the lists of runs put every index where `places` says that it is.
+pub spec fn Tree.is_sound(self) -> Bool {
+  @places.size == @size
+    and is_arrangement(@places)
+    and @shape().is_linked()
+    and @shape().is_at_rest()
+    and @extents[anchor].high == @size + 1
+    and @catalog().is_right()
+    and puts_in_places(@stances, @places)
 }
 
 pub fn Tree.new(size: Size) -> Tree {
@@ -196,8 +209,18 @@ pub fn Tree.run_of(edit self, index: Int) -> Run {
 }
 
 inline fn Tree.find_run(self, index: Int) -> Id {
+  proved require @catalog().is_right() and has_runs(@nodes, @stances) and 0 <= index < @size
+  claim @catalog().holds(result, index)
+
   var id = @first_runs[index >> block_bits]
-  while @nodes[id].end() <= index { id = @next_runs[id >> 1] }
+  while @nodes[id].end() <= index {
+    invariant @catalog().is_run(id)
+      and @stances[id].start < @stances[id].end
+      and @stances[id].start <= index
+
+    id = @next_runs[id >> 1]
+  }
+
   id
 }
 
@@ -308,24 +331,47 @@ pub fn Tree.insert(edit self, position: Int, count: Int) {
 // This is the top-down splay, which takes one pass. The nodes that it passes are strung onto two
 // chains, one on each side of the cut, and those become its subtrees.
 fn Tree.splay(edit self, top: Id, position: Int) -> Id {
+  proved require @is_sound() and @shape().can_splay(top, position)
+  claim @is_sound() and @places == old @places and @size == old @size
+  claim @shape().is_cut(result) and @shape().is_hung(result) and @nodes[result].parent() == top
+  claim @stances[result] == Stance { gap: old @stances[top].gap + position, flip: 0 }
+  claim @stances[top] == old @stances[top]
+  claim @extents[result] == (old self).shape().extent_at(top, Int(position >= 0))
+
   holder = hook_toward(spot_of(top, position))
   cut = spot_of(@spare_cut, 0)
   var found = child_on(@nodes, holder)
   goal: ProofOnly<Goal> = proof_only(@shape().goal(top, position))
   hang(edit @nodes, holder, cut)
+  proof starting_keeps_links((old self).shape(), @nodes, top, i32(position), found, cut)
   @stances = proof_only(goal.stances)
   @extents = proof_only(@extents.with_item_at(cut.id, goal.extent))
 
+  prove @catalog().is_right() and puts_in_places(@stances, @places)
   var tails = [Hook { spot: cut, side: behind }, Hook { spot: cut, side: ahead }]
   found = string_path(edit @nodes, edit tails, found, @usual_depth(), goal, edit @extents)
   if not is_end(found) {
     found = fold_path(edit @nodes, edit tails, found, goal, edit @extents)
   }
 
+  spec strung = @nodes
   parts = if is_run(found.id) { @divide(found) } else { @dismantle(found) }
-  first = -found.view.flip
-  hang(edit @nodes, tails[behind], parts[first])
-  hang(edit @nodes, tails[ahead], parts[1 - first])
+  (front, back) = (parts[-found.view.flip], parts[1 + found.view.flip])
+  spec parted = @nodes
+  hang(edit @nodes, tails[behind], front)
+  spec halfway = @nodes
+  hang(edit @nodes, tails[ahead], back)
+  proof if is_run(found.id) {
+    dividing_keeps_links(
+      goal, strung, parted, halfway, @nodes, @stances, @extents, tails, found, parts,
+    )
+  } else {
+    dismantling_keeps_links(goal, strung, halfway, @nodes, @extents, tails, found, front, back)
+  }
+
+  @extents = proof_only(
+    if is_run(found.id) { goal.parted(@extents, found.id, front.id, back.id) } else { @extents }
+  )
   cut.id
 }
 
@@ -448,18 +494,42 @@ fn chain_of(view: View) -> Side {
 // The shorter part gets the new number, so an index changes runs only a logarithmic number of
 // times.
 inline fn Tree.divide(edit self, run: Spot) -> [Spot; 2] {
+  spec whole = old @stances[run.id]
+  spec first_of_back = whole.start + run.view.position - run.view.flip
+  proved require @catalog().is_right()
+    and has_runs(@nodes, @stances)
+    and puts_in_places(@stances, @places)
+  proved require @catalog().is_run(run.id) and whole.start < first_of_back < whole.end
+  claim was_divided(old @nodes, @nodes, run, result) and @spare_cut == old @nodes.size
+  claim @stances == divided(old @stances, run.id, first_of_back, result[0].id, result[1].id)
+  claim @catalog().is_right() and puts_in_places(@stances, @places)
+  claim 2 * (@stances[@spare_cut + 1].end - @stances[@spare_cut + 1].start)
+    <= whole.end - whole.start
+
   (start, end) = (@nodes[run.id].start(), @nodes[run.id].end())
   middle = start + run.view.position - run.view.flip
   is_front_new = middle - start < end - middle
+  previous: Id? = if is_front_new and start > 0 { @find_run(start - 1) } else { none }
   (low, high) = if is_front_new { (start, middle) } else { (middle, end) }
   new = @add_run(low, high)
   @spare_cut = new - 1
   @first_runs[blocks_for(low)..blocks_for(high)].fill(new)
   (front, back) = if is_front_new { (new, run.id) } else { (run.id, new) }
-  if is_front_new and start > 0 { @next_runs[@find_run(start - 1) >> 1] = new }
+  if previous is some(id) { @next_runs[id >> 1] = new }
   @nodes[run.id].links[Int(not is_front_new)] = i32(middle)
   @next_runs[back >> 1] = @next_runs[run.id >> 1]
   @next_runs[front >> 1] = back
+  @stances = proof_only(divided(@stances, run.id, middle, front, back))
+  proof dividing_keeps_catalog(
+    (old self).catalog(),
+    @catalog(),
+    run.id,
+    middle,
+    front,
+    back,
+    previous,
+  )
+  proof dividing_keeps_places(old @stances, @places, run.id, middle, front, back)
   behind_back = View { ..run.view, position: run.view.flip }
   [Spot { id: front, view: run.view }, Spot { id: back, view: behind_back }]
 }

@@ -14,6 +14,8 @@ spec data Extent { low: Int, high: Int }
 
 spec fn Extent.is_within(self, other: Extent) -> Bool { other.low <= @low and @high <= other.high }
 
+spec fn Extent.surrounds(self, gap: Int) -> Bool { @low < gap < @high }
+
 // A new tree makes this run only to get a spare cut.
 const unused_run = 5
 
@@ -39,6 +41,13 @@ spec fn at_rest(nodes: [Node], stances: [Stance], extents: [Extent], spare_cut: 
   (front_hole, back_hole) =
     (Link { cut: spare_cut, side: behind }, Link { cut: spare_cut, side: ahead })
   Shape { nodes, stances, extents, loose: spare_cut, front_hole, back_hole }
+}
+
+spec fn Shape.is_at_rest(self) -> Bool {
+  @is_cut(@loose)
+    and @loose != anchor
+    and @front_hole == Link { cut: @loose, side: behind }
+    and @back_hole == Link { cut: @loose, side: ahead }
 }
 
 spec fn Shape.has_sizes(self) -> Bool {
@@ -107,7 +116,7 @@ spec fn Shape.fits_extent(self, id: Int) -> Bool {
   size = max(stance.end - stance.start, 1)
   if id != anchor and not extent.is_within(@extent_at(anchor, ahead)) { return false }
   if id % 2 == 0 {
-    extent.low < stance.gap < extent.high
+    extent.surrounds(stance.gap)
   } else {
     @nodes[id].links[0] == stance.start
       and @nodes[id].links[1] == stance.end
@@ -191,4 +200,18 @@ proof fn passes_cut(cut: Spot, stances: [Stance], gap: Int) {
   claim cut.id % 2 == 0 and stances[cut.id].gap != gap
   claim (chain_of(cut.view) == behind) == (stances[cut.id].gap < gap)
   claim ((side_of(cut.view) == ahead) == (stances[cut.id].flip == 0)) == (stances[cut.id].gap < gap)
+}
+
+// What the proofs say of a cut that's not in use yet.
+spec fn spare_stance() -> Stance { Stance { gap: 0, flip: 0 } }
+
+spec fn spare_extent() -> Extent { Extent { low: -1, high: 1 } }
+
+// Each run's node has the indexes that its stance does.
+spec fn has_runs(nodes: [Node], stances: [Stance]) -> Bool {
+  nodes.size == stances.size and every id in 0..nodes.size {
+    if id % 2 == 1 and id != unused_run {
+      nodes[id].links[0] == stances[id].start and nodes[id].links[1] == stances[id].end
+    }
+  }
 }

@@ -4,6 +4,14 @@ part of tree
 // What stays the same all through a splay: the stances, and the new cut with its place in the tree.
 spec data Goal { stances: List<Stance>, cut: Int, gap: Int, top: Int, extent: Extent, size: Int }
 
+// Top is an unflipped cut, and the gap that it sees at a position is inside one of its subtrees.
+spec fn Shape.can_splay(self, top: Int, position: Int) -> Bool {
+  @has_sizes()
+    and @is_filled(top, Int(position >= 0))
+    and @stances[top].flip == 0
+    and @extent_at(top, Int(position >= 0)).surrounds(@stances[top].gap + position)
+}
+
 // The goal of a splay that starts from this shape.
 spec fn Shape.goal(self, top: Int, position: Int) -> Goal {
   require @has_sizes(), @is_cut(top), @is_cut(@loose)
@@ -51,7 +59,7 @@ spec fn Goal.is_underway(
     and shape.is_used(current.id)
     and current.id != anchor
     and sees(current, @stances, @gap)
-    and extents[current.id].low < @gap < extents[current.id].high
+    and extents[current.id].surrounds(@gap)
     and extents[anchor].high == @size + 1
     and shape.is_hung(@cut)
     and @stances[@cut].gap == @gap
@@ -204,5 +212,223 @@ proof fn rotating_keeps_links(
   } by {
     prove before.leads_down(id, ahead)
     cases id == cut.id, id == next.id
+  }
+}
+
+// The splay is over, and the new cut is where it was meant to be.
+spec fn Goal.is_reached(self, shape: Shape) -> Bool {
+  shape.is_linked()
+    and shape.is_at_rest()
+    and shape.extents[anchor].high == @size + 1
+    and shape.is_hung(@cut)
+    and shape.nodes[@cut].parent() == @top
+    and shape.extents[@cut] == @extent
+}
+
+proof fn starting_keeps_links(
+  before: Shape,
+  nodes: [Node],
+  top: Id,
+  position: i32,
+  first: Spot,
+  cut: Spot,
+) {
+  spec holder = hook_toward(spot_of(top, position))
+
+  require before.is_linked(), before.is_at_rest(), before.can_splay(top, position)
+  require cut.id == before.loose, cut.view.position == 0, cut.view.flip == 0
+  require is_child_on(before.nodes, holder, first), was_hung(before.nodes, nodes, holder, cut)
+
+  claim before.goal(top, position).is_underway(
+    nodes,
+    before.extents.with_item_at(cut.id, before.goal(top, position).extent),
+    [Hook { spot: cut, side: behind }, Hook { spot: cut, side: ahead }],
+    first,
+  )
+
+  goal = before.goal(top, position)
+  after = goal.shape(
+    nodes,
+    before.extents.with_item_at(cut.id, goal.extent),
+    [Hook { spot: cut, side: behind }, Hook { spot: cut, side: ahead }],
+    first,
+  )
+  steps_down(before, holder, first, goal.gap)
+  prove after.leads_down(top, holder.side) and after.leads_up(cut.id)
+  prove every id in 0..nodes.size {
+    if after.is_used(id) { after.fits_extent(id) }
+  } by {
+    prove before.fits_extent(id)
+  }
+
+  prove every id in 0..nodes.size {
+    if after.is_hung(id) { after.leads_up(id) }
+  } by {
+    prove if id != cut.id { before.leads_up(id) }
+  }
+
+  prove every id in 0..nodes.size {
+    if after.is_filled(id, behind) { after.leads_down(id, behind) }
+  } by {
+    prove before.leads_down(id, behind)
+  }
+
+  prove every id in 0..nodes.size {
+    if after.is_filled(id, ahead) { after.leads_down(id, ahead) }
+  } by {
+    prove before.leads_down(id, ahead)
+  }
+}
+
+proof fn dismantling_keeps_links(
+  goal: Goal,
+  old_nodes: [Node],
+  halfway: [Node],
+  nodes: [Node],
+  extents: [Extent],
+  tails: [Hook; 2],
+  cut: Spot,
+  front: Spot,
+  back: Spot,
+) {
+  spec first = -cut.view.flip
+
+  require goal.is_underway(old_nodes, extents, tails, cut), is_end(cut), cut.id % 2 == 0
+  require is_child_on(old_nodes, Hook { spot: cut, side: first }, front)
+  require is_child_on(old_nodes, Hook { spot: cut, side: 1 - first }, back)
+  require was_hung(old_nodes, halfway, tails[behind], front),
+    was_hung(halfway, nodes, tails[ahead], back)
+
+  claim goal.is_reached(at_rest(nodes, goal.stances, extents, cut.id))
+
+  before = goal.shape(old_nodes, extents, tails, cut)
+  after = at_rest(nodes, goal.stances, extents, cut.id)
+  prove goal.stances[cut.id].gap == goal.gap
+  steps_down(before, Hook { spot: cut, side: first }, front, goal.gap)
+  steps_down(before, Hook { spot: cut, side: 1 - first }, back, goal.gap)
+  prove link_of(tails[behind]) != link_of(tails[ahead]) and front.id != back.id
+  prove after.leads_down(tails[behind].spot.id, tails[behind].side)
+    and after.leads_down(tails[ahead].spot.id, tails[ahead].side)
+  prove after.leads_up(front.id) and after.leads_up(back.id)
+  prove every id in 0..nodes.size {
+    if after.is_used(id) { after.fits_extent(id) }
+  } by {
+    prove before.fits_extent(id)
+  }
+
+  prove every id in 0..nodes.size {
+    if after.is_hung(id) { after.leads_up(id) }
+  } by {
+    prove before.leads_up(id)
+  }
+
+  prove every id in 0..nodes.size {
+    if after.is_filled(id, behind) { after.leads_down(id, behind) }
+  } by {
+    prove if before.is_filled(id, behind) { before.leads_down(id, behind) }
+  }
+
+  prove every id in 0..nodes.size {
+    if after.is_filled(id, ahead) { after.leads_down(id, ahead) }
+  } by {
+    prove if before.is_filled(id, ahead) { before.leads_down(id, ahead) }
+  }
+}
+
+// All that `divide` does to the nodes. The parts are in the list's order.
+spec fn was_divided(before: [Node], after: [Node], run: Spot, parts: [Spot; 2]) -> Bool {
+  (front, back, new) = (parts[0], parts[1], before.size + 1)
+  0 <= run.id < before.size
+    and after.size == before.size + 2
+    and ((front.id == new and back.id == run.id) or (front.id == run.id and back.id == new))
+    and front.view == run.view
+    and back.view.flip == run.view.flip
+    and back.view.position == run.view.flip
+    and after[front.id].links[0] == before[run.id].links[0]
+    and after[front.id].links[1] == before[run.id].links[0] + run.view.position - run.view.flip
+    and after[back.id].links[0] == after[front.id].links[1]
+    and after[back.id].links[1] == before[run.id].links[1]
+    and every id in 0..before.size { id == run.id or after[id] == before[id] }
+}
+
+// A divided run's positions go to its parts, here in the user's order.
+spec fn Goal.parted(self, extents: [Extent], run: Int, front: Int, back: Int) -> List<Extent> {
+  require 0 <= run < extents.size, 0 <= front < extents.size + 2, 0 <= back < extents.size + 2
+
+  (extents + [spare_extent(), spare_extent()])
+    .with_item_at(front, Extent { ..extents[run], high: @gap })
+    .with_item_at(back, Extent { ..extents[run], low: @gap })
+}
+
+proof fn dividing_keeps_links(
+  goal: Goal,
+  old_nodes: [Node],
+  longer: [Node],
+  halfway: [Node],
+  nodes: [Node],
+  stances: [Stance],
+  extents: [Extent],
+  tails: [Hook; 2],
+  run: Spot,
+  parts: [Spot; 2],
+) {
+  spec front = parts[-run.view.flip]
+  spec back = parts[1 + run.view.flip]
+
+  require goal.is_underway(old_nodes, extents, tails, run), run.id % 2 == 1
+  require was_divided(old_nodes, longer, run, parts)
+  require stances == divided(
+    goal.stances,
+    run.id,
+    goal.stances[run.id].start + run.view.position - run.view.flip,
+    parts[0].id,
+    parts[1].id,
+  )
+  require was_hung(longer, halfway, tails[behind], front),
+    was_hung(halfway, nodes, tails[ahead], back)
+
+  claim goal.is_reached(
+    at_rest(nodes, stances, goal.parted(extents, run.id, front.id, back.id), old_nodes.size)
+  )
+
+  before = goal.shape(old_nodes, extents, tails, run)
+  after = at_rest(nodes, stances, goal.parted(extents, run.id, front.id, back.id), old_nodes.size)
+  prove before.fits_extent(run.id)
+  prove every id in 0..old_nodes.size {
+    id == run.id or (stances[id] == goal.stances[id] and after.extents[id] == extents[id])
+  }
+
+  prove link_of(tails[behind]) != link_of(tails[ahead]) and front.id != back.id
+  prove after.fits_extent(front.id)
+      and after.fits_extent(back.id)
+      and after.fits_extent(old_nodes.size) by {
+    cases run.view.flip == 0
+  }
+
+  prove after.leads_down(tails[behind].spot.id, tails[behind].side) by { cases run.view.flip == 0 }
+  prove after.leads_down(tails[ahead].spot.id, tails[ahead].side) by { cases run.view.flip == 0 }
+  prove after.leads_up(front.id) and after.leads_up(back.id)
+  prove every id in 0..nodes.size {
+    if after.is_used(id) { after.fits_extent(id) }
+  } by {
+    prove if before.is_used(id) { before.fits_extent(id) }
+  }
+
+  prove every id in 0..nodes.size {
+    if after.is_hung(id) { after.leads_up(id) }
+  } by {
+    prove if before.is_hung(id) { before.leads_up(id) }
+  }
+
+  prove every id in 0..nodes.size {
+    if after.is_filled(id, behind) { after.leads_down(id, behind) }
+  } by {
+    prove if before.is_filled(id, behind) { before.leads_down(id, behind) }
+  }
+
+  prove every id in 0..nodes.size {
+    if after.is_filled(id, ahead) { after.leads_down(id, ahead) }
+  } by {
+    prove if before.is_filled(id, ahead) { before.leads_down(id, ahead) }
   }
 }
