@@ -93,9 +93,24 @@ pub fn Run.first_position(self) -> Int { min(@position_of(@start), @position_of(
 
 pub fn Run.has(self, index: Int) -> Bool { @start <= index < @end }
 
-pub fn Run.index_at(self, position: Int) -> Int { (position - @offset) ^ @flip }
+pub fn Run.index_at(self, position: Int) -> Int {
+  claim result == turned(position - @offset, @flip)
 
-pub fn Run.position_of(self, index: Int) -> Int { (index ^ @flip) + @offset }
+  (position - @offset) ^ @flip
+}
+
+pub fn Run.position_of(self, index: Int) -> Int {
+  claim result == turned(index, @flip) + @offset
+
+  (index ^ @flip) + @offset
+}
+
+// The run is right about the place of each index that it has.
+pub spec fn Run.agrees_with(self, places: [Place]) -> Bool {
+  0 <= @start <= @end <= places.size and every index in @start..@end {
+    places[index] == Place { position: turned(index, @flip) + @offset, flip: @flip }
+  }
+}
 
 // Returns an index's position, and its flip once the run's is added.
 pub fn Run.place_of(self, index: Signed) -> Signed {
@@ -104,6 +119,9 @@ pub fn Run.place_of(self, index: Signed) -> Signed {
 
 // Takes a run's node and its view of the item at a position.
 inline fn run_seen(node: Node, view: View, position: Int) -> Run {
+  claim result.start == node.links[0] and result.end == node.links[1] and result.flip == view.flip
+  claim result.offset == position - turned(node.links[0] + view.position, view.flip)
+
   offset = position - ((node.start() + view.position) ^ view.flip)
   Run { start: node.start(), end: node.end(), offset, flip: view.flip }
 }
@@ -184,15 +202,23 @@ inline fn Tree.add_run(edit self, start: Int, end: Int) -> Id {
 // Returns the run that a position is in.
 pub fn Tree.run_at(edit self, position: Int) -> Run {
   require 0 <= position < @size
+  proved require @is_sound()
+  claim @is_sound() and @places == old @places
+  claim result.agrees_with(@places) and result.has(result.index_at(position))
 
   var spot = spot_of(anchor, position), depth = 0
   while not is_run(spot.id) {
+    invariant @shape().is_above(spot, position)
+
     prefetch_children(@nodes, spot.id)
-    spot = child_on(@nodes, hook_toward(spot))
+    child = child_on(@nodes, hook_toward(spot))
+    proof steps_down(@shape(), hook_toward(spot), child, position)
+    spot = child
     depth += 1
   }
 
   run = run_seen(@nodes[spot.id], spot.view, position)
+  proof run_is_true(self, spot.id, run)
   if depth > @max_depth() { @splay_above(spot.id) }
   run
 }
@@ -200,10 +226,14 @@ pub fn Tree.run_at(edit self, position: Int) -> Run {
 // Returns the run that an index is in.
 pub fn Tree.run_of(edit self, index: Int) -> Run {
   require 0 <= index < @size
+  proved require @is_sound()
+  claim @is_sound() and @places == old @places
+  claim result.agrees_with(@places) and result.has(index)
 
   id = @find_run(index)
-  (view, depth) = climb(@nodes, id)
+  (view, depth) = @climb(id)
   run = run_seen(@nodes[id], View { position: 0, flip: view.flip }, view.position)
+  proof run_is_true(self, id, run)
   if depth > @max_depth() { @splay_above(id) }
   run
 }
@@ -225,11 +255,21 @@ inline fn Tree.find_run(self, index: Int) -> Id {
 }
 
 // Returns the user's view of the item that's just ahead of a node, and the node's depth.
-inline fn climb(nodes: [Node], id: Id) -> (View, Int) {
+inline fn Tree.climb(self, id: Id) -> (View, Int) {
+  spec start = @stances[id]
+  proved require @is_sound() and @shape().is_hung(id)
+  claim result.0.flip == start.flip and result.0.position == start.gap + start.flip
+
   var view = View { position: 0, flip: 0 }, current = id, depth = 0
   while current != anchor {
-    view = nodes[current].frame().outward(view)
-    current = nodes[current].parent()
+    invariant current == anchor or @shape().is_hung(current)
+    invariant both(view.flip, @stances[current].flip) == start.flip
+    invariant @stances[current].gap + turned(view.position, @stances[current].flip)
+      == start.gap + start.flip
+
+    proof steps_up(@shape(), current)
+    view = @nodes[current].frame().outward(view)
+    current = @nodes[current].parent()
     depth += 1
   }
 
@@ -247,7 +287,12 @@ fn Tree.max_depth(self) -> Int { 2 * @balanced_depth() }
 
 // Splays the cut that holds a run.
 fn Tree.splay_above(edit self, run: Id) {
-  (view, _) = climb(@nodes, @nodes[run].parent())
+  proved require @is_sound() and @shape().is_hung(run) and is_run(run)
+  claim @is_sound() and @places == old @places
+
+  proof steps_up(@shape(), run)
+  prove @shape().fits_extent(run) and @catalog().has_next(run) and @nodes[run].parent() != anchor
+  (view, _) = @climb(@nodes[run].parent())
   _ = @splay(anchor, view.position - view.flip)
 }
 

@@ -60,6 +60,19 @@ spec fn puts_in_places(stances: [Stance], places: [Place]) -> Bool {
   }
 }
 
+// A Run that's read from a node, and stands where that does, is right about its indexes.
+proof fn run_is_true(tree: Tree, id: Int, run: Run) {
+  spec stance = tree.stances[id]
+
+  require tree.is_sound(), tree.shape().is_hung(id), id % 2 == 1
+  require run.start == stance.start, run.end == stance.end, run.flip == stance.flip
+  require run.offset + turned(run.start, run.flip) == stance.gap + run.flip
+
+  claim run.agrees_with(tree.places)
+
+  prove tree.catalog().has_next(id)
+}
+
 // The stances once a run has been divided before an index, and its parts have these numbers.
 spec fn divided(stances: [Stance], run: Int, middle: Int, front: Int, back: Int) -> List<Stance> {
   require 0 <= run < stances.size, 0 <= front < stances.size + 2, 0 <= back < stances.size + 2

@@ -194,6 +194,28 @@ proof fn steps_down(shape: Shape, hook: Hook, child: Spot, position: Int) {
   claim shape.fits_extent(hook.spot.id) and shape.fits_extent(child.id)
 }
 
+// The spot is on the path to the item at a position.
+spec fn Shape.is_above(self, spot: Spot, position: Int) -> Bool {
+  @has_sizes()
+    and (spot.id == anchor or @is_hung(spot.id))
+    and sees(spot, @stances, position)
+    and @extents[spot.id].low <= position < @extents[spot.id].high
+}
+
+// A node's parent is in the tree too, and links back to it.
+proof fn steps_up(shape: Shape, id: Int) {
+  spec cut = shape.nodes[id].parent()
+  spec side = Int(shape.is_filled(cut, ahead) and shape.nodes[cut].links[ahead] == id)
+
+  require shape.is_linked(), shape.is_at_rest(), shape.is_hung(id)
+
+  claim shape.is_filled(cut, side) and (cut == anchor or shape.is_hung(cut))
+  claim shape.nodes[cut].links[side] == id and shape.leads_down(cut, side)
+  claim shape.fits_extent(cut) and shape.fits_extent(id)
+
+  prove shape.leads_up(id)
+}
+
 // A cut that isn't the end of a path has the wanted gap on one side of it.
 proof fn passes_cut(cut: Spot, stances: [Stance], gap: Int) {
   require sees(cut, stances, gap), not is_end(cut)
