@@ -5,9 +5,9 @@
 // the gap between two runs. A node stores only its frame as its parent sees it, so no walk looks at
 // a sibling or pushes a mark down first. Nothing recurses, since a splay tree can be one long path.
 import ./frame { Flip, Frame, Signed, View, both, turned }
-import ./places { Place, is_arrangement }
+import ./places { Place, after_reversal, is_arrangement, reversal_arranges }
 
-part proofs/shape, proofs/catalog, proofs/splaying
+part proofs/shape, proofs/catalog, proofs/splaying, proofs/editing
 
 // Cuts have even numbers, and runs have odd ones.
 type Id = i32
@@ -316,20 +316,41 @@ pub fn Tree.each_run<E>(self, end: Int, visit: fn(Run) fails E) fails E {
 }
 
 // Splays the cuts at the ends of a range, so that the range is one subtree. That's then behind the
-// second cut, which is ahead of the first.
-inline fn Tree.gather(edit self, start: Int, end: Int) -> (Id, Id) {
-  first = @splay(anchor, start)
-  (first, @splay(first, end - start))
+// second cut, which it returns.
+inline fn Tree.gather(edit self, start: Int, end: Int) -> Id {
+  proved require @is_sound() and 0 <= start < end <= @size
+  claim @is_sound() and @places == old @places and @size == old @size
+  claim @shape().is_cut(result) and @shape().is_hung(result)
+  claim @stances[result] == Stance { gap: end, flip: 0 } and @extents[result].low == start
+
+  @splay(@splay(anchor, start), end - start)
 }
 
 // Reverses a range that isn't empty, by turning its subtree's root around.
 pub fn Tree.reverse(edit self, start: Int, end: Int) {
   require 0 <= start < end <= @size
+  proved require @is_sound()
+  claim @is_sound() and @places == after_reversal(old @places, start, end)
   claim @size == old @size
 
-  (_, last) = @gather(start, end)
-  edit root = @nodes[@nodes[last].links[behind]]
-  root.set_parent(last, root.frame().mirrored(i32(end - start)))
+  last = @gather(start, end)
+  spec before = self
+  root = @nodes[last].links[behind]
+  @nodes[root].set_parent(last, @nodes[root].frame().mirrored(i32(end - start)))
+
+  spec range = Extent { low: start, high: end }
+  spec after = before.shape().mirrored(@nodes, range)
+  proof {
+    prove before.shape().leads_down(last, behind)
+    mirroring_keeps_links(before.shape(), @nodes, last, root, range)
+    mirroring_reverses_places(before, @nodes, root, start, end)
+    moving_keeps_catalog(before.catalog(), after.stances)
+    reversal_arranges(@places, start, end)
+  }
+
+  @stances = proof_only(after.stances)
+  @extents = proof_only(after.extents)
+  @places = proof_only(after_reversal(@places, start, end))
 }
 
 // Exchanges start..middle and middle..end, neither of which is empty.
@@ -337,7 +358,7 @@ pub fn Tree.exchange(edit self, start: Int, middle: Int, end: Int) {
   require 0 <= start < middle < end <= @size
   claim @size == old @size
 
-  (_, last) = @gather(start, end)
+  last = @gather(start, end)
   cut = @splay(last, middle - end)
   [front, back] = @nodes[cut].links
   @nodes[cut].links = [back, front]
