@@ -5,7 +5,10 @@
 // the gap between two runs. A node stores only its frame as its parent sees it, so no walk looks at
 // a sibling or pushes a mark down first. Nothing recurses, since a splay tree can be one long path.
 import ./frame { Flip, Frame, Signed, View, both, turned }
-import ./places { Place, after_reversal, is_arrangement, reversal_arranges }
+import ./places {
+  Place, after_exchange, after_insert, after_reversal, exchange_arranges, insert_arranges,
+  is_arrangement, is_in_order, reversal_arranges,
+}
 
 part proofs/shape, proofs/catalog, proofs/splaying, proofs/editing
 
@@ -162,7 +165,7 @@ pub spec fn Tree.is_sound(self) -> Bool {
 }
 
 pub fn Tree.new(size: Size) -> Tree {
-  claim result.size == size
+  claim result.size == size and result.is_sound() and is_in_order(result.places)
 
   var tree = Tree {}
   tree.reset(size)
@@ -171,7 +174,7 @@ pub fn Tree.new(size: Size) -> Tree {
 
 // Starts again, with every position equal to its index.
 pub fn Tree.reset(edit self, size: Size) {
-  claim @size == size
+  claim @size == size and @is_sound() and is_in_order(@places)
 
   @nodes.clear()
   @first_runs.clear()
@@ -185,6 +188,9 @@ pub fn Tree.reset(edit self, size: Size) {
   hang(edit @nodes, hook_away(root), spot_of(first, 0))
   hang(edit @nodes, hook_toward(root), spot_of(last, 0))
   @spare_cut = @add_run(0, 0) - 1
+  @stances = proof_only(first_stances())
+  @extents = proof_only(first_extents())
+  @places = proof_only([])
   if size > 0 { @insert(0, size) }
 }
 
@@ -356,15 +362,33 @@ pub fn Tree.reverse(edit self, start: Int, end: Int) {
 // Exchanges start..middle and middle..end, neither of which is empty.
 pub fn Tree.exchange(edit self, start: Int, middle: Int, end: Int) {
   require 0 <= start < middle < end <= @size
+  proved require @is_sound()
+  claim @is_sound() and @places == after_exchange(old @places, start, middle, end)
   claim @size == old @size
 
   last = @gather(start, end)
   cut = @splay(last, middle - end)
+  spec before = self
+  prove before.shape().leads_down(cut, behind)
+    and before.shape().leads_down(cut, ahead)
+    and before.shape().fits_extent(cut)
   [front, back] = @nodes[cut].links
   @nodes[cut].links = [back, front]
   @shift(cut, (end - middle) - (middle - start))
   @shift(front, middle - start)
   @shift(back, middle - end)
+
+  spec after = before.shape().exchanged(@nodes, cut, start, middle, end)
+  proof {
+    exchanging_keeps_links(before.shape(), @nodes, cut, start, middle, end)
+    exchanging_moves_places(before, @nodes, cut, start, middle, end)
+    moving_keeps_catalog(before.catalog(), after.stances)
+    exchange_arranges(@places, start, middle, end)
+  }
+
+  @stances = proof_only(after.stances)
+  @extents = proof_only(after.extents)
+  @places = proof_only(after_exchange(@places, start, middle, end))
 }
 
 // Moves a node, and all below it, in the direction that its parent looks.
@@ -375,19 +399,36 @@ inline fn Tree.shift(edit self, id: Id, distance: Int) {
 // Puts `count` new indexes, from the end of the list, at a position.
 pub fn Tree.insert(edit self, position: Int, count: Int) {
   require 0 <= position <= @size, count > 0
+  proved require @is_sound()
+  claim @is_sound() and @places == after_insert(old @places, position, count)
   claim @size == old @size + count
 
-  before = spot_of(@splay(anchor, position), 0)
+  root = spot_of(@splay(anchor, position), 0)
+  spec before = self
+  prove before.shape().leads_down(root.id, ahead) and before.shape().fits_extent(root.id)
+  previous: Id? = if @size > 0 { @find_run(@size - 1) } else { none }
   run = @add_run(@size, @size + count)
-  if @size > 0 { @next_runs[@find_run(@size - 1) >> 1] = run }
+  if previous is some(id) { @next_runs[id >> 1] = run }
   @size += count
   @first_runs.grow_to(blocks_for(@size), run)
 
   // The new cut takes over all that was ahead.
-  after = run - 1
-  hang(edit @nodes, hook_toward(spot_of(after, 0)), child_on(@nodes, hook_toward(before)))
-  hang(edit @nodes, hook_toward(before), spot_of(after, -count))
-  hang(edit @nodes, hook_toward(spot_of(after, -count)), spot_of(run, 0))
+  cut = run - 1
+  hang(edit @nodes, hook_toward(spot_of(cut, 0)), child_on(@nodes, hook_toward(root)))
+  hang(edit @nodes, hook_toward(root), spot_of(cut, -count))
+  hang(edit @nodes, hook_toward(spot_of(cut, -count)), spot_of(run, 0))
+
+  spec after = before.shape().inserted(@nodes, root.id, position, count)
+  @stances = proof_only(after.stances)
+  @extents = proof_only(after.extents)
+  proof {
+    inserting_keeps_links(before.shape(), @nodes, root.id, position, count)
+    inserting_moves_places(before, @nodes, root.id, position, count)
+    inserting_keeps_catalog(before.catalog(), @catalog(), previous)
+    insert_arranges(@places, position, count)
+  }
+
+  @places = proof_only(after_insert(@places, position, count))
 }
 
 // Makes a cut a child of top, and returns it. It's the cut before the item that top sees at

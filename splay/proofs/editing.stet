@@ -193,3 +193,347 @@ proof fn index_is_in_extent(tree: Tree, id: Int, index: Int) {
   prove tree.catalog().has_next(id)
   prove tree.shape().fits_extent(id)
 }
+
+// ## Exchanging and inserting
+
+spec fn Stance.shifted(self, distance: Int) -> Stance { Stance { ..self, gap: @gap + distance } }
+
+spec fn Extent.shifted(self, distance: Int) -> Extent {
+  Extent { low: @low + distance, high: @high + distance }
+}
+
+// How far an exchange moves a node with this extent.
+spec fn Extent.distance_moved(self, start: Int, middle: Int, end: Int) -> Int {
+  if start <= @low and @high <= middle {
+    end - middle
+  } else if middle <= @low and @high <= end {
+    start - middle
+  } else {
+    0
+  }
+}
+
+spec fn Shape.exchanged(self, nodes: [Node], cut: Int, start: Int, middle: Int, end: Int) -> Shape {
+  require @has_sizes()
+
+  stances = range_list(0, @stances.size).map(
+    id => @stances[id].shifted(
+      if id == cut {
+        (end - middle) - (middle - start)
+      } else {
+        @extents[id].distance_moved(start, middle, end)
+      }
+    )
+  )
+
+  extents = @extents.map(extent => extent.shifted(extent.distance_moved(start, middle, end)))
+  Shape { ..self, nodes, stances, extents }
+}
+
+// A cut in the middle of the range has just that range below it, and is the way up that the user
+// is.
+spec fn Shape.can_exchange(self, cut: Int, start: Int, middle: Int, end: Int) -> Bool {
+  @has_sizes()
+    and @is_cut(cut)
+    and @is_hung(cut)
+    and @stances[cut] == Stance { gap: middle, flip: 0 }
+    and @extents[cut] == Extent { low: start, high: end }
+    and @is_cut(@nodes[cut].parent())
+    and @stances[@nodes[cut].parent()].flip == 0
+    and 0 <= start
+    and end < @extents[anchor].high
+}
+
+proof fn exchanging_keeps_links(
+  before: Shape,
+  nodes: [Node],
+  cut: Int,
+  start: Int,
+  middle: Int,
+  end: Int,
+) {
+  spec front = before.nodes[cut].links[behind]
+  spec back = before.nodes[cut].links[ahead]
+
+  require before.is_linked(), before.is_at_rest(), before.can_exchange(cut, start, middle, end)
+  require nodes.size == before.nodes.size,
+    nodes[cut].links[behind] == back,
+    nodes[cut].links[ahead] == front
+  require every id in 0..nodes.size {
+    (id == cut or nodes[id].links == before.nodes[id].links)
+      and nodes[id].parent_and_flip == before.nodes[id].parent_and_flip
+      and nodes[id].offset - before.nodes[id].offset
+        == if id == cut {
+          (end - middle) - (middle - start)
+        } else if id == front {
+          middle - start
+        } else if id == back {
+          middle - end
+        } else {
+          0
+        }
+  }
+
+  claim before.exchanged(nodes, cut, start, middle, end).is_linked()
+
+  after = before.exchanged(nodes, cut, start, middle, end)
+  prove before.leads_down(cut, behind)
+    and before.leads_down(cut, ahead)
+    and before.fits_extent(cut)
+    and before.fits_extent(anchor)
+  prove after.leads_down(cut, behind) and after.leads_down(cut, ahead)
+  prove every id in 0..nodes.size {
+    if after.is_used(id) { after.fits_extent(id) }
+  } by {
+    prove before.fits_extent(id)
+  }
+
+  prove every id in 0..nodes.size {
+    if after.is_hung(id) { after.leads_up(id) }
+  } by {
+    prove before.leads_up(id)
+  }
+
+  prove every id in 0..nodes.size {
+    every side in behind..=ahead {
+      if id != cut and after.is_filled(id, side) { after.leads_down(id, side) }
+    }
+  } by {
+    if id != cut and after.is_filled(id, side) {
+      child = before.nodes[id].links[side]
+      prove before.leads_down(id, side) and before.fits_extent(id) and before.fits_extent(child)
+      subtree_is_whole(before, front, child)
+      subtree_is_whole(before, back, child)
+      prove before.extents[child].distance_moved(start, middle, end)
+        == before.extents[id].distance_moved(start, middle, end)
+      cases child == cut
+    }
+  }
+}
+
+proof fn exchanging_moves_places(
+  tree: Tree,
+  nodes: [Node],
+  cut: Int,
+  start: Int,
+  middle: Int,
+  end: Int,
+) {
+  spec stances = tree.shape().exchanged(nodes, cut, start, middle, end).stances
+  spec places = after_exchange(tree.places, start, middle, end)
+
+  require tree.is_sound(), tree.shape().can_exchange(cut, start, middle, end)
+
+  claim puts_in_places(stances, places)
+
+  prove tree.shape().leads_down(cut, behind) and tree.shape().leads_down(cut, ahead)
+  prove every id in 0..stances.size {
+    every index in 0..places.size {
+      if stances[id].has(id, index) { places[index] == stances[id].place_of(index) }
+    }
+  } by {
+    if stances[id].has(id, index) {
+      index_is_in_extent(tree, id, index)
+      subtree_is_whole(tree.shape(), tree.nodes[cut].links[behind], id)
+      subtree_is_whole(tree.shape(), tree.nodes[cut].links[ahead], id)
+    }
+  }
+}
+
+// The root is at the gap where the new run goes. A new cut and that run come last.
+spec fn Shape.inserted(self, nodes: [Node], root: Int, position: Int, count: Int) -> Shape {
+  require @has_sizes()
+
+  size = @extents[anchor].high - 1
+  stances = range_list(0, @stances.size)
+    .map(id => @stances[id].shifted(if @extents[id].low >= position { count } else { 0 }))
+  extents = range_list(0, @stances.size).map(id => if id == anchor or id == root {
+    Extent { ..@extents[id], high: size + 1 + count }
+  } else {
+    @extents[id].shifted(if @extents[id].low >= position { count } else { 0 })
+  })
+
+  Shape {
+    ..self,
+    nodes,
+    stances: stances + [
+      Stance { gap: position + count, flip: 0 },
+      Stance { gap: position, flip: 0, start: size, end: size + count },
+    ],
+    extents: extents + [
+      Extent { low: position, high: size + 1 + count },
+      Extent { low: position, high: position + count },
+    ],
+  }
+}
+
+spec fn Shape.has_root_at(self, root: Int, position: Int) -> Bool {
+  @has_sizes()
+    and @is_cut(root)
+    and @is_hung(root)
+    and @nodes[root].parent() == anchor
+    and @stances[root] == Stance { gap: position, flip: 0 }
+    and @extents[root] == @extent_at(anchor, ahead)
+}
+
+spec fn Node.hangs(self, parent: Int, offset: Int, flip: Flip) -> Bool {
+  @parent() == parent and @offset == offset and @parent_and_flip.flip() == flip
+}
+
+proof fn inserting_keeps_links(before: Shape, nodes: [Node], root: Int, position: Int, count: Int) {
+  spec cut = before.nodes.size
+  spec rest = before.nodes[root].links[ahead]
+  spec size = before.extents[anchor].high - 1
+
+  require before.is_linked(), before.is_at_rest(), before.has_root_at(root, position), count > 0
+  require nodes.size == cut + 2, 0 <= rest < cut
+  require nodes[root].links[behind] == before.nodes[root].links[behind],
+    nodes[root].links[ahead] == cut
+  require nodes[cut].links[behind] == cut + 1,
+    nodes[cut].links[ahead] == rest,
+    nodes[cut].hangs(root, count, 0)
+  require nodes[cut + 1].links[0] == size,
+    nodes[cut + 1].links[1] == size + count,
+    nodes[cut + 1].hangs(cut, -count, 0)
+  require nodes[rest].hangs(
+    cut,
+    before.nodes[rest].offset,
+    before.nodes[rest].parent_and_flip.flip(),
+  )
+  require every id in 0..cut {
+    (id == root or nodes[id].links == before.nodes[id].links)
+      and (id == rest
+        or (nodes[id].parent_and_flip == before.nodes[id].parent_and_flip
+          and nodes[id].offset == before.nodes[id].offset))
+  }
+
+  claim before.inserted(nodes, root, position, count).is_linked()
+
+  after = before.inserted(nodes, root, position, count)
+  steps_up(before, root)
+  prove before.leads_down(root, behind)
+    and before.leads_down(root, ahead)
+    and before.fits_extent(rest)
+  prove after.leads_down(root, behind)
+    and after.leads_down(root, ahead)
+    and after.leads_down(anchor, ahead)
+  prove after.leads_down(cut, behind) and after.leads_down(cut, ahead)
+  prove after.fits_extent(cut)
+    and after.fits_extent(cut + 1)
+    and after.leads_up(cut)
+    and after.leads_up(cut + 1)
+    and after.leads_up(rest)
+  prove every id in 0..cut {
+    if after.is_used(id) { after.fits_extent(id) }
+  } by {
+    prove before.fits_extent(id)
+  }
+
+  prove every id in 0..cut {
+    if after.is_hung(id) { after.leads_up(id) }
+  } by {
+    prove before.leads_up(id)
+  }
+
+  prove every id in 0..cut {
+    every side in behind..=ahead {
+      if id != root and id != anchor and after.is_filled(id, side) { after.leads_down(id, side) }
+    }
+  } by {
+    if id != root and id != anchor and after.is_filled(id, side) {
+      child = before.nodes[id].links[side]
+      prove before.leads_down(id, side) and before.fits_extent(id) and before.fits_extent(child)
+      subtree_is_whole(before, rest, child)
+      prove (before.extents[child].low >= position) == (before.extents[id].low >= position)
+    }
+  }
+}
+
+proof fn inserting_moves_places(tree: Tree, nodes: [Node], root: Int, position: Int, count: Int) {
+  spec stances = tree.shape().inserted(nodes, root, position, count).stances
+  spec places = after_insert(tree.places, position, count)
+
+  require tree.is_sound(), tree.shape().has_root_at(root, position), count > 0
+
+  claim puts_in_places(stances, places)
+
+  prove tree.shape().leads_down(root, ahead)
+  prove every id in 0..tree.stances.size {
+    every index in 0..places.size {
+      if stances[id].has(id, index) { places[index] == stances[id].place_of(index) }
+    }
+  } by {
+    if stances[id].has(id, index) {
+      index_is_in_extent(tree, id, index)
+      prove tree.shape().fits_extent(id)
+      subtree_is_whole(tree.shape(), tree.nodes[root].links[ahead], id)
+    }
+  }
+}
+
+proof fn inserting_keeps_catalog(before: Catalog, after: Catalog, previous: Id?) {
+  spec new = before.stances.size + 1
+
+  require before.is_right(), after.size > before.size >= 0, after.stances.size == new + 1
+  require every id in 0..before.stances.size {
+    after.stances[id].start == before.stances[id].start
+      and after.stances[id].end == before.stances[id].end
+  }
+
+  require after.stances[new].start == before.size, after.stances[new].end == after.size
+  require if previous is some(id) { before.holds(id, before.size - 1) } else { before.size == 0 }
+  require after.first_runs.size == (after.size + block_size - 1) / block_size
+  require every block, run in after.first_runs {
+    run == if block < before.first_runs.size { before.first_runs[block] } else { new }
+  }
+
+  require after.next_runs.size == before.next_runs.size + 1
+  require every k in 0..before.next_runs.size {
+    after.next_runs[k]
+      == if previous is some(id) and k == id / 2 { new } else { before.next_runs[k] }
+  }
+
+  claim after.is_right()
+
+  prove if previous is some(id) { before.has_next(id) }
+  prove every block in 0..after.first_runs.size {
+    after.holds(after.first_runs[block], block * block_size)
+  } by {
+    prove if block < before.first_runs.size {
+      before.holds(before.first_runs[block], block * block_size)
+    }
+  }
+
+  prove every id in 0..after.stances.size {
+    if after.is_run(id) { after.has_next(id) }
+  } by {
+    if id != new {
+      prove before.has_next(id)
+      prove if previous is some(other) and other != id { before.are_apart(id, other) }
+    }
+  }
+
+  prove every a in 0..after.stances.size {
+    every b in 0..after.stances.size {
+      if after.is_run(a) and after.is_run(b) and a != b { after.are_apart(a, b) }
+    }
+  } by {
+    prove if before.is_run(a) { before.has_next(a) }
+    prove if before.is_run(b) { before.has_next(b) }
+    prove if before.is_run(a) and before.is_run(b) and a != b { before.are_apart(a, b) }
+  }
+}
+
+// An empty tree's nodes: the anchor, an empty run, the root, another empty run, and two spares.
+spec fn first_extents() -> List<Extent> {
+  [
+    Extent { low: -2, high: 1 },
+    Extent { low: -1, high: 0 },
+    Extent { low: -1, high: 1 },
+    Extent { low: 0, high: 1 },
+    spare_extent(),
+    spare_extent(),
+  ]
+}
+
+spec fn first_stances() -> List<Stance> { range_list(0, 6).map(_ => spare_stance()) }
