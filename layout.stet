@@ -1,7 +1,8 @@
 // Carries out a tree's rearrangement on the lists themselves. They can be far larger than the
 // cache, so each loop starts its reads well before it needs them.
-import ./splay/frame { Flip, Signed }
-import ./splay/tree { Tree }
+import ./splay/frame { Flip, Signed, turned }
+import ./splay/places { Place, is_arrangement }
+import ./splay/tree { Run, Tree }
 
 const runs_ahead = 8
 const items_ahead = 32
@@ -11,50 +12,170 @@ const lines_to_prefetch = 6
 const items_per_line = 16
 
 // A run, by the index of its first item in the sequence, flipped if the rest come before that.
-type Piece { first: Signed, size: i32 }
+type Piece { first: Signed, size: i32, run: ProofOnly<Run>, position: ProofOnly<Int> }
 
-fn Piece.start(self) -> Int { @first.number() - ((@size - 1) & @first.flip()) }
+fn Piece.start(self) -> Int {
+  claim result == @first.number() - if @first.flip() == 0 { 0 } else { @size - 1 }
+
+  @first.number() - ((@size - 1) & @first.flip())
+}
+
+spec fn end_of(pieces: [Piece]) -> Int {
+  if pieces.last() is some(last) { last.position + last.size } else { 0 }
+}
+
+// The pieces are true runs, and each begins where the one before it ended.
+spec fn are_in_turn(pieces: [Piece], places: [Place]) -> Bool {
+  every k, piece in pieces {
+    piece.position == end_of(pieces[..k])
+      and piece.run.agrees_with(places)
+      and piece.run.begins_at(piece.position)
+      and piece.size == piece.run.end - piece.run.start
+      and piece.first.flip() == piece.run.flip
+      and piece.first.number()
+        == if piece.run.flip == 0 { piece.run.start } else { piece.run.end - 1 }
+  }
+}
 
 fn pieces_of(tree: Tree) -> List<Piece> {
-  var pieces = List<Piece>()
+  proved require tree.is_sound()
+  claim are_in_turn(result, tree.places) and end_of(result) == tree.size
+
+  var pieces = List<Piece>(), cursor = tree.cursor(), position = 0
   pieces.reserve_exact(tree.run_count())
-  tree.each_run(tree.size, run => {
-    first = Signed.new(i32(run.index_at(run.first_position())), run.flip)
-    pieces.push(Piece { first, size: i32(run.size()) })
-  })
+  while tree.next_run(edit cursor, proof_only(position)) is some(run) {
+    invariant tree.has_cursor_at(cursor, position)
+    invariant are_in_turn(pieces, tree.places) and end_of(pieces) == position
+
+    first = Signed.new(i32(run.index_at(position)), run.flip)
+    pieces.push(Piece {
+      first,
+      size: i32(run.size()),
+      run: proof_only(run),
+      position: proof_only(position),
+    })
+
+    position += run.size()
+  }
 
   pieces
 }
 
+// Each index below `end` of the second list has the item that was to go there, and each item that
+// was to go below `end` is there.
+pub spec fn were_moved(from: [Signed], to: [Signed], places: [Place], end: Int) -> Bool {
+  from.size == to.size == places.size
+    and end <= to.size
+    and (every index, place in places {
+      if 0 <= place.position < end { to[place.position] == from[index].flipped(place.flip) }
+    })
+    and every position in 0..end { is_taken(places, position) }
+}
+
+pub spec fn is_taken(places: [Place], position: Int) -> Bool {
+  any index in 0..places.size { places[index].position == position }
+}
+
 // Copies each item to the position that the tree gives it.
 pub simd fn move_items(tree: Tree, from: [Signed], edit to: [Signed]) {
+  proved require tree.is_sound() and from.size == to.size == tree.size
+  claim were_moved(from, to, tree.places, to.size)
+
   pieces = pieces_of(tree)
   var position = 0
   for k, piece in pieces {
+    invariant position == end_of(pieces[..k]) and were_moved(from, to, tree.places, position)
+
     if pieces.get(k + runs_ahead) is some(later) {
       for line in 0..lines_to_prefetch {
         from.prefetch(later.start() + min(line * items_per_line, later.size - 1))
       }
     }
 
+    spec before = to
     source = from[piece.start()..piece.start() + piece.size]
     copy_run(source, piece.first.flip(), edit to[position..position + piece.size])
+    proof one_more_run(from, before, to, tree.places, piece.run, position)
     position += piece.size
+  }
+}
+
+proof fn one_more_run(
+  from: [Signed],
+  before: [Signed],
+  to: [Signed],
+  places: [Place],
+  run: Run,
+  start: Int,
+) {
+  spec end = start + run.end - run.start
+
+  require is_arrangement(places),
+    were_moved(from, before, places, start),
+    run.agrees_with(places),
+    run.begins_at(start)
+  require to.size == before.size,
+    0 <= start,
+    end <= to.size,
+    every position in 0..start { to[position] == before[position] }
+  require every position in start..end {
+    to[position] == from[turned(position - run.offset, run.flip)].flipped(run.flip)
+  }
+
+  claim were_moved(from, to, places, end)
+
+  prove every position in start..end { is_taken(places, position) } by {
+    prove places[turned(position - run.offset, run.flip)].position == position
+  }
+
+  prove every index, place in places {
+    if start <= place.position < end { to[place.position] == from[index].flipped(place.flip) }
+  } by {
+    prove if start <= place.position < end {
+      places[turned(place.position - run.offset, run.flip)].position == place.position
+    }
   }
 }
 
 inline fn copy_run(from: [Signed], flip: Flip, edit to: [Signed]) {
   require from.size == to.size
+  claim every i in 0..to.size {
+    to[i] == from[if flip == 0 { i } else { from.size - 1 - i }].flipped(flip)
+  }
 
   if flip == 0 { return to.copy_from(from) }
   for i in 0..to.size { to[i] = from[from.size - 1 - i].flipped(-1) }
 }
 
+// The entry at `at` in one list names an entry of the other, which names it back and has the same
+// flip.
+pub spec fn leads_back(list: [Signed], other: [Signed], at: Int) -> Bool {
+  require 0 <= at < list.size
+
+  number = list[at].number()
+  0 <= number < other.size
+    and other[number].number() == at
+    and other[number].flip() == list[at].flip()
+}
+
+pub spec fn has_no_repeats(items: [Signed]) -> Bool {
+  every i in 0..items.size {
+    every j in 0..items.size { i == j or items[i].number() != items[j].number() }
+  }
+}
+
 // Notes each item's index, with its facing.
 pub fn index_items(items: [Signed], edit indexes: [Signed]) {
   require items.size <= i32.max_value()
+  claim if has_no_repeats(items) {
+    every index in 0..items.size { leads_back(items, indexes, index) }
+  }
 
   for index, item in items {
+    invariant if has_no_repeats(items) {
+      every done in 0..index { leads_back(items, indexes, done) }
+    }
+
     if items.get(index + items_ahead) is some(later) { indexes.prefetch(later.number()) }
     indexes[item.number()] = Signed.new(i32(index), item.flip())
   }

@@ -108,6 +108,11 @@ pub fn Run.position_of(self, index: Int) -> Int {
   (index ^ @flip) + @offset
 }
 
+// The run isn't empty, and its first item in the sequence is at this position.
+pub spec fn Run.begins_at(self, position: Int) -> Bool {
+  @start < @end and position == if @flip == 0 { @offset + @start } else { @offset - @end }
+}
+
 // The run is right about the place of each index that it has.
 pub spec fn Run.agrees_with(self, places: [Place]) -> Bool {
   0 <= @start <= @end <= places.size and every index in @start..@end {
@@ -302,22 +307,75 @@ fn Tree.splay_above(edit self, run: Id) {
   _ = @splay(anchor, view.position - view.flip)
 }
 
-// Calls visit with each run that begins before a position, from first to last. It leaves the tree's
-// shape alone.
-pub fn Tree.each_run<E>(self, end: Int, visit: fn(Run) fails E) fails E {
-  var pending: List<Spot> = [child_on(@nodes, hook_toward(spot_of(anchor, 0)))]
-  while pending.pop() is some(top) {
+// Goes through a tree's runs from first to last, and leaves its shape alone. It has the subtrees
+// that are still to come, with the next one on top.
+pub type Cursor { pending: List<Spot> }
+
+// The cursor is this tree's, and has passed just the items before a position.
+pub spec fn Tree.has_cursor_at(self, cursor: Cursor, position: Int) -> Bool {
+  @shape().is_tiled_by(cursor.pending)
+    and position == min(max(@shape().start_of(cursor.pending), 0), @size)
+}
+
+pub fn Tree.cursor(self) -> Cursor {
+  proved require @is_sound()
+  claim @has_cursor_at(result, 0)
+
+  hook = hook_toward(spot_of(anchor, 0))
+  root = child_on(@nodes, hook)
+  proof steps_down(@shape(), hook, root, 0)
+  Cursor { pending: [root] }
+}
+
+// Returns the run that begins at `position`, which is where the cursor is, or none at the end.
+pub inline fn Tree.next_run(self, edit cursor: Cursor, position: ProofOnly<Int>) -> Run? {
+  proved require @is_sound() and @has_cursor_at(cursor, position)
+  claim (result is none) == (position == @size)
+  claim if result is some(run) {
+    run.agrees_with(@places)
+      and run.begins_at(position)
+      and @has_cursor_at(cursor, position + run.end - run.start)
+  }
+
+  while cursor.pending.pop() is some(top) {
+    invariant @has_cursor_at(cursor, position)
+
     var spot = top
     while not is_run(spot.id) {
-      first = -spot.view.flip
-      pending.push(child_on(@nodes, Hook { spot, side: 1 - first }))
-      spot = child_on(@nodes, Hook { spot, side: first })
+      invariant @shape().is_tiled_by(cursor.pending)
+        and @shape().is_hung(spot.id)
+        and sees(spot, @stances, 0)
+      invariant @extents[spot.id].high == @shape().start_of(cursor.pending)
+      invariant position == min(max(@extents[spot.id].low, 0), @size)
+
+      (front, back) =
+        (Hook { spot, side: -spot.view.flip }, Hook { spot, side: 1 + spot.view.flip })
+      (next, later) = (child_on(@nodes, front), child_on(@nodes, back))
+      proof steps_down(@shape(), front, next, 0)
+      proof steps_down(@shape(), back, later, 0)
+      cursor.pending.push(later)
+      spot = next
     }
 
     run = run_seen(@nodes[spot.id], spot.view, 0)
-    if run.size() == 0 { continue }
-    if run.first_position() >= end { return }
+    prove @shape().fits_extent(spot.id) and @catalog().has_next(spot.id)
+    proof run_is_true(self, spot.id, run)
+    if run.size() > 0 { return run }
+  }
+
+  none
+}
+
+// Calls visit with each run that begins before a position, from first to last.
+pub fn Tree.each_run<E>(self, end: Int, visit: fn(Run) fails E) fails E {
+  proved require @is_sound()
+
+  var cursor = @cursor(), position = 0
+  while position < end and @next_run(edit cursor, proof_only(position)) is some(run) {
+    invariant @has_cursor_at(cursor, position)
+
     visit(run)
+    position += run.size()
   }
 }
 

@@ -237,3 +237,20 @@ spec fn has_runs(nodes: [Node], stances: [Stance]) -> Bool {
     }
   }
 }
+
+// Where the first of a stack of subtrees begins, or the tree's end if there are none.
+spec fn Shape.start_of(self, stack: [Spot]) -> Int {
+  require @has_sizes()
+
+  top = stack.last() else return @extents[anchor].high
+  if @is_hung(top.id) { @extents[top.id].low } else { 0 }
+}
+
+// Each subtree ends where the one under it on the stack begins.
+spec fn Shape.is_tiled_by(self, stack: [Spot]) -> Bool {
+  @has_sizes() and every k, spot in stack {
+    @is_hung(spot.id)
+      and sees(spot, @stances, 0)
+      and @extents[spot.id].high == @start_of(stack[..k])
+  }
+}
