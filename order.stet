@@ -7,9 +7,15 @@
 // constant to each call's amortized cost, and keeps the tree small enough to stay in the cache.
 //
 // A removed item is parked after the last real one, until its number is used again.
-import ./layout
-import ./splay/frame { Flip, Signed }
+import ./layout { has_no_repeats, is_taken, leads_back, were_moved }
+import ./splay/frame { Flip, Signed, both, turned }
+import ./splay/places {
+  Place, after_exchange, after_insert, after_reversal, exchange_arranges, in_order, insert_arranges,
+  is_arrangement, is_in_order, reversal_arranges,
+}
 import ./splay/tree { Run, Tree }
+
+part proofs/order
 
 // Items are numbered from 0.
 pub type Id = u32
@@ -58,12 +64,31 @@ pub type Order {
   // How many more lookups can miss those runs before we stop expecting clusters.
   patience: Int = 0,
   pub readonly size: Size,
+
+  // Only the proofs have this: the position and facing of each number, parked or not.
+  pub readonly places: ProofOnly<List<Place>>,
+}
+
+// The list and its indexes are each other's inverse. With the tree and any edit that's waiting,
+// they put every item where `places` says that it is. A remembered run is true until there's an
+// edit.
+pub spec fn Order.is_valid(self) -> Bool {
+  @has_right_lists()
+    and if @pending is :nothing | :flatten {
+      @recent[0].agrees_with(@tree.places) and @recent[1].agrees_with(@tree.places)
+    }
+}
+
+// The item with this number and facing is at a position.
+pub spec fn Order.has_at(self, position: Int, id: Signed) -> Bool {
+  0 <= id.number() < @places.size and @places[id.number()] == Place { position, flip: id.flip() }
 }
 
 // Returns the first `size` items, in order and facing forward.
 pub fn Order.new(size: Size) -> Order {
   require size <= max_size
-  claim result.size == size
+  claim result.size == size and result.is_valid()
+  claim result.places.size == size and is_in_order(result.places)
 
   Order {
     items: List.filled_by(size, id => Signed.new(i32(id), 0)),
@@ -71,13 +96,16 @@ pub fn Order.new(size: Size) -> Order {
     tree: Tree.new(size),
     recent: [whole_list(size), no_run],
     size,
+    places: proof_only(in_order(size)),
   }
 }
 
 // Returns the number of the item at a position, flipped if it faces backward.
 pub inline fn Order.at(edit self, position: Int) -> Signed {
   require 0 <= position < @size
-  claim @size == old @size
+  proved require @is_valid()
+  claim @is_valid() and @size == old @size and @places == old @places
+  claim @has_at(position, result)
 
   if @pending is not :nothing { @catch_up() }
   for run in @recent {
@@ -95,10 +123,14 @@ pub inline fn Order.at(edit self, position: Int) -> Signed {
 // Returns an item's position, flipped if it faces backward. It calls `prefetch` with the numbers of
 // items that are likely to be asked about next.
 pub inline fn Order.locate(edit self, id: Id, prefetch: fn(Int)) -> Signed {
-  claim @size == old @size
+  proved require @is_valid() and id < @places.size
+  claim @is_valid() and @size == old @size and @places == old @places
+  claim @places[id] == Place { position: result.number(), flip: result.flip() }
+  claim @pending is :nothing | :flatten
 
   @catch_up_for(id)
   index = @indexes[id]
+  prove leads_back(@indexes, @items, id)
   for k, run in @recent {
     if run.has(index.number()) {
       @latest = k
@@ -120,9 +152,21 @@ pub inline fn Order.locate(edit self, id: Id, prefetch: fn(Int)) -> Signed {
   @walk_to_index(index.number()).place_of(index)
 }
 
-fn Order.walk_to_position(edit self, position: Int) -> Run { @remember(@tree.run_at(position)) }
+fn Order.walk_to_position(edit self, position: Int) -> Run {
+  proved require @is_caught_up()
+  claim @has_only_looked(old self)
+    and result.agrees_with(@tree.places)
+    and result.has(result.index_at(position))
 
-fn Order.walk_to_index(edit self, index: Int) -> Run { @remember(@tree.run_of(index)) }
+  @remember(@tree.run_at(position))
+}
+
+fn Order.walk_to_index(edit self, index: Int) -> Run {
+  proved require @is_caught_up()
+  claim @has_only_looked(old self) and result.agrees_with(@tree.places) and result.has(index)
+
+  @remember(@tree.run_of(index))
+}
 
 // The caller still needs the run's indexes, so the list can't be written out until the next call.
 inline fn Order.remember(edit self, run: Run) -> Run {
@@ -135,31 +179,48 @@ inline fn Order.remember(edit self, run: Run) -> Run {
 
 pub fn Order.reverse(edit self, start: Int, end: Int) {
   require 0 <= start <= end <= @size
-  claim @size == old @size
+  proved require @is_valid()
+  claim @is_valid() and @size == old @size and @places == after_reversal(old @places, start, end)
 
   if start == end { return }
   if @pending is not :nothing { @catch_up() }
   if @short_stretch(start, end) is some(stretch) {
-    edit items = @items[stretch.start..stretch.end]
-    items.reverse()
-    for edit item in items { item = item.flipped(-1) }
+    spec before = self
+    turn_around(edit @items[stretch.start..stretch.end])
+    prove Edit.reverse(stretch.start, stretch.end).was_made(before.items, @items)
     @reindex(stretch)
+    proof editing_in_place(before, self, :reverse(start, end), stretch, start, end)
+    @places = proof_only(after_reversal(@places, start, end))
   } else {
     @postpone(:reverse(start, end))
   }
 }
 
+inline fn turn_around(edit items: [Signed]) {
+  claim every k, item in items { item == (old items)[items.size - 1 - k].flipped(-1) }
+
+  items.reverse()
+  for edit item in items { item = item.flipped(-1) }
+}
+
 // Exchanges start..middle and middle..end.
 pub fn Order.exchange(edit self, start: Int, middle: Int, end: Int) {
   require 0 <= start <= middle <= end
-  claim @size == old @size
+  proved require @is_valid() and end <= @places.size
+  claim @is_valid() and @size == old @size
+  claim @places == after_exchange(old @places, start, middle, end)
 
   if start == middle or middle == end { return }
   if @pending is not :nothing { @catch_up() }
   if @short_stretch(start, end) is some(stretch) {
     count = if stretch.flip == 0 { middle - start } else { end - middle }
+    spec before = self
     @items[stretch.start..stretch.end].rotate_left(count)
+    prove Edit.exchange(stretch.start, stretch.start + count, stretch.end)
+      .was_made(before.items, @items)
     @reindex(stretch)
+    proof editing_in_place(before, self, :exchange(start, middle, end), stretch, start, end)
+    @places = proof_only(after_exchange(@places, start, middle, end))
   } else {
     @postpone(:exchange(start, middle, end))
   }
@@ -168,13 +229,22 @@ pub fn Order.exchange(edit self, start: Int, middle: Int, end: Int) {
 // `each` copies the tree to see past an edit that's waiting. The tree is in proportion to the list,
 // so once nearly all of that is parked, the copy would take far longer than reading the items.
 inline fn Order.postpone(edit self, change: Edit) {
+  proved require @is_caught_up()
+    and change.suits(@tree.size)
+    and change is :reverse(_, _) | :exchange(_, _, _)
+  claim @is_valid() and @size == old @size and @places == change.applied_to(old @places)
+
   @pending = change
+  @places = proof_only(change.applied_to(@places))
   if @size < @items.size / items_per_run { @catch_up() }
 }
 
 // Returns the part of the list that a range is, if it's short and inside a run that's remembered.
 // It's quicker to rearrange that than to divide the run.
 inline fn Order.short_stretch(self, start: Int, end: Int) -> Run? {
+  proved require @is_caught_up() and start < end
+  claim if result is some(stretch) { is_stretch(stretch, @tree.places, start, end) }
+
   if end - start > max_short_range { return none }
   for run in @recent {
     (first, last) = (run.index_at(start), run.index_at(end - 1))
@@ -187,7 +257,17 @@ inline fn Order.short_stretch(self, start: Int, end: Int) -> Run? {
 }
 
 fn Order.reindex(edit self, stretch: Run) {
+  claim was_reindexed(@items, old @indexes, @indexes, stretch)
+
   for index in stretch.start..stretch.end {
+    invariant if has_no_repeats(@items) {
+      every done in 0..@items.size {
+        if stretch.start <= done < index or leads_back(@items, old @indexes, done) {
+          leads_back(@items, @indexes, done)
+        }
+      }
+    }
+
     @indexes[@items[index].number()] = Signed.new(i32(index), @items[index].flip())
   }
 }
@@ -196,32 +276,77 @@ fn Order.reindex(edit self, stretch: Run) {
 // used.
 pub fn Order.insert(edit self, position: Int, id: Id, flip: Flip) {
   require 0 <= position <= @size, @size < max_size
-  claim @size == old @size + 1
+  proved require @is_valid() and (id == @places.size or @is_parked(id))
+  claim @is_valid() and @size == old @size + 1 and @places.size == max(old @places.size, id + 1)
+  claim @places[id] == Place { position, flip }
+  claim every other, place in old @places {
+    other == id
+      or if place.position < old @size {
+        @places[other] == place.displaced(position, 1)
+      } else {
+        @is_parked(other)
+      }
+  }
 
+  proof no_position_is_shared(self)
   if id == @items.size {
-    // Items that are added one after another become one run.
-    if @pending is :insert(start, end) and end == position {
-      @pending = :insert(start, end + 1)
-    } else {
-      if @pending is not :nothing { @catch_up() }
-      @pending = :insert(position, position + 1)
-    }
-
-    @items.push(Signed.new(i32(id), flip))
-    @indexes.push(Signed.new(i32(id), flip))
+    @add_number(position, id, flip)
   } else {
-    parked = @locate(id, _ => {})
-    index = @indexes[id].number()
-    @items[index] = @items[index].flipped(parked.flip() ^ flip)
-    @indexes[id] = @indexes[id].flipped(parked.flip() ^ flip)
-    @exchange(position, parked.number(), parked.number() + 1)
+    @reuse_number(position, id, flip)
   }
 
   @size += 1
 }
 
+inline fn Order.add_number(edit self, position: Int, id: Id, flip: Flip) {
+  proved require @is_valid() and id == @places.size and 0 <= position <= @size
+  claim @is_valid() and @size == old @size
+  claim @places == after_insert(old @places, position, 1).with_item_at(id, Place { position, flip })
+
+  // Items that are added one after another become one run.
+  if @pending is :insert(start, end) and end == position {
+    @pending = :insert(start, end + 1)
+  } else {
+    if @pending is not :nothing { @catch_up() }
+    @pending = :insert(position, position + 1)
+  }
+
+  @items.push(Signed.new(i32(id), flip))
+  @indexes.push(Signed.new(i32(id), flip))
+  @places =
+    proof_only(after_insert(@places, position, 1).with_item_at(id, Place { position, flip }))
+}
+
+inline fn Order.reuse_number(edit self, position: Int, id: Id, flip: Flip) {
+  spec parked_at = old @places[id].position
+  proved require @is_valid() and @is_parked(id) and 0 <= position <= @size
+  claim @is_valid() and @size == old @size
+  claim @places == after_exchange(
+    (old @places).with_item_at(id, Place { position: parked_at, flip }),
+    position,
+    parked_at,
+    parked_at + 1,
+  )
+
+  proof no_position_is_shared(self)
+  parked = @locate(id, _ => {})
+  index = @indexes[id].number()
+  prove leads_back(@indexes, @items, id)
+  @items[index] = @items[index].flipped(parked.flip() ^ flip)
+  @indexes[id] = @indexes[id].flipped(parked.flip() ^ flip)
+  @places = proof_only(@places.with_item_at(id, Place { position: parked_at, flip }))
+  @exchange(position, parked.number(), parked.number() + 1)
+}
+
+pub spec fn Order.is_parked(self, id: Int) -> Bool {
+  0 <= id < @places.size and @places[id].position >= @size
+}
+
 pub fn Order.remove(edit self, id: Id) {
-  claim @size == old @size - 1
+  spec from = old @places[id].position
+  proved require @is_valid() and id < @places.size and not @is_parked(id)
+  claim @is_valid() and @size == old @size - 1
+  claim @places == after_exchange(old @places, from, from + 1, old @size)
 
   position = @locate(id, _ => {}).number()
   @exchange(position, position + 1, @size)
@@ -230,6 +355,8 @@ pub fn Order.remove(edit self, id: Id) {
 
 // Calls visit with each position and what `at` would return for it, from first to last.
 pub fn Order.each<E>(self, visit: fn(Int, Signed) fails E) fails E {
+  proved require @is_valid()
+
   if @pending is :nothing | :flatten { return @each_in(@tree, visit) }
   var tree = copy @tree
   apply(@pending, edit tree)
@@ -237,6 +364,8 @@ pub fn Order.each<E>(self, visit: fn(Int, Signed) fails E) fails E {
 }
 
 fn Order.each_in<E>(self, tree: Tree, visit: fn(Int, Signed) fails E) fails E {
+  proved require tree.is_sound()
+
   tree.each_run(@size, run => {
     for position in run.first_position()..min(run.first_position() + run.size(), @size) {
       visit(position, @items[run.index_at(position)].flipped(run.flip))
@@ -251,12 +380,18 @@ inline fn Order.catch_up_for(edit self, id: Id) {
 }
 
 fn Order.catch_up(edit self) {
+  proved require @has_right_lists()
+  claim @is_caught_up() and @size == old @size and @places == old @places
+
   apply(@pending, edit @tree)
   @pending = :nothing
   @finish_edit()
 }
 
 inline fn apply(change: Edit, edit tree: Tree) {
+  proved require tree.is_sound() and change.suits(tree.size)
+  claim tree.is_sound() and tree.places == change.applied_to(old tree.places)
+
   match change {
     :nothing | :flatten => {}
     :reverse(start, end) => tree.reverse(start, end)
@@ -277,12 +412,26 @@ inline fn Order.is_due_to_flatten(self) -> Bool {
 // Writes the list out in its present order, so that it's one run again. It's written over the
 // indexes, which have to be worked out again anyway, so no third list is needed.
 fn Order.flatten(edit self) {
-  claim @size == old @size
+  proved require @is_caught_up() and @recent == [no_run; 2]
+  claim @is_caught_up() and @size == old @size and @places == old @places
 
   layout.move_items(@tree, @items, edit @indexes)
   swap(edit @items, edit @indexes)
   layout.index_items(@items, edit @indexes)
   @tree.reset(@items.size)
+  proof {
+    moving_repeats_none(old @items, old @indexes, @items, old @tree.places)
+    moving_loses_none(old @items, old @indexes, @items, @indexes, old @tree.places)
+    flattening_keeps_places(
+      @places,
+      old @items,
+      old @indexes,
+      @items,
+      old @tree.places,
+      @tree.places,
+    )
+  }
+
   @walks = 0
   @recent[@latest] = whole_list(@items.size)
 }

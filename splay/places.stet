@@ -52,6 +52,10 @@ pub spec fn is_in_order(places: [Place]) -> Bool {
   every index, place in places { place == Place { position: index, flip: 0 } }
 }
 
+pub spec fn in_order(size: Int) -> List<Place> {
+  range_list(0, size).map(position => Place { position, flip: 0 })
+}
+
 pub proof fn reversal_arranges(places: [Place], start: Int, end: Int) {
   require is_arrangement(places), 0 <= start <= end <= places.size
   claim is_arrangement(after_reversal(places, start, end))

@@ -122,6 +122,11 @@ pub spec fn Run.agrees_with(self, places: [Place]) -> Bool {
 
 // Returns an index's position, and its flip once the run's is added.
 pub fn Run.place_of(self, index: Signed) -> Signed {
+  spec position = turned(index.number(), @flip) + @offset
+  claim if position >= 0 {
+    result.number() == position and result.flip() == both(index.flip(), @flip)
+  }
+
   Signed.new(i32(@position_of(index.number())), index.flip() ^ @flip)
 }
 
