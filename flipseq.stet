@@ -6,7 +6,7 @@
 // see.
 pub module
 
-import ./order { Order }
+import ./order { Order, no_position_is_shared }
 import ./slots { Slots }
 import ./splay/frame { Flip, Signed }
 
@@ -38,9 +38,13 @@ Refusal is Shown {
 }
 
 pub type Sequence<T: Owned> { order: Order, store: Slots<T> }
+  claim @order.is_valid() and @order.places.size == @store.numbers_given()
+
+  // The items in the order are just those that have a value.
+  claim every id in 0..@store.numbers_given() { @store.has_value(id) != @order.is_parked(id) }
 
 pub fn Sequence.new() -> Sequence<T> {
-  claim result.size() == 0
+  claim result.size() == 0 and every handle: Handle<T> { not result.has(handle) }
 
   Sequence { order: Order.new(0), store: Slots.of([]) }
 }
@@ -49,6 +53,13 @@ pub fn Sequence.new() -> Sequence<T> {
 pub fn Sequence.of(take values: List<T>) -> Sequence<T> fails Refusal {
   claim fails == (old values.size > max_size)
   claim if succeeds { result.size() == old values.size }
+  claim if succeeds {
+    every handle: Handle<T> {
+      if result.place_of(handle) is some(place) {
+        place.facing == :forward and identical(result.get(handle), some(values[place.position]))
+      }
+    }
+  }
 
   if values.size > max_size { fail :full }
   Sequence { order: Order.new(values.size), store: Slots.of(values) }
@@ -66,7 +77,8 @@ pub inline fn Sequence.has(self, handle: Handle<T>) -> Bool { @get(handle) is no
 // Returns the item at a position, or none if that's outside the sequence.
 pub inline fn Sequence.at(edit self, position: Int) -> Item<T>? {
   claim (result is not none) == (0 <= position < old @size())
-  claim @has_same_items_as(old self)
+  claim if result is some(item) { item.position == position and @is_true(item) }
+  claim @looks_the_same_as(old self)
 
   if not 0 <= position < @size() { return none }
   @item_for(position, @order.at(position))
@@ -79,7 +91,8 @@ inline fn Sequence.item_for(self, position: Int, id: Signed) -> Item<T> {
 // Returns an item's position and facing, or none if it has been removed.
 pub inline fn Sequence.locate(edit self, handle: Handle<T>) -> Item<T>? {
   claim (result is not none) == (old self).has(handle)
-  claim @has_same_items_as(old self)
+  claim if result is some(item) { item.handle == handle and @is_true(item) }
+  claim @looks_the_same_as(old self)
 
   if not @has(handle) { return none }
   found = @find(handle)
@@ -87,21 +100,37 @@ pub inline fn Sequence.locate(edit self, handle: Handle<T>) -> Item<T>? {
 }
 
 inline fn Sequence.find(edit self, handle: Handle<T>) -> Signed {
+  proved require @has(handle)
+  claim @place_of(handle)
+    == Place { position: result.number(), facing: facing_of_flip(result.flip()) }
+  claim @looks_the_same_as(old self)
+
   @order.locate(handle.id, id => @store.prefetch(id))
 }
 
 pub inline fn Sequence.position_of(edit self, handle: Handle<T>) -> Int? {
+  claim result == @place_of(handle)?.position
+  claim @looks_the_same_as(old self)
+
   if @has(handle) { @find(handle).number() } else { none }
 }
 
-pub fn Sequence.facing_of(edit self, handle: Handle<T>) -> Facing? { @locate(handle)?.facing }
+pub fn Sequence.facing_of(edit self, handle: Handle<T>) -> Facing? {
+  claim result == @place_of(handle)?.facing
+  claim @looks_the_same_as(old self)
+
+  @locate(handle)?.facing
+}
 
 // Whether an item lies strictly between two others, which may be given in either order.
 pub fn Sequence.is_between(edit self, item: Handle<T>, a: Handle<T>, b: Handle<T>) -> Bool
     fails Refusal {
   claim if [item, a, b].all(each => (old self).has(each)) { succeeds } else { fails :no_such_item }
+  claim if succeeds {
+    result == (@are_in_order(a, item, b) or @are_in_order(b, item, a))
+  }
 
-  claim @has_same_items_as(old self)
+  claim @looks_the_same_as(old self)
 
   (at, from, to) = @positions_of(item, a, b)
   min(from, to) < at < max(from, to)
@@ -112,8 +141,11 @@ pub fn Sequence.is_between(edit self, item: Handle<T>, a: Handle<T>, b: Handle<T
 pub fn Sequence.is_on_the_way(edit self, item: Handle<T>, a: Handle<T>, b: Handle<T>) -> Bool
     fails Refusal {
   claim if [item, a, b].all(each => (old self).has(each)) { succeeds } else { fails :no_such_item }
+  claim if succeeds {
+    result == (@are_in_order(a, item, b) or @are_in_order(item, b, a) or @are_in_order(b, a, item))
+  }
 
-  claim @has_same_items_as(old self)
+  claim @looks_the_same_as(old self)
 
   (at, from, to) = @positions_of(item, a, b)
   if from <= to { from < at < to } else { from < at or at < to }
@@ -150,6 +182,15 @@ pub fn Sequence.insert(
     }
   }
 
+  claim if succeeds { @place_of(result) == Place { position, facing } }
+  claim if succeeds {
+    every other: Handle<T> {
+      if (old self).place_of(other) is some(was) {
+        @place_of(other) == was.shifted(Int(was.position >= position))
+      }
+    }
+  }
+
   @check_range(position, position)
   if @store.is_full() { fail :full }
   handle = @store.add(value)
@@ -160,6 +201,22 @@ pub fn Sequence.insert(
 // Adds an item at the end.
 pub fn Sequence.push(edit self, take value: T, facing: Facing = :forward) -> Handle<T>
     fails Refusal {
+  claim if old @store.is_full() { fails :full and identical(self, old self) } else { succeeds }
+  claim if succeeds {
+    @place_of(result) == Place { position: old @size(), facing }
+      and identical(@get(result), some(old value))
+      and not (old self).has(result)
+      and @size() == old @size() + 1
+  }
+
+  claim if succeeds {
+    every other: Handle<T> {
+      other == result
+        or (identical(@get(other), (old self).get(other))
+          and @place_of(other) == (old self).place_of(other))
+    }
+  }
+
   @insert(@size(), value, facing)
 }
 
@@ -171,6 +228,16 @@ pub fn Sequence.remove(edit self, handle: Handle<T>) -> T? {
     other == handle or identical(@get(other), (old self).get(other))
   }
 
+  claim if result is none { identical(self, old self) }
+  claim every other: Handle<T> {
+    if (old self).place_of(handle) is some(gap)
+        and (old self).place_of(other) is some(was)
+        and other != handle {
+      @place_of(other) == was.shifted(-Int(was.position > gap.position))
+    }
+  }
+
+  proof no_position_is_shared(@order)
   value = try @store.remove(handle)
   @order.remove(handle.id)
   value
@@ -181,6 +248,18 @@ pub fn Sequence.reverse(edit self, start: Int, end: Int) fails Refusal {
   claim if 0 <= start <= end <= old @size() { succeeds } else { fails :out_of_range }
   claim if fails { identical(self, old self) }
   claim @has_same_items_as(old self)
+  claim if succeeds {
+    every handle: Handle<T> {
+      if (old self).place_of(handle) is some(was) {
+        @place_of(handle)
+          == if start <= was.position < end {
+            Place { position: end - 1 - (was.position - start), facing: opposite(was.facing) }
+          } else {
+            was
+          }
+      }
+    }
+  }
 
   @check_range(start, end)
   @order.reverse(start, end)
@@ -200,6 +279,24 @@ pub fn Sequence.move(edit self, start: Int, end: Int, to: Int) -> Int fails Refu
   claim if fails { identical(self, old self) }
   claim @has_same_items_as(old self)
 
+  // The range comes after those of the other items that were before `to`.
+  claim if succeeds { result == min(to, start) + max(to - end, 0) }
+
+  // The range keeps its order, and so do the other items, which close up and then make room for it.
+  claim if succeeds {
+    every handle: Handle<T> {
+      if (old self).place_of(handle) is some(was) {
+        closed_up = was.shifted(if was.position >= end { start - end } else { 0 })
+        @place_of(handle)
+          == if start <= was.position < end {
+            was.shifted(result - start)
+          } else {
+            closed_up.shifted(if was.position >= to { end - start } else { 0 })
+          }
+      }
+    }
+  }
+
   @check_range(start, end)
   @check_range(to, to)
   if start < to < end { fail :inside_moved_range }
@@ -218,9 +315,22 @@ pub fn Sequence.rotate(edit self, start: Int, end: Int, count: Int) fails Refusa
   claim if 0 <= start <= end <= old @size() { succeeds } else { fails :out_of_range }
   claim if fails { identical(self, old self) }
   claim @has_same_items_as(old self)
+  claim if succeeds {
+    every handle: Handle<T> {
+      if (old self).place_of(handle) is some(was) {
+        @place_of(handle)
+          == if start <= was.position < end {
+            Place { ..was, position: start + (was.position - start - count).floor_mod(end - start) }
+          } else {
+            was
+          }
+      }
+    }
+  }
 
   @check_range(start, end)
   if start == end { return }
+  proof rotation_wraps_once(count, end - start)
   @order.exchange(start, start + count.floor_mod(end - start), end)
 }
 
@@ -257,7 +367,53 @@ fn facing_of_flip(flip: Flip) -> Facing {
   if flip != 0 { :backward } else { :forward }
 }
 
+// The claims above are written in these words, which are never compiled.
+
+pub spec data Place { position: Int, facing: Facing }
+
+pub spec fn Place.shifted(self, distance: Int) -> Place {
+  Place { ..self, position: @position + distance }
+}
+
+pub spec fn opposite(facing: Facing) -> Facing {
+  if facing == :forward { :backward } else { :forward }
+}
+
+// Where a handle's item is, or none if it has none. This is what `locate` finds.
+pub spec fn Sequence.place_of(self, handle: Handle<T>) -> Place? {
+  if not @has(handle) { return none }
+  place = try @order.places.get(handle.id)
+  Place { position: place.position, facing: if place.flip == 0 { :forward } else { :backward } }
+}
+
+pub spec fn Sequence.is_true(self, item: Item<T>) -> Bool {
+  @place_of(item.handle) == Place { position: item.position, facing: item.facing }
+}
+
+// The three items come in this order, though not necessarily side by side.
+pub spec fn Sequence.are_in_order(self, a: Handle<T>, b: Handle<T>, c: Handle<T>) -> Bool {
+  @place_of(a) is some(first)
+    and @place_of(b) is some(second)
+    and @place_of(c) is some(third)
+    and first.position < second.position < third.position
+}
+
+// The two have the same items, in the same order and facing the same ways.
+pub spec fn Sequence.looks_the_same_as(self, other: Sequence<T>) -> Bool {
+  @has_same_items_as(other)
+    and every handle: Handle<T> { @place_of(handle) == other.place_of(handle) }
+}
+
 // The two have the same size, and each handle finds the same value in both, or nothing in either.
 pub spec fn Sequence.has_same_items_as(self, other: Sequence<T>) -> Bool {
   @size() == other.size() and every handle: Handle<T> { identical(@get(handle), other.get(handle)) }
+}
+
+// Rotating by a count is rotating by its remainder, which wraps around at most once.
+proof fn rotation_wraps_once(count: Int, length: Int) {
+  require length > 0
+  claim every offset in 0..length {
+    moved = offset - count.floor_mod(length)
+    (offset - count).floor_mod(length) == if moved < 0 { moved + length } else { moved }
+  }
 }

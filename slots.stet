@@ -20,6 +20,13 @@ pub type Slots<T: Owned> { packed: List<T>, slots: List<Slot<T>>, free: List<Id>
     every j in 0..i { @free[i] != @free[j] }
   }
 
+// How many numbers have ever been used. They're given out from 0 up.
+pub spec fn Slots.numbers_given(self) -> Int { @packed.size + @slots.size }
+
+pub spec fn Slots.has_value(self, id: Int) -> Bool {
+  0 <= id < @packed.size or (0 <= id < @slots.size and @slots[id].value is not none)
+}
+
 // Stores the values under the numbers 0, 1, 2 and so on.
 pub fn Slots.of(take values: List<T>) -> Slots<T> { Slots { packed: values, slots: [], free: [] } }
 
