@@ -43,6 +43,9 @@ pub type Sequence<T: Owned> { order: Order, store: Slots<T> }
   // The items in the order are just those that have a value.
   claim every id in 0..@store.numbers_given() { @store.has_value(id) != @order.is_parked(id) }
 
+  // No call brings a removed item's handle back to life. proved.stet covers `get`.
+  claim every pub method except [get] { @revives_nothing_of(old self) }
+
 pub fn Sequence.new() -> Sequence<T> {
   claim result.size() == 0 and every handle: Handle<T> { not result.has(handle) }
 
@@ -228,7 +231,7 @@ pub fn Sequence.remove(edit self, handle: Handle<T>) -> T? {
     other == handle or identical(@get(other), (old self).get(other))
   }
 
-  claim if result is none { identical(self, old self) }
+  claim if result is none { identical(self, old self) } else { @has_expired(handle) }
   claim every other: Handle<T> {
     if (old self).place_of(handle) is some(gap)
         and (old self).place_of(other) is some(was)
@@ -386,6 +389,19 @@ pub spec fn Sequence.place_of(self, handle: Handle<T>) -> Place? {
   Place { position: place.position, facing: if place.flip == 0 { :forward } else { :backward } }
 }
 
+// The handle's item has been removed.
+pub spec fn Sequence.has_expired(self, handle: Handle<T>) -> Bool {
+  claim if result { not @has(handle) }
+
+  @store.has_expired(handle)
+}
+
+pub spec fn Sequence.revives_nothing_of(self, earlier: Sequence<T>) -> Bool {
+  every handle: Handle<T> {
+    if earlier.has_expired(handle) { @has_expired(handle) }
+  }
+}
+
 pub spec fn Sequence.is_true(self, item: Item<T>) -> Bool {
   @place_of(item.handle) == Place { position: item.position, facing: item.facing }
 }
@@ -407,6 +423,21 @@ pub spec fn Sequence.looks_the_same_as(self, other: Sequence<T>) -> Bool {
 // The two have the same size, and each handle finds the same value in both, or nothing in either.
 pub spec fn Sequence.has_same_items_as(self, other: Sequence<T>) -> Bool {
   @size() == other.size() and every handle: Handle<T> { identical(@get(handle), other.get(handle)) }
+}
+
+// No item is ever outside the sequence, and no two are ever in one position.
+pub proof fn each_item_has_its_own_position<T: Owned>(row: Sequence<T>) {
+  claim every handle: Handle<T> {
+    if row.has(handle) {
+      row.place_of(handle) is some(place) and 0 <= place.position < row.size()
+    }
+  }
+
+  claim every a: Handle<T>, b: Handle<T> {
+    if row.has(a) and row.place_of(a)?.position == row.place_of(b)?.position { a == b }
+  }
+
+  no_position_is_shared(row.order)
 }
 
 // Rotating by a count is rotating by its remainder, which wraps around at most once.

@@ -27,6 +27,11 @@ pub spec fn Slots.has_value(self, id: Int) -> Bool {
   0 <= id < @packed.size or (0 <= id < @slots.size and @slots[id].value is not none)
 }
 
+// The handle's slot has been emptied since the handle was given out.
+pub spec fn Slots.has_expired(self, handle: Handle<T>) -> Bool {
+  handle.id < @slots.size and handle.reuses < @slots[handle.id].reuses
+}
+
 // Stores the values under the numbers 0, 1, 2 and so on.
 pub fn Slots.of(take values: List<T>) -> Slots<T> { Slots { packed: values, slots: [], free: [] } }
 

@@ -1,0 +1,89 @@
+// The rules that take several calls to state. Each function here makes the real calls, and is only
+// here to be proved. There's no `pub module` line, so the package's users can't import it.
+import ./flipseq { Facing, Handle, Sequence }
+
+// Looking up a handle's position and then reading that position returns the same item.
+pub fn position_leads_back(edit row: Sequence<Int>, handle: Handle<Int>) -> Bool {
+  claim result == (old row).has(handle)
+
+  proof flipseq.each_item_has_its_own_position(row)
+  item = row.locate(handle) else return false
+  position = row.position_of(handle) else return false
+  row.at(position) == item and item.handle == handle
+}
+
+// The item at a position is found there again by its handle.
+pub fn handle_leads_back(edit row: Sequence<Int>, position: Int) -> Bool {
+  claim result == (0 <= position < old row.size())
+
+  item = row.at(position) else return false
+  row.locate(item.handle) == item
+}
+
+// Reversing a range twice restores both order and facing.
+pub fn reverse_twice(edit row: Sequence<Int>, start: Int, end: Int) {
+  claim fails == not (0 <= start <= end <= old row.size())
+  claim row.looks_the_same_as(old row)
+
+  row.reverse(start, end)
+  row.reverse(start, end)
+}
+
+// The position that a move returns is all that's needed to undo it.
+pub fn move_and_move_back(edit row: Sequence<Int>, start: Int, end: Int, to: Int) {
+  claim if 0 <= start <= end <= old row.size() and 0 <= to <= old row.size() {
+    fails == (start < to < end)
+  }
+
+  claim row.looks_the_same_as(old row)
+
+  new_start = row.move(start, end, to)
+  _ = row.move(new_start, new_start + (end - start), if to <= start { end } else { start })
+}
+
+// Changing a value in place changes nothing else.
+pub fn set_value(edit row: Sequence<Int>, handle: Handle<Int>, value: Int) {
+  claim row.revives_nothing_of(old row)
+  claim every other: Handle<Int> {
+    row.place_of(other) == (old row).place_of(other)
+      and row.get(other)
+        == if other == handle and (old row).has(handle) { value } else { (old row).get(other) }
+  }
+
+  if edit row.get(handle) is some(stored) { stored = value }
+}
+
+pub type Call =
+  | at(Int)
+  | locate(Handle<Int>)
+  | reverse(Int, Int)
+  | move(Int, Int, Int)
+  | rotate(Int, Int, Int)
+  | insert(Int, Int, Facing)
+  | remove(Handle<Int>)
+  | set_value(Handle<Int>, Int)
+
+fn make(call: Call, edit row: Sequence<Int>) {
+  match call {
+    :at(position) => _ = row.at(position)
+    :locate(handle) => _ = row.locate(handle)
+    :reverse(start, end) => row.reverse(start, end)
+    :move(start, end, to) => _ = row.move(start, end, to)
+    :rotate(start, end, count) => row.rotate(start, end, count)
+    :insert(position, value, facing) => _ = row.insert(position, value, facing)
+    :remove(handle) => _ = row.remove(handle)
+    :set_value(handle, value) => set_value(edit row, handle, value)
+  }
+}
+
+// A removed item's handle never finds anything again, whatever calls follow.
+pub fn remove_and_carry_on(edit row: Sequence<Int>, handle: Handle<Int>, calls: [Call]) {
+  claim if (old row).has(handle) { not row.has(handle) }
+
+  if row.remove(handle) is none { return }
+  for call in calls {
+    invariant row.has_expired(handle)
+
+    make(call, edit row) catch _ {}
+  }
+}
