@@ -344,25 +344,62 @@ fn Sequence.check_range(self, start: Int, end: Int) {
 // Calls visit with each item and its value, from first to last, in linear time. It stops at the
 // first call that fails.
 pub fn Sequence.each<T: Owned, E>(self, visit: fn(Item<T>, T) fails E) fails E {
+  spec var visited = 0
   @order.each((position, id) => {
+    invariant position == visited
+
     item = @item_for(position, id)
-    visit(item, @get(item.handle) else panic("every item in the order has a value"))
+    @visit_in_turn(item, position, visit)
+    spec visited += 1
   })
+
+  // A claim can't speak of a closure's calls, so this step is what says that none is left out.
+  prove visited == @size()
+}
+
+inline fn Sequence.visit_in_turn<T: Owned, E>(
+  self,
+  item: Item<T>,
+  turn: Int,
+  visit: fn(Item<T>, T) fails E,
+) fails E {
+  proved require item.position == turn and @is_true(item)
+
+  visit(item, @value_of(item.handle))
+}
+
+inline fn Sequence.value_of(self, handle: Handle<T>) -> read T {
+  @get(handle) else panic("every item in the order has a value")
 }
 
 // Returns the handles, from first to last.
 pub fn Sequence.handles(self) -> List<Handle<T>> {
+  claim result.size == @size() and @starts_with(result)
+
   var handles = List<Handle<T>>()
   handles.reserve_exact(@size())
-  @each((item, _) => handles.push(item.handle))
+  @order.each((position, id) => {
+    invariant handles.size == position and @starts_with(handles)
+
+    handles.push(@item_for(position, id).handle)
+  })
+
   handles
 }
 
 // Returns copies of the values, from first to last.
 pub fn Sequence.values<T: Owned + Copy>(self) -> List<T> {
+  claim result.size == @size() and @starts_with_values(result)
+
+  proof each_item_has_its_own_position(self)
   var values = List<T>()
   values.reserve_exact(@size())
-  @each((_, value) => values.push(value))
+  @order.each((position, id) => {
+    invariant values.size == position and @starts_with_values(values)
+
+    values.push(@value_of(@item_for(position, id).handle))
+  })
+
   values
 }
 
@@ -404,6 +441,20 @@ pub spec fn Sequence.revives_nothing_of(self, earlier: Sequence<T>) -> Bool {
 
 pub spec fn Sequence.is_true(self, item: Item<T>) -> Bool {
   @place_of(item.handle) == Place { position: item.position, facing: item.facing }
+}
+
+// These are the handles of the first items, in order.
+pub spec fn Sequence.starts_with(self, handles: [Handle<T>]) -> Bool {
+  every position, handle in handles { @place_of(handle)?.position == position }
+}
+
+// These are the values of the first items, in order.
+pub spec fn Sequence.starts_with_values(self, values: [T]) -> Bool {
+  every handle: Handle<T> {
+    if @place_of(handle) is some(place) and 0 <= place.position < values.size {
+      identical(@get(handle), some(values[place.position]))
+    }
+  }
 }
 
 // The three items come in this order, though not necessarily side by side.

@@ -13,7 +13,7 @@ import ./splay/places {
   Place, after_exchange, after_insert, after_reversal, exchange_arranges, in_order, insert_arranges,
   is_arrangement, is_in_order, reversal_arranges,
 }
-import ./splay/tree { Run, Tree }
+import ./splay/tree { Cursor, Run, Tree }
 
 part proofs/order
 
@@ -353,8 +353,9 @@ pub fn Order.remove(edit self, id: Id) {
   @size -= 1
 }
 
-// Calls visit with each position and what `at` would return for it, from first to last.
-pub fn Order.each<E>(self, visit: fn(Int, Signed) fails E) fails E {
+// Calls visit with each position and what `at` would return for it, from first to last. This
+// and `each_in` are inline so that the proofs can follow a caller's closure into the loop.
+pub inline fn Order.each<E>(self, visit: fn(Int, Signed) fails E) fails E {
   proved require @is_valid()
 
   if @pending is :nothing | :flatten { return @each_in(@tree, visit) }
@@ -363,14 +364,39 @@ pub fn Order.each<E>(self, visit: fn(Int, Signed) fails E) fails E {
   @each_in(tree, visit)
 }
 
-fn Order.each_in<E>(self, tree: Tree, visit: fn(Int, Signed) fails E) fails E {
-  proved require tree.is_sound()
+inline fn Order.each_in<E>(self, tree: Tree, visit: fn(Int, Signed) fails E) fails E {
+  proved require tree.is_sound() and follow_indexes(@places, @items, tree.places)
 
-  tree.each_run(@size, run => {
-    for position in run.first_position()..min(run.first_position() + run.size(), @size) {
-      visit(position, @items[run.index_at(position)].flipped(run.flip))
-    }
-  })
+  var reader = Reader { cursor: tree.cursor(), run: no_run, end: 0 }
+  for position in 0..@size {
+    invariant reader.is_at(position, tree)
+
+    visit(position, @read_next(tree, edit reader, position))
+  }
+}
+
+// The run that's being read, and the position where it ends.
+type Reader { cursor: Cursor, run: Run, end: Int }
+
+spec fn Reader.is_at(self, position: Int, tree: Tree) -> Bool {
+  start = @end - (@run.end - @run.start)
+  tree.has_cursor_at(@cursor, @end)
+    and @run.agrees_with(tree.places)
+    and (position == @end or (@run.begins_at(start) and start <= position < @end))
+}
+
+inline fn Order.read_next(self, tree: Tree, edit reader: Reader, position: Int) -> Signed {
+  proved require tree.is_sound() and follow_indexes(@places, @items, tree.places)
+  proved require reader.is_at(position, tree)
+  claim reader.is_at(position + 1, tree) and @has_at(position, result)
+
+  if position == reader.end {
+    reader.run = tree.next_run(edit reader.cursor, proof_only(position))
+      else panic("every position is in a run")
+    reader.end += reader.run.size()
+  }
+
+  @items[reader.run.index_at(position)].flipped(reader.run.flip)
 }
 
 inline fn Order.catch_up_for(edit self, id: Id) {

@@ -92,8 +92,6 @@ pub data Run { start: Int, end: Int, offset: Int, flip: Flip }
 
 pub fn Run.size(self) -> Int { @end - @start }
 
-pub fn Run.first_position(self) -> Int { min(@position_of(@start), @position_of(@end - 1)) }
-
 pub fn Run.has(self, index: Int) -> Bool { @start <= index < @end }
 
 pub fn Run.index_at(self, position: Int) -> Int {
@@ -369,19 +367,6 @@ pub inline fn Tree.next_run(self, edit cursor: Cursor, position: ProofOnly<Int>)
   }
 
   none
-}
-
-// Calls visit with each run that begins before a position, from first to last.
-pub fn Tree.each_run<E>(self, end: Int, visit: fn(Run) fails E) fails E {
-  proved require @is_sound()
-
-  var cursor = @cursor(), position = 0
-  while position < end and @next_run(edit cursor, proof_only(position)) is some(run) {
-    invariant @has_cursor_at(cursor, position)
-
-    visit(run)
-    position += run.size()
-  }
 }
 
 // Splays the cuts at the ends of a range, so that the range is one subtree. That's then behind the

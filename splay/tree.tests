@@ -34,10 +34,10 @@ fn Tree.list_child(
 }
 
 fn Tree.check_lookups(edit self, order: [(Int, Flip)]) {
-  var listed = List<(Int, Flip)>()
-  @each_run(order.size, run => {
+  var listed = List<(Int, Flip)>(), cursor = @cursor()
+  while @next_run(edit cursor, proof_only(listed.size)) is some(run) {
     for _ in run.start..run.end { listed.push((run.index_at(listed.size), run.flip)) }
-  })
+  }
 
   expect listed == order
   for position, (index, flip) in order {

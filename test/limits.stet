@@ -43,7 +43,7 @@ fn main() {
     }
   }
 
-  var covered = 0
-  tree.each_run(max_size, run => { covered += run.size() })
+  var covered = 0, cursor = tree.cursor()
+  while tree.next_run(edit cursor, proof_only(covered)) is some(run) { covered += run.size() }
   if covered != max_size { panic("the runs cover {covered} indexes") }
 }
