@@ -76,6 +76,7 @@ pub fn Frame.between(outer: View, inner: View) -> Frame {
 
 // Returns the frame that reverses a child which holds the `size` items just behind its parent.
 pub fn Frame.mirrored(self, size: i32) -> Frame {
+  proved require size >= 0 and -size <= @offset <= 0
   claim result.offset == -size - @offset and result.flip != @flip
 
   Frame { offset: -size - @offset, flip: ~@flip }
