@@ -44,7 +44,6 @@ fn pieces_of(tree: Tree) -> List<Piece> {
   var pieces = List<Piece>(), cursor = tree.cursor(), position = 0
   pieces.reserve_exact(tree.run_count())
   while tree.next_run(edit cursor, proof_only(position)) is some(run) {
-    invariant tree.has_cursor_at(cursor, position)
     invariant are_in_turn(pieces, tree.places) and end_of(pieces) == position
 
     first = Signed.new(i32(run.index_at(position)), run.flip)
@@ -123,18 +122,6 @@ proof fn one_more_run(
   }
 
   claim were_moved(from, to, places, end)
-
-  prove every position in start..end { is_taken(places, position) } by {
-    prove places[turned(position - run.offset, run.flip)].position == position
-  }
-
-  prove every index, place in places {
-    if start <= place.position < end { to[place.position] == from[index].flipped(place.flip) }
-  } by {
-    prove if start <= place.position < end {
-      places[turned(place.position - run.offset, run.flip)].position == place.position
-    }
-  }
 }
 
 inline fn copy_run(from: [Signed], flip: Flip, edit to: [Signed]) {
@@ -172,10 +159,6 @@ pub fn index_items(items: [Signed], edit indexes: [Signed]) {
   }
 
   for index, item in items {
-    invariant if has_no_repeats(items) {
-      every done in 0..index { leads_back(items, indexes, done) }
-    }
-
     if items.get(index + items_ahead) is some(later) { indexes.prefetch(later.number()) }
     indexes[item.number()] = Signed.new(i32(index), item.flip())
   }

@@ -260,14 +260,6 @@ fn Order.reindex(edit self, stretch: Run) {
   claim was_reindexed(@items, old @indexes, @indexes, stretch)
 
   for index in stretch.start..stretch.end {
-    invariant if has_no_repeats(@items) {
-      every done in 0..@items.size {
-        if stretch.start <= done < index or leads_back(@items, old @indexes, done) {
-          leads_back(@items, @indexes, done)
-        }
-      }
-    }
-
     @indexes[@items[index].number()] = Signed.new(i32(index), @items[index].flip())
   }
 }
@@ -368,11 +360,7 @@ inline fn Order.each_in<E>(self, tree: Tree, visit: fn(Int, Signed) fails E) fai
   proved require tree.is_sound() and follow_indexes(@places, @items, tree.places)
 
   var reader = Reader { cursor: tree.cursor(), run: no_run, end: 0 }
-  for position in 0..@size {
-    invariant reader.is_at(position, tree)
-
-    visit(position, @read_next(tree, edit reader, position))
-  }
+  for position in 0..@size { visit(position, @read_next(tree, edit reader, position)) }
 }
 
 // The run that's being read, and the position where it ends.

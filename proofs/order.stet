@@ -62,13 +62,7 @@ pub proof fn no_position_is_shared(order: Order) {
   claim is_arrangement(order.places)
 
   index_places = order.pending.applied_to(order.tree.places)
-  if order.pending is :reverse(start, end) { reversal_arranges(order.tree.places, start, end) }
-  if order.pending is :exchange(start, middle, end) {
-    exchange_arranges(order.tree.places, start, middle, end)
-  }
 
-  if order.pending is :insert(start, end) { insert_arranges(order.tree.places, start, end - start) }
-  prove is_arrangement(index_places)
   items_are_arranged(order.places, order.items, order.indexes, index_places)
 }
 
@@ -82,11 +76,6 @@ proof fn items_are_arranged(
     follow_indexes(places, items, index_places),
     is_arrangement(index_places)
   claim is_arrangement(places)
-
-  prove every id in 0..places.size {
-    leads_back(indexes, items, id)
-      and places[id].position == index_places[indexes[id].number()].position
-  }
 }
 
 // ## Moving the list's items
@@ -100,11 +89,6 @@ proof fn moving_repeats_none(from: [Signed], indexes: [Signed], to: [Signed], mo
 
   prove every index, item in to {
     0 <= item.number() < to.size and moves[indexes[item.number()].number()].position == index
-  } by {
-    prove is_taken(moves, index)
-    if moves.find_where(place => place.position == index) is some(source) {
-      prove leads_back(from, indexes, source)
-    }
   }
 }
 
@@ -121,10 +105,7 @@ proof fn moving_loses_none(
   require indexes.size == to.size, every index in 0..to.size { leads_back(to, indexes, index) }
   claim are_inverse(to, indexes)
 
-  prove every id in 0..indexes.size { leads_back(indexes, to, id) } by {
-    prove leads_back(old_indexes, from, id)
-    prove leads_back(to, indexes, moves[old_indexes[id].number()].position)
-  }
+  prove every id in 0..indexes.size { leads_back(indexes, to, id) }
 }
 
 proof fn flattening_keeps_places(
@@ -138,15 +119,6 @@ proof fn flattening_keeps_places(
   require are_inverse(from, indexes), is_arrangement(moves), were_moved(from, to, moves, to.size)
   require follow_indexes(places, from, moves), is_in_order(fresh), fresh.size == to.size
   claim follow_indexes(places, to, fresh)
-
-  moving_repeats_none(from, indexes, to, moves)
-  prove every index, item in to {
-    places[item.number()].position == index and places[item.number()].flip == item.flip()
-  } by {
-    prove leads_back(indexes, from, item.number())
-    prove to[index]
-      == from[indexes[item.number()].number()].flipped(moves[indexes[item.number()].number()].flip)
-  }
 }
 
 // ## Edits in place
@@ -251,8 +223,6 @@ proof fn editing_in_place(
     source = own.source_of(index).position
     prove item.number() == before.items[source].number()
       and before.places[item.number()].position == before.tree.places[source].position
-    prove places[item.number()] == change.moved(before.places[item.number()])
-    cases change is :reverse(_, _), stretch.flip == 0, stretch.start <= index < stretch.end
   }
 }
 
@@ -271,25 +241,11 @@ proof fn edit_in_place_is_indexed(
   require indexes.size == old_indexes.size, was_reindexed(to, old_indexes, indexes, stretch)
   claim are_inverse(to, indexes)
 
-  prove every index, item in to {
-    0 <= item.number() < to.size
-      and old_indexes[item.number()].number() == change.source_of(index).position
-  } by {
-    prove leads_back(from, old_indexes, change.source_of(index).position)
-  }
-
   prove has_no_repeats(to)
-  prove every index in 0..to.size { leads_back(to, indexes, index) } by {
-    prove if not stretch.has(index) {
-      to[index] == from[index] and leads_back(from, old_indexes, index)
-    }
-  }
 
   prove every id in 0..indexes.size { leads_back(indexes, to, id) } by {
-    prove leads_back(old_indexes, from, id)
     index = change.moved(Place { position: old_indexes[id].number(), flip: 0 }).position
     prove 0 <= index < to.size and change.source_of(index).position == old_indexes[id].number()
-    prove to[index].number() == id and leads_back(to, indexes, index)
   }
 }
 

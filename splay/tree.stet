@@ -227,13 +227,11 @@ pub fn Tree.run_at(edit self, position: Int) -> Run {
 
     prefetch_children(@nodes, spot.id)
     child = child_on(@nodes, hook_toward(spot))
-    proof steps_down(@shape(), hook_toward(spot), child, position)
     spot = child
     depth += 1
   }
 
   run = run_seen(@nodes[spot.id], spot.view, position)
-  proof run_is_true(self, spot.id, run)
   if depth > @max_depth() { @splay_above(spot.id) }
   run
 }
@@ -248,7 +246,6 @@ pub fn Tree.run_of(edit self, index: Int) -> Run {
   id = @find_run(index)
   (view, depth) = @climb(id)
   run = run_seen(@nodes[id], View { position: 0, flip: view.flip }, view.position)
-  proof run_is_true(self, id, run)
   if depth > @max_depth() { @splay_above(id) }
   run
 }
@@ -263,6 +260,8 @@ inline fn Tree.find_run(self, index: Int) -> Id {
     invariant @catalog().is_run(id)
       and @stances[id].start < @stances[id].end
       and @stances[id].start <= index
+
+    // Each step passes at least one of the block's indexes.
     invariant cost.steps() < @stances[id].end - index / block_size * block_size
     decreases @size - @stances[id].start
 
@@ -308,8 +307,6 @@ fn Tree.splay_above(edit self, run: Id) {
   proved require @is_sound() and @shape().is_hung(run) and is_run(run)
   claim @is_sound() and @places == old @places
 
-  proof steps_up(@shape(), run)
-  prove @shape().fits_extent(run) and @catalog().has_next(run) and @nodes[run].parent() != anchor
   (view, _) = @climb(@nodes[run].parent())
   _ = @splay(anchor, view.position - view.flip)
 }
@@ -330,7 +327,6 @@ pub fn Tree.cursor(self) -> Cursor {
 
   hook = hook_toward(spot_of(anchor, 0))
   root = child_on(@nodes, hook)
-  proof steps_down(@shape(), hook, root, 0)
   Cursor { pending: [root] }
 }
 
@@ -345,8 +341,6 @@ pub inline fn Tree.next_run(self, edit cursor: Cursor, position: ProofOnly<Int>)
   }
 
   while cursor.pending.pop() is some(top) {
-    invariant @has_cursor_at(cursor, position)
-
     var spot = top
     while not is_run(spot.id) {
       invariant @shape().is_tiled_by(cursor.pending)
@@ -399,7 +393,6 @@ pub fn Tree.reverse(edit self, start: Int, end: Int) {
   spec range = Extent { low: start, high: end }
   spec after = before.shape().mirrored(@nodes, range)
   proof {
-    prove before.shape().leads_down(last, behind)
     mirroring_keeps_links(before.shape(), @nodes, last, root, range)
     mirroring_reverses_places(before, @nodes, root, start, end)
     moving_keeps_catalog(before.catalog(), after.stances)
@@ -421,9 +414,6 @@ pub fn Tree.exchange(edit self, start: Int, middle: Int, end: Int) {
   last = @gather(start, end)
   cut = @splay(last, middle - end)
   spec before = self
-  prove before.shape().leads_down(cut, behind)
-    and before.shape().leads_down(cut, ahead)
-    and before.shape().fits_extent(cut)
   [front, back] = @nodes[cut].links
   @nodes[cut].links = [back, front]
   @shift(cut, (end - middle) - (middle - start))
@@ -551,6 +541,7 @@ fn string_path(
 
   var current = first
   for _ in 0..steps {
+    // Each step leaves one node loose, and two tails waiting for its positions.
     invariant goal.is_underway(nodes, extents, tails, current)
 
     if is_end(current) { break }
@@ -575,8 +566,6 @@ fn fold_path(
 
   var current = first
   while not is_end(current) {
-    invariant goal.is_underway(nodes, extents, tails, current)
-
     current = fold(edit nodes, current, tails, goal, edit extents)
     current = string(edit nodes, edit tails, current, goal, edit extents)
   }
@@ -688,7 +677,6 @@ inline fn Tree.divide(edit self, run: Spot) -> [Spot; 2] {
     back,
     previous,
   )
-  proof dividing_keeps_places(old @stances, @places, run.id, middle, front, back)
   behind_back = View { ..run.view, position: run.view.flip }
   [Spot { id: front, view: run.view }, Spot { id: back, view: behind_back }]
 }

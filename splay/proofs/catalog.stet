@@ -69,8 +69,6 @@ proof fn run_is_true(tree: Tree, id: Int, run: Run) {
   require run.offset + turned(run.start, run.flip) == stance.gap + run.flip
 
   claim run.agrees_with(tree.places)
-
-  prove tree.catalog().has_next(id)
 }
 
 // The stances once a run has been divided before an index, and its parts have these numbers.
@@ -126,58 +124,4 @@ proof fn dividing_keeps_catalog(
   }
 
   claim after.is_right()
-
-  prove before.has_next(run)
-  prove if previous is some(id) {
-    before.are_apart(id, run) and before.stances[id].end == before.stances[run].start
-  }
-
-  prove every block in 0..after.first_runs.size {
-    after.holds(after.first_runs[block], block * block_size)
-  } by {
-    prove before.holds(before.first_runs[block], block * block_size)
-  }
-
-  prove every id in 0..after.stances.size {
-    if after.is_run(id) { after.has_next(id) }
-  } by {
-    if id != new and id != run {
-      prove before.has_next(id) and before.are_apart(id, run)
-      prove if previous is some(other) and other != id { before.are_apart(id, other) }
-    }
-
-    cases id == front, id == back
-  }
-
-  prove every a in 0..after.stances.size {
-    every b in 0..after.stances.size {
-      if after.is_run(a) and after.is_run(b) and a != b { after.are_apart(a, b) }
-    }
-  } by {
-    old_a = if a == new { run } else { a }
-    old_b = if b == new { run } else { b }
-    prove if before.is_run(old_a) and before.is_run(old_b) and old_a != old_b {
-      before.are_apart(old_a, old_b)
-    }
-  }
-}
-
-proof fn dividing_keeps_places(
-  stances: [Stance],
-  places: [Place],
-  run: Int,
-  middle: Int,
-  front: Int,
-  back: Int,
-) {
-  spec new = stances.size + 1
-
-  require puts_in_places(stances, places),
-    0 <= run < stances.size,
-    run % 2 == 1,
-    stances.size % 2 == 0
-  require stances[run].start < middle < stances[run].end
-  require (front == new and back == run) or (front == run and back == new)
-
-  claim puts_in_places(divided(stances, run, middle, front, back), places)
 }

@@ -31,10 +31,8 @@ proof fn extents_nest(shape: Shape, a: Int, b: Int) {
   }
 
   if shape.width(above_a) <= shape.width(above_b) {
-    steps_up(shape, above_a)
     extents_nest(shape, above_a, b)
   } else {
-    steps_up(shape, above_b)
     extents_nest(shape, a, above_b)
   }
 }
@@ -64,8 +62,6 @@ proof fn subtree_is_whole(shape: Shape, root: Int, id: Int) {
   extents_nest(shape, id, root)
   above = shape.nodes[root].parent()
   if above != anchor and above != id {
-    steps_up(shape, above)
-    extents_nest(shape, id, above)
     if id % 2 == 1 { run_is_a_leaf(shape, id, root) }
   }
 }
@@ -77,10 +73,8 @@ proof fn run_is_a_leaf(shape: Shape, run: Int, id: Int) {
   claim not shape.is_below(id, run)
 
   steps_up(shape, id)
-  steps_up(shape, run)
   above = shape.nodes[id].parent()
   if above != anchor {
-    steps_up(shape, above)
     extents_nest(shape, above, run)
     run_is_a_leaf(shape, run, above)
   }
@@ -153,7 +147,6 @@ proof fn mirroring_keeps_links(before: Shape, nodes: [Node], cut: Int, root: Int
     if after.is_filled(id, side) {
       prove before.leads_down(id, side) and before.fits_extent(id)
       subtree_is_whole(before, root, before.nodes[id].links[side])
-      cases before.nodes[id].links[side] == root, before.extents[id].is_within(range)
     }
   }
 }
@@ -189,9 +182,6 @@ proof fn index_is_in_extent(tree: Tree, id: Int, index: Int) {
   claim tree.shape().is_hung(id) and 0 <= index < tree.size
   claim tree.places[index] == tree.stances[id].place_of(index)
   claim tree.extents[id].low <= tree.places[index].position < tree.extents[id].high
-
-  prove tree.catalog().has_next(id)
-  prove tree.shape().fits_extent(id)
 }
 
 // ## Exchanging and inserting
@@ -290,8 +280,6 @@ proof fn exchanging_keeps_links(
 
   prove every id in 0..nodes.size {
     if after.is_hung(id) { after.leads_up(id) }
-  } by {
-    prove before.leads_up(id)
   }
 
   prove every id in 0..nodes.size {
@@ -306,7 +294,6 @@ proof fn exchanging_keeps_links(
       subtree_is_whole(before, back, child)
       prove before.extents[child].distance_moved(start, middle, end)
         == before.extents[id].distance_moved(start, middle, end)
-      cases child == cut
     }
   }
 }
@@ -431,8 +418,6 @@ proof fn inserting_keeps_links(before: Shape, nodes: [Node], root: Int, position
 
   prove every id in 0..cut {
     if after.is_hung(id) { after.leads_up(id) }
-  } by {
-    prove before.leads_up(id)
   }
 
   prove every id in 0..cut {
@@ -465,7 +450,6 @@ proof fn inserting_moves_places(tree: Tree, nodes: [Node], root: Int, position: 
   } by {
     if stances[id].has(id, index) {
       index_is_in_extent(tree, id, index)
-      prove tree.shape().fits_extent(id)
       subtree_is_whole(tree.shape(), tree.nodes[root].links[ahead], id)
     }
   }
@@ -494,34 +478,6 @@ proof fn inserting_keeps_catalog(before: Catalog, after: Catalog, previous: Id?)
   }
 
   claim after.is_right()
-
-  prove if previous is some(id) { before.has_next(id) }
-  prove every block in 0..after.first_runs.size {
-    after.holds(after.first_runs[block], block * block_size)
-  } by {
-    prove if block < before.first_runs.size {
-      before.holds(before.first_runs[block], block * block_size)
-    }
-  }
-
-  prove every id in 0..after.stances.size {
-    if after.is_run(id) { after.has_next(id) }
-  } by {
-    if id != new {
-      prove before.has_next(id)
-      prove if previous is some(other) and other != id { before.are_apart(id, other) }
-    }
-  }
-
-  prove every a in 0..after.stances.size {
-    every b in 0..after.stances.size {
-      if after.is_run(a) and after.is_run(b) and a != b { after.are_apart(a, b) }
-    }
-  } by {
-    prove if before.is_run(a) { before.has_next(a) }
-    prove if before.is_run(b) { before.has_next(b) }
-    prove if before.is_run(a) and before.is_run(b) and a != b { before.are_apart(a, b) }
-  }
 }
 
 // An empty tree's nodes: the anchor, an empty run, the root, another empty run, and two spares.

@@ -212,8 +212,6 @@ proof fn steps_up(shape: Shape, id: Int) {
   claim shape.is_filled(cut, side) and (cut == anchor or shape.is_hung(cut))
   claim shape.nodes[cut].links[side] == id and shape.leads_down(cut, side)
   claim shape.fits_extent(cut) and shape.fits_extent(id)
-
-  prove shape.leads_up(id)
 }
 
 // A cut that isn't the end of a path has the wanted gap on one side of it.

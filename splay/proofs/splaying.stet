@@ -137,8 +137,6 @@ proof fn stringing_keeps_links(
   steps_down(before, hook_toward(cut), next, goal.gap)
   prove every id in 0..nodes.size {
     if after.is_used(id) { after.fits_extent(id) }
-  } by {
-    prove before.fits_extent(id)
   }
 
   prove every id in 0..nodes.size {
@@ -204,14 +202,12 @@ proof fn rotating_keeps_links(
     if after.is_filled(id, behind) { after.leads_down(id, behind) }
   } by {
     prove before.leads_down(id, behind)
-    cases id == cut.id, id == next.id
   }
 
   prove every id in 0..nodes.size {
     if after.is_filled(id, ahead) { after.leads_down(id, ahead) }
   } by {
     prove before.leads_down(id, ahead)
-    cases id == cut.id, id == next.id
   }
 }
 
@@ -257,8 +253,6 @@ proof fn starting_keeps_links(
   prove after.leads_down(top, holder.side) and after.leads_up(cut.id)
   prove every id in 0..nodes.size {
     if after.is_used(id) { after.fits_extent(id) }
-  } by {
-    prove before.fits_extent(id)
   }
 
   prove every id in 0..nodes.size {
@@ -275,8 +269,6 @@ proof fn starting_keeps_links(
 
   prove every id in 0..nodes.size {
     if after.is_filled(id, ahead) { after.leads_down(id, ahead) }
-  } by {
-    prove before.leads_down(id, ahead)
   }
 }
 
@@ -400,13 +392,11 @@ proof fn dividing_keeps_links(
 
   prove link_of(tails[behind]) != link_of(tails[ahead]) and front.id != back.id
   prove after.fits_extent(front.id)
-      and after.fits_extent(back.id)
-      and after.fits_extent(old_nodes.size) by {
-    cases run.view.flip == 0
-  }
+    and after.fits_extent(back.id)
+    and after.fits_extent(old_nodes.size)
 
-  prove after.leads_down(tails[behind].spot.id, tails[behind].side) by { cases run.view.flip == 0 }
-  prove after.leads_down(tails[ahead].spot.id, tails[ahead].side) by { cases run.view.flip == 0 }
+  prove after.leads_down(tails[behind].spot.id, tails[behind].side)
+  prove after.leads_down(tails[ahead].spot.id, tails[ahead].side)
   prove after.leads_up(front.id) and after.leads_up(back.id)
   prove every id in 0..nodes.size {
     if after.is_used(id) { after.fits_extent(id) }
