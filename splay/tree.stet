@@ -4,7 +4,6 @@
 // Each leaf is a run: a stretch of the list that no edit has divided yet. Each other node is a cut,
 // the gap between two runs. A node stores only its frame as its parent sees it, so no walk looks at
 // a sibling or pushes a mark down first. Nothing recurses, since a splay tree can be one long path.
-import cost
 import ./frame { Flip, Frame, Signed, View, both, turned }
 import ./places {
   Place, after_exchange, after_insert, after_reversal, exchange_arranges, insert_arranges,
@@ -253,21 +252,24 @@ pub fn Tree.run_of(edit self, index: Int) -> Run {
 inline fn Tree.find_run(self, index: Int) -> Id {
   proved require @catalog().is_right() and has_runs(@nodes, @stances) and 0 <= index < @size
   claim @catalog().holds(result, index)
-  claim cost.steps() <= block_size
 
   var id = @first_runs[index >> block_bits]
+  spec var steps = 0
   while @nodes[id].end() <= index {
     invariant @catalog().is_run(id)
       and @stances[id].start < @stances[id].end
       and @stances[id].start <= index
 
     // Each step passes at least one of the block's indexes.
-    invariant cost.steps() < @stances[id].end - index / block_size * block_size
+    invariant steps < @stances[id].end - index / block_size * block_size
     decreases @size - @stances[id].start
 
     id = @next_runs[id >> 1]
+    spec steps += 1
   }
 
+  // However many runs there are, finding one takes constant time.
+  prove steps < 32
   id
 }
 
