@@ -20,11 +20,25 @@ pub type Slots<T: Owned> { packed: List<T>, slots: List<Slot<T>>, free: List<Id>
     every j in 0..i { @free[i] != @free[j] }
   }
 
+  // An empty slot can be used again, unless its count is full.
+  claim every id, slot in @slots {
+    if slot.reuses == u32.max_value() {
+      slot.value is none and not @free.has(id)
+    } else {
+      slot.value is not none or @free.has(id)
+    }
+  }
+
 // How many numbers have ever been used. They're given out from 0 up.
 pub spec fn Slots.numbers_given(self) -> Int { @packed.size + @slots.size }
 
 pub spec fn Slots.has_value(self, id: Int) -> Bool {
   0 <= id < @packed.size or (0 <= id < @slots.size and @slots[id].value is not none)
+}
+
+// So many values have left the slot that it stays empty.
+pub spec fn Slots.is_retired(self, id: Int) -> Bool {
+  0 <= id < @slots.size and @slots[id].reuses == u32.max_value()
 }
 
 // The handle's slot has been emptied since the handle was given out.
@@ -50,7 +64,13 @@ pub inline fn Slots.prefetch(self, id: Int) {
   if @slots.is_empty() { @packed.prefetch(id) } else { @slots.prefetch(id) }
 }
 
-pub fn Slots.is_full(self) -> Bool { @free.is_empty() and @packed.size + @slots.size >= max_size }
+pub fn Slots.is_full(self) -> Bool {
+  claim result
+    == (@numbers_given() >= (1 << 31) - 1
+      and every id in 0..@numbers_given() { @has_value(id) or @is_retired(id) })
+
+  @free.is_empty() and @packed.size + @slots.size >= max_size
+}
 
 pub fn Slots.add(edit self, take value: T) -> Handle<T> {
   require not @is_full()
