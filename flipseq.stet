@@ -342,30 +342,12 @@ fn Sequence.check_range(self, start: Int, end: Int) {
 }
 
 // Calls visit with each item and its value, from first to last, in linear time. It stops at the
-// first call that fails.
-pub fn Sequence.each<T: Owned, E>(self, visit: fn(Item<T>, T) fails E) fails E {
-  spec var visited = 0
+// first call that fails. It's inline so that a proof can follow visit into the loop.
+pub inline fn Sequence.each<T: Owned, E>(self, visit: fn(Item<T>, T) fails E) fails E {
   @order.each((position, id) => {
-    invariant position == visited
-
     item = @item_for(position, id)
-    @visit_in_turn(item, position, visit)
-    spec visited += 1
+    visit(item, @value_of(item.handle))
   })
-
-  // A claim can't speak of a closure's calls, so this step is what says that none is left out.
-  prove visited == @size()
-}
-
-inline fn Sequence.visit_in_turn<T: Owned, E>(
-  self,
-  item: Item<T>,
-  turn: Int,
-  visit: fn(Item<T>, T) fails E,
-) fails E {
-  proved require item.position == turn and @is_true(item)
-
-  visit(item, @value_of(item.handle))
 }
 
 inline fn Sequence.value_of(self, handle: Handle<T>) -> read T {

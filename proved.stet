@@ -1,6 +1,6 @@
 // The rules that take several calls to state. Each function here makes the real calls, and is only
 // here to be proved. There's no `pub module` line, so the package's users can't import it.
-import ./flipseq { Facing, Handle, Sequence }
+import ./flipseq { Facing, Handle, Item, Sequence }
 
 // Looking up a handle's position and then reading that position returns the same item.
 pub fn position_leads_back(edit row: Sequence<Int>, handle: Handle<Int>) -> Bool {
@@ -18,6 +18,36 @@ pub fn handle_leads_back(edit row: Sequence<Int>, position: Int) -> Bool {
 
   item = row.at(position) else return false
   row.locate(item.handle) == item
+}
+
+// The lists of handles and values agree with each other, and with what's found at a position.
+pub fn lists_agree(edit row: Sequence<Int>, position: Int) -> Bool {
+  claim result == (0 <= position < old row.size())
+
+  proof flipseq.each_item_has_its_own_position(row)
+  (handles, values) = (row.handles(), row.values())
+  item = row.at(position) else return false
+  handles[position] == item.handle and row.get(item.handle) == values[position]
+}
+
+// `each` gives every item in its turn, with its own value.
+pub fn visit_all(row: Sequence<Int>) -> List<(Item<Int>, Int)> {
+  claim result.size == row.size() and are_the_first(result, row)
+
+  var visits = List<(Item<Int>, Int)>()
+  row.each((item, value) => {
+    invariant are_the_first(visits, row)
+
+    visits.push((item, value))
+  })
+
+  visits
+}
+
+spec fn are_the_first(visits: [(Item<Int>, Int)], row: Sequence<Int>) -> Bool {
+  every turn, visit in visits {
+    visit.0.position == turn and row.is_true(visit.0) and row.get(visit.0.handle) == visit.1
+  }
 }
 
 // Reversing a range twice restores both order and facing.
