@@ -45,6 +45,7 @@ fn pieces_of(tree: Tree) -> List<Piece> {
   pieces.reserve_exact(tree.run_count())
   while tree.next_run(edit cursor, proof_only(position)) is some(run) {
     invariant are_in_turn(pieces, tree.places) and end_of(pieces) == position
+    decreases tree.size - position
 
     first = Signed.new(i32(run.index_at(position)), run.flip)
     pieces.push(Piece {

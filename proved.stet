@@ -86,23 +86,44 @@ pub fn set_value(edit row: Sequence<Int>, handle: Handle<Int>, value: Int) {
 pub type Call =
   | at(Int)
   | locate(Handle<Int>)
+  | position_of(Handle<Int>)
+  | facing_of(Handle<Int>)
+  | is_between(Handle<Int>, Handle<Int>, Handle<Int>)
+  | is_on_the_way(Handle<Int>, Handle<Int>, Handle<Int>)
   | reverse(Int, Int)
   | move(Int, Int, Int)
   | rotate(Int, Int, Int)
   | insert(Int, Int, Facing)
+  | push(Int, Facing)
   | remove(Handle<Int>)
   | set_value(Handle<Int>, Int)
+  | each
+  | handles
+  | values
+  | make_another(List<Int>)
 
+// No call goes on forever.
 fn make(call: Call, edit row: Sequence<Int>) {
+  claim terminates
+
   match call {
     :at(position) => _ = row.at(position)
     :locate(handle) => _ = row.locate(handle)
+    :position_of(handle) => _ = row.position_of(handle)
+    :facing_of(handle) => _ = row.facing_of(handle)
+    :is_between(item, a, b) => _ = row.is_between(item, a, b)
+    :is_on_the_way(item, a, b) => _ = row.is_on_the_way(item, a, b)
     :reverse(start, end) => row.reverse(start, end)
     :move(start, end, to) => _ = row.move(start, end, to)
     :rotate(start, end, count) => row.rotate(start, end, count)
     :insert(position, value, facing) => _ = row.insert(position, value, facing)
+    :push(value, facing) => _ = row.push(value, facing)
     :remove(handle) => _ = row.remove(handle)
     :set_value(handle, value) => set_value(edit row, handle, value)
+    :each => row.each((_, _) => {})
+    :handles => _ = row.handles()
+    :values => _ = row.values()
+    :make_another(values) => _ = Sequence.of(values)
   }
 }
 

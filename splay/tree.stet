@@ -223,6 +223,7 @@ pub fn Tree.run_at(edit self, position: Int) -> Run {
   var spot = spot_of(anchor, position), depth = 0
   while not is_run(spot.id) {
     invariant @shape().is_above(spot, position)
+    decreases @extents[spot.id].width()
 
     prefetch_children(@nodes, spot.id)
     child = child_on(@nodes, hook_toward(spot))
@@ -285,6 +286,7 @@ inline fn Tree.climb(self, id: Id) -> (View, Int) {
     invariant both(view.flip, @stances[current].flip) == start.flip
     invariant @stances[current].gap + turned(view.position, @stances[current].flip)
       == start.gap + start.flip
+    decreases @extents[anchor].width() - @extents[current].width()
 
     proof steps_up(@shape(), current)
     view = @nodes[current].frame().outward(view)
@@ -343,6 +345,8 @@ pub inline fn Tree.next_run(self, edit cursor: Cursor, position: ProofOnly<Int>)
   }
 
   while cursor.pending.pop() is some(top) {
+    decreases @size + 1 - @shape().start_of(cursor.pending)
+
     var spot = top
     while not is_run(spot.id) {
       invariant @shape().is_tiled_by(cursor.pending)
@@ -350,6 +354,8 @@ pub inline fn Tree.next_run(self, edit cursor: Cursor, position: ProofOnly<Int>)
         and sees(spot, @stances, 0)
       invariant @extents[spot.id].high == @shape().start_of(cursor.pending)
       invariant position == min(max(@extents[spot.id].low, 0), @size)
+      invariant @extents[spot.id].low == @extents[top.id].low
+      decreases @extents[spot.id].width()
 
       (front, back) =
         (Hook { spot, side: -spot.view.flip }, Hook { spot, side: 1 + spot.view.flip })
@@ -568,6 +574,8 @@ fn fold_path(
 
   var current = first
   while not is_end(current) {
+    decreases extents[current.id].width()
+
     current = fold(edit nodes, current, tails, goal, edit extents)
     current = string(edit nodes, edit tails, current, goal, edit extents)
   }
@@ -586,6 +594,7 @@ inline fn fold(
 ) -> Spot {
   proved require goal.is_underway(nodes, extents, tails, cut) and not is_end(cut)
   claim goal.is_underway(nodes, extents, tails, result) and not is_end(result)
+  claim extents[result.id] == old extents[cut.id]
 
   next = child_on(nodes, hook_toward(cut))
   if is_end(next) or chain_of(next.view) != chain_of(cut.view) { return cut }
@@ -610,6 +619,7 @@ inline fn string(
 ) -> Spot {
   proved require goal.is_underway(nodes, extents, tails, cut) and not is_end(cut)
   claim goal.is_underway(nodes, extents, tails, result)
+  claim extents[result.id].width() < old extents[cut.id].width()
 
   spec (before, old_tails) = (nodes, tails)
   chain = chain_of(cut.view)

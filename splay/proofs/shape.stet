@@ -12,6 +12,8 @@ spec data Stance { gap: Int, flip: Flip, start: Int = 0, end: Int = 0 }
 // no extent is empty, and each is narrower than its parent's.
 spec data Extent { low: Int, high: Int }
 
+spec fn Extent.width(self) -> Int { @high - @low }
+
 spec fn Extent.is_within(self, other: Extent) -> Bool { other.low <= @low and @high <= other.high }
 
 spec fn Extent.surrounds(self, gap: Int) -> Bool { @low < gap < @high }
