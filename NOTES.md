@@ -19,4 +19,5 @@
 - A move that's both out of range and inside itself is refused as `:out_of_range`.
 - Nothing is between an item and itself, or on the way from an item to itself.
 - Removing items frees their memory for later inserts, but never gives it back to the system.
+- The memory of one item is reused about four billion times and then set aside, so that no old handle comes back to life. It still counts toward the limit of 2^31 - 1 items.
 - The first removal takes linear time, and from then on each value is stored with a count that tells stale handles apart.

@@ -71,13 +71,26 @@ These are microseconds a call, for random ranges and items, from `stet build ben
 Those lookups have no edits between them, so they soon read the plain list. One that follows an edit walks the tree, which takes about 0.4 microseconds among a million items.
 
 ## What's proved, and what's tested
-Proved, for calls that return:
-- `move` is refused exactly when its destination is strictly inside the range or a position is out of range. `reverse` and `rotate` are refused exactly when their range is bad. A refused edit changes nothing.
-- `reverse`, `rotate`, `move`, `at`, `locate` and the two "between" questions leave the size alone, and each handle's value.
-- `insert` stores its value under a handle that wasn't in use. `remove` returns the handle's value, and the handle then finds nothing. Neither touches another handle's value.
+### Proved
+The claims are on the calls in flipseq.stet, and those that take several calls are in proved.stet.
+- Looking up a handle's position and then reading that position gives the same item, and so does going the other way. No two items share a position.
+- `reverse`, `rotate`, `move`, `insert`, `push` and `remove` leave every item at the position and with the facing that the table of calls says. None loses or repeats an item, or changes another's value.
+- Reversing a range twice restores both order and facing. `move` returns where the range then starts, and moving it back from there restores everything.
+- `move` is refused exactly when its destination is strictly inside the range or a position is out of range. `reverse` and `rotate` are refused exactly when their range is bad, and `insert` when its position is bad or the sequence has no room. A refused edit changes nothing.
+- `at`, `locate`, `position_of`, `facing_of` and the two "between" questions give the right answers, and change no item's position, facing or value.
+- `of` keeps the order of its values, and `each`, `handles` and `values` give every item once, from first to last.
+- A new item gets a handle that wasn't in use. `remove` returns the item's value, and its handle never finds anything again, whatever calls follow.
+- No call goes on forever, unless the closure that you give `each` does.
 
-The proofs are checked for sequences of Int.
+Those rest on claims about the parts, which are proved too. The list and its indexes are each other's inverse, a remembered run is still true, and no item moves when the tree is splayed, a waiting edit is carried out or the list is written out. The lemmas are in proofs/ and splay/proofs/.
 
-Only tested: the order and facing of the items. That includes that a handle's position leads back to the same item, that reversing twice restores order and facing, and the answers to "between". So is that a removed handle stays dead through later calls. The tests compare every call with a plain list, and test/large.stet makes and undoes a million edits of a million items. test/limits.stet rearranges the tree alone at the largest size. The logarithmic cost is tested by measuring the tree's depths under the worst orders of calls.
+### Where the proofs stop
+- They're about calls that don't panic. Many indexes and sums, and some of the ranges that one part hands to another, are checked at run time, so a bug there would panic.
+- They're checked for sequences of Int, and for closures that this package passes to `each`.
+- Of the cost, only two parts are proved: finding the run that an index is in takes under 32 steps, and dividing a run gives the new number to its shorter part.
 
-Indexes and arithmetic inside the tree are checked at run time, so a bug there would panic.
+### Only tested
+- **That no call panics.** tests/model.tests compares the calls with a plain list, and test/large.stet makes and undoes a million edits of a million items. test/limits.stet rearranges the tree alone at the largest size. The lists would take 16 GB at that size, and aren't tried there.
+- **The amortized logarithmic cost.** Tests count the tree's depths under the worst orders of calls, the renumbering that dividing runs causes, and the items that writing the list out moves. test/scaling.stet times seven jobs among 10,000 items and among 10,000,000, and fails if one gets eight times slower. One of them reads out a sequence that has shrunk.
+- **That `each` stops at the first failure.**
+- **That other packages can compare handles and use them as keys.** test/importer.sh tries that from a new project, along with the example above.
