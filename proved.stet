@@ -35,12 +35,7 @@ pub fn visit_all(row: Sequence<Int>) -> List<(Item<Int>, Int)> {
   claim result.size == row.size() and are_the_first(result, row)
 
   var visits = List<(Item<Int>, Int)>()
-  row.each((item, value) => {
-    invariant are_the_first(visits, row)
-
-    visits.push((item, value))
-  })
-
+  row.each((item, value) => visits.push((item, value)))
   visits
 }
 

@@ -257,6 +257,7 @@ inline fn Tree.find_run(self, index: Int) -> Id {
   var id = @first_runs[index >> block_bits]
   spec var steps = 0
   while @nodes[id].end() <= index {
+    // The search never passes the run that it wants.
     invariant @catalog().is_run(id)
       and @stances[id].start < @stances[id].end
       and @stances[id].start <= index
@@ -345,6 +346,8 @@ pub inline fn Tree.next_run(self, edit cursor: Cursor, position: ProofOnly<Int>)
   }
 
   while cursor.pending.pop() is some(top) {
+    // Passing an empty run leaves the cursor where it was.
+    invariant @has_cursor_at(cursor, position)
     decreases @size + 1 - @shape().start_of(cursor.pending)
 
     var spot = top
@@ -367,8 +370,9 @@ pub inline fn Tree.next_run(self, edit cursor: Cursor, position: ProofOnly<Int>)
     }
 
     run = run_seen(@nodes[spot.id], spot.view, 0)
-    prove @shape().fits_extent(spot.id) and @catalog().has_next(spot.id)
-    proof run_is_true(self, spot.id, run)
+
+    // The cursor has now passed just this run's items.
+    proof run_comes_next(self, spot.id, run, position)
     if run.size() > 0 { return run }
   }
 

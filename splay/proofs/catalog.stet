@@ -71,6 +71,24 @@ proof fn run_is_true(tree: Tree, id: Int, run: Run) {
   claim run.agrees_with(tree.places)
 }
 
+// A run fills the part of its extent that's inside the sequence.
+proof fn run_comes_next(tree: Tree, id: Int, run: Run, position: Int) {
+  spec (stance, extent) = (tree.stances[id], tree.extents[id])
+
+  require tree.is_sound(), tree.shape().is_hung(id), id % 2 == 1
+  require run.start == stance.start, run.end == stance.end, run.flip == stance.flip
+  require run.offset + turned(run.start, run.flip) == stance.gap + run.flip
+  require position == min(max(extent.low, 0), tree.size)
+
+  claim run.agrees_with(tree.places) and extent.low < extent.high <= tree.size + 1
+  claim position + run.end - run.start == min(max(extent.high, 0), tree.size)
+  claim run.start == run.end or run.begins_at(position)
+
+  // These are the two facts about the run that the tree's soundness gives.
+  prove tree.shape().fits_extent(id) and tree.catalog().has_next(id)
+  run_is_true(tree, id, run)
+}
+
 // The stances once a run has been divided before an index, and its parts have these numbers.
 spec fn divided(stances: [Stance], run: Int, middle: Int, front: Int, back: Int) -> List<Stance> {
   require 0 <= run < stances.size, 0 <= front < stances.size + 2, 0 <= back < stances.size + 2

@@ -58,7 +58,6 @@ proof fn subtree_is_whole(shape: Shape, root: Int, id: Int) {
   claim shape.respects(root, id)
 
   steps_up(shape, id)
-  steps_up(shape, root)
   extents_nest(shape, id, root)
   above = shape.nodes[root].parent()
   if above != anchor and above != id {

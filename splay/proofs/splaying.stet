@@ -257,14 +257,10 @@ proof fn starting_keeps_links(
 
   prove every id in 0..nodes.size {
     if after.is_hung(id) { after.leads_up(id) }
-  } by {
-    prove if id != cut.id { before.leads_up(id) }
   }
 
   prove every id in 0..nodes.size {
     if after.is_filled(id, behind) { after.leads_down(id, behind) }
-  } by {
-    prove before.leads_down(id, behind)
   }
 
   prove every id in 0..nodes.size {
