@@ -70,7 +70,17 @@ pub fn Sequence.of(take values: List<T>) -> Sequence<T> fails Refusal {
 
 pub fn Sequence.size(self) -> Size { @order.size }
 
-pub fn Sequence.is_empty(self) -> Bool { @size() == 0 }
+pub fn Sequence.is_empty(self) -> Bool {
+  claim result == (@size() == 0)
+
+  // A caller who's told that it's empty overlooks no item.
+  claim if result {
+    every handle: Handle<T> { not @has(handle) }
+  }
+
+  proof each_item_has_its_own_position(self)
+  @size() == 0
+}
 
 // Returns an item's value, which you can change in place. It takes constant time.
 pub inline fn Sequence.get(self, handle: Handle<T>) -> edit T? { @store.get(handle) }

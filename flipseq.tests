@@ -5,6 +5,16 @@ test "an empty sequence has nothing to find" {
   expect empty.is_empty() and empty.handles().is_empty() and empty.at(0) is none
 }
 
+test "a sequence is empty only once its last item is removed" {
+  var row = letters("ab")
+  for handle in row.handles() {
+    expect not row.is_empty()
+    _ = row.remove(handle)
+  }
+
+  expect row.is_empty()
+}
+
 test "a position and a handle lead to each other" {
   var row = letters("abcde")
   for position, handle in row.handles() {
