@@ -78,7 +78,7 @@ The claims are on the calls in flipseq.stet, and those that take several calls a
 - Reversing a range twice restores both order and facing. `move` returns where the range then starts, and moving it back from there restores everything.
 - `move` is refused exactly when its destination is strictly inside the range or a position is out of range. `reverse` and `rotate` are refused exactly when their range is bad, and `insert` when its position is bad or the sequence has no room. A refused edit changes nothing.
 - `at`, `locate`, `position_of`, `facing_of` and the two "between" questions give the right answers, and change no item's position, facing or value.
-- `of` keeps the order of its values, and `each`, `handles` and `values` give every item once, from first to last.
+- `of` keeps the order of its values, and `each`, `handles` and `values` give every item once, from first to last. `each` stops at the first failure, and passes it on.
 - A new item gets a handle that wasn't in use. `remove` returns the item's value, and its handle never finds anything again, whatever calls follow.
 - No call goes on forever, unless the closure that you give `each` does.
 
@@ -92,5 +92,4 @@ Those rest on claims about the parts, which are proved too. The list and its ind
 ### Only tested
 - **That no call panics.** tests/model.tests compares the calls with a plain list, and test/large.stet makes and undoes a million edits of a million items. test/limits.stet rearranges the tree alone at the largest size. The lists would take 16 GB at that size, and aren't tried there.
 - **The amortized logarithmic cost.** Tests count the tree's depths under the worst orders of calls, the renumbering that dividing runs causes, and the items that writing the list out moves. test/scaling.stet times seven jobs among 10,000 items and among 10,000,000, and fails if one gets eight times slower. One of them reads out a sequence that has shrunk.
-- **That `each` stops at the first failure.**
 - **That other packages can compare handles and use them as keys.** test/importer.sh tries that from a new project, along with the example above.

@@ -47,6 +47,14 @@ test "each stops at the first failure" {
   }) fails Found { position: 1 }
 }
 
+test "each stops at the first failure when an edit is waiting" {
+  var row = letters("b" + "a".repeat(98) + "b")
+  row.reverse(1, 100)  // This is too long to be done in place.
+  expect row.each((item, letter) => if letter == 'a' {
+    fail Found { position: item.position }
+  }) fails Found { position: 2 }
+}
+
 // Spells out a sequence, with a minus sign before each backward item.
 fn spelled(row: Sequence<Char>) -> Text {
   var text = ""

@@ -45,6 +45,20 @@ spec fn are_the_first(visits: [(Item<Int>, Int)], row: Sequence<Int>) -> Bool {
   }
 }
 
+pub data Stopped {}
+
+// `each` stops at the first visit that fails, and passes the failure on.
+pub fn visit_until(row: Sequence<Int>, last: Size, edit visited: List<Int>) fails Stopped {
+  require visited.is_empty()
+  claim fails == (last < row.size())
+  claim visited.size == min(last + 1, row.size())
+
+  row.each((item, value) => {
+    visited.push(value)
+    if item.position == last { fail Stopped {} }
+  })
+}
+
 // Reversing a range twice restores both order and facing.
 pub fn reverse_twice(edit row: Sequence<Int>, start: Int, end: Int) {
   claim fails == not (0 <= start <= end <= old row.size())
