@@ -86,7 +86,7 @@ Those rest on claims about the parts, which are proved too. The list and its ind
 
 ### Where the proofs stop
 - They're about calls that don't panic. Many indexes and sums, and some of the ranges that one part hands to another, are checked at run time, so a bug there would panic.
-- They're checked for sequences of Int, and for closures that this package passes to `each`.
+- They're checked for sequences of Int, and the claims on single calls also for `Text?`. `each` is checked for the closures that this package passes to it.
 - Of the cost, only two parts are proved: finding the run that an index is in takes under 32 steps, and dividing a run gives the new number to its shorter part.
 
 ### Only tested

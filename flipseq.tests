@@ -142,6 +142,15 @@ test "a removed item's handle finds nothing, even once its memory is reused" {
   expect spelled(row) == "axc"
 }
 
+test "a value that's none is still an item" {
+  var row = Sequence<Text?>.of(["a", none])
+  [a, blank] = row.handles() else panic("there are two values")
+  _ = row.remove(a)
+  added = row.push(none)
+  expect row.position_of(blank) == 0 and row.position_of(added) == 1
+  expect row.remove(blank) is some(none) and row.handles() == [added]
+}
+
 test "a copy takes the same handles, and then goes its own way" {
   var row = letters("abc")
   a = row.handles()[0]

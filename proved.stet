@@ -106,6 +106,7 @@ pub type Call =
   | push(Int, Facing)
   | remove(Handle<Int>)
   | set_value(Handle<Int>, Int)
+  | is_empty
   | each
   | handles
   | values
@@ -129,6 +130,7 @@ fn make(call: Call, edit row: Sequence<Int>) {
     :push(value, facing) => _ = row.push(value, facing)
     :remove(handle) => _ = row.remove(handle)
     :set_value(handle, value) => set_value(edit row, handle, value)
+    :is_empty => _ = row.is_empty()
     :each => row.each((_, _) => {})
     :handles => _ = row.handles()
     :values => _ = row.values()
@@ -146,4 +148,19 @@ pub fn remove_and_carry_on(edit row: Sequence<Int>, handle: Handle<Int>, calls: 
 
     make(call, edit row) catch _ {}
   }
+}
+
+// Generic code is proved only for the types that it's given. This gives it values that own memory
+// and may be none, which the store mustn't mistake for an empty slot.
+pub fn make_every_call(take values: List<Text?>, value: Text?, start: Int, end: Int, to: Int) {
+  var row = Sequence.of(values), other = Sequence<Text?>.new()
+  handle = row.insert(start, value)
+  _ = other.push(value)
+  row.reverse(start, end)
+  row.rotate(start, end, to)
+  _ = row.move(start, end, to)
+  _ = (row.at(start), row.locate(handle), row.position_of(handle), row.facing_of(handle))
+  _ = (row.is_between(handle, handle, handle), row.is_on_the_way(handle, handle, handle))
+  _ = (row.is_empty(), row.handles(), row.values())
+  _ = row.remove(handle)
 }
