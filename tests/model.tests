@@ -210,3 +210,24 @@ test "it agrees when short edits near a lookup are mixed with long ones" {
   pair.check_all()
   for number in 0..pair.handles.size { pair.check_locate(number) }
 }
+
+// Random steps keep the size steady, but a sequence that's lost nearly all its items makes its
+// edits another way. It has to start large for what's left to be too long to rearrange in place.
+test "it agrees while it shrinks to nothing and grows past its first size" {
+  size = 4000
+  var rng = random.new(each(0..2)), pair = Pair.new(size)
+  while not pair.plain.is_empty() {
+    pair.remove(pair.plain[rng.below(pair.plain.size)].number)
+    if pair.plain.size < 150 {
+      for _ in 0..4 { pair.run(random_step(edit rng)) }
+      pair.check_all()
+    }
+  }
+
+  while pair.plain.size < size + 100 {
+    pair.insert(rng.below(pair.plain.size + 1), :backward)
+    if pair.plain.size < 150 or pair.plain.size > size { pair.run(random_step(edit rng)) }
+  }
+
+  pair.check_all()
+}
