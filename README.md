@@ -90,6 +90,6 @@ Those rest on claims about the parts, which are proved too. The list and its ind
 - Of the cost, only two parts are proved: finding the run that an index is in takes under 32 steps, and dividing a run gives the new number to its shorter part.
 
 ### Only tested
-- **That no call panics.** tests/model.tests compares the calls with a plain list, and test/large.stet makes and undoes a million edits of a million items. test/limits.stet rearranges the tree alone at the largest size. The lists would take 16 GB at that size, and aren't tried there.
+- **That no call panics.** tests/model.tests compares the calls with a plain list, and test/large.stet makes and undoes a million edits of a million items. test/limits.stet rearranges the tree alone at the largest size. Two programs take a minute or two each, so they're built and run by hand: slow/largest.stet fills and rearranges a whole sequence of that size, in 17 GB, and slow/reuse.stet reuses one item's memory until it's set aside.
 - **The amortized logarithmic cost.** Tests count the tree's depths under the worst orders of calls, the renumbering that dividing runs causes, and the items that writing the list out moves. test/scaling.stet times seven jobs among 10,000 items and among 10,000,000, and fails if one gets eight times slower. One of them reads out a sequence that has shrunk.
 - **That other packages can compare handles and use them as keys.** test/importer.sh tries that from a new project, along with the example above.
