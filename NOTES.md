@@ -5,6 +5,7 @@
 - **Is a move's destination counted before or after the range is lifted out?** Before, since only then can it fall inside the range. A destination at either edge of the range is accepted, and changes nothing.
 - **Which way does a rotation go?** A positive count goes toward the front, and a negative one toward the back.
 - **Can items come and go?** The spec doesn't say. They can, so a handle can outlive its item.
+- **Should another sequence's handle be refused?** It isn't, if the two hold the same type: `b.remove(a.handles()[0])` removes an item of `b`. Nor is the handle of an item that was added after a copy was saved, once you go back to that copy and add another. Refusing them takes a tag in every handle, and so either a caller's name for each sequence and copy, or permission to draw random numbers.
 
 ## Rules that must always hold
 1. Looking up a handle's position and then reading that position gives the same item.
@@ -18,6 +19,6 @@
 - A rotation of an empty range does nothing, whatever the count.
 - A move that's both out of range and inside itself is refused as `:out_of_range`.
 - Nothing is between an item and itself, or on the way from an item to itself.
-- Removing items frees their memory for later inserts, but never gives it back to the system.
+- Removing items frees their memory for later inserts, but never gives it back to the system. A copy has all that memory too.
 - The memory of one item is reused about four billion times and then set aside, so that no old handle comes back to life. It still counts toward the limit of 2^31 - 1 items.
 - The first removal takes linear time, and from then on each value is stored with a count that tells stale handles apart.

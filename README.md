@@ -44,13 +44,14 @@ Positions count from 0, and a range runs from `start` up to but not including `e
 
 - A refused call fails with a `Refusal`: `:out_of_range`, `:inside_moved_range`, `:no_such_item` for a removed item's handle, or `:full` at 2^31 - 1 items.
 - A lookup may reshape the tree, so `at`, `locate` and the like need a sequence that you can edit.
-- Handles can be compared, and used as keys. Use one only with its own sequence or a later copy of that, since in another it may find an unrelated item.
+- Handles can be compared with `==`, and used as keys.
+- Use a handle only with its own sequence, or a copy that was made after you got it. In any other it may find, or remove, an unrelated item, with no warning. So if you go back to a saved copy, drop the handles of the items that were added since.
 
 ## How it works
-The items are in a plain list, as they stood some edits ago. A splay tree (splay/tree.stet) says how runs of that list have been rearranged since, and reverses a range by marking one subtree. Once the tree has done enough work to pay for it, the list is written out again (layout.stet) and the tree starts afresh (order.stet). So the tree stays small enough for the processor's cache, and an item takes about 9 bytes besides its value.
+The items are in a plain list, as they stood some edits ago. A splay tree (splay/tree.stet) says how runs of that list have been rearranged since, and reverses a range by marking one subtree. Once the tree has done enough work to pay for it, the list is written out again (layout.stet) and the tree starts afresh (order.stet). So the tree stays small enough for the processor's cache, and an item takes about 10 bytes besides its value. From the first removal on it takes more, to tell stale handles apart: about 24 bytes besides an Int.
 
 ## Speed
-One call can take linear time, but any run of calls averages logarithmic time. After many removals, both are in terms of the most items that the sequence has held. Going through it takes time in proportion to the items that are left.
+One call can take linear time, but any run of calls averages logarithmic time. After many removals, both are in terms of the most items that the sequence has held, and so is the time to copy it. Going through it takes time in proportion to the items that are left, and `each` can take that long even if it stops early.
 
 It's tuned for two jobs. Build one with `stet build bench/route.stet -o tmp/route`, and run it with the arguments here. The figures include the caller's own work and data.
 
