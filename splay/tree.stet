@@ -356,6 +356,8 @@ pub inline fn Tree.next_run(self, edit cursor: Cursor, position: ProofOnly<Int>)
         and @shape().is_hung(spot.id)
         and sees(spot, @stances, 0)
       invariant @extents[spot.id].high == @shape().start_of(cursor.pending)
+
+      // Going down the front side passes no item.
       invariant position == min(max(@extents[spot.id].low, 0), @size)
       invariant @extents[spot.id].low == @extents[top.id].low
       decreases @extents[spot.id].width()

@@ -86,6 +86,8 @@ proof fn run_comes_next(tree: Tree, id: Int, run: Run, position: Int) {
 
   // These are the two facts about the run that the tree's soundness gives.
   prove tree.shape().fits_extent(id) and tree.catalog().has_next(id)
+
+  // This gives the first claim, so that the prover needn't search for it.
   run_is_true(tree, id, run)
 }
 
