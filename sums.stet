@@ -2,7 +2,9 @@
 // changing a number and searching by a sum each take logarithmic time.
 
 // Each entry is the sum of the numbers from `start_of` its index up to and including its own.
-pub type Sums { entries: List<Int> = [] }
+pub type Sums { entries: List<Int> }
+
+pub fn Sums.new() -> Sums { Sums { entries: [] } }
 
 // Clears the ones at the low end of an index.
 fn start_of(index: Size) -> Size { index & (index + 1) }

@@ -10,7 +10,7 @@ type Small = Int where 0 <= it <= 3
 type Step = push(Small) | set(u8, Small)
 
 test "the sums agree with a plain list" (steps: List<Step>) {
-  var sums = Sums {}, numbers = List.filled_by(each(0, 63), index => index % 3)
+  var sums = Sums.new(), numbers = List.filled_by(each(0, 63), index => index % 3)
   for number in numbers { sums.push(number) }
   for step in steps {
     match step {
@@ -30,7 +30,7 @@ test "the sums agree with a plain list" (steps: List<Step>) {
 }
 
 test "the whole sum can be the largest Int" {
-  var sums = Sums {}
+  var sums = Sums.new()
   for number in [0, Int.max_value() - 1, 0, 1, 0] { sums.push(number) }
   expect sums.before(5) == Int.max_value() and sums.between(2, 5) == 1
   expect sums.search(Int.max_value() - 2) == 1

@@ -4,13 +4,14 @@
 // Each leaf is a run: a stretch of the list that no edit has divided yet. Each other node is a cut,
 // the gap between two runs. A node stores only its frame as its parent sees it, so no walk looks at
 // a sibling or pushes a mark down first. Nothing recurses, since a splay tree can be one long path.
+import ../sums { Sums }
 import ./frame { Flip, Frame, Signed, View, both, turned }
 import ./places {
   Place, after_exchange, after_insert, after_reversal, exchange_arranges, insert_arranges,
   is_arrangement, is_in_order, reversal_arranges,
 }
 
-part proofs/shape, proofs/catalog, proofs/splaying, proofs/editing
+part totals, proofs/shape, proofs/catalog, proofs/splaying, proofs/editing
 
 // Cuts have even numbers, and runs have odd ones.
 type Id = i32
@@ -153,6 +154,9 @@ pub type Tree {
   first_runs: List<Id> = [],
   next_runs: List<Id> = [],
 
+  // The total length below each node, if it's known. It's empty until an offset is asked for.
+  totals: List<Int> = [],
+
   pub readonly size: Size = 0,
 
   // Only the proofs have these: the place of each index, and the stance and extent of each node.
@@ -187,6 +191,7 @@ pub fn Tree.reset(edit self, size: Size) {
   @nodes.clear()
   @first_runs.clear()
   @next_runs.clear()
+  @totals.clear()
   @size = 0
 
   // An empty run stands before the first cut and after the last, so the ends aren't special cases.
@@ -512,11 +517,13 @@ fn Tree.splay(edit self, top: Id, position: Int) -> Id {
 
   prove @catalog().is_right() and puts_in_places(@stances, @places)
   var tails = [Hook { spot: cut, side: behind }, Hook { spot: cut, side: ahead }]
-  found = string_path(edit @nodes, edit tails, found, @usual_depth(), goal, edit @extents)
+  found =
+    string_path(edit @nodes, edit @totals, edit tails, found, @usual_depth(), goal, edit @extents)
   if not is_end(found) {
-    found = fold_path(edit @nodes, edit tails, found, goal, edit @extents)
+    found = fold_path(edit @nodes, edit @totals, edit tails, found, goal, edit @extents)
   }
 
+  forget(edit @totals, found.id)
   spec strung = @nodes
   parts = if is_run(found.id) { @divide(found) } else { @dismantle(found) }
   (front, back) = (parts[-found.view.flip], parts[1 + found.view.flip])
@@ -544,6 +551,7 @@ fn Tree.splay(edit self, top: Id, position: Int) -> Id {
 // potential.
 fn string_path(
   edit nodes: [Node],
+  edit totals: [Int],
   edit tails: [Hook; 2],
   first: Spot,
   steps: Int,
@@ -560,7 +568,7 @@ fn string_path(
 
     if is_end(current) { break }
     prefetch_children(nodes, current.id)
-    current = string(edit nodes, edit tails, current, goal, edit extents)
+    current = string(edit nodes, edit totals, edit tails, current, goal, edit extents)
   }
 
   current
@@ -570,6 +578,7 @@ fn string_path(
 // up about half as deep.
 fn fold_path(
   edit nodes: [Node],
+  edit totals: [Int],
   edit tails: [Hook; 2],
   first: Spot,
   goal: ProofOnly<Goal>,
@@ -582,8 +591,8 @@ fn fold_path(
   while not is_end(current) {
     decreases extents[current.id].width()
 
-    current = fold(edit nodes, current, tails, goal, edit extents)
-    current = string(edit nodes, edit tails, current, goal, edit extents)
+    current = fold(edit nodes, edit totals, current, tails, goal, edit extents)
+    current = string(edit nodes, edit totals, edit tails, current, goal, edit extents)
   }
 
   current
@@ -593,6 +602,7 @@ fn fold_path(
 // returns the one that's then on top.
 inline fn fold(
   edit nodes: [Node],
+  edit totals: [Int],
   cut: Spot,
   tails: [Hook; 2],
   goal: ProofOnly<Goal>,
@@ -610,6 +620,8 @@ inline fn fold(
   hang(edit nodes, hook_toward(cut), inner)
   spec halfway = nodes
   hang(edit nodes, hook_away(next), cut)
+  forget(edit totals, cut.id)
+  forget(edit totals, next.id)
   proof rotating_keeps_links(goal, before, halfway, nodes, extents, tails, cut, next, inner)
   extents = proof_only(goal.rotated(extents, cut.id, next.id))
   next
@@ -618,6 +630,7 @@ inline fn fold(
 // Adds a cut to the end of its chain, and returns the next node on the path.
 inline fn string(
   edit nodes: [Node],
+  edit totals: [Int],
   edit tails: [Hook; 2],
   cut: Spot,
   goal: ProofOnly<Goal>,
@@ -630,6 +643,7 @@ inline fn string(
   spec (before, old_tails) = (nodes, tails)
   chain = chain_of(cut.view)
   hang(edit nodes, tails[chain], cut)
+  forget(edit totals, cut.id)
   hook = hook_toward(cut)
   tails[chain] = hook
   next = child_on(nodes, hook)

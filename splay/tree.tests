@@ -96,6 +96,43 @@ test "edits keep the links and offsets sound, and lookups keep the order" (edits
   expect tree.checked_order() == plain
 }
 
+type Length = Int where 0 <= it <= 3
+
+// An edit, then a new length for one index, and then a look at one position.
+type Turn { change: Edit, resized: u8, length: Length, look: u8 }
+
+fn Tree.check_offset(edit self, position: Int, in_order: [Int], sums: Sums) {
+  offset = in_order[..position].sum()
+  for distance in 0..in_order[position] {
+    expect @position_at(offset + distance, sums) == (position, distance)
+  }
+
+  expect @offset_at(position, sums) == offset
+}
+
+test "offsets follow edits and changes of length" (turns: List<Turn>) {
+  size = each(1, 12, 100)
+  var tree = Tree.new(size), plain = List.filled_by(size, index => (index, Flip(0)))
+  var sums = Sums.new(), lengths = List<Int>()
+  for turn in turns {
+    apply(turn.change, edit tree, edit plain)
+    for index in lengths.size..tree.size {
+      lengths.push(index % 4)
+      sums.push(index % 4)
+    }
+
+    index = Int(turn.resized) % tree.size
+    tree.forget_length(index)
+    sums.add(index, turn.length - lengths[index])
+    lengths[index] = turn.length
+    tree.check_offset(Int(turn.look) % tree.size, plain.map(item => lengths[item.0]), sums)
+  }
+
+  in_order = plain.filter_map(item => lengths.get(item.0))
+  for position in 0..in_order.size { tree.check_offset(position, in_order, sums) }
+  expect tree.checked_order() == plain
+}
+
 // Returns the index at a position and the depth of its run, and leaves the tree's shape alone.
 fn Tree.probe(self, position: Int) -> (Int, Int) {
   var spot = spot_of(anchor, position), depth = 0
@@ -119,7 +156,7 @@ fn Tree.cut_depth(self, position: Int) -> Int {
 }
 
 type Order = rising | falling | alternating | scattered
-type Call = at | locate | reverse | move | replace
+type Call = at | locate | offset_at | position_at | forget_length | reverse | move | replace
 
 // Goes through 0..size as step does, if size is a power of two.
 fn Order.position(self, step: Int, size: Int) -> Int {
@@ -134,8 +171,12 @@ fn Order.position(self, step: Int, size: Int) -> Int {
 // A call's work is proportional to the depth of the nodes that it goes to.
 test "calls go logarithmically deep on average, even from one long path" {
   size = 1024
-  var tree = Tree.new(0), depths = List<Int>()
-  for position in 0..size { tree.insert(position, 1) }
+  var tree = Tree.new(0), depths = List<Int>(), sums = Sums.new()
+  for position in 0..size {
+    tree.insert(position, 1)
+    sums.push(2)
+  }
+
   expect tree.probe(0).1 >= size - 1
 
   (order, call) = (each(Order.all), each(Call.all))
@@ -145,7 +186,7 @@ test "calls go logarithmically deep on average, even from one long path" {
     // A lookup goes to its run, and an edit goes to the cuts at the ends of its range.
     (index, depth) = tree.probe(position)
     end = if call == :reverse { min(position + 100, size) } else { position + 1 }
-    if call is :at | :locate {
+    if call is not (:reverse | :move | :replace) {
       depths.push(depth)
     } else {
       depths.extend([tree.cut_depth(position), tree.cut_depth(end)])
@@ -154,6 +195,9 @@ test "calls go logarithmically deep on average, even from one long path" {
     match call {
       :at => _ = tree.run_at(position)
       :locate => _ = tree.run_of(index)
+      :offset_at => expect tree.offset_at(position, sums) == 2 * position
+      :position_at => expect tree.position_at(2 * position + 1, sums) == (position, 1)
+      :forget_length => tree.forget_length(index)
       :reverse => tree.reverse(position, end)
       :move => if position > size / 2 {
         tree.exchange(size / 2, position, end)
@@ -169,6 +213,24 @@ test "calls go logarithmically deep on average, even from one long path" {
 
   // A splay tree promises 3 * log2(size) + 1. One that didn't fold its paths would average 500.
   expect depths.sum() <= depths.size * 31
+}
+
+test "a reversal or a new length leaves only a logarithmic number of totals to count" {
+  size = 1024
+  var tree = Tree.new(size), sums = Sums.new(), counted = 0
+  for _ in 0..size { sums.push(2) }
+  order = each(Order.all)
+  for step in 0..size {
+    position = order.position(step, size)
+    tree.reverse(position, min(position + 100, size))
+    tree.forget_length(position)
+    known = tree.totals.count(total => total != unknown)
+    expect tree.offset_at(size - 1, sums) == 2 * (size - 1)
+    counted += max(tree.totals.count(total => total != unknown) - known, 0)
+  }
+
+  // Those are three walks. Counting the whole tree each time would average hundreds.
+  expect 0 < counted <= size * 3 * 31
 }
 
 test "dividing runs renumbers a block only a logarithmic number of times" {
