@@ -3,6 +3,7 @@
 import ./splay/frame { Flip, Signed, turned }
 import ./splay/places { Place, is_arrangement }
 import ./splay/tree { Run, Tree }
+import ./sums { Sums }
 
 const runs_ahead = 8
 const items_ahead = 32
@@ -162,5 +163,14 @@ pub fn index_items(items: [Signed], edit indexes: [Signed]) {
   for index, item in items {
     if items.get(index + items_ahead) is some(later) { indexes.prefetch(later.number()) }
     indexes[item.number()] = Signed.new(i32(index), item.flip())
+  }
+}
+
+// Makes the running sums of the items' lengths, which are listed by number.
+pub fn sum_lengths(items: [Signed], lengths: [Int], edit sums: Sums) {
+  sums.clear()
+  for index, item in items {
+    if items.get(index + items_ahead) is some(later) { lengths.prefetch(later.number()) }
+    sums.push(lengths[item.number()])
   }
 }

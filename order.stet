@@ -1,5 +1,5 @@
-// Keeps numbered items in order, each with a facing. It knows nothing of values or handles, and
-// trusts its caller to pass positions and items that exist.
+// Keeps numbered items in order, each with a facing and a length. It knows nothing of values or
+// handles, and trusts its caller to pass positions and items that exist.
 //
 // The items are in a plain list, as they stood some edits ago, and a splay tree says how runs of
 // that list have been rearranged since. Once there's been an edit or a walk through the tree for
@@ -14,6 +14,7 @@ import ./splay/places {
   is_arrangement, is_in_order, reversal_arranges,
 }
 import ./splay/tree { Cursor, Run, Tree }
+import ./sums { Sums }
 
 part proofs/order
 
@@ -64,6 +65,13 @@ pub type Order {
   // How many more lookups can miss those runs before we stop expecting clusters.
   patience: Int = 0,
   pub readonly size: Size,
+
+  // No lengths are kept until one isn't 1. From then on, these are the length of each number, which
+  // is 0 if it's parked, their running sums in the list's order, and their total.
+  keeps_lengths: Bool = false,
+  lengths: List<Int> = [],
+  sums: Sums = Sums.new(),
+  total: Int = 0,
 
   // Only the proofs have this: the position and facing of each number, parked or not.
   pub readonly places: ProofOnly<List<Place>>,
@@ -240,12 +248,12 @@ inline fn Order.postpone(edit self, change: Edit) {
 }
 
 // Returns the part of the list that a range is, if it's short and inside a run that's remembered.
-// It's quicker to rearrange that than to divide the run.
+// It's quicker to rearrange that than to divide the run, unless there are running sums to mend.
 inline fn Order.short_stretch(self, start: Int, end: Int) -> Run? {
   proved require @is_caught_up() and start < end
   claim if result is some(stretch) { is_stretch(stretch, @tree.places, start, end) }
 
-  if end - start > max_short_range { return none }
+  if end - start > max_short_range or @keeps_lengths { return none }
   for run in @recent {
     (first, last) = (run.index_at(start), run.index_at(end - 1))
     if run.has(first) and run.has(last) {
@@ -266,7 +274,7 @@ fn Order.reindex(edit self, stretch: Run) {
 
 // Puts an item at a position. Its number is one that was removed, or the lowest that's never been
 // used.
-pub fn Order.insert(edit self, position: Int, id: Id, flip: Flip) {
+pub fn Order.insert(edit self, position: Int, id: Id, flip: Flip, length: Int = 1) {
   require 0 <= position <= @size, @size < max_size
   proved require @is_valid() and (id == @places.size or @is_parked(id))
   claim @is_valid() and @size == old @size + 1 and @places.size == max(old @places.size, id + 1)
@@ -281,16 +289,18 @@ pub fn Order.insert(edit self, position: Int, id: Id, flip: Flip) {
   }
 
   proof no_position_is_shared(self)
+  if length != 1 and not @keeps_lengths { @start_keeping_lengths() }
   if id == @items.size {
-    @add_number(position, id, flip)
+    @add_number(position, id, flip, length)
   } else {
+    if @keeps_lengths { @store_length(id, length) }
     @reuse_number(position, id, flip)
   }
 
   @size += 1
 }
 
-inline fn Order.add_number(edit self, position: Int, id: Id, flip: Flip) {
+inline fn Order.add_number(edit self, position: Int, id: Id, flip: Flip, length: Int) {
   proved require @is_valid() and id == @places.size and 0 <= position <= @size
   claim @is_valid() and @size == old @size
   claim @places == after_insert(old @places, position, 1).with_item_at(id, Place { position, flip })
@@ -305,6 +315,12 @@ inline fn Order.add_number(edit self, position: Int, id: Id, flip: Flip) {
 
   @items.push(Signed.new(i32(id), flip))
   @indexes.push(Signed.new(i32(id), flip))
+  if @keeps_lengths {
+    @lengths.push(length)
+    @sums.push(length)
+    @total += length
+  }
+
   @places =
     proof_only(after_insert(@places, position, 1).with_item_at(id, Place { position, flip }))
 }
@@ -340,9 +356,67 @@ pub fn Order.remove(edit self, id: Id) {
   claim @is_valid() and @size == old @size - 1
   claim @places == after_exchange(old @places, from, from + 1, old @size)
 
+  if @keeps_lengths { @store_length(id, 0) }
   position = @locate(id, _ => {}).number()
   @exchange(position, position + 1, @size)
   @size -= 1
+}
+
+pub inline fn Order.length_of(self, id: Id) -> Int {
+  if @keeps_lengths { @lengths[id] } else { 1 }
+}
+
+pub inline fn Order.total_length(self) -> Int {
+  if @keeps_lengths { @total } else { @size }
+}
+
+pub fn Order.set_length(edit self, id: Id, length: Int) {
+  proved require @is_valid() and id < @places.size and not @is_parked(id)
+
+  if length == @length_of(id) { return }
+  if not @keeps_lengths { @start_keeping_lengths() }
+  @store_length(id, length)
+}
+
+// This takes linear time, but only once.
+fn Order.start_keeping_lengths(edit self) {
+  var lengths = List.filled(@items.size, 0)
+  @each((_, id) => { lengths[id.number()] = 1 })
+  layout.sum_lengths(@items, lengths, edit @sums)
+  @keeps_lengths = true
+  @lengths = lengths
+  @total = @size
+}
+
+fn Order.store_length(edit self, id: Id, length: Int) {
+  @catch_up_for(id)
+  (index, change) = (@indexes[id].number(), length - @lengths[id])
+  @tree.forget_length(index)
+  @sums.add(index, change)
+  @lengths[id] = length
+  @total += change
+}
+
+// Returns the total length of the items before a position, which may be the size.
+pub fn Order.offset_at(edit self, position: Int) -> Int {
+  require 0 <= position <= @size
+  proved require @is_valid()
+
+  if not @keeps_lengths { return position }
+  if position == @size { return @total }
+  if @pending is not :nothing { @catch_up() }
+  @tree.offset_at(position, @sums)
+}
+
+// Returns the position of the item that covers an offset, and how far past that item's own offset
+// it is.
+pub fn Order.position_at(edit self, offset: Int) -> (Int, Int) {
+  require 0 <= offset < @total_length()
+  proved require @is_valid()
+
+  if not @keeps_lengths { return (offset, 0) }
+  if @pending is not :nothing { @catch_up() }
+  @tree.position_at(offset, @sums)
 }
 
 // Calls visit with each position and what `at` would return for it, from first to last. This
@@ -432,6 +506,7 @@ fn Order.flatten(edit self) {
   layout.move_items(@tree, @items, edit @indexes)
   swap(edit @items, edit @indexes)
   layout.index_items(@items, edit @indexes)
+  if @keeps_lengths { layout.sum_lengths(@items, @lengths, edit @sums) }
   @tree.reset(@items.size)
   proof {
     moving_repeats_none(old @items, old @indexes, @items, old @tree.places)

@@ -110,3 +110,44 @@ test "writing the list out moves a constant number of items for each call" {
 
   expect 0 < rewrites * size <= 64 * edits * (1 + lookups)
 }
+
+test "no lengths are kept while they're all 1, even if they're asked about" {
+  var order = Order.new(600)
+  order.reverse(100, 500)
+  order.remove(7)
+  order.insert(0, 7, flip: 0, length: 1)
+  order.insert(9, 600, flip: 0)
+  order.set_length(3, 1)
+  expect order.offset_at(300) == 300 and order.position_at(300) == (300, 0)
+  expect order.total_length() == 601 and order.length_of(3) == 1
+  expect order.lengths.is_empty() and order.sums == Sums.new()
+}
+
+test "the first length can come while an edit is waiting and an item is parked" {
+  var order = Order.new(600)
+  order.remove(0)
+  if each(true, false) { order.reverse(0, 599) } else { order.insert(0, 600, flip: 0) }
+  expect order.pending is not :nothing
+  order.set_length(300, 11)
+  position = order.locate(300, _ => {}).number()
+  expect order.offset_at(position) == position and order.offset_at(position + 1) == position + 11
+  expect order.position_at(position + 10) == (position, 10)
+  expect order.total_length() == order.size + 10 and order.lengths.sum() == order.size + 10
+}
+
+test "offsets are the same once the list has been written out" {
+  var order = Order.new(600)
+  for id in 0..600 { order.set_length(Id(id), id % 3) }
+  order.reverse(100, 500)
+  offsets = List.filled_by(601, position => order.offset_at(position))
+  order.catch_up()
+  order.flatten()
+  for position, offset in offsets { expect order.offset_at(position) == offset }
+  expect offsets[100..104] == [99, 100, 100, 102] and offsets[600] == 600
+}
+
+test "items that are added one after another become one run, whatever their lengths" {
+  var order = Order.new(0)
+  for id in 0..1000 { order.insert(id, Id(id), flip: 0, length: id) }
+  expect order.pending == :insert(0, 1000) and order.offset_at(999) == 998 * 999 / 2
+}
