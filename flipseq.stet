@@ -13,6 +13,9 @@ import ./splay/frame { Flip, Signed }
 // The most items that a sequence can hold, which is 2^31 - 1.
 pub const max_size = order.max_size
 
+// The most that the items' lengths can add up to, which is 10^18.
+pub const max_total_length = 1_000_000_000_000_000_000
+
 pub type Facing = forward | backward
 
 // Refers to an item, wherever it goes, and to nothing once it's removed. It's good for the sequence
@@ -23,8 +26,11 @@ pub type Handle<T> = slots.Handle<T>
 // An item, and where it was when you asked.
 pub data Item<T> { handle: Handle<T>, position: Int, facing: Facing }
 
+// What an item is built from.
+pub data Entry<T: Owned> { value: T, length: Int = 1, facing: Facing = :forward }
+
 // Why a call was refused. A refused call changes nothing.
-pub type Refusal = out_of_range | inside_moved_range | no_such_item | full
+pub type Refusal = out_of_range | inside_moved_range | no_such_item | full | bad_length
 
 Refusal is Shown {
   fn text(self) -> Text {
@@ -33,6 +39,7 @@ Refusal is Shown {
       :inside_moved_range => "a range can't be moved to a place inside itself"
       :no_such_item => "a handle's item isn't in the sequence"
       :full => "a sequence can't hold more than {max_size} items"
+      :bad_length => "a length is negative, or would take the total above {max_total_length}"
     }
   }
 }
@@ -52,7 +59,7 @@ pub fn Sequence.new() -> Sequence<T> {
   Sequence { order: Order.new(0), store: Slots.of([]) }
 }
 
-// Returns a sequence of these values, all facing forward. It takes linear time.
+// Returns a sequence of these values, all facing forward and of length 1. It takes linear time.
 pub fn Sequence.of(take values: List<T>) -> Sequence<T> fails Refusal {
   claim fails == (old values.size > max_size)
   claim if succeeds { result.size() == old values.size }
@@ -66,6 +73,17 @@ pub fn Sequence.of(take values: List<T>) -> Sequence<T> fails Refusal {
 
   if values.size > max_size { fail :full }
   Sequence { order: Order.new(values.size), store: Slots.of(values) }
+}
+
+// Returns a sequence of values that each have their own length and facing. It takes linear time.
+pub fn Sequence.of_entries(take entries: List<Entry<T>>) -> Sequence<T> fails Refusal {
+  if entries.size > max_size { fail :full }
+  var sequence = Sequence<T>.new()
+  for entry in take entries {
+    _ = sequence.push(take entry.value, entry.facing, entry.length)
+  }
+
+  sequence
 }
 
 pub fn Sequence.size(self) -> Size { @order.size }
@@ -169,17 +187,37 @@ fn Sequence.positions_of(edit self, a: Handle<T>, b: Handle<T>, c: Handle<T>) ->
   (@find(a).number(), @find(b).number(), @find(c).number())
 }
 
+// Returns an item's length, or none if it has been removed. It takes constant time.
+pub inline fn Sequence.length_of(self, handle: Handle<T>) -> Int? {
+  if @has(handle) { @order.length_of(handle.id) } else { none }
+}
+
+pub inline fn Sequence.total_length(self) -> Int { @order.total_length() }
+
+pub fn Sequence.set_length(edit self, handle: Handle<T>, length: Int) fails Refusal {
+  replaced = @length_of(handle) else fail :no_such_item
+  @check_length(length, replaced)
+  @order.set_length(handle.id, length)
+}
+
+inline fn Sequence.check_length(self, length: Int, replaced: Int) {
+  if not 0 <= length <= max_total_length - (@total_length() - replaced) { fail Refusal.bad_length }
+}
+
 // Adds an item just before the one that's now at a position, or at the end if that's the size.
 pub fn Sequence.insert(
   edit self,
   position: Int,
   take value: T,
   facing: Facing = :forward,
+  length: Int = 1,
 ) -> Handle<T> fails Refusal {
   claim if not 0 <= position <= old @size() {
     fails :out_of_range
   } else if old @store.is_full() {
     fails :full
+  } else if length < 0 or old @total_length() + length > max_total_length {
+    fails :bad_length
   } else {
     succeeds
   }
@@ -206,15 +244,28 @@ pub fn Sequence.insert(
 
   @check_range(position, position)
   if @store.is_full() { fail :full }
+  @check_length(length, replaced: 0)
   handle = @store.add(value)
-  @order.insert(position, handle.id, flip: if facing == :backward { -1 } else { 0 })
+  @order.insert(position, handle.id, flip: if facing == :backward { -1 } else { 0 }, length)
   handle
 }
 
 // Adds an item at the end.
-pub fn Sequence.push(edit self, take value: T, facing: Facing = :forward) -> Handle<T>
-    fails Refusal {
-  claim if old @store.is_full() { fails :full and identical(self, old self) } else { succeeds }
+pub fn Sequence.push(
+  edit self,
+  take value: T,
+  facing: Facing = :forward,
+  length: Int = 1,
+) -> Handle<T> fails Refusal {
+  claim if old @store.is_full() {
+    fails :full
+  } else if length < 0 or old @total_length() + length > max_total_length {
+    fails :bad_length
+  } else {
+    succeeds
+  }
+
+  claim if fails { identical(self, old self) }
   claim if succeeds {
     @place_of(result) == Place { position: old @size(), facing }
       and identical(@get(result), some(old value))
@@ -230,7 +281,7 @@ pub fn Sequence.push(edit self, take value: T, facing: Facing = :forward) -> Han
     }
   }
 
-  @insert(@size(), value, facing)
+  @insert(@size(), value, facing, length)
 }
 
 // Takes an item out and returns its value, or returns none if it had already been removed.

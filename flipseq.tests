@@ -190,6 +190,67 @@ test "an insert is refused once every number is in use, and not before" {
   // An order of that many items would take 16 GB, and the refusal comes before it's touched.
   var row = Sequence { order: Order.new(0), store }
   expect row.push(Blank {}) fails :full
+  expect row.push(Blank {}, length: -1) fails :full
   expect row.insert(1, Blank {}) fails :out_of_range
   expect row.is_empty()
+}
+
+// Returns the letters from A to E, and their handles.
+fn five_genes() -> (Sequence<Char>, [Handle<Char>; 5]) {
+  lengths = [100, 0, 250, 50, 600]
+  row = Sequence.of_entries(List.filled_by(5, i => Entry {
+    value: Char(u8(65 + i)),
+    length: lengths[i],
+  }))
+
+  [a, b, c, d, e] = row.handles() else panic("there are five letters")
+  (row, [a, b, c, d, e])
+}
+
+fn lengths(row: Sequence<Char>) -> List<Int> {
+  row.handles().map(handle => row.length_of(handle) else panic("it was just listed"))
+}
+
+test "entries keep their order, lengths and facings" {
+  row = Sequence<Char>.of_entries([
+    Entry { value: 'a' },
+    Entry { value: 'b', length: 0, facing: :backward },
+    Entry { value: 'c', length: 7 },
+  ])
+  expect spelled(row) == "a-bc" and lengths(row) == [1, 0, 7] and row.total_length() == 8
+  expect Sequence<Char>.of_entries([]).total_length() == 0
+}
+
+test "entries are refused if a length is negative or their total is too large" {
+  first = Entry { value: 'a', length: max_total_length - 1 }
+  expect Sequence<Char>.of_entries([first, Entry { value: 'b' }]).total_length() == max_total_length
+  bad = Entry { value: 'b', length: each(Int.min_value(), -1, 2, Int.max_value()) }
+  expect Sequence<Char>.of_entries([first, bad]) fails :bad_length
+}
+
+test "a length goes with its item, and leaves with it" {
+  var (row, [a, b, c, _, _]) = five_genes()
+  row.reverse(1, 4)
+  row.rotate(0, 5, 1)
+  row.set_length(b, 30)
+  expect spelled(row) == "-D-C-BEA" and lengths(row) == [50, 250, 30, 600, 100]
+
+  _ = row.remove(c)
+  expect row.length_of(c) is none and row.total_length() == 780
+  expect row.set_length(c, each(-1, 5)) fails :no_such_item
+
+  // These take the memory that the removed items had.
+  _ = row.remove(a)
+  _ = (row.push('F'), row.insert(0, 'G', length: 20))
+  expect lengths(row) == [20, 50, 30, 600, 1] and row.total_length() == 701
+}
+
+test "a bad length is refused, unless there's another reason" {
+  var (row, [a, _, _, _, _]) = five_genes()
+  length = each(Int.min_value(), -1, max_total_length - 899, Int.max_value())
+  expect row.set_length(a, length) fails :bad_length
+  expect row.insert(2, 'F', length: length) fails :bad_length
+  expect row.push('F', length: length) fails :bad_length
+  expect row.insert(9, 'F', length: length) fails :out_of_range
+  expect lengths(row) == [100, 0, 250, 50, 600] and row.total_length() == 1000
 }
