@@ -4,6 +4,9 @@
 // Positions count from 0, and a range runs from start up to but not including end. A lookup may
 // reshape the tree behind the sequence, so it takes `edit self`, but it changes nothing you can
 // see.
+//
+// Each item has a length, and its offset is the sum of the lengths before it. It covers as many
+// offsets as its length, starting there.
 pub module
 
 import ./order { Order, no_position_is_shared }
@@ -26,6 +29,10 @@ pub type Handle<T> = slots.Handle<T>
 // An item, and where it was when you asked.
 pub data Item<T> { handle: Handle<T>, position: Int, facing: Facing }
 
+// A point of an item. Points count from 0 at the item's own head, which is at the lowest offset
+// that it covers if it faces forward, and at the highest if it faces backward.
+pub data Spot<T> { item: Item<T>, point: Int }
+
 // What an item is built from.
 pub data Entry<T: Owned> { value: T, length: Int = 1, facing: Facing = :forward }
 
@@ -35,7 +42,7 @@ pub type Refusal = out_of_range | inside_moved_range | no_such_item | full | bad
 Refusal is Shown {
   fn text(self) -> Text {
     match self {
-      :out_of_range => "a position is outside the sequence, or a range ends before it starts"
+      :out_of_range => "a position is outside the sequence, a point is outside its item, or a range ends before it starts"
       :inside_moved_range => "a range can't be moved to a place inside itself"
       :no_such_item => "a handle's item isn't in the sequence"
       :full => "a sequence can't hold more than {max_size} items"
@@ -202,6 +209,39 @@ pub fn Sequence.set_length(edit self, handle: Handle<T>, length: Int) fails Refu
 
 inline fn Sequence.check_length(self, length: Int, replaced: Int) {
   if not 0 <= length <= max_total_length - (@total_length() - replaced) { fail Refusal.bad_length }
+}
+
+// Returns the total length of the items in a range.
+pub fn Sequence.range_length(edit self, start: Int, end: Int) -> Int fails Refusal {
+  @check_range(start, end)
+  @order.offset_at(end) - @order.offset_at(start)
+}
+
+// Returns the sum of the lengths before an item, or none if it has been removed.
+pub fn Sequence.offset_of(edit self, handle: Handle<T>) -> Int? {
+  position = try @position_of(handle)
+  @order.offset_at(position)
+}
+
+// Returns the item and the point that are at an offset, or none if no item covers it.
+pub fn Sequence.at_offset(edit self, offset: Int) -> Spot<T>? {
+  if not 0 <= offset < @total_length() { return none }
+  (position, distance) = @order.position_at(offset)
+  item = @item_for(position, @order.at(position))
+  Spot { item, point: from_head(distance, item.facing, @order.length_of(item.handle.id)) }
+}
+
+// Returns the offset at which a point of an item lies.
+pub fn Sequence.offset_of_point(edit self, handle: Handle<T>, point: Int) -> Int fails Refusal {
+  length = @length_of(handle) else fail :no_such_item
+  if not 0 <= point < length { fail :out_of_range }
+  found = @find(handle)
+  @order.offset_at(found.number()) + from_head(point, facing_of_flip(found.flip()), length)
+}
+
+// Turns a distance from an item's offset into a point, or a point into that distance.
+fn from_head(distance: Int, facing: Facing, length: Int) -> Int {
+  if facing == :forward { distance } else { length - 1 - distance }
 }
 
 // Adds an item just before the one that's now at a position, or at the end if that's the size.

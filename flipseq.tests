@@ -85,6 +85,7 @@ test "a range has to be inside the sequence" {
   var row = letters("abc")
   expect row.reverse(start, end) fails :out_of_range
   expect row.rotate(start, end, 1) fails :out_of_range
+  expect row.range_length(start, end) fails :out_of_range
   expect row.move(start, end, 0) fails :out_of_range
   expect spelled(row) == "abc"
 }
@@ -253,4 +254,121 @@ test "a bad length is refused, unless there's another reason" {
   expect row.push('F', length: length) fails :bad_length
   expect row.insert(9, 'F', length: length) fails :out_of_range
   expect lengths(row) == [100, 0, 250, 50, 600] and row.total_length() == 1000
+}
+
+fn offsets(edit row: Sequence<Char>) -> List<Int> {
+  row.handles().map(handle => row.offset_of(handle) else panic("it was just listed"))
+}
+
+// Returns the letter at an offset, and its point.
+fn point_at(edit row: Sequence<Char>, offset: Int) -> (Char, Int)? {
+  spot = try row.at_offset(offset)
+  expect row.offset_of_point(spot.item.handle, spot.point) == offset
+  (try row.get(spot.item.handle), spot.point)
+}
+
+fn expect_five_genes(edit row: Sequence<Char>) {
+  expect spelled(row) == "ABCDE"
+  expect offsets(edit row) == [0, 100, 100, 350, 400] and row.total_length() == 1000
+  expect row.range_length(1, 4) == 300 and row.range_length(2, 2) == 0
+  expect row.range_length(3, 6) fails :out_of_range
+  expect point_at(edit row, 99) == ('A', 99) and point_at(edit row, 100) == ('C', 0)
+  expect point_at(edit row, 999) == ('E', 599)
+  expect row.at_offset(-1) is none and row.at_offset(1000) is none
+  expect row.offset_of_point(row.handles()[2], 10) == 110
+}
+
+test "offsets add up the lengths, and pass over an item of length 0" {
+  var (row, _) = five_genes()
+  expect_five_genes(edit row)
+}
+
+test "a reversal turns an item's points around, and a second one restores them" {
+  var (row, [_, _, c, d, _]) = five_genes()
+  row.reverse(1, 4)
+  expect spelled(row) == "A-D-C-BE" and offsets(edit row) == [0, 100, 150, 400, 400]
+  expect row.at_offset(100)
+    == Spot { item: Item { handle: d, position: 1, facing: :backward }, point: 49 }
+  expect point_at(edit row, 160) == ('C', 239) and point_at(edit row, 399) == ('C', 0)
+  expect point_at(edit row, 400) == ('E', 0) and row.offset_of_point(c, 10) == 389
+  row.reverse(1, 4)
+  expect_five_genes(edit row)
+}
+
+test "offsets follow a move and a rotation" {
+  var (row, _) = five_genes()
+  _ = row.move(0, 2, to: 5)
+  expect spelled(row) == "CDEAB" and offsets(edit row) == [0, 250, 300, 900, 1000]
+  expect row.at_offset(1000) is none
+  row.rotate(0, 5, 2)
+  expect spelled(row) == "EABCD" and offsets(edit row) == [0, 600, 700, 700, 950]
+  expect point_at(edit row, 700) == ('C', 0)
+}
+
+test "offsets follow a new length, an insert and a removal" {
+  var (row, [_, b, c, _, _]) = five_genes()
+  row.set_length(b, 30)
+  _ = row.insert(1, 'F', :backward, length: 20)
+  _ = row.remove(c)
+  expect spelled(row) == "A-FBDE" and offsets(edit row) == [0, 100, 120, 150, 200]
+  expect row.total_length() == 800 and point_at(edit row, 100) == ('F', 19)
+  g = row.push('G')
+  expect row.length_of(g) == 1 and row.offset_of(g) == 800
+  expect row.length_of(c) is none and row.offset_of(c) is none
+  expect row.set_length(c, -1) fails :no_such_item
+  expect row.offset_of_point(c, each(-1, 0)) fails :no_such_item
+}
+
+test "a refused call leaves every offset as it was" {
+  var (row, [a, b, _, _, _]) = five_genes()
+  expect row.set_length(a, -1) fails :bad_length
+  expect row.insert(2, 'F', length: -1) fails :bad_length
+  expect row.insert(9, 'F', length: -1) fails :out_of_range
+  expect row.offset_of_point(a, each(100, -1, Int.min_value(), Int.max_value())) fails :out_of_range
+  expect row.offset_of_point(b, 0) fails :out_of_range
+  expect row.at_offset(Int.min_value()) is none and row.at_offset(Int.max_value()) is none
+  expect_five_genes(edit row)
+}
+
+test "the total length can be 10^18, and no more" {
+  limit = Int(10).pow(18)
+  var (row, [a, b, _, _, e]) = five_genes()
+  row.set_length(e, limit - 400)
+  row.set_length(e, limit - 400)
+  expect row.total_length() == limit and point_at(edit row, limit - 1) == ('E', limit - 401)
+  expect row.set_length(b, 1) fails :bad_length
+  expect row.set_length(a, Int.max_value()) fails :bad_length
+  expect row.push('F') fails :bad_length
+  f = row.push('F', length: 0)
+  expect row.offset_of(f) == limit and row.size() == 6
+}
+
+test "the lengths of removed items don't add up" {
+  var row = letters("a".repeat(20))
+  for handle in row.handles() {
+    row.set_length(handle, max_total_length - (row.size() - 1))
+    row.reverse(0, row.size())
+    expect row.range_length(0, row.size()) == max_total_length
+    expect row.at_offset(max_total_length / 2)?.item.handle == handle
+    _ = row.remove(handle)
+  }
+
+  expect row.total_length() == 0 and row.range_length(0, 0) == 0 and row.at_offset(0) is none
+}
+
+test "items have length 1 until they're given another, and a copy's lengths are its own" {
+  var row = letters("xyz")
+  [_, y, z] = row.handles() else panic("there are three letters")
+  expect offsets(edit row) == [0, 1, 2]
+  row.reverse(0, 3)
+  _ = row.remove(y)
+  var saved = copy row
+  row.set_length(z, 5)
+  expect spelled(row) == "-z-x" and offsets(edit row) == [0, 5] and row.total_length() == 6
+  expect point_at(edit row, 1) == ('z', 3)
+  expect saved.total_length() == 2 and point_at(edit saved, 1) == ('x', 0)
+
+  saved = copy row
+  row.set_length(z, 0)
+  expect offsets(edit row) == [0, 0] and offsets(edit saved) == [0, 5]
 }
