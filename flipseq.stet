@@ -42,7 +42,8 @@ pub type Refusal = out_of_range | inside_moved_range | no_such_item | full | bad
 Refusal is Shown {
   fn text(self) -> Text {
     match self {
-      :out_of_range => "a position is outside the sequence, a point is outside its item, or a range ends before it starts"
+      :out_of_range => "a position is outside the sequence, or a range ends before it starts"
+        + ", or a point is outside its item"
       :inside_moved_range => "a range can't be moved to a place inside itself"
       :no_such_item => "a handle's item isn't in the sequence"
       :full => "a sequence can't hold more than {max_size} items"

@@ -1,9 +1,9 @@
 // Compares a Sequence with a plain list, which is written from the spec's words alone.
-import flipseq { Facing, Handle, Item, Sequence }
+import flipseq { Facing, Handle, Item, Sequence, Spot }
 import random
 
 // Each item's value is its number: how many items were added before it.
-data Entry { number: Int, facing: Facing }
+data Entry { number: Int, facing: Facing, length: Int = 1 }
 
 // The handles are listed by item number.
 type Pair { real: Sequence<Int>, plain: List<Entry>, handles: List<Handle<Int>> }
@@ -121,9 +121,13 @@ fn Pair.rotate(edit self, start: Int, end: Int, count: Int) {
 fn Pair.insert(edit self, position: Int, facing: Facing) {
   number = @handles.size
   handle = @real.insert(position, number, facing)
+  @add(position, handle, Entry { number, facing })
+}
+
+fn Pair.add(edit self, position: Int, handle: Handle<Int>, entry: Entry) {
   expect not @handles.has(handle)
   @handles.push(handle)
-  @plain.insert(position, Entry { number, facing })
+  @plain.insert(position, entry)
 }
 
 fn Pair.remove(edit self, number: Int) {
@@ -136,10 +140,13 @@ fn Pair.check_all(self) {
   var seen = 0
   @real.each((item, number) => {
     expect item == @plain_item(seen) and number == @plain[seen].number
+    expect @real.length_of(item.handle) == @plain[seen].length
     seen += 1
   })
 
-  expect seen == @plain.size and @real.size() == seen
+  expect seen == @plain.size
+    and @real.size() == seen
+    and @real.total_length() == @plain_offset(seen)
 }
 
 type SmallSize = Int where 0 <= it <= 12
@@ -230,4 +237,184 @@ test "it agrees while it shrinks to nothing and grows past its first size" {
   }
 
   pair.check_all()
+}
+
+// ## Lengths and offsets
+
+// These are apart from the other steps, since a sequence that has lengths makes no edit in place.
+type LengthStep =
+  | other(Step)
+  | insert(u16, Facing, Length)
+  | set_length(u16, Length)
+  | range_length(u16, u16)
+  | at_offset(u64)
+  | find_point(u16, u64)
+
+// A small length is from -1 to 5, and often 0. The others are within a little of all the room left.
+type Length = small(u8) | near_the_limit(u8)
+
+const limit = 1_000_000_000_000_000_000
+
+fn Length.given(self, room: Int) -> Int {
+  match self {
+    :small(pick) => if pick % 32 == 1 { -1 } else { max(Int(pick % 8) - 2, 0) }
+    :near_the_limit(pick) => room + 1 - Int(pick % 32)
+  }
+}
+
+fn Pair.run_with_lengths(edit self, step: LengthStep) {
+  total = @plain_offset(@plain.size)
+  match step {
+    :other(:insert(pick, _)) if total == limit =>
+      expect @real.insert(@gap(pick), -1) fails :bad_length
+    :other(other) => @run(other)
+    :insert(pick, facing, length) =>
+      @insert_with_length(@gap(pick), facing, length.given(limit - total))
+    :set_length(pick, length) => if not @handles.is_empty() {
+      @set_length(Int(pick) % @handles.size, length)
+    }
+    :range_length(a, b) => {
+      (start, end) = (min(@gap(a), @gap(b)), max(@gap(a), @gap(b)))
+      expect @real.range_length(start, end) == @plain[start..end].sum(entry => entry.length)
+    }
+    :at_offset(pick) => @check_offset(Int(pick % u64(total + 2)) - 1)
+    :find_point(pick, point) => if not @handles.is_empty() {
+      @check_point(Int(pick) % @handles.size, point)
+    }
+  }
+}
+
+fn Pair.plain_offset(self, position: Int) -> Int { @plain[..position].sum(entry => entry.length) }
+
+fn Pair.insert_with_length(edit self, position: Int, facing: Facing, length: Int) {
+  number = @handles.size
+  if length < 0 or @plain_offset(@plain.size) + length > limit {
+    expect @real.insert(position, number, facing, length) fails :bad_length
+  } else {
+    handle = @real.insert(position, number, facing, length)
+    @add(position, handle, Entry { number, facing, length })
+  }
+}
+
+fn Pair.set_length(edit self, number: Int, pick: Length) {
+  handle = @handles[number]
+  others = @plain.sum(entry => if entry.number == number { 0 } else { entry.length })
+  length = pick.given(limit - others)
+  position = @plain_position(number) else {
+    expect @real.set_length(handle, length) fails :no_such_item
+    return
+  }
+
+  if length < 0 or others + length > limit {
+    expect @real.set_length(handle, length) fails :bad_length
+  } else {
+    @real.set_length(handle, length)
+    @plain[position].length = length
+  }
+}
+
+fn Pair.plain_spot(self, offset: Int) -> Spot<Int>? {
+  var low = 0
+  for position, entry in @plain {
+    high = low + entry.length - 1
+    if low <= offset <= high {
+      point = if entry.facing == :forward { offset - low } else { high - offset }
+      return Spot { item: try @plain_item(position), point }
+    }
+
+    low += entry.length
+  }
+
+  none
+}
+
+fn Pair.check_offset(edit self, offset: Int) {
+  found = @real.at_offset(offset)
+  expect found == @plain_spot(offset)
+  if found is some(spot) {
+    expect @real.offset_of_point(spot.item.handle, spot.point) == offset
+  }
+}
+
+fn Pair.check_point(edit self, number: Int, pick: u64) {
+  handle = @handles[number]
+  position = @plain_position(number) else {
+    expect @real.offset_of(handle) is none and @real.length_of(handle) is none
+    expect @real.offset_of_point(handle, 0) fails :no_such_item
+    return
+  }
+
+  length = @plain[position].length
+  point = Int(pick % u64(length + 2)) - 1
+  if 0 <= point < length {
+    spot = @real.at_offset(@real.offset_of_point(handle, point))
+    expect spot?.item == @plain_item(position) and spot?.point == point
+  } else {
+    expect @real.offset_of_point(handle, point) fails :out_of_range
+  }
+
+  expect @real.offset_of(handle) == @plain_offset(position)
+}
+
+// This asks a copy, so it can't count a total that the next step would trip on.
+fn Pair.check_all_offsets(self) {
+  @check_all()
+  var twin = copy self, offset = 0
+  for entry in @plain {
+    expect twin.real.offset_of(@handles[entry.number]) == offset
+    twin.check_offset(offset - 1)
+    twin.check_offset(offset)
+    offset += entry.length
+  }
+}
+
+test "offsets agree with a plain list" (size: SmallSize, steps: List<LengthStep>) {
+  var pair = Pair.new(size)
+  for step in steps {
+    pair.run_with_lengths(step)
+    pair.check_all_offsets()
+  }
+}
+
+fn random_length_step(edit rng: random.Rng) -> LengthStep {
+  (a, b, pick) = (u16.wrap(rng.next()), u16.wrap(rng.next()), u8.wrap(rng.next()))
+  length: Length = if rng.below(50) == 0 { :near_the_limit(pick) } else { :small(pick) }
+  match rng.below(12) {
+    0 => :insert(a, if b % 2 == 0 { :forward } else { :backward }, length)
+    1 | 2 => :set_length(a, length)
+    3 => :range_length(a, b)
+    4 => :at_offset(rng.next())
+    5 => :find_point(a, rng.next())
+    else => :other(random_step(edit rng))
+  }
+}
+
+test "offsets still agree after a long run, when the first length comes in the middle of it" {
+  var rng = random.new(each(0..3)), pair = Pair.new(each(5, 60, 700))
+  for _ in 0..200 { pair.run(random_step(edit rng)) }
+  pair.check_all_offsets()
+  for _ in 0..10 {
+    for _ in 0..300 { pair.run_with_lengths(random_length_step(edit rng)) }
+    pair.check_all_offsets()
+  }
+}
+
+test "offsets agree while a sequence shrinks to nothing and grows past its first size" {
+  size = 2000
+  var rng = random.new(1), pair = Pair.new(size)
+  for number in 0..size { pair.set_length(number, :small(u8.wrap(number))) }
+  while not pair.plain.is_empty() {
+    pair.remove(pair.plain[rng.below(pair.plain.size)].number)
+    if pair.plain.size < 80 {
+      for _ in 0..4 { pair.run_with_lengths(random_length_step(edit rng)) }
+      pair.check_all_offsets()
+    }
+  }
+
+  while pair.plain.size < size + 100 {
+    pair.insert_with_length(rng.below(pair.plain.size + 1), :backward, rng.below(3))
+    pair.check_offset(rng.below(2 * pair.plain.size + 1))
+  }
+
+  pair.check_all_offsets()
 }
