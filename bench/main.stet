@@ -1,6 +1,6 @@
 // Times each kind of call, on a sequence of as many items as the first argument says. The second
-// says how many calls to make. The last few workloads are those that hurt an unbalanced tree most.
-import flipseq { Sequence }
+// says how many calls to make. Some of the workloads are those that hurt an unbalanced tree most.
+import flipseq { Entry, Sequence }
 import random
 
 // Each workload returns a sum of its answers, so that two builds can be compared.
@@ -99,6 +99,52 @@ fn time_worst_orders(size: Size, calls: Int) {
   )
 }
 
+type LengthCall = at_offset | offset_of | range_length | set_length
+
+fn make(
+  call: LengthCall,
+  edit row: Sequence<Int>,
+  handle: flipseq.Handle<Int>,
+  edit rng: random.Rng,
+) -> Int {
+  match call {
+    :at_offset => row.at_offset(rng.below(row.total_length()))?.point else panic("it's in range")
+    :offset_of => row.offset_of(handle) else panic("nothing is removed")
+    :range_length => {
+      (start, end) = random_range(edit rng, row.size())
+      row.range_length(start, end)
+    }
+    :set_length => {
+      row.set_length(handle, 100 + rng.below(5000))
+      row.total_length()
+    }
+  }
+}
+
+fn time_lengths(size: Size, calls: Int) {
+  var row = Sequence<Int>.new(), rng = random.new(1)
+  report("of_entries, for each item", size, () => {
+    row = Sequence.of_entries(List.filled_by(size, i => Entry { value: i, length: 100 + i % 5000 }))
+    row.total_length()
+  })
+
+  handles = row.handles()
+  report("reverse, with lengths", calls, () => repeat(calls, _ => {
+    (start, end) = random_range(edit rng, size)
+    row.reverse(start, end)
+    end - start
+  }))
+
+  // Each call follows a reversal, so take the time above from these.
+  for call in LengthCall.all {
+    report("reverse and {call.name}", calls, () => repeat(calls, _ => {
+      (start, end) = random_range(edit rng, size)
+      row.reverse(start, end)
+      make(call, edit row, handles[rng.below(size)], edit rng)
+    }))
+  }
+}
+
 fn main() -> u8 {
   numbers = Env.args().map(arg => arg.to_int() else 0)
   if numbers is not [_, _] or numbers.any(n => not 1 <= n <= flipseq.max_size) {
@@ -108,5 +154,6 @@ fn main() -> u8 {
 
   time_random_calls(numbers[0], numbers[1])
   time_worst_orders(numbers[0], numbers[1])
+  time_lengths(numbers[0], numbers[1])
   0
 }

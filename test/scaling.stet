@@ -1,7 +1,7 @@
 // Times each job on a short sequence and on a long one, and fails if a call's time grows with the
 // length. Logarithmic time makes a call about twice as slow at most, where linear time makes it
 // tens or hundreds of times slower, so the limit between them needs no quiet machine.
-import flipseq { Handle, Sequence }
+import flipseq { Handle, Sequence, max_total_length }
 
 const short_size = 10_000
 const long_size = 10_000_000
@@ -21,6 +21,10 @@ type Job =
   | insert_at_the_front
   | remove_from_the_front
   | read_what_is_left
+  | find_offsets_after_each_reversal
+  | set_a_length_after_each_reversal
+  | look_past_items_of_length_0
+  | replace_items_with_lengths
 
 // Returns the time that a call takes, in nanoseconds. It gives up early on calls that are slow.
 fn time_calls(calls: Int, call: fn(Int) fails flipseq.Refusal) -> Int {
@@ -70,6 +74,41 @@ fn time_job(job: Job, size: Size) -> Int {
         handles[turn % long_range] = row.insert(turn % 7, 0)
         row.reverse(0, long_range)
         if row.values().size != long_range { panic("an item was lost") }
+      })
+    }
+    :find_offsets_after_each_reversal => {
+      row.set_length(handles[0], max_total_length - size)  // The first length takes linear time.
+      time_calls(max_calls, turn => {
+        start = turn % ranges * long_range
+        row.reverse(start, start + long_range)
+        offset = row.offset_of_point(handles[start], 0)
+        if row.at_offset(offset) is none { panic("an item was lost") }
+        _ = row.range_length(start, size - 1)
+      })
+    }
+    :set_a_length_after_each_reversal => {
+      row.set_length(handles[0], 2)
+      time_calls(max_calls, turn => {
+        row.reverse(turn % long_range, size - turn % long_range)
+        row.set_length(handles[turn % ranges * long_range], turn)
+        _ = row.range_length(1, size - 1)
+      })
+    }
+    :look_past_items_of_length_0 => {
+      for handle in handles[1..size - 1] { row.set_length(handle, 0) }
+      time_calls(max_calls, turn => {
+        start = 1 + turn % (ranges - 1) * long_range
+        row.reverse(start, start + long_range)
+        if row.at_offset(1)?.item.position != size - 1 { panic("an item was lost") }
+      })
+    }
+    :replace_items_with_lengths => {
+      _ = row.remove(handles[size - 1])
+      row.set_length(handles[0], 2)
+      time_calls(min(size / 2, max_calls), turn => {
+        _ = row.remove(handles[turn])
+        _ = row.insert(0, 0, length: turn)
+        _ = row.offset_of(handles[turn + 1])
       })
     }
   }
