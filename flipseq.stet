@@ -58,11 +58,15 @@ pub type Sequence<T: Owned> { order: Order, store: Slots<T> }
   // The items in the order are just those that have a value.
   claim every id in 0..@store.numbers_given() { @store.has_value(id) != @order.is_parked(id) }
 
+  // A removed item's length leaves with it, and the others never add up to more than the limit.
+  claim @order.has_no_parked_lengths() and @order.total_length() <= max_total_length
+
   // No call brings a removed item's handle back to life. proved.stet covers `get`.
   claim every pub method except [get] { @revives_nothing_of(old self) }
 
 pub fn Sequence.new() -> Sequence<T> {
   claim result.size() == 0 and every handle: Handle<T> { not result.has(handle) }
+  claim result.total_length() == 0
 
   Sequence { order: Order.new(0), store: Slots.of([]) }
 }
@@ -70,11 +74,13 @@ pub fn Sequence.new() -> Sequence<T> {
 // Returns a sequence of these values, all facing forward and of length 1. It takes linear time.
 pub fn Sequence.of(take values: List<T>) -> Sequence<T> fails Refusal {
   claim fails == (old values.size > max_size)
-  claim if succeeds { result.size() == old values.size }
+  claim if succeeds { result.size() == result.total_length() == old values.size }
   claim if succeeds {
     every handle: Handle<T> {
       if result.place_of(handle) is some(place) {
-        place.facing == :forward and identical(result.get(handle), some(values[place.position]))
+        place.facing == :forward
+          and identical(result.get(handle), some(values[place.position]))
+          and result.length_of(handle) == 1
       }
     }
   }
@@ -85,9 +91,24 @@ pub fn Sequence.of(take values: List<T>) -> Sequence<T> fails Refusal {
 
 // Returns a sequence of values that each have their own length and facing. It takes linear time.
 pub fn Sequence.of_entries(take entries: List<Entry<T>>) -> Sequence<T> fails Refusal {
+  spec given = old entries
+  claim if given.size > max_size {
+    fails :full
+  } else if given.any(entry => entry.length < 0)
+      or given.sum(entry => entry.length) > max_total_length {
+    fails :bad_length
+  } else {
+    succeeds
+  }
+
+  claim if succeeds { result.is_made_of(given) }
+
   if entries.size > max_size { fail :full }
   var sequence = Sequence<T>.new()
-  for entry in take entries {
+  for done, entry in take entries {
+    invariant sequence.is_made_of(given[..done]) and sequence.store.numbers_given() <= done
+
+    proof each_item_has_its_own_position(sequence)
     _ = sequence.push(take entry.value, entry.facing, entry.length)
   }
 
@@ -197,12 +218,34 @@ fn Sequence.positions_of(edit self, a: Handle<T>, b: Handle<T>, c: Handle<T>) ->
 
 // Returns an item's length, or none if it has been removed. It takes constant time.
 pub inline fn Sequence.length_of(self, handle: Handle<T>) -> Int? {
+  claim (result is not none) == @has(handle)
+
   if @has(handle) { @order.length_of(handle.id) } else { none }
 }
 
 pub inline fn Sequence.total_length(self) -> Int { @order.total_length() }
 
 pub fn Sequence.set_length(edit self, handle: Handle<T>, length: Int) fails Refusal {
+  spec total = old @total_length() - ((old self).length_of(handle) else 0) + length
+  claim if not (old self).has(handle) {
+    fails :no_such_item
+  } else if length < 0 or total > max_total_length {
+    fails :bad_length
+  } else {
+    succeeds
+  }
+
+  claim if fails {
+    identical(self, old self)
+  } else {
+    @length_of(handle) == length and @total_length() == total
+  }
+
+  claim @size() == old @size() and @has_other_lengths_of(old self, except: handle)
+  claim every each: Handle<T> {
+    identical(@get(each), (old self).get(each)) and @place_of(each) == (old self).place_of(each)
+  }
+
   replaced = @length_of(handle) else fail :no_such_item
   @check_length(length, replaced)
   @order.set_length(handle.id, length)
@@ -214,29 +257,58 @@ inline fn Sequence.check_length(self, length: Int, replaced: Int) {
 
 // Returns the total length of the items in a range.
 pub fn Sequence.range_length(edit self, start: Int, end: Int) -> Int fails Refusal {
+  claim if 0 <= start <= end <= old @size() { succeeds } else { fails :out_of_range }
+  claim if succeeds { result == @length_before(end) - @length_before(start) }
+  claim @looks_the_same_as(old self)
+
   @check_range(start, end)
   @order.offset_at(end) - @order.offset_at(start)
 }
 
 // Returns the sum of the lengths before an item, or none if it has been removed.
 pub fn Sequence.offset_of(edit self, handle: Handle<T>) -> Int? {
+  claim if @place_of(handle) is some(place) {
+    result is some(offset) and offset == @length_before(place.position)
+  } else {
+    result is none
+  }
+
+  claim @looks_the_same_as(old self)
+
   position = try @position_of(handle)
   @order.offset_at(position)
 }
 
 // Returns the item and the point that are at an offset, or none if no item covers it.
 pub fn Sequence.at_offset(edit self, offset: Int) -> Spot<T>? {
+  claim (result is not none) == (0 <= offset < old @total_length())
+  claim if result is some(spot) {
+    @is_true(spot.item) and @has_point_at(offset, spot.item.handle, spot.point)
+  }
+
+  claim @looks_the_same_as(old self)
+
   if not 0 <= offset < @total_length() { return none }
   (position, distance) = @order.position_at(offset)
   item = @item_for(position, @order.at(position))
+  proof order.offsets_add_up(@order)
   Spot { item, point: from_head(distance, item.facing, @order.length_of(item.handle.id)) }
 }
 
 // Returns the offset at which a point of an item lies.
 pub fn Sequence.offset_of_point(edit self, handle: Handle<T>, point: Int) -> Int fails Refusal {
+  claim match (old self).length_of(handle) {
+    none => fails :no_such_item
+    some(length) => if 0 <= point < length { succeeds } else { fails :out_of_range }
+  }
+
+  claim if succeeds { @has_point_at(result, handle, point) }
+  claim @looks_the_same_as(old self)
+
   length = @length_of(handle) else fail :no_such_item
   if not 0 <= point < length { fail :out_of_range }
   found = @find(handle)
+  proof order.offsets_add_up(@order)
   @order.offset_at(found.number()) + from_head(point, facing_of_flip(found.flip()), length)
 }
 
@@ -274,6 +346,7 @@ pub fn Sequence.insert(
     }
   }
 
+  claim if succeeds { @has_added_length(old self, result, length) }
   claim if succeeds { @place_of(result) == Place { position, facing } }
   claim if succeeds {
     every other: Handle<T> {
@@ -306,7 +379,7 @@ pub fn Sequence.push(
     succeeds
   }
 
-  claim if fails { identical(self, old self) }
+  claim if fails { identical(self, old self) } else { @has_added_length(old self, result, length) }
   claim if succeeds {
     @place_of(result) == Place { position: old @size(), facing }
       and identical(@get(result), some(old value))
@@ -333,6 +406,8 @@ pub fn Sequence.remove(edit self, handle: Handle<T>) -> T? {
     other == handle or identical(@get(other), (old self).get(other))
   }
 
+  claim @has_other_lengths_of(old self, except: handle)
+  claim @total_length() == old @total_length() - ((old self).length_of(handle) else 0)
   claim if result is none { identical(self, old self) } else { @has_expired(handle) }
   claim every other: Handle<T> {
     if (old self).place_of(handle) is some(gap)
@@ -555,9 +630,78 @@ pub spec fn Sequence.looks_the_same_as(self, other: Sequence<T>) -> Bool {
     and every handle: Handle<T> { @place_of(handle) == other.place_of(handle) }
 }
 
-// The two have the same size, and each handle finds the same value in both, or nothing in either.
+// The two have the same size and total length, and each handle finds the same value and length in
+// both, or nothing in either.
 pub spec fn Sequence.has_same_items_as(self, other: Sequence<T>) -> Bool {
-  @size() == other.size() and every handle: Handle<T> { identical(@get(handle), other.get(handle)) }
+  @size() == other.size() and @total_length() == other.total_length() and every handle: Handle<T> {
+    identical(@get(handle), other.get(handle)) and @length_of(handle) == other.length_of(handle)
+  }
+}
+
+pub spec fn Sequence.has_other_lengths_of(self, earlier: Sequence<T>, except: Handle<T>) -> Bool {
+  every other: Handle<T> {
+    other == except or @length_of(other) == earlier.length_of(other)
+  }
+}
+
+pub spec fn Sequence.has_added_length(
+  self,
+  earlier: Sequence<T>,
+  added: Handle<T>,
+  length: Int,
+) -> Bool {
+  @length_of(added) == length
+    and @total_length() == earlier.total_length() + length
+    and @has_other_lengths_of(earlier, except: added)
+}
+
+// Each item has the value, length and facing of the entry at its position.
+pub spec fn Sequence.is_made_of(self, entries: [Entry<T>]) -> Bool {
+  @size() == entries.size
+    and @total_length() == entries.sum(entry => entry.length)
+    and (every entry in entries { entry.length >= 0 })
+    and every handle: Handle<T> {
+      if @place_of(handle) is some(place) {
+        entries.get(place.position) is some(entry)
+          and place.facing == entry.facing
+          and @length_of(handle) == entry.length
+          and identical(@get(handle), some(entry.value))
+      }
+    }
+}
+
+// The sum of the lengths of the items before a position. `offsets_add_up` says just what that is.
+pub spec fn Sequence.length_before(self, position: Int) -> Int { @order.length_before(position) }
+
+// The item has this point, and it lies at this offset.
+pub spec fn Sequence.has_point_at(self, offset: Int, handle: Handle<T>, point: Int) -> Bool {
+  @place_of(handle) is some(place)
+    and @length_of(handle) is some(length)
+    and 0 <= point < length
+    and if place.facing == :forward {
+      offset == @length_before(place.position) + point
+    } else {
+      offset == @length_before(place.position + 1) - 1 - point
+    }
+}
+
+// The offsets start at 0, each item adds its own length, and they end at the total.
+pub proof fn offsets_add_up<T: Owned>(row: Sequence<T>) {
+  claim row.length_before(0) == 0 and row.length_before(row.size()) == row.total_length()
+  claim every handle: Handle<T> {
+    if row.place_of(handle) is some(place) and row.length_of(handle) is some(length) {
+      length >= 0
+        and row.length_before(place.position + 1) == row.length_before(place.position) + length
+    }
+  }
+
+  order.offsets_add_up(row.order)
+}
+
+pub proof fn offsets_never_fall<T: Owned>(row: Sequence<T>, start: Int, end: Int) {
+  claim if start <= end { row.length_before(start) <= row.length_before(end) }
+
+  if start <= end { order.offsets_never_fall(row.order, start, end) }
 }
 
 // No item is ever outside the sequence, and no two are ever in one position.

@@ -1,6 +1,7 @@
 // Carries out a tree's rearrangement on the lists themselves. They can be far larger than the
 // cache, so each loop starts its reads well before it needs them.
 import ./splay/frame { Flip, Signed, turned }
+import ./splay/offsets { are_lengths }
 import ./splay/places { Place, is_arrangement }
 import ./splay/tree { Run, Tree }
 import ./sums { Sums }
@@ -166,10 +167,22 @@ pub fn index_items(items: [Signed], edit indexes: [Signed]) {
   }
 }
 
+// The second list has the first one's lengths by index, where that has them by number.
+pub spec fn are_listed(lengths: [Int], listed: [Int], items: [Signed]) -> Bool {
+  listed.size == items.size and every index, item in items {
+    item.number() < lengths.size and listed[index] == lengths[item.number()]
+  }
+}
+
 // Makes the running sums of the items' lengths, which are listed by number.
 pub fn sum_lengths(items: [Signed], lengths: [Int], edit sums: Sums) {
+  proved require are_lengths(lengths)
+  claim are_listed(lengths, sums.numbers, items)
+
   sums.clear()
   for index, item in items {
+    invariant are_listed(lengths, sums.numbers, items[..index])
+
     if items.get(index + items_ahead) is some(later) { lengths.prefetch(later.number()) }
     sums.push(lengths[item.number()])
   }

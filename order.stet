@@ -7,16 +7,20 @@
 // constant to each call's amortized cost, and keeps the tree small enough to stay in the cache.
 //
 // A removed item is parked after the last real one, until its number is used again.
-import ./layout { has_no_repeats, is_taken, leads_back, were_moved }
+import ./layout { are_listed, has_no_repeats, is_taken, leads_back, were_moved }
 import ./splay/frame { Flip, Signed, both, turned }
+import ./splay/offsets {
+  are_lengths, offset_in, offsets_end_at_total, offsets_rise, offsets_start_at_zero,
+  ones_count_positions, passes_index, passes_nothing,
+}
 import ./splay/places {
   Place, after_exchange, after_insert, after_reversal, exchange_arranges, in_order, insert_arranges,
   is_arrangement, is_in_order, reversal_arranges,
 }
-import ./splay/tree { Cursor, Run, Tree }
-import ./sums { Sums }
+import ./splay/tree { Cursor, Run, Tree, is_found, no_totals_are_wrong, pushing_keeps_totals }
+import ./sums { Sums, changing_shifts_sums, pushing_keeps_sums, sum_before }
 
-part proofs/order
+part proofs/order, proofs/lengths
 
 // Items are numbered from 0.
 pub type Id = u32
@@ -82,6 +86,7 @@ pub type Order {
 // edit.
 pub spec fn Order.is_valid(self) -> Bool {
   @has_right_lists()
+    and @has_right_lengths()
     and if @pending is :nothing | :flatten {
       @recent[0].agrees_with(@tree.places) and @recent[1].agrees_with(@tree.places)
     }
@@ -92,11 +97,39 @@ pub spec fn Order.has_at(self, position: Int, id: Signed) -> Bool {
   0 <= id.number() < @places.size and @places[id.number()] == Place { position, flip: id.flip() }
 }
 
+// The length of each number. Until lengths are kept, even a parked one's is 1.
+pub spec fn Order.all_lengths(self) -> List<Int> {
+  if @keeps_lengths { @lengths } else { range_list(0, @places.size).map(_ => 1) }
+}
+
+// The sum of the lengths of the items before a position.
+pub spec fn Order.length_before(self, position: Int) -> Int {
+  offset_in(@places, @all_lengths(), position)
+}
+
+// A parked item adds nothing to the total. That isn't so partway through an insert or a removal.
+pub spec fn Order.has_no_parked_lengths(self) -> Bool {
+  every id, length in @lengths {
+    if @is_parked(id) { length == 0 }
+  }
+}
+
+// Each item that the two share has the same length in both, except perhaps for one.
+pub spec fn Order.has_other_lengths_of(self, before: Order, except: Int) -> Bool {
+  every id in 0..before.places.size {
+    id == except or before.is_parked(id) or @length_at(id) == before.length_at(id)
+  }
+}
+
+pub spec fn Order.length_at(self, id: Int) -> Int {
+  if @keeps_lengths { @lengths.get(id) else 0 } else { 1 }
+}
+
 // Returns the first `size` items, in order and facing forward.
 pub fn Order.new(size: Size) -> Order {
   require size <= max_size
   claim result.size == size and result.is_valid()
-  claim result.places.size == size and is_in_order(result.places)
+  claim result.places.size == size and is_in_order(result.places) and not result.keeps_lengths
 
   Order {
     items: List.filled_by(size, id => Signed.new(i32(id), 0)),
@@ -251,7 +284,9 @@ inline fn Order.postpone(edit self, change: Edit) {
 // It's quicker to rearrange that than to divide the run, unless there are running sums to mend.
 inline fn Order.short_stretch(self, start: Int, end: Int) -> Run? {
   proved require @is_caught_up() and start < end
-  claim if result is some(stretch) { is_stretch(stretch, @tree.places, start, end) }
+  claim if result is some(stretch) {
+    is_stretch(stretch, @tree.places, start, end) and not @keeps_lengths
+  }
 
   if end - start > max_short_range or @keeps_lengths { return none }
   for run in @recent {
@@ -277,6 +312,11 @@ fn Order.reindex(edit self, stretch: Run) {
 pub fn Order.insert(edit self, position: Int, id: Id, flip: Flip, length: Int = 1) {
   require 0 <= position <= @size, @size < max_size
   proved require @is_valid() and (id == @places.size or @is_parked(id))
+  proved require @has_no_parked_lengths() and length >= 0
+  claim @has_no_parked_lengths()
+    and @length_at(id) == length
+    and @has_other_lengths_of(old self, except: id)
+  claim @total_length() == old @total_length() + length
   claim @is_valid() and @size == old @size + 1 and @places.size == max(old @places.size, id + 1)
   claim @places[id] == Place { position, flip }
   claim every other, place in old @places {
@@ -301,8 +341,12 @@ pub fn Order.insert(edit self, position: Int, id: Id, flip: Flip, length: Int = 
 }
 
 inline fn Order.add_number(edit self, position: Int, id: Id, flip: Flip, length: Int) {
-  proved require @is_valid() and id == @places.size and 0 <= position <= @size
+  proved require @is_valid() and id == @places.size and 0 <= position <= @size and length >= 0
   claim @is_valid() and @size == old @size
+  claim if @keeps_lengths {
+    @lengths == old @lengths + [length] and @total == old @total + length
+  }
+
   claim @places == after_insert(old @places, position, 1).with_item_at(id, Place { position, flip })
 
   // Items that are added one after another become one run.
@@ -316,6 +360,11 @@ inline fn Order.add_number(edit self, position: Int, id: Id, flip: Flip, length:
   @items.push(Signed.new(i32(id), flip))
   @indexes.push(Signed.new(i32(id), flip))
   if @keeps_lengths {
+    proof {
+      pushing_keeps_totals(@tree, @sums.numbers, length)
+      pushing_keeps_sums(@lengths, length)
+    }
+
     @lengths.push(length)
     @sums.push(length)
     @total += length
@@ -355,7 +404,11 @@ pub fn Order.remove(edit self, id: Id) {
   proved require @is_valid() and id < @places.size and not @is_parked(id)
   claim @is_valid() and @size == old @size - 1
   claim @places == after_exchange(old @places, from, from + 1, old @size)
+  claim if (old self).has_no_parked_lengths() { @has_no_parked_lengths() }
+  claim @has_other_lengths_of(old self, except: id)
+  claim @total_length() == old @total_length() - (old self).length_at(id)
 
+  proof no_position_is_shared(self)
   if @keeps_lengths { @store_length(id, 0) }
   position = @locate(id, _ => {}).number()
   @exchange(position, position + 1, @size)
@@ -372,6 +425,12 @@ pub inline fn Order.total_length(self) -> Int {
 
 pub fn Order.set_length(edit self, id: Id, length: Int) {
   proved require @is_valid() and id < @places.size and not @is_parked(id)
+  proved require @has_no_parked_lengths() and length >= 0
+  claim @is_valid() and @size == old @size and @places == old @places
+  claim @has_no_parked_lengths()
+    and @length_at(id) == length
+    and @has_other_lengths_of(old self, except: id)
+  claim @total_length() == old @total_length() - (old self).length_at(id) + length
 
   if length == @length_of(id) { return }
   if not @keeps_lengths { @start_keeping_lengths() }
@@ -380,16 +439,35 @@ pub fn Order.set_length(edit self, id: Id, length: Int) {
 
 // This takes linear time, but only once.
 fn Order.start_keeping_lengths(edit self) {
+  proved require @is_valid() and not @keeps_lengths
+  claim @is_valid() and @keeps_lengths and @total == @size
+  claim are_ones_before(@size, @lengths, @places)
+
+  proof no_position_is_shared(self)
   var lengths = List.filled(@items.size, 0)
-  @each((_, id) => { lengths[id.number()] = 1 })
+  @each((position, id) => {
+    invariant are_ones_before(position, lengths, @places)
+
+    lengths[id.number()] = 1
+  })
+
+  proof ones_add_up_to_size(@places, lengths, @size)
   layout.sum_lengths(@items, lengths, edit @sums)
+  proof no_totals_are_wrong(@tree, @sums.numbers)
   @keeps_lengths = true
   @lengths = lengths
   @total = @size
 }
 
 fn Order.store_length(edit self, id: Id, length: Int) {
+  proved require @is_valid() and @keeps_lengths and id < @places.size and length >= 0
+  claim @is_valid() and @size == old @size and @places == old @places
+  claim @lengths == (old @lengths).with_item_at(id, length)
+  claim @total == old @total + length - old @lengths[id]
+
   @catch_up_for(id)
+  prove leads_back(@indexes, @items, id)
+  proof changing_shifts_sums(@lengths, id, length)
   (index, change) = (@indexes[id].number(), length - @lengths[id])
   @tree.forget_length(index)
   @sums.add(index, change)
@@ -400,11 +478,15 @@ fn Order.store_length(edit self, id: Id, length: Int) {
 // Returns the total length of the items before a position, which may be the size.
 pub fn Order.offset_at(edit self, position: Int) -> Int {
   require 0 <= position <= @size
-  proved require @is_valid()
+  proved require @is_valid() and @has_no_parked_lengths()
+  claim @is_valid() and @size == old @size and @places == old @places
+  claim result == @length_before(position)
 
+  proof offsets_add_up(self)
   if not @keeps_lengths { return position }
   if position == @size { return @total }
   if @pending is not :nothing { @catch_up() }
+  proof listing_keeps_offset(self, position)
   @tree.offset_at(position, @sums)
 }
 
@@ -412,11 +494,22 @@ pub fn Order.offset_at(edit self, position: Int) -> Int {
 // it is.
 pub fn Order.position_at(edit self, offset: Int) -> (Int, Int) {
   require 0 <= offset < @total_length()
-  proved require @is_valid()
+  proved require @is_valid() and @has_no_parked_lengths()
+  claim @is_valid() and @size == old @size and @places == old @places
+  claim is_found(@places, @all_lengths(), offset, result) and result.0 < @size
 
+  proof offsets_add_up(self)
   if not @keeps_lengths { return (offset, 0) }
   if @pending is not :nothing { @catch_up() }
-  @tree.position_at(offset, @sums)
+  proof listing_keeps_total(self)
+  found = @tree.position_at(offset, @sums)
+  proof {
+    listing_keeps_offset(self, found.0)
+    listing_keeps_offset(self, found.0 + 1)
+    if found.0 >= @size { offsets_rise(@places, @lengths, @size, found.0) }
+  }
+
+  found
 }
 
 // Calls visit with each position and what `at` would return for it, from first to last. This
@@ -468,7 +561,7 @@ inline fn Order.catch_up_for(edit self, id: Id) {
 }
 
 fn Order.catch_up(edit self) {
-  proved require @has_right_lists()
+  proved require @has_right_lists() and @has_right_lengths()
   claim @is_caught_up() and @size == old @size and @places == old @places
 
   apply(@pending, edit @tree)
@@ -479,6 +572,7 @@ fn Order.catch_up(edit self) {
 inline fn apply(change: Edit, edit tree: Tree) {
   proved require tree.is_sound() and change.suits(tree.size)
   claim tree.is_sound() and tree.places == change.applied_to(old tree.places)
+  claim tree.keeps_totals_of(old tree)
 
   match change {
     :nothing | :flatten => {}
@@ -509,6 +603,7 @@ fn Order.flatten(edit self) {
   if @keeps_lengths { layout.sum_lengths(@items, @lengths, edit @sums) }
   @tree.reset(@items.size)
   proof {
+    no_totals_are_wrong(@tree, @sums.numbers)
     moving_repeats_none(old @items, old @indexes, @items, old @tree.places)
     moving_loses_none(old @items, old @indexes, @items, @indexes, old @tree.places)
     flattening_keeps_places(

@@ -120,7 +120,7 @@ test "no lengths are kept while they're all 1, even if they're asked about" {
   order.set_length(3, 1)
   expect order.offset_at(300) == 300 and order.position_at(300) == (300, 0)
   expect order.total_length() == 601 and order.length_of(3) == 1
-  expect order.lengths.is_empty() and order.sums == Sums.new()
+  expect not order.keeps_lengths and order.lengths.is_empty()
 }
 
 test "the first length can come while an edit is waiting and an item is parked" {

@@ -1,6 +1,6 @@
 // The rules that take several calls to state. Each function here makes the real calls, and is only
 // here to be proved. There's no `pub module` line, so the package's users can't import it.
-import ./flipseq { Facing, Handle, Item, Sequence }
+import ./flipseq { Entry, Facing, Handle, Item, Sequence }
 
 // Looking up a handle's position and then reading that position returns the same item.
 pub fn position_leads_back(edit row: Sequence<Int>, handle: Handle<Int>) -> Bool {
@@ -80,11 +80,96 @@ pub fn move_and_move_back(edit row: Sequence<Int>, start: Int, end: Int, to: Int
   _ = row.move(new_start, new_start + (end - start), if to <= start { end } else { start })
 }
 
+// An item's offset is what a user gets by adding up the lengths of the items before it.
+pub fn offset_is_the_sum(edit row: Sequence<Int>, handle: Handle<Int>) -> Bool {
+  claim result == (old row).has(handle)
+
+  offset = row.offset_of(handle) else return false
+  proof flipseq.each_item_has_its_own_position(row)
+  proof flipseq.offsets_add_up(row)
+  spec target = row.place_of(handle)?.position else 0
+  var sum = 0
+  for position, other in row.handles() {
+    invariant sum == row.length_before(position)
+    invariant every earlier in 0..position { earlier != target }
+
+    if other == handle { return sum == offset }
+    sum += (row.length_of(other) else return false)
+  }
+
+  false
+}
+
+// The total is the sum of all the lengths, and never more than 10^18.
+pub fn add_up_lengths(row: Sequence<Int>) -> Int {
+  claim result == row.total_length() and 0 <= result <= 1_000_000_000_000_000_000
+
+  proof flipseq.offsets_add_up(row)
+  var sum = 0
+  for position, handle in row.handles() {
+    invariant sum == row.length_before(position) and sum >= 0
+
+    sum += (row.length_of(handle) else return -1)
+  }
+
+  sum
+}
+
+// Finding what is at an offset, and then asking where that point lies, gives the same offset.
+pub fn offset_leads_back(edit row: Sequence<Int>, offset: Int) -> Bool {
+  claim succeeds and result == (0 <= offset < old row.total_length())
+
+  spot = row.at_offset(offset) else return false
+  row.offset_of_point(spot.item.handle, spot.point) == offset
+}
+
+// Asking where a point lies, and then what is there, gives the same item and point. So no two
+// points share an offset, and none is outside the sequence.
+pub fn point_leads_back(edit row: Sequence<Int>, handle: Handle<Int>, point: Int) -> Bool {
+  claim result == ((old row).length_of(handle) is some(length) and 0 <= point < length)
+
+  offset = row.offset_of_point(handle, point) catch _ { return false }
+  proof point_is_inside(row, offset, handle, point)
+  spot = row.at_offset(offset) else return false
+  proof offset_has_one_point(row, offset, handle, point, spot.item.handle, spot.point)
+  spot.item.handle == handle and spot.point == point
+}
+
+proof fn point_is_inside(row: Sequence<Int>, offset: Int, handle: Handle<Int>, point: Int) {
+  require row.has_point_at(offset, handle, point)
+  claim 0 <= offset < row.total_length()
+
+  flipseq.each_item_has_its_own_position(row)
+  flipseq.offsets_add_up(row)
+  position = row.place_of(handle)?.position else 0
+  flipseq.offsets_never_fall(row, 0, position)
+  flipseq.offsets_never_fall(row, position + 1, row.size())
+}
+
+proof fn offset_has_one_point(
+  row: Sequence<Int>,
+  offset: Int,
+  a: Handle<Int>,
+  a_point: Int,
+  b: Handle<Int>,
+  b_point: Int,
+) {
+  require row.has_point_at(offset, a, a_point), row.has_point_at(offset, b, b_point)
+  claim a == b and a_point == b_point
+
+  flipseq.each_item_has_its_own_position(row)
+  flipseq.offsets_add_up(row)
+  (first, second) = (row.place_of(a)?.position else 0, row.place_of(b)?.position else 0)
+  flipseq.offsets_never_fall(row, first + 1, second)
+  flipseq.offsets_never_fall(row, second + 1, first)
+}
+
 // Changing a value in place changes nothing else.
 pub fn set_value(edit row: Sequence<Int>, handle: Handle<Int>, value: Int) {
   claim row.revives_nothing_of(old row)
   claim every other: Handle<Int> {
     row.place_of(other) == (old row).place_of(other)
+      and row.length_of(other) == (old row).length_of(other)
       and row.get(other)
         == if other == handle and (old row).has(handle) { value } else { (old row).get(other) }
   }
@@ -102,8 +187,15 @@ pub type Call =
   | reverse(Int, Int)
   | move(Int, Int, Int)
   | rotate(Int, Int, Int)
-  | insert(Int, Int, Facing)
-  | push(Int, Facing)
+  | insert(Int, Int, Facing, Int)
+  | push(Int, Facing, Int)
+  | length_of(Handle<Int>)
+  | set_length(Handle<Int>, Int)
+  | total_length
+  | range_length(Int, Int)
+  | offset_of(Handle<Int>)
+  | at_offset(Int)
+  | offset_of_point(Handle<Int>, Int)
   | remove(Handle<Int>)
   | set_value(Handle<Int>, Int)
   | is_empty
@@ -111,6 +203,7 @@ pub type Call =
   | handles
   | values
   | make_another(List<Int>)
+  | make_of_entries(List<Entry<Int>>)
 
 // No call goes on forever.
 fn make(call: Call, edit row: Sequence<Int>) {
@@ -126,8 +219,15 @@ fn make(call: Call, edit row: Sequence<Int>) {
     :reverse(start, end) => row.reverse(start, end)
     :move(start, end, to) => _ = row.move(start, end, to)
     :rotate(start, end, count) => row.rotate(start, end, count)
-    :insert(position, value, facing) => _ = row.insert(position, value, facing)
-    :push(value, facing) => _ = row.push(value, facing)
+    :insert(position, value, facing, length) => _ = row.insert(position, value, facing, length)
+    :push(value, facing, length) => _ = row.push(value, facing, length)
+    :length_of(handle) => _ = row.length_of(handle)
+    :set_length(handle, length) => row.set_length(handle, length)
+    :total_length => _ = row.total_length()
+    :range_length(start, end) => _ = row.range_length(start, end)
+    :offset_of(handle) => _ = row.offset_of(handle)
+    :at_offset(offset) => _ = row.at_offset(offset)
+    :offset_of_point(handle, point) => _ = row.offset_of_point(handle, point)
     :remove(handle) => _ = row.remove(handle)
     :set_value(handle, value) => set_value(edit row, handle, value)
     :is_empty => _ = row.is_empty()
@@ -135,6 +235,7 @@ fn make(call: Call, edit row: Sequence<Int>) {
     :handles => _ = row.handles()
     :values => _ = row.values()
     :make_another(values) => _ = Sequence.of(values)
+    :make_of_entries(entries) => _ = Sequence.of_entries(entries)
   }
 }
 
@@ -162,5 +263,9 @@ pub fn make_every_call(take values: List<Text?>, value: Text?, start: Int, end: 
   _ = (row.at(start), row.locate(handle), row.position_of(handle), row.facing_of(handle))
   _ = (row.is_between(handle, handle, handle), row.is_on_the_way(handle, handle, handle))
   _ = (row.is_empty(), row.handles(), row.values())
+  row.set_length(handle, to)
+  _ = (row.length_of(handle), row.total_length(), row.range_length(start, end))
+  _ = (row.offset_of(handle), row.at_offset(to), row.offset_of_point(handle, to))
+  _ = Sequence<Text?>.of_entries([Entry { value }])
   _ = row.remove(handle)
 }

@@ -8,6 +8,29 @@ part of tree
 
 const unknown = -1
 
+// Each total that's known is right, if the list's indexes have these lengths.
+pub spec fn Tree.has_totals_of(self, lengths: [Int]) -> Bool {
+  opaque
+
+  @totals.size <= @nodes.size == @extents.size and every id, total in @totals {
+    total == unknown or (@shape().is_hung(id) and total == @span_of(id, lengths).length())
+  }
+}
+
+pub spec fn Tree.has_no_totals(self) -> Bool { @totals.is_empty() }
+
+// Whatever the lengths are, the totals are still right if they were before.
+pub spec fn Tree.keeps_totals_of(self, before: Tree) -> Bool {
+  @totals.size == before.totals.size and every lengths: List<Int> {
+    if before.has_totals_of(lengths) { @has_totals_of(lengths) }
+  }
+}
+
+// The tree is ready to be asked about offsets.
+pub spec fn Tree.can_measure(self, lengths: [Int]) -> Bool {
+  @is_sound() and @has_totals_of(lengths) and lengths.size == @size and are_lengths(lengths)
+}
+
 inline fn forget(edit totals: [Int], id: Id) {
   if id < totals.size { totals[id] = unknown }
 }
@@ -15,11 +38,22 @@ inline fn forget(edit totals: [Int], id: Id) {
 // Returns the total length of the items before a position.
 pub fn Tree.offset_at(edit self, position: Int, sums: Sums) -> Int {
   require 0 <= position < @size
-  proved require @is_sound()
+  proved require @can_measure(sums.numbers)
+  claim @can_measure(sums.numbers) and @places == old @places
+  claim result == offset_in(@places, sums.numbers, position)
 
   @totals.grow_to(@nodes.size, unknown)
+  proof offsets_start_at_zero(@places, sums.numbers, -1)
   var spot = child_on(@nodes, hook_toward(spot_of(anchor, position))), offset = 0, depth = 1
   while not is_run(spot.id) {
+    invariant @has_totals_of(sums.numbers) and @totals.size == @nodes.size
+    invariant @shape().is_above(spot, position) and @shape().is_hung(spot.id)
+    invariant offset == offset_in(@places, sums.numbers, @extents[spot.id].low)
+    decreases @extents[spot.id].width()
+
+    prove @shape().leads_down(spot.id, behind)
+      and @shape().leads_down(spot.id, ahead)
+      and @shape().fits_extent(spot.id)
     prefetch_children(@nodes, spot.id)
     if chain_of(spot.view) == behind {
       offset += @total_of(child_on(@nodes, hook_away(spot)).id, sums)
@@ -31,6 +65,7 @@ pub fn Tree.offset_at(edit self, position: Int, sums: Sums) -> Int {
 
   run = run_seen(@nodes[spot.id], spot.view, position)
   index = run.index_at(position)
+  proof run_is_measured(self, spot.id, run, sums.numbers)
   offset += if run.flip == 0 {
     sums.between(run.start, index)
   } else {
@@ -44,11 +79,27 @@ pub fn Tree.offset_at(edit self, position: Int, sums: Sums) -> Int {
 // Returns the position of the item that covers an offset, and how far past that item's own offset
 // it is.
 pub fn Tree.position_at(edit self, offset: Int, sums: Sums) -> (Int, Int) {
-  proved require @is_sound()
+  proved require @can_measure(sums.numbers) and 0 <= offset < sum_before(sums.numbers, @size)
+  claim @can_measure(sums.numbers) and @places == old @places
+  claim is_found(@places, sums.numbers, offset, result)
 
   @totals.grow_to(@nodes.size, unknown)
+  proof {
+    offsets_start_at_zero(@places, sums.numbers, -1)
+    offsets_end_at_total(@places, sums.numbers, @size + 1)
+  }
+
   var spot = child_on(@nodes, hook_toward(spot_of(anchor, 0))), rest = offset, depth = 1
   while not is_run(spot.id) {
+    invariant @has_totals_of(sums.numbers) and @totals.size == @nodes.size
+    invariant @shape().is_hung(spot.id) and sees(spot, @stances, 0)
+    invariant rest == offset - offset_in(@places, sums.numbers, @extents[spot.id].low)
+    invariant 0 <= rest < @span_of(spot.id, sums.numbers).length()
+    decreases @extents[spot.id].width()
+
+    prove @shape().leads_down(spot.id, behind)
+      and @shape().leads_down(spot.id, ahead)
+      and @shape().fits_extent(spot.id)
     prefetch_children(@nodes, spot.id)
     front = child_on(@nodes, Hook { spot, side: -spot.view.flip })
     total = @total_of(front.id, sums)
@@ -63,12 +114,37 @@ pub fn Tree.position_at(edit self, offset: Int, sums: Sums) -> (Int, Int) {
   }
 
   run = run_seen(@nodes[spot.id], spot.view, 0)
+  proof run_is_measured(self, spot.id, run, sums.numbers)
+  proof total_of_run(self, spot.id, sums.numbers)
+  found = run.position_at(rest, sums)
+  prove is_found(@places, sums.numbers, offset, found) by {
+    index = turned(found.0 - run.offset, run.flip)
+    prove run.start <= index < run.end
+    prove run.start < index + 1 <= run.end
+  }
+
   if depth > @max_depth() { @splay_above(spot.id) }
-  run.position_at(rest, sums)
+  found
+}
+
+// The item at a position covers an offset, which is this distance past its own.
+pub spec fn is_found(places: [Place], lengths: [Int], offset: Int, found: (Int, Int)) -> Bool {
+  (position, distance) = found
+  0 <= position < places.size
+    and 0 <= distance
+    and offset == offset_in(places, lengths, position) + distance
+    and offset < offset_in(places, lengths, position + 1)
 }
 
 // Does the same for an offset that's counted from the run's first item in the sequence.
 fn Run.position_at(self, offset: Int, sums: Sums) -> (Int, Int) {
+  proved require 0 <= @start <= @end <= sums.numbers.size
+    and 0 <= offset < sum_before(sums.numbers, @end) - sum_before(sums.numbers, @start)
+  claim @start <= turned(result.0 - @offset, @flip) < @end and result.1 >= 0
+  claim @length_before(turned(result.0 - @offset, @flip), sums.numbers) + result.1 == offset
+  claim result.1 < sums.numbers[turned(result.0 - @offset, @flip)]
+
+  proof sums_rise(sums.numbers)
   target = if @flip == 0 { sums.before(@start) + offset } else { sums.before(@end) - 1 - offset }
   index = sums.search(target)
   distance = if @flip == 0 {
@@ -84,27 +160,66 @@ fn Run.position_at(self, offset: Int, sums: Sums) -> (Int, Int) {
 pub fn Tree.forget_length(edit self, index: Int) {
   require 0 <= index < @size
   proved require @is_sound()
+  claim @is_sound() and @places == old @places
+  claim every lengths: List<Int>, length: Int {
+    if (old self).has_totals_of(lengths) and index < lengths.size {
+      @has_totals_of(lengths.with_item_at(index, length))
+    }
+  }
 
   run = @find_run(index)
+  spec position = @places[index].position
+  proof index_is_in_extent(self, run, index)
   var id = run, depth = 0
+  proof run_is_the_lowest(@shape(), run, position)
   while id != anchor {
+    invariant id == anchor or @shape().is_hung(id)
+    invariant @extents[id].has(position)
+      and were_forgotten(old @totals, @totals, @extents, @extents)
+    invariant every other, total in @totals {
+      if @shape().is_hung(other) and @extents[other].has(position) and total != unknown {
+        @extents[id].is_within(@extents[other])
+      }
+    }
+
+    decreases @extents[anchor].width() - @extents[id].width()
+
+    proof steps_up(@shape(), id)
+    proof parent_is_next(@shape(), id)
     forget(edit @totals, id)
     id = @nodes[id].parent()
     depth += 1
   }
 
+  proof forgetting_frees_length(old self, self, index)
   if depth > @max_depth() { @splay_above(run) }
 }
 
 inline fn Tree.total_of(edit self, id: Id, sums: Sums) -> Int {
+  proved require @can_measure(sums.numbers) and @totals.size == @nodes.size and @shape().is_hung(id)
+  claim @has_totals_of(sums.numbers) and @totals.size == @nodes.size
+  claim result == @span_of(id, sums.numbers).length()
+
   if @totals[id] == unknown { @count(id, sums) }
   @totals[id]
 }
 
 // Counts a node's total, after those that it needs from below it.
 fn Tree.count(edit self, top: Id, sums: Sums) {
+  proved require @can_measure(sums.numbers)
+    and @totals.size == @nodes.size
+    and @shape().is_hung(top)
+  claim @has_totals_of(sums.numbers) and @totals.size == @nodes.size and @totals[top] != unknown
+
   var id = top
+  proof parent_is_next(@shape(), top)
   while @totals[top] == unknown {
+    invariant @has_totals_of(sums.numbers) and @totals.size == @nodes.size
+    invariant 0 <= id < @nodes.size
+    invariant if @totals[top] == unknown { @is_unknown_from(id, top) }
+    decreases (@totals.count(total => total == unknown), max(@extents[id].width(), 0))
+
+    proof counting_steps(self, id, top, sums.numbers)
     [first, second] = @nodes[id].links
     if is_run(id) {
       @totals[id] = sums.between(first, second)

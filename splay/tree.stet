@@ -4,14 +4,18 @@
 // Each leaf is a run: a stretch of the list that no edit has divided yet. Each other node is a cut,
 // the gap between two runs. A node stores only its frame as its parent sees it, so no walk looks at
 // a sibling or pushes a mark down first. Nothing recurses, since a splay tree can be one long path.
-import ../sums { Sums }
+import ../sums { Sums, sum_before, sums_rise }
 import ./frame { Flip, Frame, Signed, View, both, turned }
+import ./offsets {
+  Span, are_lengths, offset_in, offsets_end_at_total, offsets_rise, offsets_start_at_zero,
+  passes_nothing, passes_run, same_shares_same_length,
+}
 import ./places {
   Place, after_exchange, after_insert, after_reversal, exchange_arranges, insert_arranges,
   is_arrangement, is_in_order, reversal_arranges,
 }
 
-part totals, proofs/shape, proofs/catalog, proofs/splaying, proofs/editing
+part totals, proofs/shape, proofs/catalog, proofs/splaying, proofs/editing, proofs/totals
 
 // Cuts have even numbers, and runs have odd ones.
 type Id = i32
@@ -178,6 +182,7 @@ pub spec fn Tree.is_sound(self) -> Bool {
 
 pub fn Tree.new(size: Size) -> Tree {
   claim result.size == size and result.is_sound() and is_in_order(result.places)
+  claim result.has_no_totals()
 
   var tree = Tree {}
   tree.reset(size)
@@ -186,7 +191,7 @@ pub fn Tree.new(size: Size) -> Tree {
 
 // Starts again, with every position equal to its index.
 pub fn Tree.reset(edit self, size: Size) {
-  claim @size == size and @is_sound() and is_in_order(@places)
+  claim @size == size and @is_sound() and is_in_order(@places) and @has_no_totals()
 
   @nodes.clear()
   @first_runs.clear()
@@ -222,7 +227,7 @@ inline fn Tree.add_run(edit self, start: Int, end: Int) -> Id {
 pub fn Tree.run_at(edit self, position: Int) -> Run {
   require 0 <= position < @size
   proved require @is_sound()
-  claim @is_sound() and @places == old @places
+  claim @is_sound() and @places == old @places and @keeps_totals_of(old self)
   claim result.agrees_with(@places) and result.has(result.index_at(position))
 
   var spot = spot_of(anchor, position), depth = 0
@@ -245,7 +250,7 @@ pub fn Tree.run_at(edit self, position: Int) -> Run {
 pub fn Tree.run_of(edit self, index: Int) -> Run {
   require 0 <= index < @size
   proved require @is_sound()
-  claim @is_sound() and @places == old @places
+  claim @is_sound() and @places == old @places and @keeps_totals_of(old self)
   claim result.agrees_with(@places) and result.has(index)
 
   id = @find_run(index)
@@ -315,10 +320,12 @@ fn Tree.max_depth(self) -> Int { 2 * @balanced_depth() }
 // Splays the cut that holds a run.
 fn Tree.splay_above(edit self, run: Id) {
   proved require @is_sound() and @shape().is_hung(run) and is_run(run)
-  claim @is_sound() and @places == old @places
+  claim @is_sound() and @places == old @places and @keeps_totals_of(old self)
+  claim @has_only_forgotten(old self)
 
   (view, _) = @climb(@nodes[run].parent())
   _ = @splay(anchor, view.position - view.flip)
+  proof forgetting_keeps_totals(old self, self)
 }
 
 // Goes through a tree's runs from first to last, and leaves its shape alone. It has the subtrees
@@ -393,6 +400,7 @@ inline fn Tree.gather(edit self, start: Int, end: Int) -> Id {
   claim @is_sound() and @places == old @places and @size == old @size
   claim @shape().is_cut(result) and @shape().is_hung(result)
   claim @stances[result] == Stance { gap: end, flip: 0 } and @extents[result].low == start
+  claim @has_only_forgotten(old self)
 
   @splay(@splay(anchor, start), end - start)
 }
@@ -402,7 +410,7 @@ pub fn Tree.reverse(edit self, start: Int, end: Int) {
   require 0 <= start < end <= @size
   proved require @is_sound()
   claim @is_sound() and @places == after_reversal(old @places, start, end)
-  claim @size == old @size
+  claim @size == old @size and @keeps_totals_of(old self)
 
   last = @gather(start, end)
   spec before = self
@@ -421,6 +429,10 @@ pub fn Tree.reverse(edit self, start: Int, end: Int) {
   @stances = proof_only(after.stances)
   @extents = proof_only(after.extents)
   @places = proof_only(after_reversal(@places, start, end))
+  proof {
+    forgetting_keeps_totals(old self, before)
+    mirroring_keeps_totals(before, self, root, start, end)
+  }
 }
 
 // Exchanges start..middle and middle..end, neither of which is empty.
@@ -428,7 +440,7 @@ pub fn Tree.exchange(edit self, start: Int, middle: Int, end: Int) {
   require 0 <= start < middle < end <= @size
   proved require @is_sound()
   claim @is_sound() and @places == after_exchange(old @places, start, middle, end)
-  claim @size == old @size
+  claim @size == old @size and @keeps_totals_of(old self)
 
   last = @gather(start, end)
   cut = @splay(last, middle - end)
@@ -450,6 +462,10 @@ pub fn Tree.exchange(edit self, start: Int, middle: Int, end: Int) {
   @stances = proof_only(after.stances)
   @extents = proof_only(after.extents)
   @places = proof_only(after_exchange(@places, start, middle, end))
+  proof {
+    forgetting_keeps_totals(old self, before)
+    exchanging_keeps_totals(before, self, cut, start, middle, end)
+  }
 }
 
 // Moves a node, and all below it, in the direction that its parent looks.
@@ -462,7 +478,7 @@ pub fn Tree.insert(edit self, position: Int, count: Int) {
   require 0 <= position <= @size, count > 0
   proved require @is_sound()
   claim @is_sound() and @places == after_insert(old @places, position, count)
-  claim @size == old @size + count
+  claim @size == old @size + count and @keeps_totals_of(old self)
 
   root = spot_of(@splay(anchor, position), 0)
   spec before = self
@@ -490,6 +506,7 @@ pub fn Tree.insert(edit self, position: Int, count: Int) {
   }
 
   @places = proof_only(after_insert(@places, position, count))
+  proof inserting_keeps_totals(old self, before, self, root.id, position, count)
 }
 
 // Makes a cut a child of top, and returns it. It's the cut before the item that top sees at
@@ -505,6 +522,7 @@ fn Tree.splay(edit self, top: Id, position: Int) -> Id {
   claim @stances[result] == Stance { gap: old @stances[top].gap + position, flip: 0 }
   claim @stances[top] == old @stances[top]
   claim @extents[result] == (old self).shape().extent_at(top, Int(position >= 0))
+  claim @has_only_forgotten(old self) and result == old @spare_cut
 
   holder = hook_toward(spot_of(top, position))
   cut = spot_of(@spare_cut, 0)
@@ -560,11 +578,13 @@ fn string_path(
 ) -> Spot {
   proved require goal.is_underway(nodes, extents, tails, first)
   claim goal.is_underway(nodes, extents, tails, result)
+  claim were_forgotten(old totals, totals, old extents, extents)
 
   var current = first
   for _ in 0..steps {
     // Each step leaves one node loose, and two tails waiting for its positions.
     invariant goal.is_underway(nodes, extents, tails, current)
+    invariant were_forgotten(old totals, totals, old extents, extents)
 
     if is_end(current) { break }
     prefetch_children(nodes, current.id)
@@ -586,9 +606,11 @@ fn fold_path(
 ) -> Spot {
   proved require goal.is_underway(nodes, extents, tails, first)
   claim goal.is_underway(nodes, extents, tails, result) and is_end(result)
+  claim were_forgotten(old totals, totals, old extents, extents)
 
   var current = first
   while not is_end(current) {
+    invariant were_forgotten(old totals, totals, old extents, extents)
     decreases extents[current.id].width()
 
     current = fold(edit nodes, edit totals, current, tails, goal, edit extents)
@@ -611,6 +633,7 @@ inline fn fold(
   proved require goal.is_underway(nodes, extents, tails, cut) and not is_end(cut)
   claim goal.is_underway(nodes, extents, tails, result) and not is_end(result)
   claim extents[result.id] == old extents[cut.id]
+  claim were_forgotten(old totals, totals, old extents, extents)
 
   next = child_on(nodes, hook_toward(cut))
   if is_end(next) or chain_of(next.view) != chain_of(cut.view) { return cut }
@@ -639,6 +662,7 @@ inline fn string(
   proved require goal.is_underway(nodes, extents, tails, cut) and not is_end(cut)
   claim goal.is_underway(nodes, extents, tails, result)
   claim extents[result.id].width() < old extents[cut.id].width()
+  claim were_forgotten(old totals, totals, old extents, extents)
 
   spec (before, old_tails) = (nodes, tails)
   chain = chain_of(cut.view)
