@@ -181,8 +181,6 @@ pub fn sum_lengths(items: [Signed], lengths: [Int], edit sums: Sums) {
 
   sums.clear()
   for index, item in items {
-    invariant are_listed(lengths, sums.numbers, items[..index])
-
     if items.get(index + items_ahead) is some(later) { lengths.prefetch(later.number()) }
     sums.push(lengths[item.number()])
   }

@@ -453,7 +453,6 @@ fn Order.start_keeping_lengths(edit self) {
 
   proof ones_add_up_to_size(@places, lengths, @size)
   layout.sum_lengths(@items, lengths, edit @sums)
-  proof no_totals_are_wrong(@tree, @sums.numbers)
   @keeps_lengths = true
   @lengths = lengths
   @total = @size

@@ -139,11 +139,7 @@ proof fn point_is_inside(row: Sequence<Int>, offset: Int, handle: Handle<Int>, p
   require row.has_point_at(offset, handle, point)
   claim 0 <= offset < row.total_length()
 
-  flipseq.each_item_has_its_own_position(row)
   flipseq.offsets_add_up(row)
-  position = row.place_of(handle)?.position else 0
-  flipseq.offsets_never_fall(row, 0, position)
-  flipseq.offsets_never_fall(row, position + 1, row.size())
 }
 
 proof fn offset_has_one_point(
@@ -160,7 +156,6 @@ proof fn offset_has_one_point(
   flipseq.each_item_has_its_own_position(row)
   flipseq.offsets_add_up(row)
   (first, second) = (row.place_of(a)?.position else 0, row.place_of(b)?.position else 0)
-  flipseq.offsets_never_fall(row, first + 1, second)
   flipseq.offsets_never_fall(row, second + 1, first)
 }
 

@@ -45,7 +45,6 @@ pub inline fn Sums.push(edit self, number: Int) {
     invariant entry == number + sum_before(@numbers, @numbers.size) - sum_before(@numbers, end)
     decreases end
 
-    proof entries_nest(end - 1, @entries.size)
     entry += @entries[end - 1]
     end = start_of(end - 1)
   }
@@ -92,8 +91,9 @@ pub fn Sums.before(self, index: Size) -> Int {
 
   var sum = 0, end = index
   while end > 0 {
-    invariant end <= index and (end == index or index <= @numbers.size)
+    // The numbers from `end` up to the index have been added.
     invariant sum == sum_before(@numbers, index) - sum_before(@numbers, end)
+    invariant end <= index and (end == index or index <= @numbers.size)
     decreases end
 
     sum += @entries[end - 1]
@@ -113,7 +113,8 @@ pub fn Sums.search(self, target: Int) -> Size {
 
   var index = 0, rest = target
   for level in reverse 0..@entries.size.bit_width() {
-    invariant 0 <= index <= @numbers.size and (index & ((1 << level) - 1)) == 0
+    // The index is a multiple of twice the step, so one entry has just the step's numbers.
+    invariant (index & ((1 << level) - 1)) == 0
     invariant rest == target - sum_before(@numbers, index) and rest >= 0
     invariant target < sum_before(@numbers, min(index + (1 << level), @numbers.size))
 
@@ -128,20 +129,10 @@ pub fn Sums.search(self, target: Int) -> Size {
   index
 }
 
-proof fn entries_nest(inner: Size, outer: Size) {
-  require start_of(outer) <= inner <= outer
-  claim start_of(outer) <= start_of(inner)
-}
-
 proof fn no_entry_is_skipped(at: Size, size: Size) {
   require at < size < 1 << 50
   claim next_above(at) > at and start_of(next_above(at)) <= start_of(at)
-  claim every k in at + 1..next_above(at) { start_of(k) > at } by { entry_is_after(at, k) }
-}
-
-proof fn entry_is_after(at: Size, k: Size) {
-  require at < 1 << 50, at < k < next_above(at)
-  claim start_of(k) > at
+  claim every k in at + 1..next_above(at) { start_of(k) > at }
 }
 
 proof fn halving_finds_an_entry(index: Size, level: Int) {

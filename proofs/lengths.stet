@@ -25,9 +25,6 @@ proof fn ones_add_up_to_size(places: [Place], lengths: [Int], size: Int) {
 
   ones = range_list(0, places.size).map(_ => 1)
   ones_count_positions(places, ones, size)
-  prove every count in 0..=places.size {
-    offsets.offset_among(count, places, ones, size) == sum_before(lengths, count)
-  }
 }
 
 // Adding up the lengths by index gives the same offset as adding them up by number.
@@ -38,11 +35,7 @@ proof fn listing_keeps_offset(order: Order, position: Int) {
     == offset_in(order.places, order.lengths, position)
 
   no_position_is_shared(order)
-  if position == 0 {
-    offsets_start_at_zero(order.places, order.lengths, 0)
-    offsets_start_at_zero(order.tree.places, order.sums.numbers, 0)
-    return
-  }
+  if position == 0 { return }
 
   listing_keeps_offset(order, position - 1)
   if order.tree.places.find_where(place => place.position == position - 1) is some(index) {
@@ -77,7 +70,6 @@ pub proof fn offsets_add_up(order: Order) {
       and order.length_before(place.position + 1)
         == order.length_before(place.position) + order.length_at(id)
   } by {
-    no_position_is_shared(order)
     passes_index(order.places, order.all_lengths(), id)
   }
 
@@ -86,10 +78,7 @@ pub proof fn offsets_add_up(order: Order) {
   }
 
   no_position_is_shared(order)
-  offsets_start_at_zero(order.places, order.all_lengths(), 0)
-  if order.keeps_lengths {
-    offsets_end_at_total(order.places, order.lengths, order.size)
-  } else {
+  if not order.keeps_lengths {
     prove every position in 0..=order.size { order.length_before(position) == position } by {
       ones_count_positions(order.places, order.all_lengths(), position)
     }
@@ -99,6 +88,4 @@ pub proof fn offsets_add_up(order: Order) {
 pub proof fn offsets_never_fall(order: Order, start: Int, end: Int) {
   require order.is_valid(), start <= end
   claim order.length_before(start) <= order.length_before(end)
-
-  offsets_rise(order.places, order.all_lengths(), start, end)
 }

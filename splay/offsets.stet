@@ -9,7 +9,7 @@ pub spec fn offset_in(places: [Place], lengths: [Int], position: Int) -> Int {
 }
 
 // The same, for just the first `count` indexes.
-pub spec fn offset_among(count: Int, places: [Place], lengths: [Int], position: Int) -> Int {
+spec fn offset_among(count: Int, places: [Place], lengths: [Int], position: Int) -> Int {
   if not 0 < count <= places.size { return 0 }
   offset_among(count - 1, places, lengths, position)
     + if places[count - 1].position < position and count <= lengths.size {
@@ -31,48 +31,27 @@ pub proof fn passes_index(places: [Place], lengths: [Int], index: Int) {
 
   claim offset_in(places, lengths, position + 1)
     == offset_in(places, lengths, position) + lengths[index]
-
-  prove every count in 0..=places.size {
-    offset_among(count, places, lengths, position + 1)
-      == offset_among(count, places, lengths, position)
-        + if index < count { lengths[index] } else { 0 }
-  }
 }
 
 pub proof fn passes_nothing(places: [Place], lengths: [Int], position: Int) {
   require every place in places { place.position != position }
   claim offset_in(places, lengths, position + 1) == offset_in(places, lengths, position)
-
-  prove every count in 0..=places.size {
-    offset_among(count, places, lengths, position + 1)
-      == offset_among(count, places, lengths, position)
-  }
 }
 
 pub proof fn offsets_rise(places: [Place], lengths: [Int], start: Int, end: Int) {
   require are_lengths(lengths), start <= end
   claim offset_in(places, lengths, start) <= offset_in(places, lengths, end)
-
-  prove every count in 0..=places.size {
-    offset_among(count, places, lengths, start) <= offset_among(count, places, lengths, end)
-  }
 }
 
 pub proof fn offsets_start_at_zero(places: [Place], lengths: [Int], position: Int) {
   require every place in places { place.position >= position }
   claim offset_in(places, lengths, position) == 0
-
-  prove every count in 0..=places.size { offset_among(count, places, lengths, position) == 0 }
 }
 
 pub proof fn offsets_end_at_total(places: [Place], lengths: [Int], position: Int) {
   require places.size <= lengths.size
   require every index, place in places { place.position < position or lengths[index] == 0 }
   claim offset_in(places, lengths, position) == sum_before(lengths, places.size)
-
-  prove every count in 0..=places.size {
-    offset_among(count, places, lengths, position) == sum_before(lengths, count)
-  }
 }
 
 // Indexes that lie side by side from a gap, in either direction, take up their running sum.
@@ -121,25 +100,6 @@ pub proof fn same_shares_same_length(before: Span, after: Span) {
     before.places.size <= after.places.size
   require every index in 0..after.places.size { after.share_of(index) == before.share_of(index) }
   claim after.length() == before.length()
-
-  same_shares_among(after.places.size, before, after)
-}
-
-proof fn same_shares_among(count: Int, before: Span, after: Span) {
-  spec earlier = min(count, before.places.size)
-
-  require before.start <= before.end, after.start <= after.end, 0 <= count <= after.places.size
-  require every index in 0..count { after.share_of(index) == before.share_of(index) }
-  decreases count
-
-  claim offset_among(count, after.places, after.lengths, after.end)
-      - offset_among(count, after.places, after.lengths, after.start)
-    == offset_among(earlier, before.places, before.lengths, before.end)
-      - offset_among(earlier, before.places, before.lengths, before.start)
-
-  if count == 0 { return }
-  same_shares_among(count - 1, before, after)
-  prove after.share_of(count - 1) == before.share_of(count - 1)
 }
 
 // If every length is 1, an offset is a position.
@@ -148,9 +108,8 @@ pub proof fn ones_count_positions(places: [Place], ones: [Int], position: Int) {
   require every length in ones { length == 1 }
   claim offset_in(places, ones, position) == position
 
-  offsets_start_at_zero(places, ones, 0)
-  offsets_end_at_total(places, ones, places.size)
   prove every count in 0..=ones.size { sum_before(ones, count) == count }
+
   ones_are_no_longer(places, ones, 0, position)
   ones_are_no_longer(places, ones, position, places.size)
 }

@@ -43,10 +43,8 @@ pub fn Tree.offset_at(edit self, position: Int, sums: Sums) -> Int {
   claim result == offset_in(@places, sums.numbers, position)
 
   @totals.grow_to(@nodes.size, unknown)
-  proof offsets_start_at_zero(@places, sums.numbers, -1)
   var spot = child_on(@nodes, hook_toward(spot_of(anchor, position))), offset = 0, depth = 1
   while not is_run(spot.id) {
-    invariant @has_totals_of(sums.numbers) and @totals.size == @nodes.size
     invariant @shape().is_above(spot, position) and @shape().is_hung(spot.id)
     invariant offset == offset_in(@places, sums.numbers, @extents[spot.id].low)
     decreases @extents[spot.id].width()
@@ -84,14 +82,9 @@ pub fn Tree.position_at(edit self, offset: Int, sums: Sums) -> (Int, Int) {
   claim is_found(@places, sums.numbers, offset, result)
 
   @totals.grow_to(@nodes.size, unknown)
-  proof {
-    offsets_start_at_zero(@places, sums.numbers, -1)
-    offsets_end_at_total(@places, sums.numbers, @size + 1)
-  }
-
+  proof offsets_start_at_zero(@places, sums.numbers, -1)
   var spot = child_on(@nodes, hook_toward(spot_of(anchor, 0))), rest = offset, depth = 1
   while not is_run(spot.id) {
-    invariant @has_totals_of(sums.numbers) and @totals.size == @nodes.size
     invariant @shape().is_hung(spot.id) and sees(spot, @stances, 0)
     invariant rest == offset - offset_in(@places, sums.numbers, @extents[spot.id].low)
     invariant 0 <= rest < @span_of(spot.id, sums.numbers).length()
@@ -117,12 +110,6 @@ pub fn Tree.position_at(edit self, offset: Int, sums: Sums) -> (Int, Int) {
   proof run_is_measured(self, spot.id, run, sums.numbers)
   proof total_of_run(self, spot.id, sums.numbers)
   found = run.position_at(rest, sums)
-  prove is_found(@places, sums.numbers, offset, found) by {
-    index = turned(found.0 - run.offset, run.flip)
-    prove run.start <= index < run.end
-    prove run.start < index + 1 <= run.end
-  }
-
   if depth > @max_depth() { @splay_above(spot.id) }
   found
 }
@@ -169,13 +156,12 @@ pub fn Tree.forget_length(edit self, index: Int) {
 
   run = @find_run(index)
   spec position = @places[index].position
-  proof index_is_in_extent(self, run, index)
   var id = run, depth = 0
   proof run_is_the_lowest(@shape(), run, position)
   while id != anchor {
     invariant id == anchor or @shape().is_hung(id)
-    invariant @extents[id].has(position)
-      and were_forgotten(old @totals, @totals, @extents, @extents)
+
+    // Any total that includes the index, and is still known, is this node's or one above it.
     invariant every other, total in @totals {
       if @shape().is_hung(other) and @extents[other].has(position) and total != unknown {
         @extents[id].is_within(@extents[other])
@@ -215,7 +201,6 @@ fn Tree.count(edit self, top: Id, sums: Sums) {
   proof parent_is_next(@shape(), top)
   while @totals[top] == unknown {
     invariant @has_totals_of(sums.numbers) and @totals.size == @nodes.size
-    invariant 0 <= id < @nodes.size
     invariant if @totals[top] == unknown { @is_unknown_from(id, top) }
     decreases (@totals.count(total => total == unknown), max(@extents[id].width(), 0))
 

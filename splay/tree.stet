@@ -325,7 +325,6 @@ fn Tree.splay_above(edit self, run: Id) {
 
   (view, _) = @climb(@nodes[run].parent())
   _ = @splay(anchor, view.position - view.flip)
-  proof forgetting_keeps_totals(old self, self)
 }
 
 // Goes through a tree's runs from first to last, and leaves its shape alone. It has the subtrees
@@ -429,10 +428,7 @@ pub fn Tree.reverse(edit self, start: Int, end: Int) {
   @stances = proof_only(after.stances)
   @extents = proof_only(after.extents)
   @places = proof_only(after_reversal(@places, start, end))
-  proof {
-    forgetting_keeps_totals(old self, before)
-    mirroring_keeps_totals(before, self, root, start, end)
-  }
+  proof mirroring_keeps_totals(before, self, root, start, end)
 }
 
 // Exchanges start..middle and middle..end, neither of which is empty.
@@ -584,7 +580,6 @@ fn string_path(
   for _ in 0..steps {
     // Each step leaves one node loose, and two tails waiting for its positions.
     invariant goal.is_underway(nodes, extents, tails, current)
-    invariant were_forgotten(old totals, totals, old extents, extents)
 
     if is_end(current) { break }
     prefetch_children(nodes, current.id)
@@ -610,7 +605,6 @@ fn fold_path(
 
   var current = first
   while not is_end(current) {
-    invariant were_forgotten(old totals, totals, old extents, extents)
     decreases extents[current.id].width()
 
     current = fold(edit nodes, edit totals, current, tails, goal, edit extents)

@@ -87,8 +87,6 @@ proof fn moving_keeps_totals_of(before: Tree, after: Tree, lengths: [Int]) {
     total == unknown or (after.shape().is_hung(id) and total == after.span_of(id, lengths).length())
   } by {
     if total != unknown {
-      prove before.shape().is_hung(id) and after.has_same_indexes(id, before)
-      prove before.shape().fits_extent(id) and after.shape().fits_extent(id)
       same_shares_same_length(before.span_of(id, lengths), after.span_of(id, lengths))
     }
   }
@@ -103,7 +101,6 @@ proof fn is_in_line_or_apart(shape: Shape, a: Int, b: Int) {
 
   extents_nest(shape, a, b)
   steps_up(shape, a)
-  steps_up(shape, b)
 }
 
 proof fn mirroring_keeps_totals(before: Tree, after: Tree, root: Int, start: Int, end: Int) {
@@ -149,7 +146,6 @@ proof fn exchanging_keeps_totals(
     if before.shape().is_hung(id) { after.has_same_indexes(id, before) }
   } by {
     if before.shape().is_hung(id) {
-      prove before.shape().fits_extent(id)
       is_in_line_or_apart(before.shape(), id, before.nodes[cut].links[behind])
       is_in_line_or_apart(before.shape(), id, before.nodes[cut].links[ahead])
       is_in_line_or_apart(before.shape(), id, cut)
@@ -183,7 +179,6 @@ proof fn inserting_keeps_totals(
     if before.shape().is_hung(id) and id != root { after.has_same_indexes(id, before) }
   } by {
     if before.shape().is_hung(id) and id != root {
-      prove before.shape().fits_extent(id)
       steps_up(before.shape(), id)
       subtree_is_whole(before.shape(), root, id)
       is_in_line_or_apart(before.shape(), id, before.nodes[root].links[behind])
@@ -217,7 +212,6 @@ proof fn parent_is_next(shape: Shape, id: Int) {
       shape.is_below(id, other) and shape.width(id) < shape.width(other)
     }
   } by {
-    steps_up(shape, id)
     if shape.is_hung(other) { subtree_is_whole(shape, other, id) }
   }
 }
@@ -238,45 +232,6 @@ proof fn forgetting_frees_length(before: Tree, after: Tree, index: Int) {
     if before.has_totals_of(lengths) and index < lengths.size {
       after.has_totals_of(lengths.with_item_at(index, length))
     }
-  } by {
-    if before.has_totals_of(lengths) and index < lengths.size {
-      prove before.totals.size <= before.nodes.size
-      same_shares_keep_totals(before, lengths, after, lengths.with_item_at(index, length))
-    }
-  }
-}
-
-// The trees differ only in the totals that they know, and those have lengths that didn't change.
-pub proof fn same_shares_keep_totals(
-  before: Tree,
-  old_lengths: [Int],
-  after: Tree,
-  lengths: [Int],
-) {
-  require before.is_sound(),
-    before.has_totals_of(old_lengths),
-    before.totals.size <= before.nodes.size
-  require after.places == before.places, after.extents == before.extents
-  require after.nodes.size == before.nodes.size, after.spare_cut == before.spare_cut
-  require were_forgotten(before.totals, after.totals, before.extents, after.extents)
-  require every id, total in after.totals {
-    if total != unknown and after.shape().is_hung(id) {
-      every index in 0..after.places.size {
-        after.span_of(id, lengths).share_of(index)
-          == before.span_of(id, old_lengths).share_of(index)
-      }
-    }
-  }
-
-  claim after.has_totals_of(lengths)
-
-  prove every id, total in after.totals {
-    total == unknown or (after.shape().is_hung(id) and total == after.span_of(id, lengths).length())
-  } by {
-    if total != unknown {
-      prove before.shape().is_hung(id) and before.shape().fits_extent(id)
-      same_shares_same_length(before.span_of(id, old_lengths), after.span_of(id, lengths))
-    }
   }
 }
 
@@ -284,10 +239,6 @@ pub proof fn same_shares_keep_totals(
 pub proof fn pushing_keeps_totals(tree: Tree, lengths: [Int], length: Int) {
   require tree.is_sound(), tree.has_totals_of(lengths), lengths.size >= tree.size
   claim tree.has_totals_of(lengths + [length])
-
-  prove tree.totals.size <= tree.nodes.size
-
-  same_shares_keep_totals(tree, lengths, tree, lengths + [length])
 }
 
 pub proof fn no_totals_are_wrong(tree: Tree, lengths: [Int]) {
@@ -307,11 +258,8 @@ proof fn total_of_run(tree: Tree, id: Int, lengths: [Int]) {
   claim tree.span_of(id, lengths).length()
     == sum_before(lengths, stance.end) - sum_before(lengths, stance.start)
 
-  prove tree.shape().fits_extent(id) and tree.catalog().has_next(id)
   if stance.start < stance.end {
     passes_run(tree.places, lengths, stance.start, stance.end, stance.gap, stance.flip)
-  } else {
-    passes_nothing(tree.places, lengths, tree.extents[id].low)
   }
 }
 
@@ -339,14 +287,9 @@ proof fn run_is_measured(tree: Tree, id: Int, run: Run, lengths: [Int]) {
       and offset_in(tree.places, lengths, position + 1)
         == first + run.length_before(index, lengths) + lengths[index]
   } by {
-    run_is_true(tree, id, run)
-    prove tree.shape().fits_extent(id)
-    passes_run(tree.places, lengths, run.start, index, stance.gap, run.flip)
     passes_run(tree.places, lengths, run.start, index + 1, stance.gap, run.flip)
     passes_run(tree.places, lengths, run.start, run.end, stance.gap, run.flip)
   }
-
-  run_is_true(tree, id, run)
 }
 
 // A node is below top or is top, and no total is known from the one up to the other.
@@ -397,7 +340,6 @@ proof fn counting_steps(tree: Tree, id: Int, top: Int, lengths: [Int]) {
 
   steps_up(shape, id)
   parent_is_next(shape, id)
-  offsets_rise(tree.places, lengths, tree.extents[id].low, tree.extents[id].high)
   if id % 2 == 1 {
     total_of_run(tree, id, lengths)
   } else {
