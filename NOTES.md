@@ -24,4 +24,5 @@ None.
 - Nothing is between an item and itself, or on the way from an item to itself.
 - Removing items frees their memory for later inserts, but never gives it back to the system. A copy has all that memory too.
 - The memory of one item is reused about four billion times and then set aside, so that no old handle comes back to life. It still counts toward the limit of 2^31 - 1 items.
+- A sequence that has stored lengths goes on storing them, even if they all become 1 again.
 - The first removal takes linear time, and from then on each value is stored with a count that tells stale handles apart.

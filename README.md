@@ -1,5 +1,5 @@
 # flipseq
-A sequence that reverses, rotates and moves any range in amortized logarithmic time, and can tell where an item is now and which way it faces. It suits route improvers and genome rearrangement tools, which flip long stretches millions of times.
+A sequence that reverses, rotates and moves any range in amortized logarithmic time, and can tell where an item is now and which way it faces. Items have lengths, so it can also tell what is at an offset. It suits route improvers and genome rearrangement tools, which flip long stretches millions of times.
 
 Add it to your project with `stet add PATH/TO/THIS/FOLDER local/flipseq`.
 
@@ -25,30 +25,68 @@ fn main() {
 
 demo/main.stet sorts a genome and shortens a route. Build and run it with `stet run demo/main.stet`.
 
+## Lengths and offsets
+Every item has a length, which may be 0, and is 1 unless you give one. Its offset is the sum of the lengths before it, and it covers as many offsets as its length. Its points count from 0 at its own head, which is at the lowest of those offsets if it faces forward, and at the highest if it faces backward. So a base inside a gene can be traced through any rearrangement.
+
+```stet
+import local/flipseq { Entry, Sequence }
+
+fn main() {
+  var genome = Sequence<Text>.of_entries([
+    Entry { value: "thrL", length: 100 },
+    Entry { value: "thrA", length: 250 },
+    Entry { value: "yaaA", length: 50, facing: :backward },
+    Entry { value: "talB", length: 600 },
+  ])
+
+  // Inverts the genes from the one at base pair 110 through the one at 360.
+  first = genome.at_offset(110) else panic("the genome is longer than that")
+  last = genome.at_offset(360) else panic("the genome is longer than that")
+  genome.reverse(first.item.position, last.item.position + 1)  // thrL yaaA thrA talB
+
+  offset = genome.offset_of_point(first.item.handle, first.point)
+  Console.print("Base {first.point} of thrA is now at {offset}")  // Base 10, at 389
+
+  genome.set_length(last.item.handle, 80)
+  Console.print("{genome.range_length(1, 3)} of {genome.total_length()}")  // 330 of 1030
+}
+```
+
+The lengths can add up to 10^18 at most, which is `max_total_length`.
+
 ## Calls
 Positions count from 0, and a range runs from `start` up to but not including `end`. An `Item` has a `handle`, a `position` and a `facing`, which is `:forward` or `:backward`.
 
 | Call | What it does |
 |-|-|
 | `Sequence<T>.new()`, `Sequence.of(values)` | Makes an empty sequence, or one whose items all face forward. |
+| `Sequence.of_entries(entries)` | Makes one from values that each come with a length and a facing, in linear time. |
 | `reverse(start, end)` | Reverses a range, and flips the facing of each item in it. |
 | `rotate(start, end, count)` | Moves a range's first `count` items to its end. A negative count goes the other way, and a large one wraps around. |
 | `move(start, end, to)` | Moves a range to just before what's now at `to`, and returns its new start. A `to` strictly inside the range is refused. |
 | `at(position)`, `locate(handle)` | Returns the `Item`, or none. `position_of(handle)` and `facing_of(handle)` return just that part. |
 | `is_between(item, a, b)` | Says whether an item lies strictly between two others, given in either order. |
 | `is_on_the_way(item, a, b)` | Says whether you pass it going from `a` to `b`, if the sequence is a closed loop. |
-| `insert(position, value)`, `push(value)` | Adds an item and returns its handle. A facing may follow the value. |
+| `insert(position, value)`, `push(value)` | Adds an item and returns its handle. A facing and a length may follow the value, as in `push(gene, length: 250)`. |
 | `remove(handle)` | Takes an item out and returns its value, or none if it's already gone. |
+| `set_length(handle, length)` | Changes an item's length. |
+| `offset_of(handle)` | Returns an item's offset, or none if it's been removed. |
+| `range_length(start, end)` | Returns the total length of a range. |
+| `at_offset(offset)` | Returns a `Spot`, which has the `item` that covers an offset and the `point` that's there, or none. |
+| `offset_of_point(handle, point)` | Returns the offset at which a point of an item lies. |
+| `length_of(handle)`, `total_length()` | These take constant time. A removed item's length is none. |
 | `get(handle)`, `has(handle)`, `size()`, `is_empty()` | These take constant time, and `get`'s value can be changed in place. |
 | `each(visit)`, `handles()`, `values()` | These go through all the items in order, in linear time, as does `of`. |
 
-- A refused call fails with a `Refusal`: `:out_of_range`, `:inside_moved_range`, `:no_such_item` for a removed item's handle, or `:full` at 2^31 - 1 items.
-- A lookup may reshape the tree, so `at`, `locate` and the like need a sequence that you can edit.
+- A refused call fails with a `Refusal`: `:out_of_range` for a position, a range or a point, `:inside_moved_range`, `:no_such_item` for a removed item's handle, `:full` at 2^31 - 1 items, or `:bad_length` for a length that's negative or would take the total above 10^18.
+- A lookup may reshape the tree, so `at`, `locate`, `offset_of` and the like need a sequence that you can edit.
 - Handles can be compared with `==`, and used as keys.
 - Use a handle only with its own sequence, or a copy that was made after you got it. In any other it may find, or remove, an unrelated item, with no warning. So if you go back to a saved copy, drop the handles of the items that were added since.
 
 ## How it works
 The items are in a plain list, as they stood some edits ago. A splay tree (splay/tree.stet) says how runs of that list have been rearranged since, and reverses a range by marking one subtree. Once the tree has done enough work to pay for it, the list is written out again (layout.stet) and the tree starts afresh (order.stet). So the tree stays small enough for the processor's cache, and an item takes about 10 bytes besides its value. From the first removal on it takes more, to tell stale handles apart: about 24 bytes besides an Int.
+
+Lengths aren't stored until one of them isn't 1, since until then an offset is just a position. That call takes linear time, and from then on an item takes 16 bytes more. They hold its length, and its share of the list's running sums (sums.stet). The tree then also knows the total length below each node (splay/totals.stet).
 
 ## Speed
 One call can take linear time, but any run of calls averages logarithmic time. After many removals, both are in terms of the most items that the sequence has held, and so is the time to copy it. Going through it takes time in proportion to the items that are left, and `each` can take that long even if it stops early.
@@ -71,19 +109,33 @@ These are microseconds a call, for random ranges and items, from `stet build ben
 
 Those lookups have no edits between them, so they soon read the plain list. One that follows an edit walks the tree, which takes about 0.4 microseconds among a million items.
 
+With lengths, these are microseconds for a random reversal, and for one together with the call that follows it. `of_entries` takes under 0.05 for each item.
+
+| Items | `reverse` | and `at_offset` | and `offset_of` | and `range_length` | and `set_length` |
+|-:|-:|-:|-:|-:|-:|
+| 1,000 | 0.4 | 0.9 | 0.8 | 0.9 | 0.6 |
+| 30,000 | 0.6 | 1.5 | 1.4 | 1.5 | 0.7 |
+| 1,000,000 | 1.0 | 3.5 | 2.7 | 3.0 | 1.4 |
+
+In the same runs, a reversal among a million items with no lengths took 0.6. test/inversions.stet finds two genes by offset among a million, inverts the range between them and swaps their lengths. Doing that a million times takes 4.7 s.
+
 ## What's proved, and what's tested
 ### Proved
 The claims are on the calls in flipseq.stet, and those that take several calls are in proved.stet.
 - Looking up a handle's position and then reading that position gives the same item, and so does going the other way. No two items share a position.
-- `reverse`, `rotate`, `move`, `insert`, `push` and `remove` leave every item at the position and with the facing that the table of calls says. None loses or repeats an item, or changes another's value.
+- `reverse`, `rotate`, `move`, `insert`, `push` and `remove` leave every item at the position and with the facing that the table of calls says. None loses or repeats an item, or changes another's value or length.
 - Reversing a range twice restores both order and facing. `move` returns where the range then starts, and moving it back from there restores everything.
-- `move` is refused exactly when its destination is strictly inside the range or a position is out of range. `reverse` and `rotate` are refused exactly when their range is bad, and `insert` when its position is bad or the sequence has no room. A refused edit changes nothing.
-- `at`, `locate`, `position_of`, `facing_of` and the two "between" questions give the right answers, and change no item's position, facing or value.
-- `of` keeps the order of its values, and `each`, `handles` and `values` give every item once, from first to last. `each` stops at the first failure, and passes it on.
+- `move` is refused exactly when its destination is strictly inside the range or a position is out of range. `reverse` and `rotate` are refused exactly when their range is bad, and `insert` when its position or its length is bad or the sequence has no room. A refused edit changes nothing.
+- `at`, `locate`, `position_of`, `facing_of` and the two "between" questions give the right answers, and change no item's position, facing, value or length.
+- An item has the length that it was given, and `set_length` changes that one length and nothing else. The total is the sum of the items' lengths, and is never above 10^18.
+- After any calls, an item's offset is the sum of the lengths before it. `range_length`, `at_offset` and `offset_of_point` give the right answers too, and none of the four changes an item.
+- Finding what is at an offset and then asking where that point lies gives the same offset. Going the other way gives the same item and point. Every offset from 0 up to the total finds something, and no other does.
+- A call on lengths or points is refused exactly when the table of calls and the list of refusals say, and `:bad_length` is the reason only if there's no other.
+- `of` keeps the order of its values, and `of_entries` keeps their lengths and facings too. `each`, `handles` and `values` give every item once, from first to last. `each` stops at the first failure, and passes it on.
 - A new item gets a handle that wasn't in use. `remove` returns the item's value, and its handle never finds anything again, whatever calls follow.
 - No call goes on forever, unless the closure that you give `each` does.
 
-Those rest on claims about the parts, which are proved too. The list and its indexes are each other's inverse, a remembered run is still true, and no item moves when the tree is splayed, a waiting edit is carried out or the list is written out. The lemmas are in proofs/ and splay/proofs/.
+Those rest on claims about the parts, which are proved too. The list and its indexes are each other's inverse, a remembered run is still true, each running sum and each total that the tree knows is right, and no item moves when the tree is splayed, a waiting edit is carried out or the list is written out. The lemmas are in proofs/ and splay/proofs/.
 
 ### Where the proofs stop
 - They're about calls that don't panic. Many indexes and sums, and some of the ranges that one part hands to another, are checked at run time, so a bug there would panic.
@@ -91,6 +143,7 @@ Those rest on claims about the parts, which are proved too. The list and its ind
 - Of the cost, only two parts are proved: finding the run that an index is in takes under 32 steps, and dividing a run gives the new number to its shorter part.
 
 ### Only tested
-- **That no call panics.** tests/model.tests compares the calls with a plain list, and test/large.stet makes and undoes a million edits of a million items. test/limits.stet rearranges the tree alone at the largest size. Two programs take a minute or two each, so they're built and run by hand: slow/largest.stet fills and rearranges a whole sequence of that size, in 17 GB, and slow/reuse.stet reuses one item's memory until it's set aside.
-- **The amortized logarithmic cost.** Tests count the tree's depths under the worst orders of calls, the renumbering that dividing runs causes, and the items that writing the list out moves. test/scaling.stet times seven jobs among 10,000 items and among 10,000,000, and fails if one gets eight times slower. One of them reads out a sequence that has shrunk.
-- **That other packages can compare handles and use them as keys.** test/importer.sh tries that from a new project, along with the example above.
+- **That no call panics.** tests/model.tests compares the calls with a plain list, and test/large.stet makes and undoes a million edits of a million items. test/inversions.stet makes a million inversions by offset. test/limits.stet rearranges the tree alone at the largest size. Two programs take a minute or two each, so they're built and run by hand: slow/largest.stet fills and rearranges a whole sequence of that size, in 17 GB, and slow/reuse.stet reuses one item's memory until it's set aside. Lengths have been tried by hand with up to 300,000,000 items.
+- **The amortized logarithmic cost.** Tests count the tree's depths under the worst orders of calls, the renumbering that dividing runs causes, the totals that an edit leaves to be counted, and the items that writing the list out moves. test/scaling.stet times eleven jobs among 10,000 items and among 10,000,000, and fails if one gets eight times slower. One of them reads out a sequence that has shrunk, and four use lengths.
+- **That no lengths are stored while they're all 1.** order.tests checks that.
+- **That other packages can compare handles and use them as keys.** test/importer.sh tries that from a new project, along with the two examples above.

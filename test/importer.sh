@@ -1,5 +1,5 @@
 #!/bin/sh
-# Adds this package to a new project, and runs the README's example and a test of handles there.
+# Adds this package to a new project, and runs the README's examples and a test of handles there.
 # Code in this package can compare handles whether or not other packages can.
 set -eu
 
@@ -11,7 +11,24 @@ cd "$project"
 stet new . tool empty
 stet add "$package" local/flipseq
 rm -f src/*
-sed -n '/^```stet$/,/^```$/p' "$package/README.md" | grep -v '^```' > src/main.stet
+
+# Prints the README's example with this number.
+example() {
+  awk -v wanted="$1" '/^```/ { inside = /stet/ && ++seen == wanted; next } inside' "$package/README.md"
+}
+
+example 1 > src/main.stet
+example 2 > src/genome.stet
+
+cat > src/genome.tests <<'END'
+import system { FakeStdout }
+
+test "the README's genome prints what its comments say" {
+  var stdout = FakeStdout.new()
+  with Console = edit stdout { _ = main() }
+  expect stdout.out.utf8_lossy() == "Base 10 of thrA is now at 389\n330 of 1030\n"
+}
+END
 
 cat > src/main.tests <<'END'
 import local/flipseq { Handle }
