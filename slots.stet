@@ -72,6 +72,9 @@ pub fn Slots.is_full(self) -> Bool {
   @free.is_empty() and @packed.size + @slots.size >= max_size
 }
 
+// Returns how many more values can be added.
+pub fn Slots.room(self) -> Int { @free.size + max_size - (@packed.size + @slots.size) }
+
 pub fn Slots.add(edit self, take value: T) -> Handle<T> {
   require not @is_full()
 

@@ -32,3 +32,17 @@ test "a handle from a later copy, whose slot was reused, finds nothing in the or
   _ = later.remove(later.handle_of(0))
   expect store.get(later.add("b")) is none
 }
+
+test "a slot that's emptied is room for another value, unless it's retired" {
+  var store = Slots<Int> {
+    packed: [],
+    slots: [Slot { reuses: 0, value: 6 }, Slot { reuses: u32.max_value() - 1, value: 7 }],
+    free: [],
+  }
+
+  expect store.room() == max_size - 2
+  expect store.remove(store.handle_of(0)) == 6 and store.room() == max_size - 1
+  expect store.remove(store.handle_of(1)) == 7 and store.room() == max_size - 1
+  _ = (store.add(8), store.add(9))
+  expect store.room() == max_size - 3 and Slots<Int>.of([1, 2]).room() == max_size - 2
+}
