@@ -36,14 +36,17 @@ pub data Spot<T> { item: Item<T>, point: Int }
 // What an item is built from.
 pub data Entry<T: Owned> { value: T, length: Int = 1, facing: Facing = :forward }
 
+// A new item that was cut from `source`. Its point 0 is what was `point` of that before the call.
+pub data Piece<T> { handle: Handle<T>, source: Handle<T>, point: Int }
+
 // Why a call was refused. A refused call changes nothing.
 pub type Refusal = out_of_range | inside_moved_range | no_such_item | full | bad_length
 
 Refusal is Shown {
   fn text(self) -> Text {
     match self {
-      :out_of_range => "a position is outside the sequence, or a range ends before it starts"
-        + ", or a point is outside its item"
+      :out_of_range => "a position or an offset is outside the sequence"
+        + ", or a range ends before it starts, or a point is outside its item"
       :inside_moved_range => "a range can't be moved to a place inside itself"
       :no_such_item => "a handle's item isn't in the sequence"
       :full => "a sequence can't hold more than {max_size} items"
@@ -443,6 +446,56 @@ pub fn Sequence.reverse(edit self, start: Int, end: Int) fails Refusal {
 
   @check_range(start, end)
   @order.reverse(start, end)
+}
+
+// Reverses the stretch between two offsets, after cutting any item that either is strictly inside.
+// The piece with an item's head is still that item. The others are new, and are returned in the
+// order in which they lay before the reversal. An item of length 0 at either offset stays as it is.
+pub fn Sequence.invert<T: Owned + Copy>(edit self, start: Int, end: Int) -> List<Piece<T>>
+    fails Refusal {
+  if not 0 <= start <= end <= @total_length() { fail :out_of_range }
+  if start == end { return [] }
+  (first, to_start) = @order.position_at(start)
+  (last, to_last_point) = @order.position_at(end - 1)
+  (front, back) = (@plan_cut(first, to_start), @plan_cut(last, to_last_point + 1))
+  if Int(front is not none) + Int(back is not none) > @store.room() { fail :full }
+
+  // A cut moves no position before it, so the one at the back is made first.
+  var pieces = List<Piece<T>>()
+  if back is some(cut) { pieces.push(@make_cut(cut)) }
+  if front is some(cut) { pieces.insert(0, @make_cut(cut)) }
+  shift = Int(front is not none)
+  @reverse(first + shift, last + 1 + shift)
+  pieces
+}
+
+// Where to cut the item at a position: `distance` past its offset, and just before `point`.
+data Cut<T> { position: Int, distance: Int, source: Handle<T>, point: Int }
+
+// Returns none if the distance is at one of the item's edges, where there's nothing to cut.
+fn Sequence.plan_cut(edit self, position: Int, distance: Int) -> Cut<T>? {
+  item = @item_for(position, @order.at(position))
+  length = @order.length_of(item.handle.id)
+  if not 0 < distance < length { return none }
+  Cut { position, distance, source: item.handle, point: head_length(distance, item.facing, length) }
+}
+
+// The item at the cut's position isn't its source, if another cut has left a new piece there.
+fn Sequence.make_cut<T: Owned + Copy>(edit self, cut: Cut<T>) -> Piece<T> fails Refusal {
+  item = @item_for(cut.position, @order.at(cut.position))
+  length = @order.length_of(item.handle.id)
+  kept = head_length(cut.distance, item.facing, length)
+
+  // Shortening it first keeps the total within its limit.
+  @set_length(item.handle, kept)
+  position = cut.position + Int(item.facing == :forward)
+  handle = @insert(position, @value_of(item.handle), item.facing, length - kept)
+  Piece { handle, source: cut.source, point: cut.point }
+}
+
+// The length of the piece with an item's head, if it's cut this far past its offset.
+fn head_length(distance: Int, facing: Facing, length: Int) -> Int {
+  if facing == :forward { distance } else { length - distance }
 }
 
 // Moves a range to just before the item that's now at `to`, or to the end if `to` is the size.

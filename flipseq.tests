@@ -372,3 +372,136 @@ test "items have length 1 until they're given another, and a copy's lengths are 
   row.set_length(z, 0)
   expect offsets(edit row) == [0, 0] and offsets(edit saved) == [0, 5]
 }
+
+// ## Inverting between offsets
+
+// Returns A, B, M, C and D, and their handles. M has length 0, and C faces backward.
+fn genome() -> (Sequence<Char>, [Handle<Char>; 5]) {
+  row = Sequence<Char>.of_entries([
+    Entry { value: 'A', length: 100 },
+    Entry { value: 'B', length: 250 },
+    Entry { value: 'M', length: 0 },
+    Entry { value: 'C', length: 50, facing: :backward },
+    Entry { value: 'D', length: 600 },
+  ])
+  [a, b, m, c, d] = row.handles() else panic("there are five letters")
+  (row, [a, b, m, c, d])
+}
+
+fn sources(pieces: [Piece<Char>]) -> List<(Handle<Char>, Int)> {
+  pieces.map(piece => (piece.source, piece.point))
+}
+
+test "an inversion between items cuts nothing" {
+  var (row, _) = genome()
+  expect row.invert(100, 400).is_empty()
+  expect spelled(row) == "AC-M-BD" and offsets(edit row) == [0, 100, 150, 150, 400]
+}
+
+test "the whole sequence can be inverted" {
+  var (row, _) = genome()
+  expect row.invert(0, 1000).is_empty()
+  expect spelled(row) == "-DC-M-B-A" and offsets(edit row) == [0, 600, 650, 650, 900]
+}
+
+test "an inversion cuts the two items that its offsets are inside" {
+  var (row, [a, b, m, c, d]) = genome()
+  pieces = row.invert(110, 360)
+  expect sources(pieces) == [(b, 10), (c, 40)]
+  (b2, c2) = (pieces[0].handle, pieces[1].handle)
+  expect row.handles() == [a, b, c2, m, b2, c, d] and spelled(row) == "ABC-M-B-CD"
+  expect lengths(row) == [100, 10, 10, 0, 240, 40, 600]
+  expect row.offset_of_point(b2, 0) == 359 and row.offset_of_point(c2, 0) == 110
+  expect row.offset_of_point(c, 0) == 399
+  expect row.offset_of_point(b, 10) fails :out_of_range
+
+  if edit row.get(b2) is some(letter) { letter = 'b' }
+  expect row.get(b) == 'B' and row.get(b2) == 'b'
+}
+
+test "an inversion inside a forward item cuts it in three" {
+  var (row, [a, b, m, c, d]) = genome()
+  pieces = row.invert(500, 700)
+  expect sources(pieces) == [(d, 100), (d, 300)]
+  (d2, d3) = (pieces[0].handle, pieces[1].handle)
+  expect row.handles() == [a, b, m, c, d, d2, d3] and spelled(row) == "ABM-CD-DD"
+  expect lengths(row) == [100, 250, 0, 50, 100, 200, 300]
+  expect row.offset_of_point(d2, 0) == 699 and row.total_length() == 1000
+}
+
+test "an inversion inside a backward item cuts it in three" {
+  var (row, [a, b, m, c, d]) = genome()
+  pieces = row.invert(360, 390)
+  expect sources(pieces) == [(c, 40), (c, 10)]
+  (c3, c2) = (pieces[0].handle, pieces[1].handle)
+  expect row.handles() == [a, b, m, c3, c2, c, d] and spelled(row) == "ABM-CC-CD"
+  expect offsets(edit row) == [0, 100, 350, 350, 360, 390, 400]
+  expect row.offset_of_point(c2, 0) == 360 and point_at(edit row, 360) == ('C', 0)
+  expect row.offset_of_point(c3, 9) == 350 and point_at(edit row, 350) == ('C', 9)
+}
+
+test "an empty or a refused inversion cuts nothing" {
+  var (row, [a, b, m, c, d]) = genome()
+  for offset in [0, 200, 350, 1000] { expect row.invert(offset, offset).is_empty() }
+  for (start, end) in [(-1, 100), (400, 1001), (400, 100), (110, 1001), (-1, -1), (1001, 1001)] {
+    expect row.invert(start, end) fails :out_of_range
+  }
+
+  expect row.invert(Int.min_value(), Int.max_value()) fails :out_of_range
+  expect row.handles() == [a, b, m, c, d] and spelled(row) == "ABM-CD"
+  expect lengths(row) == [100, 250, 0, 50, 600]
+
+  pieces = row.invert(40, 100)
+  expect sources(pieces) == [(a, 40)] and row.handles() == [a, pieces[0].handle, b, m, c, d]
+  expect spelled(row) == "A-ABM-CD" and lengths(row) == [40, 60, 250, 0, 50, 600]
+}
+
+test "with no lengths, an inversion is a reversal" {
+  var row = letters("xyz"), empty = letters("")
+  expect row.invert(1, 3).is_empty() and spelled(row) == "x-z-y"
+  expect empty.invert(0, 0).is_empty()
+  expect empty.invert(0, 1) fails :out_of_range
+}
+
+test "an item of length 0 at either edge of an inversion stays as it is" {
+  var (row, _) = genome()
+  expect row.invert(100, 350).is_empty() and spelled(row) == "A-BM-CD"
+  expect row.invert(350, 400).is_empty() and spelled(row) == "A-BMCD"
+}
+
+test "each piece has its own copy of the value" {
+  var row = Sequence<Text>.of_entries([Entry { value: "thrA", length: 9, facing: :backward }])
+  for piece in row.invert(3, 6) {
+    if edit row.get(piece.handle) is some(name) { name.add(" from {piece.point}") }
+  }
+
+  expect row.values() == ["thrA from 6", "thrA from 3", "thrA"]
+}
+
+test "an item can be cut when the total length is 10^18" {
+  var row = Sequence<Char>.of_entries([Entry { value: 'a', length: max_total_length }])
+  expect row.invert(1, max_total_length - 1).map(piece => piece.point) == [1, max_total_length - 1]
+  expect spelled(row) == "a-aa" and lengths(row) == [1, max_total_length - 2, 1]
+}
+
+test "an inversion is refused as full only if its new items don't fit, and then cuts nothing" {
+  room = each(0, 1)
+
+  // As above, only the store is that large. The order has two of its items.
+  store = Slots.of(List.filled(max_size - room, Blank {}))
+  var row = Sequence { order: Order.new(2), store }
+  [a, b] = row.handles() else panic("the order has two items")
+  row.set_length(a, 10)
+  row.set_length(b, 10)
+  expect row.invert(3, 6) fails :full
+  expect row.invert(3, 16) fails :full
+  expect row.invert(3, 21) fails :out_of_range
+  if room == 0 {
+    expect row.invert(3, 10) fails :full
+    expect row.invert(10, 16) fails :full
+  }
+
+  expect row.invert(3, 3).is_empty() and row.handles() == [a, b]
+  expect row.length_of(a) == 10 and row.length_of(b) == 10
+  expect row.invert(0, 20).is_empty() and row.handles() == [b, a]
+}
