@@ -1,5 +1,5 @@
 // Compares a Sequence with a plain list, which is written from the spec's words alone.
-import flipseq { Facing, Handle, Item, Sequence, Spot }
+import flipseq { Facing, Handle, Item, Piece, Sequence, Spot }
 import random
 
 // Each item's value is its number: how many items were added before it.
@@ -86,6 +86,10 @@ fn Pair.check_between(edit self, item: Int, a: Int, b: Int) {
 
 fn Pair.reverse(edit self, start: Int, end: Int) {
   @real.reverse(start, end)
+  @plain_reverse(start, end)
+}
+
+fn Pair.plain_reverse(edit self, start: Int, end: Int) {
   @plain[start..end].reverse()
   for edit entry in @plain[start..end] {
     entry.facing = if entry.facing == :forward { :backward } else { :forward }
@@ -249,6 +253,7 @@ type LengthStep =
   | range_length(u16, u16)
   | at_offset(u64)
   | find_point(u16, u64)
+  | invert(u64, u64)
 
 // A small length is from -1 to 5, and often 0. The others are within a little of all the room left.
 type Length = small(u8) | near_the_limit(u8)
@@ -280,6 +285,10 @@ fn Pair.run_with_lengths(edit self, step: LengthStep) {
     :at_offset(pick) => @check_offset(Int(pick % u64(total + 2)) - 1)
     :find_point(pick, point) => if not @handles.is_empty() {
       @check_point(Int(pick) % @handles.size, point)
+    }
+    :invert(a, b) => {
+      (from, to) = (Int(a % u64(total + 3)) - 1, Int(b % u64(total + 3)) - 1)
+      @invert(min(from, to), max(from, to))
     }
   }
 }
@@ -356,6 +365,48 @@ fn Pair.check_point(edit self, number: Int, pick: u64) {
   expect @real.offset_of(handle) == @plain_offset(position)
 }
 
+fn Pair.invert(edit self, start: Int, end: Int) {
+  if start < 0 or end > @plain_offset(@plain.size) or end < start {
+    expect @real.invert(start, end) fails :out_of_range
+    return
+  }
+
+  answer = @real.invert(start, end)
+  if start == end {
+    expect answer.is_empty()
+    return
+  }
+
+  var entries = List<Entry>(), inside = List<Int>(), unseen = copy answer, low = 0
+  for entry in copy @plain {
+    high = low + entry.length
+    edges = [low] + [start, end].filter(offset => low < offset < high) + [high]
+    for k in 1..edges.size {
+      (from, to) = (edges[k - 1], edges[k])
+      point = if entry.facing == :forward { from - low } else { high - to }
+      number = if point == 0 { entry.number } else { @adopt(unseen.remove(0), entry.number, point) }
+      if start < to and from < end { inside.push(entries.size) }
+      entries.push(Entry { number, facing: entry.facing, length: to - from })
+    }
+
+    low = high
+  }
+
+  expect unseen.is_empty()
+  @plain = entries
+  @plain_reverse(inside[0], inside[0] + inside.size)
+}
+
+// Checks a new piece, and returns its number. That replaces the value that it was given.
+fn Pair.adopt(edit self, piece: Piece<Int>, source: Int, point: Int) -> Int {
+  expect piece.source == @handles[source] and piece.point == point
+  expect @real.get(piece.handle) == source and not @handles.has(piece.handle)
+  number = @handles.size
+  @handles.push(piece.handle)
+  if edit @real.get(piece.handle) is some(value) { value = number }
+  number
+}
+
 // This asks a copy, so it can't count a total that the next step would trip on.
 fn Pair.check_all_offsets(self) {
   @check_all()
@@ -417,4 +468,51 @@ test "offsets agree while a sequence shrinks to nothing and grows past its first
   }
 
   pair.check_all_offsets()
+}
+
+// `random_length_step` has no inversions, since their pieces would keep the test above from ever
+// shrinking. Where items were removed first, the pieces take their memory.
+test "inversions agree in a long run among the other calls" {
+  (size, kept) = each((5, 5), (700, 700), (2000, 20))
+  var rng = random.new(each(0..2)), pair = Pair.new(size)
+  for number in kept..size { pair.remove(number) }
+  for number in 0..kept { pair.real.set_length(pair.handles[number], number % 50) }
+  for edit entry in pair.plain { entry.length = entry.number % 50 }
+  for _ in 0..5 {
+    for _ in 0..100 {
+      pair.run_with_lengths(:invert(rng.next(), rng.next()))
+      for _ in 0..rng.below(4) { pair.run_with_lengths(random_length_step(edit rng)) }
+    }
+
+    pair.check_all_offsets()
+  }
+}
+
+// The values of the bases from first to last, and which way each faces.
+fn bases(edit row: Sequence<Int>) -> List<(Int?, Facing)> {
+  List.filled_by(row.total_length(), offset => {
+    spot = row.at_offset(offset) else panic("it's below the total")
+    (row.get(spot.item.handle), spot.item.facing)
+  })
+}
+
+test "every inversion of three short items agrees, and a second one puts each base back" {
+  var first = Pair.new(0)
+  for position in 0..3 {
+    first.insert_with_length(position, each(Facing.all), each(0, 1, 3))
+  }
+
+  total = first.plain_offset(3)
+  for start in -1..=total + 1 {
+    for end in -1..=total + 1 {
+      var pair = copy first
+      pair.invert(start, end)
+      pair.check_all_offsets()
+      if not 0 <= start <= end <= total { continue }
+
+      var twice = copy first.real
+      _ = twice.invert(start, end)
+      expect twice.invert(start, end).is_empty() and bases(edit twice) == bases(edit first.real)
+    }
+  }
 }
