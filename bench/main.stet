@@ -143,6 +143,13 @@ fn time_lengths(size: Size, calls: Int) {
       make(call, edit row, handles[rng.below(size)], edit rng)
     }))
   }
+
+  // Nearly every inversion adds two items, so there are few enough to leave the size much as it is.
+  inversions = min(calls, size.ceil_div(5))
+  report("invert", inversions, () => repeat(inversions, _ => {
+    (start, end) = random_range(edit rng, row.total_length())
+    row.invert(start, end).size
+  }))
 }
 
 fn main() -> u8 {

@@ -30,8 +30,11 @@ fn rearrange(edit row: Sequence<Blank>, edit followed: [Item<Blank>], edit rng: 
   cuts.sort()
   [start, middle, end] = cuts
   is_reversal = rng.below(3) == 0
-  if is_reversal {
+  if is_reversal and rng.below(2) == 0 {
     row.reverse(start, end)
+  } else if is_reversal {
+    // Every length is 1, so this cuts nothing and needs no room.
+    if not row.invert(start, end).is_empty() { panic("an item of length 1 was cut") }
   } else if rng.below(2) == 0 {
     row.rotate(start, end, middle - start)
   } else {

@@ -25,6 +25,7 @@ type Job =
   | set_a_length_after_each_reversal
   | look_past_items_of_length_0
   | replace_items_with_lengths
+  | cut_and_invert_nearly_everything
 
 // Returns the time that a call takes, in nanoseconds. It gives up early on calls that are slow.
 fn time_calls(calls: Int, call: fn(Int) fails flipseq.Refusal) -> Int {
@@ -109,6 +110,16 @@ fn time_job(job: Job, size: Size) -> Int {
         _ = row.remove(handles[turn])
         _ = row.insert(0, 0, length: turn)
         _ = row.offset_of(handles[turn + 1])
+      })
+    }
+    :cut_and_invert_nearly_everything => {
+      // Each call cuts the long item that's at each end.
+      row.set_length(handles[0], 2 * max_calls)
+      _ = row.push(0, length: 2 * max_calls)
+      time_calls(min(size / 2, max_calls), turn => {
+        if row.invert(turn + 1, row.total_length() - turn - 1).size != 2 {
+          panic("a cut was missed")
+        }
       })
     }
   }
