@@ -12,6 +12,9 @@ pub module
 import ./order { Order, no_position_is_shared }
 import ./slots { Slots }
 import ./splay/frame { Flip, Signed }
+import ./splay/offsets { Span, same_shares_same_length }
+
+part proofs/inverting
 
 // The most items that a sequence can hold, which is 2^31 - 1.
 pub const max_size = order.max_size
@@ -56,7 +59,7 @@ Refusal is Shown {
 }
 
 pub type Sequence<T: Owned> { order: Order, store: Slots<T> }
-  claim @order.is_valid() and @order.places.size == @store.numbers_given()
+  claim @order.is_valid() and @order.places.size == @store.numbers_given() <= max_size
 
   // The items in the order are just those that have a value.
   claim every id in 0..@store.numbers_given() { @store.has_value(id) != @order.is_parked(id) }
@@ -453,19 +456,75 @@ pub fn Sequence.reverse(edit self, start: Int, end: Int) fails Refusal {
 // order in which they lay before the reversal. An item of length 0 at either offset stays as it is.
 pub fn Sequence.invert<T: Owned + Copy>(edit self, start: Int, end: Int) -> List<Piece<T>>
     fails Refusal {
+  spec cuts_start = start < end and (old self).has_item_across(start)
+  spec cuts_end = start < end and (old self).has_item_across(end)
+  claim if not 0 <= start <= end <= old @total_length() {
+    fails :out_of_range
+  } else if Int(cuts_start) + Int(cuts_end) > old @store.room() {
+    fails :full
+  } else {
+    succeeds and result.size == Int(cuts_start) + Int(cuts_end)
+  }
+
+  claim if fails or start == end { @looks_the_same_as(old self) }
+  claim if succeeds and cuts_start {
+    result.first() is some(piece) and (old self).is_cut_at(start, piece.source, piece.point)
+  }
+
+  claim if succeeds and cuts_end {
+    result.last() is some(piece) and (old self).is_cut_at(end, piece.source, piece.point)
+  }
+
+  claim if succeeds { @has_added(result, old self) }
+  claim if succeeds and start < end {
+    every handle: Handle<T> {
+      if (old self).cover_of(handle) is some(was) {
+        @cover_of(handle) == was.piece_from(0, start, end).inverted(start, end)
+      }
+    }
+  }
+
+  claim if succeeds {
+    every piece in result {
+      (old self).cover_of(piece.source) is some(was)
+        and @cover_of(piece.handle) == was.piece_from(piece.point, start, end).inverted(start, end)
+    }
+  }
+
   if not 0 <= start <= end <= @total_length() { fail :out_of_range }
   if start == end { return [] }
   (first, to_start) = @order.position_at(start)
   (last, to_last_point) = @order.position_at(end - 1)
   (front, back) = (@plan_cut(first, to_start), @plan_cut(last, to_last_point + 1))
+  proof {
+    offsets_never_fall(old self, last + 1, first)
+    only_one_item_is_across(old self, start, first)
+    only_one_item_is_across(old self, end, last)
+  }
+
+  prove cuts_start == (front is not none) and cuts_end == (back is not none)
   if Int(front is not none) + Int(back is not none) > @store.room() { fail :full }
 
   // A cut moves no position before it, so the one at the back is made first.
   var pieces = List<Piece<T>>()
+  spec uncut = self
   if back is some(cut) { pieces.push(@make_cut(cut)) }
-  if front is some(cut) { pieces.insert(0, @make_cut(cut)) }
+  spec half_cut = self
+  spec back_pieces = pieces
+  proof cutting_at_end(old self, uncut, self, pieces, end)
+  prove @length_before(first) + to_start == start
+  if front is some(cut) {
+    pieces.insert(0, @make_cut(cut))
+    prove @has_cut(half_cut, start, pieces[0].handle)
+  }
+
+  proof cutting_at_start(old self, half_cut, self, back_pieces, pieces, start, end)
+
   shift = Int(front is not none)
+  spec cut_up = self
+  prove first <= last and last + 1 + shift <= @size()
   @reverse(first + shift, last + 1 + shift)
+  proof reversal_inverts_covers(cut_up, self, first + shift, last + 1 + shift, start, end)
   pieces
 }
 
@@ -474,7 +533,18 @@ data Cut<T> { position: Int, distance: Int, source: Handle<T>, point: Int }
 
 // Returns none if the distance is at one of the item's edges, where there's nothing to cut.
 fn Sequence.plan_cut(edit self, position: Int, distance: Int) -> Cut<T>? {
+  proved require 0 <= position < @size()
+  claim @looks_the_same_as(old self) and @store.room() == old @store.room()
+  claim every gap: Int { @length_before(gap) == (old self).length_before(gap) }
+  claim (result is not none) == @is_inside(position, distance)
+  claim if result is some(cut) {
+    cut.position == position
+      and cut.distance == distance
+      and @is_cut_at(@length_before(position) + distance, cut.source, cut.point)
+  }
+
   item = @item_for(position, @order.at(position))
+  proof offsets_add_up(self)
   length = @order.length_of(item.handle.id)
   if not 0 < distance < length { return none }
   Cut { position, distance, source: item.handle, point: head_length(distance, item.facing, length) }
@@ -482,7 +552,16 @@ fn Sequence.plan_cut(edit self, position: Int, distance: Int) -> Cut<T>? {
 
 // The item at the cut's position isn't its source, if another cut has left a new piece there.
 fn Sequence.make_cut<T: Owned + Copy>(edit self, cut: Cut<T>) -> Piece<T> fails Refusal {
+  spec offset = (old self).length_before(cut.position) + cut.distance
+  proved require 0 <= cut.position < @size() and @is_inside(cut.position, cut.distance)
+  proved require @store.room() > 0
+  claim succeeds and result.source == cut.source and result.point == cut.point
+  claim @store.room() == old @store.room() - 1
+  claim if succeeds { @has_cut(old self, offset, result.handle) }
+  claim @has_new_gap(old self, cut.position, offset)
+
   item = @item_for(cut.position, @order.at(cut.position))
+  proof offsets_add_up(self)
   length = @order.length_of(item.handle.id)
   kept = head_length(cut.distance, item.facing, length)
 
@@ -490,6 +569,7 @@ fn Sequence.make_cut<T: Owned + Copy>(edit self, cut: Cut<T>) -> Piece<T> fails 
   @set_length(item.handle, kept)
   position = cut.position + Int(item.facing == :forward)
   handle = @insert(position, @value_of(item.handle), item.facing, length - kept)
+  proof cutting_keeps_offsets(old self, self, item, handle, cut.distance)
   Piece { handle, source: cut.source, point: cut.point }
 }
 
@@ -738,6 +818,67 @@ pub spec fn Sequence.has_point_at(self, offset: Int, handle: Handle<T>, point: I
     }
 }
 
+// The offsets that an item covers, from `low` up to but not including `high`, and how it faces.
+pub spec data Cover { low: Int, high: Int, facing: Facing }
+
+pub spec fn Sequence.cover_of(self, handle: Handle<T>) -> Cover? {
+  place = try @place_of(handle)
+  low = @length_before(place.position)
+  Cover { low, high: low + try @length_of(handle), facing: place.facing }
+}
+
+pub spec fn Cover.is_across(self, offset: Int) -> Bool { @low < offset < @high }
+
+// The first point that a cut at an offset takes from the item.
+pub spec fn Cover.point_beyond(self, offset: Int) -> Int {
+  if @facing == :forward { offset - @low } else { @high - offset }
+}
+
+// The piece that runs from a point to the next cut, at start or end, or else to the item's tail.
+pub spec fn Cover.piece_from(self, point: Int, start: Int, end: Int) -> Cover {
+  if @facing == :forward {
+    low = @low + point
+    high = if low < start < @high { start } else if low < end < @high { end } else { @high }
+    Cover { ..self, low, high }
+  } else {
+    high = @high - point
+    low = if @low < end < high { end } else if @low < start < high { start } else { @low }
+    Cover { ..self, low, high }
+  }
+}
+
+// Where an inversion puts an item that's across neither of its offsets.
+pub spec fn Cover.inverted(self, start: Int, end: Int) -> Cover {
+  if @high <= start or end <= @low { return self }
+  Cover { low: start + end - @high, high: start + end - @low, facing: opposite(@facing) }
+}
+
+// The offset falls strictly inside some item.
+pub spec fn Sequence.has_item_across(self, offset: Int) -> Bool {
+  any handle: Handle<T> { @cover_of(handle) is some(cover) and cover.is_across(offset) }
+}
+
+// A cut at the offset goes through this item, just before this point.
+pub spec fn Sequence.is_cut_at(self, offset: Int, handle: Handle<T>, point: Int) -> Bool {
+  @cover_of(handle) is some(cover)
+    and cover.is_across(offset)
+    and point == cover.point_beyond(offset)
+}
+
+// Each piece has a new handle and its source's value. No other handle finds anything different.
+pub spec fn Sequence.has_added(self, pieces: [Piece<T>], earlier: Sequence<T>) -> Bool {
+  @size() == earlier.size() + pieces.size
+    and @total_length() == earlier.total_length()
+    and (every piece in pieces {
+      not earlier.has(piece.handle) and identical(@get(piece.handle), earlier.get(piece.source))
+    })
+    and every handle: Handle<T> {
+      if every piece in pieces { piece.handle != handle } {
+        identical(@get(handle), earlier.get(handle))
+      }
+    }
+}
+
 // The offsets start at 0, each item adds its own length, and they end at the total.
 pub proof fn offsets_add_up<T: Owned>(row: Sequence<T>) {
   claim row.length_before(0) == 0 and row.length_before(row.size()) == row.total_length()
@@ -755,6 +896,21 @@ pub proof fn offsets_never_fall<T: Owned>(row: Sequence<T>, start: Int, end: Int
   claim if start <= end { row.length_before(start) <= row.length_before(end) }
 
   if start <= end { order.offsets_never_fall(row.order, start, end) }
+}
+
+// An offset that's strictly inside one item is inside no other.
+pub proof fn no_offset_is_shared<T: Owned>(row: Sequence<T>, offset: Int, handle: Handle<T>) {
+  claim if row.cover_of(handle) is some(own) and own.is_across(offset) {
+    every other: Handle<T> {
+      if row.cover_of(other) is some(cover) and cover.is_across(offset) { other == handle }
+    }
+  }
+
+  if row.cover_of(handle) is some(own) and own.is_across(offset) {
+    offsets_add_up(row)
+    each_item_has_its_own_position(row)
+    only_one_item_is_across(row, offset, row.place_of(handle)?.position else 0)
+  }
 }
 
 // No item is ever outside the sequence, and no two are ever in one position.

@@ -1,6 +1,6 @@
 // The rules that take several calls to state. Each function here makes the real calls, and is only
 // here to be proved. There's no `pub module` line, so the package's users can't import it.
-import ./flipseq { Entry, Facing, Handle, Item, Sequence }
+import ./flipseq { Entry, Facing, Handle, Item, Piece, Sequence }
 
 // Looking up a handle's position and then reading that position returns the same item.
 pub fn position_leads_back(edit row: Sequence<Int>, handle: Handle<Int>) -> Bool {
@@ -159,6 +159,134 @@ proof fn offset_has_one_point(
   flipseq.offsets_never_fall(row, second + 1, first)
 }
 
+// Follows the base at an offset through an inversion, by the answer alone. If it was in the stretch
+// it then lies at start + end - 1 - offset and faces the other way, and if not it's as it was.
+pub fn base_is_mirrored(edit row: Sequence<Int>, start: Int, end: Int, offset: Int) -> Bool {
+  claim if succeeds { result == (0 <= offset < old row.total_length()) }
+
+  was = row.at_offset(offset) else return false
+  value = row.get(was.item.handle) else return false
+  spec before = row
+  pieces = row.invert(start, end)
+  proof {
+    flipseq.offsets_add_up(before)
+    flipseq.offsets_add_up(row)
+    flipseq.no_offset_is_shared(before, start, was.item.handle)
+    flipseq.no_offset_is_shared(before, end, was.item.handle)
+  }
+
+  prove before.cover_of(was.item.handle) is some(cover)
+    and cover.low <= offset < cover.high
+    and was.point == cover.point_beyond(offset) - Int(cover.facing == :backward)
+    and cover.facing == was.item.facing
+  prove before.cover_of(was.item.handle) is some(cover)
+    and are_its_pieces(pieces, was.item.handle, cover, start, end)
+  (handle, point) = traced(was.item.handle, was.point, pieces)
+  is_inside = start <= offset < end
+  mirrored = if is_inside { start + end - 1 - offset } else { offset }
+  prove if start < end {
+    before.cover_of(was.item.handle) is some(cover)
+      and row.cover_of(handle)
+        == cover.piece_from(was.point - point, start, end).inverted(start, end)
+  }
+
+  prove if start < end {
+    row.cover_of(handle) is some(cover)
+      and cover.low <= mirrored < cover.high
+      and point == cover.point_beyond(mirrored) - Int(cover.facing == :backward)
+      and (cover.facing != was.item.facing) == is_inside
+  }
+
+  prove row.has_point_at(mirrored, handle, point)
+  found = row.offset_of_point(handle, point) catch _ { return false }
+  found == mirrored
+    and (row.facing_of(handle) != was.item.facing) == is_inside
+    and row.get(handle) == value
+}
+
+// A point goes to the piece of its item that starts nearest below it, if there is one.
+fn traced(handle: Handle<Int>, point: Int, pieces: [Piece<Int>]) -> (Handle<Int>, Int) {
+  claim result == (handle, point) or any piece in pieces {
+    piece.source == handle
+      and result.0 == piece.handle
+      and result.1 == point - piece.point
+      and result.1 >= 0
+  }
+
+  claim every piece in pieces {
+    if piece.source == handle and piece.point <= point { result.1 <= point - piece.point }
+  }
+
+  piece = pieces
+      .filter(each => each.source == handle and each.point <= point)
+      .max_by(each => each.point)
+    else return (handle, point)
+  (piece.handle, point - piece.point)
+}
+
+// The answer has a piece of this item for each offset that's inside it, and no other.
+spec fn are_its_pieces(
+  pieces: [Piece<Int>],
+  handle: Handle<Int>,
+  cover: flipseq.Cover,
+  start: Int,
+  end: Int,
+) -> Bool {
+  (if start < end and cover.is_across(start) {
+    pieces.first() is some(piece)
+      and piece.source == handle
+      and piece.point == cover.point_beyond(start)
+  })
+    and (if start < end and cover.is_across(end) {
+      pieces.last() is some(piece)
+        and piece.source == handle
+        and piece.point == cover.point_beyond(end)
+    })
+    and every piece in pieces {
+      if piece.source == handle {
+        (cover.is_across(start) and piece.point == cover.point_beyond(start))
+          or (cover.is_across(end) and piece.point == cover.point_beyond(end))
+      }
+    }
+}
+
+// An item's pieces add up to the length that it had, and no piece has length 0.
+pub fn pieces_add_up(
+  edit row: Sequence<Int>,
+  start: Int,
+  end: Int,
+  handle: Handle<Int>,
+) -> List<Piece<Int>> {
+  claim if succeeds and (old row).has(handle) {
+    length_in(row, handle)
+        + result.sum(piece => if piece.source == handle { length_in(row, piece.handle) } else { 0 })
+      == length_in(old row, handle)
+  }
+
+  claim if succeeds {
+    every piece in result {
+      length_in(row, piece.handle) > 0 and length_in(row, piece.source) > 0
+    }
+  }
+
+  spec before = row
+  pieces = row.invert(start, end)
+  proof {
+    flipseq.each_item_has_its_own_position(before)
+    flipseq.no_offset_is_shared(before, start, handle)
+    flipseq.no_offset_is_shared(before, end, handle)
+  }
+
+  prove if before.cover_of(handle) is some(cover) {
+    are_its_pieces(pieces, handle, cover, start, end)
+  }
+
+  prove pieces == [] or pieces == [pieces[0]] or pieces == [pieces[0], pieces[1]]
+  pieces
+}
+
+spec fn length_in(row: Sequence<Int>, handle: Handle<Int>) -> Int { row.length_of(handle) else 0 }
+
 // Changing a value in place changes nothing else.
 pub fn set_value(edit row: Sequence<Int>, handle: Handle<Int>, value: Int) {
   claim row.revives_nothing_of(old row)
@@ -180,6 +308,7 @@ pub type Call =
   | is_between(Handle<Int>, Handle<Int>, Handle<Int>)
   | is_on_the_way(Handle<Int>, Handle<Int>, Handle<Int>)
   | reverse(Int, Int)
+  | invert(Int, Int)
   | move(Int, Int, Int)
   | rotate(Int, Int, Int)
   | insert(Int, Int, Facing, Int)
@@ -212,6 +341,7 @@ fn make(call: Call, edit row: Sequence<Int>) {
     :is_between(item, a, b) => _ = row.is_between(item, a, b)
     :is_on_the_way(item, a, b) => _ = row.is_on_the_way(item, a, b)
     :reverse(start, end) => row.reverse(start, end)
+    :invert(start, end) => _ = row.invert(start, end)
     :move(start, end, to) => _ = row.move(start, end, to)
     :rotate(start, end, count) => row.rotate(start, end, count)
     :insert(position, value, facing, length) => _ = row.insert(position, value, facing, length)
@@ -253,6 +383,7 @@ pub fn make_every_call(take values: List<Text?>, value: Text?, start: Int, end: 
   handle = row.insert(start, value)
   _ = other.push(value)
   row.reverse(start, end)
+  _ = row.invert(start, end)
   row.rotate(start, end, to)
   _ = row.move(start, end, to)
   _ = (row.at(start), row.locate(handle), row.position_of(handle), row.facing_of(handle))

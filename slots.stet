@@ -73,10 +73,15 @@ pub fn Slots.is_full(self) -> Bool {
 }
 
 // Returns how many more values can be added.
-pub fn Slots.room(self) -> Int { @free.size + max_size - (@packed.size + @slots.size) }
+pub fn Slots.room(self) -> Int {
+  claim if @numbers_given() <= max_size { result >= 0 and (result == 0) == @is_full() }
+
+  @free.size + max_size - (@packed.size + @slots.size)
+}
 
 pub fn Slots.add(edit self, take value: T) -> Handle<T> {
   require not @is_full()
+  claim @room() == old @room() - 1
 
   if @free.pop() is some(id) {
     @slots[id].value = value
