@@ -907,7 +907,6 @@ pub proof fn no_offset_is_shared<T: Owned>(row: Sequence<T>, offset: Int, handle
   }
 
   if row.cover_of(handle) is some(own) and own.is_across(offset) {
-    offsets_add_up(row)
     each_item_has_its_own_position(row)
     only_one_item_is_across(row, offset, row.place_of(handle)?.position else 0)
   }

@@ -179,8 +179,6 @@ pub fn base_is_mirrored(edit row: Sequence<Int>, start: Int, end: Int, offset: I
     and cover.low <= offset < cover.high
     and was.point == cover.point_beyond(offset) - Int(cover.facing == :backward)
     and cover.facing == was.item.facing
-  prove before.cover_of(was.item.handle) is some(cover)
-    and are_its_pieces(pieces, was.item.handle, cover, start, end)
   (handle, point) = traced(was.item.handle, was.point, pieces)
   is_inside = start <= offset < end
   mirrored = if is_inside { start + end - 1 - offset } else { offset }
@@ -271,6 +269,8 @@ pub fn pieces_add_up(
 
   spec before = row
   pieces = row.invert(start, end)
+
+  // If either offset is inside this item, then the piece that's cut there is this item's.
   proof {
     flipseq.each_item_has_its_own_position(before)
     flipseq.no_offset_is_shared(before, start, handle)

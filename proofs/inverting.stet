@@ -65,9 +65,12 @@ proof fn only_one_item_is_across<T: Owned>(row: Sequence<T>, offset: Int, positi
         and row.is_inside(position, offset - row.length_before(position))
     }
   } by {
-    offsets_add_up(row)
     own = row.place_of(handle)?.position else 0
+
+    // An earlier item ends at or before the offset.
     offsets_never_fall(row, own + 1, position)
+
+    // A later one starts at or after it.
     offsets_never_fall(row, position + 1, own)
   }
 }
@@ -147,7 +150,6 @@ proof fn cutting_keeps_offsets<T: Owned>(
     same_items_same_length(before, gap - 1, before.size(), after, gap, after.size())
   }
 
-  prove after.length_before(item.position + 1) == offset
   only_one_item_is_across(before, offset, item.position)
 }
 
@@ -225,7 +227,6 @@ proof fn cutting_at_start<T: Owned>(
   claim after.is_cut_up(original, pieces, start, end)
 
   if pieces.size == earlier.size { return }
-  each_item_has_its_own_position(original)
   each_item_has_its_own_position(before)
   piece = pieces[0]
   if earlier.first() is some(other) {
@@ -280,8 +281,6 @@ proof fn reversal_inverts_covers<T: Owned>(
       offsets_never_fall(before, position, last - 1)
     } else {
       same_items_same_length(before, 0, position, after, 0, position)
-      offsets_never_fall(before, position + 1, first)
-      offsets_never_fall(before, last, position)
     }
   }
 }
