@@ -1,5 +1,5 @@
 # flipseq
-A sequence that reverses, rotates and moves any range in amortized logarithmic time, and can tell where an item is now and which way it faces. Items have lengths, so it can also tell what is at an offset. It suits route improvers and genome rearrangement tools, which flip long stretches millions of times.
+A sequence that reverses, rotates and moves any range in amortized logarithmic time, and can tell where an item is now and which way it faces. Items have lengths, so it can also tell what is at an offset, and invert the stretch between two. It suits route improvers and genome rearrangement tools, which flip long stretches millions of times.
 
 Add it to your project with `stet add PATH/TO/THIS/FOLDER local/flipseq`.
 
@@ -39,18 +39,31 @@ fn main() {
     Entry { value: "talB", length: 600 },
   ])
 
-  // Inverts the genes from the one at base pair 110 through the one at 360.
-  first = genome.at_offset(110) else panic("the genome is longer than that")
-  last = genome.at_offset(360) else panic("the genome is longer than that")
-  genome.reverse(first.item.position, last.item.position + 1)  // thrL yaaA thrA talB
+  base = genome.at_offset(120) else panic("the genome is longer than that")  // Base 20 of thrA
 
-  offset = genome.offset_of_point(first.item.handle, first.point)
-  Console.print("Base {first.point} of thrA is now at {offset}")  // Base 10, at 389
+  // Inverts base pairs 110 up to 360, which cuts thrA and yaaA in two.
+  pieces = genome.invert(110, 360)
+  Console.print(genome.values().join(" "))  // thrL thrA yaaA thrA yaaA talB
 
-  genome.set_length(last.item.handle, 80)
-  Console.print("{genome.range_length(1, 3)} of {genome.total_length()}")  // 330 of 1030
+  // The base is now in the new piece of its gene that starts nearest below it, if there is one.
+  var handle = base.item.handle, point = base.point
+  below = pieces.filter(piece => piece.source == handle and piece.point <= point)
+  if below.max_by(piece => piece.point) is some(piece) {
+    handle = piece.handle
+    point -= piece.point
+  }
+
+  offset = genome.offset_of_point(handle, point)
+  Console.print("Base {base.point} of thrA is now at {offset}")  // Base 20, at 349
+
+  genome.set_length(handle, 270)
+  Console.print("{genome.range_length(2, 4)} of {genome.total_length()}")  // 280 of 1030
 }
 ```
+
+`invert` first cuts any item that one of its offsets falls strictly inside, into three pieces if both do. The piece with the item's head keeps its handle, its value and its points' numbers. Each other piece is a new item with a copy of the value, the same facing, and points that count from 0 again. Pieces are never joined again, so each call can add two items. An item of length 0 that lies exactly at either offset stays as it is.
+
+The answer has a `Piece` for each new item, in the order in which they lay before the reversal. That has its `handle`, the `source` that it was cut from, and the `point` of the source, as numbered before the call, that is now its point 0.
 
 The lengths can add up to 10^18 at most, which is `max_total_length`.
 
@@ -62,6 +75,7 @@ Positions count from 0, and a range runs from `start` up to but not including `e
 | `Sequence<T>.new()`, `Sequence.of(values)` | Makes an empty sequence, or one whose items all face forward. |
 | `Sequence.of_entries(entries)` | Makes one from values that each come with a length and a facing, in linear time. |
 | `reverse(start, end)` | Reverses a range, and flips the facing of each item in it. |
+| `invert(start, end)` | Does the same between two offsets, cutting the items that they fall inside, and returns the new pieces. Equal offsets change nothing. It needs values that can be copied. |
 | `rotate(start, end, count)` | Moves a range's first `count` items to its end. A negative count goes the other way, and a large one wraps around. |
 | `move(start, end, to)` | Moves a range to just before what's now at `to`, and returns its new start. A `to` strictly inside the range is refused. |
 | `at(position)`, `locate(handle)` | Returns the `Item`, or none. `position_of(handle)` and `facing_of(handle)` return just that part. |
@@ -78,7 +92,7 @@ Positions count from 0, and a range runs from `start` up to but not including `e
 | `get(handle)`, `has(handle)`, `size()`, `is_empty()` | These take constant time, and `get`'s value can be changed in place. |
 | `each(visit)`, `handles()`, `values()` | These go through all the items in order, in linear time, as does `of`. |
 
-- A refused call fails with a `Refusal`: `:out_of_range` for a position, a range or a point, `:inside_moved_range`, `:no_such_item` for a removed item's handle, `:full` at 2^31 - 1 items, or `:bad_length` for a length that's negative or would take the total above 10^18.
+- A refused call fails with a `Refusal`: `:out_of_range` for a position, an offset, a range or a point, `:inside_moved_range`, `:no_such_item` for a removed item's handle, `:full` if its new items would make more than 2^31 - 1, or `:bad_length` for a length that's negative or would take the total above 10^18.
 - A lookup may reshape the tree, so `at`, `locate`, `offset_of` and the like need a sequence that you can edit.
 - Handles can be compared with `==`, and used as keys.
 - Use a handle only with its own sequence, or a copy that was made after you got it. In any other it may find, or remove, an unrelated item, with no warning. So if you go back to a saved copy, drop the handles of the items that were added since.
@@ -119,6 +133,8 @@ With lengths, these are microseconds for a random reversal, and for one together
 
 In the same runs, a reversal among a million items with no lengths took 0.6. test/inversions.stet finds two genes by offset among a million, inverts the range between them and swaps their lengths. Doing that a million times takes 4.7 s.
 
+An `invert` that makes two cuts takes about 10 microseconds among a million items, besides copying two values. test/breakpoints.stet makes 200,000 of them in about 2 s.
+
 ## What's proved, and what's tested
 ### Proved
 The claims are on the calls in flipseq.stet, and those that take several calls are in proved.stet.
@@ -130,6 +146,9 @@ The claims are on the calls in flipseq.stet, and those that take several calls a
 - An item has the length that it was given, and `set_length` changes that one length and nothing else. The total is the sum of the items' lengths, and is never above 10^18.
 - After any calls, an item's offset is the sum of the lengths before it. `range_length`, `at_offset` and `offset_of_point` give the right answers too, and none of the four changes an item.
 - Finding what is at an offset and then asking where that point lies gives the same offset. Going the other way gives the same item and point. Every offset from 0 up to the total finds something, and no other does.
+- After `invert`, a base that was at offset x in the stretch lies at start + end - 1 - x and faces the other way, and every other base is as it was. Tracing a base by the answer, as the example does, finds it there, in an item with the same value.
+- An item's pieces add up to the length that it had, and none has length 0. The answer lists just the cuts that were needed, in order, and no other item appears or changes its value or length. An item of length 0 is mirrored and turned only if it's strictly between the offsets. Its order among others of length 0 at the same offset is only tested.
+- `invert` is refused exactly when its offsets are bad, or else when there's no room for its new items. If it's refused or its offsets are equal, it changes no item.
 - A call on lengths or points is refused exactly when the table of calls and the list of refusals say, and `:bad_length` is the reason only if there's no other.
 - `of` keeps the order of its values, and `of_entries` keeps their lengths and facings too. `each`, `handles` and `values` give every item once, from first to last. `each` stops at the first failure, and passes it on.
 - A new item gets a handle that wasn't in use. `remove` returns the item's value, and its handle never finds anything again, whatever calls follow.
@@ -143,7 +162,7 @@ Those rest on claims about the parts, which are proved too. The list and its ind
 - Of the cost, only two parts are proved: finding the run that an index is in takes under 32 steps, and dividing a run gives the new number to its shorter part.
 
 ### Only tested
-- **That no call panics.** tests/model.tests compares the calls with a plain list, and test/large.stet makes and undoes a million edits of a million items. test/inversions.stet makes a million inversions by offset. test/limits.stet rearranges the tree alone at the largest size. Two programs take a minute or two each, so they're built and run by hand: slow/largest.stet fills and rearranges a whole sequence of that size, in 17 GB, and slow/reuse.stet reuses one item's memory until it's set aside. Lengths have been tried by hand with up to 300,000,000 items.
-- **The amortized logarithmic cost.** Tests count the tree's depths under the worst orders of calls, the renumbering that dividing runs causes, the totals that an edit leaves to be counted, and the items that writing the list out moves. test/scaling.stet times eleven jobs among 10,000 items and among 10,000,000, and fails if one gets eight times slower. One of them reads out a sequence that has shrunk, and four use lengths.
+- **That no call panics.** tests/model.tests compares the calls with a plain list, and test/large.stet makes and undoes a million edits of a million items. test/inversions.stet makes a million reversals of genes that it finds by offset, and test/breakpoints.stet follows a base through 200,000 inversions that cut them. test/limits.stet rearranges the tree alone at the largest size. Two programs take a minute or two each, so they're built and run by hand: slow/largest.stet fills and rearranges a whole sequence of that size, in 17 GB, and slow/reuse.stet reuses one item's memory until it's set aside. Lengths have been tried by hand with up to 300,000,000 items.
+- **The amortized logarithmic cost.** Tests count the tree's depths under the worst orders of calls, the renumbering that dividing runs causes, the totals that an edit leaves to be counted, and the items that writing the list out moves. test/scaling.stet times twelve jobs among 10,000 items and among 10,000,000, and fails if one gets eight times slower. One of them reads out a sequence that has shrunk, and five use lengths.
 - **That no lengths are stored while they're all 1.** order.tests checks that.
 - **That other packages can compare handles and use them as keys.** test/importer.sh tries that from a new project, along with the two examples above.

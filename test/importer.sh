@@ -26,7 +26,8 @@ import system { FakeStdout }
 test "the README's genome prints what its comments say" {
   var stdout = FakeStdout.new()
   with Console = edit stdout { _ = main() }
-  expect stdout.out.utf8_lossy() == "Base 10 of thrA is now at 389\n330 of 1030\n"
+  expect stdout.out.utf8_lossy()
+    == "thrL thrA yaaA thrA yaaA talB\nBase 20 of thrA is now at 349\n280 of 1030\n"
 }
 END
 
