@@ -143,13 +143,14 @@ The claims are on the calls in flipseq.stet, and those that take several calls a
 - Reversing a range twice restores both order and facing. `move` returns where the range then starts, and moving it back from there restores everything.
 - `move` is refused exactly when its destination is strictly inside the range or a position is out of range. `reverse` and `rotate` are refused exactly when their range is bad, and `insert` when its position or its length is bad or the sequence has no room. A refused edit changes nothing.
 - `at`, `locate`, `position_of`, `facing_of` and the two "between" questions give the right answers, and change no item's position, facing, value or length.
-- An item has the length that it was given, and `set_length` changes that one length and nothing else. The total is the sum of the items' lengths, and is never above 10^18.
+- A new item has the length that it was given, and `set_length` changes that one length and nothing else. The total is the sum of the items' lengths, and is never above 10^18.
 - After any calls, an item's offset is the sum of the lengths before it. `range_length`, `at_offset` and `offset_of_point` give the right answers too, and none of the four changes an item.
-- Finding what is at an offset and then asking where that point lies gives the same offset. Going the other way gives the same item and point. Every offset from 0 up to the total finds something, and no other does.
+- Finding what is at an offset and then asking where that point lies gives the same offset. Going the other way gives the same item and point. Every offset from 0 up to but not including the total finds something, and no other does.
 - After `invert`, a base that was at offset x in the stretch lies at start + end - 1 - x and faces the other way, and every other base is as it was. Tracing a base by the answer, as the example does, finds it there, in an item with the same value.
-- An item's pieces add up to the length that it had, and none has length 0. The answer lists just the cuts that were needed, in order, and no other item appears or changes its value or length. An item of length 0 is mirrored and turned only if it's strictly between the offsets. Its order among others of length 0 at the same offset is only tested.
+- An item's pieces add up to the length that it had, and none has length 0. `invert` cuts only the items that an offset falls strictly inside, and its answer lists every new piece, in order. No value changes, and an item that isn't cut keeps its length.
+- `invert` mirrors and turns an item of length 0 that's strictly between its offsets, and any other keeps its offset and facing. Where several of them share an offset, their order afterward is only tested.
 - `invert` is refused exactly when its offsets are bad, or else when there's no room for its new items. If it's refused or its offsets are equal, it changes no item.
-- A call on lengths or points is refused exactly when the table of calls and the list of refusals say, and `:bad_length` is the reason only if there's no other.
+- A length is bad exactly when it's negative or would take the total above `max_total_length`, and `:bad_length` is the reason only if there's no other. `set_length` and `offset_of_point` are refused exactly when the item has been removed, the length is bad or the point is outside the item, and `range_length` when its range is bad.
 - `of` keeps the order of its values, and `of_entries` keeps their lengths and facings too. `each`, `handles` and `values` give every item once, from first to last. `each` stops at the first failure, and passes it on.
 - A new item gets a handle that wasn't in use. `remove` returns the item's value, and its handle never finds anything again, whatever calls follow.
 - No call goes on forever, unless the closure that you give `each` does.
@@ -158,7 +159,9 @@ Those rest on claims about the parts, which are proved too. The list and its ind
 
 ### Where the proofs stop
 - They're about calls that don't panic. Many indexes and sums, and some of the ranges that one part hands to another, are checked at run time, so a bug there would panic.
-- They're checked for sequences of Int, and the claims on single calls also for `Text?`. `each` is checked for the closures that this package passes to it.
+- They can't tell whose handle you pass. One from another sequence, or from a copy that you've dropped, may find an unrelated item.
+- They're proved for values of type Int, and the rules on single calls also for `Text?`. Other types run the same code. `each` is proved only with this package's own closures, such as one that lists the items.
+- The total is proved never to pass 10^18, but that it can get that high is only tested.
 - Of the cost, only two parts are proved: finding the run that an index is in takes under 32 steps, and dividing a run gives the new number to its shorter part.
 
 ### Only tested
