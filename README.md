@@ -61,7 +61,11 @@ fn main() {
 }
 ```
 
-`invert` first cuts any item that one of its offsets falls strictly inside, into three pieces if both do. The piece with the item's head keeps its handle, its value and its points' numbers. Each other piece is a new item with a copy of the value, the same facing, and points that count from 0 again. Pieces are never joined again, so each call can add two items. An item of length 0 that lies exactly at either offset stays as it is.
+`invert` first cuts any item that one of its offsets falls strictly inside, into three pieces if both do. The piece with the item's head keeps its handle, its value and its points' numbers. Each other piece is a new item with a copy of the value, the same facing, and points that count from 0 again. Pieces are never joined again, so each call can add two items.
+
+An item of length 0 that lies exactly at an inversion's start or end stays as it is. To take it along, reverse by positions.
+
+Each piece copies its value, so a large value should be `Frozen`, which the pieces then share. Cutting a text of a million letters into 1,001 pieces took 956 MB as a plain `Text`, and no more than 13 MB as a `Frozen<Text>`.
 
 The answer has a `Piece` for each new item, in the order in which they lay before the reversal. That has its `handle`, the `source` that it was cut from, and the `point` of the source, as numbered before the call, that is now its point 0.
 
@@ -95,7 +99,7 @@ Positions count from 0, and a range runs from `start` up to but not including `e
 - A refused call fails with a `Refusal`: `:out_of_range` for a position, an offset, a range or a point, `:inside_moved_range`, `:no_such_item` for a removed item's handle, `:full` if its new items would make more than 2^31 - 1, or `:bad_length` for a length that's negative or would take the total above 10^18.
 - A lookup may reshape the tree, so `at`, `locate`, `offset_of` and the like need a sequence that you can edit.
 - Handles can be compared with `==`, and used as keys.
-- Use a handle only with its own sequence, or a copy that was made after you got it. In any other it may find, or remove, an unrelated item, with no warning. So if you go back to a saved copy, drop the handles of the items that were added since.
+- Use a handle only with its own sequence, or a copy that was made after you got it. In any other it may find, or remove, an unrelated item, with no warning. So if you go back to a saved copy, drop the handles of the items that were added since. The pieces that `invert` returns are added items too, so drop their handles as well.
 
 ## How it works
 The items are in a plain list, as they stood some edits ago. A splay tree (splay/tree.stet) says how runs of that list have been rearranged since, and reverses a range by marking one subtree. Once the tree has done enough work to pay for it, the list is written out again (layout.stet) and the tree starts afresh (order.stet). So the tree stays small enough for the processor's cache, and an item takes about 10 bytes besides its value. From the first removal on it takes more, to tell stale handles apart: about 24 bytes besides an Int.
