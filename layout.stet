@@ -13,44 +13,45 @@ const items_ahead = 32
 const lines_to_prefetch = 6
 const items_per_line = 16
 
-// A run, by the index of its first item in the sequence, flipped if the rest come before that.
-type Piece { first: Signed, size: i32, run: ProofOnly<Run>, position: ProofOnly<Int> }
+// A run in 8 bytes: its size, and the index of its first item in the sequence, which is flipped if
+// the rest come before that.
+type PackedRun { first: Signed, size: i32, run: ProofOnly<Run>, position: ProofOnly<Int> }
 
-fn Piece.start(self) -> Int {
+fn PackedRun.start(self) -> Int {
   claim result == @first.number() - if @first.flip() == 0 { 0 } else { @size - 1 }
 
   @first.number() - ((@size - 1) & @first.flip())
 }
 
-spec fn end_of(pieces: [Piece]) -> Int {
-  if pieces.last() is some(last) { last.position + last.size } else { 0 }
+spec fn end_of(runs: [PackedRun]) -> Int {
+  if runs.last() is some(last) { last.position + last.size } else { 0 }
 }
 
-// The pieces are true runs, and each begins where the one before it ended.
-spec fn are_in_turn(pieces: [Piece], places: [Place]) -> Bool {
-  every k, piece in pieces {
-    piece.position == end_of(pieces[..k])
-      and piece.run.agrees_with(places)
-      and piece.run.begins_at(piece.position)
-      and piece.size == piece.run.end - piece.run.start
-      and piece.first.flip() == piece.run.flip
-      and piece.first.number()
-        == if piece.run.flip == 0 { piece.run.start } else { piece.run.end - 1 }
+// The runs are right about their places, and each begins where the one before it ended.
+spec fn are_in_turn(runs: [PackedRun], places: [Place]) -> Bool {
+  every k, packed in runs {
+    packed.position == end_of(runs[..k])
+      and packed.run.agrees_with(places)
+      and packed.run.begins_at(packed.position)
+      and packed.size == packed.run.end - packed.run.start
+      and packed.first.flip() == packed.run.flip
+      and packed.first.number()
+        == if packed.run.flip == 0 { packed.run.start } else { packed.run.end - 1 }
   }
 }
 
-fn pieces_of(tree: Tree) -> List<Piece> {
+fn packed_runs_of(tree: Tree) -> List<PackedRun> {
   proved require tree.is_sound()
   claim are_in_turn(result, tree.places) and end_of(result) == tree.size
 
-  var pieces = List<Piece>(), cursor = tree.cursor(), position = 0
-  pieces.reserve_exact(tree.run_count())
+  var runs = List<PackedRun>(), cursor = tree.cursor(), position = 0
+  runs.reserve_exact(tree.run_count())
   while tree.next_run(edit cursor, proof_only(position)) is some(run) {
-    invariant are_in_turn(pieces, tree.places) and end_of(pieces) == position
+    invariant are_in_turn(runs, tree.places) and end_of(runs) == position
     decreases tree.size - position
 
     first = Signed.new(i32(run.index_at(position)), run.flip)
-    pieces.push(Piece {
+    runs.push(PackedRun {
       first,
       size: i32(run.size()),
       run: proof_only(run),
@@ -60,7 +61,7 @@ fn pieces_of(tree: Tree) -> List<Piece> {
     position += run.size()
   }
 
-  pieces
+  runs
 }
 
 // Each index below `end` of the second list has the item that was to go there, and each item that
@@ -83,22 +84,22 @@ pub simd fn move_items(tree: Tree, from: [Signed], edit to: [Signed]) {
   proved require tree.is_sound() and from.size == to.size == tree.size
   claim were_moved(from, to, tree.places, to.size)
 
-  pieces = pieces_of(tree)
+  runs = packed_runs_of(tree)
   var position = 0
-  for k, piece in pieces {
-    invariant position == end_of(pieces[..k]) and were_moved(from, to, tree.places, position)
+  for k, packed in runs {
+    invariant position == end_of(runs[..k]) and were_moved(from, to, tree.places, position)
 
-    if pieces.get(k + runs_ahead) is some(later) {
+    if runs.get(k + runs_ahead) is some(later) {
       for line in 0..lines_to_prefetch {
         from.prefetch(later.start() + min(line * items_per_line, later.size - 1))
       }
     }
 
     spec before = to
-    source = from[piece.start()..piece.start() + piece.size]
-    copy_run(source, piece.first.flip(), edit to[position..position + piece.size])
-    proof one_more_run(from, before, to, tree.places, piece.run, position)
-    position += piece.size
+    source = from[packed.start()..packed.start() + packed.size]
+    copy_run(source, packed.first.flip(), edit to[position..position + packed.size])
+    proof one_more_run(from, before, to, tree.places, packed.run, position)
+    position += packed.size
   }
 }
 

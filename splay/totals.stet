@@ -43,34 +43,34 @@ pub fn Tree.offset_at(edit self, position: Int, sums: Sums) -> Int {
   claim result == offset_in(@places, sums.numbers, position)
 
   @totals.grow_to(@nodes.size, unknown)
-  var spot = child_on(@nodes, hook_toward(spot_of(anchor, position))), offset = 0, depth = 1
-  while not is_run(spot.id) {
-    invariant @shape().is_above(spot, position) and @shape().is_hung(spot.id)
-    invariant offset == offset_in(@places, sums.numbers, @extents[spot.id].low)
-    decreases @extents[spot.id].width()
+  var viewer = child_on(@nodes, hook_toward(viewer_of(anchor, position))), offset = 0, depth = 1
+  while not is_run(viewer.id) {
+    invariant @shape().is_above(viewer, position) and @shape().is_hung(viewer.id)
+    invariant offset == offset_in(@places, sums.numbers, @extents[viewer.id].low)
+    decreases @extents[viewer.id].width()
 
-    prove @shape().leads_down(spot.id, behind)
-      and @shape().leads_down(spot.id, ahead)
-      and @shape().fits_extent(spot.id)
-    prefetch_children(@nodes, spot.id)
-    if chain_of(spot.view) == behind {
-      offset += @total_of(child_on(@nodes, hook_away(spot)).id, sums)
+    prove @shape().leads_down(viewer.id, behind)
+      and @shape().leads_down(viewer.id, ahead)
+      and @shape().fits_extent(viewer.id)
+    prefetch_children(@nodes, viewer.id)
+    if chain_of(viewer.view) == behind {
+      offset += @total_of(child_on(@nodes, hook_away(viewer)).id, sums)
     }
 
-    spot = child_on(@nodes, hook_toward(spot))
+    viewer = child_on(@nodes, hook_toward(viewer))
     depth += 1
   }
 
-  run = run_seen(@nodes[spot.id], spot.view, position)
+  run = run_seen(@nodes[viewer.id], viewer.view, position)
   index = run.index_at(position)
-  proof run_is_measured(self, spot.id, run, sums.numbers)
+  proof run_is_measured(self, viewer.id, run, sums.numbers)
   offset += if run.flip == 0 {
     sums.between(run.start, index)
   } else {
     sums.between(index + 1, run.end)
   }
 
-  if depth > @max_depth() { @splay_above(spot.id) }
+  if depth > @max_depth() { @splay_above(viewer.id) }
   offset
 }
 
@@ -83,34 +83,34 @@ pub fn Tree.position_at(edit self, offset: Int, sums: Sums) -> (Int, Int) {
 
   @totals.grow_to(@nodes.size, unknown)
   proof offsets_start_at_zero(@places, sums.numbers, -1)
-  var spot = child_on(@nodes, hook_toward(spot_of(anchor, 0))), rest = offset, depth = 1
-  while not is_run(spot.id) {
-    invariant @shape().is_hung(spot.id) and sees(spot, @stances, 0)
-    invariant rest == offset - offset_in(@places, sums.numbers, @extents[spot.id].low)
-    invariant 0 <= rest < @span_of(spot.id, sums.numbers).length()
-    decreases @extents[spot.id].width()
+  var viewer = child_on(@nodes, hook_toward(viewer_of(anchor, 0))), rest = offset, depth = 1
+  while not is_run(viewer.id) {
+    invariant @shape().is_hung(viewer.id) and sees(viewer, @stances, 0)
+    invariant rest == offset - offset_in(@places, sums.numbers, @extents[viewer.id].low)
+    invariant 0 <= rest < @span_of(viewer.id, sums.numbers).length()
+    decreases @extents[viewer.id].width()
 
-    prove @shape().leads_down(spot.id, behind)
-      and @shape().leads_down(spot.id, ahead)
-      and @shape().fits_extent(spot.id)
-    prefetch_children(@nodes, spot.id)
-    front = child_on(@nodes, Hook { spot, side: -spot.view.flip })
+    prove @shape().leads_down(viewer.id, behind)
+      and @shape().leads_down(viewer.id, ahead)
+      and @shape().fits_extent(viewer.id)
+    prefetch_children(@nodes, viewer.id)
+    front = child_on(@nodes, Hook { viewer, side: -viewer.view.flip })
     total = @total_of(front.id, sums)
     if rest < total {
-      spot = front
+      viewer = front
     } else {
-      spot = child_on(@nodes, Hook { spot, side: 1 + spot.view.flip })
+      viewer = child_on(@nodes, Hook { viewer, side: 1 + viewer.view.flip })
       rest -= total
     }
 
     depth += 1
   }
 
-  run = run_seen(@nodes[spot.id], spot.view, 0)
-  proof run_is_measured(self, spot.id, run, sums.numbers)
-  proof total_of_run(self, spot.id, sums.numbers)
+  run = run_seen(@nodes[viewer.id], viewer.view, 0)
+  proof run_is_measured(self, viewer.id, run, sums.numbers)
+  proof total_of_run(self, viewer.id, sums.numbers)
   found = run.position_at(rest, sums)
-  if depth > @max_depth() { @splay_above(spot.id) }
+  if depth > @max_depth() { @splay_above(viewer.id) }
   found
 }
 

@@ -59,24 +59,24 @@ inline fn Node.set_parent(edit self, parent: Id, frame: Frame) {
 }
 
 // A node, and its view of the item that a walk is about.
-data Spot { id: Id, view: View }
+data Viewer { id: Id, view: View }
 
-fn spot_of(id: Id, position: Int) -> Spot {
-  Spot { id, view: View { position: i32(position), flip: 0 } }
+fn viewer_of(id: Id, position: Int) -> Viewer {
+  Viewer { id, view: View { position: i32(position), flip: 0 } }
 }
 
 // One of the two places where a cut has a child.
-data Hook { spot: Spot, side: Side }
+data Hook { viewer: Viewer, side: Side }
 
-fn hook_toward(spot: Spot) -> Hook { Hook { spot, side: side_of(spot.view) } }
+fn hook_toward(viewer: Viewer) -> Hook { Hook { viewer, side: side_of(viewer.view) } }
 
-fn hook_away(spot: Spot) -> Hook { Hook { spot, side: 1 - side_of(spot.view) } }
+fn hook_away(viewer: Viewer) -> Hook { Hook { viewer, side: 1 - side_of(viewer.view) } }
 
-inline fn child_on(nodes: [Node], hook: Hook) -> Spot {
+inline fn child_on(nodes: [Node], hook: Hook) -> Viewer {
   claim is_child_on(nodes, hook, result)
 
-  id = nodes[hook.spot.id].links[hook.side]
-  Spot { id, view: nodes[id].frame().inward(hook.spot.view) }
+  id = nodes[hook.viewer.id].links[hook.side]
+  Viewer { id, view: nodes[id].frame().inward(hook.viewer.view) }
 }
 
 // Starts to read both children before it's known which is wanted.
@@ -85,11 +85,11 @@ inline fn prefetch_children(nodes: [Node], cut: Id) {
 }
 
 // Links a child so that it keeps its view.
-inline fn hang(edit nodes: [Node], hook: Hook, child: Spot) {
+inline fn hang(edit nodes: [Node], hook: Hook, child: Viewer) {
   claim was_hung(old nodes, nodes, hook, child)
 
-  nodes[hook.spot.id].links[hook.side] = child.id
-  nodes[child.id].set_parent(hook.spot.id, Frame.between(hook.spot.view, child.view))
+  nodes[hook.viewer.id].links[hook.side] = child.id
+  nodes[child.id].set_parent(hook.viewer.id, Frame.between(hook.viewer.view, child.view))
 }
 
 // A run's indexes, and the frame that takes them to their positions.
@@ -201,10 +201,10 @@ pub fn Tree.reset(edit self, size: Size) {
 
   // An empty run stands before the first cut and after the last, so the ends aren't special cases.
   (first, last) = (@add_run(0, 0), @add_run(0, 0))
-  root = spot_of(last - 1, 0)
-  hang(edit @nodes, hook_toward(spot_of(anchor, 0)), root)
-  hang(edit @nodes, hook_away(root), spot_of(first, 0))
-  hang(edit @nodes, hook_toward(root), spot_of(last, 0))
+  root = viewer_of(last - 1, 0)
+  hang(edit @nodes, hook_toward(viewer_of(anchor, 0)), root)
+  hang(edit @nodes, hook_away(root), viewer_of(first, 0))
+  hang(edit @nodes, hook_toward(root), viewer_of(last, 0))
   @spare_cut = @add_run(0, 0) - 1
   @stances = proof_only(first_stances())
   @extents = proof_only(first_extents())
@@ -230,19 +230,19 @@ pub fn Tree.run_at(edit self, position: Int) -> Run {
   claim @is_sound() and @places == old @places and @keeps_totals_of(old self)
   claim result.agrees_with(@places) and result.has(result.index_at(position))
 
-  var spot = spot_of(anchor, position), depth = 0
-  while not is_run(spot.id) {
-    invariant @shape().is_above(spot, position)
-    decreases @extents[spot.id].width()
+  var viewer = viewer_of(anchor, position), depth = 0
+  while not is_run(viewer.id) {
+    invariant @shape().is_above(viewer, position)
+    decreases @extents[viewer.id].width()
 
-    prefetch_children(@nodes, spot.id)
-    child = child_on(@nodes, hook_toward(spot))
-    spot = child
+    prefetch_children(@nodes, viewer.id)
+    child = child_on(@nodes, hook_toward(viewer))
+    viewer = child
     depth += 1
   }
 
-  run = run_seen(@nodes[spot.id], spot.view, position)
-  if depth > @max_depth() { @splay_above(spot.id) }
+  run = run_seen(@nodes[viewer.id], viewer.view, position)
+  if depth > @max_depth() { @splay_above(viewer.id) }
   run
 }
 
@@ -329,7 +329,7 @@ fn Tree.splay_above(edit self, run: Id) {
 
 // Goes through a tree's runs from first to last, and leaves its shape alone. It has the subtrees
 // that are still to come, with the next one on top.
-pub type Cursor { pending: List<Spot> }
+pub type Cursor { pending: List<Viewer> }
 
 // The cursor is this tree's, and has passed just the items before a position.
 pub spec fn Tree.has_cursor_at(self, cursor: Cursor, position: Int) -> Bool {
@@ -341,7 +341,7 @@ pub fn Tree.cursor(self) -> Cursor {
   proved require @is_sound()
   claim @has_cursor_at(result, 0)
 
-  hook = hook_toward(spot_of(anchor, 0))
+  hook = hook_toward(viewer_of(anchor, 0))
   root = child_on(@nodes, hook)
   Cursor { pending: [root] }
 }
@@ -361,31 +361,31 @@ pub inline fn Tree.next_run(self, edit cursor: Cursor, position: ProofOnly<Int>)
     invariant @has_cursor_at(cursor, position)
     decreases @size + 1 - @shape().start_of(cursor.pending)
 
-    var spot = top
-    while not is_run(spot.id) {
+    var viewer = top
+    while not is_run(viewer.id) {
       invariant @shape().is_tiled_by(cursor.pending)
-        and @shape().is_hung(spot.id)
-        and sees(spot, @stances, 0)
-      invariant @extents[spot.id].high == @shape().start_of(cursor.pending)
+        and @shape().is_hung(viewer.id)
+        and sees(viewer, @stances, 0)
+      invariant @extents[viewer.id].high == @shape().start_of(cursor.pending)
 
       // Going down the front side passes no item.
-      invariant position == min(max(@extents[spot.id].low, 0), @size)
-      invariant @extents[spot.id].low == @extents[top.id].low
-      decreases @extents[spot.id].width()
+      invariant position == min(max(@extents[viewer.id].low, 0), @size)
+      invariant @extents[viewer.id].low == @extents[top.id].low
+      decreases @extents[viewer.id].width()
 
       (front, back) =
-        (Hook { spot, side: -spot.view.flip }, Hook { spot, side: 1 + spot.view.flip })
+        (Hook { viewer, side: -viewer.view.flip }, Hook { viewer, side: 1 + viewer.view.flip })
       (next, later) = (child_on(@nodes, front), child_on(@nodes, back))
       proof steps_down(@shape(), front, next, 0)
       proof steps_down(@shape(), back, later, 0)
       cursor.pending.push(later)
-      spot = next
+      viewer = next
     }
 
-    run = run_seen(@nodes[spot.id], spot.view, 0)
+    run = run_seen(@nodes[viewer.id], viewer.view, 0)
 
     // The cursor has now passed just this run's items.
-    proof run_comes_next(self, spot.id, run, position)
+    proof run_comes_next(self, viewer.id, run, position)
     if run.size() > 0 { return run }
   }
 
@@ -476,7 +476,7 @@ pub fn Tree.insert(edit self, position: Int, count: Int) {
   claim @is_sound() and @places == after_insert(old @places, position, count)
   claim @size == old @size + count and @keeps_totals_of(old self)
 
-  root = spot_of(@splay(anchor, position), 0)
+  root = viewer_of(@splay(anchor, position), 0)
   spec before = self
   prove before.shape().leads_down(root.id, ahead) and before.shape().fits_extent(root.id)
   previous: Id? = if @size > 0 { @find_run(@size - 1) } else { none }
@@ -487,9 +487,9 @@ pub fn Tree.insert(edit self, position: Int, count: Int) {
 
   // The new cut takes over all that was ahead.
   cut = run - 1
-  hang(edit @nodes, hook_toward(spot_of(cut, 0)), child_on(@nodes, hook_toward(root)))
-  hang(edit @nodes, hook_toward(root), spot_of(cut, -count))
-  hang(edit @nodes, hook_toward(spot_of(cut, -count)), spot_of(run, 0))
+  hang(edit @nodes, hook_toward(viewer_of(cut, 0)), child_on(@nodes, hook_toward(root)))
+  hang(edit @nodes, hook_toward(root), viewer_of(cut, -count))
+  hang(edit @nodes, hook_toward(viewer_of(cut, -count)), viewer_of(run, 0))
 
   spec after = before.shape().inserted(@nodes, root.id, position, count)
   @stances = proof_only(after.stances)
@@ -520,8 +520,8 @@ fn Tree.splay(edit self, top: Id, position: Int) -> Id {
   claim @extents[result] == (old self).shape().extent_at(top, Int(position >= 0))
   claim @has_only_forgotten(old self) and result == old @spare_cut
 
-  holder = hook_toward(spot_of(top, position))
-  cut = spot_of(@spare_cut, 0)
+  holder = hook_toward(viewer_of(top, position))
+  cut = viewer_of(@spare_cut, 0)
   var found = child_on(@nodes, holder)
   goal: ProofOnly<Goal> = proof_only(@shape().goal(top, position))
   hang(edit @nodes, holder, cut)
@@ -530,7 +530,7 @@ fn Tree.splay(edit self, top: Id, position: Int) -> Id {
   @extents = proof_only(@extents.with_item_at(cut.id, goal.extent))
 
   prove @catalog().is_right() and puts_in_places(@stances, @places)
-  var tails = [Hook { spot: cut, side: behind }, Hook { spot: cut, side: ahead }]
+  var tails = [Hook { viewer: cut, side: behind }, Hook { viewer: cut, side: ahead }]
   found =
     string_path(edit @nodes, edit @totals, edit tails, found, @usual_depth(), goal, edit @extents)
   if not is_end(found) {
@@ -567,11 +567,11 @@ fn string_path(
   edit nodes: [Node],
   edit totals: [Int],
   edit tails: [Hook; 2],
-  first: Spot,
+  first: Viewer,
   steps: Int,
   goal: ProofOnly<Goal>,
   edit extents: ProofOnly<List<Extent>>,
-) -> Spot {
+) -> Viewer {
   proved require goal.is_underway(nodes, extents, tails, first)
   claim goal.is_underway(nodes, extents, tails, result)
   claim were_forgotten(old totals, totals, old extents, extents)
@@ -595,10 +595,10 @@ fn fold_path(
   edit nodes: [Node],
   edit totals: [Int],
   edit tails: [Hook; 2],
-  first: Spot,
+  first: Viewer,
   goal: ProofOnly<Goal>,
   edit extents: ProofOnly<List<Extent>>,
-) -> Spot {
+) -> Viewer {
   proved require goal.is_underway(nodes, extents, tails, first)
   claim goal.is_underway(nodes, extents, tails, result) and is_end(result)
   claim were_forgotten(old totals, totals, old extents, extents)
@@ -619,11 +619,11 @@ fn fold_path(
 inline fn fold(
   edit nodes: [Node],
   edit totals: [Int],
-  cut: Spot,
+  cut: Viewer,
   tails: [Hook; 2],
   goal: ProofOnly<Goal>,
   edit extents: ProofOnly<List<Extent>>,
-) -> Spot {
+) -> Viewer {
   proved require goal.is_underway(nodes, extents, tails, cut) and not is_end(cut)
   claim goal.is_underway(nodes, extents, tails, result) and not is_end(result)
   claim extents[result.id] == old extents[cut.id]
@@ -649,10 +649,10 @@ inline fn string(
   edit nodes: [Node],
   edit totals: [Int],
   edit tails: [Hook; 2],
-  cut: Spot,
+  cut: Viewer,
   goal: ProofOnly<Goal>,
   edit extents: ProofOnly<List<Extent>>,
-) -> Spot {
+) -> Viewer {
   proved require goal.is_underway(nodes, extents, tails, cut) and not is_end(cut)
   claim goal.is_underway(nodes, extents, tails, result)
   claim extents[result.id].width() < old extents[cut.id].width()
@@ -671,15 +671,17 @@ inline fn string(
 }
 
 // Frees a cut to be the spare, and returns its children.
-inline fn Tree.dismantle(edit self, cut: Spot) -> [Spot; 2] {
+inline fn Tree.dismantle(edit self, cut: Viewer) -> [Viewer; 2] {
   @spare_cut = cut.id
   [
-    child_on(@nodes, Hook { spot: cut, side: behind }),
-    child_on(@nodes, Hook { spot: cut, side: ahead }),
+    child_on(@nodes, Hook { viewer: cut, side: behind }),
+    child_on(@nodes, Hook { viewer: cut, side: ahead }),
   ]
 }
 
-fn is_end(spot: Spot) -> Bool { is_run(spot.id) or spot.view.position == spot.view.flip }
+fn is_end(viewer: Viewer) -> Bool {
+  is_run(viewer.id) or viewer.view.position == viewer.view.flip
+}
 
 // The side of the wanted cut that a node is on, as the user sees it.
 fn chain_of(view: View) -> Side {
@@ -691,7 +693,7 @@ fn chain_of(view: View) -> Side {
 // Divides a run before the item that it's looking at, and returns the parts in the list's order.
 // The shorter part gets the new number, so an index changes runs only a logarithmic number of
 // times.
-inline fn Tree.divide(edit self, run: Spot) -> [Spot; 2] {
+inline fn Tree.divide(edit self, run: Viewer) -> [Viewer; 2] {
   spec whole = old @stances[run.id]
   spec first_of_back = whole.start + run.view.position - run.view.flip
   proved require @catalog().is_right()
@@ -728,5 +730,5 @@ inline fn Tree.divide(edit self, run: Spot) -> [Spot; 2] {
     previous,
   )
   behind_back = View { ..run.view, position: run.view.flip }
-  [Spot { id: front, view: run.view }, Spot { id: back, view: behind_back }]
+  [Viewer { id: front, view: run.view }, Viewer { id: back, view: behind_back }]
 }

@@ -135,20 +135,20 @@ test "offsets follow edits and changes of length" (turns: List<Turn>) {
 
 // Returns the index at a position and the depth of its run, and leaves the tree's shape alone.
 fn Tree.probe(self, position: Int) -> (Int, Int) {
-  var spot = spot_of(anchor, position), depth = 0
-  while not is_run(spot.id) {
-    spot = child_on(@nodes, hook_toward(spot))
+  var viewer = viewer_of(anchor, position), depth = 0
+  while not is_run(viewer.id) {
+    viewer = child_on(@nodes, hook_toward(viewer))
     depth += 1
   }
 
-  (@nodes[spot.id].start() + spot.view.position, depth)
+  (@nodes[viewer.id].start() + viewer.view.position, depth)
 }
 
 // Returns the depth of the cut at a position, or of the run that would be divided to make one.
 fn Tree.cut_depth(self, position: Int) -> Int {
-  var spot = child_on(@nodes, hook_toward(spot_of(anchor, position))), depth = 1
-  while not is_end(spot) {
-    spot = child_on(@nodes, hook_toward(spot))
+  var viewer = child_on(@nodes, hook_toward(viewer_of(anchor, position))), depth = 1
+  while not is_end(viewer) {
+    viewer = child_on(@nodes, hook_toward(viewer))
     depth += 1
   }
 

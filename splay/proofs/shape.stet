@@ -24,7 +24,7 @@ const unused_run = 5
 // A cut's number and one of its sides.
 spec data Link { cut: Int, side: Int }
 
-spec fn link_of(hook: Hook) -> Link { Link { cut: hook.spot.id, side: hook.side } }
+spec fn link_of(hook: Hook) -> Link { Link { cut: hook.viewer.id, side: hook.side } }
 
 // The parts of a tree that its links depend on. There's always one node that hangs from nothing,
 // and two links that lead nowhere. Between splays, they're the spare cut and its own two.
@@ -150,18 +150,18 @@ spec fn Shape.is_linked(self) -> Bool {
     })
 }
 
-// A spot is right about where the item at a position is.
-spec fn sees(spot: Spot, stances: [Stance], position: Int) -> Bool {
-  0 <= spot.id < stances.size
-    and spot.view.flip == stances[spot.id].flip
-    and spot.view.position == turned(position - stances[spot.id].gap, spot.view.flip)
+// A viewer is right about where the item at a position is.
+spec fn sees(viewer: Viewer, stances: [Stance], position: Int) -> Bool {
+  0 <= viewer.id < stances.size
+    and viewer.view.flip == stances[viewer.id].flip
+    and viewer.view.position == turned(position - stances[viewer.id].gap, viewer.view.flip)
 }
 
 // All that `child_on` does.
-spec fn is_child_on(nodes: [Node], hook: Hook, child: Spot) -> Bool {
-  outer = hook.spot.view
-  0 <= hook.spot.id < nodes.size
-    and child.id == nodes[hook.spot.id].links[hook.side]
+spec fn is_child_on(nodes: [Node], hook: Hook, child: Viewer) -> Bool {
+  outer = hook.viewer.view
+  0 <= hook.viewer.id < nodes.size
+    and child.id == nodes[hook.viewer.id].links[hook.side]
     and 0 <= child.id < nodes.size
     and child.view.flip == both(outer.flip, nodes[child.id].parent_and_flip.flip())
     and child.view.position
@@ -169,8 +169,8 @@ spec fn is_child_on(nodes: [Node], hook: Hook, child: Spot) -> Bool {
 }
 
 // All that `hang` does.
-spec fn was_hung(before: [Node], after: [Node], hook: Hook, child: Spot) -> Bool {
-  (cut, outer, inner) = (hook.spot.id, hook.spot.view, child.view)
+spec fn was_hung(before: [Node], after: [Node], hook: Hook, child: Viewer) -> Bool {
+  (cut, outer, inner) = (hook.viewer.id, hook.viewer.view, child.view)
   flip = both(outer.flip, inner.flip)
   after.size == before.size
     and 0 <= cut < after.size
@@ -189,19 +189,19 @@ spec fn was_hung(before: [Node], after: [Node], hook: Hook, child: Spot) -> Bool
 }
 
 // A step down the tree keeps sight of an item.
-proof fn steps_down(shape: Shape, hook: Hook, child: Spot, position: Int) {
-  require shape.is_linked(), shape.is_filled(hook.spot.id, hook.side)
-  require sees(hook.spot, shape.stances, position), is_child_on(shape.nodes, hook, child)
-  claim shape.leads_down(hook.spot.id, hook.side) and sees(child, shape.stances, position)
-  claim shape.fits_extent(hook.spot.id) and shape.fits_extent(child.id)
+proof fn steps_down(shape: Shape, hook: Hook, child: Viewer, position: Int) {
+  require shape.is_linked(), shape.is_filled(hook.viewer.id, hook.side)
+  require sees(hook.viewer, shape.stances, position), is_child_on(shape.nodes, hook, child)
+  claim shape.leads_down(hook.viewer.id, hook.side) and sees(child, shape.stances, position)
+  claim shape.fits_extent(hook.viewer.id) and shape.fits_extent(child.id)
 }
 
-// The spot is on the path to the item at a position.
-spec fn Shape.is_above(self, spot: Spot, position: Int) -> Bool {
+// The viewer is on the path to the item at a position.
+spec fn Shape.is_above(self, viewer: Viewer, position: Int) -> Bool {
   @has_sizes()
-    and (spot.id == anchor or @is_hung(spot.id))
-    and sees(spot, @stances, position)
-    and @extents[spot.id].low <= position < @extents[spot.id].high
+    and (viewer.id == anchor or @is_hung(viewer.id))
+    and sees(viewer, @stances, position)
+    and @extents[viewer.id].low <= position < @extents[viewer.id].high
 }
 
 // A node's parent is in the tree too, and links back to it.
@@ -217,7 +217,7 @@ proof fn steps_up(shape: Shape, id: Int) {
 }
 
 // A cut that isn't the end of a path has the wanted gap on one side of it.
-proof fn passes_cut(cut: Spot, stances: [Stance], gap: Int) {
+proof fn passes_cut(cut: Viewer, stances: [Stance], gap: Int) {
   require sees(cut, stances, gap), not is_end(cut)
   claim cut.id % 2 == 0 and stances[cut.id].gap != gap
   claim (chain_of(cut.view) == behind) == (stances[cut.id].gap < gap)
@@ -239,7 +239,7 @@ spec fn has_runs(nodes: [Node], stances: [Stance]) -> Bool {
 }
 
 // Where the first of a stack of subtrees begins, or the tree's end if there are none.
-spec fn Shape.start_of(self, stack: [Spot]) -> Int {
+spec fn Shape.start_of(self, stack: [Viewer]) -> Int {
   require @has_sizes()
 
   top = stack.last() else return @extents[anchor].high
@@ -247,10 +247,10 @@ spec fn Shape.start_of(self, stack: [Spot]) -> Int {
 }
 
 // Each subtree ends where the one under it on the stack begins.
-spec fn Shape.is_tiled_by(self, stack: [Spot]) -> Bool {
-  @has_sizes() and every k, spot in stack {
-    @is_hung(spot.id)
-      and sees(spot, @stances, 0)
-      and @extents[spot.id].high == @start_of(stack[..k])
+spec fn Shape.is_tiled_by(self, stack: [Viewer]) -> Bool {
+  @has_sizes() and every k, viewer in stack {
+    @is_hung(viewer.id)
+      and sees(viewer, @stances, 0)
+      and @extents[viewer.id].high == @start_of(stack[..k])
   }
 }

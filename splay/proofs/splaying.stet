@@ -34,7 +34,7 @@ spec fn Goal.shape(
   nodes: [Node],
   extents: [Extent],
   tails: [Hook; 2],
-  current: Spot,
+  current: Viewer,
 ) -> Shape {
   Shape {
     nodes,
@@ -51,7 +51,7 @@ spec fn Goal.is_underway(
   nodes: [Node],
   extents: [Extent],
   tails: [Hook; 2],
-  current: Spot,
+  current: Viewer,
 ) -> Bool {
   shape = @shape(nodes, extents, tails, current)
   (front, back) = (tails[behind], tails[ahead])
@@ -66,16 +66,16 @@ spec fn Goal.is_underway(
     and nodes[@cut].parent() == @top
     and extents[@cut] == @extent
     and extents[current.id].is_within(@extent)
-    and shape.is_cut(front.spot.id)
-    and shape.is_hung(front.spot.id)
-    and sees(front.spot, @stances, @gap)
-    and (front.spot.id == @cut or @stances[front.spot.id].gap < @gap)
-    and shape.extent_at(front.spot.id, front.side) == Extent { ..extents[current.id], high: @gap }
-    and shape.is_cut(back.spot.id)
-    and shape.is_hung(back.spot.id)
-    and sees(back.spot, @stances, @gap)
-    and (back.spot.id == @cut or @stances[back.spot.id].gap > @gap)
-    and shape.extent_at(back.spot.id, back.side) == Extent { ..extents[current.id], low: @gap }
+    and shape.is_cut(front.viewer.id)
+    and shape.is_hung(front.viewer.id)
+    and sees(front.viewer, @stances, @gap)
+    and (front.viewer.id == @cut or @stances[front.viewer.id].gap < @gap)
+    and shape.extent_at(front.viewer.id, front.side) == Extent { ..extents[current.id], high: @gap }
+    and shape.is_cut(back.viewer.id)
+    and shape.is_hung(back.viewer.id)
+    and sees(back.viewer, @stances, @gap)
+    and (back.viewer.id == @cut or @stances[back.viewer.id].gap > @gap)
+    and shape.extent_at(back.viewer.id, back.side) == Extent { ..extents[current.id], low: @gap }
 }
 
 // Stringing a cut leaves it only the positions on its own side of the new cut.
@@ -118,8 +118,8 @@ proof fn stringing_keeps_links(
   extents: [Extent],
   old_tails: [Hook; 2],
   tails: [Hook; 2],
-  cut: Spot,
-  next: Spot,
+  cut: Viewer,
+  next: Viewer,
 ) {
   spec chain = chain_of(cut.view)
 
@@ -165,9 +165,9 @@ proof fn rotating_keeps_links(
   nodes: [Node],
   extents: [Extent],
   tails: [Hook; 2],
-  cut: Spot,
-  next: Spot,
-  inner: Spot,
+  cut: Viewer,
+  next: Viewer,
+  inner: Viewer,
 ) {
   require goal.is_underway(old_nodes, extents, tails, cut), not is_end(cut), not is_end(next)
   require is_child_on(old_nodes, hook_toward(cut), next), chain_of(next.view) == chain_of(cut.view)
@@ -226,10 +226,10 @@ proof fn starting_keeps_links(
   nodes: [Node],
   top: Id,
   position: i32,
-  first: Spot,
-  cut: Spot,
+  first: Viewer,
+  cut: Viewer,
 ) {
-  spec holder = hook_toward(spot_of(top, position))
+  spec holder = hook_toward(viewer_of(top, position))
 
   require before.is_linked(), before.is_at_rest(), before.can_splay(top, position)
   require cut.id == before.loose, cut.view.position == 0, cut.view.flip == 0
@@ -238,7 +238,7 @@ proof fn starting_keeps_links(
   claim before.goal(top, position).is_underway(
     nodes,
     before.extents.with_item_at(cut.id, before.goal(top, position).extent),
-    [Hook { spot: cut, side: behind }, Hook { spot: cut, side: ahead }],
+    [Hook { viewer: cut, side: behind }, Hook { viewer: cut, side: ahead }],
     first,
   )
 
@@ -246,7 +246,7 @@ proof fn starting_keeps_links(
   after = goal.shape(
     nodes,
     before.extents.with_item_at(cut.id, goal.extent),
-    [Hook { spot: cut, side: behind }, Hook { spot: cut, side: ahead }],
+    [Hook { viewer: cut, side: behind }, Hook { viewer: cut, side: ahead }],
     first,
   )
   steps_down(before, holder, first, goal.gap)
@@ -275,15 +275,15 @@ proof fn dismantling_keeps_links(
   nodes: [Node],
   extents: [Extent],
   tails: [Hook; 2],
-  cut: Spot,
-  front: Spot,
-  back: Spot,
+  cut: Viewer,
+  front: Viewer,
+  back: Viewer,
 ) {
   spec first = -cut.view.flip
 
   require goal.is_underway(old_nodes, extents, tails, cut), is_end(cut), cut.id % 2 == 0
-  require is_child_on(old_nodes, Hook { spot: cut, side: first }, front)
-  require is_child_on(old_nodes, Hook { spot: cut, side: 1 - first }, back)
+  require is_child_on(old_nodes, Hook { viewer: cut, side: first }, front)
+  require is_child_on(old_nodes, Hook { viewer: cut, side: 1 - first }, back)
   require was_hung(old_nodes, halfway, tails[behind], front),
     was_hung(halfway, nodes, tails[ahead], back)
 
@@ -292,11 +292,11 @@ proof fn dismantling_keeps_links(
   before = goal.shape(old_nodes, extents, tails, cut)
   after = at_rest(nodes, goal.stances, extents, cut.id)
   prove goal.stances[cut.id].gap == goal.gap
-  steps_down(before, Hook { spot: cut, side: first }, front, goal.gap)
-  steps_down(before, Hook { spot: cut, side: 1 - first }, back, goal.gap)
+  steps_down(before, Hook { viewer: cut, side: first }, front, goal.gap)
+  steps_down(before, Hook { viewer: cut, side: 1 - first }, back, goal.gap)
   prove link_of(tails[behind]) != link_of(tails[ahead]) and front.id != back.id
-  prove after.leads_down(tails[behind].spot.id, tails[behind].side)
-    and after.leads_down(tails[ahead].spot.id, tails[ahead].side)
+  prove after.leads_down(tails[behind].viewer.id, tails[behind].side)
+    and after.leads_down(tails[ahead].viewer.id, tails[ahead].side)
   prove after.leads_up(front.id) and after.leads_up(back.id)
   prove every id in 0..nodes.size {
     if after.is_used(id) { after.fits_extent(id) }
@@ -324,7 +324,7 @@ proof fn dismantling_keeps_links(
 }
 
 // All that `divide` does to the nodes. The parts are in the list's order.
-spec fn was_divided(before: [Node], after: [Node], run: Spot, parts: [Spot; 2]) -> Bool {
+spec fn was_divided(before: [Node], after: [Node], run: Viewer, parts: [Viewer; 2]) -> Bool {
   (front, back, new) = (parts[0], parts[1], before.size + 1)
   0 <= run.id < before.size
     and after.size == before.size + 2
@@ -357,8 +357,8 @@ proof fn dividing_keeps_links(
   stances: [Stance],
   extents: [Extent],
   tails: [Hook; 2],
-  run: Spot,
-  parts: [Spot; 2],
+  run: Viewer,
+  parts: [Viewer; 2],
 ) {
   spec front = parts[-run.view.flip]
   spec back = parts[1 + run.view.flip]
@@ -391,8 +391,8 @@ proof fn dividing_keeps_links(
     and after.fits_extent(back.id)
     and after.fits_extent(old_nodes.size)
 
-  prove after.leads_down(tails[behind].spot.id, tails[behind].side)
-  prove after.leads_down(tails[ahead].spot.id, tails[ahead].side)
+  prove after.leads_down(tails[behind].viewer.id, tails[behind].side)
+  prove after.leads_down(tails[ahead].viewer.id, tails[ahead].side)
   prove after.leads_up(front.id) and after.leads_up(back.id)
   prove every id in 0..nodes.size {
     if after.is_used(id) { after.fits_extent(id) }
