@@ -26,9 +26,9 @@ fn turned(facing: Facing) -> Facing {
 
 // Makes one edit, and works out by plain arithmetic where it puts the items that are followed.
 fn rearrange(edit row: Sequence<Blank>, edit followed: [Item<Blank>], edit rng: random.Rng) {
-  var cuts = [random_gap(edit rng), random_gap(edit rng), random_gap(edit rng)]
-  cuts.sort()
-  [start, middle, end] = cuts
+  var edges = [random_gap(edit rng), random_gap(edit rng), random_gap(edit rng)]
+  edges.sort()
+  [start, middle, end] = edges
   is_reversal = rng.below(3) == 0
   if is_reversal and rng.below(2) == 0 {
     row.reverse(start, end)

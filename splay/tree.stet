@@ -1,9 +1,10 @@
 // A splay tree that says how a list has been rearranged, without touching the list. It turns a
 // position in the sequence into an index in the list, and back.
 //
-// Each leaf is a run: a stretch of the list that no edit has divided yet. Each other node is a cut,
-// the gap between two runs. A node stores only its frame as its parent sees it, so no walk looks at
-// a sibling or pushes a mark down first. Nothing recurses, since a splay tree can be one long path.
+// Each leaf is a run: a stretch of the list that no edit has divided yet. Each other node is a
+// fork, which stands in the gap between two runs. A node stores only its frame as its parent sees
+// it, so no walk looks at a sibling or pushes a mark down first. Nothing recurses, since a splay
+// tree can be one long path.
 import ../sums { Sums, sum_before, sums_rise }
 import ./frame { Flip, Frame, Signed, View, both, turned }
 import ./offsets {
@@ -17,7 +18,7 @@ import ./places {
 
 part totals, proofs/shape, proofs/catalog, proofs/splaying, proofs/editing, proofs/totals
 
-// Cuts have even numbers, and runs have odd ones.
+// Forks have even numbers, and runs have odd ones.
 type Id = i32
 
 fn is_run(id: Id) -> Bool {
@@ -38,7 +39,7 @@ type Side = Int where behind <= it <= ahead
 
 fn side_of(view: View) -> Side { Int(view.position >= 0) }
 
-// A cut's links are its children. A run has none, so it keeps its start and end in the list there.
+// A fork's links are its children. A run has none, so it keeps its start and end in the list there.
 // With the flip sharing a word with the parent, a node is 16 bytes, and in one cache line.
 type Node { links: [i32; 2] = [0, 0], parent_and_flip: Signed = Signed.new(0, 0), offset: i32 = 0 }
 
@@ -65,7 +66,7 @@ fn viewer_of(id: Id, position: Int) -> Viewer {
   Viewer { id, view: View { position: i32(position), flip: 0 } }
 }
 
-// One of the two places where a cut has a child.
+// One of the two places where a fork has a child.
 data Hook { viewer: Viewer, side: Side }
 
 fn hook_toward(viewer: Viewer) -> Hook { Hook { viewer, side: side_of(viewer.view) } }
@@ -80,8 +81,8 @@ inline fn child_on(nodes: [Node], hook: Hook) -> Viewer {
 }
 
 // Starts to read both children before it's known which is wanted.
-inline fn prefetch_children(nodes: [Node], cut: Id) {
-  for child in nodes[cut].links { nodes.prefetch(child) }
+inline fn prefetch_children(nodes: [Node], fork: Id) {
+  for child in nodes[fork].links { nodes.prefetch(child) }
 }
 
 // Links a child so that it keeps its view.
@@ -150,8 +151,8 @@ fn blocks_for(indexes: Int) -> Int { (indexes + block_size - 1) >> block_bits }
 pub type Tree {
   nodes: List<Node> = [],
 
-  // A splay always builds a new cut on this node. If the cut was there already, that's the next.
-  spare_cut: Id = 0,
+  // A splay always builds a new fork on this node. If the fork was there already, that's the next.
+  spare_fork: Id = 0,
 
   // These two find the run of an index: the run of each block's first index, and for each run (at
   // half its number), the one that follows it in the list.
@@ -199,13 +200,13 @@ pub fn Tree.reset(edit self, size: Size) {
   @totals.clear()
   @size = 0
 
-  // An empty run stands before the first cut and after the last, so the ends aren't special cases.
+  // An empty run stands before the first fork and after the last, so the ends aren't special cases.
   (first, last) = (@add_run(0, 0), @add_run(0, 0))
   root = viewer_of(last - 1, 0)
   hang(edit @nodes, hook_toward(viewer_of(anchor, 0)), root)
   hang(edit @nodes, hook_away(root), viewer_of(first, 0))
   hang(edit @nodes, hook_toward(root), viewer_of(last, 0))
-  @spare_cut = @add_run(0, 0) - 1
+  @spare_fork = @add_run(0, 0) - 1
   @stances = proof_only(first_stances())
   @extents = proof_only(first_extents())
   @places = proof_only([])
@@ -215,7 +216,7 @@ pub fn Tree.reset(edit self, size: Size) {
 // Counts the runs that have been made since the tree was reset.
 pub fn Tree.run_count(self) -> Int { @next_runs.size }
 
-// Makes a run, and an unused cut whose number is one less.
+// Makes a run, and an unused fork whose number is one less.
 inline fn Tree.add_run(edit self, start: Int, end: Int) -> Id {
   @nodes.push(Node {})
   @nodes.push(Node { links: [i32(start), i32(end)] })
@@ -317,7 +318,7 @@ fn Tree.usual_depth(self) -> Int { @balanced_depth() * 3 / 2 }
 // with a splay, which takes several times as long as the lookup did.
 fn Tree.max_depth(self) -> Int { 2 * @balanced_depth() }
 
-// Splays the cut that holds a run.
+// Splays the fork that holds a run.
 fn Tree.splay_above(edit self, run: Id) {
   proved require @is_sound() and @shape().is_hung(run) and is_run(run)
   claim @is_sound() and @places == old @places and @keeps_totals_of(old self)
@@ -392,12 +393,12 @@ pub inline fn Tree.next_run(self, edit cursor: Cursor, position: ProofOnly<Int>)
   none
 }
 
-// Splays the cuts at the ends of a range, so that the range is one subtree. That's then behind the
-// second cut, which it returns.
+// Splays the forks at the ends of a range, so that the range is one subtree. That's then behind the
+// second fork, which it returns.
 inline fn Tree.gather(edit self, start: Int, end: Int) -> Id {
   proved require @is_sound() and 0 <= start < end <= @size
   claim @is_sound() and @places == old @places and @size == old @size
-  claim @shape().is_cut(result) and @shape().is_hung(result)
+  claim @shape().is_fork(result) and @shape().is_hung(result)
   claim @stances[result] == Stance { gap: end, flip: 0 } and @extents[result].low == start
   claim @has_only_forgotten(old self)
 
@@ -439,18 +440,18 @@ pub fn Tree.exchange(edit self, start: Int, middle: Int, end: Int) {
   claim @size == old @size and @keeps_totals_of(old self)
 
   last = @gather(start, end)
-  cut = @splay(last, middle - end)
+  fork = @splay(last, middle - end)
   spec before = self
-  [front, back] = @nodes[cut].links
-  @nodes[cut].links = [back, front]
-  @shift(cut, (end - middle) - (middle - start))
+  [front, back] = @nodes[fork].links
+  @nodes[fork].links = [back, front]
+  @shift(fork, (end - middle) - (middle - start))
   @shift(front, middle - start)
   @shift(back, middle - end)
 
-  spec after = before.shape().exchanged(@nodes, cut, start, middle, end)
+  spec after = before.shape().exchanged(@nodes, fork, start, middle, end)
   proof {
-    exchanging_keeps_links(before.shape(), @nodes, cut, start, middle, end)
-    exchanging_moves_places(before, @nodes, cut, start, middle, end)
+    exchanging_keeps_links(before.shape(), @nodes, fork, start, middle, end)
+    exchanging_moves_places(before, @nodes, fork, start, middle, end)
     moving_keeps_catalog(before.catalog(), after.stances)
     exchange_arranges(@places, start, middle, end)
   }
@@ -460,7 +461,7 @@ pub fn Tree.exchange(edit self, start: Int, middle: Int, end: Int) {
   @places = proof_only(after_exchange(@places, start, middle, end))
   proof {
     forgetting_keeps_totals(old self, before)
-    exchanging_keeps_totals(before, self, cut, start, middle, end)
+    exchanging_keeps_totals(before, self, fork, start, middle, end)
   }
 }
 
@@ -485,11 +486,11 @@ pub fn Tree.insert(edit self, position: Int, count: Int) {
   @size += count
   @first_runs.grow_to(blocks_for(@size), run)
 
-  // The new cut takes over all that was ahead.
-  cut = run - 1
-  hang(edit @nodes, hook_toward(viewer_of(cut, 0)), child_on(@nodes, hook_toward(root)))
-  hang(edit @nodes, hook_toward(root), viewer_of(cut, -count))
-  hang(edit @nodes, hook_toward(viewer_of(cut, -count)), viewer_of(run, 0))
+  // The new fork takes over all that was ahead.
+  fork = run - 1
+  hang(edit @nodes, hook_toward(viewer_of(fork, 0)), child_on(@nodes, hook_toward(root)))
+  hang(edit @nodes, hook_toward(root), viewer_of(fork, -count))
+  hang(edit @nodes, hook_toward(viewer_of(fork, -count)), viewer_of(run, 0))
 
   spec after = before.shape().inserted(@nodes, root.id, position, count)
   @stances = proof_only(after.stances)
@@ -505,32 +506,32 @@ pub fn Tree.insert(edit self, position: Int, count: Int) {
   proof inserting_keeps_totals(old self, before, self, root.id, position, count)
 }
 
-// Makes a cut a child of top, and returns it. It's the cut before the item that top sees at
+// Makes a fork a child of top, and returns it. It's the fork before the item that top sees at
 // `position`, and a run is divided if there's none there yet. Top has to be unflipped, and so is
 // the result. No item's position or facing changes.
 //
 // This is the top-down splay, which takes one pass. The nodes that it passes are strung onto two
-// chains, one on each side of the cut, and those become its subtrees.
+// chains, one on each side of the fork, and those become its subtrees.
 fn Tree.splay(edit self, top: Id, position: Int) -> Id {
   proved require @is_sound() and @shape().can_splay(top, position)
   claim @is_sound() and @places == old @places and @size == old @size
-  claim @shape().is_cut(result) and @shape().is_hung(result) and @nodes[result].parent() == top
+  claim @shape().is_fork(result) and @shape().is_hung(result) and @nodes[result].parent() == top
   claim @stances[result] == Stance { gap: old @stances[top].gap + position, flip: 0 }
   claim @stances[top] == old @stances[top]
   claim @extents[result] == (old self).shape().extent_at(top, Int(position >= 0))
-  claim @has_only_forgotten(old self) and result == old @spare_cut
+  claim @has_only_forgotten(old self) and result == old @spare_fork
 
   holder = hook_toward(viewer_of(top, position))
-  cut = viewer_of(@spare_cut, 0)
+  fork = viewer_of(@spare_fork, 0)
   var found = child_on(@nodes, holder)
   goal: ProofOnly<Goal> = proof_only(@shape().goal(top, position))
-  hang(edit @nodes, holder, cut)
-  proof starting_keeps_links((old self).shape(), @nodes, top, i32(position), found, cut)
+  hang(edit @nodes, holder, fork)
+  proof starting_keeps_links((old self).shape(), @nodes, top, i32(position), found, fork)
   @stances = proof_only(goal.stances)
-  @extents = proof_only(@extents.with_item_at(cut.id, goal.extent))
+  @extents = proof_only(@extents.with_item_at(fork.id, goal.extent))
 
   prove @catalog().is_right() and puts_in_places(@stances, @places)
-  var tails = [Hook { viewer: cut, side: behind }, Hook { viewer: cut, side: ahead }]
+  var tails = [Hook { viewer: fork, side: behind }, Hook { viewer: fork, side: ahead }]
   found =
     string_path(edit @nodes, edit @totals, edit tails, found, @usual_depth(), goal, edit @extents)
   if not is_end(found) {
@@ -556,7 +557,7 @@ fn Tree.splay(edit self, top: Id, position: Int) -> Id {
   @extents = proof_only(
     if is_run(found.id) { goal.parted(@extents, found.id, front.id, back.id) } else { @extents }
   )
-  cut.id
+  fork.id
 }
 
 // Strings up the first steps of a path, with no rotations and so no branch to mispredict. Only a
@@ -614,68 +615,68 @@ fn fold_path(
   current
 }
 
-// Rotates a cut with the next one on the path, if they're on the same side of the wanted cut, and
+// Rotates a fork with the next one on the path, if they're on the same side of the wanted fork, and
 // returns the one that's then on top.
 inline fn fold(
   edit nodes: [Node],
   edit totals: [Int],
-  cut: Viewer,
+  fork: Viewer,
   tails: [Hook; 2],
   goal: ProofOnly<Goal>,
   edit extents: ProofOnly<List<Extent>>,
 ) -> Viewer {
-  proved require goal.is_underway(nodes, extents, tails, cut) and not is_end(cut)
+  proved require goal.is_underway(nodes, extents, tails, fork) and not is_end(fork)
   claim goal.is_underway(nodes, extents, tails, result) and not is_end(result)
-  claim extents[result.id] == old extents[cut.id]
+  claim extents[result.id] == old extents[fork.id]
   claim were_forgotten(old totals, totals, old extents, extents)
 
-  next = child_on(nodes, hook_toward(cut))
-  if is_end(next) or chain_of(next.view) != chain_of(cut.view) { return cut }
+  next = child_on(nodes, hook_toward(fork))
+  if is_end(next) or chain_of(next.view) != chain_of(fork.view) { return fork }
 
   spec before = nodes
   inner = child_on(nodes, hook_away(next))
-  hang(edit nodes, hook_toward(cut), inner)
+  hang(edit nodes, hook_toward(fork), inner)
   spec halfway = nodes
-  hang(edit nodes, hook_away(next), cut)
-  forget(edit totals, cut.id)
+  hang(edit nodes, hook_away(next), fork)
+  forget(edit totals, fork.id)
   forget(edit totals, next.id)
-  proof rotating_keeps_links(goal, before, halfway, nodes, extents, tails, cut, next, inner)
-  extents = proof_only(goal.rotated(extents, cut.id, next.id))
+  proof rotating_keeps_links(goal, before, halfway, nodes, extents, tails, fork, next, inner)
+  extents = proof_only(goal.rotated(extents, fork.id, next.id))
   next
 }
 
-// Adds a cut to the end of its chain, and returns the next node on the path.
+// Adds a fork to the end of its chain, and returns the next node on the path.
 inline fn string(
   edit nodes: [Node],
   edit totals: [Int],
   edit tails: [Hook; 2],
-  cut: Viewer,
+  fork: Viewer,
   goal: ProofOnly<Goal>,
   edit extents: ProofOnly<List<Extent>>,
 ) -> Viewer {
-  proved require goal.is_underway(nodes, extents, tails, cut) and not is_end(cut)
+  proved require goal.is_underway(nodes, extents, tails, fork) and not is_end(fork)
   claim goal.is_underway(nodes, extents, tails, result)
-  claim extents[result.id].width() < old extents[cut.id].width()
+  claim extents[result.id].width() < old extents[fork.id].width()
   claim were_forgotten(old totals, totals, old extents, extents)
 
   spec (before, old_tails) = (nodes, tails)
-  chain = chain_of(cut.view)
-  hang(edit nodes, tails[chain], cut)
-  forget(edit totals, cut.id)
-  hook = hook_toward(cut)
+  chain = chain_of(fork.view)
+  hang(edit nodes, tails[chain], fork)
+  forget(edit totals, fork.id)
+  hook = hook_toward(fork)
   tails[chain] = hook
   next = child_on(nodes, hook)
-  proof stringing_keeps_links(goal, before, nodes, extents, old_tails, tails, cut, next)
-  extents = proof_only(goal.strung(extents, cut.id))
+  proof stringing_keeps_links(goal, before, nodes, extents, old_tails, tails, fork, next)
+  extents = proof_only(goal.strung(extents, fork.id))
   next
 }
 
-// Frees a cut to be the spare, and returns its children.
-inline fn Tree.dismantle(edit self, cut: Viewer) -> [Viewer; 2] {
-  @spare_cut = cut.id
+// Frees a fork to be the spare, and returns its children.
+inline fn Tree.dismantle(edit self, fork: Viewer) -> [Viewer; 2] {
+  @spare_fork = fork.id
   [
-    child_on(@nodes, Hook { viewer: cut, side: behind }),
-    child_on(@nodes, Hook { viewer: cut, side: ahead }),
+    child_on(@nodes, Hook { viewer: fork, side: behind }),
+    child_on(@nodes, Hook { viewer: fork, side: ahead }),
   ]
 }
 
@@ -683,7 +684,7 @@ fn is_end(viewer: Viewer) -> Bool {
   is_run(viewer.id) or viewer.view.position == viewer.view.flip
 }
 
-// The side of the wanted cut that a node is on, as the user sees it.
+// The side of the wanted fork that a node is on, as the user sees it.
 fn chain_of(view: View) -> Side {
   claim result == Int(turned(view.position, view.flip) < 0)
 
@@ -700,10 +701,10 @@ inline fn Tree.divide(edit self, run: Viewer) -> [Viewer; 2] {
     and has_runs(@nodes, @stances)
     and puts_in_places(@stances, @places)
   proved require @catalog().is_run(run.id) and whole.start < first_of_back < whole.end
-  claim was_divided(old @nodes, @nodes, run, result) and @spare_cut == old @nodes.size
+  claim was_divided(old @nodes, @nodes, run, result) and @spare_fork == old @nodes.size
   claim @stances == divided(old @stances, run.id, first_of_back, result[0].id, result[1].id)
   claim @catalog().is_right() and puts_in_places(@stances, @places)
-  claim 2 * (@stances[@spare_cut + 1].end - @stances[@spare_cut + 1].start)
+  claim 2 * (@stances[@spare_fork + 1].end - @stances[@spare_fork + 1].start)
     <= whole.end - whole.start
 
   (start, end) = (@nodes[run.id].start(), @nodes[run.id].end())
@@ -712,7 +713,7 @@ inline fn Tree.divide(edit self, run: Viewer) -> [Viewer; 2] {
   previous: Id? = if is_front_new and start > 0 { @find_run(start - 1) } else { none }
   (low, high) = if is_front_new { (start, middle) } else { (middle, end) }
   new = @add_run(low, high)
-  @spare_cut = new - 1
+  @spare_fork = new - 1
   @first_runs[blocks_for(low)..blocks_for(high)].fill(new)
   (front, back) = if is_front_new { (new, run.id) } else { (run.id, new) }
   if previous is some(id) { @next_runs[id >> 1] = new }

@@ -16,7 +16,7 @@ fn Tree.list_child(
 ) {
   id = @nodes[parent].links[side]
   node = @nodes[id]
-  expect node.parent() == parent and id != @spare_cut
+  expect node.parent() == parent and id != @spare_fork
 
   flip = parent_flip ^ node.frame().flip
   position = parent_position + Int(node.offset) * if parent_flip == 0 { 1 } else { -1 }
@@ -69,9 +69,9 @@ fn apply(change: Edit, edit tree: Tree, edit plain: List<(Int, Flip)>) {
       for edit item in plain[start..end] { item.1 = ~item.1 }
     }
     :exchange(a, b, c) => {
-      var cuts = [Int(a) % gaps, Int(b) % gaps, Int(c) % gaps]
-      cuts.sort()
-      [start, middle, end] = cuts
+      var edges = [Int(a) % gaps, Int(b) % gaps, Int(c) % gaps]
+      edges.sort()
+      [start, middle, end] = edges
       if start == middle or middle == end { return }
       tree.exchange(start, middle, end)
       plain[start..end].rotate_left(middle - start)
@@ -144,8 +144,8 @@ fn Tree.probe(self, position: Int) -> (Int, Int) {
   (@nodes[viewer.id].start() + viewer.view.position, depth)
 }
 
-// Returns the depth of the cut at a position, or of the run that would be divided to make one.
-fn Tree.cut_depth(self, position: Int) -> Int {
+// Returns the depth of the fork at a position, or of the run that would be divided to make one.
+fn Tree.fork_depth(self, position: Int) -> Int {
   var viewer = child_on(@nodes, hook_toward(viewer_of(anchor, position))), depth = 1
   while not is_end(viewer) {
     viewer = child_on(@nodes, hook_toward(viewer))
@@ -183,13 +183,13 @@ test "calls go logarithmically deep on average, even from one long path" {
   for turn in 0..2 * size {
     position = order.position(turn % size, size)
 
-    // A lookup goes to its run, and an edit goes to the cuts at the ends of its range.
+    // A lookup goes to its run, and an edit goes to the forks at the ends of its range.
     (index, depth) = tree.probe(position)
     end = if call == :reverse { min(position + 100, size) } else { position + 1 }
     if call is not (:reverse | :move | :replace) {
       depths.push(depth)
     } else {
-      depths.extend([tree.cut_depth(position), tree.cut_depth(end)])
+      depths.extend([tree.fork_depth(position), tree.fork_depth(end)])
     }
 
     match call {

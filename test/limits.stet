@@ -21,9 +21,9 @@ fn main() {
   indexes = [0, 1, 12_345, max_size / 2, max_size - 2, max_size - 1]
   var positions = copy indexes
   for _ in 0..2000 {
-    var cuts = [random_gap(edit rng), random_gap(edit rng), random_gap(edit rng)]
-    cuts.sort()
-    [start, middle, end] = cuts
+    var edges = [random_gap(edit rng), random_gap(edit rng), random_gap(edit rng)]
+    edges.sort()
+    [start, middle, end] = edges
     is_reversal = start == middle or middle == end
     if start == end { continue }
     if is_reversal { tree.reverse(start, end) } else { tree.exchange(start, middle, end) }

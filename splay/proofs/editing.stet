@@ -110,22 +110,22 @@ spec fn Shape.mirrored(self, nodes: [Node], range: Extent) -> Shape {
   Shape { ..self, nodes, stances, extents }
 }
 
-proof fn mirroring_keeps_links(before: Shape, nodes: [Node], cut: Int, root: Int, range: Extent) {
+proof fn mirroring_keeps_links(before: Shape, nodes: [Node], fork: Int, root: Int, range: Extent) {
   require before.is_linked(),
     before.is_at_rest(),
-    before.is_filled(cut, behind),
-    before.stances[cut].flip == 0
-  require before.nodes[cut].links[behind] == root, before.extent_at(cut, behind) == range
+    before.is_filled(fork, behind),
+    before.stances[fork].flip == 0
+  require before.nodes[fork].links[behind] == root, before.extent_at(fork, behind) == range
   require 0 <= range.low, range.high < before.extents[anchor].high
   require nodes.size == before.nodes.size, 0 <= root < nodes.size
   require every id in 0..nodes.size { id == root or nodes[id] == before.nodes[id] }
-  require nodes[root].links == before.nodes[root].links, nodes[root].parent() == cut
+  require nodes[root].links == before.nodes[root].links, nodes[root].parent() == fork
   require nodes[root].parent_and_flip.flip() != before.nodes[root].parent_and_flip.flip()
   require nodes[root].offset == range.low - range.high - before.nodes[root].offset
   claim before.mirrored(nodes, range).is_linked()
 
   after = before.mirrored(nodes, range)
-  prove before.leads_down(cut, behind) and before.fits_extent(anchor)
+  prove before.leads_down(fork, behind) and before.fits_extent(anchor)
   prove every id in 0..nodes.size {
     if after.is_used(id) { after.fits_extent(id) }
   } by {
@@ -202,12 +202,19 @@ spec fn Extent.distance_moved(self, start: Int, middle: Int, end: Int) -> Int {
   }
 }
 
-spec fn Shape.exchanged(self, nodes: [Node], cut: Int, start: Int, middle: Int, end: Int) -> Shape {
+spec fn Shape.exchanged(
+  self,
+  nodes: [Node],
+  fork: Int,
+  start: Int,
+  middle: Int,
+  end: Int,
+) -> Shape {
   require @has_sizes()
 
   stances = range_list(0, @stances.size).map(
     id => @stances[id].shifted(
-      if id == cut {
+      if id == fork {
         (end - middle) - (middle - start)
       } else {
         @extents[id].distance_moved(start, middle, end)
@@ -219,16 +226,16 @@ spec fn Shape.exchanged(self, nodes: [Node], cut: Int, start: Int, middle: Int, 
   Shape { ..self, nodes, stances, extents }
 }
 
-// A cut in the middle of the range has just that range below it, and is the way up that the user
+// A fork in the middle of the range has just that range below it, and is the way up that the user
 // is.
-spec fn Shape.can_exchange(self, cut: Int, start: Int, middle: Int, end: Int) -> Bool {
+spec fn Shape.can_exchange(self, fork: Int, start: Int, middle: Int, end: Int) -> Bool {
   @has_sizes()
-    and @is_cut(cut)
-    and @is_hung(cut)
-    and @stances[cut] == Stance { gap: middle, flip: 0 }
-    and @extents[cut] == Extent { low: start, high: end }
-    and @is_cut(@nodes[cut].parent())
-    and @stances[@nodes[cut].parent()].flip == 0
+    and @is_fork(fork)
+    and @is_hung(fork)
+    and @stances[fork] == Stance { gap: middle, flip: 0 }
+    and @extents[fork] == Extent { low: start, high: end }
+    and @is_fork(@nodes[fork].parent())
+    and @stances[@nodes[fork].parent()].flip == 0
     and 0 <= start
     and end < @extents[anchor].high
 }
@@ -236,23 +243,23 @@ spec fn Shape.can_exchange(self, cut: Int, start: Int, middle: Int, end: Int) ->
 proof fn exchanging_keeps_links(
   before: Shape,
   nodes: [Node],
-  cut: Int,
+  fork: Int,
   start: Int,
   middle: Int,
   end: Int,
 ) {
-  spec front = before.nodes[cut].links[behind]
-  spec back = before.nodes[cut].links[ahead]
+  spec front = before.nodes[fork].links[behind]
+  spec back = before.nodes[fork].links[ahead]
 
-  require before.is_linked(), before.is_at_rest(), before.can_exchange(cut, start, middle, end)
+  require before.is_linked(), before.is_at_rest(), before.can_exchange(fork, start, middle, end)
   require nodes.size == before.nodes.size,
-    nodes[cut].links[behind] == back,
-    nodes[cut].links[ahead] == front
+    nodes[fork].links[behind] == back,
+    nodes[fork].links[ahead] == front
   require every id in 0..nodes.size {
-    (id == cut or nodes[id].links == before.nodes[id].links)
+    (id == fork or nodes[id].links == before.nodes[id].links)
       and nodes[id].parent_and_flip == before.nodes[id].parent_and_flip
       and nodes[id].offset - before.nodes[id].offset
-        == if id == cut {
+        == if id == fork {
           (end - middle) - (middle - start)
         } else if id == front {
           middle - start
@@ -263,14 +270,14 @@ proof fn exchanging_keeps_links(
         }
   }
 
-  claim before.exchanged(nodes, cut, start, middle, end).is_linked()
+  claim before.exchanged(nodes, fork, start, middle, end).is_linked()
 
-  after = before.exchanged(nodes, cut, start, middle, end)
-  prove before.leads_down(cut, behind)
-    and before.leads_down(cut, ahead)
-    and before.fits_extent(cut)
+  after = before.exchanged(nodes, fork, start, middle, end)
+  prove before.leads_down(fork, behind)
+    and before.leads_down(fork, ahead)
+    and before.fits_extent(fork)
     and before.fits_extent(anchor)
-  prove after.leads_down(cut, behind) and after.leads_down(cut, ahead)
+  prove after.leads_down(fork, behind) and after.leads_down(fork, ahead)
   prove every id in 0..nodes.size {
     if after.is_used(id) { after.fits_extent(id) }
   } by {
@@ -283,10 +290,10 @@ proof fn exchanging_keeps_links(
 
   prove every id in 0..nodes.size {
     every side in behind..=ahead {
-      if id != cut and after.is_filled(id, side) { after.leads_down(id, side) }
+      if id != fork and after.is_filled(id, side) { after.leads_down(id, side) }
     }
   } by {
-    if id != cut and after.is_filled(id, side) {
+    if id != fork and after.is_filled(id, side) {
       child = before.nodes[id].links[side]
       prove before.leads_down(id, side) and before.fits_extent(id) and before.fits_extent(child)
       subtree_is_whole(before, front, child)
@@ -300,19 +307,19 @@ proof fn exchanging_keeps_links(
 proof fn exchanging_moves_places(
   tree: Tree,
   nodes: [Node],
-  cut: Int,
+  fork: Int,
   start: Int,
   middle: Int,
   end: Int,
 ) {
-  spec stances = tree.shape().exchanged(nodes, cut, start, middle, end).stances
+  spec stances = tree.shape().exchanged(nodes, fork, start, middle, end).stances
   spec places = after_exchange(tree.places, start, middle, end)
 
-  require tree.is_sound(), tree.shape().can_exchange(cut, start, middle, end)
+  require tree.is_sound(), tree.shape().can_exchange(fork, start, middle, end)
 
   claim puts_in_places(stances, places)
 
-  prove tree.shape().leads_down(cut, behind) and tree.shape().leads_down(cut, ahead)
+  prove tree.shape().leads_down(fork, behind) and tree.shape().leads_down(fork, ahead)
   prove every id in 0..stances.size {
     every index in 0..places.size {
       if stances[id].has(id, index) { places[index] == stances[id].place_of(index) }
@@ -320,13 +327,13 @@ proof fn exchanging_moves_places(
   } by {
     if stances[id].has(id, index) {
       index_is_in_extent(tree, id, index)
-      subtree_is_whole(tree.shape(), tree.nodes[cut].links[behind], id)
-      subtree_is_whole(tree.shape(), tree.nodes[cut].links[ahead], id)
+      subtree_is_whole(tree.shape(), tree.nodes[fork].links[behind], id)
+      subtree_is_whole(tree.shape(), tree.nodes[fork].links[ahead], id)
     }
   }
 }
 
-// The root is at the gap where the new run goes. A new cut and that run come last.
+// The root is at the gap where the new run goes. A new fork and that run come last.
 spec fn Shape.inserted(self, nodes: [Node], root: Int, position: Int, count: Int) -> Shape {
   require @has_sizes()
 
@@ -355,7 +362,7 @@ spec fn Shape.inserted(self, nodes: [Node], root: Int, position: Int, count: Int
 
 spec fn Shape.has_root_at(self, root: Int, position: Int) -> Bool {
   @has_sizes()
-    and @is_cut(root)
+    and @is_fork(root)
     and @is_hung(root)
     and @nodes[root].parent() == anchor
     and @stances[root] == Stance { gap: position, flip: 0 }
@@ -367,26 +374,26 @@ spec fn Node.hangs(self, parent: Int, offset: Int, flip: Flip) -> Bool {
 }
 
 proof fn inserting_keeps_links(before: Shape, nodes: [Node], root: Int, position: Int, count: Int) {
-  spec cut = before.nodes.size
+  spec fork = before.nodes.size
   spec rest = before.nodes[root].links[ahead]
   spec size = before.extents[anchor].high - 1
 
   require before.is_linked(), before.is_at_rest(), before.has_root_at(root, position), count > 0
-  require nodes.size == cut + 2, 0 <= rest < cut
+  require nodes.size == fork + 2, 0 <= rest < fork
   require nodes[root].links[behind] == before.nodes[root].links[behind],
-    nodes[root].links[ahead] == cut
-  require nodes[cut].links[behind] == cut + 1,
-    nodes[cut].links[ahead] == rest,
-    nodes[cut].hangs(root, count, 0)
-  require nodes[cut + 1].links[0] == size,
-    nodes[cut + 1].links[1] == size + count,
-    nodes[cut + 1].hangs(cut, -count, 0)
+    nodes[root].links[ahead] == fork
+  require nodes[fork].links[behind] == fork + 1,
+    nodes[fork].links[ahead] == rest,
+    nodes[fork].hangs(root, count, 0)
+  require nodes[fork + 1].links[0] == size,
+    nodes[fork + 1].links[1] == size + count,
+    nodes[fork + 1].hangs(fork, -count, 0)
   require nodes[rest].hangs(
-    cut,
+    fork,
     before.nodes[rest].offset,
     before.nodes[rest].parent_and_flip.flip(),
   )
-  require every id in 0..cut {
+  require every id in 0..fork {
     (id == root or nodes[id].links == before.nodes[id].links)
       and (id == rest
         or (nodes[id].parent_and_flip == before.nodes[id].parent_and_flip
@@ -403,23 +410,23 @@ proof fn inserting_keeps_links(before: Shape, nodes: [Node], root: Int, position
   prove after.leads_down(root, behind)
     and after.leads_down(root, ahead)
     and after.leads_down(anchor, ahead)
-  prove after.leads_down(cut, behind) and after.leads_down(cut, ahead)
-  prove after.fits_extent(cut)
-    and after.fits_extent(cut + 1)
-    and after.leads_up(cut)
-    and after.leads_up(cut + 1)
+  prove after.leads_down(fork, behind) and after.leads_down(fork, ahead)
+  prove after.fits_extent(fork)
+    and after.fits_extent(fork + 1)
+    and after.leads_up(fork)
+    and after.leads_up(fork + 1)
     and after.leads_up(rest)
-  prove every id in 0..cut {
+  prove every id in 0..fork {
     if after.is_used(id) { after.fits_extent(id) }
   } by {
     prove before.fits_extent(id)
   }
 
-  prove every id in 0..cut {
+  prove every id in 0..fork {
     if after.is_hung(id) { after.leads_up(id) }
   }
 
-  prove every id in 0..cut {
+  prove every id in 0..fork {
     every side in behind..=ahead {
       if id != root and id != anchor and after.is_filled(id, side) { after.leads_down(id, side) }
     }

@@ -18,16 +18,16 @@ spec fn Extent.is_within(self, other: Extent) -> Bool { other.low <= @low and @h
 
 spec fn Extent.surrounds(self, gap: Int) -> Bool { @low < gap < @high }
 
-// A new tree makes this run only to get a spare cut.
+// A new tree makes this run only to get a spare fork.
 const unused_run = 5
 
-// A cut's number and one of its sides.
-spec data Link { cut: Int, side: Int }
+// A fork's number and one of its sides.
+spec data Link { fork: Int, side: Int }
 
-spec fn link_of(hook: Hook) -> Link { Link { cut: hook.viewer.id, side: hook.side } }
+spec fn link_of(hook: Hook) -> Link { Link { fork: hook.viewer.id, side: hook.side } }
 
 // The parts of a tree that its links depend on. There's always one node that hangs from nothing,
-// and two links that lead nowhere. Between splays, they're the spare cut and its own two.
+// and two links that lead nowhere. Between splays, they're the spare fork and its own two.
 spec data Shape {
   nodes: List<Node>,
   stances: List<Stance>,
@@ -37,19 +37,19 @@ spec data Shape {
   back_hole: Link,
 }
 
-spec fn Tree.shape(self) -> Shape { at_rest(@nodes, @stances, @extents, @spare_cut) }
+spec fn Tree.shape(self) -> Shape { at_rest(@nodes, @stances, @extents, @spare_fork) }
 
-spec fn at_rest(nodes: [Node], stances: [Stance], extents: [Extent], spare_cut: Int) -> Shape {
+spec fn at_rest(nodes: [Node], stances: [Stance], extents: [Extent], spare_fork: Int) -> Shape {
   (front_hole, back_hole) =
-    (Link { cut: spare_cut, side: behind }, Link { cut: spare_cut, side: ahead })
-  Shape { nodes, stances, extents, loose: spare_cut, front_hole, back_hole }
+    (Link { fork: spare_fork, side: behind }, Link { fork: spare_fork, side: ahead })
+  Shape { nodes, stances, extents, loose: spare_fork, front_hole, back_hole }
 }
 
 spec fn Shape.is_at_rest(self) -> Bool {
-  @is_cut(@loose)
+  @is_fork(@loose)
     and @loose != anchor
-    and @front_hole == Link { cut: @loose, side: behind }
-    and @back_hole == Link { cut: @loose, side: ahead }
+    and @front_hole == Link { fork: @loose, side: behind }
+    and @back_hole == Link { fork: @loose, side: ahead }
 }
 
 spec fn Shape.has_sizes(self) -> Bool {
@@ -60,23 +60,23 @@ spec fn Shape.has_sizes(self) -> Bool {
 
 spec fn Shape.is_used(self, id: Int) -> Bool { 0 <= id < @nodes.size and id != unused_run }
 
-spec fn Shape.is_cut(self, id: Int) -> Bool { 0 <= id < @nodes.size and id % 2 == 0 }
+spec fn Shape.is_fork(self, id: Int) -> Bool { 0 <= id < @nodes.size and id % 2 == 0 }
 
 spec fn Shape.is_hung(self, id: Int) -> Bool { @is_used(id) and id != anchor and id != @loose }
 
-spec fn Shape.is_filled(self, cut: Int, side: Int) -> Bool {
-  @is_cut(cut)
-    and not (cut == anchor and side == behind)
-    and not (cut == @front_hole.cut and side == @front_hole.side)
-    and not (cut == @back_hole.cut and side == @back_hole.side)
+spec fn Shape.is_filled(self, fork: Int, side: Int) -> Bool {
+  @is_fork(fork)
+    and not (fork == anchor and side == behind)
+    and not (fork == @front_hole.fork and side == @front_hole.side)
+    and not (fork == @back_hole.fork and side == @back_hole.side)
 }
 
-// The positions on one side of a cut.
-spec fn Shape.extent_at(self, cut: Int, side: Int) -> Extent {
-  require @has_sizes(), 0 <= cut < @nodes.size
+// The positions on one side of a fork.
+spec fn Shape.extent_at(self, fork: Int, side: Int) -> Extent {
+  require @has_sizes(), 0 <= fork < @nodes.size
 
-  (stance, extent) = (@stances[cut], @extents[cut])
-  if cut == anchor {
+  (stance, extent) = (@stances[fork], @extents[fork])
+  if fork == anchor {
     Extent { low: -1, high: extent.high }
   } else if (side == ahead) == (stance.flip == 0) {
     Extent { low: stance.gap, high: extent.high }
@@ -86,31 +86,31 @@ spec fn Shape.extent_at(self, cut: Int, side: Int) -> Extent {
 }
 
 // A link leads to a node that has the positions on that side, and whose frame says where it stands.
-spec fn Shape.leads_down(self, cut: Int, side: Int) -> Bool {
-  require @has_sizes(), 0 <= cut < @nodes.size, behind <= side <= ahead
+spec fn Shape.leads_down(self, fork: Int, side: Int) -> Bool {
+  require @has_sizes(), 0 <= fork < @nodes.size, behind <= side <= ahead
 
-  child = @nodes[cut].links[side]
+  child = @nodes[fork].links[side]
   @is_hung(child)
-    and @nodes[child].parent() == cut
-    and @extents[child] == @extent_at(cut, side)
-    and @nodes[child].parent_and_flip.flip() == both(@stances[cut].flip, @stances[child].flip)
+    and @nodes[child].parent() == fork
+    and @extents[child] == @extent_at(fork, side)
+    and @nodes[child].parent_and_flip.flip() == both(@stances[fork].flip, @stances[child].flip)
     and @nodes[child].offset
-      == if @stances[cut].flip == 0 {
-        @stances[child].gap - @stances[cut].gap
+      == if @stances[fork].flip == 0 {
+        @stances[child].gap - @stances[fork].gap
       } else {
-        @stances[cut].gap - @stances[child].gap
+        @stances[fork].gap - @stances[child].gap
       }
 }
 
 spec fn Shape.leads_up(self, id: Int) -> Bool {
   require 0 <= id < @nodes.size
 
-  cut = @nodes[id].parent()
-  (@is_filled(cut, behind) and @nodes[cut].links[behind] == id)
-    or (@is_filled(cut, ahead) and @nodes[cut].links[ahead] == id)
+  fork = @nodes[id].parent()
+  (@is_filled(fork, behind) and @nodes[fork].links[behind] == id)
+    or (@is_filled(fork, ahead) and @nodes[fork].links[ahead] == id)
 }
 
-// A cut is inside its extent, and a run fills its own.
+// A fork is inside its extent, and a run fills its own.
 spec fn Shape.fits_extent(self, id: Int) -> Bool {
   require @has_sizes(), 0 <= id < @nodes.size
 
@@ -170,17 +170,17 @@ spec fn is_child_on(nodes: [Node], hook: Hook, child: Viewer) -> Bool {
 
 // All that `hang` does.
 spec fn was_hung(before: [Node], after: [Node], hook: Hook, child: Viewer) -> Bool {
-  (cut, outer, inner) = (hook.viewer.id, hook.viewer.view, child.view)
+  (fork, outer, inner) = (hook.viewer.id, hook.viewer.view, child.view)
   flip = both(outer.flip, inner.flip)
   after.size == before.size
-    and 0 <= cut < after.size
+    and 0 <= fork < after.size
     and 0 <= child.id < after.size
-    and after[cut].links[hook.side] == child.id
-    and after[cut].links[1 - hook.side] == before[cut].links[1 - hook.side]
-    and after[child.id].parent() == cut
+    and after[fork].links[hook.side] == child.id
+    and after[fork].links[1 - hook.side] == before[fork].links[1 - hook.side]
+    and after[child.id].parent() == fork
     and after[child.id].parent_and_flip.flip() == flip
     and after[child.id].offset == outer.position - turned(inner.position, flip)
-    and (every id in 0..after.size { id == cut or after[id].links == before[id].links })
+    and (every id in 0..after.size { id == fork or after[id].links == before[id].links })
     and every id in 0..after.size {
       id == child.id
         or (after[id].parent_and_flip == before[id].parent_and_flip
@@ -206,25 +206,26 @@ spec fn Shape.is_above(self, viewer: Viewer, position: Int) -> Bool {
 
 // A node's parent is in the tree too, and links back to it.
 proof fn steps_up(shape: Shape, id: Int) {
-  spec cut = shape.nodes[id].parent()
-  spec side = Int(shape.is_filled(cut, ahead) and shape.nodes[cut].links[ahead] == id)
+  spec fork = shape.nodes[id].parent()
+  spec side = Int(shape.is_filled(fork, ahead) and shape.nodes[fork].links[ahead] == id)
 
   require shape.is_linked(), shape.is_at_rest(), shape.is_hung(id)
 
-  claim shape.is_filled(cut, side) and (cut == anchor or shape.is_hung(cut))
-  claim shape.nodes[cut].links[side] == id and shape.leads_down(cut, side)
-  claim shape.fits_extent(cut) and shape.fits_extent(id)
+  claim shape.is_filled(fork, side) and (fork == anchor or shape.is_hung(fork))
+  claim shape.nodes[fork].links[side] == id and shape.leads_down(fork, side)
+  claim shape.fits_extent(fork) and shape.fits_extent(id)
 }
 
-// A cut that isn't the end of a path has the wanted gap on one side of it.
-proof fn passes_cut(cut: Viewer, stances: [Stance], gap: Int) {
-  require sees(cut, stances, gap), not is_end(cut)
-  claim cut.id % 2 == 0 and stances[cut.id].gap != gap
-  claim (chain_of(cut.view) == behind) == (stances[cut.id].gap < gap)
-  claim ((side_of(cut.view) == ahead) == (stances[cut.id].flip == 0)) == (stances[cut.id].gap < gap)
+// A fork that isn't the end of a path has the wanted gap on one side of it.
+proof fn passes_fork(fork: Viewer, stances: [Stance], gap: Int) {
+  require sees(fork, stances, gap), not is_end(fork)
+  claim fork.id % 2 == 0 and stances[fork.id].gap != gap
+  claim (chain_of(fork.view) == behind) == (stances[fork.id].gap < gap)
+  claim ((side_of(fork.view) == ahead) == (stances[fork.id].flip == 0))
+    == (stances[fork.id].gap < gap)
 }
 
-// What the proofs say of a cut that's not in use yet.
+// What the proofs say of a fork that's not in use yet.
 spec fn spare_stance() -> Stance { Stance { gap: 0, flip: 0 } }
 
 spec fn spare_extent() -> Extent { Extent { low: -1, high: 1 } }

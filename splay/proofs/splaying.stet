@@ -1,10 +1,11 @@
 // Why each step of a splay keeps the tree's links right.
 part of tree
 
-// What stays the same all through a splay: the stances, and the new cut with its place in the tree.
-spec data Goal { stances: List<Stance>, cut: Int, gap: Int, top: Int, extent: Extent, size: Int }
+// What stays the same all through a splay: the stances, and the new fork with its place in the
+// tree.
+spec data Goal { stances: List<Stance>, fork: Int, gap: Int, top: Int, extent: Extent, size: Int }
 
-// Top is an unflipped cut, and the gap that it sees at a position is inside one of its subtrees.
+// Top is an unflipped fork, and the gap that it sees at a position is inside one of its subtrees.
 spec fn Shape.can_splay(self, top: Int, position: Int) -> Bool {
   @has_sizes()
     and @is_filled(top, Int(position >= 0))
@@ -14,12 +15,12 @@ spec fn Shape.can_splay(self, top: Int, position: Int) -> Bool {
 
 // The goal of a splay that starts from this shape.
 spec fn Shape.goal(self, top: Int, position: Int) -> Goal {
-  require @has_sizes(), @is_cut(top), @is_cut(@loose)
+  require @has_sizes(), @is_fork(top), @is_fork(@loose)
 
   gap = @stances[top].gap + position
   Goal {
     stances: @stances.with_item_at(@loose, Stance { gap, flip: 0 }),
-    cut: @loose,
+    fork: @loose,
     gap,
     top,
     extent: @extent_at(top, Int(position >= 0)),
@@ -28,7 +29,7 @@ spec fn Shape.goal(self, top: Int, position: Int) -> Goal {
 }
 
 // Partway through a splay, the current node is loose. The two chains' tails are waiting for its
-// positions, one for those on each side of the new cut.
+// positions, one for those on each side of the new fork.
 spec fn Goal.shape(
   self,
   nodes: [Node],
@@ -61,24 +62,24 @@ spec fn Goal.is_underway(
     and sees(current, @stances, @gap)
     and extents[current.id].surrounds(@gap)
     and extents[anchor].high == @size + 1
-    and shape.is_hung(@cut)
-    and @stances[@cut].gap == @gap
-    and nodes[@cut].parent() == @top
-    and extents[@cut] == @extent
+    and shape.is_hung(@fork)
+    and @stances[@fork].gap == @gap
+    and nodes[@fork].parent() == @top
+    and extents[@fork] == @extent
     and extents[current.id].is_within(@extent)
-    and shape.is_cut(front.viewer.id)
+    and shape.is_fork(front.viewer.id)
     and shape.is_hung(front.viewer.id)
     and sees(front.viewer, @stances, @gap)
-    and (front.viewer.id == @cut or @stances[front.viewer.id].gap < @gap)
+    and (front.viewer.id == @fork or @stances[front.viewer.id].gap < @gap)
     and shape.extent_at(front.viewer.id, front.side) == Extent { ..extents[current.id], high: @gap }
-    and shape.is_cut(back.viewer.id)
+    and shape.is_fork(back.viewer.id)
     and shape.is_hung(back.viewer.id)
     and sees(back.viewer, @stances, @gap)
-    and (back.viewer.id == @cut or @stances[back.viewer.id].gap > @gap)
+    and (back.viewer.id == @fork or @stances[back.viewer.id].gap > @gap)
     and shape.extent_at(back.viewer.id, back.side) == Extent { ..extents[current.id], low: @gap }
 }
 
-// Stringing a cut leaves it only the positions on its own side of the new cut.
+// Stringing a fork leaves it only the positions on its own side of the new fork.
 spec fn Goal.strung(self, extents: [Extent], id: Int) -> List<Extent> {
   require 0 <= id < extents.size, id < @stances.size
 
@@ -93,7 +94,7 @@ spec fn Goal.strung(self, extents: [Extent], id: Int) -> List<Extent> {
   )
 }
 
-// A rotation gives a cut's positions to its child, and leaves it those on its own side of the
+// A rotation gives a fork's positions to its child, and leaves it those on its own side of the
 // child.
 spec fn Goal.rotated(self, extents: [Extent], id: Int, child: Int) -> List<Extent> {
   require 0 <= id < extents.size, 0 <= child < extents.size, extents.size == @stances.size
@@ -118,23 +119,24 @@ proof fn stringing_keeps_links(
   extents: [Extent],
   old_tails: [Hook; 2],
   tails: [Hook; 2],
-  cut: Viewer,
+  fork: Viewer,
   next: Viewer,
 ) {
-  spec chain = chain_of(cut.view)
+  spec chain = chain_of(fork.view)
 
-  require goal.is_underway(old_nodes, extents, old_tails, cut), not is_end(cut)
-  require was_hung(old_nodes, nodes, old_tails[chain], cut),
-    is_child_on(nodes, hook_toward(cut), next)
-  require tails[chain] == hook_toward(cut), tails[1 - chain] == old_tails[1 - chain]
+  require goal.is_underway(old_nodes, extents, old_tails, fork), not is_end(fork)
+  require was_hung(old_nodes, nodes, old_tails[chain], fork),
+    is_child_on(nodes, hook_toward(fork), next)
+  require tails[chain] == hook_toward(fork), tails[1 - chain] == old_tails[1 - chain]
 
-  claim goal.is_underway(nodes, goal.strung(extents, cut.id), tails, next)
+  claim goal.is_underway(nodes, goal.strung(extents, fork.id), tails, next)
 
-  before = goal.shape(old_nodes, extents, old_tails, cut)
-  after = goal.shape(nodes, goal.strung(extents, cut.id), tails, next)
-  passes_cut(cut, goal.stances, goal.gap)
-  prove before.is_filled(cut.id, side_of(cut.view)) and before.leads_down(cut.id, side_of(cut.view))
-  steps_down(before, hook_toward(cut), next, goal.gap)
+  before = goal.shape(old_nodes, extents, old_tails, fork)
+  after = goal.shape(nodes, goal.strung(extents, fork.id), tails, next)
+  passes_fork(fork, goal.stances, goal.gap)
+  prove before.is_filled(fork.id, side_of(fork.view))
+    and before.leads_down(fork.id, side_of(fork.view))
+  steps_down(before, hook_toward(fork), next, goal.gap)
   prove every id in 0..nodes.size {
     if after.is_used(id) { after.fits_extent(id) }
   }
@@ -142,7 +144,7 @@ proof fn stringing_keeps_links(
   prove every id in 0..nodes.size {
     if after.is_hung(id) { after.leads_up(id) }
   } by {
-    prove if id != cut.id { before.leads_up(id) }
+    prove if id != fork.id { before.leads_up(id) }
   }
 
   prove every id in 0..nodes.size {
@@ -165,26 +167,27 @@ proof fn rotating_keeps_links(
   nodes: [Node],
   extents: [Extent],
   tails: [Hook; 2],
-  cut: Viewer,
+  fork: Viewer,
   next: Viewer,
   inner: Viewer,
 ) {
-  require goal.is_underway(old_nodes, extents, tails, cut), not is_end(cut), not is_end(next)
-  require is_child_on(old_nodes, hook_toward(cut), next), chain_of(next.view) == chain_of(cut.view)
+  require goal.is_underway(old_nodes, extents, tails, fork), not is_end(fork), not is_end(next)
+  require is_child_on(old_nodes, hook_toward(fork), next),
+    chain_of(next.view) == chain_of(fork.view)
   require is_child_on(old_nodes, hook_away(next), inner)
-  require was_hung(old_nodes, halfway, hook_toward(cut), inner),
-    was_hung(halfway, nodes, hook_away(next), cut)
-  claim goal.is_underway(nodes, goal.rotated(extents, cut.id, next.id), tails, next)
+  require was_hung(old_nodes, halfway, hook_toward(fork), inner),
+    was_hung(halfway, nodes, hook_away(next), fork)
+  claim goal.is_underway(nodes, goal.rotated(extents, fork.id, next.id), tails, next)
 
-  before = goal.shape(old_nodes, extents, tails, cut)
-  after = goal.shape(nodes, goal.rotated(extents, cut.id, next.id), tails, next)
-  passes_cut(cut, goal.stances, goal.gap)
-  steps_down(before, hook_toward(cut), next, goal.gap)
-  passes_cut(next, goal.stances, goal.gap)
-  prove goal.stances[cut.id].gap < goal.stances[next.id].gap < goal.gap
-    or goal.stances[cut.id].gap > goal.stances[next.id].gap > goal.gap
+  before = goal.shape(old_nodes, extents, tails, fork)
+  after = goal.shape(nodes, goal.rotated(extents, fork.id, next.id), tails, next)
+  passes_fork(fork, goal.stances, goal.gap)
+  steps_down(before, hook_toward(fork), next, goal.gap)
+  passes_fork(next, goal.stances, goal.gap)
+  prove goal.stances[fork.id].gap < goal.stances[next.id].gap < goal.gap
+    or goal.stances[fork.id].gap > goal.stances[next.id].gap > goal.gap
   steps_down(before, hook_away(next), inner, goal.gap)
-  prove after.leads_down(cut.id, side_of(cut.view))
+  prove after.leads_down(fork.id, side_of(fork.view))
     and after.leads_down(next.id, 1 - side_of(next.view))
   prove every id in 0..nodes.size {
     if after.is_used(id) { after.fits_extent(id) }
@@ -195,7 +198,7 @@ proof fn rotating_keeps_links(
   prove every id in 0..nodes.size {
     if after.is_hung(id) { after.leads_up(id) }
   } by {
-    prove if id != cut.id { before.leads_up(id) }
+    prove if id != fork.id { before.leads_up(id) }
   }
 
   prove every id in 0..nodes.size {
@@ -211,14 +214,14 @@ proof fn rotating_keeps_links(
   }
 }
 
-// The splay is over, and the new cut is where it was meant to be.
+// The splay is over, and the new fork is where it was meant to be.
 spec fn Goal.is_reached(self, shape: Shape) -> Bool {
   shape.is_linked()
     and shape.is_at_rest()
     and shape.extents[anchor].high == @size + 1
-    and shape.is_hung(@cut)
-    and shape.nodes[@cut].parent() == @top
-    and shape.extents[@cut] == @extent
+    and shape.is_hung(@fork)
+    and shape.nodes[@fork].parent() == @top
+    and shape.extents[@fork] == @extent
 }
 
 proof fn starting_keeps_links(
@@ -227,30 +230,30 @@ proof fn starting_keeps_links(
   top: Id,
   position: i32,
   first: Viewer,
-  cut: Viewer,
+  fork: Viewer,
 ) {
   spec holder = hook_toward(viewer_of(top, position))
 
   require before.is_linked(), before.is_at_rest(), before.can_splay(top, position)
-  require cut.id == before.loose, cut.view.position == 0, cut.view.flip == 0
-  require is_child_on(before.nodes, holder, first), was_hung(before.nodes, nodes, holder, cut)
+  require fork.id == before.loose, fork.view.position == 0, fork.view.flip == 0
+  require is_child_on(before.nodes, holder, first), was_hung(before.nodes, nodes, holder, fork)
 
   claim before.goal(top, position).is_underway(
     nodes,
-    before.extents.with_item_at(cut.id, before.goal(top, position).extent),
-    [Hook { viewer: cut, side: behind }, Hook { viewer: cut, side: ahead }],
+    before.extents.with_item_at(fork.id, before.goal(top, position).extent),
+    [Hook { viewer: fork, side: behind }, Hook { viewer: fork, side: ahead }],
     first,
   )
 
   goal = before.goal(top, position)
   after = goal.shape(
     nodes,
-    before.extents.with_item_at(cut.id, goal.extent),
-    [Hook { viewer: cut, side: behind }, Hook { viewer: cut, side: ahead }],
+    before.extents.with_item_at(fork.id, goal.extent),
+    [Hook { viewer: fork, side: behind }, Hook { viewer: fork, side: ahead }],
     first,
   )
   steps_down(before, holder, first, goal.gap)
-  prove after.leads_down(top, holder.side) and after.leads_up(cut.id)
+  prove after.leads_down(top, holder.side) and after.leads_up(fork.id)
   prove every id in 0..nodes.size {
     if after.is_used(id) { after.fits_extent(id) }
   }
@@ -275,25 +278,25 @@ proof fn dismantling_keeps_links(
   nodes: [Node],
   extents: [Extent],
   tails: [Hook; 2],
-  cut: Viewer,
+  fork: Viewer,
   front: Viewer,
   back: Viewer,
 ) {
-  spec first = -cut.view.flip
+  spec first = -fork.view.flip
 
-  require goal.is_underway(old_nodes, extents, tails, cut), is_end(cut), cut.id % 2 == 0
-  require is_child_on(old_nodes, Hook { viewer: cut, side: first }, front)
-  require is_child_on(old_nodes, Hook { viewer: cut, side: 1 - first }, back)
+  require goal.is_underway(old_nodes, extents, tails, fork), is_end(fork), fork.id % 2 == 0
+  require is_child_on(old_nodes, Hook { viewer: fork, side: first }, front)
+  require is_child_on(old_nodes, Hook { viewer: fork, side: 1 - first }, back)
   require was_hung(old_nodes, halfway, tails[behind], front),
     was_hung(halfway, nodes, tails[ahead], back)
 
-  claim goal.is_reached(at_rest(nodes, goal.stances, extents, cut.id))
+  claim goal.is_reached(at_rest(nodes, goal.stances, extents, fork.id))
 
-  before = goal.shape(old_nodes, extents, tails, cut)
-  after = at_rest(nodes, goal.stances, extents, cut.id)
-  prove goal.stances[cut.id].gap == goal.gap
-  steps_down(before, Hook { viewer: cut, side: first }, front, goal.gap)
-  steps_down(before, Hook { viewer: cut, side: 1 - first }, back, goal.gap)
+  before = goal.shape(old_nodes, extents, tails, fork)
+  after = at_rest(nodes, goal.stances, extents, fork.id)
+  prove goal.stances[fork.id].gap == goal.gap
+  steps_down(before, Hook { viewer: fork, side: first }, front, goal.gap)
+  steps_down(before, Hook { viewer: fork, side: 1 - first }, back, goal.gap)
   prove link_of(tails[behind]) != link_of(tails[ahead]) and front.id != back.id
   prove after.leads_down(tails[behind].viewer.id, tails[behind].side)
     and after.leads_down(tails[ahead].viewer.id, tails[ahead].side)

@@ -110,7 +110,7 @@ proof fn mirroring_keeps_totals(before: Tree, after: Tree, root: Int, start: Int
     after.is_sound(),
     before.shape().is_hung(root),
     before.extents[root] == range
-  require after.totals == before.totals, after.spare_cut == before.spare_cut
+  require after.totals == before.totals, after.spare_fork == before.spare_fork
   require after.extents == before.shape().mirrored(after.nodes, range).extents
   require after.places == after_reversal(before.places, start, end)
 
@@ -128,27 +128,27 @@ proof fn mirroring_keeps_totals(before: Tree, after: Tree, root: Int, start: Int
 proof fn exchanging_keeps_totals(
   before: Tree,
   after: Tree,
-  cut: Int,
+  fork: Int,
   start: Int,
   middle: Int,
   end: Int,
 ) {
-  require before.is_sound(), after.is_sound(), before.shape().can_exchange(cut, start, middle, end)
-  require after.totals == before.totals, after.spare_cut == before.spare_cut
-  require after.extents == before.shape().exchanged(after.nodes, cut, start, middle, end).extents
+  require before.is_sound(), after.is_sound(), before.shape().can_exchange(fork, start, middle, end)
+  require after.totals == before.totals, after.spare_fork == before.spare_fork
+  require after.extents == before.shape().exchanged(after.nodes, fork, start, middle, end).extents
   require after.places == after_exchange(before.places, start, middle, end)
   claim after.keeps_totals_of(before)
 
-  prove before.shape().leads_down(cut, behind)
-    and before.shape().leads_down(cut, ahead)
-    and before.shape().fits_extent(cut)
+  prove before.shape().leads_down(fork, behind)
+    and before.shape().leads_down(fork, ahead)
+    and before.shape().fits_extent(fork)
   prove every id in 0..before.nodes.size {
     if before.shape().is_hung(id) { after.has_same_indexes(id, before) }
   } by {
     if before.shape().is_hung(id) {
-      is_in_line_or_apart(before.shape(), id, before.nodes[cut].links[behind])
-      is_in_line_or_apart(before.shape(), id, before.nodes[cut].links[ahead])
-      is_in_line_or_apart(before.shape(), id, cut)
+      is_in_line_or_apart(before.shape(), id, before.nodes[fork].links[behind])
+      is_in_line_or_apart(before.shape(), id, before.nodes[fork].links[ahead])
+      is_in_line_or_apart(before.shape(), id, fork)
     }
   }
 
@@ -164,9 +164,9 @@ proof fn inserting_keeps_totals(
   position: Int,
   count: Int,
 ) {
-  require before.has_only_forgotten(first), before.places == first.places, root == first.spare_cut
+  require before.has_only_forgotten(first), before.places == first.places, root == first.spare_fork
   require before.is_sound(), after.is_sound(), before.shape().has_root_at(root, position), count > 0
-  require after.totals == before.totals, after.spare_cut == before.spare_cut
+  require after.totals == before.totals, after.spare_fork == before.spare_fork
   require after.extents == before.shape().inserted(after.nodes, root, position, count).extents
   require after.places == after_insert(before.places, position, count)
   claim after.keeps_totals_of(first)
@@ -220,7 +220,7 @@ proof fn parent_is_next(shape: Shape, id: Int) {
 proof fn forgetting_frees_length(before: Tree, after: Tree, index: Int) {
   require before.is_sound(), 0 <= index < before.size
   require after.places == before.places, after.extents == before.extents
-  require after.nodes.size == before.nodes.size, after.spare_cut == before.spare_cut
+  require after.nodes.size == before.nodes.size, after.spare_fork == before.spare_fork
   require were_forgotten(before.totals, after.totals, before.extents, after.extents)
   require every id, total in after.totals {
     if after.shape().is_hung(id) and after.extents[id].has(after.places[index].position) {
