@@ -930,8 +930,8 @@ pub proof fn each_item_has_its_own_position<T: Owned>(row: Sequence<T>) {
 // Rotating by a count is rotating by its remainder, which wraps around at most once.
 proof fn rotation_wraps_once(count: Int, length: Int) {
   require length > 0
-  claim every offset in 0..length {
-    moved = offset - count.floor_mod(length)
-    (offset - count).floor_mod(length) == if moved < 0 { moved + length } else { moved }
+  claim every position in 0..length {
+    moved = position - count.floor_mod(length)
+    (position - count).floor_mod(length) == if moved < 0 { moved + length } else { moved }
   }
 }

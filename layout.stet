@@ -122,7 +122,7 @@ proof fn one_more_run(
     end <= to.size,
     every position in 0..start { to[position] == before[position] }
   require every position in start..end {
-    to[position] == from[turned(position - run.offset, run.flip)].flipped(run.flip)
+    to[position] == from[turned(position - run.shift, run.flip)].flipped(run.flip)
   }
 
   claim were_moved(from, to, places, end)

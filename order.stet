@@ -28,7 +28,7 @@ pub type Id = u32
 // Numbers, indexes and positions all have to fit in an i32.
 pub const max_size = (1 << 31) - 1
 
-fn whole_list(size: Size) -> Run { Run { start: 0, end: size, offset: 0, flip: 0 } }
+fn whole_list(size: Size) -> Run { Run { start: 0, end: size, shift: 0, flip: 0 } }
 
 const no_run = whole_list(0)
 

@@ -141,7 +141,7 @@ proof fn stretch_has_its_range(stretch: Run, places: [Place], start: Int, end: I
     (start <= place.position < end) == (stretch.start <= index < stretch.end)
   } by {
     prove if start <= place.position < end {
-      places[turned(place.position - stretch.offset, stretch.flip)].position == place.position
+      places[turned(place.position - stretch.shift, stretch.flip)].position == place.position
     }
   }
 }

@@ -43,48 +43,48 @@ pub fn Signed.flipped(self, flip: Flip) -> Signed {
 // An item as one node sees it. The flip says whether that node looks toward the sequence's front.
 pub data View { position: i32, flip: Flip }
 
-// A node as its parent sees it: where it stands, and whether it looks the other way. A node stores
-// only this, so changing one frame shifts or reverses everything below it.
-pub data Frame { offset: i32, flip: Flip }
+// A node as its parent sees it: how many positions ahead it stands, and whether it looks the other
+// way. A node stores only this, so changing one frame shifts or reverses everything below it.
+pub data Frame { shift: i32, flip: Flip }
 
 // Takes the parent's view of an item, and returns the child's.
 pub fn Frame.inward(self, outer: View) -> View {
-  claim result.position == turned(outer.position - @offset, @flip)
+  claim result.position == turned(outer.position - @shift, @flip)
   claim result.flip == both(outer.flip, @flip)
 
-  View { position: (outer.position - @offset) ^ @flip, flip: outer.flip ^ @flip }
+  View { position: (outer.position - @shift) ^ @flip, flip: outer.flip ^ @flip }
 }
 
 // Takes the child's view of an item, and returns the parent's.
 pub fn Frame.outward(self, inner: View) -> View {
   claim @inward(result) == inner
-  claim result.position == turned(inner.position, @flip) + @offset
+  claim result.position == turned(inner.position, @flip) + @shift
   claim result.flip == both(inner.flip, @flip)
 
-  View { position: (inner.position ^ @flip) + @offset, flip: inner.flip ^ @flip }
+  View { position: (inner.position ^ @flip) + @shift, flip: inner.flip ^ @flip }
 }
 
 // Returns the frame that a child must have, if it and its parent see the same item in these ways.
 pub fn Frame.between(outer: View, inner: View) -> Frame {
   claim result.inward(outer) == inner
   claim result.flip == both(outer.flip, inner.flip)
-  claim result.offset == outer.position - turned(inner.position, result.flip)
+  claim result.shift == outer.position - turned(inner.position, result.flip)
 
   flip = outer.flip ^ inner.flip
-  Frame { offset: outer.position - (inner.position ^ flip), flip }
+  Frame { shift: outer.position - (inner.position ^ flip), flip }
 }
 
 // Returns the frame that reverses a child which holds the `size` items just behind its parent.
 pub fn Frame.mirrored(self, size: i32) -> Frame {
-  proved require size >= 0 and -size <= @offset <= 0
-  claim result.offset == -size - @offset and result.flip != @flip
+  proved require size >= 0 and -size <= @shift <= 0
+  claim result.shift == -size - @shift and result.flip != @flip
 
-  Frame { offset: -size - @offset, flip: ~@flip }
+  Frame { shift: -size - @shift, flip: ~@flip }
 }
 
 pub proof fn mirroring_reverses(child: Frame, size: i32, item: View) {
-  require size >= 0, -size <= child.offset <= 0
-  require -size <= Int(item.position ^ child.flip) + child.offset < 0
+  require size >= 0, -size <= child.shift <= 0
+  require -size <= Int(item.position ^ child.flip) + child.shift < 0
 
   claim Int(child.mirrored(size).outward(item).position) + size == -1 - child.outward(item).position
   claim child.mirrored(size).outward(item).flip != child.outward(item).flip

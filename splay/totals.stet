@@ -127,9 +127,9 @@ pub spec fn is_found(places: [Place], lengths: [Int], offset: Int, found: (Int, 
 fn Run.position_at(self, offset: Int, sums: Sums) -> (Int, Int) {
   proved require 0 <= @start <= @end <= sums.numbers.size
     and 0 <= offset < sum_before(sums.numbers, @end) - sum_before(sums.numbers, @start)
-  claim @start <= turned(result.0 - @offset, @flip) < @end and result.1 >= 0
-  claim @length_before(turned(result.0 - @offset, @flip), sums.numbers) + result.1 == offset
-  claim result.1 < sums.numbers[turned(result.0 - @offset, @flip)]
+  claim @start <= turned(result.0 - @shift, @flip) < @end and result.1 >= 0
+  claim @length_before(turned(result.0 - @shift, @flip), sums.numbers) + result.1 == offset
+  claim result.1 < sums.numbers[turned(result.0 - @shift, @flip)]
 
   proof sums_rise(sums.numbers)
   target = if @flip == 0 { sums.before(@start) + offset } else { sums.before(@end) - 1 - offset }

@@ -41,13 +41,13 @@ fn side_of(view: View) -> Side { Int(view.position >= 0) }
 
 // A fork's links are its children. A run has none, so it keeps its start and end in the list there.
 // With the flip sharing a word with the parent, a node is 16 bytes, and in one cache line.
-type Node { links: [i32; 2] = [0, 0], parent_and_flip: Signed = Signed.new(0, 0), offset: i32 = 0 }
+type Node { links: [i32; 2] = [0, 0], parent_and_flip: Signed = Signed.new(0, 0), shift: i32 = 0 }
 
 fn Node.start(self) -> Int { @links[0] }
 
 fn Node.end(self) -> Int { @links[1] }
 
-fn Node.frame(self) -> Frame { Frame { offset: @offset, flip: @parent_and_flip.flip() } }
+fn Node.frame(self) -> Frame { Frame { shift: @shift, flip: @parent_and_flip.flip() } }
 
 fn Node.parent(self) -> Id { @parent_and_flip.number() }
 
@@ -56,7 +56,7 @@ inline fn Node.set_parent(edit self, parent: Id, frame: Frame) {
   claim @links == old @links
 
   @parent_and_flip = Signed.new(parent, frame.flip)
-  @offset = frame.offset
+  @shift = frame.shift
 }
 
 // A node, and its view of the item that a walk is about.
@@ -94,39 +94,39 @@ inline fn hang(edit nodes: [Node], hook: Hook, child: Viewer) {
 }
 
 // A run's indexes, and the frame that takes them to their positions.
-pub data Run { start: Int, end: Int, offset: Int, flip: Flip }
+pub data Run { start: Int, end: Int, shift: Int, flip: Flip }
 
 pub fn Run.size(self) -> Int { @end - @start }
 
 pub fn Run.has(self, index: Int) -> Bool { @start <= index < @end }
 
 pub fn Run.index_at(self, position: Int) -> Int {
-  claim result == turned(position - @offset, @flip)
+  claim result == turned(position - @shift, @flip)
 
-  (position - @offset) ^ @flip
+  (position - @shift) ^ @flip
 }
 
 pub fn Run.position_of(self, index: Int) -> Int {
-  claim result == turned(index, @flip) + @offset
+  claim result == turned(index, @flip) + @shift
 
-  (index ^ @flip) + @offset
+  (index ^ @flip) + @shift
 }
 
 // The run isn't empty, and its first item in the sequence is at this position.
 pub spec fn Run.begins_at(self, position: Int) -> Bool {
-  @start < @end and position == if @flip == 0 { @offset + @start } else { @offset - @end }
+  @start < @end and position == if @flip == 0 { @shift + @start } else { @shift - @end }
 }
 
 // The run is right about the place of each index that it has.
 pub spec fn Run.agrees_with(self, places: [Place]) -> Bool {
   0 <= @start <= @end <= places.size and every index in @start..@end {
-    places[index] == Place { position: turned(index, @flip) + @offset, flip: @flip }
+    places[index] == Place { position: turned(index, @flip) + @shift, flip: @flip }
   }
 }
 
 // Returns an index's position, and its flip once the run's is added.
 pub fn Run.place_of(self, index: Signed) -> Signed {
-  spec position = turned(index.number(), @flip) + @offset
+  spec position = turned(index.number(), @flip) + @shift
   claim if position >= 0 {
     result.number() == position and result.flip() == both(index.flip(), @flip)
   }
@@ -137,10 +137,10 @@ pub fn Run.place_of(self, index: Signed) -> Signed {
 // Takes a run's node and its view of the item at a position.
 inline fn run_seen(node: Node, view: View, position: Int) -> Run {
   claim result.start == node.links[0] and result.end == node.links[1] and result.flip == view.flip
-  claim result.offset == position - turned(node.links[0] + view.position, view.flip)
+  claim result.shift == position - turned(node.links[0] + view.position, view.flip)
 
-  offset = position - ((node.start() + view.position) ^ view.flip)
-  Run { start: node.start(), end: node.end(), offset, flip: view.flip }
+  shift = position - ((node.start() + view.position) ^ view.flip)
+  Run { start: node.start(), end: node.end(), shift, flip: view.flip }
 }
 
 const block_bits = 5
@@ -467,7 +467,7 @@ pub fn Tree.exchange(edit self, start: Int, middle: Int, end: Int) {
 
 // Moves a node, and all below it, in the direction that its parent looks.
 inline fn Tree.shift(edit self, id: Id, distance: Int) {
-  @nodes[id].offset = i32(Int(@nodes[id].offset) + distance)
+  @nodes[id].shift = i32(Int(@nodes[id].shift) + distance)
 }
 
 // Puts `count` new indexes, from the end of the list, at a position.

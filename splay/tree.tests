@@ -1,5 +1,5 @@
 // Lists the indexes in order with their flips, from the links and the flips alone. On the way, it
-// checks each parent link, and that the offsets add up to each node's place in that list.
+// checks each parent link, and that the shifts add up to each node's place in that list.
 fn Tree.checked_order(self) -> List<(Int, Flip)> {
   var order = List<(Int, Flip)>()
   @list_child(anchor, ahead, 0, 0, edit order)
@@ -19,7 +19,7 @@ fn Tree.list_child(
   expect node.parent() == parent and id != @spare_fork
 
   flip = parent_flip ^ node.frame().flip
-  position = parent_position + Int(node.offset) * if parent_flip == 0 { 1 } else { -1 }
+  position = parent_position + Int(node.shift) * if parent_flip == 0 { 1 } else { -1 }
   if not is_run(id) {
     @list_child(id, if flip == 0 { behind } else { ahead }, position, flip, edit order)
     expect position == order.size
@@ -84,7 +84,7 @@ fn apply(change: Edit, edit tree: Tree, edit plain: List<(Int, Flip)>) {
   }
 }
 
-test "edits keep the links and offsets sound, and lookups keep the order" (edits: List<Edit>) {
+test "edits keep the links and shifts sound, and lookups keep the order" (edits: List<Edit>) {
   size = each(0, 12, 100)
   var tree = Tree.new(size), plain = List.filled_by(size, index => (index, Flip(0)))
   for change in edits {
@@ -247,10 +247,10 @@ test "dividing runs renumbers a block only a logarithmic number of times" {
   expect renumberings.all(count => count <= 8)
 }
 
-test "a node can hold the largest parent and offsets" {
+test "a node can hold the largest parent and shifts" {
   largest = i32.max_value()
   var node = Node {}
-  frame = Frame { offset: each(-largest, largest), flip: each(0, -1) }
+  frame = Frame { shift: each(-largest, largest), flip: each(0, -1) }
   node.set_parent(largest, frame)
   expect node.parent() == largest and node.frame() == frame
 }

@@ -66,7 +66,7 @@ proof fn run_is_true(tree: Tree, id: Int, run: Run) {
 
   require tree.is_sound(), tree.shape().is_hung(id), id % 2 == 1
   require run.start == stance.start, run.end == stance.end, run.flip == stance.flip
-  require run.offset + turned(run.start, run.flip) == stance.gap + run.flip
+  require run.shift + turned(run.start, run.flip) == stance.gap + run.flip
 
   claim run.agrees_with(tree.places)
 }
@@ -77,7 +77,7 @@ proof fn run_comes_next(tree: Tree, id: Int, run: Run, position: Int) {
 
   require tree.is_sound(), tree.shape().is_hung(id), id % 2 == 1
   require run.start == stance.start, run.end == stance.end, run.flip == stance.flip
-  require run.offset + turned(run.start, run.flip) == stance.gap + run.flip
+  require run.shift + turned(run.start, run.flip) == stance.gap + run.flip
   require position == min(max(extent.low, 0), tree.size)
 
   claim run.agrees_with(tree.places) and extent.low < extent.high <= tree.size + 1

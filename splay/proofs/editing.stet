@@ -121,7 +121,7 @@ proof fn mirroring_keeps_links(before: Shape, nodes: [Node], fork: Int, root: In
   require every id in 0..nodes.size { id == root or nodes[id] == before.nodes[id] }
   require nodes[root].links == before.nodes[root].links, nodes[root].parent() == fork
   require nodes[root].parent_and_flip.flip() != before.nodes[root].parent_and_flip.flip()
-  require nodes[root].offset == range.low - range.high - before.nodes[root].offset
+  require nodes[root].shift == range.low - range.high - before.nodes[root].shift
   claim before.mirrored(nodes, range).is_linked()
 
   after = before.mirrored(nodes, range)
@@ -258,7 +258,7 @@ proof fn exchanging_keeps_links(
   require every id in 0..nodes.size {
     (id == fork or nodes[id].links == before.nodes[id].links)
       and nodes[id].parent_and_flip == before.nodes[id].parent_and_flip
-      and nodes[id].offset - before.nodes[id].offset
+      and nodes[id].shift - before.nodes[id].shift
         == if id == fork {
           (end - middle) - (middle - start)
         } else if id == front {
@@ -369,8 +369,8 @@ spec fn Shape.has_root_at(self, root: Int, position: Int) -> Bool {
     and @extents[root] == @extent_at(anchor, ahead)
 }
 
-spec fn Node.hangs(self, parent: Int, offset: Int, flip: Flip) -> Bool {
-  @parent() == parent and @offset == offset and @parent_and_flip.flip() == flip
+spec fn Node.hangs(self, parent: Int, shift: Int, flip: Flip) -> Bool {
+  @parent() == parent and @shift == shift and @parent_and_flip.flip() == flip
 }
 
 proof fn inserting_keeps_links(before: Shape, nodes: [Node], root: Int, position: Int, count: Int) {
@@ -390,14 +390,14 @@ proof fn inserting_keeps_links(before: Shape, nodes: [Node], root: Int, position
     nodes[fork + 1].hangs(fork, -count, 0)
   require nodes[rest].hangs(
     fork,
-    before.nodes[rest].offset,
+    before.nodes[rest].shift,
     before.nodes[rest].parent_and_flip.flip(),
   )
   require every id in 0..fork {
     (id == root or nodes[id].links == before.nodes[id].links)
       and (id == rest
         or (nodes[id].parent_and_flip == before.nodes[id].parent_and_flip
-          and nodes[id].offset == before.nodes[id].offset))
+          and nodes[id].shift == before.nodes[id].shift))
   }
 
   claim before.inserted(nodes, root, position, count).is_linked()

@@ -94,7 +94,7 @@ spec fn Shape.leads_down(self, fork: Int, side: Int) -> Bool {
     and @nodes[child].parent() == fork
     and @extents[child] == @extent_at(fork, side)
     and @nodes[child].parent_and_flip.flip() == both(@stances[fork].flip, @stances[child].flip)
-    and @nodes[child].offset
+    and @nodes[child].shift
       == if @stances[fork].flip == 0 {
         @stances[child].gap - @stances[fork].gap
       } else {
@@ -165,7 +165,7 @@ spec fn is_child_on(nodes: [Node], hook: Hook, child: Viewer) -> Bool {
     and 0 <= child.id < nodes.size
     and child.view.flip == both(outer.flip, nodes[child.id].parent_and_flip.flip())
     and child.view.position
-      == turned(outer.position - nodes[child.id].offset, nodes[child.id].parent_and_flip.flip())
+      == turned(outer.position - nodes[child.id].shift, nodes[child.id].parent_and_flip.flip())
 }
 
 // All that `hang` does.
@@ -179,12 +179,12 @@ spec fn was_hung(before: [Node], after: [Node], hook: Hook, child: Viewer) -> Bo
     and after[fork].links[1 - hook.side] == before[fork].links[1 - hook.side]
     and after[child.id].parent() == fork
     and after[child.id].parent_and_flip.flip() == flip
-    and after[child.id].offset == outer.position - turned(inner.position, flip)
+    and after[child.id].shift == outer.position - turned(inner.position, flip)
     and (every id in 0..after.size { id == fork or after[id].links == before[id].links })
     and every id in 0..after.size {
       id == child.id
         or (after[id].parent_and_flip == before[id].parent_and_flip
-          and after[id].offset == before[id].offset)
+          and after[id].shift == before[id].shift)
     }
 }
 

@@ -278,11 +278,11 @@ proof fn run_is_measured(tree: Tree, id: Int, run: Run, lengths: [Int]) {
 
   require tree.is_sound(), tree.shape().is_hung(id), id % 2 == 1, lengths.size == tree.size
   require run.start == stance.start, run.end == stance.end, run.flip == stance.flip
-  require run.offset + turned(run.start, run.flip) == stance.gap + run.flip
+  require run.shift + turned(run.start, run.flip) == stance.gap + run.flip
 
   claim run.agrees_with(tree.places)
   claim every index in run.start..run.end {
-    position = turned(index, run.flip) + run.offset
+    position = turned(index, run.flip) + run.shift
     offset_in(tree.places, lengths, position) == first + run.length_before(index, lengths)
       and offset_in(tree.places, lengths, position + 1)
         == first + run.length_before(index, lengths) + lengths[index]
