@@ -135,9 +135,9 @@ With lengths, these are microseconds for a random reversal, and for one together
 | 30,000 | 0.6 | 1.5 | 1.4 | 1.5 | 0.7 |
 | 1,000,000 | 1.0 | 3.5 | 2.7 | 3.0 | 1.4 |
 
-In the same runs, a reversal among a million items with no lengths took 0.6. test/inversions.stet finds two genes by offset among a million, inverts the range between them and swaps their lengths. Doing that a million times takes 4.7 s.
+In the same runs, a reversal among a million items with no lengths took 0.6. test/reverse_by_offset.stet finds two genes by offset among a million, reverses the range between them and swaps their lengths. Doing that a million times takes 4.7 s.
 
-An `invert` that makes two cuts takes about 10 microseconds among a million items, besides copying two values. test/breakpoints.stet makes 200,000 of them in about 2 s.
+An `invert` that makes two cuts takes about 10 microseconds among a million items, besides copying two values. test/invert.stet makes 200,000 of them in about 2 s.
 
 ## What's proved, and what's tested
 ### Proved
@@ -169,7 +169,7 @@ Those rest on claims about the parts, which are proved too. The list and its ind
 - Of the cost, only two parts are proved: finding the run that an index is in takes under 32 steps, and dividing a run gives the new number to its shorter part.
 
 ### Only tested
-- **That no call panics.** tests/model.tests compares the calls with a plain list, and test/large.stet makes and undoes a million edits of a million items. test/inversions.stet makes a million reversals of genes that it finds by offset, and test/breakpoints.stet follows a base through 200,000 inversions that cut them. test/limits.stet rearranges the tree alone at the largest size. Two programs take a minute or two each, so they're built and run by hand: slow/largest.stet fills and rearranges a whole sequence of that size, in 17 GB, and slow/reuse.stet reuses one item's memory until it's set aside. Lengths have been tried by hand with up to 300,000,000 items.
+- **That no call panics.** tests/model.tests compares the calls with a plain list, and test/large.stet makes and undoes a million edits of a million items. test/reverse_by_offset.stet makes a million reversals of genes that it finds by offset, and test/invert.stet follows a base through 200,000 inversions that cut them. test/limits.stet rearranges the tree alone at the largest size. Two programs take a minute or two each, so they're built and run by hand: slow/largest.stet fills and rearranges a whole sequence of that size, in 17 GB, and slow/reuse.stet reuses one item's memory until it's set aside. Lengths have been tried by hand with up to 300,000,000 items.
 - **The amortized logarithmic cost.** Tests count the tree's depths under the worst orders of calls, the renumbering that dividing runs causes, the totals that an edit leaves to be counted, and the items that writing the list out moves. test/scaling.stet times twelve jobs among 10,000 items and among 10,000,000, and fails if one gets eight times slower. One of them reads out a sequence that has shrunk, and five use lengths.
 - **That no lengths are stored while they're all 1.** order.tests checks that.
 - **That other packages can compare handles and use them as keys.** test/importer.sh tries that from a new project, along with the two examples above.

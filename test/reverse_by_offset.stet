@@ -1,10 +1,10 @@
-// Makes a million inversions of a million genes, at breakpoints that are drawn in base pairs, and
-// swaps two genes' lengths after each. Then it checks every offset by adding up the lengths.
+// Makes a million reversals of a million genes, each between two genes that it finds by offset, and
+// swaps those two genes' lengths. Then it checks every offset by adding up the lengths.
 import flipseq { Entry, Item, Sequence }
 import random
 
 const size = 1_000_000
-const inversions = 1_000_000
+const reversals = 1_000_000
 const total_length = 2_599_500_000
 
 fn item_at_random_offset(edit genome: Sequence<Int>, edit rng: random.Rng) -> Item<Int> {
@@ -19,7 +19,7 @@ fn main() {
   if genome.total_length() != total_length { panic("the total starts at {genome.total_length()}") }
 
   start = Clock.monotonic()
-  for _ in 0..inversions {
+  for _ in 0..reversals {
     a = item_at_random_offset(edit genome, edit rng)
     b = item_at_random_offset(edit genome, edit rng)
     genome.reverse(min(a.position, b.position), max(a.position, b.position) + 1)
@@ -31,7 +31,7 @@ fn main() {
     genome.set_length(b.handle, lengths[gene_b])
   }
 
-  Console.print("the inversions took {Clock.monotonic() - start}")
+  Console.print("the reversals took {Clock.monotonic() - start}")
   if genome.total_length() != total_length { panic("the total ends at {genome.total_length()}") }
 
   var offset = 0
