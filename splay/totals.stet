@@ -94,12 +94,12 @@ pub fn Tree.position_at(edit self, offset: Int, sums: Sums) -> (Int, Int) {
       and @shape().leads_down(viewer.id, ahead)
       and @shape().fits_extent(viewer.id)
     prefetch_children(@nodes, viewer.id)
-    front = child_on(@nodes, Hook { viewer, side: -viewer.view.flip })
+    front = child_on(@nodes, Hook { viewer, side: front_side(viewer.view) })
     total = @total_of(front.id, sums)
     if rest < total {
       viewer = front
     } else {
-      viewer = child_on(@nodes, Hook { viewer, side: 1 + viewer.view.flip })
+      viewer = child_on(@nodes, Hook { viewer, side: back_side(viewer.view) })
       rest -= total
     }
 

@@ -39,6 +39,20 @@ type Side = Int where behind <= it <= ahead
 
 fn side_of(view: View) -> Side { Int(view.position >= 0) }
 
+// The sides of a node that are toward the sequence's front and its back. A flip is 0 or -1, so
+// arithmetic picks them, with no branch to mispredict.
+fn front_side(view: View) -> Side {
+  claim result == if view.flip == 0 { behind } else { ahead }
+
+  -view.flip
+}
+
+fn back_side(view: View) -> Side {
+  claim result == if view.flip == 0 { ahead } else { behind }
+
+  1 + view.flip
+}
+
 // A fork's links are its children. A run has none, so it keeps its start and end in the list there.
 // With the flip sharing a word with the parent, a node is 16 bytes, and in one cache line.
 type Node { links: [i32; 2] = [0, 0], parent_and_flip: Signed = Signed.new(0, 0), shift: i32 = 0 }
@@ -374,8 +388,10 @@ pub inline fn Tree.next_run(self, edit cursor: Cursor, position: ProofOnly<Int>)
       invariant @extents[viewer.id].low == @extents[top.id].low
       decreases @extents[viewer.id].width()
 
-      (front, back) =
-        (Hook { viewer, side: -viewer.view.flip }, Hook { viewer, side: 1 + viewer.view.flip })
+      (front, back) = (
+        Hook { viewer, side: front_side(viewer.view) },
+        Hook { viewer, side: back_side(viewer.view) },
+      )
       (next, later) = (child_on(@nodes, front), child_on(@nodes, back))
       proof steps_down(@shape(), front, next, 0)
       proof steps_down(@shape(), back, later, 0)
@@ -541,7 +557,7 @@ fn Tree.splay(edit self, top: Id, position: Int) -> Id {
   forget(edit @totals, found.id)
   spec strung = @nodes
   parts = if is_run(found.id) { @divide(found) } else { @dismantle(found) }
-  (front, back) = (parts[-found.view.flip], parts[1 + found.view.flip])
+  (front, back) = (parts[front_side(found.view)], parts[back_side(found.view)])
   spec parted = @nodes
   hang(edit @nodes, tails[behind], front)
   spec halfway = @nodes

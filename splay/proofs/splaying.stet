@@ -363,8 +363,8 @@ proof fn dividing_keeps_links(
   run: Viewer,
   parts: [Viewer; 2],
 ) {
-  spec front = parts[-run.view.flip]
-  spec back = parts[1 + run.view.flip]
+  spec front = parts[front_side(run.view)]
+  spec back = parts[back_side(run.view)]
 
   require goal.is_underway(old_nodes, extents, tails, run), run.id % 2 == 1
   require was_divided(old_nodes, longer, run, parts)
