@@ -75,7 +75,7 @@ pub spec fn were_moved(from: [Signed], to: [Signed], places: [Place], end: Int) 
     and every position in 0..end { is_taken(places, position) }
 }
 
-pub spec fn is_taken(places: [Place], position: Int) -> Bool {
+spec fn is_taken(places: [Place], position: Int) -> Bool {
   any index in 0..places.size { places[index].position == position }
 }
 

@@ -7,15 +7,14 @@
 // constant to each call's amortized cost, and keeps the tree small enough to stay in the cache.
 //
 // A removed item is parked after the last real one, until its number is used again.
-import ./layout { are_listed, has_no_repeats, is_taken, leads_back, were_moved }
+import ./layout { are_listed, has_no_repeats, leads_back, were_moved }
 import ./splay/frame { Flip, Signed, both, turned }
 import ./splay/offsets {
-  are_lengths, offset_in, offsets_end_at_total, offsets_rise, offsets_start_at_zero,
-  ones_count_positions, passes_index, passes_nothing,
+  are_lengths, offset_in, offsets_end_at_total, offsets_rise, ones_count_positions, passes_index,
+  passes_nothing,
 }
 import ./splay/places {
-  Place, after_exchange, after_insert, after_reversal, exchange_arranges, in_order, insert_arranges,
-  is_arrangement, is_in_order, reversal_arranges,
+  Place, after_exchange, after_insert, after_reversal, in_order, is_arrangement, is_in_order,
 }
 import ./splay/tree { Cursor, Run, Tree, is_found, no_totals_are_wrong, pushing_keeps_totals }
 import ./sums { Sums, changing_shifts_sums, pushing_keeps_sums, sum_before }

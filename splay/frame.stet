@@ -81,12 +81,3 @@ pub fn Frame.mirrored(self, size: i32) -> Frame {
 
   Frame { shift: -size - @shift, flip: ~@flip }
 }
-
-pub proof fn mirroring_reverses(child: Frame, size: i32, item: View) {
-  require size >= 0, -size <= child.shift <= 0
-  require -size <= Int(item.position ^ child.flip) + child.shift < 0
-
-  claim Int(child.mirrored(size).outward(item).position) + size == -1 - child.outward(item).position
-  claim child.mirrored(size).outward(item).flip != child.outward(item).flip
-  claim child.mirrored(size).mirrored(size) == child
-}
