@@ -44,7 +44,10 @@ const min_run_limit = 16
 // smaller the tree is kept, and once the edits stop, the lookups soon have a plain list.
 const walks_per_run = 2
 
-type Edit = nothing | flatten | reverse(Int, Int) | exchange(Int, Int, Int) | insert(Int, Int)
+type Edit = reverse(Int, Int) | exchange(Int, Int, Int) | insert(Int, Int)
+
+// What one call leaves for the next to do: write the list out, or make an edit in the tree.
+type Chore = nothing | flatten | apply(Edit)
 
 pub type Order {
   // The item at each index of the list, and the index of each item. Both have the item's facing in
@@ -58,7 +61,7 @@ pub type Order {
 
   // The latest edit waits here for the next call. If that's a lookup by number, it starts a read
   // that's likely to miss the cache, and makes the edit while it would otherwise be idle.
-  pending: Edit = :nothing,
+  pending: Chore = :nothing,
 
   // The runs that the last few lookups found, if there's been no edit since. Questions tend to come
   // in clusters, such as where an item is and then what follows it.
@@ -86,10 +89,12 @@ pub type Order {
 pub spec fn Order.is_valid(self) -> Bool {
   @has_right_lists()
     and @has_right_lengths()
-    and if @pending is :nothing | :flatten {
+    and if not @has_edit_waiting() {
       @recent[0].agrees_with(@tree.places) and @recent[1].agrees_with(@tree.places)
     }
 }
+
+spec fn Order.has_edit_waiting(self) -> Bool { @pending is :apply(_) }
 
 // The item with this number and facing is at a position.
 pub spec fn Order.has_at(self, position: Int, id: Signed) -> Bool {
@@ -166,7 +171,7 @@ pub inline fn Order.locate(edit self, id: Id, prefetch: fn(Int)) -> Signed {
   proved require @is_valid() and id < @places.size
   claim @is_valid() and @size == old @size and @places == old @places
   claim @places[id] == Place { position: result.number(), flip: result.flip() }
-  claim @pending is :nothing | :flatten
+  claim not @has_edit_waiting()
 
   @catch_up_for(id)
   index = @indexes[id]
@@ -274,7 +279,7 @@ inline fn Order.postpone(edit self, change: Edit) {
     and change is :reverse(_, _) | :exchange(_, _, _)
   claim @is_valid() and @size == old @size and @places == change.applied_to(old @places)
 
-  @pending = change
+  @pending = :apply(change)
   @places = proof_only(change.applied_to(@places))
   if @size < @items.size / items_per_run { @catch_up() }
 }
@@ -349,11 +354,11 @@ inline fn Order.add_number(edit self, position: Int, id: Id, flip: Flip, length:
   claim @places == after_insert(old @places, position, 1).with_item_at(id, Place { position, flip })
 
   // Items that are added one after another become one run.
-  if @pending is :insert(start, end) and end == position {
-    @pending = :insert(start, end + 1)
+  if @pending is :apply(:insert(start, end)) and end == position {
+    @pending = :apply(:insert(start, end + 1))
   } else {
     if @pending is not :nothing { @catch_up() }
-    @pending = :insert(position, position + 1)
+    @pending = :apply(:insert(position, position + 1))
   }
 
   @items.push(Signed.new(i32(id), flip))
@@ -515,9 +520,9 @@ pub fn Order.position_at(edit self, offset: Int) -> (Int, Int) {
 pub inline fn Order.each<E>(self, visit: fn(Int, Signed) fails E) fails E {
   proved require @is_valid()
 
-  if @pending is :nothing | :flatten { return @each_in(@tree, visit) }
+  :apply(change) = @pending else return @each_in(@tree, visit)
   var tree = copy @tree
-  apply(@pending, edit tree)
+  apply(change, edit tree)
   @each_in(tree, visit)
 }
 
@@ -562,7 +567,7 @@ fn Order.catch_up(edit self) {
   proved require @has_right_lists() and @has_right_lengths()
   claim @is_caught_up() and @size == old @size and @places == old @places
 
-  apply(@pending, edit @tree)
+  if @pending is :apply(change) { apply(change, edit @tree) }
   @pending = :nothing
   @finish_edit()
 }
@@ -573,7 +578,6 @@ inline fn apply(change: Edit, edit tree: Tree) {
   claim tree.keeps_totals_of(old tree)
 
   match change {
-    :nothing | :flatten => {}
     :reverse(start, end) => tree.reverse(start, end)
     :exchange(start, middle, end) => tree.exchange(start, middle, end)
     :insert(start, end) => tree.insert(start, end - start)

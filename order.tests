@@ -149,5 +149,5 @@ test "offsets are the same once the list has been written out" {
 test "items that are added one after another become one run, whatever their lengths" {
   var order = Order.new(0)
   for id in 0..1000 { order.insert(id, Id(id), flip: 0, length: id) }
-  expect order.pending == :insert(0, 1000) and order.offset_at(999) == 998 * 999 / 2
+  expect order.pending == :apply(:insert(0, 1000)) and order.offset_at(999) == 998 * 999 / 2
 }

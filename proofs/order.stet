@@ -4,7 +4,6 @@ part of order
 // Where each index would be once an edit was made.
 spec fn Edit.applied_to(self, places: [Place]) -> List<Place> {
   match self {
-    :nothing | :flatten => places
     :reverse(start, end) => after_reversal(places, start, end)
     :exchange(start, middle, end) => after_exchange(places, start, middle, end)
     :insert(start, end) => after_insert(places, start, max(end - start, 0))
@@ -13,11 +12,15 @@ spec fn Edit.applied_to(self, places: [Place]) -> List<Place> {
 
 spec fn Edit.suits(self, size: Int) -> Bool {
   match self {
-    :nothing | :flatten => true
     :reverse(start, end) => 0 <= start < end <= size
     :exchange(start, middle, end) => 0 <= start < middle < end <= size
     :insert(start, end) => 0 <= start <= size and start < end
   }
+}
+
+// Where each index will be once any edit that's waiting has been made.
+spec fn Order.index_places(self) -> List<Place> {
+  if @pending is :apply(change) { change.applied_to(@tree.places) } else { @tree.places }
 }
 
 spec fn are_inverse(items: [Signed], indexes: [Signed]) -> Bool {
@@ -38,10 +41,10 @@ spec fn follow_indexes(places: [Place], items: [Signed], index_places: [Place]) 
 // All that `is_valid` says, except about the runs that are remembered.
 spec fn Order.has_right_lists(self) -> Bool {
   @tree.is_sound()
-    and @pending.suits(@tree.size)
+    and (if @pending is :apply(change) { change.suits(@tree.size) })
     and @size <= @items.size
     and are_inverse(@items, @indexes)
-    and follow_indexes(@places, @items, @pending.applied_to(@tree.places))
+    and follow_indexes(@places, @items, @index_places())
 }
 
 spec fn Order.is_caught_up(self) -> Bool { @is_valid() and @pending is :nothing }
@@ -49,7 +52,7 @@ spec fn Order.is_caught_up(self) -> Bool { @is_valid() and @pending is :nothing 
 // A walk leaves the lists alone, so its caller can still use an index that it read before.
 spec fn Order.has_only_looked(self, before: Order) -> Bool {
   @is_valid()
-    and @pending is :nothing | :flatten
+    and not @has_edit_waiting()
     and @size == before.size
     and @places == before.places
     and @items == before.items
@@ -61,9 +64,7 @@ pub proof fn no_position_is_shared(order: Order) {
   require order.is_valid()
   claim is_arrangement(order.places)
 
-  index_places = order.pending.applied_to(order.tree.places)
-
-  items_are_arranged(order.places, order.items, order.indexes, index_places)
+  items_are_arranged(order.places, order.items, order.indexes, order.index_places())
 }
 
 proof fn items_are_arranged(
