@@ -65,7 +65,7 @@ pub type Sequence<T: Owned> { order: Order, store: Slots<T> }
   claim every id in 0..@store.numbers_given() { @store.has_value(id) != @order.is_parked(id) }
 
   // A removed item's length leaves with it, and the others never add up to more than the limit.
-  claim @order.has_no_parked_lengths() and @order.total_length() <= max_total_length
+  claim @order.has_settled_lengths() and @order.total_length() <= max_total_length
 
   // No call brings a removed item's handle back to life. proved.stet covers `get`.
   claim every pub method except [get] { @revives_nothing_of(old self) }

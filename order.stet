@@ -7,6 +7,11 @@
 // constant to each call's amortized cost, and keeps the tree small enough to stay in the cache.
 //
 // A removed item is parked after the last real one, until its number is used again.
+//
+// Every item's length is 1 until one is given another, and until then no lengths are stored. From
+// then on they're stored by number, with their running sums in the list's order, and the tree adds
+// those up to find an offset. That code is all in lengths.stet. This file only has to tell it when
+// an item comes or goes, and when the list is written out.
 import ./layout { are_listed, has_no_repeats, leads_back, were_moved }
 import ./splay/frame { Flip, Signed, both, turned }
 import ./splay/offsets {
@@ -19,7 +24,7 @@ import ./splay/places {
 import ./splay/tree { Cursor, Run, Tree, is_found, no_totals_are_wrong, pushing_keeps_totals }
 import ./sums { Sums, changing_shifts_sums, pushing_keeps_sums, sum_before }
 
-part proofs/order, proofs/lengths
+part lengths, proofs/order, proofs/lengths
 
 // Items are numbered from 0.
 pub type Id = u32
@@ -72,15 +77,12 @@ pub type Order {
   patience: Int = 0,
   pub readonly size: Size,
 
-  // No lengths are kept until one isn't 1. From then on, these are the length of each number, which
-  // is 0 if it's parked, their running sums in the list's order, and their total.
-  keeps_lengths: Bool = false,
-  lengths: List<Int> = [],
-  sums: Sums = Sums.new(),
-  total: Int = 0,
+  // This is none for as long as every item's length has been 1.
+  ruler: Ruler? = none,
 
-  // Only the proofs have this: the position and facing of each number, parked or not.
+  // Only the proofs have these: the position, facing and length of each number, parked or not.
   pub readonly places: ProofOnly<List<Place>>,
+  pub readonly lengths: ProofOnly<List<Int>>,
 }
 
 // The list and its indexes are each other's inverse. With the tree and any edit that's waiting,
@@ -96,44 +98,22 @@ pub spec fn Order.is_valid(self) -> Bool {
 
 spec fn Order.has_edit_waiting(self) -> Bool { @pending is :apply(_) }
 
+// At most the items' places have changed.
+pub spec fn Order.has_same_items_as(self, before: Order) -> Bool {
+  @size == before.size and @lengths == before.lengths and @has_added_to_total(before, 0)
+}
+
 // The item with this number and facing is at a position.
 pub spec fn Order.has_at(self, position: Int, id: Signed) -> Bool {
   0 <= id.number() < @places.size and @places[id.number()] == Place { position, flip: id.flip() }
-}
-
-// The length of each number. Until lengths are kept, even a parked one's is 1.
-pub spec fn Order.all_lengths(self) -> List<Int> {
-  if @keeps_lengths { @lengths } else { range_list(0, @places.size).map(_ => 1) }
-}
-
-// The sum of the lengths of the items before a position.
-pub spec fn Order.length_before(self, position: Int) -> Int {
-  offset_in(@places, @all_lengths(), position)
-}
-
-// A parked item adds nothing to the total. That isn't so partway through an insert or a removal.
-pub spec fn Order.has_no_parked_lengths(self) -> Bool {
-  every id, length in @lengths {
-    if @is_parked(id) { length == 0 }
-  }
-}
-
-// Each item that the two share has the same length in both, except perhaps for one.
-pub spec fn Order.has_other_lengths_of(self, before: Order, except: Int) -> Bool {
-  every id in 0..before.places.size {
-    id == except or before.is_parked(id) or @length_at(id) == before.length_at(id)
-  }
-}
-
-pub spec fn Order.length_at(self, id: Int) -> Int {
-  if @keeps_lengths { @lengths.get(id) else 0 } else { 1 }
 }
 
 // Returns the first `size` items, in order and facing forward.
 pub fn Order.new(size: Size) -> Order {
   require size <= max_size
   claim result.size == size and result.is_valid()
-  claim result.places.size == size and is_in_order(result.places) and not result.keeps_lengths
+  claim result.places.size == size and is_in_order(result.places)
+  claim result.has_settled_lengths() and result.ruler is none
 
   Order {
     items: List.filled_by(size, id => Signed.new(i32(id), 0)),
@@ -142,6 +122,7 @@ pub fn Order.new(size: Size) -> Order {
     recent: [whole_list(size), no_run],
     size,
     places: proof_only(in_order(size)),
+    lengths: proof_only(range_list(0, size).map(_ => 1)),
   }
 }
 
@@ -149,7 +130,7 @@ pub fn Order.new(size: Size) -> Order {
 pub inline fn Order.at(edit self, position: Int) -> Signed {
   require 0 <= position < @size
   proved require @is_valid()
-  claim @is_valid() and @size == old @size and @places == old @places
+  claim @is_valid() and @has_same_items_as(old self) and @places == old @places
   claim @has_at(position, result)
 
   if @pending is not :nothing { @catch_up() }
@@ -169,7 +150,7 @@ pub inline fn Order.at(edit self, position: Int) -> Signed {
 // items that are likely to be asked about next.
 pub inline fn Order.locate(edit self, id: Id, prefetch: fn(Int)) -> Signed {
   proved require @is_valid() and id < @places.size
-  claim @is_valid() and @size == old @size and @places == old @places
+  claim @is_valid() and @has_same_items_as(old self) and @places == old @places
   claim @places[id] == Place { position: result.number(), flip: result.flip() }
   claim not @has_edit_waiting()
 
@@ -225,7 +206,9 @@ inline fn Order.remember(edit self, run: Run) -> Run {
 pub fn Order.reverse(edit self, start: Int, end: Int) {
   require 0 <= start <= end <= @size
   proved require @is_valid()
-  claim @is_valid() and @size == old @size and @places == after_reversal(old @places, start, end)
+  claim @is_valid()
+    and @has_same_items_as(old self)
+    and @places == after_reversal(old @places, start, end)
 
   if start == end { return }
   if @pending is not :nothing { @catch_up() }
@@ -252,7 +235,7 @@ inline fn turn_around(edit items: [Signed]) {
 pub fn Order.exchange(edit self, start: Int, middle: Int, end: Int) {
   require 0 <= start <= middle <= end
   proved require @is_valid() and end <= @places.size
-  claim @is_valid() and @size == old @size
+  claim @is_valid() and @has_same_items_as(old self)
   claim @places == after_exchange(old @places, start, middle, end)
 
   if start == middle or middle == end { return }
@@ -277,7 +260,7 @@ inline fn Order.postpone(edit self, change: Edit) {
   proved require @is_caught_up()
     and change.suits(@tree.size)
     and change is :reverse(_, _) | :exchange(_, _, _)
-  claim @is_valid() and @size == old @size and @places == change.applied_to(old @places)
+  claim @is_valid() and @has_same_items_as(old self) and @places == change.applied_to(old @places)
 
   @pending = :apply(change)
   @places = proof_only(change.applied_to(@places))
@@ -289,10 +272,10 @@ inline fn Order.postpone(edit self, change: Edit) {
 inline fn Order.short_stretch(self, start: Int, end: Int) -> Run? {
   proved require @is_caught_up() and start < end
   claim if result is some(stretch) {
-    is_stretch(stretch, @tree.places, start, end) and not @keeps_lengths
+    is_stretch(stretch, @tree.places, start, end) and @ruler is none
   }
 
-  if end - start > max_short_range or @keeps_lengths { return none }
+  if end - start > max_short_range or @ruler is not none { return none }
   for run in @recent {
     (first, last) = (run.index_at(start), run.index_at(end - 1))
     if run.has(first) and run.has(last) {
@@ -316,10 +299,8 @@ fn Order.reindex(edit self, stretch: Run) {
 pub fn Order.insert(edit self, position: Int, id: Id, flip: Flip, length: Int = 1) {
   require 0 <= position <= @size, @size < max_size
   proved require @is_valid() and (id == @places.size or @is_parked(id))
-  proved require @has_no_parked_lengths() and length >= 0
-  claim @has_no_parked_lengths()
-    and @length_at(id) == length
-    and @has_other_lengths_of(old self, except: id)
+  proved require @has_settled_lengths() and length >= 0
+  claim @has_settled_lengths() and @lengths == with_length(old @lengths, id, length)
   claim @total_length() == old @total_length() + length
   claim @is_valid() and @size == old @size + 1 and @places.size == max(old @places.size, id + 1)
   claim @places[id] == Place { position, flip }
@@ -333,11 +314,11 @@ pub fn Order.insert(edit self, position: Int, id: Id, flip: Flip, length: Int = 
   }
 
   proof no_position_is_shared(self)
-  if length != 1 and not @keeps_lengths { @start_keeping_lengths() }
+  @prepare_for(length)
   if id == @items.size {
     @add_number(position, id, flip, length)
   } else {
-    if @keeps_lengths { @store_length(id, length) }
+    @store_length(id, length)
     @reuse_number(position, id, flip)
   }
 
@@ -347,10 +328,7 @@ pub fn Order.insert(edit self, position: Int, id: Id, flip: Flip, length: Int = 
 inline fn Order.add_number(edit self, position: Int, id: Id, flip: Flip, length: Int) {
   proved require @is_valid() and id == @places.size and 0 <= position <= @size and length >= 0
   claim @is_valid() and @size == old @size
-  claim if @keeps_lengths {
-    @lengths == old @lengths + [length] and @total == old @total + length
-  }
-
+  claim @lengths == old @lengths + [length] and @has_added_to_total(old self, length)
   claim @places == after_insert(old @places, position, 1).with_item_at(id, Place { position, flip })
 
   // Items that are added one after another become one run.
@@ -363,17 +341,7 @@ inline fn Order.add_number(edit self, position: Int, id: Id, flip: Flip, length:
 
   @items.push(Signed.new(i32(id), flip))
   @indexes.push(Signed.new(i32(id), flip))
-  if @keeps_lengths {
-    proof {
-      pushing_keeps_totals(@tree, @sums.numbers, length)
-      pushing_keeps_sums(@lengths, length)
-    }
-
-    @lengths.push(length)
-    @sums.push(length)
-    @total += length
-  }
-
+  @push_length(length)
   @places =
     proof_only(after_insert(@places, position, 1).with_item_at(id, Place { position, flip }))
 }
@@ -381,7 +349,7 @@ inline fn Order.add_number(edit self, position: Int, id: Id, flip: Flip, length:
 inline fn Order.reuse_number(edit self, position: Int, id: Id, flip: Flip) {
   spec parked_at = old @places[id].position
   proved require @is_valid() and @is_parked(id) and 0 <= position <= @size
-  claim @is_valid() and @size == old @size
+  claim @is_valid() and @has_same_items_as(old self)
   claim @places == after_exchange(
     (old @places).with_item_at(id, Place { position: parked_at, flip }),
     position,
@@ -406,113 +374,17 @@ pub spec fn Order.is_parked(self, id: Int) -> Bool {
 pub fn Order.remove(edit self, id: Id) {
   spec from = old @places[id].position
   proved require @is_valid() and id < @places.size and not @is_parked(id)
+  proved require @has_settled_lengths()
   claim @is_valid() and @size == old @size - 1
   claim @places == after_exchange(old @places, from, from + 1, old @size)
-  claim if (old self).has_no_parked_lengths() { @has_no_parked_lengths() }
-  claim @has_other_lengths_of(old self, except: id)
-  claim @total_length() == old @total_length() - (old self).length_at(id)
+  claim @has_settled_lengths() and @lengths == with_length(old @lengths, id, 0)
+  claim @total_length() == old @total_length() - old @lengths[id]
 
   proof no_position_is_shared(self)
-  if @keeps_lengths { @store_length(id, 0) }
+  @store_length(id, 0)
   position = @locate(id, _ => {}).number()
   @exchange(position, position + 1, @size)
   @size -= 1
-}
-
-pub inline fn Order.length_of(self, id: Id) -> Int {
-  if @keeps_lengths { @lengths[id] } else { 1 }
-}
-
-pub inline fn Order.total_length(self) -> Int {
-  if @keeps_lengths { @total } else { @size }
-}
-
-pub fn Order.set_length(edit self, id: Id, length: Int) {
-  proved require @is_valid() and id < @places.size and not @is_parked(id)
-  proved require @has_no_parked_lengths() and length >= 0
-  claim @is_valid() and @size == old @size and @places == old @places
-  claim @has_no_parked_lengths()
-    and @length_at(id) == length
-    and @has_other_lengths_of(old self, except: id)
-  claim @total_length() == old @total_length() - (old self).length_at(id) + length
-
-  if length == @length_of(id) { return }
-  if not @keeps_lengths { @start_keeping_lengths() }
-  @store_length(id, length)
-}
-
-// This takes linear time, but only once.
-fn Order.start_keeping_lengths(edit self) {
-  proved require @is_valid() and not @keeps_lengths
-  claim @is_valid() and @keeps_lengths and @total == @size
-  claim are_ones_before(@size, @lengths, @places)
-
-  proof no_position_is_shared(self)
-  var lengths = List.filled(@items.size, 0)
-  @each((position, id) => {
-    invariant are_ones_before(position, lengths, @places)
-
-    lengths[id.number()] = 1
-  })
-
-  proof ones_add_up_to_size(@places, lengths, @size)
-  layout.sum_lengths(@items, lengths, edit @sums)
-  @keeps_lengths = true
-  @lengths = lengths
-  @total = @size
-}
-
-fn Order.store_length(edit self, id: Id, length: Int) {
-  proved require @is_valid() and @keeps_lengths and id < @places.size and length >= 0
-  claim @is_valid() and @size == old @size and @places == old @places
-  claim @lengths == (old @lengths).with_item_at(id, length)
-  claim @total == old @total + length - old @lengths[id]
-
-  @catch_up_for(id)
-  prove leads_back(@indexes, @items, id)
-  proof changing_shifts_sums(@lengths, id, length)
-  (index, change) = (@indexes[id].number(), length - @lengths[id])
-  @tree.forget_length(index)
-  @sums.add(index, change)
-  @lengths[id] = length
-  @total += change
-}
-
-// Returns the total length of the items before a position, which may be the size.
-pub fn Order.offset_at(edit self, position: Int) -> Int {
-  require 0 <= position <= @size
-  proved require @is_valid() and @has_no_parked_lengths()
-  claim @is_valid() and @size == old @size and @places == old @places
-  claim result == @length_before(position)
-
-  proof offsets_add_up(self)
-  if not @keeps_lengths { return position }
-  if position == @size { return @total }
-  if @pending is not :nothing { @catch_up() }
-  proof listing_keeps_offset(self, position)
-  @tree.offset_at(position, @sums)
-}
-
-// Returns the position of the item that covers an offset, and how far past that item's own offset
-// it is.
-pub fn Order.position_at(edit self, offset: Int) -> (Int, Int) {
-  require 0 <= offset < @total_length()
-  proved require @is_valid() and @has_no_parked_lengths()
-  claim @is_valid() and @size == old @size and @places == old @places
-  claim is_found(@places, @all_lengths(), offset, result) and result.0 < @size
-
-  proof offsets_add_up(self)
-  if not @keeps_lengths { return (offset, 0) }
-  if @pending is not :nothing { @catch_up() }
-  proof listing_keeps_total(self)
-  found = @tree.position_at(offset, @sums)
-  proof {
-    listing_keeps_offset(self, found.0)
-    listing_keeps_offset(self, found.0 + 1)
-    if found.0 >= @size { offsets_rise(@places, @lengths, @size, found.0) }
-  }
-
-  found
 }
 
 // Calls visit with each position and what `at` would return for it, from first to last. This
@@ -565,7 +437,7 @@ inline fn Order.catch_up_for(edit self, id: Id) {
 
 fn Order.catch_up(edit self) {
   proved require @has_right_lists() and @has_right_lengths()
-  claim @is_caught_up() and @size == old @size and @places == old @places
+  claim @is_caught_up() and @has_same_items_as(old self) and @places == old @places
 
   if @pending is :apply(change) { apply(change, edit @tree) }
   @pending = :nothing
@@ -597,15 +469,15 @@ inline fn Order.is_due_to_flatten(self) -> Bool {
 // indexes, which have to be worked out again anyway, so no third list is needed.
 fn Order.flatten(edit self) {
   proved require @is_caught_up() and @recent == [no_run; 2]
-  claim @is_caught_up() and @size == old @size and @places == old @places
+  claim @is_caught_up() and @has_same_items_as(old self) and @places == old @places
 
   layout.move_items(@tree, @items, edit @indexes)
   swap(edit @items, edit @indexes)
   layout.index_items(@items, edit @indexes)
-  if @keeps_lengths { layout.sum_lengths(@items, @lengths, edit @sums) }
+  if edit @ruler is some(ruler) { ruler.follow(@items) }
   @tree.reset(@items.size)
   proof {
-    no_totals_are_wrong(@tree, @sums.numbers)
+    if @ruler is some(ruler) { no_totals_are_wrong(@tree, ruler.sums.numbers) }
     moving_repeats_none(old @items, old @indexes, @items, old @tree.places)
     moving_loses_none(old @items, old @indexes, @items, @indexes, old @tree.places)
     flattening_keeps_places(

@@ -120,7 +120,7 @@ test "no lengths are kept while they're all 1, even if they're asked about" {
   order.set_length(3, 1)
   expect order.offset_at(300) == 300 and order.position_at(300) == (300, 0)
   expect order.total_length() == 601 and order.length_of(3) == 1
-  expect not order.keeps_lengths and order.lengths.is_empty()
+  expect order.ruler is none
 }
 
 test "the first length can come while an edit is waiting and an item is parked" {
@@ -132,7 +132,8 @@ test "the first length can come while an edit is waiting and an item is parked" 
   position = order.locate(300, _ => {}).number()
   expect order.offset_at(position) == position and order.offset_at(position + 1) == position + 11
   expect order.position_at(position + 10) == (position, 10)
-  expect order.total_length() == order.size + 10 and order.lengths.sum() == order.size + 10
+  expect order.total_length() == order.size + 10
+  expect order.ruler is some(ruler) and ruler.lengths.sum() == order.size + 10
 }
 
 test "offsets are the same once the list has been written out" {

@@ -11,7 +11,7 @@ spec fn Sequence.share_of(self, handle: Handle<T>, start: Int, end: Int) -> Int 
 }
 
 spec fn Sequence.span(self, start: Int, end: Int) -> Span {
-  Span { places: @order.places, lengths: @order.all_lengths(), start, end }
+  Span { places: @order.places, lengths: @order.lengths, start, end }
 }
 
 // Two ranges that have the same items are equally long, whatever order those are in.

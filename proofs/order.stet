@@ -53,7 +53,7 @@ spec fn Order.is_caught_up(self) -> Bool { @is_valid() and @pending is :nothing 
 spec fn Order.has_only_looked(self, before: Order) -> Bool {
   @is_valid()
     and not @has_edit_waiting()
-    and @size == before.size
+    and @has_same_items_as(before)
     and @places == before.places
     and @items == before.items
     and @indexes == before.indexes
