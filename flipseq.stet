@@ -14,9 +14,9 @@ pub module
 import ./order { Order, no_position_is_shared }
 import ./slots { Slots }
 import ./splay/frame { Flip, Signed }
-import ./splay/offsets { Span, same_shares_same_length }
+import ./splay/offsets { Span, passes_nothing, same_shares_same_length }
 
-part vocabulary, proofs/sequence, proofs/inverting
+part cutting, vocabulary, proofs/sequence, proofs/inverting
 
 // The most items that a sequence can hold, which is 2^31 - 1.
 pub const max_size = order.max_size
@@ -495,89 +495,11 @@ pub fn Sequence.invert<T: Owned + Copy>(edit self, start: Int, end: Int) -> List
 
   if not 0 <= start <= end <= @total_length() { fail :out_of_range }
   if start == end { return [] }
-  (first, to_start) = @order.position_at(start)
-  (last, to_last_point) = @order.position_at(end - 1)
-  (front, back) = (@plan_cut(first, to_start), @plan_cut(last, to_last_point + 1))
-  proof {
-    offsets_never_fall(old self, last + 1, first)
-    only_one_item_is_across(old self, start, first)
-    only_one_item_is_across(old self, end, last)
-  }
-
-  prove cuts_start == (front is not none) and cuts_end == (back is not none)
-  if Int(front is not none) + Int(back is not none) > @store.room() { fail :full }
-
-  // A cut moves no position before it, so the one at the back is made first.
-  var pieces = List<Piece<T>>()
-  spec uncut = self
-  if back is some(cut) { pieces.push(@make_cut(cut)) }
-  spec half_cut = self
-  spec back_pieces = pieces
-  proof cutting_at_end(old self, uncut, self, pieces, end)
-  prove @length_before(first) + to_start == start
-  if front is some(cut) {
-    pieces.insert(0, @make_cut(cut))
-    prove @has_cut(half_cut, start, pieces[0].handle)
-  }
-
-  proof cutting_at_start(old self, half_cut, self, back_pieces, pieces, start, end)
-
-  shift = Int(front is not none)
+  stretch = @cut_out(start, end)
   spec cut_up = self
-  prove first <= last and last + 1 + shift <= @size()
-  @reverse(first + shift, last + 1 + shift)
-  proof reversal_inverts_covers(cut_up, self, first + shift, last + 1 + shift, start, end)
-  pieces
-}
-
-// Where to cut the item at a position: `distance` past its offset, and just before `point`.
-data Cut<T> { position: Int, distance: Int, source: Handle<T>, point: Int }
-
-// Returns none if the distance is at one of the item's edges, where there's nothing to cut.
-fn Sequence.plan_cut(edit self, position: Int, distance: Int) -> Cut<T>? {
-  proved require 0 <= position < @size()
-  claim @looks_the_same_as(old self) and @store.room() == old @store.room()
-  claim every gap: Int { @length_before(gap) == (old self).length_before(gap) }
-  claim (result is not none) == @is_inside(position, distance)
-  claim if result is some(cut) {
-    cut.position == position
-      and cut.distance == distance
-      and @is_cut_at(@length_before(position) + distance, cut.source, cut.point)
-  }
-
-  item = @item_for(position, @order.at(position))
-  proof offsets_add_up(self)
-  length = @order.length_of(item.handle.id)
-  if not 0 < distance < length { return none }
-  Cut { position, distance, source: item.handle, point: head_length(distance, item.facing, length) }
-}
-
-// The item at the cut's position isn't its source, if another cut has left a new piece there.
-fn Sequence.make_cut<T: Owned + Copy>(edit self, cut: Cut<T>) -> Piece<T> fails Refusal {
-  spec offset = (old self).length_before(cut.position) + cut.distance
-  proved require 0 <= cut.position < @size() and @is_inside(cut.position, cut.distance)
-  proved require @store.room() > 0
-  claim succeeds and result.source == cut.source and result.point == cut.point
-  claim @store.room() == old @store.room() - 1
-  claim if succeeds { @has_cut(old self, offset, result.handle) }
-  claim @has_new_gap(old self, cut.position, offset)
-
-  item = @item_for(cut.position, @order.at(cut.position))
-  proof offsets_add_up(self)
-  length = @order.length_of(item.handle.id)
-  kept = head_length(cut.distance, item.facing, length)
-
-  // Shortening it first keeps the total within its limit.
-  @set_length(item.handle, kept)
-  position = cut.position + Int(item.facing == :forward)
-  handle = @insert(position, @value_of(item.handle), item.facing, length - kept)
-  proof cutting_keeps_offsets(old self, self, item, handle, cut.distance)
-  Piece { handle, source: cut.source, point: cut.point }
-}
-
-// The length of the piece with an item's head, if it's cut this far past its offset.
-fn head_length(distance: Int, facing: Facing, length: Int) -> Int {
-  if facing == :forward { distance } else { length - distance }
+  @reverse(stretch.start, stretch.end)
+  proof reversal_inverts_covers(cut_up, self, stretch.start, stretch.end, start, end)
+  stretch.pieces
 }
 
 // Moves a range to just before the item that's now at `to`, or to the end if `to` is the size.

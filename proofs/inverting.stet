@@ -56,6 +56,44 @@ spec fn Sequence.is_inside(self, position: Int, distance: Int) -> Bool {
   0 < distance < @length_before(position + 1) - @length_before(position)
 }
 
+// The two look the same, and so each position has the same offset in both.
+spec fn Sequence.measures_the_same_as(self, other: Sequence<T>) -> Bool {
+  @looks_the_same_as(other) and every gap: Int { @length_before(gap) == other.length_before(gap) }
+}
+
+// The cut is right about its item, and leaves some of it on each side.
+spec fn Sequence.can_make(self, cut: Cut<T>) -> Bool {
+  @is_true(cut.item)
+    and cut.point > 0
+    and cut.tail_length > 0
+    and @length_of(cut.item.handle) is some(length)
+    and length == cut.point + cut.tail_length
+}
+
+spec fn Sequence.offset_of_cut(self, cut: Cut<T>) -> Int {
+  @length_before(cut.item.position)
+    + if cut.item.facing == :forward { cut.point } else { cut.tail_length }
+}
+
+// There's a piece for each of the two offsets that's inside an item, in that order.
+spec fn Sequence.is_cut_into(self, pieces: [Piece<T>], start: Int, end: Int) -> Bool {
+  pieces.size == Int(@has_item_across(start)) + Int(@has_item_across(end))
+    and (if @has_item_across(start) {
+      pieces.first() is some(piece) and @is_cut_at(start, piece.source, piece.point)
+    })
+    and if @has_item_across(end) {
+      pieces.last() is some(piece) and @is_cut_at(end, piece.source, piece.point)
+    }
+}
+
+// The range from `first` up to `last` covers just the offsets from start to end, and the items at
+// its edges aren't of length 0.
+spec fn Sequence.has_range_over(self, first: Int, last: Int, start: Int, end: Int) -> Bool {
+  0 <= first < last <= @size()
+    and @length_before(first) == start < @length_before(first + 1)
+    and @length_before(last - 1) < end == @length_before(last)
+}
+
 // An offset that's in or at the edge of the item at a position is inside no other.
 proof fn only_one_item_is_across<T: Owned>(row: Sequence<T>, offset: Int, position: Int) {
   require row.length_before(position) <= offset <= row.length_before(position + 1)
@@ -72,6 +110,40 @@ proof fn only_one_item_is_across<T: Owned>(row: Sequence<T>, offset: Int, positi
 
     // A later one starts at or after it.
     offsets_never_fall(row, position + 1, own)
+  }
+}
+
+// The items with a stretch's first and last bases are in order, and no other can need a cut.
+proof fn finding_the_ends<T: Owned>(row: Sequence<T>, start: Int, end: Int, first: Int, last: Int) {
+  require start < end, 0 <= first < row.size(), 0 <= last < row.size()
+  require row.length_before(first) <= start < row.length_before(first + 1)
+  require row.length_before(last) < end <= row.length_before(last + 1)
+  claim first <= last
+  claim row.has_item_across(start) == (row.length_before(first) < start)
+  claim row.has_item_across(end) == (end < row.length_before(last + 1))
+
+  offsets_never_fall(row, last + 1, first)
+  only_one_item_is_across(row, start, first)
+  only_one_item_is_across(row, end, last)
+  some_item_is_across(row, start, first)
+  some_item_is_across(row, end, last)
+}
+
+// A position that takes up any offsets has an item.
+proof fn some_item_is_across<T: Owned>(row: Sequence<T>, offset: Int, position: Int) {
+  require 0 <= position < row.size()
+  claim if row.length_before(position) < offset < row.length_before(position + 1) {
+    row.has_item_across(offset)
+  }
+
+  offsets_add_up(row)
+  if row.order.places.find_where(place => place.position == position) is some(id) {
+    handle = row.store.handle_of(u32(id))
+    prove row.cover_of(handle) is some(cover)
+      and cover.low == row.length_before(position)
+      and cover.high == row.length_before(position + 1)
+  } else {
+    passes_nothing(row.order.places, row.order.lengths, position)
   }
 }
 
@@ -107,19 +179,16 @@ spec fn Sequence.has_new_gap(self, earlier: Sequence<T>, position: Int, offset: 
 proof fn cutting_keeps_offsets<T: Owned>(
   before: Sequence<T>,
   after: Sequence<T>,
-  item: Item<T>,
+  cut: Cut<T>,
   new: Handle<T>,
-  distance: Int,
 ) {
-  spec offset = before.length_before(item.position) + distance
-  spec length = before.length_of(item.handle) else 0
-  spec kept = if item.facing == :forward { distance } else { length - distance }
+  spec (item, offset) = (cut.item, before.offset_of_cut(cut))
   spec position = item.position + Int(item.facing == :forward)
 
-  require before.is_true(item), 0 < distance < length, not before.has(new)
+  require before.can_make(cut), not before.has(new)
   require after.size() == before.size() + 1, after.total_length() == before.total_length()
   require after.place_of(new) == Place { position, facing: item.facing }
-  require after.length_of(item.handle) == kept, after.length_of(new) == length - kept
+  require after.length_of(item.handle) == cut.point, after.length_of(new) == cut.tail_length
   require identical(after.get(new), before.get(item.handle))
   require every other: Handle<T> {
     other == new
@@ -182,8 +251,7 @@ proof fn cutting_at_end<T: Owned>(
   pieces: [Piece<T>],
   end: Int,
 ) {
-  require before.looks_the_same_as(original)
-  require every gap: Int { before.length_before(gap) == original.length_before(gap) }
+  require before.measures_the_same_as(original)
   require if pieces.first() is some(piece) {
     pieces.size == 1
       and original.is_cut_at(end, piece.source, piece.point)
@@ -198,37 +266,61 @@ proof fn cutting_at_end<T: Owned>(
   prove every handle: Handle<T> { before.cover_of(handle) == original.cover_of(handle) }
 }
 
-// If both offsets are in one item that faces backward, this cut goes through the last one's piece.
-proof fn cutting_at_start<T: Owned>(
+proof fn looking_keeps_cuts<T: Owned>(
   original: Sequence<T>,
   before: Sequence<T>,
   after: Sequence<T>,
+  pieces: [Piece<T>],
+  end: Int,
+) {
+  require before.is_cut_up(original, pieces, end, end), after.measures_the_same_as(before)
+  claim after.is_cut_up(original, pieces, end, end)
+
+  each_item_has_its_own_position(before)
+  prove every handle: Handle<T> { after.cover_of(handle) == before.cover_of(handle) }
+}
+
+// If both offsets are in one item that faces backward, this cut goes through the last one's piece.
+// `before` is `half_cut`, after a lookup.
+proof fn cutting_at_start<T: Owned>(
+  original: Sequence<T>,
+  half_cut: Sequence<T>,
+  before: Sequence<T>,
+  after: Sequence<T>,
   earlier: [Piece<T>],
+  front: Cut<T>?,
   pieces: [Piece<T>],
   start: Int,
   end: Int,
 ) {
-  require start < end, earlier.size <= 1, before.is_cut_up(original, earlier, end, end)
+  require start < end, earlier.size <= 1, half_cut.is_cut_up(original, earlier, end, end)
+  require before.measures_the_same_as(half_cut)
   require if earlier.first() is some(piece) {
     original.is_cut_at(end, piece.source, piece.point)
   } else {
     not original.has_item_across(end)
   }
 
-  require if pieces.size == earlier.size {
-    pieces == earlier and identical(after, before) and not original.has_item_across(start)
-  } else {
-    pieces.first() is some(piece)
+  require if front is some(cut) {
+    before.is_cut_at(start, cut.item.handle, cut.point)
+      and pieces.first() is some(piece)
       and pieces == [piece] + earlier
-      and original.is_cut_at(start, piece.source, piece.point)
+      and piece
+        == Piece { handle: piece.handle, source: cut.item.handle, point: cut.point }.as_before(
+          earlier
+        )
       and after.has_cut(before, start, piece.handle)
+  } else {
+    pieces == earlier and identical(after, before) and not original.has_item_across(start)
   }
 
-  claim after.is_cut_up(original, pieces, start, end)
+  claim after.is_cut_up(original, pieces, start, end) and original.is_cut_into(pieces, start, end)
 
-  if pieces.size == earlier.size { return }
+  looking_keeps_cuts(original, half_cut, before, earlier, end)
+  if front is none { return }
   each_item_has_its_own_position(before)
   piece = pieces[0]
+  prove original.is_cut_at(start, piece.source, piece.point)
   if earlier.first() is some(other) {
     no_offset_is_shared(original, end, other.source)
     prove before.cover_of(piece.source) is some(a)
@@ -243,8 +335,6 @@ proof fn cutting_at_start<T: Owned>(
 
 // ## Reversing
 
-// The range from `first` up to `last` covers just the offsets from start to end, and the items at
-// its edges aren't of length 0.
 proof fn reversal_inverts_covers<T: Owned>(
   before: Sequence<T>,
   after: Sequence<T>,
@@ -253,9 +343,7 @@ proof fn reversal_inverts_covers<T: Owned>(
   start: Int,
   end: Int,
 ) {
-  require 0 <= first < last <= before.size(), after.has_same_items_as(before)
-  require before.length_before(first) == start < before.length_before(first + 1)
-  require before.length_before(last - 1) < end == before.length_before(last)
+  require before.has_range_over(first, last, start, end), after.has_same_items_as(before)
   require every handle: Handle<T> {
     if before.place_of(handle) is some(was) {
       after.place_of(handle)
