@@ -1,6 +1,14 @@
 // The rules that take several calls to state. Each function here makes the real calls, and is only
 // here to be proved. There's no `pub module` line, so the package's users can't import it.
-import ./flipseq { Entry, Facing, Handle, Item, Piece, Sequence }
+//
+// To check a rule, read a function's claims and its calls. A `proof` or a `prove` only helps the
+// prover along, and the lemmas that those cite are in proofs/.
+import ./flipseq { Cover, Entry, Facing, Handle, Item, Piece, Sequence }
+import ./tracing { Base }
+
+part every_call, proofs/rules
+
+// ## The spec's three rules
 
 // Looking up a handle's position and then reading that position returns the same item.
 pub fn position_leads_back(edit row: Sequence<Int>, handle: Handle<Int>) -> Bool {
@@ -12,6 +20,30 @@ pub fn position_leads_back(edit row: Sequence<Int>, handle: Handle<Int>) -> Bool
   row.at(position) == item and item.handle == handle
 }
 
+// Reversing a range twice restores both order and facing.
+pub fn reverse_twice(edit row: Sequence<Int>, start: Int, end: Int) {
+  claim fails == not (0 <= start <= end <= old row.size())
+  claim row.looks_the_same_as(old row)
+
+  row.reverse(start, end)
+  row.reverse(start, end)
+}
+
+// A move is refused just when its destination is strictly inside the range, and the position that
+// it returns is all that's needed to undo it.
+pub fn move_and_move_back(edit row: Sequence<Int>, start: Int, end: Int, to: Int) {
+  claim if 0 <= start <= end <= old row.size() and 0 <= to <= old row.size() {
+    fails == (start < to < end)
+  }
+
+  claim row.looks_the_same_as(old row)
+
+  new_start = row.move(start, end, to)
+  _ = row.move(new_start, new_start + (end - start), if to <= start { end } else { start })
+}
+
+// ## Handles and values
+
 // The item at a position is found there again by its handle.
 pub fn handle_leads_back(edit row: Sequence<Int>, position: Int) -> Bool {
   claim result == (0 <= position < old row.size())
@@ -19,6 +51,33 @@ pub fn handle_leads_back(edit row: Sequence<Int>, position: Int) -> Bool {
   item = row.at(position) else return false
   row.locate(item.handle) == item
 }
+
+// A removed item's handle never finds anything again, whatever calls follow.
+pub fn remove_and_carry_on(edit row: Sequence<Int>, handle: Handle<Int>, calls: [Call]) {
+  claim if (old row).has(handle) { not row.has(handle) }
+
+  if row.remove(handle) is none { return }
+  for call in calls {
+    invariant row.has_expired(handle)
+
+    make(call, edit row) catch _ {}
+  }
+}
+
+// Changing a value in place changes nothing else.
+pub fn set_value(edit row: Sequence<Int>, handle: Handle<Int>, value: Int) {
+  claim row.revives_nothing_of(old row)
+  claim every other: Handle<Int> {
+    row.place_of(other) == (old row).place_of(other)
+      and row.length_of(other) == (old row).length_of(other)
+      and row.get(other)
+        == if other == handle and (old row).has(handle) { value } else { (old row).get(other) }
+  }
+
+  if edit row.get(handle) is some(stored) { stored = value }
+}
+
+// ## Going through the items
 
 // The lists of handles and values agree with each other, and with what's found at a position.
 pub fn lists_agree(edit row: Sequence<Int>, position: Int) -> Bool {
@@ -39,12 +98,6 @@ pub fn visit_all(row: Sequence<Int>) -> List<(Item<Int>, Int)> {
   visits
 }
 
-spec fn are_the_first(visits: [(Item<Int>, Int)], row: Sequence<Int>) -> Bool {
-  every turn, visit in visits {
-    visit.0.position == turn and row.is_true(visit.0) and row.get(visit.0.handle) == visit.1
-  }
-}
-
 pub data Stopped {}
 
 // `each` stops at the first visit that fails, and passes the failure on.
@@ -59,26 +112,7 @@ pub fn visit_until(row: Sequence<Int>, last: Size, edit visited: List<Int>) fail
   })
 }
 
-// Reversing a range twice restores both order and facing.
-pub fn reverse_twice(edit row: Sequence<Int>, start: Int, end: Int) {
-  claim fails == not (0 <= start <= end <= old row.size())
-  claim row.looks_the_same_as(old row)
-
-  row.reverse(start, end)
-  row.reverse(start, end)
-}
-
-// The position that a move returns is all that's needed to undo it.
-pub fn move_and_move_back(edit row: Sequence<Int>, start: Int, end: Int, to: Int) {
-  claim if 0 <= start <= end <= old row.size() and 0 <= to <= old row.size() {
-    fails == (start < to < end)
-  }
-
-  claim row.looks_the_same_as(old row)
-
-  new_start = row.move(start, end, to)
-  _ = row.move(new_start, new_start + (end - start), if to <= start { end } else { start })
-}
+// ## Lengths and offsets
 
 // An item's offset is what a user gets by adding up the lengths of the items before it.
 pub fn offset_is_the_sum(edit row: Sequence<Int>, handle: Handle<Int>) -> Bool {
@@ -135,29 +169,7 @@ pub fn point_leads_back(edit row: Sequence<Int>, handle: Handle<Int>, point: Int
   spot.item.handle == handle and spot.point == point
 }
 
-proof fn point_is_inside(row: Sequence<Int>, offset: Int, handle: Handle<Int>, point: Int) {
-  require row.has_point_at(offset, handle, point)
-  claim 0 <= offset < row.total_length()
-
-  flipseq.offsets_add_up(row)
-}
-
-proof fn offset_has_one_point(
-  row: Sequence<Int>,
-  offset: Int,
-  a: Handle<Int>,
-  a_point: Int,
-  b: Handle<Int>,
-  b_point: Int,
-) {
-  require row.has_point_at(offset, a, a_point), row.has_point_at(offset, b, b_point)
-  claim a == b and a_point == b_point
-
-  flipseq.each_item_has_its_own_position(row)
-  flipseq.offsets_add_up(row)
-  (first, second) = (row.place_of(a)?.position else 0, row.place_of(b)?.position else 0)
-  flipseq.offsets_never_fall(row, second + 1, first)
-}
+// ## Inversions
 
 // Follows the base at an offset through an inversion, by the answer alone. If it was in the stretch
 // it then lies at start + end - 1 - offset and faces the other way, and if not it's as it was.
@@ -168,84 +180,46 @@ pub fn base_is_mirrored(edit row: Sequence<Int>, start: Int, end: Int, offset: I
   value = row.get(was.item.handle) else return false
   spec before = row
   pieces = row.invert(start, end)
+  base = Base { handle: was.item.handle, point: was.point }.traced(pieces)
+  is_inside = start <= offset < end
+  mirrored = if is_inside { start + end - 1 - offset } else { offset }
+
+  // The claims on `invert` say which offsets each item covers. These steps get to one base.
   proof {
     flipseq.offsets_add_up(before)
     flipseq.offsets_add_up(row)
+
+    // If either offset is inside the base's item, then the piece that's cut there is that item's.
     flipseq.no_offset_is_shared(before, start, was.item.handle)
     flipseq.no_offset_is_shared(before, end, was.item.handle)
-  }
 
-  prove before.cover_of(was.item.handle) is some(cover)
-    and cover.low <= offset < cover.high
-    and was.point == cover.point_beyond(offset) - Int(cover.facing == :backward)
-    and cover.facing == was.item.facing
-  (handle, point) = traced(was.item.handle, was.point, pieces)
-  is_inside = start <= offset < end
-  mirrored = if is_inside { start + end - 1 - offset } else { offset }
-  prove if start < end {
-    before.cover_of(was.item.handle) is some(cover)
-      and row.cover_of(handle)
-        == cover.piece_from(was.point - point, start, end).inverted(start, end)
-  }
+    // The base was in what its item covered.
+    prove before.cover_of(was.item.handle) is some(cover)
+      and covers_base(cover, offset, was.point)
+      and cover.facing == was.item.facing
 
-  prove if start < end {
-    row.cover_of(handle) is some(cover)
-      and cover.low <= mirrored < cover.high
-      and point == cover.point_beyond(mirrored) - Int(cover.facing == :backward)
-      and (cover.facing != was.item.facing) == is_inside
-  }
-
-  prove row.has_point_at(mirrored, handle, point)
-  found = row.offset_of_point(handle, point) catch _ { return false }
-  found == mirrored
-    and (row.facing_of(handle) != was.item.facing) == is_inside
-    and row.get(handle) == value
-}
-
-// A point goes to the piece of its item that starts nearest below it, if there is one.
-fn traced(handle: Handle<Int>, point: Int, pieces: [Piece<Int>]) -> (Handle<Int>, Int) {
-  claim result == (handle, point) or any piece in pieces {
-    piece.source == handle
-      and result.0 == piece.handle
-      and result.1 == point - piece.point
-      and result.1 >= 0
-  }
-
-  claim every piece in pieces {
-    if piece.source == handle and piece.point <= point { result.1 <= point - piece.point }
-  }
-
-  piece = pieces
-      .filter(each => each.source == handle and each.point <= point)
-      .max_by(each => each.point)
-    else return (handle, point)
-  (piece.handle, point - piece.point)
-}
-
-// The answer has a piece of this item for each offset that's inside it, and no other.
-spec fn are_its_pieces(
-  pieces: [Piece<Int>],
-  handle: Handle<Int>,
-  cover: flipseq.Cover,
-  start: Int,
-  end: Int,
-) -> Bool {
-  (if start < end and cover.is_across(start) {
-    pieces.first() is some(piece)
-      and piece.source == handle
-      and piece.point == cover.point_beyond(start)
-  })
-    and (if start < end and cover.is_across(end) {
-      pieces.last() is some(piece)
-        and piece.source == handle
-        and piece.point == cover.point_beyond(end)
-    })
-    and every piece in pieces {
-      if piece.source == handle {
-        (cover.is_across(start) and piece.point == cover.point_beyond(start))
-          or (cover.is_across(end) and piece.point == cover.point_beyond(end))
-      }
+    // Tracing picks one piece of that, and the inversion has moved that piece whole.
+    prove if start < end {
+      before.cover_of(was.item.handle) is some(cover)
+        and row.cover_of(base.handle)
+          == cover.piece_from(was.point - base.point, start, end).inverted(start, end)
     }
+
+    // That piece has the base, so it covers the mirrored offset, and has turned if it's inside.
+    prove if start < end {
+      row.cover_of(base.handle) is some(cover)
+        and covers_base(cover, mirrored, base.point)
+        and (cover.facing != was.item.facing) == is_inside
+    }
+
+    // That's the same fact, in the words that `offset_of_point` uses.
+    prove row.has_point_at(mirrored, base.handle, base.point)
+  }
+
+  found = row.offset_of_point(base.handle, base.point) catch _ { return false }
+  found == mirrored
+    and (row.facing_of(base.handle) != was.item.facing) == is_inside
+    and row.get(base.handle) == value
 }
 
 // An item's pieces add up to the length that it had, and no piece has length 0.
@@ -277,121 +251,23 @@ pub fn pieces_add_up(
     flipseq.no_offset_is_shared(before, end, handle)
   }
 
+  // So its pieces are just those that the two offsets cut from it.
   prove if before.cover_of(handle) is some(cover) {
     are_its_pieces(pieces, handle, cover, start, end)
   }
 
+  // There are at most two, so the sum can be written out.
   prove pieces == [] or pieces == [pieces[0]] or pieces == [pieces[0], pieces[1]]
   pieces
 }
 
+// ## Words for the claims above
+
+// Each visit was to the item at that position, and had its value.
+spec fn are_the_first(visits: [(Item<Int>, Int)], row: Sequence<Int>) -> Bool {
+  every turn, visit in visits {
+    visit.0.position == turn and row.is_true(visit.0) and row.get(visit.0.handle) == visit.1
+  }
+}
+
 spec fn length_in(row: Sequence<Int>, handle: Handle<Int>) -> Int { row.length_of(handle) else 0 }
-
-// Changing a value in place changes nothing else.
-pub fn set_value(edit row: Sequence<Int>, handle: Handle<Int>, value: Int) {
-  claim row.revives_nothing_of(old row)
-  claim every other: Handle<Int> {
-    row.place_of(other) == (old row).place_of(other)
-      and row.length_of(other) == (old row).length_of(other)
-      and row.get(other)
-        == if other == handle and (old row).has(handle) { value } else { (old row).get(other) }
-  }
-
-  if edit row.get(handle) is some(stored) { stored = value }
-}
-
-pub type Call =
-  | at(Int)
-  | locate(Handle<Int>)
-  | position_of(Handle<Int>)
-  | facing_of(Handle<Int>)
-  | is_between(Handle<Int>, Handle<Int>, Handle<Int>)
-  | is_on_the_way(Handle<Int>, Handle<Int>, Handle<Int>)
-  | reverse(Int, Int)
-  | invert(Int, Int)
-  | move(Int, Int, Int)
-  | rotate(Int, Int, Int)
-  | insert(Int, Int, Facing, Int)
-  | push(Int, Facing, Int)
-  | length_of(Handle<Int>)
-  | set_length(Handle<Int>, Int)
-  | total_length
-  | range_length(Int, Int)
-  | offset_of(Handle<Int>)
-  | at_offset(Int)
-  | offset_of_point(Handle<Int>, Int)
-  | remove(Handle<Int>)
-  | set_value(Handle<Int>, Int)
-  | is_empty
-  | each
-  | handles
-  | values
-  | make_another(List<Int>)
-  | make_of_entries(List<Entry<Int>>)
-
-// No call goes on forever.
-fn make(call: Call, edit row: Sequence<Int>) {
-  claim terminates
-
-  match call {
-    :at(position) => _ = row.at(position)
-    :locate(handle) => _ = row.locate(handle)
-    :position_of(handle) => _ = row.position_of(handle)
-    :facing_of(handle) => _ = row.facing_of(handle)
-    :is_between(item, a, b) => _ = row.is_between(item, a, b)
-    :is_on_the_way(item, a, b) => _ = row.is_on_the_way(item, a, b)
-    :reverse(start, end) => row.reverse(start, end)
-    :invert(start, end) => _ = row.invert(start, end)
-    :move(start, end, to) => _ = row.move(start, end, to)
-    :rotate(start, end, count) => row.rotate(start, end, count)
-    :insert(position, value, facing, length) => _ = row.insert(position, value, facing, length)
-    :push(value, facing, length) => _ = row.push(value, facing, length)
-    :length_of(handle) => _ = row.length_of(handle)
-    :set_length(handle, length) => row.set_length(handle, length)
-    :total_length => _ = row.total_length()
-    :range_length(start, end) => _ = row.range_length(start, end)
-    :offset_of(handle) => _ = row.offset_of(handle)
-    :at_offset(offset) => _ = row.at_offset(offset)
-    :offset_of_point(handle, point) => _ = row.offset_of_point(handle, point)
-    :remove(handle) => _ = row.remove(handle)
-    :set_value(handle, value) => set_value(edit row, handle, value)
-    :is_empty => _ = row.is_empty()
-    :each => row.each((_, _) => {})
-    :handles => _ = row.handles()
-    :values => _ = row.values()
-    :make_another(values) => _ = Sequence.of(values)
-    :make_of_entries(entries) => _ = Sequence.of_entries(entries)
-  }
-}
-
-// A removed item's handle never finds anything again, whatever calls follow.
-pub fn remove_and_carry_on(edit row: Sequence<Int>, handle: Handle<Int>, calls: [Call]) {
-  claim if (old row).has(handle) { not row.has(handle) }
-
-  if row.remove(handle) is none { return }
-  for call in calls {
-    invariant row.has_expired(handle)
-
-    make(call, edit row) catch _ {}
-  }
-}
-
-// Generic code is proved only for the types that it's given. This gives it values that own memory
-// and may be none, which the store mustn't mistake for an empty slot.
-pub fn make_every_call(take values: List<Text?>, value: Text?, start: Int, end: Int, to: Int) {
-  var row = Sequence.of(values), other = Sequence<Text?>.new()
-  handle = row.insert(start, value)
-  _ = other.push(value)
-  row.reverse(start, end)
-  _ = row.invert(start, end)
-  row.rotate(start, end, to)
-  _ = row.move(start, end, to)
-  _ = (row.at(start), row.locate(handle), row.position_of(handle), row.facing_of(handle))
-  _ = (row.is_between(handle, handle, handle), row.is_on_the_way(handle, handle, handle))
-  _ = (row.is_empty(), row.handles(), row.values())
-  row.set_length(handle, to)
-  _ = (row.length_of(handle), row.total_length(), row.range_length(start, end))
-  _ = (row.offset_of(handle), row.at_offset(to), row.offset_of_point(handle, to))
-  _ = Sequence<Text?>.of_entries([Entry { value }])
-  _ = row.remove(handle)
-}

@@ -1,21 +1,12 @@
 // Inverts a million genes 200,000 times, between offsets that are drawn in base pairs, and follows
 // one base throughout by the answers alone.
-import flipseq { Entry, Handle, Piece, Sequence }
 import random
+import ../flipseq { Entry, Sequence }
+import ../tracing { Base }
 
 const size = 1_000_000
 const inversions = 200_000
 const total_length = 2_599_500_000
-
-data Base { handle: Handle<Int>, point: Int }
-
-fn Base.traced(self, pieces: [Piece<Int>]) -> Base {
-  piece = pieces
-      .filter(each => each.source == @handle and each.point <= @point)
-      .max_by(each => each.point)
-    else return self
-  Base { handle: piece.handle, point: @point - piece.point }
-}
 
 fn main() {
   var rng = random.new(1)
