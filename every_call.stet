@@ -1,40 +1,54 @@
 // Makes every call that a sequence has, for the rules that have to hold whichever is made.
+//
+// If you add a call to Sequence, add a case of the same name to `Call`, and an arm to `make`.
+// Otherwise those rules leave it out. test/every_call.sh fails until you do.
 part of proved
 
-pub type Call =
+pub type Call<T: Owned> =
+  | new
+  | of(List<T>)
+  | of_entries(List<Entry<T>>)
+  | size
+  | is_empty
+  | get(Handle<T>)
+  | has(Handle<T>)
   | at(Int)
-  | locate(Handle<Int>)
-  | position_of(Handle<Int>)
-  | facing_of(Handle<Int>)
-  | is_between(Handle<Int>, Handle<Int>, Handle<Int>)
-  | is_on_the_way(Handle<Int>, Handle<Int>, Handle<Int>)
+  | locate(Handle<T>)
+  | position_of(Handle<T>)
+  | facing_of(Handle<T>)
+  | is_between(Handle<T>, Handle<T>, Handle<T>)
+  | is_on_the_way(Handle<T>, Handle<T>, Handle<T>)
   | reverse(Int, Int)
   | invert(Int, Int)
   | move(Int, Int, Int)
   | rotate(Int, Int, Int)
-  | insert(Int, Int, Facing, Int)
-  | push(Int, Facing, Int)
-  | length_of(Handle<Int>)
-  | set_length(Handle<Int>, Int)
+  | insert(Int, T, Facing, Int)
+  | push(T, Facing, Int)
+  | length_of(Handle<T>)
+  | set_length(Handle<T>, Int)
   | total_length
   | range_length(Int, Int)
-  | offset_of(Handle<Int>)
+  | offset_of(Handle<T>)
   | at_offset(Int)
-  | offset_of_point(Handle<Int>, Int)
-  | remove(Handle<Int>)
-  | set_value(Handle<Int>, Int)
-  | is_empty
+  | offset_of_point(Handle<T>, Int)
+  | remove(Handle<T>)
+  | set_value(Handle<T>, T)
   | each
   | handles
   | values
-  | make_another(List<Int>)
-  | make_of_entries(List<Entry<Int>>)
 
 // No call goes on forever.
-fn make(call: Call, edit row: Sequence<Int>) {
+fn make<T: Owned + Copy>(call: Call<T>, edit row: Sequence<T>) {
   claim terminates
 
   match call {
+    :new => _ = Sequence<T>.new()
+    :of(values) => _ = Sequence.of(values)
+    :of_entries(entries) => _ = Sequence.of_entries(entries)
+    :size => _ = row.size()
+    :is_empty => _ = row.is_empty()
+    :get(handle) => _ = row.get(handle)
+    :has(handle) => _ = row.has(handle)
     :at(position) => _ = row.at(position)
     :locate(handle) => _ = row.locate(handle)
     :position_of(handle) => _ = row.position_of(handle)
@@ -56,31 +70,14 @@ fn make(call: Call, edit row: Sequence<Int>) {
     :offset_of_point(handle, point) => _ = row.offset_of_point(handle, point)
     :remove(handle) => _ = row.remove(handle)
     :set_value(handle, value) => set_value(edit row, handle, value)
-    :is_empty => _ = row.is_empty()
     :each => row.each((_, _) => {})
     :handles => _ = row.handles()
     :values => _ = row.values()
-    :make_another(values) => _ = Sequence.of(values)
-    :make_of_entries(entries) => _ = Sequence.of_entries(entries)
   }
 }
 
 // Generic code is proved only for the types that it's given. This gives it values that own memory
 // and may be none, which the store mustn't mistake for an empty slot.
-pub fn make_every_call(take values: List<Text?>, value: Text?, start: Int, end: Int, to: Int) {
-  var row = Sequence.of(values), other = Sequence<Text?>.new()
-  handle = row.insert(start, value)
-  _ = other.push(value)
-  row.reverse(start, end)
-  _ = row.invert(start, end)
-  row.rotate(start, end, to)
-  _ = row.move(start, end, to)
-  _ = (row.at(start), row.locate(handle), row.position_of(handle), row.facing_of(handle))
-  _ = (row.is_between(handle, handle, handle), row.is_on_the_way(handle, handle, handle))
-  _ = (row.is_empty(), row.handles(), row.values())
-  row.set_length(handle, to)
-  _ = (row.length_of(handle), row.total_length(), row.range_length(start, end))
-  _ = (row.offset_of(handle), row.at_offset(to), row.offset_of_point(handle, to))
-  _ = Sequence<Text?>.of_entries([Entry { value }])
-  _ = row.remove(handle)
+pub fn make_with_optional_text(call: Call<Text?>, edit row: Sequence<Text?>) {
+  make(call, edit row)
 }

@@ -8,7 +8,8 @@
 // Each item has a length, and its offset is the sum of the lengths before it. It covers as many
 // offsets as its length, starting there.
 //
-// Each call begins with its claims, which are proved. vocabulary.stet defines their words.
+// Each call begins with its claims, which are proved. vocabulary.stet defines their words. If you
+// add a call, add it to every_call.stet too, so that the rules about all calls cover it.
 pub module
 
 import ./order { Order, no_position_is_shared }

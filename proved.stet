@@ -53,7 +53,7 @@ pub fn handle_leads_back(edit row: Sequence<Int>, position: Int) -> Bool {
 }
 
 // A removed item's handle never finds anything again, whatever calls follow.
-pub fn remove_and_carry_on(edit row: Sequence<Int>, handle: Handle<Int>, calls: [Call]) {
+pub fn remove_and_carry_on(edit row: Sequence<Int>, handle: Handle<Int>, calls: [Call<Int>]) {
   claim if (old row).has(handle) { not row.has(handle) }
 
   if row.remove(handle) is none { return }
@@ -65,13 +65,16 @@ pub fn remove_and_carry_on(edit row: Sequence<Int>, handle: Handle<Int>, calls: 
 }
 
 // Changing a value in place changes nothing else.
-pub fn set_value(edit row: Sequence<Int>, handle: Handle<Int>, value: Int) {
+pub fn set_value<T: Owned + Copy>(edit row: Sequence<T>, handle: Handle<T>, value: T) {
   claim row.revives_nothing_of(old row)
-  claim every other: Handle<Int> {
+  claim every other: Handle<T> {
     row.place_of(other) == (old row).place_of(other)
       and row.length_of(other) == (old row).length_of(other)
-      and row.get(other)
-        == if other == handle and (old row).has(handle) { value } else { (old row).get(other) }
+      and if other == handle and (old row).has(handle) {
+        identical(row.get(other), some(value))
+      } else {
+        identical(row.get(other), (old row).get(other))
+      }
   }
 
   if edit row.get(handle) is some(stored) { stored = value }
