@@ -2,19 +2,32 @@
 import flipseq { Facing, Handle, Item, Piece, Sequence, Spot }
 import random
 
+const limit = 1_000_000_000_000_000_000
+
 // Each item's value is its number: how many items were added before it.
 data Entry { number: Int, facing: Facing, length: Int = 1 }
 
-// The handles are listed by item number.
-type Pair { real: Sequence<Int>, plain: List<Entry>, handles: List<Handle<Int>> }
+type Pair {
+  real: Sequence<Int>,
+  plain: List<Entry>,
 
-fn Pair.new(size: Size) -> Pair {
-  real = Sequence.of(List.filled_by(size, number => number))
-  plain = List.filled_by(size, number => Entry { number, facing: :forward })
-  Pair { handles: real.handles(), real, plain }
+  // These are listed by item number.
+  handles: List<Handle<Int>>,
+
+  // If not, a step's length is always 1. A sequence that has other lengths makes no edit in place,
+  // so the tests need both kinds of run.
+  varies_lengths: Bool,
 }
 
-// A pick is reduced to a position or an item that suits the sequence as it is by then.
+fn Pair.new(size: Size, varies_lengths: Bool = false) -> Pair {
+  real = Sequence.of(List.filled_by(size, number => number))
+  plain = List.filled_by(size, number => Entry { number, facing: :forward })
+  Pair { handles: real.handles(), real, plain, varies_lengths }
+}
+
+// ## Steps
+
+// A pick is reduced to a position, an item or an offset that suits the sequence as it is by then.
 type Step =
   | at(u16)
   | locate(u16)
@@ -22,25 +35,85 @@ type Step =
   | reverse(u16, u16)
   | move(u16, u16, u16)
   | rotate(u16, u16, i8)
-  | insert(u16, Facing)
+  | insert(u16, Facing, Length)
   | remove(u16)
+  | set_length(u16, Length)
+  | range_length(u16, u16)
+  | at_offset(u64)
+  | find_point(u16, u64)
+  | invert(u64, u64)
+
+// A small length is from -1 to 5, and often 0. The others are within a little of all the room left.
+type Length = small(u8) | near_the_limit(u8)
 
 fn Pair.run(edit self, step: Step) {
   match step {
     :at(pick) => @check_at(@gap(pick))
-    :locate(pick) => if not @handles.is_empty() { @check_locate(Int(pick) % @handles.size) }
-    :compare(item, a, b) => if not @handles.is_empty() {
-      @check_between(Int(item) % @handles.size, Int(a) % @handles.size, Int(b) % @handles.size)
+    :locate(pick) => if @number(pick) is some(number) { @check_locate(number) }
+    :compare(item, a, b) => if (@number(item), @number(a), @number(b))
+        is (some(x), some(y), some(z)) {
+      @check_between(x, y, z)
     }
     :reverse(a, b) => @reverse(min(@gap(a), @gap(b)), max(@gap(a), @gap(b)))
     :move(a, b, to) => @move(min(@gap(a), @gap(b)), max(@gap(a), @gap(b)), @gap(to))
     :rotate(a, b, count) => @rotate(min(@gap(a), @gap(b)), max(@gap(a), @gap(b)), count)
-    :insert(pick, facing) => @insert(@gap(pick), facing)
-    :remove(pick) => if not @handles.is_empty() { @remove(Int(pick) % @handles.size) }
+    :insert(pick, facing, length) => @insert(@gap(pick), facing, @length(length, @plain_total()))
+    :remove(pick) => if @number(pick) is some(number) { @remove(number) }
+    :set_length(pick, length) => if @number(pick) is some(number) {
+      @set_length(number, @length(length, @plain_total_without(number)))
+    }
+    :range_length(a, b) => @check_range_length(min(@gap(a), @gap(b)), max(@gap(a), @gap(b)))
+    :at_offset(pick) => @check_offset(@offset(pick))
+    :find_point(pick, point) => if @number(pick) is some(number) { @check_point(number, point) }
+    :invert(a, b) => @invert(min(@offset(a), @offset(b)), max(@offset(a), @offset(b)))
   }
 }
 
 fn Pair.gap(self, pick: u16) -> Int { Int(pick) % (@plain.size + 1) }
+
+// Returns an item that may have been removed, or none if there has never been one.
+fn Pair.number(self, pick: u16) -> Int? {
+  if @handles.is_empty() { none } else { Int(pick) % @handles.size }
+}
+
+// Returns an offset from just before the start to just after the end.
+fn Pair.offset(self, pick: u64) -> Int { Int(pick % u64(@plain_total() + 3)) - 1 }
+
+// Returns a length for an item, if the other items' lengths add up to `others`.
+fn Pair.length(self, length: Length, others: Int) -> Int {
+  if not @varies_lengths { return 1 }
+  match length {
+    :small(pick) => if pick % 32 == 1 { -1 } else { max(Int(pick % 8) - 2, 0) }
+    :near_the_limit(pick) => limit - others + 1 - Int(pick % 32)
+  }
+}
+
+// While every length is 1, this draws only the first eight kinds of step.
+fn Pair.random_step(self, edit rng: random.Rng) -> Step {
+  (a, b, c) = (u16.wrap(rng.next()), u16.wrap(rng.next()), u16.wrap(rng.next()))
+  length: Length = if rng.below(50) == 0 { :near_the_limit(u8.wrap(c)) } else { :small(u8.wrap(c)) }
+  match rng.below(if @varies_lengths { 15 } else { 8 }) {
+    0 => :at(a)
+    1 => :locate(a)
+    2 => :compare(a, b, c)
+    3 => :reverse(a, b)
+    4 => :move(a, b, c)
+    5 => :rotate(a, b, i8.wrap(c))
+    6 => :remove(a)
+    7 | 8 => :insert(a, if b % 2 == 0 { :forward } else { :backward }, length)
+    9 | 10 => :set_length(a, length)
+    11 => :range_length(a, b)
+    12 => :at_offset(rng.next())
+    13 => :find_point(a, rng.next())
+    else => :invert(rng.next(), rng.next())
+  }
+}
+
+fn Pair.run_random(edit self, edit rng: random.Rng, steps: Int) {
+  for _ in 0..steps { @run(@random_step(edit rng)) }
+}
+
+// ## What the plain list says
 
 fn Pair.plain_item(self, position: Int) -> Item<Int>? {
   entry = try @plain.get(position)
@@ -50,6 +123,31 @@ fn Pair.plain_item(self, position: Int) -> Item<Int>? {
 fn Pair.plain_position(self, number: Int) -> Int? {
   @plain.find_where(entry => entry.number == number)
 }
+
+fn Pair.plain_offset(self, position: Int) -> Int { @plain[..position].sum(entry => entry.length) }
+
+fn Pair.plain_total(self) -> Int { @plain_offset(@plain.size) }
+
+fn Pair.plain_total_without(self, number: Int) -> Int {
+  @plain.sum(entry => if entry.number == number { 0 } else { entry.length })
+}
+
+fn Pair.plain_spot(self, offset: Int) -> Spot<Int>? {
+  var low = 0
+  for position, entry in @plain {
+    high = low + entry.length - 1
+    if low <= offset <= high {
+      point = if entry.facing == :forward { offset - low } else { high - offset }
+      return Spot { item: try @plain_item(position), point }
+    }
+
+    low += entry.length
+  }
+
+  none
+}
+
+// ## Questions, which both are asked
 
 fn Pair.check_at(edit self, position: Int) { expect @real.at(position) == @plain_item(position) }
 
@@ -83,6 +181,68 @@ fn Pair.check_between(edit self, item: Int, a: Int, b: Int) {
 
   expect @real.is_on_the_way(x, y, z) == (item != a and passed.has(item))
 }
+
+fn Pair.check_range_length(edit self, start: Int, end: Int) {
+  expect @real.range_length(start, end) == @plain[start..end].sum(entry => entry.length)
+}
+
+fn Pair.check_offset(edit self, offset: Int) {
+  found = @real.at_offset(offset)
+  expect found == @plain_spot(offset)
+  if found is some(spot) {
+    expect @real.offset_of_point(spot.item.handle, spot.point) == offset
+  }
+}
+
+fn Pair.check_point(edit self, number: Int, pick: u64) {
+  handle = @handles[number]
+  position = @plain_position(number) else {
+    expect @real.offset_of(handle) is none and @real.length_of(handle) is none
+    expect @real.offset_of_point(handle, 0) fails :no_such_item
+    return
+  }
+
+  length = @plain[position].length
+  point = Int(pick % u64(length + 2)) - 1
+  if 0 <= point < length {
+    spot = @real.at_offset(@real.offset_of_point(handle, point))
+    expect spot?.item == @plain_item(position) and spot?.point == point
+  } else {
+    expect @real.offset_of_point(handle, point) fails :out_of_range
+  }
+
+  expect @real.offset_of(handle) == @plain_offset(position)
+}
+
+// This doesn't reshape the tree, so it can't tidy away a state that the next step would trip on.
+fn Pair.check_items(self) {
+  var seen = 0
+  @real.each((item, number) => {
+    expect item == @plain_item(seen) and number == @plain[seen].number
+    expect @real.length_of(item.handle) == @plain[seen].length
+    seen += 1
+  })
+
+  expect seen == @plain.size and @real.size() == seen and @real.total_length() == @plain_total()
+}
+
+// This asks a copy, so it can't count a total that the next step would trip on.
+fn Pair.check_offsets(self) {
+  var twin = copy self, offset = 0
+  for entry in @plain {
+    expect twin.real.offset_of(@handles[entry.number]) == offset
+    twin.check_offset(offset - 1)
+    twin.check_offset(offset)
+    offset += entry.length
+  }
+}
+
+fn Pair.check_all(self) {
+  @check_items()
+  if @varies_lengths { @check_offsets() }
+}
+
+// ## Edits, which are made to both
 
 fn Pair.reverse(edit self, start: Int, end: Int) {
   @real.reverse(start, end)
@@ -122,16 +282,17 @@ fn Pair.rotate(edit self, start: Int, end: Int, count: Int) {
   }
 }
 
-fn Pair.insert(edit self, position: Int, facing: Facing) {
+fn Pair.insert(edit self, position: Int, facing: Facing, length: Int) {
   number = @handles.size
-  handle = @real.insert(position, number, facing)
-  @add(position, handle, Entry { number, facing })
-}
+  if length < 0 or @plain_total() + length > limit {
+    expect @real.insert(position, number, facing, length) fails :bad_length
+    return
+  }
 
-fn Pair.add(edit self, position: Int, handle: Handle<Int>, entry: Entry) {
+  handle = @real.insert(position, number, facing, length)
   expect not @handles.has(handle)
   @handles.push(handle)
-  @plain.insert(position, entry)
+  @plain.insert(position, Entry { number, facing, length })
 }
 
 fn Pair.remove(edit self, number: Int) {
@@ -139,182 +300,14 @@ fn Pair.remove(edit self, number: Int) {
   @plain.retain(entry => entry.number != number)
 }
 
-// This doesn't reshape the tree, so it can't tidy away a state that the next step would trip on.
-fn Pair.check_all(self) {
-  var seen = 0
-  @real.each((item, number) => {
-    expect item == @plain_item(seen) and number == @plain[seen].number
-    expect @real.length_of(item.handle) == @plain[seen].length
-    seen += 1
-  })
-
-  expect seen == @plain.size
-    and @real.size() == seen
-    and @real.total_length() == @plain_offset(seen)
-}
-
-type SmallSize = Int where 0 <= it <= 12
-
-test "a sequence agrees with a plain list" (size: SmallSize, steps: List<Step>) {
-  var pair = Pair.new(size)
-  for step in steps {
-    pair.run(step)
-    pair.check_all()
-  }
-}
-
-fn random_step(edit rng: random.Rng) -> Step {
-  (a, b, c) = (u16.wrap(rng.next()), u16.wrap(rng.next()), u16.wrap(rng.next()))
-  match rng.below(8) {
-    0 => :at(a)
-    1 => :locate(a)
-    2 => :move(a, b, c)
-    3 => :rotate(a, b, i8.wrap(c))
-    4 => :insert(a, if b % 2 == 0 { :forward } else { :backward })
-    5 => :remove(a)
-    6 => :compare(a, b, c)
-    else => :reverse(a, b)
-  }
-}
-
-test "it still agrees after a long run on a deep tree" {
-  var rng = random.new(each(0..4)), pair = Pair.new(each(5, 60, 700))
-  for _ in 0..40 {
-    for _ in 0..100 { pair.run(random_step(edit rng)) }
-    pair.check_all()
-  }
-}
-
-test "reversing any range twice restores order and facing" (size: SmallSize, steps: List<Step>) {
-  var pair = Pair.new(size)
-  for step in steps { pair.run(step) }
-  for end in 0..=pair.plain.size {
-    for start in 0..=end {
-      pair.real.reverse(start, end)
-      pair.real.reverse(start, end)
-      pair.check_all()
-    }
-  }
-}
-
-// A short range in a run that was just looked at is rearranged in place, so small sequences
-// seldom reach the tree. These two are large enough to need both ways.
-test "a sequence of a few hundred items agrees with a plain list" (steps: List<Step>) {
-  var pair = Pair.new(200)
-  for step in steps { pair.run(step) }
-  pair.check_all()
-}
-
-test "it agrees when short edits near a lookup are mixed with long ones" {
-  var rng = random.new(each(0..3)), pair = Pair.new(each(150, 900))
-  longest = each(6, 70)
-  for _ in 0..300 {
-    pair.run(random_step(edit rng))
-    start = rng.below(pair.plain.size)
-    end = min(start + rng.below(longest), pair.plain.size)
-    pair.check_locate(pair.plain[start].number)
-    if rng.below(2) == 0 { pair.reverse(start, end) } else { pair.rotate(start, end, 2) }
-    for position in start..=end { pair.check_at(position) }
-    pair.check_locate(pair.plain[start].number)
-  }
-
-  pair.check_all()
-  for number in 0..pair.handles.size { pair.check_locate(number) }
-}
-
-// Random steps keep the size steady, but a sequence that's lost nearly all its items makes its
-// edits another way. It has to start large for what's left to be too long to rearrange in place.
-test "it agrees while it shrinks to nothing and grows past its first size" {
-  size = 4000
-  var rng = random.new(each(0..2)), pair = Pair.new(size)
-  while not pair.plain.is_empty() {
-    pair.remove(pair.plain[rng.below(pair.plain.size)].number)
-    if pair.plain.size < 150 {
-      for _ in 0..4 { pair.run(random_step(edit rng)) }
-      pair.check_all()
-    }
-  }
-
-  while pair.plain.size < size + 100 {
-    pair.insert(rng.below(pair.plain.size + 1), :backward)
-    if pair.plain.size < 150 or pair.plain.size > size { pair.run(random_step(edit rng)) }
-  }
-
-  pair.check_all()
-}
-
-// ## Lengths and offsets
-
-// These are apart from the other steps, since a sequence that has lengths makes no edit in place.
-type LengthStep =
-  | other(Step)
-  | insert(u16, Facing, Length)
-  | set_length(u16, Length)
-  | range_length(u16, u16)
-  | at_offset(u64)
-  | find_point(u16, u64)
-  | invert(u64, u64)
-
-// A small length is from -1 to 5, and often 0. The others are within a little of all the room left.
-type Length = small(u8) | near_the_limit(u8)
-
-const limit = 1_000_000_000_000_000_000
-
-fn Length.given(self, room: Int) -> Int {
-  match self {
-    :small(pick) => if pick % 32 == 1 { -1 } else { max(Int(pick % 8) - 2, 0) }
-    :near_the_limit(pick) => room + 1 - Int(pick % 32)
-  }
-}
-
-fn Pair.run_with_lengths(edit self, step: LengthStep) {
-  total = @plain_offset(@plain.size)
-  match step {
-    :other(:insert(pick, _)) if total == limit =>
-      expect @real.insert(@gap(pick), -1) fails :bad_length
-    :other(other) => @run(other)
-    :insert(pick, facing, length) =>
-      @insert_with_length(@gap(pick), facing, length.given(limit - total))
-    :set_length(pick, length) => if not @handles.is_empty() {
-      @set_length(Int(pick) % @handles.size, length)
-    }
-    :range_length(a, b) => {
-      (start, end) = (min(@gap(a), @gap(b)), max(@gap(a), @gap(b)))
-      expect @real.range_length(start, end) == @plain[start..end].sum(entry => entry.length)
-    }
-    :at_offset(pick) => @check_offset(Int(pick % u64(total + 2)) - 1)
-    :find_point(pick, point) => if not @handles.is_empty() {
-      @check_point(Int(pick) % @handles.size, point)
-    }
-    :invert(a, b) => {
-      (from, to) = (Int(a % u64(total + 3)) - 1, Int(b % u64(total + 3)) - 1)
-      @invert(min(from, to), max(from, to))
-    }
-  }
-}
-
-fn Pair.plain_offset(self, position: Int) -> Int { @plain[..position].sum(entry => entry.length) }
-
-fn Pair.insert_with_length(edit self, position: Int, facing: Facing, length: Int) {
-  number = @handles.size
-  if length < 0 or @plain_offset(@plain.size) + length > limit {
-    expect @real.insert(position, number, facing, length) fails :bad_length
-  } else {
-    handle = @real.insert(position, number, facing, length)
-    @add(position, handle, Entry { number, facing, length })
-  }
-}
-
-fn Pair.set_length(edit self, number: Int, pick: Length) {
+fn Pair.set_length(edit self, number: Int, length: Int) {
   handle = @handles[number]
-  others = @plain.sum(entry => if entry.number == number { 0 } else { entry.length })
-  length = pick.given(limit - others)
   position = @plain_position(number) else {
     expect @real.set_length(handle, length) fails :no_such_item
     return
   }
 
-  if length < 0 or others + length > limit {
+  if length < 0 or @plain_total_without(number) + length > limit {
     expect @real.set_length(handle, length) fails :bad_length
   } else {
     @real.set_length(handle, length)
@@ -322,51 +315,8 @@ fn Pair.set_length(edit self, number: Int, pick: Length) {
   }
 }
 
-fn Pair.plain_spot(self, offset: Int) -> Spot<Int>? {
-  var low = 0
-  for position, entry in @plain {
-    high = low + entry.length - 1
-    if low <= offset <= high {
-      point = if entry.facing == :forward { offset - low } else { high - offset }
-      return Spot { item: try @plain_item(position), point }
-    }
-
-    low += entry.length
-  }
-
-  none
-}
-
-fn Pair.check_offset(edit self, offset: Int) {
-  found = @real.at_offset(offset)
-  expect found == @plain_spot(offset)
-  if found is some(spot) {
-    expect @real.offset_of_point(spot.item.handle, spot.point) == offset
-  }
-}
-
-fn Pair.check_point(edit self, number: Int, pick: u64) {
-  handle = @handles[number]
-  position = @plain_position(number) else {
-    expect @real.offset_of(handle) is none and @real.length_of(handle) is none
-    expect @real.offset_of_point(handle, 0) fails :no_such_item
-    return
-  }
-
-  length = @plain[position].length
-  point = Int(pick % u64(length + 2)) - 1
-  if 0 <= point < length {
-    spot = @real.at_offset(@real.offset_of_point(handle, point))
-    expect spot?.item == @plain_item(position) and spot?.point == point
-  } else {
-    expect @real.offset_of_point(handle, point) fails :out_of_range
-  }
-
-  expect @real.offset_of(handle) == @plain_offset(position)
-}
-
 fn Pair.invert(edit self, start: Int, end: Int) {
-  if start < 0 or end > @plain_offset(@plain.size) or end < start {
+  if start < 0 or end > @plain_total() or end < start {
     expect @real.invert(start, end) fails :out_of_range
     return
   }
@@ -407,86 +357,138 @@ fn Pair.adopt(edit self, piece: Piece<Int>, source: Int, point: Int) -> Int {
   number
 }
 
-// This asks a copy, so it can't count a total that the next step would trip on.
-fn Pair.check_all_offsets(self) {
-  @check_all()
-  var twin = copy self, offset = 0
-  for entry in @plain {
-    expect twin.real.offset_of(@handles[entry.number]) == offset
-    twin.check_offset(offset - 1)
-    twin.check_offset(offset)
-    offset += entry.length
-  }
-}
+// ## Generated steps
 
-test "offsets agree with a plain list" (size: SmallSize, steps: List<LengthStep>) {
-  var pair = Pair.new(size)
-  for step in steps {
-    pair.run_with_lengths(step)
-    pair.check_all_offsets()
-  }
-}
+type SmallSize = Int where 0 <= it <= 12
 
-fn random_length_step(edit rng: random.Rng) -> LengthStep {
-  (a, b, pick) = (u16.wrap(rng.next()), u16.wrap(rng.next()), u8.wrap(rng.next()))
-  length: Length = if rng.below(50) == 0 { :near_the_limit(pick) } else { :small(pick) }
-  match rng.below(12) {
-    0 => :insert(a, if b % 2 == 0 { :forward } else { :backward }, length)
-    1 | 2 => :set_length(a, length)
-    3 => :range_length(a, b)
-    4 => :at_offset(rng.next())
-    5 => :find_point(a, rng.next())
-    else => :other(random_step(edit rng))
-  }
-}
+// There are many kinds of step, so they come two at a time to make the runs long enough.
+type Steps = List<[Step; 2]>
 
-test "offsets still agree after a long run, when the first length comes in the middle of it" {
-  var rng = random.new(each(0..3)), pair = Pair.new(each(5, 60, 700))
-  for _ in 0..200 { pair.run(random_step(edit rng)) }
-  pair.check_all_offsets()
-  for _ in 0..10 {
-    for _ in 0..300 { pair.run_with_lengths(random_length_step(edit rng)) }
-    pair.check_all_offsets()
-  }
-}
-
-test "offsets agree while a sequence shrinks to nothing and grows past its first size" {
-  size = 2000
-  var rng = random.new(1), pair = Pair.new(size)
-  for number in 0..size { pair.set_length(number, :small(u8.wrap(number))) }
-  while not pair.plain.is_empty() {
-    pair.remove(pair.plain[rng.below(pair.plain.size)].number)
-    if pair.plain.size < 80 {
-      for _ in 0..4 { pair.run_with_lengths(random_length_step(edit rng)) }
-      pair.check_all_offsets()
+fn Pair.run_all(edit self, steps: Steps) {
+  for two in steps {
+    for step in two {
+      @run(step)
+      @check_all()
     }
   }
-
-  while pair.plain.size < size + 100 {
-    pair.insert_with_length(rng.below(pair.plain.size + 1), :backward, rng.below(3))
-    pair.check_offset(rng.below(2 * pair.plain.size + 1))
-  }
-
-  pair.check_all_offsets()
 }
 
-// `random_length_step` has no inversions, since their pieces would keep the test above from ever
-// shrinking. Where items were removed first, the pieces take their memory.
-test "inversions agree in a long run among the other calls" {
+test "a sequence agrees with a plain list" (size: SmallSize, steps: Steps) {
+  var pair = Pair.new(size)
+  pair.run_all(steps)
+}
+
+test "it agrees when the items have lengths" (size: SmallSize, steps: Steps) {
+  var pair = Pair.new(size, varies_lengths: true)
+  pair.run_all(steps)
+}
+
+// A short range in a run that was just looked at is rearranged in place, so small sequences
+// seldom reach the tree. This one is large enough to need both ways.
+test "it agrees when there are a few hundred items" (steps: Steps) {
+  var pair = Pair.new(200)
+  pair.run_all(steps)
+}
+
+test "reversing any range twice restores order and facing" (size: SmallSize, steps: Steps) {
+  var pair = Pair.new(size)
+  pair.run_all(steps)
+  for end in 0..=pair.plain.size {
+    for start in 0..=end {
+      pair.real.reverse(start, end)
+      pair.real.reverse(start, end)
+      pair.check_all()
+    }
+  }
+}
+
+// ## Long runs
+
+test "it still agrees after a long run on a deep tree" {
+  var rng = random.new(each(0..4)), pair = Pair.new(each(5, 60, 700))
+  for _ in 0..40 {
+    pair.run_random(edit rng, 100)
+    pair.check_all()
+  }
+}
+
+test "it agrees when the first length comes in the middle of a long run" {
+  var rng = random.new(each(0..3)), pair = Pair.new(each(5, 60, 700))
+  pair.run_random(edit rng, 200)
+  pair.varies_lengths = true
+  pair.check_all()
+  for _ in 0..10 {
+    pair.run_random(edit rng, 400)
+    pair.check_all()
+  }
+}
+
+test "it agrees when short edits near a lookup are mixed with long ones" {
+  var rng = random.new(each(0..3)), pair = Pair.new(each(150, 900))
+  longest = each(6, 70)
+  for _ in 0..300 {
+    pair.run_random(edit rng, 1)
+    start = rng.below(pair.plain.size)
+    end = min(start + rng.below(longest), pair.plain.size)
+    pair.check_locate(pair.plain[start].number)
+    if rng.below(2) == 0 { pair.reverse(start, end) } else { pair.rotate(start, end, 2) }
+    for position in start..=end { pair.check_at(position) }
+    pair.check_locate(pair.plain[start].number)
+  }
+
+  pair.check_all()
+  for number in 0..pair.handles.size { pair.check_locate(number) }
+}
+
+// Random steps never empty a sequence, but one that's lost nearly all its items makes its edits
+// another way. It has to start large for what's left to be too long to rearrange in place.
+test "it agrees while it shrinks to nothing and grows past its first size" {
+  (varies_lengths, size, few) = each((false, 4000, 150), (true, 2000, 80))
+  var rng = random.new(each(0..2)), pair = Pair.new(size, varies_lengths)
+  for number in 0..size {
+    pair.set_length(number, pair.length(:small(u8.wrap(number)), 0))
+  }
+
+  // It stays at each of the last few sizes for three turns.
+  for turn in reverse 0..3 * few {
+    pair.shrink_to(turn / 3, edit rng)
+    pair.run_random(edit rng, 4)
+    pair.check_all()
+  }
+
+  pair.shrink_to(0, edit rng)
+  pair.check_all()
+  while pair.plain.size < size + 100 {
+    length = if varies_lengths { rng.below(3) } else { 1 }
+    pair.insert(rng.below(pair.plain.size + 1), :backward, length)
+    if varies_lengths { pair.check_offset(rng.below(2 * pair.plain.size + 1)) }
+    if pair.plain.size < few or pair.plain.size > size { pair.run_random(edit rng, 1) }
+  }
+
+  pair.check_all()
+}
+
+fn Pair.shrink_to(edit self, size: Int, edit rng: random.Rng) {
+  while @plain.size > size { @remove(@plain[rng.below(@plain.size)].number) }
+}
+
+// Where items were removed first, the pieces take their memory.
+test "it agrees in a long run that's largely inversions" {
   (size, kept) = each((5, 5), (700, 700), (2000, 20))
-  var rng = random.new(each(0..2)), pair = Pair.new(size)
+  var rng = random.new(each(0..2)), pair = Pair.new(size, varies_lengths: true)
   for number in kept..size { pair.remove(number) }
-  for number in 0..kept { pair.real.set_length(pair.handles[number], number % 50) }
-  for edit entry in pair.plain { entry.length = entry.number % 50 }
+  for number in 0..kept { pair.set_length(number, number % 50) }
   for _ in 0..5 {
     for _ in 0..100 {
-      pair.run_with_lengths(:invert(rng.next(), rng.next()))
-      for _ in 0..rng.below(4) { pair.run_with_lengths(random_length_step(edit rng)) }
+      pair.run(:invert(rng.next(), rng.next()))
+      pair.run_random(edit rng, rng.below(4))
     }
 
-    pair.check_all_offsets()
+    pair.check_all()
   }
 }
+
+// ## Every small inversion
 
 // The values of the bases from first to last, and which way each faces.
 fn bases(edit row: Sequence<Int>) -> List<(Int?, Facing)> {
@@ -497,17 +499,15 @@ fn bases(edit row: Sequence<Int>) -> List<(Int?, Facing)> {
 }
 
 test "every inversion of three short items agrees, and a second one puts each base back" {
-  var first = Pair.new(0)
-  for position in 0..3 {
-    first.insert_with_length(position, each(Facing.all), each(0, 1, 3))
-  }
+  var first = Pair.new(0, varies_lengths: true)
+  for position in 0..3 { first.insert(position, each(Facing.all), each(0, 1, 3)) }
 
-  total = first.plain_offset(3)
+  total = first.plain_total()
   for start in -1..=total + 1 {
     for end in -1..=total + 1 {
       var pair = copy first
       pair.invert(start, end)
-      pair.check_all_offsets()
+      pair.check_all()
       if not 0 <= start <= end <= total { continue }
 
       var twice = copy first.real
