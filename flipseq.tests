@@ -1,5 +1,14 @@
 fn letters(text: Str) -> Sequence<Char> { Sequence.of(text.char_list()) }
 
+// Spells out a sequence, with a minus sign before each backward item.
+fn spelled(row: Sequence<Char>) -> Text {
+  var text = ""
+  row.each((item, letter) => text.add("{if item.facing == :backward { "-" } else { "" }}{letter}"))
+  text
+}
+
+// ## Finding items
+
 test "an empty sequence has nothing to find" {
   var empty = Sequence<Text>.new()
   expect empty.is_empty() and empty.handles().is_empty() and empty.at(0) is none
@@ -38,6 +47,24 @@ test "a value can be changed in place" {
   expect names.values() == ["Oslo", "Rome!"]
 }
 
+test "between is strict and has no direction, but the way around a loop has one" {
+  var row = letters("abcd")
+  [a, b, c, d] = row.handles() else panic("there are four letters")
+  expect row.is_between(b, a, c) and row.is_between(b, c, a)
+  expect not row.is_between(d, a, c) and not row.is_between(a, a, c) and not row.is_between(b, a, a)
+  expect row.is_on_the_way(b, a, c) and not row.is_on_the_way(b, c, a)
+  expect row.is_on_the_way(d, c, a) and not row.is_on_the_way(b, a, a)
+
+  row.reverse(1, 4)
+  expect row.is_between(d, a, c) and not row.is_between(b, a, c)
+
+  _ = row.remove(d)
+  expect row.is_between(d, a, c) fails :no_such_item
+  expect row.is_on_the_way(a, c, d) fails :no_such_item
+}
+
+// ## Going through the items
+
 data Found { position: Int }
 
 test "each stops at the first failure" {
@@ -55,12 +82,7 @@ test "each stops at the first failure when an edit is waiting" {
   }) fails Found { position: 2 }
 }
 
-// Spells out a sequence, with a minus sign before each backward item.
-fn spelled(row: Sequence<Char>) -> Text {
-  var text = ""
-  row.each((item, letter) => text.add("{if item.facing == :backward { "-" } else { "" }}{letter}"))
-  text
-}
+// ## Reversing, moving and rotating
 
 test "a reversal flips order and facing, and a second one restores both" {
   var row = letters("abcdef")
@@ -122,6 +144,8 @@ test rotated {
   Int.min_value() => "<cdeab>"
 }
 
+// ## Adding, removing and copying
+
 test "items can be added anywhere, facing either way" {
   var row = Sequence<Char>.new()
   _ = row.push('b')
@@ -160,21 +184,7 @@ test "a copy takes the same handles, and then goes its own way" {
   expect row.position_of(a) == 2 and saved.position_of(a) == 0
 }
 
-test "between is strict and has no direction, but the way around a loop has one" {
-  var row = letters("abcd")
-  [a, b, c, d] = row.handles() else panic("there are four letters")
-  expect row.is_between(b, a, c) and row.is_between(b, c, a)
-  expect not row.is_between(d, a, c) and not row.is_between(a, a, c) and not row.is_between(b, a, a)
-  expect row.is_on_the_way(b, a, c) and not row.is_on_the_way(b, c, a)
-  expect row.is_on_the_way(d, c, a) and not row.is_on_the_way(b, a, a)
-
-  row.reverse(1, 4)
-  expect row.is_between(d, a, c) and not row.is_between(b, a, c)
-
-  _ = row.remove(d)
-  expect row.is_between(d, a, c) fails :no_such_item
-  expect row.is_on_the_way(a, c, d) fails :no_such_item
-}
+// ## The largest size
 
 // These take no memory, so a test can have as many as a sequence holds.
 type Blank {}
@@ -196,20 +206,47 @@ test "an insert is refused once every number is in use, and not before" {
   expect row.is_empty()
 }
 
-// Returns the letters from A to E, and their handles.
-fn five_genes() -> (Sequence<Char>, [Handle<Char>; 5]) {
-  lengths = [100, 0, 250, 50, 600]
-  row = Sequence.of_entries(List.filled_by(5, i => Entry {
-    value: Char(u8(65 + i)),
-    length: lengths[i],
-  }))
+// ## Lengths and offsets
 
-  [a, b, c, d, e] = row.handles() else panic("there are five letters")
-  (row, [a, b, c, d, e])
+// Returns A, B, M, C and D, and their handles. M has length 0, and C faces backward.
+fn genome() -> (Sequence<Char>, [Handle<Char>; 5]) {
+  row = Sequence<Char>.of_entries([
+    Entry { value: 'A', length: 100 },
+    Entry { value: 'B', length: 250 },
+    Entry { value: 'M', length: 0 },
+    Entry { value: 'C', length: 50, facing: :backward },
+    Entry { value: 'D', length: 600 },
+  ])
+  [a, b, m, c, d] = row.handles() else panic("there are five letters")
+  (row, [a, b, m, c, d])
 }
 
 fn lengths(row: Sequence<Char>) -> List<Int> {
   row.handles().map(handle => row.length_of(handle) else panic("it was just listed"))
+}
+
+fn offsets(edit row: Sequence<Char>) -> List<Int> {
+  row.handles().map(handle => row.offset_of(handle) else panic("it was just listed"))
+}
+
+// Returns the letter at an offset, and its point.
+fn point_at(edit row: Sequence<Char>, offset: Int) -> (Char, Int)? {
+  spot = try row.at_offset(offset)
+  expect row.offset_of_point(spot.item.handle, spot.point) == offset
+  (try row.get(spot.item.handle), spot.point)
+}
+
+// The row is as `genome` made it.
+fn expect_untouched(edit row: Sequence<Char>) {
+  expect spelled(row) == "ABM-CD" and lengths(row) == [100, 250, 0, 50, 600]
+  expect offsets(edit row) == [0, 100, 350, 350, 400] and row.total_length() == 1000
+  expect row.range_length(1, 4) == 300 and row.range_length(2, 2) == 0
+  expect row.range_length(3, 6) fails :out_of_range
+  expect point_at(edit row, 99) == ('A', 99) and point_at(edit row, 100) == ('B', 0)
+  expect point_at(edit row, 349) == ('B', 249) and point_at(edit row, 350) == ('C', 49)
+  expect point_at(edit row, 999) == ('D', 599)
+  expect row.at_offset(-1) is none and row.at_offset(1000) is none
+  expect row.offset_of_point(row.handles()[1], 10) == 110
 }
 
 test "entries keep their order, lengths and facings" {
@@ -230,15 +267,15 @@ test "entries are refused if a length is negative or their total is too large" {
 }
 
 test "a length goes with its item, and leaves with it" {
-  var (row, [a, b, c, _, _]) = five_genes()
+  var (row, [a, b, m, _, _]) = genome()
   row.reverse(1, 4)
   row.rotate(0, 5, 1)
-  row.set_length(b, 30)
-  expect spelled(row) == "-D-C-BEA" and lengths(row) == [50, 250, 30, 600, 100]
+  row.set_length(m, 30)
+  expect spelled(row) == "C-M-BDA" and lengths(row) == [50, 30, 250, 600, 100]
 
-  _ = row.remove(c)
-  expect row.length_of(c) is none and row.total_length() == 780
-  expect row.set_length(c, each(-1, 5)) fails :no_such_item
+  _ = row.remove(b)
+  expect row.length_of(b) is none and row.total_length() == 780
+  expect row.set_length(b, each(-1, 5)) fails :no_such_item
 
   // These take the memory that the removed items had.
   _ = row.remove(a)
@@ -246,97 +283,73 @@ test "a length goes with its item, and leaves with it" {
   expect lengths(row) == [20, 50, 30, 600, 1] and row.total_length() == 701
 }
 
-test "a bad length is refused, unless there's another reason" {
-  var (row, [a, _, _, _, _]) = five_genes()
+test "offsets add up the lengths, and pass over an item of length 0" {
+  var (row, _) = genome()
+  expect_untouched(edit row)
+}
+
+test "a reversal turns an item's points around, and a second one restores them" {
+  var (row, [_, b, _, _, _]) = genome()
+  row.reverse(1, 4)
+  expect spelled(row) == "AC-M-BD" and offsets(edit row) == [0, 100, 150, 150, 400]
+  expect point_at(edit row, 100) == ('C', 0)
+  expect row.at_offset(150)
+    == Spot { item: Item { handle: b, position: 3, facing: :backward }, point: 249 }
+  expect point_at(edit row, 160) == ('B', 239) and point_at(edit row, 399) == ('B', 0)
+  expect point_at(edit row, 400) == ('D', 0) and row.offset_of_point(b, 10) == 389
+  row.reverse(1, 4)
+  expect_untouched(edit row)
+}
+
+test "offsets follow a move and a rotation" {
+  var (row, _) = genome()
+  _ = row.move(0, 3, to: 5)
+  expect spelled(row) == "-CDABM" and offsets(edit row) == [0, 50, 650, 750, 1000]
+  expect row.at_offset(1000) is none
+  row.rotate(0, 5, 3)
+  expect spelled(row) == "BM-CDA" and offsets(edit row) == [0, 250, 250, 300, 900]
+  expect point_at(edit row, 250) == ('C', 49)
+}
+
+test "offsets follow a new length, an insert and a removal" {
+  var (row, [_, b, m, _, _]) = genome()
+  row.set_length(m, 30)
+  _ = row.insert(1, 'F', :backward, length: 20)
+  _ = row.remove(b)
+  expect spelled(row) == "A-FM-CD" and offsets(edit row) == [0, 100, 120, 150, 200]
+  expect row.total_length() == 800 and point_at(edit row, 100) == ('F', 19)
+  g = row.push('G')
+  expect row.length_of(g) == 1 and row.offset_of(g) == 800
+  expect row.length_of(b) is none and row.offset_of(b) is none
+  expect row.set_length(b, -1) fails :no_such_item
+  expect row.offset_of_point(b, each(-1, 0)) fails :no_such_item
+}
+
+test "a bad length is refused, unless there's another reason, and changes nothing" {
+  var (row, [a, _, _, _, _]) = genome()
   length = each(Int.min_value(), -1, max_total_length - 899, Int.max_value())
   expect row.set_length(a, length) fails :bad_length
   expect row.insert(2, 'F', length: length) fails :bad_length
   expect row.push('F', length: length) fails :bad_length
   expect row.insert(9, 'F', length: length) fails :out_of_range
-  expect lengths(row) == [100, 0, 250, 50, 600] and row.total_length() == 1000
+  expect_untouched(edit row)
 }
 
-fn offsets(edit row: Sequence<Char>) -> List<Int> {
-  row.handles().map(handle => row.offset_of(handle) else panic("it was just listed"))
-}
-
-// Returns the letter at an offset, and its point.
-fn point_at(edit row: Sequence<Char>, offset: Int) -> (Char, Int)? {
-  spot = try row.at_offset(offset)
-  expect row.offset_of_point(spot.item.handle, spot.point) == offset
-  (try row.get(spot.item.handle), spot.point)
-}
-
-fn expect_five_genes(edit row: Sequence<Char>) {
-  expect spelled(row) == "ABCDE"
-  expect offsets(edit row) == [0, 100, 100, 350, 400] and row.total_length() == 1000
-  expect row.range_length(1, 4) == 300 and row.range_length(2, 2) == 0
-  expect row.range_length(3, 6) fails :out_of_range
-  expect point_at(edit row, 99) == ('A', 99) and point_at(edit row, 100) == ('C', 0)
-  expect point_at(edit row, 999) == ('E', 599)
-  expect row.at_offset(-1) is none and row.at_offset(1000) is none
-  expect row.offset_of_point(row.handles()[2], 10) == 110
-}
-
-test "offsets add up the lengths, and pass over an item of length 0" {
-  var (row, _) = five_genes()
-  expect_five_genes(edit row)
-}
-
-test "a reversal turns an item's points around, and a second one restores them" {
-  var (row, [_, _, c, d, _]) = five_genes()
-  row.reverse(1, 4)
-  expect spelled(row) == "A-D-C-BE" and offsets(edit row) == [0, 100, 150, 400, 400]
-  expect row.at_offset(100)
-    == Spot { item: Item { handle: d, position: 1, facing: :backward }, point: 49 }
-  expect point_at(edit row, 160) == ('C', 239) and point_at(edit row, 399) == ('C', 0)
-  expect point_at(edit row, 400) == ('E', 0) and row.offset_of_point(c, 10) == 389
-  row.reverse(1, 4)
-  expect_five_genes(edit row)
-}
-
-test "offsets follow a move and a rotation" {
-  var (row, _) = five_genes()
-  _ = row.move(0, 2, to: 5)
-  expect spelled(row) == "CDEAB" and offsets(edit row) == [0, 250, 300, 900, 1000]
-  expect row.at_offset(1000) is none
-  row.rotate(0, 5, 2)
-  expect spelled(row) == "EABCD" and offsets(edit row) == [0, 600, 700, 700, 950]
-  expect point_at(edit row, 700) == ('C', 0)
-}
-
-test "offsets follow a new length, an insert and a removal" {
-  var (row, [_, b, c, _, _]) = five_genes()
-  row.set_length(b, 30)
-  _ = row.insert(1, 'F', :backward, length: 20)
-  _ = row.remove(c)
-  expect spelled(row) == "A-FBDE" and offsets(edit row) == [0, 100, 120, 150, 200]
-  expect row.total_length() == 800 and point_at(edit row, 100) == ('F', 19)
-  g = row.push('G')
-  expect row.length_of(g) == 1 and row.offset_of(g) == 800
-  expect row.length_of(c) is none and row.offset_of(c) is none
-  expect row.set_length(c, -1) fails :no_such_item
-  expect row.offset_of_point(c, each(-1, 0)) fails :no_such_item
-}
-
-test "a refused call leaves every offset as it was" {
-  var (row, [a, b, _, _, _]) = five_genes()
-  expect row.set_length(a, -1) fails :bad_length
-  expect row.insert(2, 'F', length: -1) fails :bad_length
-  expect row.insert(9, 'F', length: -1) fails :out_of_range
+test "there's no point outside its item, and no offset outside the sequence" {
+  var (row, [a, _, m, _, _]) = genome()
   expect row.offset_of_point(a, each(100, -1, Int.min_value(), Int.max_value())) fails :out_of_range
-  expect row.offset_of_point(b, 0) fails :out_of_range
+  expect row.offset_of_point(m, 0) fails :out_of_range
   expect row.at_offset(Int.min_value()) is none and row.at_offset(Int.max_value()) is none
-  expect_five_genes(edit row)
+  expect_untouched(edit row)
 }
 
 test "the total length can be 10^18, and no more" {
   limit = Int(10).pow(18)
-  var (row, [a, b, _, _, e]) = five_genes()
-  row.set_length(e, limit - 400)
-  row.set_length(e, limit - 400)
-  expect row.total_length() == limit and point_at(edit row, limit - 1) == ('E', limit - 401)
-  expect row.set_length(b, 1) fails :bad_length
+  var (row, [a, _, m, _, d]) = genome()
+  row.set_length(d, limit - 400)
+  row.set_length(d, limit - 400)
+  expect row.total_length() == limit and point_at(edit row, limit - 1) == ('D', limit - 401)
+  expect row.set_length(m, 1) fails :bad_length
   expect row.set_length(a, Int.max_value()) fails :bad_length
   expect row.push('F') fails :bad_length
   f = row.push('F', length: 0)
@@ -374,19 +387,6 @@ test "items have length 1 until they're given another, and a copy's lengths are 
 }
 
 // ## Inverting between offsets
-
-// Returns A, B, M, C and D, and their handles. M has length 0, and C faces backward.
-fn genome() -> (Sequence<Char>, [Handle<Char>; 5]) {
-  row = Sequence<Char>.of_entries([
-    Entry { value: 'A', length: 100 },
-    Entry { value: 'B', length: 250 },
-    Entry { value: 'M', length: 0 },
-    Entry { value: 'C', length: 50, facing: :backward },
-    Entry { value: 'D', length: 600 },
-  ])
-  [a, b, m, c, d] = row.handles() else panic("there are five letters")
-  (row, [a, b, m, c, d])
-}
 
 fn sources(pieces: [Piece<Char>]) -> List<(Handle<Char>, Int)> {
   pieces.map(piece => (piece.source, piece.point))
@@ -448,8 +448,8 @@ test "an empty or a refused inversion cuts nothing" {
   }
 
   expect row.invert(Int.min_value(), Int.max_value()) fails :out_of_range
-  expect row.handles() == [a, b, m, c, d] and spelled(row) == "ABM-CD"
-  expect lengths(row) == [100, 250, 0, 50, 600]
+  expect row.handles() == [a, b, m, c, d]
+  expect_untouched(edit row)
 
   pieces = row.invert(40, 100)
   expect sources(pieces) == [(a, 40)] and row.handles() == [a, pieces[0].handle, b, m, c, d]
