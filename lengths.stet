@@ -158,6 +158,8 @@ pub fn Order.position_at(edit self, offset: Int) -> (Int, Int) {
   proof {
     listing_keeps_offset(self, ruler, found.0)
     listing_keeps_offset(self, ruler, found.0 + 1)
+
+    // The parked items begin at the total, so the one that's found isn't among them.
     if found.0 >= @size { offsets_rise(@places, @lengths, @size, found.0) }
   }
 

@@ -477,6 +477,7 @@ fn Order.flatten(edit self) {
   if edit @ruler is some(ruler) { ruler.follow(@items) }
   @tree.reset(@items.size)
   proof {
+    // The tree has no totals now, so none disagrees with the new running sums.
     if @ruler is some(ruler) { no_totals_are_wrong(@tree, ruler.sums.numbers) }
     moving_repeats_none(old @items, old @indexes, @items, old @tree.places)
     moving_loses_none(old @items, old @indexes, @items, @indexes, old @tree.places)

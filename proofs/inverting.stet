@@ -122,10 +122,15 @@ proof fn finding_the_ends<T: Owned>(row: Sequence<T>, start: Int, end: Int, firs
   claim row.has_item_across(start) == (row.length_before(first) < start)
   claim row.has_item_across(end) == (end < row.length_before(last + 1))
 
+  // If `last` came before `first`, the stretch would end before it starts.
   offsets_never_fall(row, last + 1, first)
+
+  // Only the item at `first` can be across the start.
   only_one_item_is_across(row, start, first)
-  only_one_item_is_across(row, end, last)
   some_item_is_across(row, start, first)
+
+  // Only the one at `last` can be across the end.
+  only_one_item_is_across(row, end, last)
   some_item_is_across(row, end, last)
 }
 
@@ -277,7 +282,6 @@ proof fn looking_keeps_cuts<T: Owned>(
   claim after.is_cut_up(original, pieces, end, end)
 
   each_item_has_its_own_position(before)
-  prove every handle: Handle<T> { after.cover_of(handle) == before.cover_of(handle) }
 }
 
 // If both offsets are in one item that faces backward, this cut goes through the last one's piece.
@@ -365,6 +369,8 @@ proof fn reversal_inverts_covers<T: Owned>(
     if first <= position < last {
       same_items_same_length(before, 0, first, after, 0, first)
       same_items_same_length(before, position + 1, last, after, first, first + last - 1 - position)
+
+      // It ends after the start and begins before the end, so it counts as inside.
       offsets_never_fall(before, first + 1, position + 1)
       offsets_never_fall(before, position, last - 1)
     } else {

@@ -34,7 +34,6 @@ proof fn ones_add_up_to_size(places: [Place], lengths: [Int], size: Int) {
   claim sum_before(lengths, lengths.size) == size
 
   ones_before_count_positions(places, lengths, size, size)
-  offsets_end_at_total(places, lengths, size)
 }
 
 // What lies beyond a position makes no difference to its offset.

@@ -221,6 +221,7 @@ proof fn editing_in_place(
       and places[item.number()].position == before.tree.places[index].position
       and places[item.number()].flip == both(before.tree.places[index].flip, item.flip())
   } by {
+    // Each item came from an index of the old list, which had the right position for it.
     source = own.source_of(index).position
     prove item.number() == before.items[source].number()
       and before.places[item.number()].position == before.tree.places[source].position
