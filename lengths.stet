@@ -105,15 +105,27 @@ inline fn Order.store_length(edit self, id: Id, length: Int) {
   claim @lengths == with_length(old @lengths, id, length)
   claim @has_added_to_total(old self, length - old @lengths[id])
 
-  if @ruler is not none { @catch_up_for(id) }
-  if edit @ruler is some(ruler) {
-    prove leads_back(@indexes, @items, id)
-    proof changing_shifts_sums(ruler.lengths, id, length)
-    index = @indexes[id].number()
-    @tree.forget_length(index)
-    ruler.set(id, index, length)
+  if @ruler is none {
+    @lengths = proof_only(with_length(@lengths, id, length))
+  } else {
+    @store_in_ruler(id, length)
   }
+}
 
+// This is apart from `store_length` so that it isn't copied into every insert and removal.
+fn Order.store_in_ruler(edit self, id: Id, length: Int) {
+  proved require @is_valid() and @ruler is not none and id < @places.size and length >= 0
+  claim @is_valid() and @size == old @size and @places == old @places
+  claim @lengths == with_length(old @lengths, id, length)
+  claim @has_added_to_total(old self, length - old @lengths[id])
+
+  @catch_up_for(id)
+  edit ruler = @ruler else panic("a ruler is kept for good")
+  prove leads_back(@indexes, @items, id)
+  proof changing_shifts_sums(ruler.lengths, id, length)
+  index = @indexes[id].number()
+  @tree.forget_length(index)
+  ruler.set(id, index, length)
   @lengths = proof_only(with_length(@lengths, id, length))
 }
 
