@@ -79,6 +79,9 @@ fn Sequence.make_cut<T: Owned + Copy>(edit self, cut: Cut<T>) -> Piece<T> fails 
 
   // Shortening it first keeps the total within its limit.
   @set_length(item.handle, cut.point)
+
+  // The item is in the sequence, so the tail's position is too. Without this, the search is long.
+  proof each_item_has_its_own_position(old self)
   handle = @insert(tail_position, @value_of(item.handle), item.facing, cut.tail_length)
   proof cutting_keeps_offsets(old self, self, cut, handle)
   Piece { handle, source: item.handle, point: cut.point }
