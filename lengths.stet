@@ -120,12 +120,11 @@ fn Order.store_in_ruler(edit self, id: Id, length: Int) {
   claim @has_added_to_total(old self, length - old @lengths[id])
 
   @catch_up_for(id)
-  edit ruler = @ruler else panic("a ruler is kept for good")
   prove leads_back(@indexes, @items, id)
-  proof changing_shifts_sums(ruler.lengths, id, length)
+  proof changing_shifts_sums(@lengths, id, length)
   index = @indexes[id].number()
   @tree.forget_length(index)
-  ruler.set(id, index, length)
+  if edit @ruler is some(ruler) { ruler.set(id, index, length) }
   @lengths = proof_only(with_length(@lengths, id, length))
 }
 
@@ -145,10 +144,9 @@ pub fn Order.offset_at(edit self, position: Int) -> Int {
   claim result == @length_before(position)
 
   proof offsets_add_up(self)
-  if @ruler is none { return position }
   if position == @size { return @total_length() }
-  if @pending is not :nothing { @catch_up() }
-  ruler = @ruler else panic("a ruler is kept for good")
+  @catch_up_to_measure()
+  ruler = @ruler else return position
   proof listing_keeps_offset(self, ruler, position)
   @tree.offset_at(position, ruler.sums)
 }
@@ -162,9 +160,8 @@ pub fn Order.position_at(edit self, offset: Int) -> (Int, Int) {
   claim is_found(@places, @lengths, offset, result) and result.0 < @size
 
   proof offsets_add_up(self)
-  if @ruler is none { return (offset, 0) }
-  if @pending is not :nothing { @catch_up() }
-  ruler = @ruler else panic("a ruler is kept for good")
+  @catch_up_to_measure()
+  ruler = @ruler else return (offset, 0)
   proof listing_keeps_total(self, ruler)
   found = @tree.position_at(offset, ruler.sums)
   proof {
@@ -176,4 +173,9 @@ pub fn Order.position_at(edit self, offset: Int) -> (Int, Int) {
   }
 
   found
+}
+
+// With no ruler the tree isn't asked about offsets, so an edit can go on waiting.
+inline fn Order.catch_up_to_measure(edit self) {
+  if @ruler is not none and @pending is not :nothing { @catch_up() }
 }
