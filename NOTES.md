@@ -19,4 +19,3 @@
 - Nothing is between an item and itself, or on the way from an item to itself.
 - The first removal takes linear time.
 - Removing items frees their memory for later inserts, but never gives it back to the system. A copy has all that memory too.
-- The memory of one item is reused about four billion times and then set aside, so that no old handle comes back to life. It still counts toward the limit of 2^31 - 1 items.

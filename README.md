@@ -194,7 +194,7 @@ The rules on single calls are claims in flipseq.stet, and those that take severa
 - An item of length 0 is mirrored and turned if it's strictly between the offsets. Any other keeps its offset and facing.
 
 **Refusals, and ending**
-- A call is refused exactly when one of the reasons under "Calls" applies, and it then changes no item.
+- A call is refused exactly when one of the reasons under "Calls" applies, and it then changes no item. An item's memory is set aside after about four billion reuses, so that no old handle comes back to life, and it still counts toward `:full`.
 - No call goes on forever, unless the closure that you give `each` does.
 
 ### Where the proofs stop
