@@ -8,8 +8,7 @@
 import ../sums { Sums, sum_before, sums_rise }
 import ./frame { Flip, Frame, Signed, View, both, turned }
 import ./offsets {
-  Span, are_lengths, offset_in, offsets_end_at_total, offsets_rise, offsets_start_at_zero,
-  passes_nothing, passes_run, same_shares_same_length,
+  Span, are_lengths, offset_in, offsets_start_at_zero, passes_run, same_shares_same_length,
 }
 import ./places {
   Place, after_exchange, after_insert, after_reversal, exchange_arranges, insert_arranges,

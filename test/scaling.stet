@@ -1,7 +1,7 @@
 // Times each job on a short sequence and on a long one, and fails if a call's time grows with the
 // length. Logarithmic time makes a call about twice as slow at most, where linear time makes it
 // tens or hundreds of times slower, so the limit between them needs no quiet machine.
-import flipseq { Handle, Sequence, max_total_length }
+import flipseq { Sequence, max_total_length }
 
 const short_size = 10_000
 const long_size = 10_000_000
